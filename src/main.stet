@@ -1,0 +1,30 @@
+// navdb --listen HOST:PORT
+//
+// A stand-in for an old network-model database. README.md lists the commands.
+import cli
+import net
+import semaphore
+import tasks
+import server/listener
+import ./state { Committed, Writers }
+import ./talk
+
+data Options is cli.Cli {
+  listen: net.Address,  // where clients connect
+}
+
+// The exit code is 2 for a bad option, and 1 for any other failure.
+fn main() {
+  Options { listen: address } = cli.read<Options>("navdb")
+  with Committed = state.new(), Writers = semaphore.Semaphore.new(1) {
+    has_listened = listener.serve(
+      address.host,
+      address.port,
+      talk.options,
+      port => Console.line("listening on {address.line_with_port(port)}"),
+      connection => talk.handle_connection(edit connection),
+      talk.send_goodbye,
+    )
+    if not has_listened { tasks.quit(1) }
+  }
+}

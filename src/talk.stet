@@ -1,0 +1,81 @@
+// Handles one connection: it reads each command, runs it in the session and sends the reply.
+import net
+import semaphore
+import tasks
+import server/listener
+import ./protocol { Command }
+import ./refusal { Refusal }
+import ./replies
+import ./session { Session }
+import ./state { Committed, Writers }
+
+const max_line_size = 65_536
+const max_wait_for_turn = 5s
+
+pub const options: listener.Options = listener.Options {
+  idle_timeout: 1h,  // The client may be stopped in a debugger.
+  request_read_timeout: 1m,
+  shutdown_timeout: 4s,
+  files_per_connection: 0,
+  memory_per_connection: 4 * max_line_size,
+}
+
+// `version` is that of the committed database that the session last saw.
+type Client { session: Session = Session.new(), version: Int = 0 }
+
+pub fn handle_connection(edit connection: listener.Connection) {
+  var client = Client {}
+  while read_command(edit connection) is some(command) {
+    reply = match command {
+      :query(_) => client.run(command)
+      :change(_) => client.run_as_writer(command)
+    } catch Refusal(reason) {
+      replies.refused(reason)
+    }
+
+    connection.send(reply)
+  }
+}
+
+// Answers the lines that can't be parsed, and returns none if the connection should be closed.
+fn read_command(edit connection: listener.Connection) -> Command? {
+  loop {
+    connection.mark_idle()  // A shutdown doesn't wait for a connection that is between requests.
+    line = connection.read_line(max_line_size)
+    if line.trim().is_empty() { continue }
+    return protocol.parse(line) catch reason {
+      connection.send(replies.refused(reason))
+
+      // The client may be speaking another protocol, so its later lines mustn't run as commands.
+      if reason is :unknown_command { return none }
+      continue
+    }
+  }
+}
+
+fn Client.run(edit self, command: Command) -> Text {
+  if Committed.since(@version) is some(latest) {
+    @version = latest.version
+    @session.catch_up(latest.database)
+  }
+
+  @session.run(command)
+}
+
+fn Client.run_as_writer(edit self, command: Command) -> Text {
+  semaphore.with_permit(Writers, max_wait_for_turn, () => {
+    reply = @run(command)
+    @version = Committed.publish(@session.database)
+    reply
+  }) catch tasks.CancelReason(reason) {
+    if reason is :timed_out { fail Refusal.busy }
+    fail listener.EndReason.aborted
+  }
+}
+
+pub fn send_goodbye(socket: net.Conn, reason: listener.EndReason) {
+  match reason {
+    :full | :too_long => _ = Net.write(socket, replies.refused(:limit))
+    :draining | :idle | :stopped(_) | :closed | :aborted => {}
+  }
+}
