@@ -1,13 +1,65 @@
 // The whole database as one value.
+import ./ids { Direction, RecordId, TypeIndex }
 import ./refusal { Refusal }
-import ./schema { RecordType }
+import ./schema { Name, RecordType, Value }
+import ./tree { Tree }
 
-pub type Database { pub readonly record_types: List<Frozen<RecordType>> = [] }
+const max_records = 1_000_000
+
+pub type Database {
+  pub readonly record_types: List<Frozen<RecordType>> = [],
+  records: Tree<RecordId, List<Value>> = Tree.new(),
+  record_count: Int = 0,
+  last_number: Int = 0,
+}
 
 pub fn Database.new() -> Database { Database {} }
+
+// ## Definitions
+
+pub fn Database.type_named(self, name: Name) -> TypeIndex {
+  @record_types.find_where(record_type => record_type.name == name) else fail Refusal.no_such_type
+}
 
 pub fn Database.define_record_type(edit self, take definition: RecordType) {
   if @record_types.any(other => other.name == definition.name) { fail Refusal.name_in_use }
   if @record_types.size >= schema.max_record_types { fail Refusal.limit }
   @record_types.push(Frozen.of(definition))
+}
+
+// ## Reading records
+
+pub fn Database.has(self, id: RecordId) -> Bool { @records.has(id) }
+
+pub fn Database.values(self, id: RecordId) -> List<Value> {
+  @records.get(id) else panic("the id is of a record that exists")
+}
+
+// The next or prior record of the same type, in the order that they were stored. `from` needn't
+// exist.
+pub fn Database.neighbor_in_type(self, from: RecordId, direction: Direction) -> RecordId? {
+  found = try match direction {
+    :forward => @records.after(from)
+    :backward => @records.before(from)
+  }
+
+  if found.key.type_index == from.type_index { found.key } else { none }
+}
+
+// The record that a walk in this direction begins with.
+pub fn Database.end_of_type(self, type_index: TypeIndex, direction: Direction) -> RecordId? {
+  number = if direction is :forward { 0 } else { @last_number + 1 }
+  @neighbor_in_type(RecordId { type_index, number }, direction)
+}
+
+// ## Changing records
+
+pub fn Database.store(edit self, type_index: TypeIndex, take values: List<Value>) -> RecordId {
+  if @record_count >= max_records { fail Refusal.limit }
+
+  @last_number += 1
+  @record_count += 1
+  id = RecordId { type_index, number: @last_number }
+  @records.put(id, values)
+  id
 }

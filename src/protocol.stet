@@ -1,34 +1,87 @@
 // Parses a line into a command. README.md has the grammar.
+import ./ids { Direction }
 import ./refusal { Refusal }
-import ./schema { Field, FieldKind, Name, RecordType }
+import ./schema { Assignment, Field, FieldKind, Name, RecordType }
+import ./syntax { parse_name }
 
 pub type Command = query(Query) | change(Change)
 
 // These leave the database alone.
-pub type Query = | schema
+pub type Query = schema | get | find(Target)
 
-pub type Change = | define_record_type(RecordType)
+pub type Target = current | by_id(type_name: Name, number: Int) | in_type(Name, Step)
+
+// FIRST is the end that a forward walk begins at, and LAST is the other.
+pub type Step = current | end(Direction) | neighbor(Direction)
+
+pub type Change = define_record_type(RecordType) | store(type_name: Name, List<Assignment>)
 
 pub fn parse(line: [u8]) -> Command {
-  text = (line.utf8() else fail Refusal.unknown_command).upper_ascii()
-  words = text.words().list()
+  if not is_verb(line.words().first() else []) { fail Refusal.unknown_command }
+
+  words = syntax.split_words(line)
   match words[..] {
     ["SCHEMA"] => :query(:schema)
-    ["DEFINE", "RECORD", name, ..] =>
-      :change(:define_record_type(parse_record_type(name, words[3..])))
-    [verb, ..] if is_verb(verb) => fail Refusal.syntax
-    else => fail Refusal.unknown_command
+    ["GET"] => :query(:get)
+    ["FIND", ..] => :query(:find(parse_target(words[1..])))
+    else => :change(parse_change(words))
   }
 }
 
-fn is_verb(word: Str) -> Bool { word is "DEFINE" | "SCHEMA" }
+const verbs: List<Text> = ["DEFINE", "SCHEMA", "STORE", "FIND", "GET"]
 
-fn parse_name(word: Str) -> Name { Name.of(word) else fail Refusal.bad_name }
+fn is_verb(word: [u8]) -> Bool { verbs.any(verb => word.equals_no_case_ascii(verb)) }
 
-fn parse_record_type(name: Str, words: [Str]) -> RecordType {
+fn parse_target(words: [Text]) -> Target {
+  match words {
+    ["CURRENT"] => :current
+    ["ID", id] => {
+      (type_name, digits) = id.cut('#')
+      :by_id(parse_name(type_name), digits?.parse_digits(10) else fail Refusal.syntax)
+    }
+    [step, type_name] => :in_type(parse_name(type_name), parse_step(step))
+    else => fail Refusal.syntax
+  }
+}
+
+fn parse_step(word: Str) -> Step {
+  match word {
+    "CURRENT" => :current
+    "FIRST" => :end(:forward)
+    "LAST" => :end(:backward)
+    "NEXT" => :neighbor(:forward)
+    "PRIOR" => :neighbor(:backward)
+    else => fail Refusal.syntax
+  }
+}
+
+fn parse_change(words: [Text]) -> Change {
+  match words {
+    ["DEFINE", "RECORD", name, ..] => :define_record_type(parse_record_type(name, words[3..]))
+    ["STORE", type_name, ..] => :store(parse_name(type_name), parse_assignments(words[2..]))
+    else => fail Refusal.syntax
+  }
+}
+
+fn parse_assignments(words: [Text]) -> List<Assignment> {
+  assignments = words.map(word => parse_assignment(word))
+  check_distinct(assignments.map(assignment => assignment.field))
+  assignments
+}
+
+fn parse_assignment(word: Str) -> Assignment {
+  (name, value) = word.cut('=')
+  Assignment { field: parse_name(name), value: syntax.parse_value(value else fail Refusal.syntax) }
+}
+
+fn check_distinct(names: [Name]) {
+  if Set.of(names).size < names.size { fail Refusal.name_in_use }
+}
+
+fn parse_record_type(name: Str, words: [Text]) -> RecordType {
   if words.size > schema.max_fields { fail Refusal.limit }
   fields = words.map(word => parse_field(word))
-  if Set.of(fields.map(field => field.name)).size < fields.size { fail Refusal.name_in_use }
+  check_distinct(fields.map(field => field.name))
   RecordType { name: parse_name(name), fields }
 }
 

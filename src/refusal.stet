@@ -4,6 +4,13 @@ pub table Refusal | message: Str {
   syntax          | "the command is malformed"
   bad_name        | "a name is a letter, then up to 31 letters, digits, hyphens or underscores"
   name_in_use     | "that name is already in use"
+  bad_value       | "a value is a 64-bit integer, or up to 4000 bytes of text in quotes"
+  no_such_type    | "there is no record type with that name"
+  no_such_field   | "the record type has no field with that name"
+  wrong_kind      | "that field holds the other kind of value"
+  no_position     | "there is no current position to start from"
+  not_found       | "there is no such record"
+  end             | "there are no more records that way"
   limit           | "that would go over one of the server's limits"
   busy            | "another session is changing the database"
 }

@@ -1,11 +1,29 @@
 // The wording of what the server sends.
 import ./database { Database }
+import ./ids { RecordId }
 import ./refusal { Refusal }
 import ./schema { RecordType }
+import ./syntax
 
 pub const ok = "OK\n"
 
 pub fn refused(reason: Refusal) -> Text { "ERR {reason.name} {reason.message}\n" }
+
+fn id_text(database: Database, id: RecordId) -> Text {
+  "{database.record_types[id.type_index].name}#{id.number}"
+}
+
+pub fn stored(database: Database, id: RecordId) -> Text { "OK {id_text(database, id)}\n" }
+
+pub fn record(database: Database, id: RecordId) -> Text {
+  fields = database.record_types[id.type_index].fields
+  var reply = "OK {id_text(database, id)}"
+  for at, value in database.values(id) {
+    reply.add(" {fields[at].name}={syntax.value_text(value)}")
+  }
+
+  reply + "\n"
+}
 
 // The commands that would define the same schema again.
 pub fn schema_listing(database: Database) -> Text {

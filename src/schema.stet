@@ -1,7 +1,9 @@
 // What clients define: record types and their fields.
+import ./refusal { Refusal }
 
 pub const max_record_types = 250
 pub const max_fields = 250
+const max_text_size = 4_000
 
 pub type Name = Text where is_name(it)
 
@@ -14,3 +16,39 @@ fn is_name(text: Str) -> Bool {
 pub type FieldKind = number | text
 pub data Field { name: Name, kind: FieldKind }
 pub data RecordType { name: Name, fields: List<Field> }
+
+// It has no control characters, so a reply is always one line.
+pub type FieldText = Text
+  where it.size <= max_text_size and it.bytes.all(c => c >= ' ' and c != 127)
+
+pub type Value = number(Int) | text(FieldText)
+pub data Assignment { field: Name, value: Value }
+
+fn Value.kind(self) -> FieldKind {
+  match self {
+    :number(_) => :number
+    :text(_) => :text
+  }
+}
+
+// The values of a record that hasn't been given any.
+pub fn RecordType.blank(self) -> List<Value> {
+  @fields.map(field => match field.kind {
+    :number => Value.number(0)
+    :text => Value.text("")
+  })
+}
+
+pub fn RecordType.field_named(self, name: Name) -> Size {
+  @fields.find_where(field => field.name == name) else fail Refusal.no_such_field
+}
+
+pub fn RecordType.assign(self, take values: List<Value>, assignments: [Assignment]) -> List<Value> {
+  for assignment in assignments {
+    at = @field_named(assignment.field)
+    if assignment.value.kind() != @fields[at].kind { fail Refusal.wrong_kind }
+    values[at] = assignment.value
+  }
+
+  values
+}

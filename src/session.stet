@@ -1,22 +1,26 @@
 // One client's session. Nothing here waits or is shared, so its tests need no server.
+import ./commands { Workspace }
 import ./database { Database }
 import ./protocol { Command }
-import ./replies
 
-pub type Session { pub readonly database: Database }
+pub type Session { pub readonly workspace: Workspace = Workspace {} }
 
-pub fn Session.new() -> Session { Session { database: Database.new() } }
+pub fn Session.new() -> Session { Session {} }
 
 // Takes in what other sessions have committed.
-pub fn Session.catch_up(edit self, take latest: Database) { @database = latest }
+pub fn Session.catch_up(edit self, take latest: Database) { @workspace.database = latest }
 
 // Returns the reply.
 pub fn Session.run(edit self, command: Command) -> Text {
-  match command {
-    :query(:schema) => replies.schema_listing(@database)
-    :change(:define_record_type(definition)) => {
-      @database.define_record_type(definition)
-      replies.ok
-    }
+  // A command that's refused changes no record and moves no position.
+  claim if fails { identical(self, old self) }
+
+  var draft = copy @workspace
+  reply = match command {
+    :query(query) => draft.query(query)
+    :change(change) => draft.change(change)
   }
+
+  @workspace = draft
+  reply
 }

@@ -33,3 +33,44 @@ test "there are limits on record types and fields" {
   for i in 1..250 { expect session.send("DEFINE RECORD R{i}") == "OK" }
   expect session.send("DEFINE RECORD MORE") == "ERR limit"
 }
+
+test "a record is stored with blanks for the fields that it isn't given" {
+  var session = Session.new()
+  session.play("""
+    DEFINE RECORD PART NO:NUMBER NAME:TEXT
+    GET                            => ERR no_position
+    store part name="3"" Bolt"     => OK PART#1
+    GET                            => OK PART#1 NO=0 NAME="3"" Bolt"
+    STORE PART NO=-7               => OK PART#2
+    FIND CURRENT                   => OK PART#2 NO=-7 NAME=""
+    STORE PART NO="7"              => ERR wrong_kind
+    STORE PART NO=1 NO=2           => ERR name_in_use
+    STORE PART SIZE=1              => ERR no_such_field
+    STORE PART NO                  => ERR syntax
+    STORE TOOL                     => ERR no_such_type
+    """)
+}
+
+test "each record type is walked in the order it was stored, from a position of its own" {
+  var session = Session.new()
+  session.play("""
+    DEFINE RECORD A
+    DEFINE RECORD B
+    FIND FIRST A    => ERR end
+    FIND NEXT A     => ERR no_position
+    STORE A         => OK A#1
+    STORE B         => OK B#2
+    STORE A         => OK A#3
+    FIND FIRST A    => OK A#1
+    FIND PRIOR A    => ERR end
+    FIND LAST B     => OK B#2
+    FIND PRIOR B    => ERR end
+    FIND NEXT A     => OK A#3
+    FIND NEXT A     => ERR end
+    FIND CURRENT B  => OK B#2
+    FIND PRIOR A    => OK A#1
+    FIND ID A#3     => OK A#3
+    FIND ID A#2     => ERR not_found
+    FIND CURRENT A  => OK A#3
+    """)
+}

@@ -65,7 +65,7 @@ fn Client.run(edit self, command: Command) -> Text {
 fn Client.run_as_writer(edit self, command: Command) -> Text {
   semaphore.with_permit(Writers, max_wait_for_turn, () => {
     reply = @run(command)
-    @version = Committed.publish(@session.database)
+    @version = Committed.publish(@session.workspace.database)
     reply
   }) catch tasks.CancelReason(reason) {
     if reason is :timed_out { fail Refusal.busy }

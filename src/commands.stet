@@ -1,0 +1,65 @@
+// What each command does to the database and to a session's positions.
+import ./database { Database }
+import ./ids { RecordId }
+import ./positions { Positions }
+import ./protocol { Change, Query, Target }
+import ./refusal { Refusal }
+import ./replies
+
+// The database as one session sees it, and where that session is in it.
+pub data Workspace { database: Database = Database.new(), positions: Positions = Positions {} }
+
+// Returns the reply.
+pub fn Workspace.query(edit self, query: Query) -> Text {
+  match query {
+    :schema => replies.schema_listing(@database)
+    :get => replies.record(@database, @current())
+    :find(target) => {
+      id = @locate(target)
+      @positions.make_current(id)
+      replies.record(@database, id)
+    }
+  }
+}
+
+// Returns the reply.
+pub fn Workspace.change(edit self, change: Change) -> Text {
+  match change {
+    :define_record_type(definition) => {
+      @database.define_record_type(definition)
+      replies.ok
+    }
+    :store(type_name, assignments) => {
+      type_index = @database.type_named(type_name)
+      record_type = @database.record_types[type_index]
+      id = @database.store(type_index, record_type.assign(record_type.blank(), assignments))
+      @positions.make_current(id)
+      replies.stored(@database, id)
+    }
+  }
+}
+
+fn Workspace.current(self) -> RecordId { @positions.session else fail Refusal.no_position }
+
+fn Workspace.locate(self, target: Target) -> RecordId {
+  match target {
+    :current => @current()
+    :by_id(type_name, number) => {
+      id = RecordId { type_index: @database.type_named(type_name), number }
+      if not @database.has(id) { fail Refusal.not_found }
+      id
+    }
+    :in_type(type_name, step) => {
+      type_index = @database.type_named(type_name)
+      position = @positions.in_types.get(type_index)
+      match step {
+        :current => position else fail Refusal.no_position
+        :end(direction) => @database.end_of_type(type_index, direction) else fail Refusal.end
+        :neighbor(direction) => {
+          from = position else fail Refusal.no_position
+          @database.neighbor_in_type(from, direction) else fail Refusal.end
+        }
+      }
+    }
+  }
+}
