@@ -1,8 +1,9 @@
 // What each command does to the database and to a session's positions.
 import ./database { Database }
-import ./ids { RecordId }
+import ./ids { ChainIndex, RecordId, TypeIndex }
+import ./links { ChainPosition }
 import ./positions { Positions }
-import ./protocol { Change, Query, Target }
+import ./protocol { Change, Query, Step, Target }
 import ./refusal { Refusal }
 import ./replies
 
@@ -16,7 +17,7 @@ pub fn Workspace.query(edit self, query: Query) -> Text {
     :get => replies.record(@database, @current())
     :find(target) => {
       id = @locate(target)
-      @positions.make_current(id)
+      @positions.make_current(@database, id)
       replies.record(@database, id)
     }
   }
@@ -29,17 +30,26 @@ pub fn Workspace.change(edit self, change: Change) -> Text {
       @database.define_record_type(definition)
       replies.ok
     }
+    :define_chain_type(definition) => {
+      @database.define_chain_type(definition)
+      replies.ok
+    }
     :store(type_name, assignments) => {
       type_index = @database.type_named(type_name)
       record_type = @database.record_types[type_index]
-      id = @database.store(type_index, record_type.assign(record_type.blank(), assignments))
-      @positions.make_current(id)
+      values = record_type.assign(record_type.blank(), assignments)
+      id = @database.store(type_index, values, @positions.in_chains)
+      @positions.make_current(@database, id)
       replies.stored(@database, id)
     }
   }
 }
 
 fn Workspace.current(self) -> RecordId { @positions.session else fail Refusal.no_position }
+
+fn Workspace.position_in_chain(self, index: ChainIndex) -> ChainPosition {
+  @positions.in_chains.get(index) else fail Refusal.no_position
+}
 
 fn Workspace.locate(self, target: Target) -> RecordId {
   match target {
@@ -49,17 +59,34 @@ fn Workspace.locate(self, target: Target) -> RecordId {
       if not @database.has(id) { fail Refusal.not_found }
       id
     }
-    :in_type(type_name, step) => {
-      type_index = @database.type_named(type_name)
-      position = @positions.in_types.get(type_index)
-      match step {
-        :current => position else fail Refusal.no_position
-        :end(direction) => @database.end_of_type(type_index, direction) else fail Refusal.end
-        :neighbor(direction) => {
-          from = position else fail Refusal.no_position
-          @database.neighbor_in_type(from, direction) else fail Refusal.end
-        }
-      }
+    :in_type(type_name, step) => @step_in_type(@database.type_named(type_name), step)
+    :in_chain(chain_name, step) => @step_in_chain(@database.chain_named(chain_name), step)
+    :owner(chain_name) => @position_in_chain(@database.chain_named(chain_name)).owner
+  }
+}
+
+fn Workspace.step_in_type(self, type_index: TypeIndex, step: Step) -> RecordId {
+  position = @positions.in_types.get(type_index)
+  match step {
+    :current => position else fail Refusal.no_position
+    :end(direction) => @database.end_of_type(type_index, direction) else fail Refusal.end
+    :neighbor(direction) => {
+      from = position else fail Refusal.no_position
+      @database.neighbor_in_type(from, direction) else fail Refusal.end
     }
+  }
+}
+
+fn Workspace.step_in_chain(self, index: ChainIndex, step: Step) -> RecordId {
+  position = @position_in_chain(index)
+  links = @database.chains[index].links
+  match step {
+    :current => match position.place {
+      :at_owner => position.owner
+      :on(member) => member
+    }
+    :end(direction) =>
+      links.step(ChainPosition { ..position, place: :at_owner }, direction) else fail Refusal.end
+    :neighbor(direction) => links.step(position, direction) else fail Refusal.end
   }
 }

@@ -1,13 +1,16 @@
 // The whole database as one value.
-import ./ids { Direction, RecordId, TypeIndex }
+import ./chain { Chain }
+import ./ids { ChainIndex, Direction, RecordId, TypeIndex }
+import ./links { ChainPosition }
 import ./refusal { Refusal }
-import ./schema { Name, RecordType, Value }
+import ./schema { ChainType, Name, RecordType, Value }
 import ./tree { Tree }
 
 const max_records = 1_000_000
 
 pub type Database {
   pub readonly record_types: List<Frozen<RecordType>> = [],
+  pub readonly chains: List<Chain> = [],
   records: Tree<RecordId, List<Value>> = Tree.new(),
   record_count: Int = 0,
   last_number: Int = 0,
@@ -25,6 +28,26 @@ pub fn Database.define_record_type(edit self, take definition: RecordType) {
   if @record_types.any(other => other.name == definition.name) { fail Refusal.name_in_use }
   if @record_types.size >= schema.max_record_types { fail Refusal.limit }
   @record_types.push(Frozen.of(definition))
+}
+
+pub fn Database.chain_named(self, name: Name) -> ChainIndex {
+  @chains.find_where(chain => chain.definition.name == name) else fail Refusal.no_such_chain
+}
+
+pub fn Database.define_chain_type(edit self, definition: ChainType) {
+  if @chains.any(other => other.definition.name == definition.name) { fail Refusal.name_in_use }
+  if @chains.size >= schema.max_chain_types { fail Refusal.limit }
+  owner_type = @type_named(definition.owner)
+  member_type = @type_named(definition.member)
+
+  // A record would have two places in such a chain type, so its position would be ambiguous.
+  if owner_type == member_type { fail Refusal.same_type }
+
+  // Records that were stored earlier would have no owner.
+  needs_owners = definition.retention is :mandatory and definition.insertion is :automatic
+  if needs_owners and @end_of_type(member_type, :forward) is not none { fail Refusal.mandatory }
+
+  @chains.push(Chain.new(definition, owner_type, member_type))
 }
 
 // ## Reading records
@@ -54,12 +77,25 @@ pub fn Database.end_of_type(self, type_index: TypeIndex, direction: Direction) -
 
 // ## Changing records
 
-pub fn Database.store(edit self, type_index: TypeIndex, take values: List<Value>) -> RecordId {
+// In each automatic chain type, the new record joins the chain that the session's position is in.
+pub fn Database.store(
+  edit self,
+  type_index: TypeIndex,
+  take values: List<Value>,
+  positions: Map<ChainIndex, ChainPosition>,
+) -> RecordId {
   if @record_count >= max_records { fail Refusal.limit }
+  for index, chain in @chains {
+    if chain.connects_on_store(type_index) and not positions.has(index) { fail Refusal.no_position }
+  }
 
   @last_number += 1
   @record_count += 1
   id = RecordId { type_index, number: @last_number }
+  for index, edit chain in @chains {
+    if chain.connects_on_store(type_index) { chain.join(positions[index], id) }
+  }
+
   @records.put(id, values)
   id
 }

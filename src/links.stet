@@ -7,6 +7,14 @@ pub type Place = at_owner | on(member: RecordId)
 
 pub data ChainPosition { owner: RecordId, place: Place }
 
+// The member that a step forward starts from, or none if it starts from the owner.
+pub fn Place.anchor(self) -> RecordId? {
+  match self {
+    :at_owner => none
+    :on(member) => member
+  }
+}
+
 // The bound is the most that a list can hold, which would take decades of joining to reach.
 type JoinCount = Int where 0 <= it <= 1 << 48
 

@@ -1,7 +1,9 @@
 // Parses a line into a command. README.md has the grammar.
 import ./ids { Direction }
 import ./refusal { Refusal }
-import ./schema { Assignment, Field, FieldKind, Name, RecordType }
+import ./schema {
+  Assignment, ChainType, Field, FieldKind, Insertion, Name, Order, RecordType, Retention,
+}
 import ./syntax { parse_name }
 
 pub type Command = query(Query) | change(Change)
@@ -9,12 +11,20 @@ pub type Command = query(Query) | change(Change)
 // These leave the database alone.
 pub type Query = schema | get | find(Target)
 
-pub type Target = current | by_id(type_name: Name, number: Int) | in_type(Name, Step)
+pub type Target =
+  | current
+  | by_id(type_name: Name, number: Int)
+  | in_type(Name, Step)
+  | in_chain(Name, Step)
+  | owner(chain_name: Name)
 
 // FIRST is the end that a forward walk begins at, and LAST is the other.
 pub type Step = current | end(Direction) | neighbor(Direction)
 
-pub type Change = define_record_type(RecordType) | store(type_name: Name, List<Assignment>)
+pub type Change =
+  | define_record_type(RecordType)
+  | define_chain_type(ChainType)
+  | store(type_name: Name, List<Assignment>)
 
 pub fn parse(line: [u8]) -> Command {
   if not is_verb(line.words().first() else []) { fail Refusal.unknown_command }
@@ -39,6 +49,8 @@ fn parse_target(words: [Text]) -> Target {
       (type_name, digits) = id.cut('#')
       :by_id(parse_name(type_name), digits?.parse_digits(10) else fail Refusal.syntax)
     }
+    ["OWNER", "WITHIN", chain_name] => :owner(parse_name(chain_name))
+    [step, "WITHIN", chain_name] => :in_chain(parse_name(chain_name), parse_step(step))
     [step, type_name] => :in_type(parse_name(type_name), parse_step(step))
     else => fail Refusal.syntax
   }
@@ -58,6 +70,7 @@ fn parse_step(word: Str) -> Step {
 fn parse_change(words: [Text]) -> Change {
   match words {
     ["DEFINE", "RECORD", name, ..] => :define_record_type(parse_record_type(name, words[3..]))
+    ["DEFINE", "CHAIN", ..] => :define_chain_type(parse_chain_type(words[2..]))
     ["STORE", type_name, ..] => :store(parse_name(type_name), parse_assignments(words[2..]))
     else => fail Refusal.syntax
   }
@@ -94,4 +107,27 @@ fn parse_field(word: Str) -> Field {
   }
 
   Field { name: parse_name(name), kind }
+}
+
+fn parse_chain_type(words: [Text]) -> ChainType {
+  [name, "OWNER", owner, "MEMBER", member, retention, insertion, "ORDER", ..] =
+    words else fail Refusal.syntax
+  ChainType {
+    name: parse_name(name),
+    owner: parse_name(owner),
+    member: parse_name(member),
+    retention: Retention.from_name(retention.lower_ascii()) else fail Refusal.syntax,
+    insertion: Insertion.from_name(insertion.lower_ascii()) else fail Refusal.syntax,
+    order: parse_order(words[8..]),
+  }
+}
+
+fn parse_order(words: [Text]) -> Order {
+  match words {
+    ["FIRST"] => :first
+    ["LAST"] => :last
+    ["NEXT"] => :next
+    ["PRIOR"] => :prior
+    else => fail Refusal.syntax
+  }
 }

@@ -6,11 +6,14 @@ pub table Refusal | message: Str {
   name_in_use     | "that name is already in use"
   bad_value       | "a value is a 64-bit integer, or up to 4000 bytes of text in quotes"
   no_such_type    | "there is no record type with that name"
+  no_such_chain   | "there is no chain type with that name"
   no_such_field   | "the record type has no field with that name"
   wrong_kind      | "that field holds the other kind of value"
   no_position     | "there is no current position to start from"
   not_found       | "there is no such record"
   end             | "there are no more records that way"
+  same_type       | "a chain's owner and member have to be of different types"
+  mandatory       | "that would leave a mandatory member without an owner"
   limit           | "that would go over one of the server's limits"
   busy            | "another session is changing the database"
 }

@@ -2,7 +2,7 @@
 import ./database { Database }
 import ./ids { RecordId }
 import ./refusal { Refusal }
-import ./schema { RecordType }
+import ./schema { ChainType, Order, RecordType }
 import ./syntax
 
 pub const ok = "OK\n"
@@ -29,6 +29,7 @@ pub fn record(database: Database, id: RecordId) -> Text {
 pub fn schema_listing(database: Database) -> Text {
   var reply = ""
   for record_type in database.record_types { reply.add("{record_definition(record_type)}\n") }
+  for chain in database.chains { reply.add("{chain_definition(chain.definition)}\n") }
   reply + ok
 }
 
@@ -36,4 +37,19 @@ fn record_definition(record_type: RecordType) -> Text {
   var line = "DEFINE RECORD {record_type.name}"
   for field in record_type.fields { line.add(" {field.name}:{field.kind.name.upper_ascii()}") }
   line
+}
+
+fn chain_definition(chain: ChainType) -> Text {
+  membership = "{chain.retention.name} {chain.insertion.name}".upper_ascii()
+  "DEFINE CHAIN {chain.name} OWNER {chain.owner} MEMBER {chain.member} {membership}"
+    + " ORDER {order_text(chain.order)}"
+}
+
+fn order_text(order: Order) -> Text {
+  match order {
+    :first => "FIRST"
+    :last => "LAST"
+    :next => "NEXT"
+    :prior => "PRIOR"
+  }
 }

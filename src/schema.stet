@@ -1,7 +1,8 @@
-// What clients define: record types and their fields.
+// What clients define: record types, their fields, and the chain types that link them.
 import ./refusal { Refusal }
 
 pub const max_record_types = 250
+pub const max_chain_types = 250
 pub const max_fields = 250
 const max_text_size = 4_000
 
@@ -16,6 +17,24 @@ fn is_name(text: Str) -> Bool {
 pub type FieldKind = number | text
 pub data Field { name: Name, kind: FieldKind }
 pub data RecordType { name: Name, fields: List<Field> }
+
+pub data ChainType {
+  name: Name,
+  owner: Name,
+  member: Name,
+  retention: Retention,
+  insertion: Insertion,
+  order: Order,
+}
+
+// Whether a member may leave the chain without being erased.
+pub type Retention = mandatory | optional
+
+// Whether storing a record connects it.
+pub type Insertion = automatic | manual
+
+// Where a new member goes. `next` and `prior` are from the session's position in the chain.
+pub type Order = first | last | next | prior
 
 // It has no control characters, so a reply is always one line.
 pub type FieldText = Text

@@ -74,3 +74,93 @@ test "each record type is walked in the order it was stored, from a position of 
     FIND CURRENT A  => OK A#3
     """)
 }
+
+// A session in which customers own orders in the chain type ORDERS.
+fn shop(rules: Str) -> Session {
+  var session = Session.new()
+  session.play("""
+    DEFINE RECORD CUSTOMER
+    DEFINE RECORD ORDER
+    DEFINE CHAIN ORDERS OWNER CUSTOMER MEMBER ORDER {rules}
+    """)
+  session
+}
+
+// The numbers of an owner's members. It checks the backward walk too, and moves no position.
+fn Session.members(self, chain: Str, owner: Str) -> List<Int> {
+  forward = @walk(owner, "FIND NEXT WITHIN {chain}")
+  expect @walk(owner, "FIND PRIOR WITHIN {chain}") == forward.reversed()
+  forward
+}
+
+fn Session.walk(take self, owner: Str, step: Str) -> List<Int> {
+  expect @send("FIND ID {owner}").starts_with("OK")
+  var numbers = List<Int>()
+  loop {
+    reply = @send(step)
+    if reply == "ERR end" { return numbers }
+    numbers.push(reply.cut('#').1?.cut(' ').0.to_int() else panic("no record in {reply}"))
+  }
+}
+
+test "a chain is walked from the session's position, and stays there at its end" {
+  var session = shop("MANDATORY AUTOMATIC ORDER LAST")
+  session.play("""
+    STORE ORDER                 => ERR no_position
+    FIND FIRST WITHIN ORDERS    => ERR no_position
+    STORE CUSTOMER              => OK CUSTOMER#1
+    FIND FIRST WITHIN ORDERS    => ERR end
+    STORE ORDER                 => OK ORDER#2
+    STORE ORDER                 => OK ORDER#3
+    STORE CUSTOMER              => OK CUSTOMER#4
+    STORE ORDER                 => OK ORDER#5
+    FIND PRIOR WITHIN ORDERS    => ERR end
+    FIND OWNER WITHIN ORDERS    => OK CUSTOMER#4
+    FIND PRIOR ORDER            => OK ORDER#3
+    FIND FIRST WITHIN ORDERS    => OK ORDER#2
+    FIND NEXT WITHIN ORDERS     => OK ORDER#3
+    FIND NEXT WITHIN ORDERS     => ERR end
+    FIND CURRENT WITHIN ORDERS  => OK ORDER#3
+    FIND OWNER WITHIN ORDERS    => OK CUSTOMER#1
+    FIND LAST WITHIN ORDERS     => OK ORDER#3
+    FIND NEXT WITHIN LINES      => ERR no_such_chain
+    """)
+}
+
+test "a new member goes where the chain's order says" {
+  (order, expected) = each(
+    ("FIRST", [5, 4, 3, 2]),
+    ("LAST", [2, 3, 4, 5]),
+    ("NEXT", [5, 2, 4, 3]),
+    ("PRIOR", [3, 4, 2, 5]),
+  )
+  var session = shop("OPTIONAL AUTOMATIC ORDER {order}")
+  session.play("""
+    STORE CUSTOMER            => OK CUSTOMER#1
+    STORE ORDER               => OK ORDER#2
+    STORE ORDER               => OK ORDER#3
+    FIND ID ORDER#2           => OK ORDER#2
+    STORE ORDER               => OK ORDER#4
+    FIND OWNER WITHIN ORDERS  => OK CUSTOMER#1
+    STORE ORDER               => OK ORDER#5
+    """)
+  expect session.members("ORDERS", "CUSTOMER#1") == expected
+}
+
+test "a bad chain type is refused, and so is one that would make orphans of earlier records" {
+  var session = shop("MANDATORY MANUAL ORDER LAST")
+  session.play("""
+    STORE ORDER                                                                => OK ORDER#1
+    DEFINE CHAIN X OWNER CUSTOMER MEMBER ORDER MANDATORY AUTOMATIC ORDER LAST  => ERR mandatory
+    DEFINE CHAIN ORDERS OWNER CUSTOMER MEMBER ORDER OPTIONAL MANUAL ORDER LAST => ERR name_in_use
+    DEFINE CHAIN X OWNER ORDER MEMBER ORDER OPTIONAL MANUAL ORDER LAST         => ERR same_type
+    DEFINE CHAIN X OWNER SHOP MEMBER ORDER OPTIONAL MANUAL ORDER LAST          => ERR no_such_type
+    DEFINE CHAIN X OWNER CUSTOMER MEMBER ORDER ORDER LAST                      => ERR syntax
+    """)
+  expect session.send("SCHEMA").lines()[2]
+    == "DEFINE CHAIN ORDERS OWNER CUSTOMER MEMBER ORDER MANDATORY MANUAL ORDER LAST"
+
+  rest = "OWNER CUSTOMER MEMBER ORDER OPTIONAL AUTOMATIC ORDER LAST"
+  for i in 1..250 { expect session.send("DEFINE CHAIN C{i} {rest}") == "OK" }
+  expect session.send("DEFINE CHAIN MORE {rest}") == "ERR limit"
+}

@@ -1,0 +1,43 @@
+// One chain type: its definition, and the chains of all its owners.
+import ./ids { RecordId, TypeIndex }
+import ./links { ChainPosition, Links }
+import ./schema { ChainType }
+
+pub type Chain {
+  pub readonly definition: Frozen<ChainType>,
+  pub readonly owner_type: TypeIndex,
+  pub readonly member_type: TypeIndex,
+  pub readonly links: Links = Links.new(),
+}
+
+pub fn Chain.new(
+  take definition: ChainType,
+  owner_type: TypeIndex,
+  member_type: TypeIndex,
+) -> Chain {
+  Chain { definition: Frozen.of(definition), owner_type, member_type }
+}
+
+pub fn Chain.connects_on_store(self, type_index: TypeIndex) -> Bool {
+  type_index == @member_type and @definition.insertion is :automatic
+}
+
+// Where a record is in this chain type, if it's an owner or a member.
+pub fn Chain.position_of(self, id: RecordId) -> ChainPosition? {
+  if id.type_index == @owner_type { return ChainPosition { owner: id, place: :at_owner } }
+  if id.type_index != @member_type { return none }
+  ChainPosition { owner: try @links.owner_of(id), place: :on(id) }
+}
+
+// Adds a member to the chain that `position` is in, at the place that the order gives it.
+pub fn Chain.join(edit self, position: ChainPosition, member: RecordId) {
+  owner = position.owner
+  prior = match @definition.order {
+    :first => none
+    :last => @links.step(ChainPosition { owner, place: :at_owner }, :backward)
+    :next => position.place.anchor()
+    :prior => @links.step(position, :backward)
+  }
+
+  @links.insert(owner, prior, member)
+}
