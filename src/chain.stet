@@ -29,6 +29,10 @@ pub fn Chain.position_of(self, id: RecordId) -> ChainPosition? {
   ChainPosition { owner: try @links.owner_of(id), place: :on(id) }
 }
 
+pub fn Chain.members_of(self, owner: RecordId) -> List<RecordId> {
+  if owner.type_index == @owner_type { @links.walk(owner, :forward) } else { [] }
+}
+
 // Adds a member to the chain that `position` is in, at the place that the order gives it.
 pub fn Chain.join(edit self, position: ChainPosition, member: RecordId) {
   owner = position.owner
@@ -41,3 +45,6 @@ pub fn Chain.join(edit self, position: ChainPosition, member: RecordId) {
 
   @links.insert(owner, prior, member)
 }
+
+// Does nothing if it isn't a member.
+pub fn Chain.leave(edit self, member: RecordId) { @links.remove(member) }

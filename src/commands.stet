@@ -6,6 +6,7 @@ import ./positions { Positions }
 import ./protocol { Change, Query, Step, Target }
 import ./refusal { Refusal }
 import ./replies
+import ./schema { Name }
 
 // The database as one session sees it, and where that session is in it.
 pub data Workspace { database: Database = Database.new(), positions: Positions = Positions {} }
@@ -42,10 +43,42 @@ pub fn Workspace.change(edit self, change: Change) -> Text {
       @positions.make_current(@database, id)
       replies.stored(@database, id)
     }
+    :erase(type_name) => {
+      id = @current_as(type_name)
+      @edit_database(database => database.erase(id))
+      replies.erased(1)
+    }
   }
 }
 
-fn Workspace.current(self) -> RecordId { @positions.session else fail Refusal.no_position }
+// Moves on to a later version of the database.
+pub fn Workspace.advance_to(edit self, take later: Database) {
+  @positions.carry(@database, later)
+  @database = later
+}
+
+// For an edit that may take a member out of a chain.
+fn Workspace.edit_database(edit self, make_edit: fn(edit Database) fails Refusal) {
+  var later = copy @database
+  make_edit(edit later)
+  @advance_to(later)
+}
+
+fn Workspace.record_at(self, position: RecordId?) -> RecordId {
+  id = position else fail Refusal.no_position
+  if not @database.has(id) { fail Refusal.erased }
+  id
+}
+
+fn Workspace.current(self) -> RecordId { @record_at(@positions.session) }
+
+// The session's current record, for a command that names the type that it expects that to have.
+fn Workspace.current_as(self, type_name: Name) -> RecordId {
+  type_index = @database.type_named(type_name)
+  id = @current()
+  if id.type_index != type_index { fail Refusal.wrong_type }
+  id
+}
 
 fn Workspace.position_in_chain(self, index: ChainIndex) -> ChainPosition {
   @positions.in_chains.get(index) else fail Refusal.no_position
@@ -68,7 +101,7 @@ fn Workspace.locate(self, target: Target) -> RecordId {
 fn Workspace.step_in_type(self, type_index: TypeIndex, step: Step) -> RecordId {
   position = @positions.in_types.get(type_index)
   match step {
-    :current => position else fail Refusal.no_position
+    :current => @record_at(position)
     :end(direction) => @database.end_of_type(type_index, direction) else fail Refusal.end
     :neighbor(direction) => {
       from = position else fail Refusal.no_position
@@ -84,6 +117,7 @@ fn Workspace.step_in_chain(self, index: ChainIndex, step: Step) -> RecordId {
     :current => match position.place {
       :at_owner => position.owner
       :on(member) => member
+      :gap(_) => fail Refusal.erased
     }
     :end(direction) =>
       links.step(ChainPosition { ..position, place: :at_owner }, direction) else fail Refusal.end

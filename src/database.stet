@@ -99,3 +99,12 @@ pub fn Database.store(
   @records.put(id, values)
   id
 }
+
+pub fn Database.erase(edit self, id: RecordId) {
+  require @has(id)
+
+  if @chains.any(chain => not chain.members_of(id).is_empty()) { fail Refusal.has_members }
+  for edit chain in @chains { chain.leave(id) }
+  @records.remove(id)
+  @record_count -= 1
+}

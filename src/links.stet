@@ -2,8 +2,9 @@
 import ./ids { Direction, RecordId }
 import ./tree { Tree }
 
-// A place in one owner's chain.
-pub type Place = at_owner | on(member: RecordId)
+// A place in one owner's chain. A gap is where a member used to be: just after the member that it
+// names, or at the front.
+pub type Place = at_owner | on(member: RecordId) | gap(after: RecordId?)
 
 pub data ChainPosition { owner: RecordId, place: Place }
 
@@ -12,6 +13,7 @@ pub fn Place.anchor(self) -> RecordId? {
   match self {
     :at_owner => none
     :on(member) => member
+    :gap(after) => after
   }
 }
 
@@ -103,10 +105,11 @@ pub fn Links.step(self, from: ChainPosition, direction: Direction) -> RecordId? 
   }
 
   match (from.place, direction) {
-    (:at_owner, :forward) => @by_owner.get(from.owner)?.first
+    (:at_owner | :gap(none), :forward) => @by_owner.get(from.owner)?.first
     (:at_owner, :backward) => @by_owner.get(from.owner)?.last
-    (:on(member), :forward) => @link(member).next
+    (:on(member) | :gap(some(member)), :forward) => @link(member).next
     (:on(member), :backward) => @link(member).prior
+    (:gap(after), :backward) => after
   }
 }
 
@@ -134,6 +137,22 @@ pub fn Links.walk(self, owner: RecordId, direction: Direction) -> List<RecordId>
   }
 
   met
+}
+
+// Whether a member of `earlier`, which is an older version of these links, is still in its place.
+fn Links.has_kept(self, earlier: Links, member: RecordId) -> Bool {
+  @owner_of(member) == earlier.owner_of(member)
+}
+
+// Brings a place in `earlier` up to date. If its member has left, it becomes the gap after the
+// nearest earlier member that hasn't, so the next step skips nothing and repeats nothing.
+pub fn Links.carry(self, earlier: Links, place: Place) -> Place {
+  var anchor = place.anchor()
+  while anchor is some(member) and not @has_kept(earlier, member) {
+    anchor = earlier.link(member).prior
+  }
+
+  if anchor == place.anchor() { place } else { :gap(anchor) }
 }
 
 // ## Editing

@@ -28,6 +28,46 @@ test "when several sessions define one name at once, just one succeeds" {
   })
 }
 
+// CUSTOMER#1 owns ORDER#2 to ORDER#5.
+fn set_up_shop() {
+  definitions = """
+    DEFINE RECORD CUSTOMER
+    DEFINE RECORD ORDER
+    DEFINE CHAIN ORDERS OWNER CUSTOMER MEMBER ORDER MANDATORY AUTOMATIC ORDER LAST
+    """
+  expect send("setup", definitions) == "OK\nOK\nOK"
+  expect send("setup", "STORE CUSTOMER") == "OK CUSTOMER#1"
+  for number in 2..=5 { expect send("setup", "STORE ORDER") == "OK ORDER#{number}" }
+}
+
+test "a session keeps its place when another erases the records around it" {
+  with_server(() => {
+    set_up_shop()
+    for walker in ["forward", "backward"] { expect send(walker, "FIND ID ORDER#4") == "OK ORDER#4" }
+    for number in [4, 3] {
+      expect send("eraser", "FIND ID ORDER#{number}\nERASE ORDER") == "OK ORDER#{number}\nOK 1"
+    }
+
+    expect send("forward", "GET").starts_with("ERR erased ")
+    expect send("forward", "FIND NEXT WITHIN ORDERS") == "OK ORDER#5"
+    expect send("backward", "FIND PRIOR WITHIN ORDERS") == "OK ORDER#2"
+  })
+}
+
+test "when one session erases an owner as another stores its member, just one succeeds" {
+  with_server(() => {
+    simulate(only: [], () => {
+      set_up_shop()
+      expect send("eraser", "STORE CUSTOMER") == "OK CUSTOMER#6"
+      expect send("storer", "FIND LAST CUSTOMER") == "OK CUSTOMER#6"
+      (erase, store) =
+        tasks.all(() => send("eraser", "ERASE CUSTOMER"), () => send("storer", "STORE ORDER"))
+      expect (erase == "OK 1" and store.starts_with("ERR no_position "))
+        or (store == "OK ORDER#7" and erase.starts_with("ERR has_members "))
+    })
+  })
+}
+
 test "a malformed command is refused, and a line that isn't a command closes the connection" {
   with_server(() => {
     expect send("a", "DEFINE\nSCHEMA") == "ERR syntax the command is malformed\nOK"

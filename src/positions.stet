@@ -3,6 +3,8 @@ import ./database { Database }
 import ./ids { ChainIndex, RecordId, TypeIndex }
 import ./links { ChainPosition }
 
+// The session and the record types go on naming a record after it's erased, since its id still says
+// which records come before and after it.
 pub data Positions {
   session: RecordId? = none,
   in_types: Map<TypeIndex, RecordId> = Map(),
@@ -15,5 +17,13 @@ pub fn Positions.make_current(edit self, database: Database, id: RecordId) {
   @in_types[id.type_index] = id
   for index, chain in database.chains {
     if chain.position_of(id) is some(position) { @in_chains[index] = position }
+  }
+}
+
+// Brings positions in `before` up to date with `after`, whoever made the changes between them.
+pub fn Positions.carry(edit self, before: Database, after: Database) {
+  @in_chains.retain((_, position) => after.has(position.owner))
+  for index, edit position in @in_chains {
+    position.place = after.chains[index].links.carry(before.chains[index].links, position.place)
   }
 }

@@ -25,6 +25,7 @@ pub type Change =
   | define_record_type(RecordType)
   | define_chain_type(ChainType)
   | store(type_name: Name, List<Assignment>)
+  | erase(type_name: Name)
 
 pub fn parse(line: [u8]) -> Command {
   if not is_verb(line.words().first() else []) { fail Refusal.unknown_command }
@@ -38,7 +39,7 @@ pub fn parse(line: [u8]) -> Command {
   }
 }
 
-const verbs: List<Text> = ["DEFINE", "SCHEMA", "STORE", "FIND", "GET"]
+const verbs: List<Text> = ["DEFINE", "SCHEMA", "STORE", "FIND", "GET", "ERASE"]
 
 fn is_verb(word: [u8]) -> Bool { verbs.any(verb => word.equals_no_case_ascii(verb)) }
 
@@ -72,6 +73,7 @@ fn parse_change(words: [Text]) -> Change {
     ["DEFINE", "RECORD", name, ..] => :define_record_type(parse_record_type(name, words[3..]))
     ["DEFINE", "CHAIN", ..] => :define_chain_type(parse_chain_type(words[2..]))
     ["STORE", type_name, ..] => :store(parse_name(type_name), parse_assignments(words[2..]))
+    ["ERASE", type_name] => :erase(parse_name(type_name))
     else => fail Refusal.syntax
   }
 }

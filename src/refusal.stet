@@ -9,11 +9,14 @@ pub table Refusal | message: Str {
   no_such_chain   | "there is no chain type with that name"
   no_such_field   | "the record type has no field with that name"
   wrong_kind      | "that field holds the other kind of value"
+  wrong_type      | "the command is for a record of another type"
   no_position     | "there is no current position to start from"
+  erased          | "the current record has been erased, or has left the chain"
   not_found       | "there is no such record"
   end             | "there are no more records that way"
   same_type       | "a chain's owner and member have to be of different types"
   mandatory       | "that would leave a mandatory member without an owner"
+  has_members     | "the record still owns members"
   limit           | "that would go over one of the server's limits"
   busy            | "another session is changing the database"
 }

@@ -15,6 +15,8 @@ fn id_text(database: Database, id: RecordId) -> Text {
 
 pub fn stored(database: Database, id: RecordId) -> Text { "OK {id_text(database, id)}\n" }
 
+pub fn erased(count: Size) -> Text { "OK {count}\n" }
+
 pub fn record(database: Database, id: RecordId) -> Text {
   fields = database.record_types[id.type_index].fields
   var reply = "OK {id_text(database, id)}"

@@ -8,7 +8,7 @@ pub type Session { pub readonly workspace: Workspace = Workspace {} }
 pub fn Session.new() -> Session { Session {} }
 
 // Takes in what other sessions have committed.
-pub fn Session.catch_up(edit self, take latest: Database) { @workspace.database = latest }
+pub fn Session.catch_up(edit self, take latest: Database) { @workspace.advance_to(latest) }
 
 // Returns the reply.
 pub fn Session.run(edit self, command: Command) -> Text {

@@ -164,3 +164,58 @@ test "a bad chain type is refused, and so is one that would make orphans of earl
   for i in 1..250 { expect session.send("DEFINE CHAIN C{i} {rest}") == "OK" }
   expect session.send("DEFINE CHAIN MORE {rest}") == "ERR limit"
 }
+
+// CUSTOMER#1 owns ORDER#2, ORDER#3 and ORDER#4.
+fn shop_with_orders(rules: Str) -> Session {
+  var session = shop(rules)
+  expect session.send("STORE CUSTOMER") == "OK CUSTOMER#1"
+  for number in 2..=4 { expect session.send("STORE ORDER") == "OK ORDER#{number}" }
+  session
+}
+
+test "after an erase, the next and prior records are the erased one's neighbors" {
+  (erased, prior, next) = each(
+    (2, "ERR end", "OK ORDER#3"),
+    (3, "OK ORDER#2", "OK ORDER#4"),
+    (4, "OK ORDER#3", "ERR end"),
+  )
+  scope = each("WITHIN ORDERS", "ORDER")
+  (step, expected) = each(("PRIOR", prior), ("NEXT", next))
+  var session = shop_with_orders("MANDATORY AUTOMATIC ORDER LAST")
+  session.play("""
+    FIND ID ORDER#{erased}  => OK ORDER#{erased}
+    ERASE CUSTOMER          => ERR wrong_type
+    ERASE ORDER             => OK 1
+    ERASE ORDER             => ERR erased
+    GET                     => ERR erased
+    FIND CURRENT {scope}    => ERR erased
+    FIND {step} {scope}     => {expected}
+    """)
+}
+
+test "a new member fills the gap that an erased one left" {
+  var session = shop_with_orders("MANDATORY AUTOMATIC ORDER {each("NEXT", "PRIOR")}")
+  before = session.members("ORDERS", "CUSTOMER#1")
+  erased = each(2..=4)
+  session.play("""
+    FIND ID ORDER#{erased}  => OK ORDER#{erased}
+    ERASE ORDER             => OK 1
+    STORE ORDER             => OK ORDER#5
+    """)
+  expect session.members("ORDERS", "CUSTOMER#1") == before.map(n => if n == erased { 5 } else { n })
+}
+
+test "an owner can be erased once a loop has erased its members" {
+  var session = shop_with_orders("OPTIONAL AUTOMATIC ORDER LAST")
+  session.play("""
+    FIND OWNER WITHIN ORDERS  => OK CUSTOMER#1
+    ERASE CUSTOMER            => ERR has_members
+    """)
+  while session.send("FIND NEXT WITHIN ORDERS") != "ERR end" { session.play("ERASE ORDER => OK 1") }
+  session.play("""
+    FIND OWNER WITHIN ORDERS  => OK CUSTOMER#1
+    ERASE CUSTOMER            => OK 1
+    FIND NEXT WITHIN ORDERS   => ERR no_position
+    STORE ORDER               => ERR no_position
+    """)
+}
