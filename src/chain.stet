@@ -48,3 +48,12 @@ pub fn Chain.join(edit self, position: ChainPosition, member: RecordId) {
 
 // Does nothing if it isn't a member.
 pub fn Chain.leave(edit self, member: RecordId) { @links.remove(member) }
+
+// Takes a member out of its chain, and adds it to the one that `position` is in.
+pub fn Chain.rejoin(edit self, position: ChainPosition, member: RecordId) {
+  earlier = copy @links
+  @leave(member)
+
+  // The position may have been on this very member.
+  @join(ChainPosition { ..position, place: @links.carry(earlier, position.place) }, member)
+}

@@ -3,7 +3,7 @@ import ./database { Database }
 import ./ids { ChainIndex, RecordId, TypeIndex }
 import ./links { ChainPosition }
 import ./positions { Positions }
-import ./protocol { Change, Query, Step, Target }
+import ./protocol { Change, Linking, Query, Step, Target }
 import ./refusal { Refusal }
 import ./replies
 import ./schema { Name }
@@ -45,23 +45,38 @@ pub fn Workspace.change(edit self, change: Change) -> Text {
     }
     :erase(type_name) => {
       id = @current_as(type_name)
-      @edit_database(database => database.erase(id))
+      var later = copy @database
+      later.erase(id)
+      @advance_to(later)
       replies.erased(1)
     }
+    :link(linking, type_name, chain_name) => {
+      @link(linking, @database.type_named(type_name), @database.chain_named(chain_name))
+      replies.ok
+    }
   }
+}
+
+// This acts on the current record of a type and not of the session, so that a client can find the
+// member first and its new owner afterward.
+fn Workspace.link(edit self, linking: Linking, type_index: TypeIndex, index: ChainIndex) {
+  if type_index != @database.chains[index].member_type { fail Refusal.wrong_type }
+  id = @record_at(@positions.in_types.get(type_index))
+  var later = copy @database
+  match linking {
+    :connect => later.connect(index, @position_in_chain(index), id)
+    :disconnect => later.disconnect(index, id)
+    :reconnect => later.reconnect(index, @position_in_chain(index), id)
+  }
+
+  @advance_to(later)
+  @positions.make_current(@database, id)
 }
 
 // Moves on to a later version of the database.
 pub fn Workspace.advance_to(edit self, take later: Database) {
   @positions.carry(@database, later)
   @database = later
-}
-
-// For an edit that may take a member out of a chain.
-fn Workspace.edit_database(edit self, make_edit: fn(edit Database) fails Refusal) {
-  var later = copy @database
-  make_edit(edit later)
-  @advance_to(later)
 }
 
 fn Workspace.record_at(self, position: RecordId?) -> RecordId {

@@ -108,3 +108,27 @@ pub fn Database.erase(edit self, id: RecordId) {
   @records.remove(id)
   @record_count -= 1
 }
+
+// ## Changing membership
+
+fn Database.is_member(self, index: ChainIndex, id: RecordId) -> Bool {
+  @chains[index].links.owner_of(id) is not none
+}
+
+pub fn Database.connect(edit self, index: ChainIndex, position: ChainPosition, id: RecordId) {
+  require id.type_index == @chains[index].member_type
+
+  if @is_member(index, id) { fail Refusal.is_member }
+  @chains[index].join(position, id)
+}
+
+pub fn Database.disconnect(edit self, index: ChainIndex, id: RecordId) {
+  if not @is_member(index, id) { fail Refusal.not_member }
+  if @chains[index].definition.retention is :mandatory { fail Refusal.mandatory }
+  @chains[index].leave(id)
+}
+
+pub fn Database.reconnect(edit self, index: ChainIndex, position: ChainPosition, id: RecordId) {
+  if not @is_member(index, id) { fail Refusal.not_member }
+  @chains[index].rejoin(position, id)
+}

@@ -20,7 +20,8 @@ pub fn Place.anchor(self) -> RecordId? {
 // The bound is the most that a list can hold, which would take decades of joining to reach.
 type JoinCount = Int where 0 <= it <= 1 << 48
 
-data Link { owner: RecordId, prior: RecordId?, next: RecordId? }
+// `serial` tells a member that has stayed in its place from one that has left and joined again.
+data Link { owner: RecordId, prior: RecordId?, next: RecordId?, serial: JoinCount }
 data Ends { first: RecordId?, last: RecordId? }
 
 // `order` lists each owner's members. Only proofs have it, and the claims tie the pointers to it.
@@ -141,7 +142,8 @@ pub fn Links.walk(self, owner: RecordId, direction: Direction) -> List<RecordId>
 
 // Whether a member of `earlier`, which is an older version of these links, is still in its place.
 fn Links.has_kept(self, earlier: Links, member: RecordId) -> Bool {
-  @owner_of(member) == earlier.owner_of(member)
+  was = earlier.link(member)
+  @by_member.get(member) is some(link) and link.owner == was.owner and link.serial == was.serial
 }
 
 // Brings a place in `earlier` up to date. If its member has left, it becomes the gap after the
@@ -177,7 +179,7 @@ pub fn Links.insert(edit self, owner: RecordId, prior: RecordId?, member: Record
 
   next = if prior is some(id) { @link(id).next } else { @by_owner.get(owner)?.first }
   @join_count += 1
-  @by_member.put(member, Link { owner, prior, next })
+  @by_member.put(member, Link { owner, prior, next, serial: @join_count })
   tie(edit @by_member, edit @by_owner, owner, prior, member)
   tie(edit @by_member, edit @by_owner, owner, member, next)
 
@@ -223,6 +225,7 @@ fn tie(
       none => by_member.at(id) is none
       some(was) => by_member.at(id) is some(link)
         and link.owner == was.owner
+        and link.serial == was.serial
         and link.next == (if prior == id { next } else { was.next })
         and link.prior == (if next == id { prior } else { was.prior })
     }

@@ -54,6 +54,16 @@ test "a session keeps its place when another erases the records around it" {
   })
 }
 
+test "a session's position doesn't follow a member that another session moves" {
+  with_server(() => {
+    set_up_shop()
+    expect send("walker", "FIND ID ORDER#3") == "OK ORDER#3"
+    expect send("mover", "FIND ID ORDER#3\nRECONNECT ORDER WITHIN ORDERS") == "OK ORDER#3\nOK"
+    expect send("walker", "FIND NEXT WITHIN ORDERS") == "OK ORDER#4"
+    expect send("walker", "FIND LAST WITHIN ORDERS") == "OK ORDER#3"
+  })
+}
+
 test "when one session erases an owner as another stores its member, just one succeeds" {
   with_server(() => {
     simulate(only: [], () => {

@@ -26,6 +26,9 @@ pub type Change =
   | define_chain_type(ChainType)
   | store(type_name: Name, List<Assignment>)
   | erase(type_name: Name)
+  | link(Linking, type_name: Name, chain_name: Name)
+
+pub type Linking = connect | disconnect | reconnect
 
 pub fn parse(line: [u8]) -> Command {
   if not is_verb(line.words().first() else []) { fail Refusal.unknown_command }
@@ -39,7 +42,9 @@ pub fn parse(line: [u8]) -> Command {
   }
 }
 
-const verbs: List<Text> = ["DEFINE", "SCHEMA", "STORE", "FIND", "GET", "ERASE"]
+const verbs: List<Text> = [
+  "DEFINE", "SCHEMA", "STORE", "FIND", "GET", "ERASE", "CONNECT", "DISCONNECT", "RECONNECT",
+]
 
 fn is_verb(word: [u8]) -> Bool { verbs.any(verb => word.equals_no_case_ascii(verb)) }
 
@@ -74,6 +79,11 @@ fn parse_change(words: [Text]) -> Change {
     ["DEFINE", "CHAIN", ..] => :define_chain_type(parse_chain_type(words[2..]))
     ["STORE", type_name, ..] => :store(parse_name(type_name), parse_assignments(words[2..]))
     ["ERASE", type_name] => :erase(parse_name(type_name))
+    ["CONNECT", member, "TO", chain] => :link(:connect, parse_name(member), parse_name(chain))
+    ["DISCONNECT", member, "FROM", chain] =>
+      :link(:disconnect, parse_name(member), parse_name(chain))
+    ["RECONNECT", member, "WITHIN", chain] =>
+      :link(:reconnect, parse_name(member), parse_name(chain))
     else => fail Refusal.syntax
   }
 }

@@ -219,3 +219,45 @@ test "an owner can be erased once a loop has erased its members" {
     STORE ORDER               => ERR no_position
     """)
 }
+
+test "a manual member is connected on request, and an optional one can leave again" {
+  var session = shop_with_orders("OPTIONAL MANUAL ORDER LAST")
+  session.play("""
+    DISCONNECT ORDER FROM ORDERS   => ERR not_member
+    RECONNECT ORDER WITHIN ORDERS  => ERR not_member
+    CONNECT CUSTOMER TO ORDERS     => ERR wrong_type
+    CONNECT ORDER TO ORDERS
+    CONNECT ORDER TO ORDERS        => ERR is_member
+    FIND FIRST ORDER               => OK ORDER#2
+    CONNECT ORDER TO ORDERS
+    FIND PRIOR WITHIN ORDERS       => OK ORDER#4
+    DISCONNECT ORDER FROM ORDERS
+    GET                            => OK ORDER#4
+    FIND NEXT WITHIN ORDERS        => OK ORDER#2
+    """)
+  expect session.members("ORDERS", "CUSTOMER#1") == [2]
+}
+
+test "a mandatory member can move to another owner, but can't be left with none" {
+  var session = shop_with_orders("MANDATORY AUTOMATIC ORDER LAST")
+  session.play("""
+    FIND ID ORDER#3                => OK ORDER#3
+    DISCONNECT ORDER FROM ORDERS   => ERR mandatory
+    STORE CUSTOMER                 => OK CUSTOMER#5
+    RECONNECT ORDER WITHIN ORDERS
+    GET                            => OK ORDER#3
+    FIND OWNER WITHIN ORDERS       => OK CUSTOMER#5
+    """)
+  expect session.members("ORDERS", "CUSTOMER#1") == [2, 4]
+  expect session.members("ORDERS", "CUSTOMER#5") == [3]
+}
+
+test "a member can be reconnected from a position on itself" {
+  (order, expected) = each(("FIRST", [3, 4, 2]), ("LAST", [2, 4, 3]), ("NEXT", [2, 3, 4]))
+  var session = shop_with_orders("MANDATORY AUTOMATIC ORDER {order}")
+  session.play("""
+    FIND ID ORDER#3                => OK ORDER#3
+    RECONNECT ORDER WITHIN ORDERS
+    """)
+  expect session.members("ORDERS", "CUSTOMER#1") == expected
+}
