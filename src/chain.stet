@@ -33,6 +33,10 @@ pub fn Chain.members_of(self, owner: RecordId) -> List<RecordId> {
   if owner.type_index == @owner_type { @links.walk(owner, :forward) } else { [] }
 }
 
+pub fn Chain.has_members(self, owner: RecordId) -> Bool {
+  @links.step(ChainPosition { owner, place: :at_owner }, :forward) is not none
+}
+
 // Adds a member to the chain that `position` is in, at the place that the order gives it.
 pub fn Chain.join(edit self, position: ChainPosition, member: RecordId) {
   owner = position.owner
@@ -56,4 +60,12 @@ pub fn Chain.rejoin(edit self, position: ChainPosition, member: RecordId) {
 
   // The position may have been on this very member.
   @join(ChainPosition { ..position, place: @links.carry(earlier, position.place) }, member)
+}
+
+// Removes every link that has one of these records at either end.
+pub fn Chain.forget(edit self, erased: Set<RecordId>) {
+  for id in erased {
+    if id.type_index == @member_type { @leave(id) }
+    for member in @members_of(id) { @leave(member) }
+  }
 }

@@ -43,12 +43,12 @@ pub fn Workspace.change(edit self, change: Change) -> Text {
       @positions.make_current(@database, id)
       replies.stored(@database, id)
     }
-    :erase(type_name) => {
+    :erase(type_name, reach) => {
       id = @current_as(type_name)
       var later = copy @database
-      later.erase(id)
+      count = later.erase(id, reach)
       @advance_to(later)
-      replies.erased(1)
+      replies.erased(count)
     }
     :link(linking, type_name, chain_name) => {
       @link(linking, @database.type_named(type_name), @database.chain_named(chain_name))

@@ -1,4 +1,5 @@
 // The whole database as one value.
+import ./cascade { Reach }
 import ./chain { Chain }
 import ./ids { ChainIndex, Direction, RecordId, TypeIndex }
 import ./links { ChainPosition }
@@ -100,13 +101,17 @@ pub fn Database.store(
   id
 }
 
-pub fn Database.erase(edit self, id: RecordId) {
-  require @has(id)
+// Returns the number of records that were erased.
+pub fn Database.erase(edit self, root: RecordId, reach: Reach) -> Size {
+  require @has(root)
 
-  if @chains.any(chain => not chain.members_of(id).is_empty()) { fail Refusal.has_members }
-  for edit chain in @chains { chain.leave(id) }
-  @records.remove(id)
-  @record_count -= 1
+  if reach is :alone and @chains.any(chain => chain.has_members(root)) { fail Refusal.has_members }
+
+  doomed = cascade.doomed_with(@chains, root, reach)
+  for edit chain in @chains { chain.forget(doomed) }
+  for id in doomed { @records.remove(id) }
+  @record_count -= doomed.size
+  doomed.size
 }
 
 // ## Changing membership

@@ -1,4 +1,5 @@
 // Parses a line into a command. README.md has the grammar.
+import ./cascade { Reach }
 import ./ids { Direction }
 import ./refusal { Refusal }
 import ./schema {
@@ -25,7 +26,7 @@ pub type Change =
   | define_record_type(RecordType)
   | define_chain_type(ChainType)
   | store(type_name: Name, List<Assignment>)
-  | erase(type_name: Name)
+  | erase(type_name: Name, Reach)
   | link(Linking, type_name: Name, chain_name: Name)
 
 pub type Linking = connect | disconnect | reconnect
@@ -78,7 +79,10 @@ fn parse_change(words: [Text]) -> Change {
     ["DEFINE", "RECORD", name, ..] => :define_record_type(parse_record_type(name, words[3..]))
     ["DEFINE", "CHAIN", ..] => :define_chain_type(parse_chain_type(words[2..]))
     ["STORE", type_name, ..] => :store(parse_name(type_name), parse_assignments(words[2..]))
-    ["ERASE", type_name] => :erase(parse_name(type_name))
+    ["ERASE", type_name] => :erase(parse_name(type_name), :alone)
+    ["ERASE", type_name, "PERMANENT"] => :erase(parse_name(type_name), :permanent)
+    ["ERASE", type_name, "SELECTIVE"] => :erase(parse_name(type_name), :selective)
+    ["ERASE", type_name, "ALL"] => :erase(parse_name(type_name), :all)
     ["CONNECT", member, "TO", chain] => :link(:connect, parse_name(member), parse_name(chain))
     ["DISCONNECT", member, "FROM", chain] =>
       :link(:disconnect, parse_name(member), parse_name(chain))

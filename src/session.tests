@@ -261,3 +261,47 @@ test "a member can be reconnected from a position on itself" {
     """)
   expect session.members("ORDERS", "CUSTOMER#1") == expected
 }
+
+test "each kind of erase reaches as far as it says" {
+  (reach, count, note_4, note_6) = each(
+    ("PERMANENT", 3, "OK NOTE#4", "OK NOTE#6"),
+    ("SELECTIVE", 4, "ERR not_found", "OK NOTE#6"),
+    ("ALL", 5, "ERR not_found", "ERR not_found"),
+  )
+
+  // Both notes belong to ORDER#2. The first is about CUSTOMER#1, and the second about CUSTOMER#5.
+  var session = shop("MANDATORY AUTOMATIC ORDER LAST")
+  session.play("""
+    DEFINE RECORD LINE
+    DEFINE RECORD NOTE
+    DEFINE CHAIN LINES OWNER ORDER MEMBER LINE MANDATORY AUTOMATIC ORDER LAST
+    DEFINE CHAIN NOTES OWNER ORDER MEMBER NOTE OPTIONAL AUTOMATIC ORDER LAST
+    DEFINE CHAIN ABOUT OWNER CUSTOMER MEMBER NOTE OPTIONAL AUTOMATIC ORDER LAST
+    STORE CUSTOMER          => OK CUSTOMER#1
+    STORE ORDER             => OK ORDER#2
+    STORE LINE              => OK LINE#3
+    STORE NOTE              => OK NOTE#4
+    STORE CUSTOMER          => OK CUSTOMER#5
+    STORE NOTE              => OK NOTE#6
+    FIND FIRST CUSTOMER     => OK CUSTOMER#1
+    ERASE CUSTOMER {reach}  => OK {count}
+    FIND FIRST ORDER        => ERR end
+    FIND FIRST LINE         => ERR end
+    FIND ID NOTE#4          => {note_4}
+    FIND ID NOTE#6          => {note_6}
+    FIND OWNER WITHIN NOTES => ERR no_position
+    """)
+  expect session.members("ABOUT", "CUSTOMER#5") == if reach == "ALL" { List<Int>() } else { [6] }
+}
+
+test "records that own each other are erased together" {
+  var session = shop_with_orders("MANDATORY AUTOMATIC ORDER LAST")
+  session.play("""
+    DEFINE CHAIN WON-BY OWNER ORDER MEMBER CUSTOMER MANDATORY MANUAL ORDER LAST
+    FIND LAST ORDER             => OK ORDER#4
+    CONNECT CUSTOMER TO WON-BY
+    FIND OWNER WITHIN WON-BY    => OK ORDER#4
+    ERASE ORDER                 => ERR has_members
+    ERASE ORDER PERMANENT       => OK 4
+    """)
+}
