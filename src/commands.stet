@@ -43,6 +43,13 @@ pub fn Workspace.change(edit self, change: Change) -> Text {
       @positions.make_current(@database, id)
       replies.stored(@database, id)
     }
+    :modify(type_name, assignments) => {
+      id = @current_as(type_name)
+      values = @database.record_types[id.type_index].assign(@database.values(id), assignments)
+      @database.modify(id, values)
+      @positions.make_current(@database, id)
+      replies.ok
+    }
     :erase(type_name, reach) => {
       id = @current_as(type_name)
       var later = copy @database
@@ -107,6 +114,7 @@ fn Workspace.locate(self, target: Target) -> RecordId {
       if not @database.has(id) { fail Refusal.not_found }
       id
     }
+    :by_key(type_name, value) => @database.find_by_key(@database.type_named(type_name), value)
     :in_type(type_name, step) => @step_in_type(@database.type_named(type_name), step)
     :in_chain(chain_name, step) => @step_in_chain(@database.chain_named(chain_name), step)
     :owner(chain_name) => @position_in_chain(@database.chain_named(chain_name)).owner

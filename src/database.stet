@@ -4,7 +4,7 @@ import ./chain { Chain }
 import ./ids { ChainIndex, Direction, RecordId, TypeIndex }
 import ./links { ChainPosition }
 import ./refusal { Refusal }
-import ./schema { ChainType, Name, RecordType, Value }
+import ./schema { ChainType, Name, RecordType, SortKey, Value }
 import ./tree { Tree }
 
 const max_records = 1_000_000
@@ -13,6 +13,7 @@ pub type Database {
   pub readonly record_types: List<Frozen<RecordType>> = [],
   pub readonly chains: List<Chain> = [],
   records: Tree<RecordId, List<Value>> = Tree.new(),
+  by_key: Tree<(TypeIndex, SortKey), RecordId> = Tree.new(),
   record_count: Int = 0,
   last_number: Int = 0,
 }
@@ -76,6 +77,23 @@ pub fn Database.end_of_type(self, type_index: TypeIndex, direction: Direction) -
   @neighbor_in_type(RecordId { type_index, number }, direction)
 }
 
+// ## Keys
+
+pub fn Database.find_by_key(self, type_index: TypeIndex, value: Value) -> RecordId {
+  record_type = @record_types[type_index]
+  record_type.fields[record_type.key else fail Refusal.no_key].check(value)
+  @by_key.get((type_index, value.sort_key())) else fail Refusal.not_found
+}
+
+// Where `by_key` has a record with these values, if its type has a key.
+fn key_of(
+  record_types: [Frozen<RecordType>],
+  type_index: TypeIndex,
+  values: [Value],
+) -> (TypeIndex, SortKey)? {
+  (type_index, values[try record_types[type_index].key].sort_key())
+}
+
 // ## Changing records
 
 // In each automatic chain type, the new record joins the chain that the session's position is in.
@@ -90,6 +108,9 @@ pub fn Database.store(
     if chain.connects_on_store(type_index) and not positions.has(index) { fail Refusal.no_position }
   }
 
+  key = key_of(@record_types, type_index, values)
+  if key is some(wanted) and @by_key.has(wanted) { fail Refusal.duplicate }
+
   @last_number += 1
   @record_count += 1
   id = RecordId { type_index, number: @last_number }
@@ -97,8 +118,22 @@ pub fn Database.store(
     if chain.connects_on_store(type_index) { chain.join(positions[index], id) }
   }
 
+  if key is some(new_key) { @by_key.put(new_key, id) }
   @records.put(id, values)
   id
+}
+
+pub fn Database.modify(edit self, id: RecordId, take values: List<Value>) {
+  was = @values(id)
+  if key_of(@record_types, id.type_index, was) is some(old_key)
+      and key_of(@record_types, id.type_index, values) is some(new_key)
+      and new_key != old_key {
+    if @by_key.has(new_key) { fail Refusal.duplicate }
+    @by_key.remove(old_key)
+    @by_key.put(new_key, id)
+  }
+
+  @records.put(id, values)
 }
 
 // Returns the number of records that were erased.
@@ -109,7 +144,12 @@ pub fn Database.erase(edit self, root: RecordId, reach: Reach) -> Size {
 
   doomed = cascade.doomed_with(@chains, root, reach)
   for edit chain in @chains { chain.forget(doomed) }
-  for id in doomed { @records.remove(id) }
+  for id in doomed {
+    values = @records.get(id) else panic("a chain's members exist")
+    if key_of(@record_types, id.type_index, values) is some(key) { @by_key.remove(key) }
+    @records.remove(id)
+  }
+
   @record_count -= doomed.size
   doomed.size
 }

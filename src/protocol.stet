@@ -3,7 +3,7 @@ import ./cascade { Reach }
 import ./ids { Direction }
 import ./refusal { Refusal }
 import ./schema {
-  Assignment, ChainType, Field, FieldKind, Insertion, Name, Order, RecordType, Retention,
+  Assignment, ChainType, Field, FieldKind, Insertion, Name, Order, RecordType, Retention, Value,
 }
 import ./syntax { parse_name }
 
@@ -15,6 +15,7 @@ pub type Query = schema | get | find(Target)
 pub type Target =
   | current
   | by_id(type_name: Name, number: Int)
+  | by_key(type_name: Name, Value)
   | in_type(Name, Step)
   | in_chain(Name, Step)
   | owner(chain_name: Name)
@@ -26,6 +27,7 @@ pub type Change =
   | define_record_type(RecordType)
   | define_chain_type(ChainType)
   | store(type_name: Name, List<Assignment>)
+  | modify(type_name: Name, List<Assignment>)
   | erase(type_name: Name, Reach)
   | link(Linking, type_name: Name, chain_name: Name)
 
@@ -44,7 +46,8 @@ pub fn parse(line: [u8]) -> Command {
 }
 
 const verbs: List<Text> = [
-  "DEFINE", "SCHEMA", "STORE", "FIND", "GET", "ERASE", "CONNECT", "DISCONNECT", "RECONNECT",
+  "DEFINE", "SCHEMA", "STORE", "FIND", "GET", "MODIFY", "ERASE", "CONNECT", "DISCONNECT",
+  "RECONNECT",
 ]
 
 fn is_verb(word: [u8]) -> Bool { verbs.any(verb => word.equals_no_case_ascii(verb)) }
@@ -56,6 +59,7 @@ fn parse_target(words: [Text]) -> Target {
       (type_name, digits) = id.cut('#')
       :by_id(parse_name(type_name), digits?.parse_digits(10) else fail Refusal.syntax)
     }
+    ["KEY", type_name, value] => :by_key(parse_name(type_name), syntax.parse_value(value))
     ["OWNER", "WITHIN", chain_name] => :owner(parse_name(chain_name))
     [step, "WITHIN", chain_name] => :in_chain(parse_name(chain_name), parse_step(step))
     [step, type_name] => :in_type(parse_name(type_name), parse_step(step))
@@ -76,9 +80,17 @@ fn parse_step(word: Str) -> Step {
 
 fn parse_change(words: [Text]) -> Change {
   match words {
+    ["DEFINE", "RECORD", name, .., "KEY", key] => {
+      record_type = parse_record_type(name, words[3..words.size - 2])
+      :define_record_type(RecordType {
+        ..record_type,
+        key: record_type.field_named(parse_name(key)),
+      })
+    }
     ["DEFINE", "RECORD", name, ..] => :define_record_type(parse_record_type(name, words[3..]))
     ["DEFINE", "CHAIN", ..] => :define_chain_type(parse_chain_type(words[2..]))
     ["STORE", type_name, ..] => :store(parse_name(type_name), parse_assignments(words[2..]))
+    ["MODIFY", type_name, ..] => :modify(parse_name(type_name), parse_assignments(words[2..]))
     ["ERASE", type_name] => :erase(parse_name(type_name), :alone)
     ["ERASE", type_name, "PERMANENT"] => :erase(parse_name(type_name), :permanent)
     ["ERASE", type_name, "SELECTIVE"] => :erase(parse_name(type_name), :selective)
@@ -111,7 +123,7 @@ fn parse_record_type(name: Str, words: [Text]) -> RecordType {
   if words.size > schema.max_fields { fail Refusal.limit }
   fields = words.map(word => parse_field(word))
   check_distinct(fields.map(field => field.name))
-  RecordType { name: parse_name(name), fields }
+  RecordType { name: parse_name(name), fields, key: none }
 }
 
 fn parse_field(word: Str) -> Field {

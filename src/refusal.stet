@@ -16,6 +16,8 @@ pub table Refusal | message: Str {
   end             | "there are no more records that way"
   same_type       | "a chain's owner and member have to be of different types"
   mandatory       | "that would leave a mandatory member without an owner"
+  no_key          | "the record type has no key"
+  duplicate       | "another record of that type has that key"
   is_member       | "the record is already a member of that chain type"
   not_member      | "the record isn't a member of that chain type"
   has_members     | "the record still owns members"

@@ -38,6 +38,7 @@ pub fn schema_listing(database: Database) -> Text {
 fn record_definition(record_type: RecordType) -> Text {
   var line = "DEFINE RECORD {record_type.name}"
   for field in record_type.fields { line.add(" {field.name}:{field.kind.name.upper_ascii()}") }
+  if record_type.key is some(at) { line.add(" KEY {record_type.fields[at].name}") }
   line
 }
 

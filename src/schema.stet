@@ -16,7 +16,9 @@ fn is_name(text: Str) -> Bool {
 
 pub type FieldKind = number | text
 pub data Field { name: Name, kind: FieldKind }
-pub data RecordType { name: Name, fields: List<Field> }
+
+// `key` is the position of the field whose value no two records may share.
+pub data RecordType { name: Name, fields: List<Field>, key: Size? }
 
 pub data ChainType {
   name: Name,
@@ -43,11 +45,25 @@ pub type FieldText = Text
 pub type Value = number(Int) | text(FieldText)
 pub data Assignment { field: Name, value: Value }
 
+// A value in a form that can be compared with another from the same field.
+pub type SortKey = (Int, Text)
+
+pub fn Value.sort_key(self) -> SortKey {
+  match self {
+    :number(number) => (number, "")
+    :text(text) => (0, text)
+  }
+}
+
 fn Value.kind(self) -> FieldKind {
   match self {
     :number(_) => :number
     :text(_) => :text
   }
+}
+
+pub fn Field.check(self, value: Value) {
+  if value.kind() != @kind { fail Refusal.wrong_kind }
 }
 
 // The values of a record that hasn't been given any.
@@ -65,7 +81,7 @@ pub fn RecordType.field_named(self, name: Name) -> Size {
 pub fn RecordType.assign(self, take values: List<Value>, assignments: [Assignment]) -> List<Value> {
   for assignment in assignments {
     at = @field_named(assignment.field)
-    if assignment.value.kind() != @fields[at].kind { fail Refusal.wrong_kind }
+    @fields[at].check(assignment.value)
     values[at] = assignment.value
   }
 

@@ -305,3 +305,29 @@ test "records that own each other are erased together" {
     ERASE ORDER PERMANENT       => OK 4
     """)
 }
+
+test "a key finds its record, and belongs to one record at a time" {
+  var session = Session.new()
+  session.play("""
+    DEFINE RECORD PART CODE:TEXT KEY SIZE  => ERR no_such_field
+    DEFINE RECORD PART CODE:TEXT N:NUMBER KEY CODE
+    DEFINE RECORD TOOL CODE:TEXT KEY CODE
+    DEFINE RECORD NOTE
+    STORE PART CODE="a"   => OK PART#1
+    STORE PART CODE="a"   => ERR duplicate
+    STORE TOOL CODE="a"   => OK TOOL#2
+    STORE PART CODE="A"   => OK PART#3
+    MODIFY TOOL           => ERR wrong_type
+    MODIFY PART CODE="a"  => ERR duplicate
+    MODIFY PART N=5
+    MODIFY PART CODE="b"
+    FIND KEY PART "A"     => ERR not_found
+    FIND KEY PART "b"     => OK PART#3 CODE="b" N=5
+    FIND KEY PART 0       => ERR wrong_kind
+    FIND KEY NOTE 0       => ERR no_key
+    ERASE PART            => OK 1
+    FIND KEY PART "b"     => ERR not_found
+    STORE PART CODE="b"   => OK PART#4
+    """)
+  expect session.send("SCHEMA").lines()[0] == "DEFINE RECORD PART CODE:TEXT N:NUMBER KEY CODE"
+}
