@@ -1,21 +1,25 @@
 // One chain type: its definition, and the chains of all its owners.
 import ./ids { RecordId, TypeIndex }
 import ./links { ChainPosition, Links }
-import ./schema { ChainType }
+import ./schema { ChainType, Value }
+import ./sort_index { SortIndex }
 
 pub type Chain {
   pub readonly definition: Frozen<ChainType>,
   pub readonly owner_type: TypeIndex,
   pub readonly member_type: TypeIndex,
   pub readonly links: Links = Links.new(),
+  sort_field: Size?,  // Its position among the member's fields, if the chain is sorted.
+  sort_index: SortIndex = SortIndex.new(),
 }
 
 pub fn Chain.new(
   take definition: ChainType,
   owner_type: TypeIndex,
   member_type: TypeIndex,
+  sort_field: Size?,
 ) -> Chain {
-  Chain { definition: Frozen.of(definition), owner_type, member_type }
+  Chain { definition: Frozen.of(definition), owner_type, member_type, sort_field }
 }
 
 pub fn Chain.connects_on_store(self, type_index: TypeIndex) -> Bool {
@@ -38,28 +42,44 @@ pub fn Chain.has_members(self, owner: RecordId) -> Bool {
 }
 
 // Adds a member to the chain that `position` is in, at the place that the order gives it.
-pub fn Chain.join(edit self, position: ChainPosition, member: RecordId) {
+pub fn Chain.join(edit self, position: ChainPosition, member: RecordId, values: [Value]) {
   owner = position.owner
   prior = match @definition.order {
     :first => none
     :last => @links.step(ChainPosition { owner, place: :at_owner }, :backward)
     :next => position.place.anchor()
     :prior => @links.step(position, :backward)
+    :sorted(sorting, _) => {
+      value = values[@sort_field else panic("a sorted chain has a sort field")]
+      @sort_index.add(owner, member, value.sort_key(), sorting)
+    }
   }
 
   @links.insert(owner, prior, member)
 }
 
 // Does nothing if it isn't a member.
-pub fn Chain.leave(edit self, member: RecordId) { @links.remove(member) }
+pub fn Chain.leave(edit self, member: RecordId) {
+  @links.remove(member)
+  @sort_index.remove(member)
+}
 
 // Takes a member out of its chain, and adds it to the one that `position` is in.
-pub fn Chain.rejoin(edit self, position: ChainPosition, member: RecordId) {
+pub fn Chain.rejoin(edit self, position: ChainPosition, member: RecordId, values: [Value]) {
   earlier = copy @links
   @leave(member)
 
   // The position may have been on this very member.
-  @join(ChainPosition { ..position, place: @links.carry(earlier, position.place) }, member)
+  @join(ChainPosition { ..position, place: @links.carry(earlier, position.place) }, member, values)
+}
+
+// Moves a member to its new place, if the field that the chain is sorted by has changed.
+pub fn Chain.resort(edit self, id: RecordId, was: [Value], values: [Value]) {
+  field = @sort_field else return
+  owner = @links.owner_of(id) else return
+  if values[field] != was[field] {
+    @rejoin(ChainPosition { owner, place: :at_owner }, id, values)
+  }
 }
 
 // Removes every link that has one of these records at either end.

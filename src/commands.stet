@@ -46,7 +46,9 @@ pub fn Workspace.change(edit self, change: Change) -> Text {
     :modify(type_name, assignments) => {
       id = @current_as(type_name)
       values = @database.record_types[id.type_index].assign(@database.values(id), assignments)
-      @database.modify(id, values)
+      var later = copy @database
+      later.modify(id, values)
+      @advance_to(later)
       @positions.make_current(@database, id)
       replies.ok
     }

@@ -49,7 +49,13 @@ pub fn Database.define_chain_type(edit self, definition: ChainType) {
   needs_owners = definition.retention is :mandatory and definition.insertion is :automatic
   if needs_owners and @end_of_type(member_type, :forward) is not none { fail Refusal.mandatory }
 
-  @chains.push(Chain.new(definition, owner_type, member_type))
+  sort_field = if definition.order is :sorted(_, field) {
+    some(@record_types[member_type].field_named(field))
+  } else {
+    none
+  }
+
+  @chains.push(Chain.new(definition, owner_type, member_type, sort_field))
 }
 
 // ## Reading records
@@ -115,7 +121,7 @@ pub fn Database.store(
   @record_count += 1
   id = RecordId { type_index, number: @last_number }
   for index, edit chain in @chains {
-    if chain.connects_on_store(type_index) { chain.join(positions[index], id) }
+    if chain.connects_on_store(type_index) { chain.join(positions[index], id, values) }
   }
 
   if key is some(new_key) { @by_key.put(new_key, id) }
@@ -133,6 +139,7 @@ pub fn Database.modify(edit self, id: RecordId, take values: List<Value>) {
     @by_key.put(new_key, id)
   }
 
+  for edit chain in @chains { chain.resort(id, was, values) }
   @records.put(id, values)
 }
 
@@ -164,7 +171,8 @@ pub fn Database.connect(edit self, index: ChainIndex, position: ChainPosition, i
   require id.type_index == @chains[index].member_type
 
   if @is_member(index, id) { fail Refusal.is_member }
-  @chains[index].join(position, id)
+  values = @values(id)
+  @chains[index].join(position, id, values)
 }
 
 pub fn Database.disconnect(edit self, index: ChainIndex, id: RecordId) {
@@ -175,5 +183,6 @@ pub fn Database.disconnect(edit self, index: ChainIndex, id: RecordId) {
 
 pub fn Database.reconnect(edit self, index: ChainIndex, position: ChainPosition, id: RecordId) {
   if not @is_member(index, id) { fail Refusal.not_member }
-  @chains[index].rejoin(position, id)
+  values = @values(id)
+  @chains[index].rejoin(position, id, values)
 }

@@ -156,6 +156,8 @@ fn parse_order(words: [Text]) -> Order {
     ["LAST"] => :last
     ["NEXT"] => :next
     ["PRIOR"] => :prior
+    ["ASCENDING", field] => :sorted(:ascending, parse_name(field))
+    ["DESCENDING", field] => :sorted(:descending, parse_name(field))
     else => fail Refusal.syntax
   }
 }

@@ -54,5 +54,6 @@ fn order_text(order: Order) -> Text {
     :last => "LAST"
     :next => "NEXT"
     :prior => "PRIOR"
+    :sorted(sorting, field) => "{sorting.name.upper_ascii()} {field}"
   }
 }

@@ -36,7 +36,8 @@ pub type Retention = mandatory | optional
 pub type Insertion = automatic | manual
 
 // Where a new member goes. `next` and `prior` are from the session's position in the chain.
-pub type Order = first | last | next | prior
+pub type Order = first | last | next | prior | sorted(Sorting, field: Name)
+pub type Sorting = ascending | descending
 
 // It has no control characters, so a reply is always one line.
 pub type FieldText = Text

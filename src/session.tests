@@ -331,3 +331,30 @@ test "a key finds its record, and belongs to one record at a time" {
     """)
   expect session.send("SCHEMA").lines()[0] == "DEFINE RECORD PART CODE:TEXT N:NUMBER KEY CODE"
 }
+
+test "a sorted chain keeps ties in the order they joined, and moves a member whose field changes" {
+  var session = Session.new()
+  session.play("""
+    DEFINE RECORD BIN
+    DEFINE RECORD PART N:NUMBER T:TEXT
+    DEFINE CHAIN X OWNER BIN MEMBER PART OPTIONAL MANUAL ORDER ASCENDING Z  => ERR no_such_field
+    DEFINE CHAIN UP OWNER BIN MEMBER PART MANDATORY AUTOMATIC ORDER ASCENDING N
+    DEFINE CHAIN DOWN OWNER BIN MEMBER PART MANDATORY AUTOMATIC ORDER DESCENDING T
+    STORE BIN               => OK BIN#1
+    STORE PART N=10 T="10"  => OK PART#2
+    STORE PART N=9 T="9"    => OK PART#3
+    STORE PART N=10 T="10"  => OK PART#4
+    STORE PART N=-1         => OK PART#5
+    """)
+  expect session.members("UP", "BIN#1") == [5, 3, 2, 4]
+  expect session.members("DOWN", "BIN#1") == [3, 2, 4, 5]
+
+  session.play("""
+    FIND ID PART#2           => OK PART#2 N=10 T="10"
+    MODIFY PART N=10 T="a"
+    FIND NEXT WITHIN DOWN    => OK PART#3 N=9 T="9"
+    """)
+  expect session.members("UP", "BIN#1") == [5, 3, 2, 4]
+  expect session.members("DOWN", "BIN#1") == [2, 3, 4, 5]
+  expect session.send("SCHEMA").ends_with(" ORDER DESCENDING T\nOK")
+}
