@@ -1,6 +1,6 @@
 // These tests run the real main on a simulated network and clock.
 import tasks
-import server/scenarios { checkpoint, send_sigterm, write_bytes }
+import server/scenarios { checkpoint, close, send_sigterm, wait, write_bytes }
 
 with scenarios
 
@@ -26,6 +26,10 @@ test "when several sessions define one name at once, just one succeeds" {
     expect answers.count(answer => answer == "OK") == 1
     expect answers.count(answer => answer.starts_with("ERR name_in_use ")) == 2
   })
+}
+
+fn receive(connection: Str) -> Text {
+  write_bytes(connection, "", 1s).bytes().utf8_lossy().trim_end()
 }
 
 // CUSTOMER#1 owns ORDER#2 to ORDER#5.
@@ -74,6 +78,64 @@ test "when one session erases an owner as another stores its member, just one su
         tasks.all(() => send("eraser", "ERASE CUSTOMER"), () => send("storer", "STORE ORDER"))
       expect (erase == "OK 1" and store.starts_with("ERR no_position "))
         or (store == "OK ORDER#7" and erase.starts_with("ERR has_members "))
+    })
+  })
+}
+
+test "a transaction is hidden until it's committed, and other changes wait for it" {
+  with_server(() => {
+    set_up_shop()
+    expect send("a", "SAVEPOINT S\nSTORE CUSTOMER") == "OK\nOK CUSTOMER#6"
+    expect send("b", "FIND LAST CUSTOMER\nSTORE CUSTOMER") == "OK CUSTOMER#1"
+    expect send("a", each("COMMIT", "RELEASE S")) == "OK"
+    expect receive("b") == "OK CUSTOMER#7"
+    expect send("b", "FIND PRIOR CUSTOMER") == "OK CUSTOMER#6"
+  })
+}
+
+test "a change that waits five seconds is refused" {
+  with_server(() => {
+    expect send("a", "SAVEPOINT S") == "OK"
+    expect send("b", "DEFINE RECORD A") == ""
+    wait(4s)
+    expect receive("b").starts_with("ERR busy ")
+    expect send("a", "COMMIT") == "OK"
+    expect send("b", "DEFINE RECORD A") == "OK"
+  })
+}
+
+test "a transaction that's rolled back or abandoned leaves no trace for others" {
+  with_server(() => {
+    set_up_shop()
+    expect send("b", "FIND ID ORDER#3") == "OK ORDER#3"
+    expect send("a", "SAVEPOINT S\nFIND FIRST CUSTOMER\nERASE CUSTOMER ALL").ends_with("OK 5")
+    expect send("b", "GET") == "OK ORDER#3"
+    match each("roll back", "hang up", "talk nonsense", "fall silent") {
+      "roll back" => expect send("a", "ROLLBACK") == "OK"
+      "hang up" => close("a")
+      "talk nonsense" => expect send("a", "HELLO\nCOMMIT").starts_with("ERR unknown_command ")
+      else => {
+        wait(40m, jumps: 4)
+        expect send("b", "GET") == "OK ORDER#3"
+        wait(40m, jumps: 4)
+      }
+    }
+
+    expect send("b", "FIND NEXT WITHIN ORDERS\nSTORE ORDER") == "OK ORDER#4\nOK ORDER#6"
+  })
+}
+
+test "transactions at once lose no update, and a rollback undoes only its own" {
+  with_server(() => {
+    simulate(only: [], () => {
+      expect send("setup", "DEFINE RECORD TALLY N:NUMBER\nSTORE TALLY") == "OK\nOK TALLY#1"
+      _ = tasks.map(["COMMIT", "ROLLBACK", "RELEASE S"], ending => {
+        found = write_bytes(ending, "SAVEPOINT S\nFIND FIRST TALLY\n", 5s).bytes().utf8_lossy()
+        n = found.cut('=').1?.trim().to_int() else panic("no tally in {found}")
+        expect send(ending, "MODIFY TALLY N={n + 1}\n{ending}") == "OK\nOK"
+      })
+
+      expect send("setup", "GET") == "OK TALLY#1 N=2"
     })
   })
 }

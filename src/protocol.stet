@@ -7,7 +7,7 @@ import ./schema {
 }
 import ./syntax { parse_name }
 
-pub type Command = query(Query) | change(Change)
+pub type Command = query(Query) | change(Change) | control(Control)
 
 // These leave the database alone.
 pub type Query = schema | get | find(Target)
@@ -33,6 +33,8 @@ pub type Change =
 
 pub type Linking = connect | disconnect | reconnect
 
+pub type Control = savepoint(Name) | rollback_to(Name) | release(Name) | rollback | commit
+
 pub fn parse(line: [u8]) -> Command {
   if not is_verb(line.words().first() else []) { fail Refusal.unknown_command }
 
@@ -41,13 +43,18 @@ pub fn parse(line: [u8]) -> Command {
     ["SCHEMA"] => :query(:schema)
     ["GET"] => :query(:get)
     ["FIND", ..] => :query(:find(parse_target(words[1..])))
+    ["SAVEPOINT", name] => :control(:savepoint(parse_name(name)))
+    ["ROLLBACK", "TO", name] => :control(:rollback_to(parse_name(name)))
+    ["RELEASE", name] => :control(:release(parse_name(name)))
+    ["ROLLBACK"] => :control(:rollback)
+    ["COMMIT"] => :control(:commit)
     else => :change(parse_change(words))
   }
 }
 
 const verbs: List<Text> = [
   "DEFINE", "SCHEMA", "STORE", "FIND", "GET", "MODIFY", "ERASE", "CONNECT", "DISCONNECT",
-  "RECONNECT",
+  "RECONNECT", "SAVEPOINT", "ROLLBACK", "RELEASE", "COMMIT",
 ]
 
 fn is_verb(word: [u8]) -> Bool { verbs.any(verb => word.equals_no_case_ascii(verb)) }

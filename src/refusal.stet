@@ -21,6 +21,7 @@ pub table Refusal | message: Str {
   is_member       | "the record is already a member of that chain type"
   not_member      | "the record isn't a member of that chain type"
   has_members     | "the record still owns members"
+  no_savepoint    | "there is no such savepoint"
   limit           | "that would go over one of the server's limits"
   busy            | "another session is changing the database"
 }

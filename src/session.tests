@@ -358,3 +358,56 @@ test "a sorted chain keeps ties in the order they joined, and moves a member who
   expect session.members("DOWN", "BIN#1") == [2, 3, 4, 5]
   expect session.send("SCHEMA").ends_with(" ORDER DESCENDING T\nOK")
 }
+
+test "a savepoint restores records, definitions and every position, as often as it's asked to" {
+  var session = shop_with_orders("MANDATORY AUTOMATIC ORDER LAST")
+  session.play("""
+    FIND PRIOR WITHIN ORDERS  => OK ORDER#3
+    ERASE ORDER               => OK 1
+    SAVEPOINT A
+    """)
+  for _ in 0..2 {
+    session.play("""
+      DEFINE RECORD NOTE
+      STORE NOTE                => OK NOTE#5
+      FIND OWNER WITHIN ORDERS  => OK CUSTOMER#1
+      ERASE CUSTOMER ALL        => OK 3
+      ROLLBACK TO A
+      GET                       => ERR erased
+      FIND NEXT WITHIN ORDERS   => OK ORDER#4
+      ROLLBACK TO A
+      FIND PRIOR ORDER          => OK ORDER#2
+      """)
+  }
+}
+
+test "savepoints nest" {
+  var session = shop("OPTIONAL MANUAL ORDER LAST")
+  session.play("""
+    ROLLBACK       => ERR no_savepoint
+    COMMIT
+    SAVEPOINT A
+    STORE ORDER    => OK ORDER#1
+    SAVEPOINT B
+    STORE ORDER    => OK ORDER#2
+    SAVEPOINT A
+    STORE ORDER    => OK ORDER#3
+    ROLLBACK TO A
+    GET            => OK ORDER#2
+    RELEASE B
+    GET            => OK ORDER#2
+    ROLLBACK TO B  => ERR no_savepoint
+    SAVEPOINT C
+    ROLLBACK TO A
+    GET            => ERR no_position
+    RELEASE C      => ERR no_savepoint
+    STORE ORDER    => OK ORDER#1
+    SAVEPOINT D
+    ROLLBACK
+    FIND LAST ORDER => ERR end
+    """)
+  expect not session.is_in_transaction()
+
+  for _ in 0..1_000 { session.play("SAVEPOINT A") }
+  session.play("SAVEPOINT A => ERR limit")
+}

@@ -4,7 +4,6 @@ import semaphore
 import tasks
 import server/listener
 import ./protocol { Command }
-import ./refusal { Refusal }
 import ./replies
 import ./session { Session }
 import ./state { Committed, Writers }
@@ -26,11 +25,10 @@ type Client { session: Session = Session.new(), version: Int = 0 }
 pub fn handle_connection(edit connection: listener.Connection) {
   var client = Client {}
   while read_command(edit connection) is some(command) {
-    reply = match command {
-      :query(_) => client.run(command)
-      :change(_) => client.run_as_writer(command)
-    } catch Refusal(reason) {
-      replies.refused(reason)
+    reply = if command is :change(_) | :control(:savepoint(_)) {
+      client.take_turn(edit connection, command) else return
+    } else {
+      client.answer(command)
     }
 
     connection.send(reply)
@@ -53,23 +51,33 @@ fn read_command(edit connection: listener.Connection) -> Command? {
   }
 }
 
-fn Client.run(edit self, command: Command) -> Text {
+fn Client.answer(edit self, command: Command) -> Text {
   if Committed.since(@version) is some(latest) {
     @version = latest.version
     @session.catch_up(latest.database)
   }
 
-  @session.run(command)
+  @session.run(command) catch reason { replies.refused(reason) }
 }
 
-fn Client.run_as_writer(edit self, command: Command) -> Text {
+// Runs one change, or a whole transaction, as the only writer. Returns the last reply once the
+// result is committed, or none if the connection should be closed. If the connection ends first,
+// nothing is published, which is all that a rollback takes.
+fn Client.take_turn(edit self, edit connection: listener.Connection, first: Command) -> Text? {
+  if not Writers.is_idle() { connection.flush() }  // Earlier replies shouldn't wait too.
+
   semaphore.with_permit(Writers, max_wait_for_turn, () => {
-    reply = @run(command)
+    var reply = @answer(first)
+    while @session.is_in_transaction() {
+      connection.send(reply)
+      reply = @answer(try read_command(edit connection))
+    }
+
     @version = Committed.publish(@session.workspace.database)
-    reply
+    some(reply)
   }) catch tasks.CancelReason(reason) {
-    if reason is :timed_out { fail Refusal.busy }
-    fail listener.EndReason.aborted
+    if reason is not :timed_out { fail listener.EndReason.aborted }
+    replies.refused(:busy)
   }
 }
 
