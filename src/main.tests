@@ -68,6 +68,23 @@ test "a session's position doesn't follow a member that another session moves" {
   })
 }
 
+test "the trace tells what another session did from what the command did" {
+  with_server(() => {
+    set_up_shop()
+    expect send("a", "FIND ID ORDER#2\nTRACE ON") == "OK ORDER#2\nOK"
+    expect send("b", "FIND ID ORDER#2\nERASE ORDER") == "OK ORDER#2\nOK 1"
+    expect send("a", "FIND NEXT WITHIN ORDERS").lines() == [
+      "SHIFTED SESSION ORDER#2 -> ORDER#2/ERASED",
+      "SHIFTED RECORD ORDER ORDER#2 -> ORDER#2/ERASED",
+      "SHIFTED CHAIN ORDERS CUSTOMER#1/ORDER#2 -> CUSTOMER#1/GAP",
+      "MOVED SESSION ORDER#2/ERASED -> ORDER#3",
+      "MOVED RECORD ORDER ORDER#2/ERASED -> ORDER#3",
+      "MOVED CHAIN ORDERS CUSTOMER#1/GAP -> CUSTOMER#1/ORDER#3",
+      "OK ORDER#3",
+    ]
+  })
+}
+
 test "when one session erases an owner as another stores its member, just one succeeds" {
   with_server(() => {
     simulate(only: [], () => {

@@ -7,7 +7,7 @@ import ./schema {
 }
 import ./syntax { parse_name }
 
-pub type Command = query(Query) | change(Change) | control(Control)
+pub type Command = query(Query) | change(Change) | control(Control) | positions | trace(is_on: Bool)
 
 // These leave the database alone.
 pub type Query = schema | get | find(Target)
@@ -43,6 +43,9 @@ pub fn parse(line: [u8]) -> Command {
     ["SCHEMA"] => :query(:schema)
     ["GET"] => :query(:get)
     ["FIND", ..] => :query(:find(parse_target(words[1..])))
+    ["POSITIONS"] => :positions
+    ["TRACE", "ON"] => :trace(true)
+    ["TRACE", "OFF"] => :trace(false)
     ["SAVEPOINT", name] => :control(:savepoint(parse_name(name)))
     ["ROLLBACK", "TO", name] => :control(:rollback_to(parse_name(name)))
     ["RELEASE", name] => :control(:release(parse_name(name)))
@@ -54,7 +57,7 @@ pub fn parse(line: [u8]) -> Command {
 
 const verbs: List<Text> = [
   "DEFINE", "SCHEMA", "STORE", "FIND", "GET", "MODIFY", "ERASE", "CONNECT", "DISCONNECT",
-  "RECONNECT", "SAVEPOINT", "ROLLBACK", "RELEASE", "COMMIT",
+  "RECONNECT", "SAVEPOINT", "ROLLBACK", "RELEASE", "COMMIT", "POSITIONS", "TRACE",
 ]
 
 fn is_verb(word: [u8]) -> Bool { verbs.any(verb => word.equals_no_case_ascii(verb)) }

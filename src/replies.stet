@@ -9,7 +9,7 @@ pub const ok = "OK\n"
 
 pub fn refused(reason: Refusal) -> Text { "ERR {reason.name} {reason.message}\n" }
 
-fn id_text(database: Database, id: RecordId) -> Text {
+pub fn id_text(database: Database, id: RecordId) -> Text {
   "{database.record_types[id.type_index].name}#{id.number}"
 }
 

@@ -5,6 +5,7 @@ import ./protocol { Command, Control }
 import ./refusal { Refusal }
 import ./replies
 import ./schema { Name }
+import ./trace
 
 const max_savepoints = 1_000
 
@@ -15,6 +16,7 @@ data Savepoint { name: Name, workspace: Workspace }
 pub type Session {
   pub readonly workspace: Workspace = Workspace {},
   savepoints: List<Savepoint> = [],
+  is_tracing: Bool = false,
 }
 
 pub fn Session.new() -> Session { Session {} }
@@ -22,15 +24,17 @@ pub fn Session.new() -> Session { Session {} }
 // A transaction lasts for as long as there's a savepoint.
 pub fn Session.is_in_transaction(self) -> Bool { not @savepoints.is_empty() }
 
-// Takes in what other sessions have committed.
-pub fn Session.catch_up(edit self, take latest: Database) {
+// Takes in what other sessions have committed, and returns the trace of what that did to this one.
+pub fn Session.catch_up(edit self, take latest: Database) -> Text {
   // A rollback would undo their work. They can't commit while this session has the writer's turn.
   require not @is_in_transaction()
 
+  before = copy @workspace
   @workspace.advance_to(latest)
+  @trace_since(before, "SHIFTED")
 }
 
-// Returns the reply.
+// Returns the reply, after any lines of trace.
 pub fn Session.run(edit self, command: Command) -> Text {
   // A command that's refused changes no record and moves no position.
   claim if fails { identical(self, old self) }
@@ -38,18 +42,29 @@ pub fn Session.run(edit self, command: Command) -> Text {
   // Nothing that's done after a savepoint alters what it holds.
   claim command is :control(_) or identical(@savepoints, old @savepoints)
 
-  var draft = copy @workspace
-  reply = match command {
-    :query(query) => draft.query(query)
-    :change(change) => draft.change(change)
-    :control(control) => {
-      @control(control)
-      return replies.ok
-    }
+  before = copy @workspace
+  reply = @carry_out(command) catch reason {
+    @workspace = before
+    fail reason
   }
 
-  @workspace = draft
-  reply
+  @trace_since(before, "MOVED") + reply
+}
+
+fn Session.trace_since(self, before: Workspace, cause: Str) -> Text {
+  if @is_tracing { trace.moves(cause, before, @workspace) } else { "" }
+}
+
+fn Session.carry_out(edit self, command: Command) -> Text {
+  match command {
+    :query(query) => return @workspace.query(query)
+    :change(change) => return @workspace.change(change)
+    :positions => return trace.positions(@workspace)
+    :trace(is_on) => @is_tracing = is_on
+    :control(control) => @control(control)
+  }
+
+  replies.ok
 }
 
 fn Session.control(edit self, control: Control) {

@@ -411,3 +411,46 @@ test "savepoints nest" {
   for _ in 0..1_000 { session.play("SAVEPOINT A") }
   session.play("SAVEPOINT A => ERR limit")
 }
+
+test "the trace shows how each command moved each position" {
+  var session = shop_with_orders("MANDATORY AUTOMATIC ORDER LAST")
+  session.play("""
+    SAVEPOINT A
+    TRACE ON
+    FIND CURRENT             => OK ORDER#4
+    FIND NEXT WITHIN ORDERS  => ERR end
+    """)
+  expect session.send("FIND OWNER WITHIN ORDERS").lines() == [
+    "MOVED SESSION ORDER#4 -> CUSTOMER#1",
+    "MOVED CHAIN ORDERS CUSTOMER#1/ORDER#4 -> CUSTOMER#1",
+    "OK CUSTOMER#1",
+  ]
+  expect session.send("ERASE CUSTOMER ALL").lines() == [
+    "MOVED SESSION CUSTOMER#1 -> CUSTOMER#1/ERASED",
+    "MOVED RECORD CUSTOMER CUSTOMER#1 -> CUSTOMER#1/ERASED",
+    "MOVED RECORD ORDER ORDER#4 -> ORDER#4/ERASED",
+    "MOVED CHAIN ORDERS CUSTOMER#1 -> NONE",
+    "OK 4",
+  ]
+  session.play("""
+    DEFINE RECORD NOTE
+    TRACE OFF
+    STORE NOTE  => OK NOTE#5
+    TRACE ON
+    """)
+  expect session.send("ROLLBACK").lines() == [
+    "MOVED SESSION NOTE#5 -> ORDER#4",
+    "MOVED RECORD CUSTOMER CUSTOMER#1/ERASED -> CUSTOMER#1",
+    "MOVED RECORD ORDER ORDER#4/ERASED -> ORDER#4",
+    "MOVED CHAIN ORDERS NONE -> CUSTOMER#1/ORDER#4",
+    "MOVED RECORD NOTE NOTE#5 -> NONE",
+    "OK",
+  ]
+  expect session.send("POSITIONS").lines() == [
+    "AT SESSION ORDER#4",
+    "AT RECORD CUSTOMER CUSTOMER#1",
+    "AT RECORD ORDER ORDER#4",
+    "AT CHAIN ORDERS CUSTOMER#1/ORDER#4",
+    "OK",
+  ]
+}

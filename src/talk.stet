@@ -52,12 +52,16 @@ fn read_command(edit connection: listener.Connection) -> Command? {
 }
 
 fn Client.answer(edit self, command: Command) -> Text {
-  if Committed.since(@version) is some(latest) {
-    @version = latest.version
-    @session.catch_up(latest.database)
-  }
+  shifts = @catch_up()
+  reply = @session.run(command) catch reason { replies.refused(reason) }
+  shifts + reply
+}
 
-  @session.run(command) catch reason { replies.refused(reason) }
+// Returns any lines of trace.
+fn Client.catch_up(edit self) -> Text {
+  latest = Committed.since(@version) else return ""
+  @version = latest.version
+  @session.catch_up(latest.database)
 }
 
 // Runs one change, or a whole transaction, as the only writer. Returns the last reply once the
