@@ -16,9 +16,13 @@ pub fn doomed_with(chains: [Chain], root: RecordId, reach: Reach) -> Set<RecordI
   while pending.pop() is some(owner) {
     for chain in chains {
       for member in chain.members_of(owner) {
+        if doomed.has(member) { continue }
         goes =
           chain.definition.retention is :mandatory or takes_optional(chains, doomed, member, reach)
-        if goes and doomed.add(member) { pending.push(member) }
+        if goes {
+          doomed.add(member)
+          pending.push(member)
+        }
       }
     }
   }

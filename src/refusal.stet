@@ -23,5 +23,6 @@ pub table Refusal | message: Str {
   has_members     | "the record still owns members"
   no_savepoint    | "there is no such savepoint"
   limit           | "that would go over one of the server's limits"
+  full            | "the server has no memory for more data"
   busy            | "another session is changing the database"
 }

@@ -1,9 +1,12 @@
 // Handles one connection: it reads each command, runs it in the session and sends the reply.
+import cores
 import net
 import semaphore
 import tasks
+import server/config
 import server/listener
 import ./protocol { Command }
+import ./refusal { Refusal }
 import ./replies
 import ./session { Session }
 import ./state { Committed, Writers }
@@ -15,6 +18,7 @@ pub const options: listener.Options = listener.Options {
   idle_timeout: 1h,  // The client may be stopped in a debugger.
   request_read_timeout: 1m,
   shutdown_timeout: 4s,
+  limits: tasks.Limits { cpu: :per_slice(5m) },  // One ERASE can take the whole database with it.
   files_per_connection: 0,
   memory_per_connection: 4 * max_line_size,
 }
@@ -53,8 +57,35 @@ fn read_command(edit connection: listener.Connection) -> Command? {
 
 fn Client.answer(edit self, command: Command) -> Text {
   shifts = @catch_up()
-  reply = @session.run(command) catch reason { replies.refused(reason) }
-  shifts + reply
+  if adds_data(command) and not config.has_memory_for_growth() {
+    return shifts + replies.refused(:full)
+  }
+
+  shifts + (@run(command) catch Refusal(reason) { replies.refused(reason) })
+}
+
+fn Client.run(edit self, command: Command) -> Text {
+  may_take_long = command is :change(:erase(_, reach)) and reach is not :alone
+  if not may_take_long { return @session.run(command) }
+
+  // Other sessions go on reading while another thread does the work.
+  (after, reply) =
+    cores.compute(() => run_on_copy(copy @session, command)) else fail listener.EndReason.aborted
+  @session = after
+  reply
+}
+
+fn run_on_copy(take draft: Session, command: Command) -> (Session, Text) {
+  reply = draft.run(command)
+  (draft, reply)
+}
+
+fn adds_data(command: Command) -> Bool {
+  match command {
+    :change(change) => change is not :erase(_, _) | :link(:disconnect, _, _)
+    :control(control) => control is :savepoint(_)
+    :query(_) | :positions | :trace(_) => false
+  }
 }
 
 // Returns any lines of trace.

@@ -1,27 +1,46 @@
-// Runs the built server on real sockets, with a hundred clients at once.
-import exec
-import net
-import settings
-import unix
+// What only the built server can show: real sockets, large sizes and the limit on memory.
+import ./driver { ask, check, connect, receive, send, with_server }
 
 fn main() {
-  program = Env.get("PROGRAM") else panic("PROGRAM isn't set")
-  port = settings.port("PORT") else panic("PORT isn't set")
-  command = exec.any_program(program, ["--listen", "127.0.0.1:{port}"])
-  :started(server) = exec.start(command, exec.Start { output: :pipe, error: :inherit })
-    else panic("the server didn't start")
-  if Exec.stream(server, :output)?.next() is none { panic("the server didn't start") }
+  with_server("1G", () => {
+    many_clients_store_at_once()
+    largest_record_comes_back_whole()
+    driver.check_long_chain(connect(), 50_000)
+  })
 
-  var clients = List<net.Conn>()
-  for _ in 0..100 { clients.push(net.connect("127.0.0.1", port)) }
-  for i, client in clients { client.add("DEFINE RECORD R{i}\n".bytes) }
-  for client in clients {
-    if (client.next() else []) != "OK\n" { panic("a definition was refused") }
+  with_server("64M", full_server_refuses_data_until_some_is_erased)
+}
+
+fn many_clients_store_at_once() {
+  clients = List.filled_by(100, _ => connect())
+  check(clients[0], "DEFINE RECORD VISIT", "OK")
+  for client in clients { send(client, "SAVEPOINT S\nSTORE VISIT\nCOMMIT") }
+  stored = Set.of(clients.map(client => receive(client, 3)[1]))
+  if stored != Set.of(List.filled_by(100, i => "OK VISIT#{i + 1}")) { panic("a store was lost") }
+}
+
+fn largest_record_comes_back_whole() {
+  client = connect()
+  value = "\"{"\"\"".repeat(4_000)}\""
+  check(client, "DEFINE RECORD WIDE {List.filled_by(250, i => "F{i}:TEXT").join(" ")}", "OK")
+  stored = ask(client, "STORE WIDE")
+  for i in 0..250 { check(client, "MODIFY WIDE F{i}={value}", "OK") }
+  check(client, "GET", "{stored} {List.filled_by(250, i => "F{i}={value}").join(" ")}")
+
+  check(client, "GET".pad_end(65_536), stored)
+  check(client, "GET".pad_end(65_537), "ERR limit ")
+}
+
+fn full_server_refuses_data_until_some_is_erased() {
+  client = connect()
+  store = "STORE PAGE T=\"{"x".repeat(4_000)}\""
+  check(client, "DEFINE RECORD PAGE T:TEXT", "OK")
+  _ = driver.pipeline(client, 20_000, _ => store)
+  check(client, store, "ERR full ")
+  for _ in 0..2_000 {
+    check(client, "FIND FIRST PAGE", "OK")
+    check(client, "ERASE PAGE", "OK 1")
   }
 
-  // On Windows, :term is a kill.
-  stopped = exec.stop(server, :term, 10s)
-  if stopped is not :exited(0) and Process.system() is not :windows {
-    panic("the server didn't stop cleanly")
-  }
+  check(client, store, "OK")
 }

@@ -1,0 +1,87 @@
+// Starts the built server and talks to it over real sockets. PROGRAM is its path, and PORT is free.
+import exec
+import net
+import settings
+
+const batch_size = 200  // So few that neither side's socket buffer fills.
+
+fn port() -> net.Port { settings.port("PORT") else panic("PORT isn't set") }
+
+pub fn with_server(memory_limit: Str, run: fn()) {
+  program = Env.get("PROGRAM") else panic("PROGRAM isn't set")
+  command = exec.any_program(program, ["--listen", "127.0.0.1:{port()}"])
+  env = [exec.Variable { name: "STET_MEMORY", value: memory_limit }]
+  :started(server) = exec.start(command, exec.Start { output: :pipe, error: :inherit, env })
+    else panic("the server didn't start")
+  if Exec.stream(server, :output)?.next() is none { panic("the server didn't start") }
+
+  run()
+  if exec.stop(server, :term, 10s) is not :exited(0) { panic("the server didn't stop cleanly") }
+}
+
+pub fn connect() -> net.Conn {
+  net.connect("127.0.0.1", port()) catch e { panic("{e}") }
+}
+
+pub fn send(client: net.Conn, lines: Str) {
+  client.add("{lines}\n".bytes) catch e { panic("{e}") }
+}
+
+pub fn receive(client: net.Conn, count: Int) -> List<Text> {
+  var bytes = List<u8>(), received = 0
+  while received < count {
+    more = (client.next() catch e { panic("{e}") }) else panic("the server hung up")
+    received += more.count(byte => byte == '\n')
+    bytes.extend(more)
+  }
+
+  bytes.utf8_lossy().lines().map(line => copy line)
+}
+
+pub fn ask(client: net.Conn, command: Str) -> Text {
+  send(client, command)
+  receive(client, 1)[0]
+}
+
+pub fn check(client: net.Conn, command: Str, expected: Str) {
+  reply = ask(client, command)
+  if not reply.starts_with(expected) { panic("{command.first_bytes(80)}: {reply.first_bytes(80)}") }
+}
+
+// Sends `count` commands without waiting for each reply, and returns the replies.
+pub fn pipeline(client: net.Conn, count: Size, command: fn(Int) -> Text) -> List<Text> {
+  var replies = List<Text>()
+  for start in 0..count by batch_size {
+    size = min(batch_size, count - start)
+    send(client, List.filled_by(size, i => command(start + i)).join("\n"))
+    replies.append(receive(client, size))
+  }
+
+  replies
+}
+
+// Fills one sorted chain in a scattered order, walks it both ways, and erases it.
+pub fn check_long_chain(client: net.Conn, length: Size) {
+  check(client, "DEFINE RECORD BIN", "OK")
+  check(client, "DEFINE RECORD PART N:NUMBER KEY N", "OK")
+  check(client, "DEFINE CHAIN C OWNER BIN MEMBER PART MANDATORY AUTOMATIC ORDER ASCENDING N", "OK")
+  check(client, "STORE BIN", "OK")
+  stored = pipeline(client, length, i => "STORE PART N={i * 7919 % length}")
+  if not stored.all(reply => reply.starts_with("OK")) { panic("a part was refused") }
+
+  check(client, "FIND FIRST BIN", "OK")
+  forward = pipeline(client, length, _ => "FIND NEXT WITHIN C")
+  for i, reply in forward {
+    if not reply.ends_with(" N={i}") { panic("member {i} is {reply}") }
+  }
+
+  check(client, "FIND FIRST BIN", "OK")
+  backward = pipeline(client, length, _ => "FIND PRIOR WITHIN C")
+  if backward != forward.reversed() { panic("the backward walk differs") }
+
+  check(client, "SAVEPOINT S", "OK")
+  check(client, "FIND FIRST BIN", "OK")
+  check(client, "ERASE BIN ALL", "OK {length + 1}")
+  check(client, "ROLLBACK", "OK")
+  check(client, "FIND NEXT WITHIN C", forward[1])
+}
