@@ -1,3 +1,6 @@
+import random
+import ./model { Model, Rules, Step }
+
 // Returns the reply, without a refusal's message.
 fn Session.send(edit self, line: Str) -> Text {
   reply = @run(protocol.parse(line)) catch reason { return "ERR {reason.name}" }
@@ -453,4 +456,143 @@ test "the trace shows how each command moved each position" {
     "AT CHAIN ORDERS CUSTOMER#1/ORDER#4",
     "OK",
   ]
+}
+
+// ## Against the model
+
+fn pick(edit rng: random.Rng, words: [Str]) -> Text { words[rng.below(words.size)] }
+
+// The last chain type closes a cycle, so it can't be automatic.
+fn random_rules(edit rng: random.Rng) -> List<Rules> {
+  [(0, 1), (1, 2), (0, 2), (0, 1), (2, 0)].map(((owner, member)) => Rules {
+    owner,
+    member,
+    is_mandatory: rng.below(2) == 0,
+    is_automatic: owner < member and rng.below(3) > 0,
+    order: pick(edit rng, ["FIRST", "LAST", "NEXT", "PRIOR", "ASCENDING N", "DESCENDING N"]),
+  })
+}
+
+fn session_with(all_rules: [Rules]) -> Session {
+  var session = Session.new()
+  session.play("""
+    DEFINE RECORD T0 N:NUMBER
+    DEFINE RECORD T1 N:NUMBER
+    DEFINE RECORD T2 N:NUMBER KEY N
+    """)
+  for chain, rules in all_rules {
+    retention = if rules.is_mandatory { "MANDATORY" } else { "OPTIONAL" }
+    insertion = if rules.is_automatic { "AUTOMATIC" } else { "MANUAL" }
+    types = "OWNER T{rules.owner} MEMBER T{rules.member}"
+    session.play("DEFINE CHAIN C{chain} {types} {retention} {insertion} ORDER {rules.order}")
+  }
+
+  session
+}
+
+// Returns the same command for the model and for the session.
+fn random_step(edit rng: random.Rng, rules: [Rules]) -> (Step, Text) {
+  (kind, chain, n) = ([0, 1, 1, 1, 2, 2][rng.below(6)], rng.below(rules.size), rng.below(8))
+  word = pick(edit rng, ["FIRST", "LAST", "NEXT", "NEXT", "PRIOR", "PRIOR", "CURRENT"])
+  reach = pick(edit rng, ["", "PERMANENT", "SELECTIVE", "ALL"])
+  member = rules[chain].member
+  match rng.below(20) {
+    0..=3 => (:store(kind, n), "STORE T{kind} N={n}")
+    4..=5 => (:modify(kind, n), "MODIFY T{kind} N={n}")
+    6..=8 => (:erase(kind, reach), "ERASE T{kind} {reach}")
+    9 => (:find_key(n), "FIND KEY T2 {n}")
+    10..=11 => (:find_in_type(word, kind), "FIND {word} T{kind}")
+    12..=15 => (:find_in_chain(word, chain), "FIND {word} WITHIN C{chain}")
+    16 => (:find_in_chain("OWNER", chain), "FIND OWNER WITHIN C{chain}")
+    17 => (:link("CONNECT", chain), "CONNECT T{member} TO C{chain}")
+    18 => (:link("DISCONNECT", chain), "DISCONNECT T{member} FROM C{chain}")
+    else => (:link("RECONNECT", chain), "RECONNECT T{member} WITHIN C{chain}")
+  }
+}
+
+fn expected_reply(edit expected: Model, user: Int, step: Step) -> Text {
+  var draft = copy expected
+  reply = draft.run(user, step) catch refusal { return "ERR {refusal.code}" }
+  expected = draft
+  reply
+}
+
+fn expect_same_chains(session: Session, expected: Model, all_rules: [Rules]) {
+  for chain, rules in all_rules {
+    for owner in expected.ids(rules.owner) {
+      expect session.members("C{chain}", expected.name(owner)) == expected.list(chain, owner)
+    }
+  }
+}
+
+test "two sessions agree with the model on every reply and position" (seed: u32) {
+  set_time_limit(120s)
+  var rng = random.new(seed)
+  rules = random_rules(edit rng)
+  var sessions = List.filled(2, session_with(rules)), expected = Model.new(rules)
+  for _ in 0..300 {
+    user = rng.below(2)
+    (step, line) = random_step(edit rng, rules)
+    expect (line, sessions[user].send(line)) == (line, expected_reply(edit expected, user, step))
+    latest = copy sessions[user].workspace.database
+    _ = sessions[1 - user].catch_up(latest)
+    for i in 0..2 {
+      expect (line, sessions[i].send("POSITIONS")) == (line, expected.positions(i))
+    }
+  }
+
+  expect_same_chains(sessions[0], expected, rules)
+}
+
+test "a session that rolls back now and then agrees with the model" (seed: u32) {
+  set_time_limit(120s)
+  var rng = random.new(seed)
+  rules = random_rules(edit rng)
+  var session = session_with(rules), expected = Model.new(rules), saved = List<Model>()
+  for _ in 0..300 {
+    if rng.below(15) == 0 {
+      session.play("SAVEPOINT S{saved.size}")
+      saved.push(expected)
+    } else if rng.below(40) == 0 and not saved.is_empty() {
+      at = rng.below(saved.size)
+      session.play("ROLLBACK TO S{at}")
+      saved.truncate(at + 1)
+      expected = saved[at]
+    } else {
+      (step, line) = random_step(edit rng, rules)
+      expect (line, session.send(line)) == (line, expected_reply(edit expected, 0, step))
+    }
+
+    expect session.send("POSITIONS") == expected.positions(0)
+  }
+
+  expect_same_chains(session, expected, rules)
+}
+
+test "whatever others do between its steps, a walk meets each untouched member once" (seed: u32) {
+  var rng = random.new(seed)
+  order = pick(edit rng, ["FIRST", "LAST", "NEXT", "PRIOR"])
+  word = pick(edit rng, ["NEXT", "PRIOR"])
+  var other = shop("OPTIONAL AUTOMATIC ORDER {order}")
+  other.play("STORE CUSTOMER => OK CUSTOMER#1")
+  for number in 2..22 { other.play("STORE ORDER => OK ORDER#{number}") }
+  var untouched = other.members("ORDERS", "CUSTOMER#1"), walker = copy other, met = List<Int>()
+  walker.play("FIND FIRST CUSTOMER => OK CUSTOMER#1")
+  loop {
+    for _ in 0..rng.below(4) {
+      number = 2 + rng.below(20)
+      if other.send("FIND ID ORDER#{number}") == "ERR not_found" { continue }
+      command = pick(edit rng, ["STORE ORDER", "ERASE ORDER", "RECONNECT ORDER WITHIN ORDERS"])
+      expect other.send(command).starts_with("OK")
+      if command != "STORE ORDER" { untouched.retain(each => each != number) }
+    }
+
+    _ = walker.catch_up(other.workspace.database)
+    reply = walker.send("FIND {word} WITHIN ORDERS")
+    if reply == "ERR end" { break }
+    met.push(reply.cut('#').1?.to_int() else panic("no record in {reply}"))
+  }
+
+  if word == "PRIOR" { met.reverse() }
+  expect met.filter(number => untouched.has(number)) == untouched
 }
