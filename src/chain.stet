@@ -12,6 +12,22 @@ pub type Chain {
   sort_field: Size?,  // Its position among the member's fields, if the chain is sorted.
   sort_index: SortIndex = SortIndex.new(),
 }
+  claim every member: RecordId {
+    if @links.owner(member) is some(owner) {
+      owner.type_index == @owner_type and member.type_index == @member_type
+    }
+  }
+  claim every method { @has_definition_of(old self) }
+
+pub spec fn Chain.owner(self, member: RecordId) -> RecordId? { @links.owner(member) }
+
+pub spec fn Chain.is_mandatory(self) -> Bool { @definition.retention is :mandatory }
+
+pub spec fn Chain.has_definition_of(self, other: Chain) -> Bool {
+  identical(@definition, other.definition)
+    and @owner_type == other.owner_type
+    and @member_type == other.member_type
+}
 
 pub fn Chain.new(
   take definition: ChainType,
@@ -34,6 +50,8 @@ pub fn Chain.position_of(self, id: RecordId) -> ChainPosition? {
 }
 
 pub fn Chain.members_of(self, owner: RecordId) -> List<RecordId> {
+  claim every member: RecordId { result.has(member) == (@owner(member) == owner) }
+
   if owner.type_index == @owner_type { @links.walk(owner, :forward) } else { [] }
 }
 
@@ -43,6 +61,9 @@ pub fn Chain.has_members(self, owner: RecordId) -> Bool {
 
 // Adds a member to the chain that `position` is in, at the place that the order gives it.
 pub fn Chain.join(edit self, position: ChainPosition, member: RecordId, values: [Value]) {
+  require position.owner.type_index == @owner_type and member.type_index == @member_type
+  claim @owner(member) == position.owner and @links.keeps_others(old @links, member)
+
   owner = position.owner
   prior = match @definition.order {
     :first => none
@@ -55,17 +76,22 @@ pub fn Chain.join(edit self, position: ChainPosition, member: RecordId, values: 
     }
   }
 
+  // allow(slow-guard): its checks are two lookups in a tree.
   @links.insert(owner, prior, member)
 }
 
 // Does nothing if it isn't a member.
 pub fn Chain.leave(edit self, member: RecordId) {
+  claim @owner(member) is none and @links.keeps_others(old @links, member)
+
   @links.remove(member)
   @sort_index.remove(member)
 }
 
 // Takes a member out of its chain, and adds it to the one that `position` is in.
 pub fn Chain.rejoin(edit self, position: ChainPosition, member: RecordId, values: [Value]) {
+  claim @owner(member) == position.owner and @links.keeps_others(old @links, member)
+
   earlier = copy @links
   @leave(member)
 
@@ -75,6 +101,8 @@ pub fn Chain.rejoin(edit self, position: ChainPosition, member: RecordId, values
 
 // Moves a member to its new place, if the field that the chain is sorted by has changed.
 pub fn Chain.resort(edit self, id: RecordId, was: [Value], values: [Value]) {
+  claim every member: RecordId { @owner(member) == (old self).owner(member) }
+
   field = @sort_field else return
   owner = @links.owner_of(id) else return
   if values[field] != was[field] {
@@ -82,10 +110,47 @@ pub fn Chain.resort(edit self, id: RecordId, was: [Value], values: [Value]) {
   }
 }
 
+pub spec fn Chain.has_forgotten(self, before: Chain, erased: Set<RecordId>) -> Bool {
+  every member: RecordId {
+    spec was = before.owner(member)
+    spec is_cut = erased.has(member) or (was is some(owner) and erased.has(owner))
+    @owner(member) == if is_cut { none } else { was }
+  }
+}
+
 // Removes every link that has one of these records at either end.
 pub fn Chain.forget(edit self, erased: Set<RecordId>) {
+  claim @has_forgotten(old self, erased)
+
   for id in erased {
+    invariant every member: RecordId {
+      spec was = (old self).owner(member)
+      spec is_done = erased.has(member) and not _rest.has(member)
+      spec is_owner_done = was is some(owner) and erased.has(owner) and not _rest.has(owner)
+      @owner(member) == if is_done or is_owner_done { none } else { was }
+    }
+
+    invariant @has_definition_of(old self)
+
     if id.type_index == @member_type { @leave(id) }
-    for member in @members_of(id) { @leave(member) }
+    @release_members_of(id)
+  }
+}
+
+fn Chain.release_members_of(edit self, owner: RecordId) {
+  claim every member: RecordId {
+    @owner(member)
+      == if (old self).owner(member) == owner { none } else { (old self).owner(member) }
+  }
+
+  members = @members_of(owner)
+  for done, member in members {
+    invariant every other: RecordId {
+      @owner(other) == if members[..done].has(other) { none } else { (old self).owner(other) }
+    }
+
+    invariant @has_definition_of(old self)
+
+    @leave(member)
   }
 }

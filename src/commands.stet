@@ -9,7 +9,14 @@ import ./replies
 import ./schema { Name }
 
 // The database as one session sees it, and where that session is in it.
-pub data Workspace { database: Database = Database.new(), positions: Positions = Positions {} }
+pub type Workspace {
+  pub readonly database: Database = Database.new(),
+  pub readonly positions: Positions = Positions {},
+}
+  // So a new member is never given to an owner that has been erased.
+  claim @positions.has_owners_in(@database)
+
+pub fn Workspace.new() -> Workspace { Workspace {} }
 
 // Returns the reply.
 pub fn Workspace.query(edit self, query: Query) -> Text {

@@ -17,6 +17,37 @@ pub type Database {
   record_count: Int = 0,
   last_number: Int = 0,
 }
+  // Every member of a chain exists, and so does its owner.
+  claim every i in 0..@chains.size {
+    every id: RecordId {
+      if @chains[i].owner(id) is some(owner) { @exists(id) and @exists(owner) }
+    }
+  }
+  // **In a mandatory, automatic chain type, every record of the member type has an owner.**
+  claim every i in 0..@chains.size {
+    spec chain = @chains[i]
+    every id: RecordId {
+      if chain.is_mandatory() and chain.connects_on_store(id.type_index) and @exists(id) {
+        chain.owner(id) is not none
+      }
+    }
+  }
+  // **A mandatory member that has an owner has one for as long as it exists.**
+  claim every method {
+    (old @chains).size <= @chains.size and every i in 0..(old @chains).size {
+      spec was = (old @chains)[i]
+      @chains[i].has_definition_of(was) and every id: RecordId {
+        if was.is_mandatory() and was.owner(id) is not none and @exists(id) {
+          @chains[i].owner(id) is not none
+        }
+      }
+    }
+  }
+  claim 0 <= @last_number and every id: RecordId {
+    if @exists(id) { 0 < id.number <= @last_number }
+  }
+
+pub spec fn Database.exists(self, id: RecordId) -> Bool { @records.at(id) is not none }
 
 pub fn Database.new() -> Database { Database {} }
 
@@ -109,6 +140,12 @@ pub fn Database.store(
   take values: List<Value>,
   positions: Map<ChainIndex, ChainPosition>,
 ) -> RecordId {
+  proved require every _, position in positions { @exists(position.owner) }
+  claim if succeeds { @exists(result) and not (old self).exists(result) }
+  claim every id: RecordId {
+    if (old self).exists(id) { @exists(id) }
+  }
+
   if @record_count >= max_records { fail Refusal.limit }
   for index, chain in @chains {
     if chain.connects_on_store(type_index) and not positions.has(index) { fail Refusal.no_position }
@@ -120,16 +157,38 @@ pub fn Database.store(
   @last_number += 1
   @record_count += 1
   id = RecordId { type_index, number: @last_number }
-  for index, edit chain in @chains {
-    if chain.connects_on_store(type_index) { chain.join(positions[index], id, values) }
-  }
-
+  join_automatic_chains(edit @chains, positions, id, values)
   if key is some(new_key) { @by_key.put(new_key, id) }
   @records.put(id, values)
   id
 }
 
+fn join_automatic_chains(
+  edit chains: List<Chain>,
+  positions: Map<ChainIndex, ChainPosition>,
+  id: RecordId,
+  values: [Value],
+) {
+  claim chains.size == old chains.size
+  claim every i in 0..chains.size {
+    spec was = (old chains)[i]
+    chains[i].has_definition_of(was)
+      and chains[i].links.keeps_others(was.links, id)
+      and if was.connects_on_store(id.type_index) {
+        positions.has(i) and chains[i].owner(id) == positions[i].owner
+      } else {
+        chains[i].owner(id) == was.owner(id)
+      }
+  }
+
+  for index, edit chain in chains {
+    if chain.connects_on_store(id.type_index) { chain.join(positions[index], id, values) }
+  }
+}
+
 pub fn Database.modify(edit self, id: RecordId, take values: List<Value>) {
+  proved require @exists(id)
+
   was = @values(id)
   if key_of(@record_types, id.type_index, was) is some(old_key)
       and key_of(@record_types, id.type_index, values) is some(new_key)
@@ -145,20 +204,54 @@ pub fn Database.modify(edit self, id: RecordId, take values: List<Value>) {
 
 // Returns the number of records that were erased.
 pub fn Database.erase(edit self, root: RecordId, reach: Reach) -> Size {
-  require @has(root)
+  claim if succeeds { not @exists(root) }
+
+  // No other record is lost unless one of its owners is erased too.
+  claim every id: RecordId {
+    if id != root and (old self).exists(id) and not @exists(id) {
+      any chain in old @chains { chain.owner(id) is some(owner) and not @exists(owner) }
+    }
+  }
 
   if reach is :alone and @chains.any(chain => chain.has_members(root)) { fail Refusal.has_members }
 
   doomed = cascade.doomed_with(@chains, root, reach)
-  for edit chain in @chains { chain.forget(doomed) }
-  for id in doomed {
-    values = @records.get(id) else panic("a chain's members exist")
-    if key_of(@record_types, id.type_index, values) is some(key) { @by_key.remove(key) }
-    @records.remove(id)
-  }
-
+  forget_in_all(edit @chains, doomed)
+  remove_records(edit @records, edit @by_key, @record_types, doomed)
   @record_count -= doomed.size
   doomed.size
+}
+
+fn forget_in_all(edit chains: List<Chain>, erased: Set<RecordId>) {
+  claim chains.size == old chains.size
+  claim every i in 0..chains.size {
+    chains[i].has_definition_of((old chains)[i])
+      and chains[i].has_forgotten((old chains)[i], erased)
+  }
+
+  for edit chain in chains { chain.forget(erased) }
+}
+
+fn remove_records(
+  edit records: Tree<RecordId, List<Value>>,
+  edit by_key: Tree<(TypeIndex, SortKey), RecordId>,
+  record_types: [Frozen<RecordType>],
+  erased: Set<RecordId>,
+) {
+  claim every id: RecordId {
+    (records.at(id) is none) == (erased.has(id) or (old records).at(id) is none)
+  }
+
+  for id in erased {
+    invariant every other: RecordId {
+      spec is_done = erased.has(other) and not _rest.has(other)
+      (records.at(other) is none) == (is_done or (old records).at(other) is none)
+    }
+
+    values = records.get(id) else panic("a chain's members exist")
+    if key_of(record_types, id.type_index, values) is some(key) { by_key.remove(key) }
+    records.remove(id)
+  }
 }
 
 // ## Changing membership
@@ -168,7 +261,7 @@ fn Database.is_member(self, index: ChainIndex, id: RecordId) -> Bool {
 }
 
 pub fn Database.connect(edit self, index: ChainIndex, position: ChainPosition, id: RecordId) {
-  require id.type_index == @chains[index].member_type
+  proved require @exists(id) and @exists(position.owner)
 
   if @is_member(index, id) { fail Refusal.is_member }
   values = @values(id)
@@ -182,6 +275,8 @@ pub fn Database.disconnect(edit self, index: ChainIndex, id: RecordId) {
 }
 
 pub fn Database.reconnect(edit self, index: ChainIndex, position: ChainPosition, id: RecordId) {
+  proved require @exists(position.owner)
+
   if not @is_member(index, id) { fail Refusal.not_member }
   values = @values(id)
   @chains[index].rejoin(position, id, values)

@@ -11,8 +11,15 @@ pub data Positions {
   in_chains: Map<ChainIndex, ChainPosition> = Map(),
 }
 
+pub spec fn Positions.has_owners_in(self, database: Database) -> Bool {
+  every _, position in @in_chains { database.exists(position.owner) }
+}
+
 // Makes a record current of the session, of its type, and of each chain that it owns or is in.
 pub fn Positions.make_current(edit self, database: Database, id: RecordId) {
+  require database.has(id)
+  claim if (old self).has_owners_in(database) { @has_owners_in(database) }
+
   @session = id
   @in_types[id.type_index] = id
   for index, chain in database.chains {
@@ -22,6 +29,8 @@ pub fn Positions.make_current(edit self, database: Database, id: RecordId) {
 
 // Brings positions in `before` up to date with `after`, whoever made the changes between them.
 pub fn Positions.carry(edit self, before: Database, after: Database) {
+  claim @has_owners_in(after)
+
   @in_chains.retain((_, position) => after.has(position.owner))
   for index, edit position in @in_chains {
     position.place = after.chains[index].links.carry(before.chains[index].links, position.place)

@@ -14,7 +14,7 @@ data Savepoint { name: Name, workspace: Workspace }
 
 // `savepoints` has the oldest first.
 pub type Session {
-  pub readonly workspace: Workspace = Workspace {},
+  pub readonly workspace: Workspace = Workspace.new(),
   savepoints: List<Savepoint> = [],
   is_tracing: Bool = false,
 }
