@@ -96,7 +96,7 @@ pub fn Chain.rejoin(edit self, position: ChainPosition, member: RecordId, values
   @leave(member)
 
   // The position may have been on this very member.
-  @join(ChainPosition { ..position, place: @links.carry(earlier, position.place) }, member, values)
+  @join(@links.carry(earlier, position), member, values)
 }
 
 // Moves a member to its new place, if the field that the chain is sorted by has changed.

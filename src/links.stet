@@ -105,6 +105,12 @@ pub fn Links.step(self, from: ChainPosition, direction: Direction) -> RecordId? 
     }
   }
 
+  claim if from.place is :gap(after) and direction is :backward { result == after }
+  claim if from.place is :gap(none) and direction is :forward { result == list.first() }
+  claim every i in 0..list.size {
+    if from.place == :gap(list[i]) and direction is :forward { result == list.get(i + 1) }
+  }
+
   match (from.place, direction) {
     (:at_owner | :gap(none), :forward) => @by_owner.get(from.owner)?.first
     (:at_owner, :backward) => @by_owner.get(from.owner)?.last
@@ -140,21 +146,89 @@ pub fn Links.walk(self, owner: RecordId, direction: Direction) -> List<RecordId>
   met
 }
 
+// ## Keeping one's place
+
 // Whether a member of `earlier`, which is an older version of these links, is still in its place.
-fn Links.has_kept(self, earlier: Links, member: RecordId) -> Bool {
-  was = earlier.link(member)
-  @by_member.get(member) is some(link) and link.owner == was.owner and link.serial == was.serial
+pub spec fn Links.keeps(self, earlier: Links, member: RecordId) -> Bool {
+  earlier.by_member.at(member) is some(was)
+    and @by_member.at(member) is some(link)
+    and link.owner == was.owner
+    and link.serial == was.serial
 }
 
-// Brings a place in `earlier` up to date. If its member has left, it becomes the gap after the
+// Brings a position in `earlier` up to date. If its member has left, it becomes the gap after the
 // nearest earlier member that hasn't, so the next step skips nothing and repeats nothing.
-pub fn Links.carry(self, earlier: Links, place: Place) -> Place {
-  var anchor = place.anchor()
-  while anchor is some(member) and not @has_kept(earlier, member) {
-    anchor = earlier.link(member).prior
+pub fn Links.carry(self, earlier: Links, from: ChainPosition) -> ChainPosition {
+  spec list = earlier.members(from.owner)
+  claim result.owner == from.owner
+  claim if from.place.anchor() is none { result == from }
+  claim every at in 0..list.size {
+    if from.place.anchor() == list[at] {
+      if @keeps(earlier, list[at]) {
+        result == from
+      } else {
+        result.place is :gap(after) and @is_last_kept(earlier, list, at, after)
+      }
+    }
   }
 
-  if anchor == place.anchor() { place } else { :gap(anchor) }
+  spec start = if from.place.anchor() is some(member) { list.find(member) } else { none }
+  spec var reached = start else 0
+  var anchor = from.place.anchor()
+  while anchor is some(member) {
+    invariant if from.place.anchor() is none { anchor is none }
+    invariant if start is some(at) {
+      -1 <= reached <= at
+        and anchor == list.get(reached)
+        and every i in reached + 1..at + 1 { not @keeps(earlier, list[i]) }
+    }
+
+    was = earlier.link(member)
+    if @by_member.get(member) is some(link)
+        and link.owner == was.owner
+        and link.serial == was.serial {
+      break
+    }
+
+    anchor = was.prior
+    spec reached -= 1
+  }
+
+  if anchor == from.place.anchor() { from } else { ChainPosition { ..from, place: :gap(anchor) } }
+}
+
+// Whether `found` is the last of `list[..end]` that has kept its place, or is none if none has.
+pub spec fn Links.is_last_kept(
+  self,
+  earlier: Links,
+  list: [RecordId],
+  end: Int,
+  found: RecordId?,
+) -> Bool {
+  spec at = if found is some(member) { list.find(member) else list.size } else { -1 }
+  at < end <= list.size
+    and (if found is some(member) { @keeps(earlier, member) } else { true })
+    and every i in at + 1..end { not @keeps(earlier, list[i]) }
+}
+
+// **Once the current member has left, the next and prior members are the ones that were beside
+// it.**
+pub proof fn steps_on_from_a_gap(before: Links, after: Links, owner: RecordId, at: Size) {
+  spec list = before.members(owner)
+
+  require at < list.size and after.is_without(before, list[at])
+
+  spec was = ChainPosition { owner, place: :on(list[at]) }
+  claim if after.carry(before, was) returns now {
+    after.step(now, :forward) == list.get(at + 1) and after.step(now, :backward) == list.get(at - 1)
+  }
+
+  prove after.members(owner) == list.without(at)
+  prove if at > 0 {
+    after.keeps(before, list[at - 1]) and after.members(owner)[at - 1] == list[at - 1]
+  }
+
+  prove if after.carry(before, was) returns now { now.place == :gap(list.get(at - 1)) }
 }
 
 // ## Editing
@@ -196,13 +270,22 @@ pub fn Links.insert(edit self, owner: RecordId, prior: RecordId?, member: Record
   @order = proof_only(@order.with_entry(owner, longer))
 }
 
-// Does nothing if it isn't a member.
-pub fn Links.remove(edit self, member: RecordId) {
-  claim every owner: RecordId {
-    spec list = (old self).members(owner)
+// Whether these are the links of `before`, with `member` taken out and all the rest in their
+// places.
+pub spec fn Links.is_without(self, before: Links, member: RecordId) -> Bool {
+  spec is_unlisted = every owner: RecordId {
+    spec list = before.members(owner)
     @members(owner) == if list.find(member) is some(at) { list.without(at) } else { list }
   }
 
+  is_unlisted and every other: RecordId {
+    other == member or before.owner(other) is none or @keeps(before, other)
+  }
+}
+
+// Does nothing if it isn't a member.
+pub fn Links.remove(edit self, member: RecordId) {
+  claim @is_without(old self, member)
   claim @owner(member) is none and @keeps_others(old self, member)
 
   link = @by_member.get(member) else return

@@ -41,6 +41,26 @@ pub fn Session.run(edit self, command: Command) -> Text {
 
   // Nothing that's done after a savepoint alters what it holds.
   claim command is :control(_) or identical(@savepoints, old @savepoints)
+  claim every i in 0..min(@savepoints.size, old @savepoints.size) {
+    identical(@savepoints[i], (old @savepoints)[i])
+  }
+
+  // **ROLLBACK TO restores the records and positions that there were at the savepoint.**
+  claim if succeeds and command is :control(:savepoint(name)) {
+    identical(@savepoints, old @savepoints + [Savepoint { name, workspace: old @workspace }])
+      and identical(@workspace, old @workspace)
+  }
+
+  claim if command is :control(:rollback_to(name)) {
+    match (old @savepoints).find_last_where(savepoint => savepoint.name == name) {
+      some(at) => succeeds and identical(@workspace, (old @savepoints)[at].workspace)
+      none => fails
+    }
+  }
+
+  claim if command is :control(:rollback) and (old self).is_in_transaction() {
+    succeeds and identical(@workspace, (old @savepoints)[0].workspace)
+  }
 
   before = copy @workspace
   reply = @carry_out(command) catch reason {
