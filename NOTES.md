@@ -14,3 +14,15 @@
 5. A command that's refused changes no record and moves no position.
 6. Nobody sees my changes before I commit them, and nobody's rollback undoes what I've committed.
 7. The trace shows every position that moved, and no other.
+
+## Other rules
+- A step past the end of a chain leaves the position on the last member, as in CODASYL. IDMS would move it to the owner.
+- A chain type has one member type, which can't be its owner's type. Chain types may form a cycle.
+- A chain type that's defined after some records of its member type starts empty. If it's mandatory and automatic, it's refused.
+- A record's number comes from one counter for all types. An erased record's number isn't used again, but a rolled-back one's is, so a replay gives the same ids.
+- If a session changes a member's sort field or reconnects it, that session's position follows the member. Other sessions get a gap where it was.
+- A gap is just after the nearest earlier member that the session knew of and that's still in its place. A member that another session adds there comes after the gap, even in a sorted chain.
+- A newer savepoint hides an older one of the same name. COMMIT with no savepoint does nothing, and ROLLBACK with none is refused.
+- A blank line gets no reply. A line that's too long gets `ERR limit`, and closes the connection.
+- Once data fills 70% of the memory limit (`STET_MEMORY`), commands that may add to it get `ERR full`. Erased records still take memory until savepoints let go of them, and each other session has sent a command or left.
+- On a nearly full server, an ERASE of very many records may run out of memory. That closes its connection and commits nothing, and smaller ones still work.

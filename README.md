@@ -1,3 +1,110 @@
 # navdb
 
-A stand-in for an old network-model database, as SPEC.md describes.
+A stand-in for an old network-model database, in the style of CODASYL and IDMS, to test an old application against. Records belong to ordered chains, each with an owner. The server remembers a position for the session, for each record type and for each chain type. It can trace how they move, and a savepoint restores them along with the records.
+
+    stet build
+    tmp/main --listen 127.0.0.1:7400
+
+The data is in memory, so each start is clean. There's no sign-in, so anyone who can reach the address can read and change everything.
+
+## A first session
+Connect with a tool such as `nc 127.0.0.1 7400`, and type the lines that are marked `>`.
+
+    > DEFINE RECORD customer name:TEXT KEY name
+    OK
+    > DEFINE RECORD order total:NUMBER
+    OK
+    > DEFINE CHAIN orders OWNER customer MEMBER order MANDATORY AUTOMATIC ORDER LAST
+    OK
+    > STORE customer name="Ann"
+    OK CUSTOMER#1
+    > STORE order total=120
+    OK ORDER#2
+    > STORE order total=75
+    OK ORDER#3
+    > FIND FIRST WITHIN orders
+    OK ORDER#2 TOTAL=120
+    > SAVEPOINT before-erase
+    OK
+    > TRACE ON
+    OK
+    > ERASE order
+    MOVED SESSION ORDER#2 -> ORDER#2/ERASED
+    MOVED RECORD ORDER ORDER#2 -> ORDER#2/ERASED
+    MOVED CHAIN ORDERS CUSTOMER#1/ORDER#2 -> CUSTOMER#1/GAP
+    OK 1
+    > TRACE OFF
+    OK
+    > FIND NEXT WITHIN orders
+    OK ORDER#3 TOTAL=75
+    > ROLLBACK
+    OK
+    > GET
+    OK ORDER#2 TOTAL=120
+
+## The protocol
+A command is one line over TCP, and case only matters inside quotes. A value is a 64-bit integer, or UTF-8 text in double quotes, with `""` for a quote. The last line of a reply begins with `OK`, or is `ERR code message` ([src/refusal.stet](src/refusal.stet) lists the codes). A refused command changes nothing. A line that doesn't begin with a command's word closes the connection.
+
+### Defining
+    DEFINE RECORD type field:NUMBER|TEXT ... [KEY field]
+    DEFINE CHAIN chain OWNER type MEMBER type MANDATORY|OPTIONAL AUTOMATIC|MANUAL ORDER order
+    SCHEMA
+
+No two records of a type may have the same KEY. A MANDATORY member can't be disconnected. STORE connects an AUTOMATIC member, and a MANUAL one waits for CONNECT. SCHEMA lists the definitions.
+
+| Order | A new member goes |
+|-|-|
+| `FIRST`, `LAST` | at that end |
+| `NEXT`, `PRIOR` | just after or before the chain type's position |
+| `ASCENDING field`, `DESCENDING field` | by that field, after any equal ones. Text is compared by its bytes |
+
+### Finding
+| Command | Finds |
+|-|-|
+| `FIND FIRST\|LAST\|NEXT\|PRIOR\|OWNER\|CURRENT WITHIN chain` | a record in the chain that the chain type's position is in. From the owner, NEXT is the first member and PRIOR is the last |
+| `FIND FIRST\|LAST\|NEXT\|PRIOR\|CURRENT type` | a record of that type, in the order they were stored |
+| `FIND KEY type value`, `FIND ID ORDER#2` | the record with that key or id |
+| `FIND CURRENT`, `GET` | the session's record. GET moves no position |
+
+A record that's found, stored, modified, connected, disconnected or reconnected becomes current of the session, of its type, and of every chain that it owns or is in. A step past either end gets `ERR end`.
+
+### Changing
+| Command | Effect |
+|-|-|
+| `STORE type field=value ...` | Adds a record, whose other fields are 0 or `""`. It joins the current chain of each automatic chain type |
+| `MODIFY type field=value ...` | Changes the session's record, which has to be of that type |
+| `ERASE type` | Erases the session's record, unless it owns members. The reply counts the records erased |
+| `ERASE type PERMANENT` | Also erases its mandatory members, and theirs in turn, and disconnects optional ones |
+| `ERASE type SELECTIVE` | Also erases optional members that would be left in no chain |
+| `ERASE type ALL` | Erases all of its members, and theirs in turn |
+| `CONNECT type TO chain` | Adds that type's current record to the current chain |
+| `DISCONNECT type FROM chain` | Takes it out |
+| `RECONNECT type WITHIN chain` | Moves it to the current chain. Find the member first, and then its new owner |
+
+When a chain's current member is erased or disconnected, the position becomes the *gap* that it left. NEXT and PRIOR go to the members on either side, and `ORDER NEXT` or `ORDER PRIOR` fills the gap. When the owner is erased, the chain type has no position.
+
+### Savepoints and other sessions
+    SAVEPOINT name     ROLLBACK TO name     RELEASE name     ROLLBACK     COMMIT
+
+Without a savepoint, each change is committed at once. The first SAVEPOINT begins a transaction. ROLLBACK TO restores records, definitions and positions, and keeps that savepoint. RELEASE forgets a savepoint and the later ones, and commits if none is left. ROLLBACK goes back to the first savepoint and ends the transaction. Losing the connection rolls back too.
+
+Each connection is a session with its own positions, and all share one database. During a transaction, other sessions read what was last committed. Their changes and savepoints wait their turn for up to five seconds, and then get `ERR busy`.
+
+### Tracing
+POSITIONS lists each position that's set, as in `AT CHAIN ORDERS CUSTOMER#1/ORDER#2`. After `TRACE ON`, each reply begins with a `SHIFTED` line for each position that other sessions' changes have affected, and a `MOVED` line for each that the command did. `CUSTOMER#1/ORDER#2/GAP` is the gap after that order, and `CUSTOMER#1/GAP` is at the front.
+
+### Limits
+A million records, 250 record types, 250 chain types, 250 fields in a record, 4,000 bytes in a text, 65,536 bytes in a line, and 1,000 savepoints at a time. A connection is closed after an hour of silence.
+
+## What's proved, and what's tested
+These are proved, for every schema and all data:
+- Stepping backward from an owner gives exactly the reverse of stepping forward, and both meet all of its members.
+- Every member's owner exists. In a mandatory, automatic chain type, every record of the member type has an owner. No change takes away a mandatory member's last owner, though a rollback can undo the CONNECT that gave it one.
+- ERASE takes no other record unless it erases one of that record's owners too.
+- Once a member is taken out of a chain, the next and prior steps from its place lead to the members that were beside it.
+- A savepoint holds the session's records and positions as they were, no later command alters it, and a rollback to it restores exactly those.
+- A refused command leaves the session's records and positions as they were.
+
+The proofs are about calls that return. A few assumptions, such as that a position's member is in its chain, are checked at run time. If one failed, only that connection would end, and nothing of its would be committed.
+
+The rest is only tested: parsing and replies, that each command makes the right calls, where each order puts a member, keys, which optional members an ERASE takes, the trace, and all that involves several sessions. Random commands on random schemas are compared with a plain model (src/model.tests), and the server is run on a simulated network with racing clients. test/run.stet tries the built server at large sizes, and slow/million.stet fills it to its limit.
