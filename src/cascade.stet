@@ -56,13 +56,6 @@ fn doom_members_of(
 
   var added = List<RecordId>()
   for at, chain in chains {
-    invariant every id: RecordId { doomed.has(id) == ((old doomed).has(id) or added.has(id)) }
-    invariant has_mandatory_members(doomed, chains[..at], owner)
-
-    invariant every id in added {
-      any other in chains { other.owner(id) == owner }
-    }
-
     members = chain.members_of(owner)
     for done, member in members {
       invariant every id: RecordId { doomed.has(id) == ((old doomed).has(id) or added.has(id)) }

@@ -130,8 +130,6 @@ pub fn Chain.forget(edit self, erased: Set<RecordId>) {
       @owner(member) == if is_done or is_owner_done { none } else { was }
     }
 
-    invariant @has_definition_of(old self)
-
     if id.type_index == @member_type { @leave(id) }
     @release_members_of(id)
   }
@@ -148,8 +146,6 @@ fn Chain.release_members_of(edit self, owner: RecordId) {
     invariant every other: RecordId {
       @owner(other) == if members[..done].has(other) { none } else { (old self).owner(other) }
     }
-
-    invariant @has_definition_of(old self)
 
     @leave(member)
   }

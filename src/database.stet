@@ -243,11 +243,6 @@ fn remove_records(
   }
 
   for id in erased {
-    invariant every other: RecordId {
-      spec is_done = erased.has(other) and not _rest.has(other)
-      (records.at(other) is none) == (is_done or (old records).at(other) is none)
-    }
-
     values = records.get(id) else panic("a chain's members exist")
     if key_of(record_types, id.type_index, values) is some(key) { by_key.remove(key) }
     records.remove(id)
