@@ -99,9 +99,9 @@ A million records, 250 record types, 250 chain types, 250 fields in a record, 4,
 ## What's proved, and what's tested
 These are proved, for every schema and all data:
 - Stepping backward from an owner gives exactly the reverse of stepping forward, and both meet all of its members.
-- Every member's owner exists. In a mandatory, automatic chain type, every record of the member type has an owner. No change takes away a mandatory member's last owner, though a rollback can undo the CONNECT that gave it one.
+- Every member's owner exists. In a mandatory, automatic chain type, every record of the member type has an owner. A mandatory member that has an owner has one until it's erased, unless a rollback undoes its CONNECT.
 - ERASE takes no other record unless it erases one of that record's owners too.
-- Once a member is taken out of a chain, the next and prior steps from its place lead to the members that were beside it.
+- Once one member is taken out of a chain, the next and prior steps from its gap lead to the members that were beside it. That every session's position is moved to that gap is only tested.
 - A savepoint holds the session's records and positions as they were, no later command alters it, and a rollback to it restores exactly those.
 - A refused command leaves the session's records and positions as they were.
 

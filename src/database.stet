@@ -26,8 +26,9 @@ pub type Database {
   // **In a mandatory, automatic chain type, every record of the member type has an owner.**
   claim every i in 0..@chains.size {
     spec chain = @chains[i]
+    spec needs_owners = chain.is_mandatory() and chain.definition.insertion is :automatic
     every id: RecordId {
-      if chain.is_mandatory() and chain.connects_on_store(id.type_index) and @exists(id) {
+      if needs_owners and id.type_index == chain.member_type and @exists(id) {
         chain.owner(id) is not none
       }
     }
