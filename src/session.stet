@@ -53,13 +53,32 @@ pub fn Session.run(edit self, command: Command) -> Text {
 
   claim if command is :control(:rollback_to(name)) {
     match (old @savepoints).find_last_where(savepoint => savepoint.name == name) {
-      some(at) => succeeds and identical(@workspace, (old @savepoints)[at].workspace)
+      some(at) => succeeds
+        and identical(@workspace, (old @savepoints)[at].workspace)
+        and @savepoints.size == at + 1
       none => fails
     }
   }
 
   claim if command is :control(:rollback) and (old self).is_in_transaction() {
     succeeds and identical(@workspace, (old @savepoints)[0].workspace)
+  }
+
+  // COMMIT and RELEASE leave the records and positions alone, and end just what they should.
+  claim if command is :control(:commit | :release(_)) { identical(@workspace, old @workspace) }
+  claim if command is :control(:commit | :rollback) { not @is_in_transaction() }
+  claim if command is :control(:commit) { succeeds }
+  claim if command is :control(:release(name)) {
+    match (old @savepoints).find_last_where(savepoint => savepoint.name == name) {
+      some(at) => succeeds and @savepoints.size == at
+      none => fails
+    }
+  }
+
+  // FIND leaves the records alone, and the other commands that only read move no position either.
+  claim if command is :query(_) { identical(@workspace.database, old @workspace.database) }
+  claim if command is :query(:get | :schema) | :positions | :trace(_) {
+    identical(@workspace, old @workspace)
   }
 
   before = copy @workspace
