@@ -5,6 +5,7 @@
 - **Should data survive a restart?** SPEC.md asks for a test database, so it's kept in memory, and each start is clean.
 - **May a mandatory member be stored without an owner?** Only in a MANUAL chain, as in CODASYL. It isn't a member until it's connected, and from then on it always has an owner.
 - **What do sessions see of each other?** SPEC.md doesn't say. They share one database, and take turns to change it.
+- **Should a step from a gap find a member that was added there later?** Rule 3 says that it goes to the record that followed the erased one, so it doesn't. If 30 is erased from 10, 30, 50 and another session then stores 40, NEXT gives 50.
 
 ## Rules that must always hold
 1. Walking a chain backward gives exactly the reverse of walking it forward.
@@ -20,8 +21,9 @@
 - A chain type has one member type, which can't be its owner's type. Chain types may form a cycle.
 - A chain type that's defined after some records of its member type starts empty. If it's mandatory and automatic, it's refused.
 - A record's number comes from one counter for all types. An erased record's number isn't used again, but a rolled-back one's is, so a replay gives the same ids.
-- If a session changes a member's sort field or reconnects it, that session's position follows the member. Other sessions get a gap where it was.
-- A gap is just after the nearest earlier member that the session knew of and that's still in its place. A member that another session adds there comes after the gap, even in a sorted chain.
+- If a session moves a member, by its sort field or by RECONNECT, that session's position follows the member. Other sessions get a gap where it was. A member that ends up between the same neighbors hasn't moved.
+- A gap is between the members that were beside the one that left, at the moment it left. If one of those leaves too, the one that was then beyond it takes its place. NEXT and PRIOR pass over a member that another session has since added in the gap, even in a sorted chain.
+- If nothing follows a gap, NEXT finds a member that has since joined past it, as a queue's reader needs. In a sorted chain that's one that sorts after the member that left, and with ORDER FIRST there's never one.
 - A newer savepoint hides an older one of the same name. COMMIT with no savepoint does nothing, and ROLLBACK with none is refused.
 - A blank line gets no reply. A line that's too long gets `ERR limit`, and closes the connection.
 - Once data fills 70% of the memory limit (`STET_MEMORY`), commands that may add to it get `ERR full`. Erased records still take memory until savepoints let go of them, and each other session has sent a command or left.

@@ -1,6 +1,7 @@
 // One chain type: its definition, and the chains of all its owners.
-import ./ids { RecordId, TypeIndex }
-import ./links { ChainPosition, Links }
+import ./departures { Departures, Gap }
+import ./ids { Direction, RecordId, TypeIndex }
+import ./links { ChainPosition, Links, Place }
 import ./schema { ChainType, Value }
 import ./sort_index { SortIndex }
 
@@ -9,6 +10,7 @@ pub type Chain {
   pub readonly owner_type: TypeIndex,
   pub readonly member_type: TypeIndex,
   pub readonly links: Links = Links.new(),
+  pub readonly departures: Departures = Departures.new(),
   sort_field: Size?,  // Its position among the member's fields, if the chain is sorted.
   sort_index: SortIndex = SortIndex.new(),
 }
@@ -59,6 +61,48 @@ pub fn Chain.has_members(self, owner: RecordId) -> Bool {
   @links.step(ChainPosition { owner, place: :at_owner }, :forward) is not none
 }
 
+// ## Keeping one's place
+
+// The member that's one step from a position, or none at the end of the chain.
+pub fn Chain.step(self, from: ChainPosition, direction: Direction) -> RecordId? {
+  if from.place is :gap(gap) and gap.next is none and direction is :forward {
+    return @newcomer_past(from.owner, gap)
+  }
+
+  @links.step(from, direction)
+}
+
+// Nothing followed this gap, but a member may have joined past it since, as in a queue.
+fn Chain.newcomer_past(self, owner: RecordId, gap: Gap) -> RecordId? {
+  match @definition.order {
+    :first => none
+    :sorted(sorting, _) => @sort_index.member_after(try gap.rank, sorting)
+    :last | :next | :prior => {
+      place: Place = if gap.prior is some(prior) { :on(prior) } else { :at_owner }
+      @links.step(ChainPosition { owner, place }, :forward)
+    }
+  }
+}
+
+// Brings a position up to date with the departures from number `since` on. If its member has left,
+// it becomes that member's gap, which widens as the members beside it leave.
+pub fn Chain.carry(self, from: ChainPosition, since: Size) -> ChainPosition {
+  gap = match from.place {
+    :at_owner => return from
+    :on(member) => {
+      (_, left) = @departures.first_of(member, since) else return from
+      Gap { prior: member, next: member, rank: left.rank }
+    }
+    :gap(gap) => gap
+  }
+
+  prior = @departures.follow(gap.prior, since, :backward)
+  next = @departures.follow(gap.next, since, :forward)
+  ChainPosition { ..from, place: :gap(Gap { ..gap, prior, next }) }
+}
+
+// ## Joining and leaving
+
 // Adds a member to the chain that `position` is in, at the place that the order gives it.
 pub fn Chain.join(edit self, position: ChainPosition, member: RecordId, values: [Value]) {
   require position.owner.type_index == @owner_type and member.type_index == @member_type
@@ -84,6 +128,16 @@ pub fn Chain.join(edit self, position: ChainPosition, member: RecordId, values: 
 pub fn Chain.leave(edit self, member: RecordId) {
   claim @owner(member) is none and @links.keeps_others(old @links, member)
 
+  if @links.owner_of(member) is none { return }
+  (prior, next) = @links.neighbors(member)
+  @departures.add(member, Gap { prior, next, rank: @sort_index.rank_of(member) })
+  @unlink(member)
+}
+
+// By itself, this is only for a chain that's going away, since it leaves no gap.
+fn Chain.unlink(edit self, member: RecordId) {
+  claim @owner(member) is none and @links.keeps_others(old @links, member)
+
   @links.remove(member)
   @sort_index.remove(member)
 }
@@ -92,11 +146,15 @@ pub fn Chain.leave(edit self, member: RecordId) {
 pub fn Chain.rejoin(edit self, position: ChainPosition, member: RecordId, values: [Value]) {
   claim @owner(member) == position.owner and @links.keeps_others(old @links, member)
 
-  earlier = copy @links
+  earlier = copy @departures
+  was = (@links.owner_of(member), @links.neighbors(member))
   @leave(member)
 
   // The position may have been on this very member.
-  @join(@links.carry(earlier, position), member, values)
+  @join(@carry(position, earlier.count), member, values)
+
+  // If it's back where it was, a step that led to it still has to.
+  if (@links.owner_of(member), @links.neighbors(member)) == was { @departures = earlier }
 }
 
 // Moves a member to its new place, if the field that the chain is sorted by has changed.
@@ -125,13 +183,24 @@ pub fn Chain.forget(edit self, erased: Set<RecordId>) {
   for id in erased {
     invariant every member: RecordId {
       spec was = (old self).owner(member)
-      spec is_done = erased.has(member) and not _rest.has(member)
-      spec is_owner_done = was is some(owner) and erased.has(owner) and not _rest.has(owner)
-      @owner(member) == if is_done or is_owner_done { none } else { was }
+      spec is_done = was is some(owner) and erased.has(owner) and not _rest.has(owner)
+      @owner(member) == if is_done { none } else { was }
     }
 
-    if id.type_index == @member_type { @leave(id) }
     @release_members_of(id)
+  }
+
+  // Only the chains that are left need gaps.
+  @leave_all(erased)
+}
+
+fn Chain.leave_all(edit self, erased: Set<RecordId>) {
+  claim every member: RecordId {
+    @owner(member) == if erased.has(member) { none } else { (old self).owner(member) }
+  }
+
+  for id in erased {
+    if id.type_index == @member_type { @leave(id) }
   }
 }
 
@@ -147,6 +216,6 @@ fn Chain.release_members_of(edit self, owner: RecordId) {
       @owner(other) == if members[..done].has(other) { none } else { (old self).owner(other) }
     }
 
-    @leave(member)
+    @unlink(member)
   }
 }

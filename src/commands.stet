@@ -144,7 +144,7 @@ fn Workspace.step_in_type(self, type_index: TypeIndex, step: Step) -> RecordId {
 
 fn Workspace.step_in_chain(self, index: ChainIndex, step: Step) -> RecordId {
   position = @position_in_chain(index)
-  links = @database.chains[index].links
+  chain = @database.chains[index]
   match step {
     :current => match position.place {
       :at_owner => position.owner
@@ -152,7 +152,7 @@ fn Workspace.step_in_chain(self, index: ChainIndex, step: Step) -> RecordId {
       :gap(_) => fail Refusal.erased
     }
     :end(direction) =>
-      links.step(ChainPosition { ..position, place: :at_owner }, direction) else fail Refusal.end
-    :neighbor(direction) => links.step(position, direction) else fail Refusal.end
+      chain.step(ChainPosition { ..position, place: :at_owner }, direction) else fail Refusal.end
+    :neighbor(direction) => chain.step(position, direction) else fail Refusal.end
   }
 }

@@ -1,27 +1,26 @@
 // The pointers of one chain type. Each owner has a doubly linked list of members.
+import ./departures { Gap }
 import ./ids { Direction, RecordId }
 import ./tree { Tree }
 
-// A place in one owner's chain. A gap is where a member used to be: just after the member that it
-// names, or at the front.
-pub type Place = at_owner | on(member: RecordId) | gap(after: RecordId?)
+// A place in one owner's chain.
+pub type Place = at_owner | on(member: RecordId) | gap(Gap)
 
 pub data ChainPosition { owner: RecordId, place: Place }
 
-// The member that a step forward starts from, or none if it starts from the owner.
+// The member that a place is on or just after, or none if it's at the owner or the front.
 pub fn Place.anchor(self) -> RecordId? {
   match self {
     :at_owner => none
     :on(member) => member
-    :gap(after) => after
+    :gap(gap) => gap.prior
   }
 }
 
 // The bound is the most that a list can hold, which would take decades of joining to reach.
 type JoinCount = Int where 0 <= it <= 1 << 48
 
-// `serial` tells a member that has stayed in its place from one that has left and joined again.
-data Link { owner: RecordId, prior: RecordId?, next: RecordId?, serial: JoinCount }
+data Link { owner: RecordId, prior: RecordId?, next: RecordId? }
 data Ends { first: RecordId?, last: RecordId? }
 
 // `order` lists each owner's members. Only proofs have it, and the claims tie the pointers to it.
@@ -92,6 +91,12 @@ fn Links.link(self, member: RecordId) -> Link {
   @by_member.get(member) else panic("the record is a member of this chain")
 }
 
+// The members that are before and after a member.
+pub fn Links.neighbors(self, member: RecordId) -> (RecordId?, RecordId?) {
+  link = @link(member)
+  (link.prior, link.next)
+}
+
 // The member that's one step from a position, or none at the end of the chain.
 pub fn Links.step(self, from: ChainPosition, direction: Direction) -> RecordId? {
   spec list = @members(from.owner)
@@ -105,18 +110,14 @@ pub fn Links.step(self, from: ChainPosition, direction: Direction) -> RecordId? 
     }
   }
 
-  claim if from.place is :gap(after) and direction is :backward { result == after }
-  claim if from.place is :gap(none) and direction is :forward { result == list.first() }
-  claim every i in 0..list.size {
-    if from.place == :gap(list[i]) and direction is :forward { result == list.get(i + 1) }
-  }
+  claim if from.place is :gap(gap) { result == gap.side(direction) }
 
   match (from.place, direction) {
-    (:at_owner | :gap(none), :forward) => @by_owner.get(from.owner)?.first
+    (:at_owner, :forward) => @by_owner.get(from.owner)?.first
     (:at_owner, :backward) => @by_owner.get(from.owner)?.last
-    (:on(member) | :gap(some(member)), :forward) => @link(member).next
+    (:on(member), :forward) => @link(member).next
     (:on(member), :backward) => @link(member).prior
-    (:gap(after), :backward) => after
+    (:gap(gap), _) => gap.side(direction)
   }
 }
 
@@ -146,91 +147,6 @@ pub fn Links.walk(self, owner: RecordId, direction: Direction) -> List<RecordId>
   met
 }
 
-// ## Keeping one's place
-
-// Whether a member of `earlier`, which is an older version of these links, is still in its place.
-pub spec fn Links.keeps(self, earlier: Links, member: RecordId) -> Bool {
-  earlier.by_member.at(member) is some(was)
-    and @by_member.at(member) is some(link)
-    and link.owner == was.owner
-    and link.serial == was.serial
-}
-
-// Brings a position in `earlier` up to date. If its member has left, it becomes the gap after the
-// nearest earlier member that hasn't, so the next step skips nothing and repeats nothing.
-pub fn Links.carry(self, earlier: Links, from: ChainPosition) -> ChainPosition {
-  spec list = earlier.members(from.owner)
-  claim result.owner == from.owner
-  claim if from.place.anchor() is none { result == from }
-  claim every at in 0..list.size {
-    if from.place.anchor() == list[at] {
-      if @keeps(earlier, list[at]) {
-        result == from
-      } else {
-        result.place is :gap(after) and @is_last_kept(earlier, list, at, after)
-      }
-    }
-  }
-
-  spec start = if from.place.anchor() is some(member) { list.find(member) } else { none }
-  spec var reached = start else 0
-  var anchor = from.place.anchor()
-  while anchor is some(member) {
-    invariant if from.place.anchor() is none { anchor is none }
-    invariant if start is some(at) {
-      -1 <= reached <= at
-        and anchor == list.get(reached)
-        and every i in reached + 1..at + 1 { not @keeps(earlier, list[i]) }
-    }
-
-    was = earlier.link(member)
-    if @by_member.get(member) is some(link)
-        and link.owner == was.owner
-        and link.serial == was.serial {
-      break
-    }
-
-    anchor = was.prior
-    spec reached -= 1
-  }
-
-  if anchor == from.place.anchor() { from } else { ChainPosition { ..from, place: :gap(anchor) } }
-}
-
-// Whether `found` is the last of `list[..end]` that has kept its place, or is none if none has.
-pub spec fn Links.is_last_kept(
-  self,
-  earlier: Links,
-  list: [RecordId],
-  end: Int,
-  found: RecordId?,
-) -> Bool {
-  spec at = if found is some(member) { list.find(member) else list.size } else { -1 }
-  at < end <= list.size
-    and (if found is some(member) { @keeps(earlier, member) } else { true })
-    and every i in at + 1..end { not @keeps(earlier, list[i]) }
-}
-
-// **Once the current member has left, the next and prior members are the ones that were beside
-// it.**
-pub proof fn steps_on_from_a_gap(before: Links, after: Links, owner: RecordId, at: Size) {
-  spec list = before.members(owner)
-
-  require at < list.size and after.is_without(before, list[at])
-
-  spec was = ChainPosition { owner, place: :on(list[at]) }
-  claim if after.carry(before, was) returns now {
-    after.step(now, :forward) == list.get(at + 1) and after.step(now, :backward) == list.get(at - 1)
-  }
-
-  prove after.members(owner) == list.without(at)
-  prove if at > 0 {
-    after.keeps(before, list[at - 1]) and after.members(owner)[at - 1] == list[at - 1]
-  }
-
-  prove if after.carry(before, was) returns now { now.place == :gap(list.get(at - 1)) }
-}
-
 // ## Editing
 
 // Whether the records other than `member` have the same owners as before.
@@ -253,7 +169,7 @@ pub fn Links.insert(edit self, owner: RecordId, prior: RecordId?, member: Record
 
   next = if prior is some(id) { @link(id).next } else { @by_owner.get(owner)?.first }
   @join_count += 1
-  @by_member.put(member, Link { owner, prior, next, serial: @join_count })
+  @by_member.put(member, Link { owner, prior, next })
   tie(edit @by_member, edit @by_owner, owner, prior, member)
   tie(edit @by_member, edit @by_owner, owner, member, next)
 
@@ -273,13 +189,9 @@ pub fn Links.insert(edit self, owner: RecordId, prior: RecordId?, member: Record
 // Whether these are the links of `before`, with `member` taken out and all the rest in their
 // places.
 pub spec fn Links.is_without(self, before: Links, member: RecordId) -> Bool {
-  spec is_unlisted = every owner: RecordId {
+  every owner: RecordId {
     spec list = before.members(owner)
     @members(owner) == if list.find(member) is some(at) { list.without(at) } else { list }
-  }
-
-  is_unlisted and every other: RecordId {
-    other == member or before.owner(other) is none or @keeps(before, other)
   }
 }
 
@@ -308,7 +220,6 @@ fn tie(
       none => by_member.at(id) is none
       some(was) => by_member.at(id) is some(link)
         and link.owner == was.owner
-        and link.serial == was.serial
         and link.next == (if prior == id { next } else { was.next })
         and link.prior == (if next == id { prior } else { was.prior })
     }

@@ -68,6 +68,72 @@ test "a session's position doesn't follow a member that another session moves" {
   })
 }
 
+// BIN#1 owns PART#2 and up, which have these values of N.
+fn set_up_bin(order: Str, values: [Int]) {
+  definitions = """
+    DEFINE RECORD BIN
+    DEFINE RECORD PART N:NUMBER KEY N
+    DEFINE CHAIN PARTS OWNER BIN MEMBER PART OPTIONAL AUTOMATIC ORDER {order}
+    STORE BIN
+    """
+  expect send("setup", definitions) == "OK\nOK\nOK\nOK BIN#1"
+  for n in values { expect send("setup", "STORE PART N={n}").starts_with("OK") }
+}
+
+// The walker goes to the part whose N is 30. Then another session makes changes, each of which
+// starts from the part or bin that's named before its colon. Returns the N that FIND NEXT gives.
+// It makes no difference whether they're in a transaction, or the walker looks in between.
+fn next_after(changes: [Str]) -> Int? {
+  (is_transaction, is_watching) = each((false, false), (false, true), (true, false), (true, true))
+  expect send("walker", "FIND KEY PART 30").starts_with("OK")
+  if is_transaction { expect send("other", "SAVEPOINT S") == "OK" }
+  for change in changes {
+    (start, command) = change.cut(':')
+    find = if start == "BIN" { "FIND FIRST BIN" } else { "FIND KEY PART {start}" }
+    expect not send("other", "{find}\n{command else ""}").contains("ERR")
+    if is_watching { expect send("walker", "POSITIONS").ends_with("OK") }
+  }
+
+  expect send("other", "COMMIT") == "OK"
+  reply = send("walker", "FIND NEXT WITHIN PARTS")
+  if reply.starts_with("ERR end ") { return none }
+  reply.cut('=').1?.to_int() else panic("no part in {reply}")
+}
+
+test "after another session's erase, the next step is to the member that followed at the time" {
+  order = each("ASCENDING N", "NEXT")
+  with_server(() => {
+    set_up_bin(order, [10, 30, 50, 70])
+    match each(0..6) {
+      0 => expect next_after(["10: STORE PART N=20", "30: ERASE PART"]) == 50
+      1 => expect next_after(["30: ERASE PART", "10: STORE PART N=20"]) == 50
+      2 => expect next_after(["30: STORE PART N=40", "30: ERASE PART"]) == 40
+      3 => expect next_after(["30: ERASE PART", "10: STORE PART N=40"]) == 50
+      4 => expect next_after(["30: ERASE PART", "50: STORE PART N=60", "50: ERASE PART"]) == 60
+      else => expect next_after(["30: ERASE PART", "50: MODIFY PART N=55"]) == 55
+    }
+  })
+}
+
+test "if nothing followed an erased member, the next step is to one that has joined past it" {
+  (order, n, expected) = each(
+    ("LAST", 20, some(20)),
+    ("NEXT", 20, some(20)),
+    ("PRIOR", 20, some(20)),
+    ("FIRST", 20, none),
+    ("ASCENDING N", 20, none),
+    ("ASCENDING N", 30, some(30)),
+    ("ASCENDING N", 40, some(40)),
+    ("DESCENDING N", 20, some(20)),
+    ("DESCENDING N", 30, some(30)),
+    ("DESCENDING N", 40, none),
+  )
+  with_server(() => {
+    set_up_bin(order, [30])
+    expect next_after(["30: ERASE PART", "BIN: STORE PART N={n}"]) == expected
+  })
+}
+
 test "the trace tells what another session did from what the command did" {
   with_server(() => {
     set_up_shop()

@@ -1,6 +1,6 @@
 // A slow, plain database that's written from README.md, and shares no code with the real one.
 // Its record types are T0, T1 and T2, each with one number N, which is the key of T2. Its chain
-// types are C0 and up. A chain is a list of record numbers, and a gap is a position in that list.
+// types are C0 and up. A chain is a list of record numbers, and a gap is a range of that list.
 
 pub data Rules { owner: Int, member: Int, is_mandatory: Bool, is_automatic: Bool, order: Text }
 
@@ -16,7 +16,10 @@ pub type Step =
 pub data Refused { code: Text }
 
 data Record { kind: Int, n: Int, is_erased: Bool = false }
-type Spot = at_owner | on(Int) | gap(members_before: Int)
+type Spot = at_owner | on(Int) | gap(Hole)
+
+// The members at `from..to` have joined in the gap. The one that left it had this N and this turn.
+data Hole { from: Int, to: Int, n: Int, turn: Int }
 data Seat { owner: Int, spot: Spot }
 data User { current: Int? = none, types: Map<Int, Int> = Map(), chains: Map<Int, Seat> = Map() }
 
@@ -25,6 +28,7 @@ pub type Model {
   rules: List<Rules>,
   records: List<Record> = [],
   lists: Map<(Int, Int), List<Int>> = Map(),  // By chain type and owner.
+  joins: List<(Int, Int)> = [],  // Each chain type and member, in the order that they joined.
   users: List<User> = [User {}, User {}],
 }
 
@@ -48,12 +52,17 @@ pub fn Model.run(edit self, user: Int, step: Step) -> Text {
     }
     :modify(kind, n) => {
       id = @current_as(user, kind)
-      has_changed = replace(edit @records[id - 1].n, n) != n
+      before = copy self
+      for chain, rules in before.rules {
+        if @records[id - 1].n != n and rules.order.ends_with(" N") { @leave(chain, id) }
+      }
+
+      @records[id - 1].n = n
       @check_key(id)
-      for chain, rules in copy @rules {
-        if has_changed and rules.order.ends_with(" N") and @owner(chain, id) is some(owner) {
-          @leave(chain, id)
+      for chain in 0..@rules.size {
+        if before.owner(chain, id) is some(owner) and @owner(chain, id) is none {
           @insert(chain, Seat { owner, spot: :at_owner }, id)
+          @keep_seats_if_unmoved(before, chain, owner)
         }
       }
 
@@ -87,8 +96,8 @@ pub fn Model.positions(self, user: Int) -> Text {
     spot: Text = match seat.spot {
       :at_owner => ""
       :on(id) => "/{@name(id)}"
-      :gap(0) => "/GAP"
-      :gap(count) => "/{@name(@list(chain, seat.owner)[count - 1])}/GAP"
+      :gap(hole) if hole.from == 0 => "/GAP"
+      :gap(hole) => "/{@name(@list(chain, seat.owner)[hole.from - 1])}/GAP"
     }
 
     lines.add("AT CHAIN C{chain} {@name(seat.owner)}{spot}\n")
@@ -172,7 +181,7 @@ fn Model.in_type(self, user: Int, word: Str, kind: Int) -> Int {
 fn neighbors(list: [Int], spot: Spot) -> (Int, Int) {
   match spot {
     :at_owner => (list.size - 1, 0)
-    :gap(count) => (count - 1, count)
+    :gap(hole) => (hole.from - 1, hole.to)
     :on(id) => {
       at = list.find(id) else panic("a seat is on a member")
       (at - 1, at + 1)
@@ -187,11 +196,28 @@ fn Model.in_chain(self, user: Int, word: Str, chain: Int) -> Int {
   match (word, seat.spot) {
     ("FIRST", _) => list.first() else fail refused("end")
     ("LAST", _) => list.last() else fail refused("end")
+    ("NEXT", :gap(hole)) if next == list.size =>
+      list.first_where(id => @is_past(chain, list, id, hole)) else fail refused("end")
     ("NEXT", _) => list.get(next) else fail refused("end")
     ("PRIOR", _) => list.get(prior) else fail refused("end")
     ("CURRENT", :gap(_)) => fail refused("erased")
     ("CURRENT", :on(id)) => id
     else => seat.owner
+  }
+}
+
+fn Model.turn(self, chain: Int, id: Int) -> Int {
+  @joins.find_last_where(join => join == (chain, id)) else panic("a member has joined")
+}
+
+// Whether a member is past a gap that nothing followed.
+fn Model.is_past(self, chain: Int, list: [Int], id: Int, hole: Hole) -> Bool {
+  (n, turn) = (@records[id - 1].n, @turn(chain, id))
+  match @rules[chain].order {
+    "FIRST" => false
+    "ASCENDING N" => (n, turn) > (hole.n, hole.turn)
+    "DESCENDING N" => (-n, turn) > (-hole.n, hole.turn)
+    else => list[hole.from..].has(id)
   }
 }
 
@@ -205,17 +231,19 @@ fn Model.insert(edit self, chain: Int, seat: Seat, id: Int) {
   at = match @rules[chain].order {
     "FIRST" => 0
     "LAST" => list.size
-    "NEXT" => neighbors(list, seat.spot).1
+    "NEXT" => if seat.spot is :gap(hole) { hole.from } else { neighbors(list, seat.spot).1 }
     "PRIOR" => neighbors(list, seat.spot).0 + 1
     "ASCENDING N" => list.count(other => @records[other - 1].n <= n)
     else => list.count(other => @records[other - 1].n >= n)
   }
 
   @lists.get_or_insert((chain, seat.owner), []).insert(at, id)
+  @joins.push((chain, id))
   for edit user in @users {
     edit other = user.chains.get(chain) else continue
-    if other.owner == seat.owner and other.spot is :gap(count) and at < count {
-      other.spot = :gap(count + 1)
+    if other.owner == seat.owner and edit other.spot is :gap(hole) {
+      if at < hole.from { hole.from += 1 }
+      if at <= hole.to { hole.to += 1 }
     }
   }
 }
@@ -224,13 +252,23 @@ fn Model.leave(edit self, chain: Int, id: Int) {
   owner = @owner(chain, id) else return
   at = @list(chain, owner).find(id) else panic("its owner lists it")
   _ = @lists[(chain, owner)].remove(at)
+  left = Hole { from: at, to: at, n: @records[id - 1].n, turn: @turn(chain, id) }
   for edit user in @users {
     edit seat = user.chains.get(chain) else continue
-    if seat.owner == owner and seat.spot is :gap(count) and at < count {
-      seat.spot = :gap(count - 1)
+    if seat.owner == owner and edit seat.spot is :gap(hole) {
+      if at < hole.from { hole.from -= 1 }
+      if at < hole.to { hole.to -= 1 }
     }
 
-    if seat.spot == :on(id) { seat.spot = :gap(at) }
+    if seat.spot == :on(id) { seat.spot = :gap(left) }
+  }
+}
+
+// A member that has left and come back to the same place disturbs nobody.
+fn Model.keep_seats_if_unmoved(edit self, before: Model, chain: Int, owner: Int) {
+  if @list(chain, owner) != before.list(chain, owner) { return }
+  for i, user in before.users {
+    if user.chains.get(chain) is some(seat) { @users[i].chains[chain] = seat }
   }
 }
 
@@ -241,8 +279,13 @@ fn Model.link(edit self, user: Int, verb: Str, chain: Int) {
   if verb == "CONNECT" and is_member { fail refused("is_member") }
   if verb != "CONNECT" and not is_member { fail refused("not_member") }
   if verb == "DISCONNECT" and @rules[chain].is_mandatory { fail refused("mandatory") }
+  before = copy self
   @leave(chain, id)
   if verb != "DISCONNECT" { @join(user, chain, id) }
+  if verb == "RECONNECT" {
+    @keep_seats_if_unmoved(before, chain, @seat(user, chain).owner)
+  }
+
   @visit(user, id)
 }
 

@@ -33,6 +33,6 @@ pub fn Positions.carry(edit self, before: Database, after: Database) {
 
   @in_chains.retain((_, position) => after.has(position.owner))
   for index, edit position in @in_chains {
-    position = after.chains[index].links.carry(before.chains[index].links, position)
+    position = after.chains[index].carry(position, before.chains[index].departures.count)
   }
 }

@@ -4,8 +4,8 @@ import ./schema { SortKey, Sorting }
 import ./tree { Tree }
 
 // `tie` puts members with equal keys in the order that they joined.
-data Rank { owner: RecordId, key: SortKey, tie: Int }
-Rank is Ordered
+pub data Rank { owner: RecordId, key: SortKey, tie: Int }
+pub Rank is Ordered
 
 pub type SortIndex {
   by_rank: Tree<Rank, RecordId> = Tree.new(),
@@ -14,6 +14,14 @@ pub type SortIndex {
 }
 
 pub fn SortIndex.new() -> SortIndex { SortIndex {} }
+
+pub fn SortIndex.rank_of(self, member: RecordId) -> Rank? { @ranks.get(member) }
+
+// The first member of the same owner that sorts after a rank, which needn't be in use.
+pub fn SortIndex.member_after(self, rank: Rank, sorting: Sorting) -> RecordId? {
+  found = try if sorting is :ascending { @by_rank.after(rank) } else { @by_rank.before(rank) }
+  if found.key.owner == rank.owner { found.row } else { none }
+}
 
 // Returns the member that the new one has to follow, or none if it goes first.
 pub fn SortIndex.add(
