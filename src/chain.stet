@@ -101,6 +101,12 @@ pub fn Chain.carry(self, from: ChainPosition, since: Size) -> ChainPosition {
   ChainPosition { ..from, place: :gap(Gap { ..gap, prior, next }) }
 }
 
+pub fn Chain.forget_departures(edit self) {
+  claim identical(self, Chain { ..old self, departures: @departures })
+
+  @departures = Departures.new()
+}
+
 // ## Joining and leaving
 
 // Adds a member to the chain that `position` is in, at the place that the order gives it.

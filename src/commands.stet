@@ -2,7 +2,7 @@
 import ./database { Database }
 import ./ids { ChainIndex, RecordId, TypeIndex }
 import ./links { ChainPosition }
-import ./positions { Positions }
+import ./positions { ChainPositions, Positions }
 import ./protocol { Change, Linking, Query, Step, Target }
 import ./refusal { Refusal }
 import ./replies
@@ -89,8 +89,22 @@ fn Workspace.link(edit self, linking: Linking, type_index: TypeIndex, index: Cha
   @positions.make_current(@database, id)
 }
 
+// Moves on to what has been committed. `in_chains` has this session's positions in that.
+pub fn Workspace.catch_up(edit self, take latest: Database, take in_chains: ChainPositions) {
+  @positions.in_chains = in_chains
+  @positions.drop_ownerless(latest)
+  @database = latest
+}
+
+// Returns the database to commit. The next commit mustn't have the same departures again.
+pub fn Workspace.hand_over(edit self) -> Database {
+  finished = copy @database
+  @database.forget_departures()
+  finished
+}
+
 // Moves on to a later version of the database.
-pub fn Workspace.advance_to(edit self, take later: Database) {
+fn Workspace.advance_to(edit self, take later: Database) {
   @positions.carry(@database, later)
   @database = later
 }

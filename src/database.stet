@@ -277,3 +277,20 @@ pub fn Database.reconnect(edit self, index: ChainIndex, position: ChainPosition,
   values = @values(id)
   @chains[index].rejoin(position, id, values)
 }
+
+// ## Departures
+
+pub fn Database.has_departures(self) -> Bool { @chains.any(chain => chain.departures.count > 0) }
+
+// This is for a commit, once every session's positions have been carried past them.
+pub fn Database.forget_departures(edit self) { forget_departures_in_all(edit @chains) }
+
+fn forget_departures_in_all(edit chains: List<Chain>) {
+  claim chains.size == old chains.size
+  claim every i in 0..chains.size {
+    chains[i].has_definition_of((old chains)[i])
+      and identical(chains[i].links, (old chains)[i].links)
+  }
+
+  for edit chain in chains { chain.forget_departures() }
+}

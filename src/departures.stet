@@ -18,6 +18,7 @@ pub type Departures {
   by_member: Tree<(RecordId, Int), Gap> = Tree.new(),
   pub readonly count: Size = 0,
 }
+  claim every key: (RecordId, Int) { @by_member.at(key) is none or 0 <= key.1 < @count }
 
 pub fn Departures.new() -> Departures { Departures {} }
 

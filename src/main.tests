@@ -134,6 +134,16 @@ test "if nothing followed an erased member, the next step is to one that has joi
   })
 }
 
+test "a session keeps its place through a command that was refused as busy" {
+  with_server(() => {
+    set_up_shop()
+    expect send("walker", "FIND ID ORDER#3") == "OK ORDER#3"
+    expect send("other", "FIND ID ORDER#3\nERASE ORDER\nSAVEPOINT S") == "OK ORDER#3\nOK 1\nOK"
+    expect write_bytes("walker", "STORE ORDER\n", 6s).bytes().starts_with("ERR busy ")
+    expect send("walker", "FIND NEXT WITHIN ORDERS") == "OK ORDER#4"
+  })
+}
+
 test "the trace tells what another session did from what the command did" {
   with_server(() => {
     set_up_shop()

@@ -3,12 +3,14 @@ import ./database { Database }
 import ./ids { ChainIndex, RecordId, TypeIndex }
 import ./links { ChainPosition }
 
+pub type ChainPositions = Map<ChainIndex, ChainPosition>
+
 // The session and the record types go on naming a record after it's erased, since its id still says
 // which records come before and after it.
 pub data Positions {
   session: RecordId? = none,
   in_types: Map<TypeIndex, RecordId> = Map(),
-  in_chains: Map<ChainIndex, ChainPosition> = Map(),
+  in_chains: ChainPositions = Map(),
 }
 
 pub spec fn Positions.has_owners_in(self, database: Database) -> Bool {
@@ -27,12 +29,27 @@ pub fn Positions.make_current(edit self, database: Database, id: RecordId) {
   }
 }
 
-// Brings positions in `before` up to date with `after`, whoever made the changes between them.
+// Brings positions in `before` up to date with `after`, which the session itself made from it.
 pub fn Positions.carry(edit self, before: Database, after: Database) {
   claim @has_owners_in(after)
 
-  @in_chains.retain((_, position) => after.has(position.owner))
+  @drop_ownerless(after)
   for index, edit position in @in_chains {
     position = after.chains[index].carry(position, before.chains[index].departures.count)
+  }
+}
+
+pub fn Positions.drop_ownerless(edit self, database: Database) {
+  claim @has_owners_in(database)
+
+  @in_chains.retain((_, position) => database.has(position.owner))
+}
+
+// Moves another session's positions past all of the departures that are being committed.
+pub fn carry_over_commit(edit in_chains: ChainPositions, database: Database) {
+  for index, chain in database.chains {
+    if chain.departures.count > 0 and edit in_chains.get(index) is some(position) {
+      position = chain.carry(position, 0)
+    }
   }
 }

@@ -1,6 +1,7 @@
 // One client's session. Nothing here waits or is shared, so its tests need no server.
 import ./commands { Workspace }
 import ./database { Database }
+import ./positions { ChainPositions }
 import ./protocol { Command, Control }
 import ./refusal { Refusal }
 import ./replies
@@ -25,13 +26,21 @@ pub fn Session.new() -> Session { Session {} }
 pub fn Session.is_in_transaction(self) -> Bool { not @savepoints.is_empty() }
 
 // Takes in what other sessions have committed, and returns the trace of what that did to this one.
-pub fn Session.catch_up(edit self, take latest: Database) -> Text {
+pub fn Session.catch_up(edit self, take latest: Database, take in_chains: ChainPositions) -> Text {
   // A rollback would undo their work. They can't commit while this session has the writer's turn.
   require not @is_in_transaction()
 
   before = copy @workspace
-  @workspace.advance_to(latest)
+  @workspace.catch_up(latest, in_chains)
   @trace_since(before, "SHIFTED")
+}
+
+// Returns the database to commit.
+pub fn Session.hand_over(edit self) -> Database {
+  // Nobody may see what could still be rolled back.
+  require not @is_in_transaction()
+
+  @workspace.hand_over()
 }
 
 // Returns the reply, after any lines of trace.

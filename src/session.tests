@@ -1,10 +1,19 @@
 import random
+import ./positions
 import ./model { Model, Rules, Step }
 
 // Returns the reply, without a refusal's message.
 fn Session.send(edit self, line: Str) -> Text {
   reply = @run(protocol.parse(line)) catch reason { return "ERR {reason.name}" }
   reply.trim_end()
+}
+
+// Commits this session's changes, and brings another session up to date with them.
+fn Session.commit_for(edit self, edit other: Session) {
+  database = @hand_over()
+  var in_chains = copy other.workspace.positions.in_chains
+  positions.carry_over_commit(edit in_chains, database)
+  _ = other.catch_up(@workspace.database, in_chains)
 }
 
 // Each line of the script is a command and its reply, with => between them.
@@ -534,8 +543,7 @@ test "two sessions agree with the model on every reply and position" (seed: u32)
     user = rng.below(2)
     (step, line) = random_step(edit rng, rules)
     expect (line, sessions[user].send(line)) == (line, expected_reply(edit expected, user, step))
-    latest = copy sessions[user].workspace.database
-    _ = sessions[1 - user].catch_up(latest)
+    sessions.edit_two(user, 1 - user, (mine, other) => mine.commit_for(edit other))
     for i in 0..2 {
       expect (line, sessions[i].send("POSITIONS")) == (line, expected.positions(i))
     }
@@ -587,7 +595,7 @@ test "whatever others do between its steps, a walk meets each untouched member o
       if command != "STORE ORDER" { untouched.retain(each => each != number) }
     }
 
-    _ = walker.catch_up(other.workspace.database)
+    other.commit_for(edit walker)
     reply = walker.send("FIND {word} WITHIN ORDERS")
     if reply == "ERR end" { break }
     met.push(reply.cut('#').1?.to_int() else panic("no record in {reply}"))

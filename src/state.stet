@@ -2,28 +2,60 @@
 // to make, and replaces the committed one when it's done. So a panic can't leave that half changed.
 import semaphore
 import ./database { Database }
+import ./positions { ChainPositions }
 
 // This has one permit, which a session holds from before it copies the database for a change until
 // after it publishes the result. Otherwise one change could overwrite another.
 pub shared port Writers = semaphore.Semaphore
 
-pub shared port Committed = Latest { since, publish }
+pub shared port Committed = Latest { open, close, park, since, publish }
 
-pub data Snapshot { version: Int, database: Database }
+// Stands for one session, for as long as its connection lasts.
+pub unique type Ticket { pub readonly id: Int } cleanup Committed.close(id)
 
-pub type Latest { snapshot: Snapshot }
+// What a session has missed: the database, and its own chain positions in that.
+pub data Update { version: Int, database: Database, in_chains: ChainPositions }
 
-pub fn new() -> Latest {
-  Latest { snapshot: Snapshot { version: 0, database: Database.new() } }
+// Each session parks its chain positions here between commands, and a commit moves them. So a
+// commit's departures can be dropped at once, however long some session stays silent.
+pub type Latest {
+  version: Int = 0,
+  database: Database = Database.new(),
+  parked: Map<Int, ChainPositions> = Map(),
+  ticket_count: Int = 0,
 }
+
+pub fn new() -> Latest { Latest {} }
+
+pub fn Latest.open(edit self) -> Ticket {
+  @ticket_count += 1
+  Ticket { id: @ticket_count }
+}
+
+pub fn Latest.close(edit self, id: Int) { @parked.swap_remove(id) }
+
+// The positions have to be in the latest version.
+pub fn Latest.park(edit self, id: Int, take in_chains: ChainPositions) { @parked[id] = in_chains }
 
 // Returns none if `version` is still the latest.
-pub fn Latest.since(self, version: Int) -> Snapshot? {
-  if @snapshot.version == version { none } else { @snapshot }
+pub fn Latest.since(self, id: Int, version: Int) -> Update? {
+  if @version == version { return none }
+  Update { version: @version, database: @database, in_chains: @parked.get(id) else Map() }
 }
 
-// Returns the new version.
+// `database` has to have the departures since the latest version. Returns the new version.
 pub fn Latest.publish(edit self, take database: Database) -> Int {
-  @snapshot = Snapshot { version: @snapshot.version + 1, database }
-  @snapshot.version
+  settle_departures(edit @parked, edit database)
+  @database = database
+  @version += 1
+  @version
+}
+
+fn settle_departures(edit parked: Map<Int, ChainPositions>, edit database: Database) {
+  // A panic here would end the whole server. The only recursion is down a balanced tree.
+  claim never panics except ["deep recursion"]
+
+  if not database.has_departures() { return }
+  for _, edit in_chains in parked { positions.carry_over_commit(edit in_chains, database) }
+  database.forget_departures()
 }

@@ -9,7 +9,7 @@ import ./protocol { Command }
 import ./refusal { Refusal }
 import ./replies
 import ./session { Session }
-import ./state { Committed, Writers }
+import ./state { Committed, Ticket, Writers }
 
 const max_line_size = 65_536
 const max_wait_for_turn = 5s
@@ -24,15 +24,15 @@ pub const options: listener.Options = listener.Options {
 }
 
 // `version` is that of the committed database that the session last saw.
-type Client { session: Session = Session.new(), version: Int = 0 }
+type Client { ticket: Ticket, session: Session = Session.new(), version: Int = 0 }
 
 pub fn handle_connection(edit connection: listener.Connection) {
-  var client = Client {}
+  var client = Client { ticket: Committed.open() }
   while read_command(edit connection) is some(command) {
     reply = if command is :change(_) | :control(:savepoint(_)) {
       client.take_turn(edit connection, command) else return
     } else {
-      client.answer(command)
+      client.answer_without_turn(command)
     }
 
     connection.send(reply)
@@ -53,6 +53,17 @@ fn read_command(edit connection: listener.Connection) -> Command? {
       continue
     }
   }
+}
+
+// Nothing here may wait, or a commit could come between catching up and parking.
+fn Client.answer_without_turn(edit self, command: Command) -> Text {
+  reply = @answer(command)
+  @park()
+  reply
+}
+
+fn Client.park(self) {
+  Committed.park(@ticket.id, @session.workspace.positions.in_chains)
 }
 
 fn Client.answer(edit self, command: Command) -> Text {
@@ -90,9 +101,9 @@ fn adds_data(command: Command) -> Bool {
 
 // Returns any lines of trace.
 fn Client.catch_up(edit self) -> Text {
-  latest = Committed.since(@version) else return ""
+  latest = Committed.since(@ticket.id, @version) else return ""
   @version = latest.version
-  @session.catch_up(latest.database)
+  @session.catch_up(latest.database, latest.in_chains)
 }
 
 // Runs one change, or a whole transaction, as the only writer. Returns the last reply once the
@@ -108,7 +119,8 @@ fn Client.take_turn(edit self, edit connection: listener.Connection, first: Comm
       reply = @answer(try read_command(edit connection))
     }
 
-    @version = Committed.publish(@session.workspace.database)
+    @version = Committed.publish(@session.hand_over())
+    @park()
     some(reply)
   }) catch tasks.CancelReason(reason) {
     if reason is not :timed_out { fail listener.EndReason.aborted }

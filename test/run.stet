@@ -9,6 +9,7 @@ fn main() {
   })
 
   with_server("64M", full_server_refuses_data_until_some_is_erased)
+  with_server("32M", silent_session_holds_on_to_nothing)
 }
 
 fn many_clients_store_at_once() {
@@ -43,4 +44,21 @@ fn full_server_refuses_data_until_some_is_erased() {
   }
 
   check(client, store, "OK")
+}
+
+// If the gaps of all these members were kept for the silent session, they would take over 40 MB.
+fn silent_session_holds_on_to_nothing() {
+  (silent, busy) = (connect(), connect())
+  check(busy, "DEFINE RECORD BOOK", "OK")
+  check(busy, "DEFINE RECORD PAGE T:TEXT", "OK")
+  check(busy, "DEFINE CHAIN C OWNER BOOK MEMBER PAGE OPTIONAL AUTOMATIC ORDER ASCENDING T", "OK")
+  for command in ["STORE BOOK", "STORE PAGE", "STORE PAGE"] { check(busy, command, "OK") }
+  check(silent, "FIND FIRST PAGE", "OK PAGE#2")
+  check(busy, "FIND FIRST PAGE", "OK PAGE#2")
+  check(busy, "ERASE PAGE", "OK 1")
+
+  store = "STORE PAGE T=\"{"x".repeat(4_000)}\""
+  replies = driver.pipeline(busy, 20_000, i => if i % 2 == 0 { store } else { "ERASE PAGE" })
+  if not replies.all(reply => reply.starts_with("OK")) { panic("the server filled up") }
+  check(silent, "FIND NEXT WITHIN C", "OK PAGE#3")
 }
