@@ -1,47 +1,87 @@
 // A slow, plain database that's written from README.md, and shares no code with the real one.
-// Its record types are T0, T1 and T2, each with one number N, which is the key of T2. Its chain
-// types are C0 and up. A chain is a list of record numbers, and a gap is a range of that list.
+// Its record types are T0 and up, each with a number N and a text T. Its chain types are C0 and up.
+// A chain is a list of record numbers, and a gap is a range of that list.
 
-pub data Rules { owner: Int, member: Int, is_mandatory: Bool, is_automatic: Bool, order: Text }
+pub table Field | word: Str {
+  n             | "N"
+  t             | "T"
+}
+
+// These are in the order of their bytes, and the model holds a text as its position here.
+pub const texts: List<Text> = ["", " ", "10", "9", "B", "a", "a\"\"b", "ab", "é"]
+
+pub fn literal(field: Field, value: Int) -> Text {
+  if field is :n { "{value}" } else { "\"{texts[value]}\"" }
+}
+
+pub type Values = List<(Field, Int)>
+pub data Kind { key: Field? }
+
+// `sign` is 1 for ascending, and -1 for descending.
+pub type Order = first | last | next | prior | sorted(sign: Int, Field)
+pub data Rules { owner: Int, member: Int, is_mandatory: Bool, is_automatic: Bool, order: Order }
 
 pub type Step =
-  | store(kind: Int, n: Int)
-  | modify(kind: Int, n: Int)
+  | define_record(Kind)
+  | define_chain(Rules)
+  | store(kind: Int, Values)
+  | modify(kind: Int, Values)
   | erase(kind: Int, reach: Text)
-  | find_key(n: Int)
+  | get
+  | find_key(kind: Int, Field, Int)
   | find_in_type(word: Text, kind: Int)
   | find_in_chain(word: Text, chain: Int)
   | link(verb: Text, chain: Int)
 
-pub data Refused { code: Text }
+data Refused { code: Text }
 
-data Record { kind: Int, n: Int, is_erased: Bool = false }
+data Record { kind: Int, values: [Int; 2] = [0, 0], is_erased: Bool = false }
 type Spot = at_owner | on(Int) | gap(Hole)
 
-// The members at `from..to` have joined in the gap. The one that left it had this N and this turn.
-data Hole { from: Int, to: Int, n: Int, turn: Int }
+// The members at `from..to` have joined in the gap. `rank` is that of the one that left it.
+data Hole { from: Int, to: Int, rank: (Int, Int) }
 data Seat { owner: Int, spot: Spot }
 data User { current: Int? = none, types: Map<Int, Int> = Map(), chains: Map<Int, Seat> = Map() }
 
 // A record's number is one more than its position in `records`.
 pub type Model {
-  rules: List<Rules>,
+  pub readonly kinds: List<Kind> = [],
+  pub readonly rules: List<Rules> = [],
   records: List<Record> = [],
   lists: Map<(Int, Int), List<Int>> = Map(),  // By chain type and owner.
   joins: List<(Int, Int)> = [],  // Each chain type and member, in the order that they joined.
   users: List<User> = [User {}, User {}],
 }
 
-pub fn Model.new(take rules: List<Rules>) -> Model { Model { rules } }
+pub fn Model.new() -> Model { Model {} }
 
 fn refused(code: Str) -> Refused { Refused { code } }
 
-// Returns the reply. After a failure, discard the model.
+// Returns the reply, without a refusal's message.
 pub fn Model.run(edit self, user: Int, step: Step) -> Text {
+  var draft = copy self
+  reply = draft.attempt(user, step) catch refusal { return "ERR {refusal.code}" }
+  self = draft
+  reply
+}
+
+fn Model.attempt(edit self, user: Int, step: Step) -> Text {
   match step {
-    :store(kind, n) => {
+    :define_record(kind) => {
+      @kinds.push(kind)
+      "OK"
+    }
+    :define_chain(rules) => {
+      if rules.owner == rules.member { fail refused("same_type") }
+      has_orphans = rules.is_mandatory and rules.is_automatic and not @ids(rules.member).is_empty()
+      if has_orphans { fail refused("mandatory") }
+      @rules.push(rules)
+      "OK"
+    }
+    :store(kind, values) => {
       id = @records.size + 1
-      @records.push(Record { kind, n })
+      @records.push(Record { kind })
+      @assign(id, values)
       for chain, rules in copy @rules {
         if rules.member == kind and rules.is_automatic { @join(user, chain, id) }
       }
@@ -50,14 +90,15 @@ pub fn Model.run(edit self, user: Int, step: Step) -> Text {
       @visit(user, id)
       "OK {@name(id)}"
     }
-    :modify(kind, n) => {
+    :modify(kind, values) => {
       id = @current_as(user, kind)
       before = copy self
       for chain, rules in before.rules {
-        if @records[id - 1].n != n and rules.order.ends_with(" N") { @leave(chain, id) }
+        :sorted(_, by) = rules.order else continue
+        if values.any(((field, to)) => field == by and to != @value(id, by)) { @leave(chain, id) }
       }
 
-      @records[id - 1].n = n
+      @assign(id, values)
       @check_key(id)
       for chain in 0..@rules.size {
         if before.owner(chain, id) is some(owner) and @owner(chain, id) is none {
@@ -70,10 +111,12 @@ pub fn Model.run(edit self, user: Int, step: Step) -> Text {
       "OK"
     }
     :erase(kind, reach) => "OK {@erase(@current_as(user, kind), reach)}"
-    :find_key(n) => @found(
-      user,
-      @ids(2).first_where(id => @records[id - 1].n == n) else fail refused("not_found"),
-    )
+    :get => @shown(@live(@users[user].current))
+    :find_key(kind, by, wanted) => {
+      if @kinds[kind].key is none { fail refused("no_key") }
+      id = @ids(kind).first_where(id => @value(id, by) == wanted) else fail refused("not_found")
+      @found(user, id)
+    }
     :find_in_type(word, kind) => @found(user, @in_type(user, word, kind))
     :find_in_chain(word, chain) => @found(user, @in_chain(user, word, chain))
     :link(verb, chain) => {
@@ -87,7 +130,7 @@ pub fn Model.run(edit self, user: Int, step: Step) -> Text {
 pub fn Model.positions(self, user: Int) -> Text {
   var lines = ""
   if @users[user].current is some(id) { lines.add("AT SESSION {@name(id)}\n") }
-  for kind in 0..3 {
+  for kind in 0..@kinds.size {
     if @users[user].types.get(kind) is some(id) { lines.add("AT RECORD T{kind} {@name(id)}\n") }
   }
 
@@ -122,8 +165,19 @@ fn Model.owner(self, chain: Int, id: Int) -> Int? {
   @lists.keys().first_where(key => key.0 == chain and @lists[key].has(id))?.1
 }
 
+pub fn Model.current(self, user: Int) -> Int? { @users[user].current }
+
+pub fn Model.kind_of(self, id: Int) -> Int { @records[id - 1].kind }
+
+fn Model.value(self, id: Int, field: Field) -> Int { @records[id - 1].values[Int(field)] }
+
+fn Model.assign(edit self, id: Int, values: Values) {
+  for (field, to) in values { @records[id - 1].values[Int(field)] = to }
+}
+
 fn Model.check_key(self, id: Int) {
-  same = @ids(2).filter(other => @records[other - 1].n == @records[id - 1].n)
+  key = @kinds[@kind_of(id)].key else return
+  same = @ids(@kind_of(id)).filter(other => @value(other, key) == @value(id, key))
   if same.size > 1 { fail refused("duplicate") }
 }
 
@@ -162,7 +216,11 @@ fn Model.visit(edit self, user: Int, id: Int) {
 
 fn Model.found(edit self, user: Int, id: Int) -> Text {
   @visit(user, id)
-  "OK {@name(id)} N={@records[id - 1].n}"
+  @shown(id)
+}
+
+fn Model.shown(self, id: Int) -> Text {
+  "OK {@name(id)} N={@value(id, :n)} T={literal(:t, @value(id, :t))}"
 }
 
 fn Model.in_type(self, user: Int, word: Str, kind: Int) -> Int {
@@ -206,17 +264,17 @@ fn Model.in_chain(self, user: Int, word: Str, chain: Int) -> Int {
   }
 }
 
-fn Model.turn(self, chain: Int, id: Int) -> Int {
-  @joins.find_last_where(join => join == (chain, id)) else panic("a member has joined")
+// What a sorted chain is in the order of: the field, and then when each member last joined.
+fn Model.rank(self, chain: Int, id: Int) -> (Int, Int) {
+  turn = @joins.find_last_where(join => join == (chain, id)) else panic("a member has joined")
+  (if @rules[chain].order is :sorted(sign, by) { sign * @value(id, by) } else { 0 }, turn)
 }
 
 // Whether a member is past a gap that nothing followed.
 fn Model.is_past(self, chain: Int, list: [Int], id: Int, hole: Hole) -> Bool {
-  (n, turn) = (@records[id - 1].n, @turn(chain, id))
   match @rules[chain].order {
-    "FIRST" => false
-    "ASCENDING N" => (n, turn) > (hole.n, hole.turn)
-    "DESCENDING N" => (-n, turn) > (-hole.n, hole.turn)
+    :first => false
+    :sorted(_, _) => @rank(chain, id) > hole.rank
     else => list[hole.from..].has(id)
   }
 }
@@ -227,18 +285,16 @@ fn Model.join(edit self, user: Int, chain: Int, id: Int) { @insert(chain, @seat(
 
 fn Model.insert(edit self, chain: Int, seat: Seat, id: Int) {
   list = @list(chain, seat.owner)
-  n = @records[id - 1].n
+  @joins.push((chain, id))
   at = match @rules[chain].order {
-    "FIRST" => 0
-    "LAST" => list.size
-    "NEXT" => if seat.spot is :gap(hole) { hole.from } else { neighbors(list, seat.spot).1 }
-    "PRIOR" => neighbors(list, seat.spot).0 + 1
-    "ASCENDING N" => list.count(other => @records[other - 1].n <= n)
-    else => list.count(other => @records[other - 1].n >= n)
+    :first => 0
+    :last => list.size
+    :next => if seat.spot is :gap(hole) { hole.from } else { neighbors(list, seat.spot).1 }
+    :prior => neighbors(list, seat.spot).0 + 1
+    :sorted(_, _) => list.count(other => @rank(chain, other) < @rank(chain, id))
   }
 
   @lists.get_or_insert((chain, seat.owner), []).insert(at, id)
-  @joins.push((chain, id))
   for edit user in @users {
     edit other = user.chains.get(chain) else continue
     if other.owner == seat.owner and edit other.spot is :gap(hole) {
@@ -252,7 +308,7 @@ fn Model.leave(edit self, chain: Int, id: Int) {
   owner = @owner(chain, id) else return
   at = @list(chain, owner).find(id) else panic("its owner lists it")
   _ = @lists[(chain, owner)].remove(at)
-  left = Hole { from: at, to: at, n: @records[id - 1].n, turn: @turn(chain, id) }
+  left = Hole { from: at, to: at, rank: @rank(chain, id) }
   for edit user in @users {
     edit seat = user.chains.get(chain) else continue
     if seat.owner == owner and edit seat.spot is :gap(hole) {
@@ -305,7 +361,7 @@ fn Model.goes_too(self, id: Int, gone: [Int], reach: Str) -> Bool {
 
 fn Model.erase(edit self, root: Int, reach: Str) -> Int {
   var gone: List<Int> = [root]
-  everything = @ids(0) + @ids(1) + @ids(2)
+  everything = List.filled_by(@kinds.size, kind => @ids(kind)).flat_map(ids => ids)
   while everything.filter(id => not gone.has(id) and @goes_too(id, gone, reach)) is [id, ..] {
     gone.push(id)
   }

@@ -1,6 +1,7 @@
 import random
 import ./positions
-import ./model { Model, Rules, Step }
+import ./draw { pick }
+import ./model { Model }
 
 // Returns the reply, without a refusal's message.
 fn Session.send(edit self, line: Str) -> Text {
@@ -469,65 +470,27 @@ test "the trace shows how each command moved each position" {
 
 // ## Against the model
 
-fn pick(edit rng: random.Rng, words: [Str]) -> Text { words[rng.below(words.size)] }
-
-// The last chain type closes a cycle, so it can't be automatic.
-fn random_rules(edit rng: random.Rng) -> List<Rules> {
-  [(0, 1), (1, 2), (0, 2), (0, 1), (2, 0)].map(((owner, member)) => Rules {
-    owner,
-    member,
-    is_mandatory: rng.below(2) == 0,
-    is_automatic: owner < member and rng.below(3) > 0,
-    order: pick(edit rng, ["FIRST", "LAST", "NEXT", "PRIOR", "ASCENDING N", "DESCENDING N"]),
-  })
-}
-
-fn session_with(all_rules: [Rules]) -> Session {
-  var session = Session.new()
-  session.play("""
-    DEFINE RECORD T0 N:NUMBER
-    DEFINE RECORD T1 N:NUMBER
-    DEFINE RECORD T2 N:NUMBER KEY N
-    """)
-  for chain, rules in all_rules {
-    retention = if rules.is_mandatory { "MANDATORY" } else { "OPTIONAL" }
-    insertion = if rules.is_automatic { "AUTOMATIC" } else { "MANUAL" }
-    types = "OWNER T{rules.owner} MEMBER T{rules.member}"
-    session.play("DEFINE CHAIN C{chain} {types} {retention} {insertion} ORDER {rules.order}")
+// A session and a model that have the same random definitions.
+fn random_start(edit rng: random.Rng) -> (Session, Model) {
+  var session = Session.new(), expected = Model.new()
+  for step in draw.schema(edit rng) {
+    session.play(draw.line(expected, step))
+    expect expected.run(0, step) == "OK"
   }
 
-  session
+  (session, expected)
 }
 
-// Returns the same command for the model and for the session.
-fn random_step(edit rng: random.Rng, rules: [Rules]) -> (Step, Text) {
-  (kind, chain, n) = ([0, 1, 1, 1, 2, 2][rng.below(6)], rng.below(rules.size), rng.below(8))
-  word = pick(edit rng, ["FIRST", "LAST", "NEXT", "NEXT", "PRIOR", "PRIOR", "CURRENT"])
-  reach = pick(edit rng, ["", "PERMANENT", "SELECTIVE", "ALL"])
-  member = rules[chain].member
-  match rng.below(20) {
-    0..=3 => (:store(kind, n), "STORE T{kind} N={n}")
-    4..=5 => (:modify(kind, n), "MODIFY T{kind} N={n}")
-    6..=8 => (:erase(kind, reach), "ERASE T{kind} {reach}")
-    9 => (:find_key(n), "FIND KEY T2 {n}")
-    10..=11 => (:find_in_type(word, kind), "FIND {word} T{kind}")
-    12..=15 => (:find_in_chain(word, chain), "FIND {word} WITHIN C{chain}")
-    16 => (:find_in_chain("OWNER", chain), "FIND OWNER WITHIN C{chain}")
-    17 => (:link("CONNECT", chain), "CONNECT T{member} TO C{chain}")
-    18 => (:link("DISCONNECT", chain), "DISCONNECT T{member} FROM C{chain}")
-    else => (:link("RECONNECT", chain), "RECONNECT T{member} WITHIN C{chain}")
-  }
+// Takes the same random step in both, and returns its line.
+fn Session.step_with(edit self, edit expected: Model, user: Int, edit rng: random.Rng) -> Text {
+  step = draw.step(edit rng, expected, expected.current(user))
+  line = draw.line(expected, step)
+  expect (line, @send(line)) == (line, expected.run(user, step))
+  line
 }
 
-fn expected_reply(edit expected: Model, user: Int, step: Step) -> Text {
-  var draft = copy expected
-  reply = draft.run(user, step) catch refusal { return "ERR {refusal.code}" }
-  expected = draft
-  reply
-}
-
-fn expect_same_chains(session: Session, expected: Model, all_rules: [Rules]) {
-  for chain, rules in all_rules {
+fn expect_same_chains(session: Session, expected: Model) {
+  for chain, rules in expected.rules {
     for owner in expected.ids(rules.owner) {
       expect session.members("C{chain}", expected.name(owner)) == expected.list(chain, owner)
     }
@@ -537,26 +500,25 @@ fn expect_same_chains(session: Session, expected: Model, all_rules: [Rules]) {
 test "two sessions agree with the model on every reply and position" (seed: u32) {
   set_time_limit(120s)
   var rng = random.new(seed)
-  rules = random_rules(edit rng)
-  var sessions = List.filled(2, session_with(rules)), expected = Model.new(rules)
+  (first, start) = random_start(edit rng)
+  var sessions = List.filled(2, first), expected = start
   for _ in 0..300 {
     user = rng.below(2)
-    (step, line) = random_step(edit rng, rules)
-    expect (line, sessions[user].send(line)) == (line, expected_reply(edit expected, user, step))
+    line = sessions[user].step_with(edit expected, user, edit rng)
     sessions.edit_two(user, 1 - user, (mine, other) => mine.commit_for(edit other))
     for i in 0..2 {
       expect (line, sessions[i].send("POSITIONS")) == (line, expected.positions(i))
     }
   }
 
-  expect_same_chains(sessions[0], expected, rules)
+  expect_same_chains(sessions[0], expected)
 }
 
 test "a session that rolls back now and then agrees with the model" (seed: u32) {
   set_time_limit(120s)
   var rng = random.new(seed)
-  rules = random_rules(edit rng)
-  var session = session_with(rules), expected = Model.new(rules), saved = List<Model>()
+  (first, start) = random_start(edit rng)
+  var session = first, expected = start, saved = List<Model>()
   for _ in 0..300 {
     if rng.below(15) == 0 {
       session.play("SAVEPOINT S{saved.size}")
@@ -567,14 +529,13 @@ test "a session that rolls back now and then agrees with the model" (seed: u32) 
       saved.truncate(at + 1)
       expected = saved[at]
     } else {
-      (step, line) = random_step(edit rng, rules)
-      expect (line, session.send(line)) == (line, expected_reply(edit expected, 0, step))
+      _ = session.step_with(edit expected, 0, edit rng)
     }
 
     expect session.send("POSITIONS") == expected.positions(0)
   }
 
-  expect_same_chains(session, expected, rules)
+  expect_same_chains(session, expected)
 }
 
 test "whatever others do between its steps, a walk meets each untouched member once" (seed: u32) {

@@ -1,0 +1,111 @@
+// Random steps for the model, each with the line that tells the real database to do the same.
+import random { Rng }
+import ./model { Field, Kind, Model, Order, Rules, Step, Values }
+
+pub fn pick(edit rng: Rng, words: [Str]) -> Text { words[rng.below(words.size)] }
+
+fn field(edit rng: Rng) -> Field { Field.all[rng.below(2)] }
+
+// There are few values, so that they often tie.
+fn value(edit rng: Rng, of: Field) -> Int {
+  if of is :n { rng.below(8) - 3 } else { rng.below(model.texts.size) }
+}
+
+fn values(edit rng: Rng) -> Values {
+  Field.all.filter(_ => rng.below(4) > 0).map(each => (each, value(edit rng, each)))
+}
+
+fn define_record(edit rng: Rng) -> Step {
+  :define_record(Kind { key: if rng.below(3) == 0 { some(field(edit rng)) } else { none } })
+}
+
+// A chain type that closes a cycle is manual, or no record in that cycle could be stored.
+fn define_chain(edit rng: Rng, owner: Int, member: Int) -> Step {
+  by = field(edit rng)
+  orders: List<Order> = [:first, :last, :next, :prior, :sorted(1, by), :sorted(-1, by)]
+  :define_chain(Rules {
+    owner,
+    member,
+    is_mandatory: rng.below(2) == 0,
+    is_automatic: owner < member and rng.below(3) > 0,
+    order: orders[rng.below(orders.size)],
+  })
+}
+
+// The definitions to begin with.
+pub fn schema(edit rng: Rng) -> List<Step> {
+  kinds = List.filled_by(3, _ => define_record(edit rng))
+  pairs = [(0, 1), (1, 2), (0, 2), (0, 1), (2, 0)]
+  kinds + pairs.map(((owner, member)) => define_chain(edit rng, owner, member))
+}
+
+// `near` is the record that the user is on, if any. Steps favor its type, or few would succeed.
+pub fn step(edit rng: Rng, now: Model, near: Int?) -> Step {
+  (kinds, chain) = (now.kinds.size, rng.below(now.rules.size))
+  kind = if rng.below(3) == 0 { 1 } else { rng.below(kinds) }
+  own_kind = if rng.below(5) > 0 and near is some(id) { now.kind_of(id) } else { kind }
+  word = pick(edit rng, ["FIRST", "LAST", "NEXT", "NEXT", "NEXT", "PRIOR", "PRIOR", "CURRENT"])
+  match rng.below(100) {
+    0..=23 => :store(kind, values(edit rng))
+    24..=31 => :modify(own_kind, values(edit rng))
+    32..=41 => :erase(own_kind, pick(edit rng, ["", "", "PERMANENT", "SELECTIVE", "ALL"]))
+    42..=45 => {
+      by = now.kinds[kind].key else :n
+      :find_key(kind, by, value(edit rng, by))
+    }
+    46..=53 => :find_in_type(word, kind)
+    54..=76 => :find_in_chain(word, chain)
+    77..=79 => :find_in_chain("OWNER", chain)
+    80..=81 => :get
+    82..=87 => :link("CONNECT", chain)
+    88..=91 => :link("DISCONNECT", chain)
+    92..=97 => :link("RECONNECT", chain)
+    98 if kinds < 4 => define_record(edit rng)
+    else => define_chain(edit rng, rng.below(kinds), kind)
+  }
+}
+
+fn assignments(given: Values) -> Text {
+  given.map(((each, to)) => "{each.word}={model.literal(each, to)}").join(" ")
+}
+
+fn chain_definition(rules: Rules) -> Text {
+  retention = if rules.is_mandatory { "MANDATORY" } else { "OPTIONAL" }
+  insertion = if rules.is_automatic { "AUTOMATIC" } else { "MANUAL" }
+  order: Text = match rules.order {
+    :first => "FIRST"
+    :last => "LAST"
+    :next => "NEXT"
+    :prior => "PRIOR"
+    :sorted(sign, by) => "{if sign > 0 { "ASCENDING" } else { "DESCENDING" }} {by.word}"
+  }
+
+  "OWNER T{rules.owner} MEMBER T{rules.member} {retention} {insertion} ORDER {order}"
+}
+
+// `now` is the model before it takes the step.
+pub fn line(now: Model, next: Step) -> Text {
+  match next {
+    :define_record(kind) => {
+      key: Text = if kind.key is some(by) { " KEY {by.word}" } else { "" }
+      "DEFINE RECORD T{now.kinds.size} N:NUMBER T:TEXT{key}"
+    }
+    :define_chain(rules) => "DEFINE CHAIN C{now.rules.size} {chain_definition(rules)}"
+    :store(kind, given) => "STORE T{kind} {assignments(given)}"
+    :modify(kind, given) => "MODIFY T{kind} {assignments(given)}"
+    :erase(kind, reach) => "ERASE T{kind} {reach}"
+    :get => "GET"
+    :find_key(kind, by, wanted) => "FIND KEY T{kind} {model.literal(by, wanted)}"
+    :find_in_type(word, kind) => "FIND {word} T{kind}"
+    :find_in_chain(word, chain) => "FIND {word} WITHIN C{chain}"
+    :link(verb, chain) => {
+      joint = match verb {
+        "CONNECT" => "TO"
+        "DISCONNECT" => "FROM"
+        else => "WITHIN"
+      }
+
+      "{verb} T{now.rules[chain].member} {joint} C{chain}"
+    }
+  }
+}
