@@ -1,6 +1,7 @@
 // Random steps for the model, each with the line that tells the real database to do the same.
 import random { Rng }
 import ./model { Field, Kind, Model, Order, Rules, Step, Values }
+import ./model_server { Request, Server }
 
 pub fn pick(edit rng: Rng, words: [Str]) -> Text { words[rng.below(words.size)] }
 
@@ -65,6 +66,25 @@ pub fn step(edit rng: Rng, now: Model, near: Int?) -> Step {
   }
 }
 
+// Everyone works in one chain, so that members often join and leave beside someone's gap.
+pub fn crowded_schema(edit rng: Rng) -> List<Step> {
+  :define_chain(rules) = define_chain(edit rng, 0, 1) else panic("it defines a chain type")
+  record_type = Step.define_record(Kind { key: none })
+  chain_type = Step.define_chain(Rules { ..rules, is_mandatory: false, is_automatic: true })
+  [record_type, record_type, chain_type, :store(0, [])]
+}
+
+pub fn crowded_step(edit rng: Rng, _now: Model, near: Int?) -> Step {
+  if near is none { return :find_in_type("FIRST", 0) }
+  match rng.below(20) {
+    0..=3 => :store(1, values(edit rng))
+    4..=8 => :erase(1, "")
+    9..=10 => :modify(1, values(edit rng))
+    11..=13 => :link(pick(edit rng, ["CONNECT", "DISCONNECT", "RECONNECT", "RECONNECT"]), 0)
+    else => :find_in_chain(pick(edit rng, ["NEXT", "NEXT", "NEXT", "PRIOR", "LAST", "OWNER"]), 0)
+  }
+}
+
 fn assignments(given: Values) -> Text {
   given.map(((each, to)) => "{each.word}={model.literal(each, to)}").join(" ")
 }
@@ -106,6 +126,31 @@ pub fn line(now: Model, next: Step) -> Text {
       }
 
       "{verb} T{now.rules[chain].member} {joint} C{chain}"
+    }
+  }
+}
+
+// Returns a request and its line. Savepoints have few names, so that one often hides another.
+pub fn request(
+  edit rng: Rng,
+  server: Server,
+  user: Int,
+  draw_step: fn(edit Rng, Model, Int?) -> Step,
+) -> (Request, Text) {
+  name = pick(edit rng, ["A", "B"])
+  match rng.below(if server.writer() == user { 50 } else { 100 }) {
+    0..=2 => (:savepoint(name), "SAVEPOINT {name}")
+    3..=4 => (:rollback_to(name), "ROLLBACK TO {name}")
+    5..=6 => (:release(name), "RELEASE {name}")
+    7 => (:rollback, "ROLLBACK")
+    8..=9 => (:commit, "COMMIT")
+    10 => (:positions, "POSITIONS")
+    11..=13 => (:trace(true), "TRACE ON")
+    14 => (:trace(false), "TRACE OFF")
+    else => {
+      now = server.seen_by(user)
+      next = draw_step(edit rng, now, now.current(user))
+      (:step(next), line(now, next))
     }
   }
 }

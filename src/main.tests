@@ -1,6 +1,10 @@
 // These tests run the real main on a simulated network and clock.
+import random
 import tasks
 import server/scenarios { checkpoint, close, send_sigterm, wait, write_bytes }
+import ./draw
+import ./model { Model, Step }
+import ./model_server { Request, Server }
 
 with scenarios
 
@@ -252,5 +256,60 @@ test "a shutdown doesn't wait for an idle client" {
     expect since.exit_codes() == [0]
     elapsed_ms = checkpoint().at - since.at
     expect elapsed_ms < 1000
+  })
+}
+
+// ## Against the model
+
+// Gives the server and the model the same request. Of a refusal, only its code is compared.
+fn ask_both(edit expected: Server, user: Int, request: Request, line: Str) {
+  reply = write_bytes("{user}", "{line}\n", 6s).bytes().utf8_lossy().trim_end()
+  shortened = reply.lines().map(each => {
+    if each.starts_with("ERR ") { each.words().list()[..2].join(" ") } else { copy each }
+  })
+
+  expect (user, line, shortened.join("\n")) == (user, line, expected.ask(user, request))
+}
+
+// A user sends several commands in a row, so the others often have a lot to catch up with.
+fn compare_with_model(
+  edit rng: random.Rng,
+  schema: [Step],
+  draw_step: fn(edit random.Rng, Model, Int?) -> Step,
+) {
+  var expected = Server.new(), user = 0
+  for step in schema {
+    ask_both(edit expected, user, :step(step), draw.line(expected.seen_by(user), step))
+  }
+
+  for _ in 0..600 {
+    if rng.below(4) == 0 { user = rng.below(model.user_count) }
+    (request, line) = draw.request(edit rng, expected, user, draw_step)
+    if expected.has_to_wait(user, request) and rng.below(8) > 0 { continue }
+    ask_both(edit expected, user, request, line)
+    if rng.below(200) == 0 {
+      close("{user}")
+      expected.hang_up(user)
+    }
+  }
+
+  for each in 0..model.user_count { ask_both(edit expected, each, :positions, "POSITIONS") }
+}
+
+test "three users get the model's replies and traces, on any schema" (seed: u32) {
+  set_time_limit(120s)
+  with_server(() => {
+    var rng = random.new(seed)
+    schema = draw.schema(edit rng)
+    compare_with_model(edit rng, schema, draw.step)
+  })
+}
+
+test "three users get the model's replies and traces, all in one chain" (seed: u32) {
+  set_time_limit(120s)
+  with_server(() => {
+    var rng = random.new(seed)
+    schema = draw.crowded_schema(edit rng)
+    compare_with_model(edit rng, schema, draw.crowded_step)
   })
 }

@@ -2,6 +2,8 @@
 // Its record types are T0 and up, each with a number N and a text T. Its chain types are C0 and up.
 // A chain is a list of record numbers, and a gap is a range of that list.
 
+pub const user_count = 3
+
 pub table Field | word: Str {
   n             | "N"
   t             | "T"
@@ -50,7 +52,7 @@ pub type Model {
   records: List<Record> = [],
   lists: Map<(Int, Int), List<Int>> = Map(),  // By chain type and owner.
   joins: List<(Int, Int)> = [],  // Each chain type and member, in the order that they joined.
-  users: List<User> = [User {}, User {}],
+  users: List<User> = List.filled(user_count, User {}),
 }
 
 pub fn Model.new() -> Model { Model {} }
@@ -126,12 +128,21 @@ fn Model.attempt(edit self, user: Int, step: Step) -> Text {
   }
 }
 
+pub fn Model.forget_user(edit self, user: Int) { @users[user] = User {} }
+
 // The reply to POSITIONS.
 pub fn Model.positions(self, user: Int) -> Text {
-  var lines = ""
-  if @users[user].current is some(id) { lines.add("AT SESSION {@name(id)}\n") }
+  @listing(user).map(((label, position)) => "AT {label} {position}\n").join("") + "OK"
+}
+
+// Each position that's set, after its label.
+pub type Listing = List<(Text, Text)>
+
+pub fn Model.listing(self, user: Int) -> Listing {
+  var all: Listing = []
+  if @users[user].current is some(id) { all.push(("SESSION", @name(id))) }
   for kind in 0..@kinds.size {
-    if @users[user].types.get(kind) is some(id) { lines.add("AT RECORD T{kind} {@name(id)}\n") }
+    if @users[user].types.get(kind) is some(id) { all.push(("RECORD T{kind}", @name(id))) }
   }
 
   for chain in 0..@rules.size {
@@ -143,10 +154,10 @@ pub fn Model.positions(self, user: Int) -> Text {
       :gap(hole) => "/{@name(@list(chain, seat.owner)[hole.from - 1])}/GAP"
     }
 
-    lines.add("AT CHAIN C{chain} {@name(seat.owner)}{spot}\n")
+    all.push(("CHAIN C{chain}", "{@name(seat.owner)}{spot}"))
   }
 
-  lines + "OK"
+  all
 }
 
 pub fn Model.name(self, id: Int) -> Text {
