@@ -13,22 +13,109 @@ pub fn Gap.side(self, direction: Direction) -> RecordId? {
   if direction is :forward { @next } else { @prior }
 }
 
-// Departures are numbered from 0. A member that joins again can leave again.
+pub data Departure { member: RecordId, gap: Gap }
+
+// Departures are numbered from 0. A member that joins again can leave again. `history` lists them
+// in order, and only proofs have it.
 pub type Departures {
   by_member: Tree<(RecordId, Int), Gap> = Tree.new(),
   pub readonly count: Size = 0,
+  history: ProofOnly<List<Departure>> = proof_only([]),
 }
-  claim every key: (RecordId, Int) { @by_member.at(key) is none or 0 <= key.1 < @count }
+  claim @history.size == @count
+  claim every number in 0..@history.size {
+    @by_member.at((@history[number].member, number)) == @history[number].gap
+  }
+  claim every key: (RecordId, Int) {
+    @by_member.at(key) is none or @history.get(key.1)?.member == key.0
+  }
 
-pub fn Departures.new() -> Departures { Departures {} }
+// Where a step that led to `member` leads after the departures numbered `since..end`. Each time
+// that the member it leads to leaves, the one that's then beyond that takes its place.
+spec fn replay(
+  history: [Departure],
+  since: Int,
+  end: Int,
+  member: RecordId?,
+  direction: Direction,
+) -> RecordId? {
+  decreases max(end - since, 0)
+
+  if end <= since { return member }
+  reached = replay(history, since, end - 1, member, direction)
+  if history.get(end - 1) is some(last) and reached == last.member {
+    if direction is :forward { last.gap.next } else { last.gap.prior }
+  } else {
+    reached
+  }
+}
+
+pub spec fn Departures.stand_in(
+  self,
+  member: RecordId?,
+  since: Int,
+  direction: Direction,
+) -> RecordId? {
+  replay(@history, since, @history.size, member, direction)
+}
+
+pub spec fn Departures.has_left(self, member: RecordId, since: Int) -> Bool {
+  any number in max(since, 0)..@history.size { @history[number].member == member }
+}
+
+pub fn Departures.new() -> Departures {
+  claim result.count == 0
+
+  Departures {}
+}
 
 pub fn Departures.add(edit self, member: RecordId, take gap: Gap) {
+  claim @count == old @count + 1
+  claim every since: Size {
+    every other: RecordId {
+      since > old @count
+        or @has_left(other, since) == (other == member or (old self).has_left(other, since))
+    }
+  }
+
+  claim every since: Size {
+    every other: RecordId? {
+      every direction: Direction {
+        spec was = (old self).stand_in(other, since, direction)
+        since > old @count
+          or @stand_in(other, since, direction)
+            == if was == member { (old gap).side(direction) } else { was }
+      }
+    }
+  }
+
+  spec earlier = @history
+  @history = proof_only(@history + [Departure { member, gap }])
   @by_member.put((member, @count), gap)
   @count += 1
+  prove @history[earlier.size].member == member
+  prove every since: Size {
+    every other: RecordId? {
+      every direction: Direction {
+        replay(@history, since, earlier.size, other, direction)
+          == replay(earlier, since, earlier.size, other, direction)
+      }
+    }
+  } by {
+    later_ones_are_ignored(earlier, @history, since, earlier.size, other, direction)
+  }
 }
 
 // The number and the gap of a member's first departure from number `since` on.
 pub fn Departures.first_of(self, member: RecordId, since: Size) -> (Int, Gap)? {
+  claim (result is not none) == @has_left(member, since)
+  claim if result is some((number, gap)) {
+    since <= number < @count
+      and @history[number].member == member
+      and @history[number].gap == gap
+      and every earlier in since..number { @history[earlier].member != member }
+  }
+
   found = try @by_member.after((member, since - 1))
   if found.key.0 == member { (found.key.1, found.row) } else { none }
 }
@@ -36,11 +123,52 @@ pub fn Departures.first_of(self, member: RecordId, since: Size) -> (Int, Gap)? {
 // Where a step that would have led to `member` leads, after the departures from number `since` on.
 // That's the member itself, or if it has left, the one that was then beyond it, and so on.
 pub fn Departures.follow(self, member: RecordId?, since: Size, direction: Direction) -> RecordId? {
+  claim result == @stand_in(member, since, direction)
+  claim terminates
+
   var reached = member, from = since
   while reached is some(id) and @first_of(id, from) is some((number, gap)) {
+    invariant since <= from and (from == since or from <= @count)
+    invariant reached == replay(@history, since, from, member, direction)
+    decreases max(@count - from, 0)
+
+    proof others_are_ignored(@history, since, from, number, member, direction)
     reached = gap.side(direction)
     from = number + 1
   }
 
+  proof if from <= @count {
+    others_are_ignored(@history, since, from, @count, member, direction)
+  }
+
   reached
+}
+
+proof fn later_ones_are_ignored(
+  history: [Departure],
+  longer: [Departure],
+  since: Int,
+  end: Int,
+  member: RecordId?,
+  direction: Direction,
+) {
+  require history.is_prefix_of(longer) and end <= history.size
+  claim replay(longer, since, end, member, direction)
+    == replay(history, since, end, member, direction)
+}
+
+proof fn others_are_ignored(
+  history: [Departure],
+  since: Int,
+  from: Int,
+  end: Int,
+  member: RecordId?,
+  direction: Direction,
+) {
+  spec reached = replay(history, since, from, member, direction)
+
+  require 0 <= since <= from <= end <= history.size
+  require every number in from..end { reached != history[number].member }
+
+  claim replay(history, since, end, member, direction) == reached
 }
