@@ -1,4 +1,6 @@
 // One chain type: its definition, and the chains of all its owners.
+part chain_gaps
+
 import ./departures { Departures, Gap }
 import ./ids { Direction, RecordId, TypeIndex }
 import ./links { ChainPosition, Links, Place }
@@ -87,6 +89,13 @@ fn Chain.newcomer_past(self, owner: RecordId, gap: Gap) -> RecordId? {
 // Brings a position up to date with the departures from number `since` on. If its member has left,
 // it becomes that member's gap, which widens as the members beside it leave.
 pub fn Chain.carry(self, from: ChainPosition, since: Size) -> ChainPosition {
+  claim result.owner == from.owner
+  claim every before: Chain {
+    if since == before.departures.count and @has_gaps_of(before, from.owner) {
+      @keeps_place(before, from, result)
+    }
+  }
+
   gap = match from.place {
     :at_owner => return from
     :on(member) => {
@@ -133,6 +142,9 @@ pub fn Chain.join(edit self, position: ChainPosition, member: RecordId, values: 
 // Does nothing if it isn't a member.
 pub fn Chain.leave(edit self, member: RecordId) {
   claim @owner(member) is none and @links.keeps_others(old @links, member)
+  claim every start: Chain {
+    if (old self).accounts_for(start) { @accounts_for(start) }
+  }
 
   if @links.owner_of(member) is none { return }
   (prior, next) = @links.neighbors(member)
@@ -143,6 +155,10 @@ pub fn Chain.leave(edit self, member: RecordId) {
 // By itself, this is only for a chain that's going away, since it leaves no gap.
 fn Chain.unlink(edit self, member: RecordId) {
   claim @owner(member) is none and @links.keeps_others(old @links, member)
+  claim @links.has_closed_over(old @links, member) and identical(@departures, old @departures)
+  claim every owner: RecordId {
+    (old self).owner(member) == owner or @links.members(owner) == (old @links).members(owner)
+  }
 
   @links.remove(member)
   @sort_index.remove(member)
@@ -185,12 +201,18 @@ pub spec fn Chain.has_forgotten(self, before: Chain, erased: Set<RecordId>) -> B
 // Removes every link that has one of these records at either end.
 pub fn Chain.forget(edit self, erased: Set<RecordId>) {
   claim @has_forgotten(old self, erased)
+  claim every owner: RecordId { erased.has(owner) or @has_gaps_of(old self, owner) }
 
   for id in erased {
     invariant every member: RecordId {
       spec was = (old self).owner(member)
       spec is_done = was is some(owner) and erased.has(owner) and not _rest.has(owner)
       @owner(member) == if is_done { none } else { was }
+    }
+
+    invariant identical(@departures, old @departures)
+    invariant every owner: RecordId {
+      erased.has(owner) or @links.members(owner) == (old @links).members(owner)
     }
 
     @release_members_of(id)
@@ -205,8 +227,20 @@ fn Chain.leave_all(edit self, erased: Set<RecordId>) {
     @owner(member) == if erased.has(member) { none } else { (old self).owner(member) }
   }
 
+  claim every owner: RecordId { @has_gaps_of(old self, owner) }
+
   for id in erased {
+    invariant @accounts_for(old self)
+
     if id.type_index == @member_type { @leave(id) }
+  }
+
+  prove every owner: RecordId {
+    every at in 0..(old @links).members(owner).size {
+      every direction: Direction { @has_gap_at(old self, owner, at, direction) }
+    }
+  } by {
+    gaps_are_accounted_for(old self, self, owner, at, direction)
   }
 }
 
@@ -216,8 +250,18 @@ fn Chain.release_members_of(edit self, owner: RecordId) {
       == if (old self).owner(member) == owner { none } else { (old self).owner(member) }
   }
 
+  claim identical(@departures, old @departures)
+  claim every other: RecordId {
+    other == owner or @links.members(other) == (old @links).members(other)
+  }
+
   members = @members_of(owner)
   for done, member in members {
+    invariant identical(@departures, old @departures)
+    invariant every other: RecordId {
+      other == owner or @links.members(other) == (old @links).members(other)
+    }
+
     invariant every other: RecordId {
       @owner(other) == if members[..done].has(other) { none } else { (old self).owner(other) }
     }

@@ -33,6 +33,9 @@ pub fn Workspace.query(edit self, query: Query) -> Text {
 
 // Returns the reply.
 pub fn Workspace.change(edit self, change: Change) -> Text {
+  // **ERASE leaves the session at the gap, in every chain type,** however many neighbors go too.
+  claim if succeeds and change is :erase(_, _) { @keeps_places_of(old self) }
+
   match change {
     :define_record_type(definition) => {
       @database.define_record_type(definition)
@@ -71,6 +74,25 @@ pub fn Workspace.change(edit self, change: Change) -> Text {
       replies.ok
     }
   }
+}
+
+// Whether the positions are where they should be, after an ERASE of the record that `before` was
+// on.
+pub spec fn Workspace.keeps_places_of(self, before: Workspace) -> Bool {
+  spec chains = @database.chains
+  before.positions.session is some(erased)
+    and not @database.exists(erased)
+    and @positions.session == erased
+    and identical(@positions.in_types, before.positions.in_types)
+    and chains.size == before.database.chains.size
+    and every i in 0..chains.size {
+      if before.positions.in_chains.get(i) is some(was) and @database.exists(was.owner) {
+        @positions.in_chains.get(i) is some(now)
+          and chains[i].keeps_place(before.database.chains[i], was, now)
+      } else {
+        not @positions.in_chains.has(i)
+      }
+    }
 }
 
 // This acts on the current record of a type and not of the session, so that a client can find the

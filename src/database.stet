@@ -214,6 +214,19 @@ pub fn Database.erase(edit self, root: RecordId, reach: Reach) -> Size {
     }
   }
 
+  // A member stays in its chain unless it or its owner is erased, and each that goes leaves a gap.
+  claim @chains.size == (old @chains).size
+  claim if succeeds {
+    every i in 0..@chains.size {
+      spec was = (old @chains)[i]
+      every id: RecordId {
+        (if was.owner(id) is some(owner) and @exists(owner) {
+          (@chains[i].owner(id) == owner) == @exists(id)
+        }) and (if @exists(id) { @chains[i].has_gaps_of(was, id) })
+      }
+    }
+  }
+
   if reach is :alone and @chains.any(chain => chain.has_members(root)) { fail Refusal.has_members }
 
   doomed = cascade.doomed_with(@chains, root, reach)
@@ -228,6 +241,9 @@ fn forget_in_all(edit chains: List<Chain>, erased: Set<RecordId>) {
   claim every i in 0..chains.size {
     chains[i].has_definition_of((old chains)[i])
       and chains[i].has_forgotten((old chains)[i], erased)
+      and every owner: RecordId {
+        erased.has(owner) or chains[i].has_gaps_of((old chains)[i], owner)
+      }
   }
 
   for edit chain in chains { chain.forget(erased) }

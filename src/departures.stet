@@ -39,6 +39,7 @@ spec fn replay(
   member: RecordId?,
   direction: Direction,
 ) -> RecordId? {
+  claim if member is none { result is none }
   decreases max(end - since, 0)
 
   if end <= since { return member }
@@ -56,6 +57,8 @@ pub spec fn Departures.stand_in(
   since: Int,
   direction: Direction,
 ) -> RecordId? {
+  claim if member is none or since >= @count { result == member }
+
   replay(@history, since, @history.size, member, direction)
 }
 

@@ -73,6 +73,11 @@ pub spec fn Links.members(self, owner: RecordId) -> [RecordId] { listed(@order, 
 
 pub spec fn Links.owner(self, member: RecordId) -> RecordId? { @by_member.at(member)?.owner }
 
+pub spec fn Links.beside(self, member: RecordId, direction: Direction) -> RecordId? {
+  link = try @by_member.at(member)
+  if direction is :forward { link.next } else { link.prior }
+}
+
 pub fn Links.new() -> Links {
   claim every member: RecordId { result.owner(member) is none }
 
@@ -93,8 +98,21 @@ fn Links.link(self, member: RecordId) -> Link {
 
 // The members that are before and after a member.
 pub fn Links.neighbors(self, member: RecordId) -> (RecordId?, RecordId?) {
+  claim result == (@beside(member, :backward), @beside(member, :forward))
+  claim result.0 != member and result.1 != member
+
   link = @link(member)
   (link.prior, link.next)
+}
+
+pub proof fn neighbors_are_listed(links: Links, owner: RecordId, at: Int) {
+  spec list = links.members(owner)
+
+  require 0 <= at < list.size
+
+  claim links.owner(list[at]) == owner
+  claim links.beside(list[at], :forward) == list.get(at + 1)
+  claim links.beside(list[at], :backward) == list.get(at - 1)
 }
 
 // The member that's one step from a position, or none at the end of the chain.
@@ -195,9 +213,21 @@ pub spec fn Links.is_without(self, before: Links, member: RecordId) -> Bool {
   }
 }
 
+// Whether the two members that were beside `member` are now beside each other.
+pub spec fn Links.has_closed_over(self, before: Links, member: RecordId) -> Bool {
+  every other: RecordId {
+    every direction: Direction {
+      spec was = before.beside(other, direction)
+      other == member
+        or @beside(other, direction)
+          == if was == member { before.beside(member, direction) } else { was }
+    }
+  }
+}
+
 // Does nothing if it isn't a member.
 pub fn Links.remove(edit self, member: RecordId) {
-  claim @is_without(old self, member)
+  claim @is_without(old self, member) and @has_closed_over(old self, member)
   claim @owner(member) is none and @keeps_others(old self, member)
 
   link = @by_member.get(member) else return

@@ -32,6 +32,17 @@ pub fn Positions.make_current(edit self, database: Database, id: RecordId) {
 // Brings positions in `before` up to date with `after`, which the session itself made from it.
 pub fn Positions.carry(edit self, before: Database, after: Database) {
   claim @has_owners_in(after)
+  claim @session == old @session and identical(@in_types, old @in_types)
+  claim every i in 0..min(before.chains.size, after.chains.size) {
+    if (old @in_chains).get(i) is some(was) and after.exists(was.owner) {
+      @in_chains.get(i) is some(now)
+        and if after.chains[i].has_gaps_of(before.chains[i], was.owner) {
+          after.chains[i].keeps_place(before.chains[i], was, now)
+        }
+    } else {
+      not @in_chains.has(i)
+    }
+  }
 
   @drop_ownerless(after)
   for index, edit position in @in_chains {

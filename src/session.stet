@@ -73,6 +73,10 @@ pub fn Session.run(edit self, command: Command) -> Text {
     succeeds and identical(@workspace, (old @savepoints)[0].workspace)
   }
 
+  claim if succeeds and command is :change(:erase(_, _)) {
+    @workspace.keeps_places_of(old @workspace)
+  }
+
   // COMMIT and RELEASE leave the records and positions alone, and end just what they should.
   claim if command is :control(:commit | :release(_)) { identical(@workspace, old @workspace) }
   claim if command is :control(:commit | :rollback) { not @is_in_transaction() }

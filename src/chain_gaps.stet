@@ -1,0 +1,100 @@
+// Where an erase has to leave a position, and the proof that it does. None of this runs.
+part of chain
+
+// The first of `list` that's still a member, looking from `at` on in this direction.
+pub spec fn Chain.nearest(self, list: [RecordId], at: Int, direction: Direction) -> RecordId? {
+  decreases max(if direction is :forward { list.size - at } else { at + 1 }, 0)
+
+  member = try list.get(at)
+  if @owner(member) is not none { return member }
+  @nearest(list, if direction is :forward { at + 1 } else { at - 1 }, direction)
+}
+
+// Whether `now` is where a position should be, if members have only left since `before`.
+pub spec fn Chain.keeps_place(self, before: Chain, was: ChainPosition, now: ChainPosition) -> Bool {
+  spec list = before.links.members(was.owner)
+  now.owner == was.owner and match was.place {
+    :at_owner => now == was
+    :on(member) => every at in 0..list.size {
+      if list[at] == member {
+        if @owner(member) is not none {
+          now == was
+        } else {
+          now.place is :gap(gap)
+            and gap.prior == @nearest(list, at - 1, :backward)
+            and gap.next == @nearest(list, at + 1, :forward)
+        }
+      }
+    }
+    :gap(narrow) => now.place is :gap(gap) and every direction: Direction {
+      (if narrow.side(direction) is none { gap.side(direction) is none })
+        and every at in 0..list.size {
+          if list[at] == narrow.side(direction) {
+            gap.side(direction) == @nearest(list, at, direction)
+          }
+        }
+    }
+  }
+}
+
+// Whether the departures since `before` lead from each of an owner's members to the nearest that's
+// left.
+pub spec fn Chain.has_gaps_of(self, before: Chain, owner: RecordId) -> Bool {
+  every at in 0..before.links.members(owner).size {
+    every direction: Direction { @has_gap_at(before, owner, at, direction) }
+  }
+}
+
+spec fn Chain.has_gap_at(
+  self,
+  before: Chain,
+  owner: RecordId,
+  at: Int,
+  direction: Direction,
+) -> Bool {
+  spec list = before.links.members(owner)
+  spec since = before.departures.count
+  list.get(at) is some(member)
+    and @departures.has_left(member, since) == (@owner(member) is none)
+    and @departures.stand_in(member, since, direction) == @nearest(list, at, direction)
+}
+
+// The same thing a link at a time, which is the form that each departure preserves.
+spec fn Chain.accounts_for(self, start: Chain) -> Bool {
+  spec since = start.departures.count
+  since <= @departures.count and every member: RecordId {
+    every direction: Direction {
+      spec here = @departures.stand_in(member, since, direction)
+      spec beyond = @departures.stand_in(start.links.beside(member, direction), since, direction)
+      if @owner(member) is not none {
+        not @departures.has_left(member, since)
+          and here == member
+          and @links.beside(member, direction) == beyond
+      } else {
+        start.owner(member) is none or (@departures.has_left(member, since) and here == beyond)
+      }
+    }
+  }
+}
+
+proof fn gaps_are_accounted_for(
+  before: Chain,
+  after: Chain,
+  owner: RecordId,
+  at: Int,
+  direction: Direction,
+) {
+  spec list = before.links.members(owner)
+
+  require after.accounts_for(before) and 0 <= at < list.size
+
+  claim after.has_gap_at(before, owner, at, direction)
+
+  decreases if direction is :forward { list.size - at } else { at + 1 }
+
+  links.neighbors_are_listed(before.links, owner, at)
+  spec further = if direction is :forward { at + 1 } else { at - 1 }
+  if 0 <= further < list.size {
+    gaps_are_accounted_for(before, after, owner, further, direction)
+  }
+}
