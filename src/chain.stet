@@ -67,6 +67,8 @@ pub fn Chain.has_members(self, owner: RecordId) -> Bool {
 
 // The member that's one step from a position, or none at the end of the chain.
 pub fn Chain.step(self, from: ChainPosition, direction: Direction) -> RecordId? {
+  claim @is_step(from, direction, result)
+
   if from.place is :gap(gap) and gap.next is none and direction is :forward {
     return @newcomer_past(from.owner, gap)
   }

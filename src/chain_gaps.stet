@@ -1,5 +1,31 @@
-// Where an erase has to leave a position, and the proof that it does. None of this runs.
+// Where a step and an erase have to lead, and the proof that an erase does. None of this runs.
 part of chain
+
+// Whether a step from this position should lead to `found`. If nothing follows a gap, this says
+// only that the step finds nothing while the chain ends where the gap is, and isn't sorted.
+pub spec fn Chain.is_step(
+  self,
+  from: ChainPosition,
+  direction: Direction,
+  found: RecordId?,
+) -> Bool {
+  spec list = @links.members(from.owner)
+  match (from.place, direction) {
+    (:at_owner, :forward) => found == list.first()
+    (:at_owner, :backward) => found == list.last()
+    (:on(member), _) => every at in 0..list.size {
+      if list[at] == member {
+        found == list.get(if direction is :forward { at + 1 } else { at - 1 })
+      }
+    }
+    (:gap(gap), :backward) => found == gap.prior
+    (:gap(gap), :forward) => if gap.next is not none {
+      found == gap.next
+    } else {
+      if gap.prior == list.last() and @definition.order is not :sorted(_, _) { found is none }
+    }
+  }
+}
 
 // The first of `list` that's still a member, looking from `at` on in this direction.
 pub spec fn Chain.nearest(self, list: [RecordId], at: Int, direction: Direction) -> RecordId? {

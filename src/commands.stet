@@ -20,6 +20,28 @@ pub fn Workspace.new() -> Workspace { Workspace {} }
 
 // Returns the reply.
 pub fn Workspace.query(edit self, query: Query) -> Text {
+  // **FIND NEXT and PRIOR go to the neighbor,** and are refused only if there's none.
+  claim if query is :find(:in_type(name, :neighbor(direction)))
+      and @database.record_types.find_where(each => each.name == name) is some(type_index)
+      and (old @positions).in_types.get(type_index) is some(from) {
+    @database.is_neighbor_in_type(from, direction, if succeeds { @positions.session } else { none })
+  }
+
+  claim if query is :find(:in_chain(name, :neighbor(direction)))
+      and @database.chains.find_where(each => each.definition.name == name) is some(index)
+      and (old @positions).in_chains.get(index) is some(from) {
+    @database.chains[index].is_step(
+      from,
+      direction,
+      if succeeds { @positions.session } else { none },
+    )
+  }
+
+  // The reply shows the record that was found.
+  claim if succeeds and query is :find(_) {
+    @positions.session is some(id) and result == replies.record(@database, id)
+  }
+
   match query {
     :schema => replies.schema_listing(@database)
     :get => replies.record(@database, @current())

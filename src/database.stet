@@ -98,9 +98,31 @@ pub fn Database.values(self, id: RecordId) -> List<Value> {
   @records.get(id) else panic("the id is of a record that exists")
 }
 
+// Whether `found` is the nearest record of the same type on that side, or is none if there's none.
+pub spec fn Database.is_neighbor_in_type(
+  self,
+  from: RecordId,
+  direction: Direction,
+  found: RecordId?,
+) -> Bool {
+  (if found is some(id) { @exists(id) and is_past(id, from, direction) })
+    and every other: RecordId {
+      if @exists(other) and is_past(other, from, direction) {
+        found is some(id) and not is_past(id, other, direction)
+      }
+    }
+}
+
+spec fn is_past(id: RecordId, from: RecordId, direction: Direction) -> Bool {
+  id.type_index == from.type_index
+    and if direction is :forward { id.number > from.number } else { id.number < from.number }
+}
+
 // The next or prior record of the same type, in the order that they were stored. `from` needn't
 // exist.
 pub fn Database.neighbor_in_type(self, from: RecordId, direction: Direction) -> RecordId? {
+  claim @is_neighbor_in_type(from, direction, result)
+
   found = try match direction {
     :forward => @records.after(from)
     :backward => @records.before(from)
