@@ -47,6 +47,12 @@ pub type Database {
   claim 0 <= @last_number and every id: RecordId {
     if @exists(id) { 0 < id.number <= @last_number }
   }
+  claim every id: RecordId {
+    if @records.at(id) is some(values) {
+      @record_types.get(id.type_index) is some(record_type) and record_type.fits(values)
+    }
+  }
+  claim is_key_index(@by_key, @records, @record_types)
 
 pub spec fn Database.exists(self, id: RecordId) -> Bool { @records.at(id) is not none }
 
@@ -139,7 +145,57 @@ pub fn Database.end_of_type(self, type_index: TypeIndex, direction: Direction) -
 
 // ## Keys
 
+// The value in a record's KEY field, if the record exists and its type has a key.
+pub spec fn Database.key_value(self, id: RecordId) -> Value? {
+  key_value_in(@records, @record_types, id)
+}
+
+spec fn key_value_in(
+  records: Tree<RecordId, List<Value>>,
+  record_types: [Frozen<RecordType>],
+  id: RecordId,
+) -> Value? {
+  values = try records.at(id)
+  record_type = try record_types.get(id.type_index)
+  values.get(try record_type.key)
+}
+
+// Whether `by_key` has each record that has a key, under that key, and has nothing else.
+spec fn is_key_index(
+  by_key: Tree<(TypeIndex, SortKey), RecordId>,
+  records: Tree<RecordId, List<Value>>,
+  record_types: [Frozen<RecordType>],
+) -> Bool {
+  spec has_all = every id: RecordId {
+    if key_value_in(records, record_types, id) is some(value) {
+      by_key.at((id.type_index, value.sort_key())) == id
+    }
+  }
+
+  has_all and every key: (TypeIndex, SortKey) {
+    if by_key.at(key) is some(id) {
+      key_value_in(records, record_types, id) is some(value)
+        and key == (id.type_index, value.sort_key())
+    }
+  }
+}
+
+// **No two records of a type have the same key.**
+pub proof fn keys_are_unique(database: Database, a: RecordId, b: RecordId) {
+  require a != b and a.type_index == b.type_index
+  claim database.key_value(a) is none or database.key_value(a) != database.key_value(b)
+}
+
 pub fn Database.find_by_key(self, type_index: TypeIndex, value: Value) -> RecordId {
+  // **It finds the record that has this key, if there's one, and never any other.**
+  claim if succeeds {
+    result.type_index == type_index and @key_value(result) == value
+  }
+
+  claim every id: RecordId {
+    if id.type_index == type_index and @key_value(id) == value { succeeds and result == id }
+  }
+
   record_type = @record_types[type_index]
   record_type.fields[record_type.key else fail Refusal.no_key].check(value)
   @by_key.get((type_index, value.sort_key())) else fail Refusal.not_found
@@ -164,6 +220,7 @@ pub fn Database.store(
   positions: Map<ChainIndex, ChainPosition>,
 ) -> RecordId {
   proved require every _, position in positions { @exists(position.owner) }
+  proved require @record_types.get(type_index) is some(record_type) and record_type.fits(values)
   claim if succeeds { @exists(result) and not (old self).exists(result) }
   claim every id: RecordId {
     if (old self).exists(id) { @exists(id) }
@@ -210,7 +267,7 @@ fn join_automatic_chains(
 }
 
 pub fn Database.modify(edit self, id: RecordId, take values: List<Value>) {
-  proved require @exists(id)
+  proved require @exists(id) and @record_types[id.type_index].fits(values)
 
   was = @values(id)
   if key_of(@record_types, id.type_index, was) is some(old_key)
@@ -277,11 +334,20 @@ fn remove_records(
   record_types: [Frozen<RecordType>],
   erased: Set<RecordId>,
 ) {
+  proved require is_key_index(by_key, records, record_types)
   claim every id: RecordId {
     (records.at(id) is none) == (erased.has(id) or (old records).at(id) is none)
   }
 
+  claim every id: RecordId {
+    erased.has(id) or identical(records.at(id), (old records).at(id))
+  }
+
+  claim is_key_index(by_key, records, record_types)
+
   for id in erased {
+    invariant is_key_index(by_key, records, record_types)
+
     values = records.get(id) else panic("a chain's members exist")
     if key_of(record_types, id.type_index, values) is some(key) { by_key.remove(key) }
     records.remove(id)

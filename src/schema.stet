@@ -67,8 +67,15 @@ pub fn Field.check(self, value: Value) {
   if value.kind() != @kind { fail Refusal.wrong_kind }
 }
 
+// Whether there's a value of the right kind for each field.
+pub spec fn RecordType.fits(self, values: [Value]) -> Bool {
+  values.size == @fields.size and every i in 0..values.size { values[i].kind() == @fields[i].kind }
+}
+
 // The values of a record that hasn't been given any.
 pub fn RecordType.blank(self) -> List<Value> {
+  claim @fits(result)
+
   @fields.map(field => match field.kind {
     :number => Value.number(0)
     :text => Value.text("")
@@ -80,7 +87,11 @@ pub fn RecordType.field_named(self, name: Name) -> Size {
 }
 
 pub fn RecordType.assign(self, take values: List<Value>, assignments: [Assignment]) -> List<Value> {
+  claim if succeeds and @fits(old values) { @fits(result) }
+
   for assignment in assignments {
+    invariant if @fits(old values) { @fits(values) }
+
     at = @field_named(assignment.field)
     @fields[at].check(assignment.value)
     values[at] = assignment.value
