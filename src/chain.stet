@@ -4,7 +4,7 @@ part chain_gaps
 import ./departures { Departures, Gap }
 import ./ids { Direction, RecordId, TypeIndex }
 import ./links { ChainPosition, Links, Place }
-import ./schema { ChainType, Value }
+import ./schema { ChainType, SortKey, Sorting, Value }
 import ./sort_index { SortIndex }
 
 pub type Chain {
@@ -13,7 +13,8 @@ pub type Chain {
   pub readonly member_type: TypeIndex,
   pub readonly links: Links = Links.new(),
   pub readonly departures: Departures = Departures.new(),
-  sort_field: Size?,  // Its position among the member's fields, if the chain is sorted.
+  // Its position among the member's fields, if the chain is sorted.
+  pub readonly sort_field: Size?,
   sort_index: SortIndex = SortIndex.new(),
 }
   claim every member: RecordId {
@@ -22,6 +23,30 @@ pub type Chain {
     }
   }
   claim every method { @has_definition_of(old self) }
+  // The sort index has just the members of a sorted chain type, in the order that they're linked.
+  claim (@sort_field is not none) == (@definition.order is :sorted(_, _))
+  claim every member: RecordId {
+    @sort_index.rank(member)?.owner == if @sort_field is none { none } else { @links.owner(member) }
+  }
+  claim if @definition.order is :sorted(sorting, _) {
+    every owner: RecordId { @sort_index.has_in_order(@links.members(owner), sorting) }
+  }
+
+// What a member is filed under, if the chain type is sorted.
+pub spec fn Chain.key(self, member: RecordId) -> SortKey? { @sort_index.rank(member)?.key }
+
+// What a member with these values should be filed under.
+pub spec fn Chain.key_for(self, values: [Value]) -> SortKey? {
+  values.get(try @sort_field)?.sort_key()
+}
+
+pub spec fn Chain.keeps_other_keys(self, before: Chain, member: RecordId) -> Bool {
+  every other: RecordId { other == member or @key(other) == before.key(other) }
+}
+
+pub spec fn Chain.keeps_keys_of_members(self, before: Chain) -> Bool {
+  every member: RecordId { @owner(member) is none or @key(member) == before.key(member) }
+}
 
 pub spec fn Chain.owner(self, member: RecordId) -> RecordId? { @links.owner(member) }
 
@@ -31,6 +56,7 @@ pub spec fn Chain.has_definition_of(self, other: Chain) -> Bool {
   identical(@definition, other.definition)
     and @owner_type == other.owner_type
     and @member_type == other.member_type
+    and @sort_field == other.sort_field
 }
 
 pub fn Chain.new(
@@ -39,6 +65,8 @@ pub fn Chain.new(
   member_type: TypeIndex,
   sort_field: Size?,
 ) -> Chain {
+  proved require (sort_field is not none) == (definition.order is :sorted(_, _))
+
   Chain { definition: Frozen.of(definition), owner_type, member_type, sort_field }
 }
 
@@ -61,6 +89,18 @@ pub fn Chain.members_of(self, owner: RecordId) -> List<RecordId> {
 
 pub fn Chain.has_members(self, owner: RecordId) -> Bool {
   @links.step(ChainPosition { owner, place: :at_owner }, :forward) is not none
+}
+
+pub proof fn keys_are_in_order(chain: Chain, owner: RecordId, i: Size, j: Size) {
+  spec list = chain.links.members(owner)
+
+  require i < j < list.size
+
+  claim if chain.definition.order is :sorted(sorting, _) {
+    chain.key(list[i]) is some(first)
+      and chain.key(list[j]) is some(second)
+      and if sorting is :ascending { first <= second } else { second <= first }
+  }
 }
 
 // ## Keeping one's place
@@ -123,7 +163,9 @@ pub fn Chain.forget_departures(edit self) {
 // Adds a member to the chain that `position` is in, at the place that the order gives it.
 pub fn Chain.join(edit self, position: ChainPosition, member: RecordId, values: [Value]) {
   require position.owner.type_index == @owner_type and member.type_index == @member_type
+  proved require @owner(member) is none
   claim @owner(member) == position.owner and @links.keeps_others(old @links, member)
+  claim @key(member) == @key_for(values) and @keeps_other_keys(old self, member)
 
   owner = position.owner
   prior = match @definition.order {
@@ -139,11 +181,25 @@ pub fn Chain.join(edit self, position: ChainPosition, member: RecordId, values: 
 
   // allow(slow-guard): its checks are two lookups in a tree.
   @links.insert(owner, prior, member)
+  prove every other: RecordId {
+    if @definition.order is :sorted(sorting, _) {
+      @sort_index.has_in_order(@links.members(other), sorting)
+    }
+  } by {
+    if @definition.order is :sorted(sorting, _) {
+      spec list = (old @links).members(other)
+      sort_index.order_survives_others(old @sort_index, @sort_index, member, list, sorting)
+      if other == owner {
+        sort_index.order_survives_adding(@sort_index, member, prior, list, sorting)
+      }
+    }
+  }
 }
 
 // Does nothing if it isn't a member.
 pub fn Chain.leave(edit self, member: RecordId) {
   claim @owner(member) is none and @links.keeps_others(old @links, member)
+  claim @keeps_other_keys(old self, member)
   claim every start: Chain {
     if (old self).accounts_for(start) { @accounts_for(start) }
   }
@@ -157,6 +213,7 @@ pub fn Chain.leave(edit self, member: RecordId) {
 // By itself, this is only for a chain that's going away, since it leaves no gap.
 fn Chain.unlink(edit self, member: RecordId) {
   claim @owner(member) is none and @links.keeps_others(old @links, member)
+  claim @keeps_other_keys(old self, member)
   claim @links.has_closed_over(old @links, member) and identical(@departures, old @departures)
   claim every owner: RecordId {
     (old self).owner(member) == owner or @links.members(owner) == (old @links).members(owner)
@@ -164,11 +221,27 @@ fn Chain.unlink(edit self, member: RecordId) {
 
   @links.remove(member)
   @sort_index.remove(member)
+  prove every owner: RecordId {
+    if @definition.order is :sorted(sorting, _) {
+      @sort_index.has_in_order(@links.members(owner), sorting)
+    }
+  } by {
+    if @definition.order is :sorted(sorting, _) {
+      sort_index.order_survives_removal(
+        old @sort_index,
+        @sort_index,
+        member,
+        (old @links).members(owner),
+        sorting,
+      )
+    }
+  }
 }
 
 // Takes a member out of its chain, and adds it to the one that `position` is in.
 pub fn Chain.rejoin(edit self, position: ChainPosition, member: RecordId, values: [Value]) {
   claim @owner(member) == position.owner and @links.keeps_others(old @links, member)
+  claim @key(member) == @key_for(values) and @keeps_other_keys(old self, member)
 
   earlier = copy @departures
   was = (@links.owner_of(member), @links.neighbors(member))
@@ -184,6 +257,10 @@ pub fn Chain.rejoin(edit self, position: ChainPosition, member: RecordId, values
 // Moves a member to its new place, if the field that the chain is sorted by has changed.
 pub fn Chain.resort(edit self, id: RecordId, was: [Value], values: [Value]) {
   claim every member: RecordId { @owner(member) == (old self).owner(member) }
+  claim @keeps_other_keys(old self, id)
+  claim if @owner(id) is not none and (old self).key(id) == @key_for(was) {
+    @key(id) == @key_for(values)
+  }
 
   field = @sort_field else return
   owner = @links.owner_of(id) else return
@@ -202,7 +279,7 @@ pub spec fn Chain.has_forgotten(self, before: Chain, erased: Set<RecordId>) -> B
 
 // Removes every link that has one of these records at either end.
 pub fn Chain.forget(edit self, erased: Set<RecordId>) {
-  claim @has_forgotten(old self, erased)
+  claim @has_forgotten(old self, erased) and @keeps_keys_of_members(old self)
   claim every owner: RecordId { erased.has(owner) or @has_gaps_of(old self, owner) }
 
   for id in erased {
@@ -217,6 +294,8 @@ pub fn Chain.forget(edit self, erased: Set<RecordId>) {
       erased.has(owner) or @links.members(owner) == (old @links).members(owner)
     }
 
+    invariant @keeps_keys_of_members(old self)
+
     @release_members_of(id)
   }
 
@@ -230,9 +309,10 @@ fn Chain.leave_all(edit self, erased: Set<RecordId>) {
   }
 
   claim every owner: RecordId { @has_gaps_of(old self, owner) }
+  claim @keeps_keys_of_members(old self)
 
   for id in erased {
-    invariant @accounts_for(old self)
+    invariant @accounts_for(old self) and @keeps_keys_of_members(old self)
 
     if id.type_index == @member_type { @leave(id) }
   }
@@ -252,14 +332,14 @@ fn Chain.release_members_of(edit self, owner: RecordId) {
       == if (old self).owner(member) == owner { none } else { (old self).owner(member) }
   }
 
-  claim identical(@departures, old @departures)
+  claim identical(@departures, old @departures) and @keeps_keys_of_members(old self)
   claim every other: RecordId {
     other == owner or @links.members(other) == (old @links).members(other)
   }
 
   members = @members_of(owner)
   for done, member in members {
-    invariant identical(@departures, old @departures)
+    invariant identical(@departures, old @departures) and @keeps_keys_of_members(old self)
     invariant every other: RecordId {
       other == owner or @links.members(other) == (old @links).members(other)
     }

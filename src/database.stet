@@ -1,6 +1,6 @@
 // The whole database as one value.
 import ./cascade { Reach }
-import ./chain { Chain }
+import ./chain { Chain, keys_are_in_order }
 import ./ids { ChainIndex, Direction, RecordId, TypeIndex }
 import ./links { ChainPosition }
 import ./refusal { Refusal }
@@ -53,6 +53,24 @@ pub type Database {
     }
   }
   claim is_key_index(@by_key, @records, @record_types)
+  // A sorted chain type files each member under the value that it has now, of the field that's
+  // named.
+  claim every i in 0..@chains.size {
+    spec chain = @chains[i]
+    every id: RecordId {
+      if chain.owner(id) is not none and @records.at(id) is some(values) {
+        chain.key(id) == chain.key_for(values)
+      }
+    }
+  }
+  claim every i in 0..@chains.size {
+    spec chain = @chains[i]
+    if chain.definition.order is :sorted(_, name) {
+      @record_types.get(chain.member_type) is some(record_type)
+        and chain.sort_field is some(at)
+        and record_type.fields.get(at)?.name == name
+    }
+  }
 
 pub spec fn Database.exists(self, id: RecordId) -> Bool { @records.at(id) is not none }
 
@@ -210,6 +228,48 @@ fn key_of(
   (type_index, values[try record_types[type_index].key].sort_key())
 }
 
+// ## Sorted chains
+
+// **A sorted chain is in the order of the values that its members have now.**
+pub proof fn sorted_chains_are_in_order(
+  database: Database,
+  index: ChainIndex,
+  owner: RecordId,
+  i: Size,
+  j: Size,
+) {
+  require index < database.chains.size
+
+  spec chain = database.chains[index]
+  spec list = chain.links.members(owner)
+
+  require i < j < list.size
+
+  claim if chain.definition.order is :sorted(sorting, name) {
+    chain.sort_field is some(at)
+      and database.record_types[chain.member_type].fields[at].name == name
+      and database.records.at(list[i]) is some(first)
+      and database.records.at(list[j]) is some(second)
+      and if sorting is :ascending {
+        is_at_most(first[at], second[at])
+      } else {
+        is_at_most(second[at], first[at])
+      }
+  }
+
+  links.neighbors_are_listed(chain.links, owner, i)
+  links.neighbors_are_listed(chain.links, owner, j)
+  keys_are_in_order(chain, owner, i, j)
+}
+
+spec fn is_at_most(a: Value, b: Value) -> Bool {
+  match (a, b) {
+    (:number(x), :number(y)) => x <= y
+    (:text(x), :text(y)) => x <= y
+    else => false
+  }
+}
+
 // ## Changing records
 
 // In each automatic chain type, the new record joins the chain that the session's position is in.
@@ -249,13 +309,17 @@ fn join_automatic_chains(
   id: RecordId,
   values: [Value],
 ) {
+  proved require every chain in chains { chain.owner(id) is none }
   claim chains.size == old chains.size
   claim every i in 0..chains.size {
     spec was = (old chains)[i]
     chains[i].has_definition_of(was)
       and chains[i].links.keeps_others(was.links, id)
+      and chains[i].keeps_other_keys(was, id)
       and if was.connects_on_store(id.type_index) {
-        positions.has(i) and chains[i].owner(id) == positions[i].owner
+        positions.has(i)
+          and chains[i].owner(id) == positions[i].owner
+          and chains[i].key(id) == was.key_for(values)
       } else {
         chains[i].owner(id) == was.owner(id)
       }
@@ -278,8 +342,23 @@ pub fn Database.modify(edit self, id: RecordId, take values: List<Value>) {
     @by_key.put(new_key, id)
   }
 
-  for edit chain in @chains { chain.resort(id, was, values) }
+  resort_in_all(edit @chains, id, was, values)
   @records.put(id, values)
+}
+
+fn resort_in_all(edit chains: List<Chain>, id: RecordId, was: [Value], values: [Value]) {
+  claim chains.size == old chains.size
+  claim every i in 0..chains.size {
+    spec before = (old chains)[i]
+    chains[i].has_definition_of(before)
+      and chains[i].keeps_other_keys(before, id)
+      and (if before.owner(id) is not none and before.key(id) == before.key_for(was) {
+        chains[i].key(id) == before.key_for(values)
+      })
+      and every member: RecordId { chains[i].owner(member) == before.owner(member) }
+  }
+
+  for edit chain in chains { chain.resort(id, was, values) }
 }
 
 // Returns the number of records that were erased.
@@ -320,6 +399,7 @@ fn forget_in_all(edit chains: List<Chain>, erased: Set<RecordId>) {
   claim every i in 0..chains.size {
     chains[i].has_definition_of((old chains)[i])
       and chains[i].has_forgotten((old chains)[i], erased)
+      and chains[i].keeps_keys_of_members((old chains)[i])
       and every owner: RecordId {
         erased.has(owner) or chains[i].has_gaps_of((old chains)[i], owner)
       }
@@ -394,6 +474,7 @@ fn forget_departures_in_all(edit chains: List<Chain>) {
   claim every i in 0..chains.size {
     chains[i].has_definition_of((old chains)[i])
       and identical(chains[i].links, (old chains)[i].links)
+      and chains[i].keeps_keys_of_members((old chains)[i])
   }
 
   for edit chain in chains { chain.forget_departures() }

@@ -10,10 +10,42 @@ pub Rank is Ordered
 pub type SortIndex {
   by_rank: Tree<Rank, RecordId> = Tree.new(),
   ranks: Tree<RecordId, Rank> = Tree.new(),
-  added_count: Int = 0,
+  added_count: Size = 0,
+}
+  // Each tree is the other's inverse.
+  claim every member: RecordId {
+    if @ranks.at(member) is some(rank) {
+      @by_rank.at(rank) == member and -@added_count <= rank.tie <= @added_count
+    }
+  }
+  claim every rank: Rank {
+    if @by_rank.at(rank) is some(member) { @ranks.at(member) == rank }
+  }
+
+pub spec fn SortIndex.rank(self, member: RecordId) -> Rank? { @ranks.at(member) }
+
+// Whether both members are here, and `a` has to come first.
+pub spec fn SortIndex.precedes(self, a: RecordId, b: RecordId, sorting: Sorting) -> Bool {
+  @rank(a) is some(first)
+    and @rank(b) is some(second)
+    and if sorting is :ascending { first < second } else { second < first }
 }
 
-pub fn SortIndex.new() -> SortIndex { SortIndex {} }
+pub spec fn SortIndex.has_in_order(self, list: [RecordId], sorting: Sorting) -> Bool {
+  every j in 0..list.size {
+    every i in 0..j { @precedes(list[i], list[j], sorting) }
+  }
+}
+
+pub spec fn SortIndex.keeps_others(self, before: SortIndex, member: RecordId) -> Bool {
+  every other: RecordId { other == member or @rank(other) == before.rank(other) }
+}
+
+pub fn SortIndex.new() -> SortIndex {
+  claim every member: RecordId { result.rank(member) is none }
+
+  SortIndex {}
+}
 
 pub fn SortIndex.rank_of(self, member: RecordId) -> Rank? { @ranks.get(member) }
 
@@ -31,6 +63,20 @@ pub fn SortIndex.add(
   take key: SortKey,
   sorting: Sorting,
 ) -> RecordId? {
+  proved require @rank(member) is none
+  claim @rank(member) is some(rank) and rank.owner == owner and rank.key == old key
+  claim @keeps_others(old self, member)
+  claim if result is some(prior) {
+    @rank(prior)?.owner == owner and @precedes(prior, member, sorting)
+  }
+
+  claim every other: RecordId {
+    if other != member and other != result and @rank(other)?.owner == owner {
+      @precedes(member, other, sorting)
+        or (result is some(prior) and @precedes(other, prior, sorting))
+    }
+  }
+
   @added_count += 1
   rank = Rank { owner, key, tie: if sorting is :ascending { @added_count } else { -@added_count } }
   neighbor = if sorting is :ascending { @by_rank.before(rank) } else { @by_rank.after(rank) }
@@ -41,7 +87,63 @@ pub fn SortIndex.add(
 
 // Does nothing if the member was never added.
 pub fn SortIndex.remove(edit self, member: RecordId) {
+  claim @rank(member) is none and @keeps_others(old self, member)
+
   rank = @ranks.get(member) else return
   @by_rank.remove(rank)
   @ranks.remove(member)
+}
+
+// ## Lemmas
+
+pub proof fn order_survives_others(
+  before: SortIndex,
+  after: SortIndex,
+  member: RecordId,
+  list: [RecordId],
+  sorting: Sorting,
+) {
+  require before.has_in_order(list, sorting)
+    and after.keeps_others(before, member)
+    and not list.has(member)
+  claim after.has_in_order(list, sorting)
+}
+
+pub proof fn order_survives_removal(
+  before: SortIndex,
+  after: SortIndex,
+  member: RecordId,
+  list: [RecordId],
+  sorting: Sorting,
+) {
+  require before.has_in_order(list, sorting) and after.keeps_others(before, member)
+
+  spec rest = if list.find(member) is some(at) { list.without(at) } else { list }
+  claim after.has_in_order(rest, sorting)
+
+  prove before.has_in_order(rest, sorting)
+  prove not rest.has(member)
+  order_survives_others(before, after, member, rest, sorting)
+}
+
+pub proof fn order_survives_adding(
+  index: SortIndex,
+  member: RecordId,
+  prior: RecordId?,
+  list: [RecordId],
+  sorting: Sorting,
+) {
+  require index.has_in_order(list, sorting)
+  require if prior is some(id) { list.has(id) and index.precedes(id, member, sorting) }
+  require every other in list {
+    other == prior
+      or index.precedes(member, other, sorting)
+      or (prior is some(id) and index.precedes(other, id, sorting))
+  }
+
+  spec at = if prior is some(id) { (list.find(id) else 0) + 1 } else { 0 }
+  claim index.has_in_order(list[..at] + [member] + list[at..], sorting)
+
+  prove every i in 0..at { index.precedes(list[i], member, sorting) }
+  prove every i in at..list.size { index.precedes(member, list[i], sorting) }
 }
