@@ -153,7 +153,7 @@ pub fn Chain.carry(self, from: ChainPosition, since: Size) -> ChainPosition {
 }
 
 pub fn Chain.forget_departures(edit self) {
-  claim identical(self, Chain { ..old self, departures: @departures })
+  claim identical(self, Chain { ..old self, departures: @departures }) and @departures.count == 0
 
   @departures = Departures.new()
 }

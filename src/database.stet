@@ -467,13 +467,28 @@ pub fn Database.reconnect(edit self, index: ChainIndex, position: ChainPosition,
 pub fn Database.has_departures(self) -> Bool { @chains.any(chain => chain.departures.count > 0) }
 
 // This is for a commit, once every session's positions have been carried past them.
-pub fn Database.forget_departures(edit self) { forget_departures_in_all(edit @chains) }
+pub fn Database.forget_departures(edit self) {
+  claim @has_data_of(old self) and not @has_departures()
+
+  forget_departures_in_all(edit @chains)
+}
+
+// Whether the two have the same definitions, records and chains.
+pub spec fn Database.has_data_of(self, other: Database) -> Bool {
+  identical(self, Database { ..other, chains: @chains })
+    and @chains.size == other.chains.size
+    and every i in 0..@chains.size {
+      @chains[i].has_definition_of(other.chains[i])
+        and identical(@chains[i].links, other.chains[i].links)
+    }
+}
 
 fn forget_departures_in_all(edit chains: List<Chain>) {
   claim chains.size == old chains.size
   claim every i in 0..chains.size {
     chains[i].has_definition_of((old chains)[i])
       and identical(chains[i].links, (old chains)[i].links)
+      and chains[i].departures.count == 0
       and chains[i].keeps_keys_of_members((old chains)[i])
   }
 

@@ -58,9 +58,44 @@ pub fn Positions.drop_ownerless(edit self, database: Database) {
 
 // Moves another session's positions past all of the departures that are being committed.
 pub fn carry_over_commit(edit in_chains: ChainPositions, database: Database) {
+  claim every before: Database { are_kept(old in_chains, in_chains, before, database) }
+
   for index, chain in database.chains {
+    invariant every i: ChainIndex { i < index or in_chains.get(i) == (old in_chains).get(i) }
+    invariant every before: Database {
+      every i in 0..index { is_kept(old in_chains, in_chains, before, database, i) }
+    }
+
     if chain.departures.count > 0 and edit in_chains.get(index) is some(position) {
       position = chain.carry(position, 0)
     }
+  }
+}
+
+// Whether positions in `before` have gone to their gaps, if an ERASE has made `after` from it.
+pub spec fn are_kept(
+  was: ChainPositions,
+  now: ChainPositions,
+  before: Database,
+  after: Database,
+) -> Bool {
+  every i in 0..after.chains.size { is_kept(was, now, before, after, i) }
+}
+
+spec fn is_kept(
+  was: ChainPositions,
+  now: ChainPositions,
+  before: Database,
+  after: Database,
+  i: Size,
+) -> Bool {
+  if was.get(i) is some(from)
+      and before.chains.get(i) is some(earlier)
+      and after.chains.get(i) is some(chain)
+      and earlier.departures.count == 0
+      and chain.has_gaps_of(earlier, from.owner) {
+    now.get(i) is some(to) and chain.keeps_place(earlier, from, to)
+  } else {
+    true
   }
 }

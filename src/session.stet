@@ -38,7 +38,9 @@ pub fn Session.catch_up(edit self, take latest: Database, take in_chains: ChainP
 // Returns the database to commit.
 pub fn Session.hand_over(edit self) -> Database {
   // Nobody may see what could still be rolled back.
-  require not @is_in_transaction()
+  proved require not @is_in_transaction()
+  claim identical(result, old @workspace.database) and @workspace.database.has_data_of(result)
+  claim identical(@workspace.positions, old @workspace.positions)
 
   @workspace.hand_over()
 }

@@ -24,6 +24,7 @@ pub type Latest {
   parked: Map<Int, ChainPositions> = Map(),
   ticket_count: Int = 0,
 }
+  claim not @database.has_departures()
 
 pub fn new() -> Latest { Latest {} }
 
@@ -45,6 +46,13 @@ pub fn Latest.since(self, id: Int, version: Int) -> Update? {
 
 // `database` has to have the departures since the latest version. Returns the new version.
 pub fn Latest.publish(edit self, take database: Database) -> Int {
+  claim @database.has_data_of(old database)
+
+  // **Once an ERASE is committed, every other session is at the gap too.**
+  claim every id, was in old @parked {
+    @parked.get(id) is some(now) and positions.are_kept(was, now, old @database, old database)
+  }
+
   settle_departures(edit @parked, edit database)
   @database = database
   @version += 1
@@ -54,6 +62,12 @@ pub fn Latest.publish(edit self, take database: Database) -> Int {
 fn settle_departures(edit parked: Map<Int, ChainPositions>, edit database: Database) {
   // A panic here would end the whole server. The only recursion is down a balanced tree.
   claim never panics except ["deep recursion"]
+  claim database.has_data_of(old database) and not database.has_departures()
+  claim every before: Database {
+    every id, was in old parked {
+      parked.get(id) is some(now) and positions.are_kept(was, now, before, old database)
+    }
+  }
 
   if not database.has_departures() { return }
   for _, edit in_chains in parked { positions.carry_over_commit(edit in_chains, database) }
