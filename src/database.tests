@@ -1,0 +1,24 @@
+test "an erase makes room under the limit on records, for each record that it takes" {
+  var database = Database { record_count: max_records - 2 }
+  for name in ["BIN", "PART"] {
+    database.define_record_type(RecordType { name, fields: [], key: none })
+  }
+
+  database.define_chain_type(ChainType {
+    name: "PARTS",
+    owner: "BIN",
+    member: "PART",
+    retention: :mandatory,
+    insertion: :automatic,
+    order: :last,
+  })
+
+  for _ in 0..2 {
+    bin = database.store(0, [], Map())
+    _ = database.store(1, [], Map.of_pairs([
+      (Size(0), ChainPosition { owner: bin, place: :at_owner }),
+    ]))
+    expect database.store(0, [], Map()) fails :limit
+    expect database.erase(bin, :all) == 2
+  }
+}
