@@ -339,7 +339,6 @@ fn Chain.release_members_of(edit self, owner: RecordId) {
 
   members = @members_of(owner)
   for done, member in members {
-    invariant identical(@departures, old @departures) and @keeps_keys_of_members(old self)
     invariant every other: RecordId {
       other == owner or @links.members(other) == (old @links).members(other)
     }

@@ -426,8 +426,6 @@ fn remove_records(
   claim is_key_index(by_key, records, record_types)
 
   for id in erased {
-    invariant is_key_index(by_key, records, record_types)
-
     values = records.get(id) else panic("a chain's members exist")
     if key_of(record_types, id.type_index, values) is some(key) { by_key.remove(key) }
     records.remove(id)

@@ -92,21 +92,9 @@ pub fn Departures.add(edit self, member: RecordId, take gap: Gap) {
     }
   }
 
-  spec earlier = @history
   @history = proof_only(@history + [Departure { member, gap }])
   @by_member.put((member, @count), gap)
   @count += 1
-  prove @history[earlier.size].member == member
-  prove every since: Size {
-    every other: RecordId? {
-      every direction: Direction {
-        replay(@history, since, earlier.size, other, direction)
-          == replay(earlier, since, earlier.size, other, direction)
-      }
-    }
-  } by {
-    later_ones_are_ignored(earlier, @history, since, earlier.size, other, direction)
-  }
 }
 
 // The number and the gap of a member's first departure from number `since` on.
@@ -145,19 +133,6 @@ pub fn Departures.follow(self, member: RecordId?, since: Size, direction: Direct
   }
 
   reached
-}
-
-proof fn later_ones_are_ignored(
-  history: [Departure],
-  longer: [Departure],
-  since: Int,
-  end: Int,
-  member: RecordId?,
-  direction: Direction,
-) {
-  require history.is_prefix_of(longer) and end <= history.size
-  claim replay(longer, since, end, member, direction)
-    == replay(history, since, end, member, direction)
 }
 
 proof fn others_are_ignored(

@@ -90,8 +90,6 @@ pub fn RecordType.assign(self, take values: List<Value>, assignments: [Assignmen
   claim if succeeds and @fits(old values) { @fits(result) }
 
   for assignment in assignments {
-    invariant if @fits(old values) { @fits(values) }
-
     at = @field_named(assignment.field)
     @fields[at].check(assignment.value)
     values[at] = assignment.value

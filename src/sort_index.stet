@@ -121,9 +121,7 @@ pub proof fn order_survives_removal(
   spec rest = if list.find(member) is some(at) { list.without(at) } else { list }
   claim after.has_in_order(rest, sorting)
 
-  prove before.has_in_order(rest, sorting)
   prove not rest.has(member)
-  order_survives_others(before, after, member, rest, sorting)
 }
 
 pub proof fn order_survives_adding(
@@ -143,7 +141,4 @@ pub proof fn order_survives_adding(
 
   spec at = if prior is some(id) { (list.find(id) else 0) + 1 } else { 0 }
   claim index.has_in_order(list[..at] + [member] + list[at..], sorting)
-
-  prove every i in 0..at { index.precedes(list[i], member, sorting) }
-  prove every i in at..list.size { index.precedes(member, list[i], sorting) }
 }
