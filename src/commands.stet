@@ -20,22 +20,7 @@ pub fn Workspace.new() -> Workspace { Workspace {} }
 
 // Returns the reply.
 pub fn Workspace.query(edit self, query: Query) -> Text {
-  // **FIND NEXT and PRIOR go to the neighbor,** and are refused only if there's none.
-  claim if query is :find(:in_type(name, :neighbor(direction)))
-      and @database.record_types.find_where(each => each.name == name) is some(type_index)
-      and (old @positions).in_types.get(type_index) is some(from) {
-    @database.is_neighbor_in_type(from, direction, if succeeds { @positions.session } else { none })
-  }
-
-  claim if query is :find(:in_chain(name, :neighbor(direction)))
-      and @database.chains.find_where(each => each.definition.name == name) is some(index)
-      and (old @positions).in_chains.get(index) is some(from) {
-    @database.chains[index].is_step(
-      from,
-      direction,
-      if succeeds { @positions.session } else { none },
-    )
-  }
+  claim (old self).allows_step(query, if succeeds { @positions.session } else { none })
 
   // The reply shows the record that was found.
   claim if succeeds and query is :find(_) {
@@ -50,6 +35,24 @@ pub fn Workspace.query(edit self, query: Query) -> Text {
       @positions.make_current(@database, id)
       replies.record(@database, id)
     }
+  }
+}
+
+// Whether `found` is right, if the query is a FIND NEXT or PRIOR from a position. None is a
+// refusal.
+pub spec fn Workspace.allows_step(self, query: Query, found: RecordId?) -> Bool {
+  match query {
+    :find(:in_type(name, :neighbor(direction))) => {
+      type_index = @database.record_types.find_where(each => each.name == name) else return true
+      from = @positions.in_types.get(type_index) else return true
+      @database.is_neighbor_in_type(from, direction, found)
+    }
+    :find(:in_chain(name, :neighbor(direction))) => {
+      index = @database.chains.find_where(each => each.definition.name == name) else return true
+      from = @positions.in_chains.get(index) else return true
+      @database.chains[index].is_step(from, direction, found)
+    }
+    else => true
   }
 }
 

@@ -75,8 +75,14 @@ pub fn Session.run(edit self, command: Command) -> Text {
     succeeds and identical(@workspace, (old @savepoints)[0].workspace)
   }
 
+  // ERASE leaves each position at its gap.
   claim if succeeds and command is :change(:erase(_, _)) {
     @workspace.keeps_places_of(old @workspace)
+  }
+
+  // **FIND NEXT and PRIOR go to the neighbor,** and are refused only if there's none.
+  claim if command is :query(query) {
+    (old @workspace).allows_step(query, if succeeds { @workspace.positions.session } else { none })
   }
 
   // COMMIT and RELEASE leave the records and positions alone, and end just what they should.
