@@ -81,7 +81,7 @@ A record that's found, stored, modified, connected, disconnected or reconnected 
 | `DISCONNECT type FROM chain` | Takes it out |
 | `RECONNECT type WITHIN chain` | Moves it to the current chain. Find the member first, and then its new owner |
 
-When a chain's current member is erased or disconnected, the position becomes the *gap* that it left. NEXT and PRIOR go to the members on either side, and `ORDER NEXT` or `ORDER PRIOR` fills the gap. When the owner is erased, the chain type has no position.
+When a chain's current member is erased or disconnected, the position becomes the *gap* that it left. NEXT and PRIOR go to the members that were on either side at that moment, whichever session made the change, and `ORDER NEXT` or `ORDER PRIOR` fills the gap. When the owner is erased, the chain type has no position.
 
 ### Savepoints and other sessions
     SAVEPOINT name     ROLLBACK TO name     RELEASE name     ROLLBACK     COMMIT
@@ -98,13 +98,25 @@ A million records, 250 record types, 250 chain types, 250 fields in a record, 4,
 
 ## What's proved, and what's tested
 These are proved, for every schema and all data:
-- Stepping backward from an owner gives exactly the reverse of stepping forward, and both meet all of its members.
-- Every member's owner exists. In a mandatory, automatic chain type, every record of the member type has an owner. A mandatory member that has an owner has one until it's erased, unless a rollback undoes its CONNECT.
-- ERASE takes no other record unless it erases one of that record's owners too.
-- Once one member is taken out of a chain, the next and prior steps from its gap lead to the members that were beside it. That every session's position is moved to that gap is only tested.
-- A savepoint holds the session's records and positions as they were, no later command alters it, and a rollback to it restores exactly those.
-- A refused command leaves the session's records and positions as they were.
 
-The proofs are about calls that return. A few assumptions, such as that a position's member is in its chain, are checked at run time. If one failed, only that connection would end, and nothing of its would be committed.
+| Proved | Where the proof stops |
+|-|-|
+| Stepping backward from an owner gives exactly the reverse of stepping forward, and both meet all of its members. FIND NEXT and FIND PRIOR take those steps. | |
+| Every member's owner exists. In a mandatory, automatic chain type, every record of the member type has an owner. A mandatory member that has an owner has one until it's erased, unless a rollback undoes its CONNECT. | |
+| ERASE takes no other record unless it erases one of that record's owners too. | Which optional members it takes is only tested. |
+| In each chain type, ERASE moves a position on an erased member to the gap between the nearest members that are left, however many neighbors a cascade takes. It widens an earlier gap in the same way, clears a position whose owner it erases, and moves no other. | The gaps that DISCONNECT, RECONNECT and MODIFY leave are only tested. |
+| When an ERASE is committed by itself, the chain positions that other sessions have left with the server go to their gaps in the same way. | That each connection leaves its positions there and picks them up again is only tested, and so is what a transaction of several changes does to them. |
+| From a gap, FIND NEXT and FIND PRIOR go to the members on either side of it. | FIND NEXT from a gap that nothing follows is only tested. |
+| By record type, FIND NEXT and FIND PRIOR go to the nearest record that was stored after or before the current one, even if that's erased. They're refused only if there's none. | |
+| No two records of a type have the same key. The lookup for FIND KEY gives the record that has that key whenever there's one, and never another. | |
+| A sorted chain is always in the order of the values that its members have now. | The order of equal values is only tested. |
+| A savepoint holds the session's records and positions as they were, no later command alters it, and a rollback to it restores exactly those. | |
+| COMMIT, RELEASE, GET, SCHEMA, POSITIONS and TRACE change no record and move none of the session's positions. FIND changes no record. | |
+| A refused command leaves the session's records and positions as they were. | |
+| A session never hands over its database while it has a savepoint, and a commit saves exactly the records and chains that it's handed. | That writers take turns, so that no commit undoes another, is only tested. |
 
-The rest is only tested: parsing and replies, that each command makes the right calls, where each order puts a member, keys, which optional members an ERASE takes, the trace, and all that involves several sessions. Random commands on random schemas are compared with a plain model (src/model.tests), and the server is run on a simulated network with racing clients. test/run.stet tries the built server at large sizes, and slow/million.stet fills it to its limit.
+The proofs are about calls that return, and begin once a command has been parsed and the session has taken in what others have committed. A few assumptions, such as that a position's member is in its chain, are checked at run time. If one failed, only that connection would end, and nothing of its would be committed. Moving other sessions' positions is proved not to panic, short of running out of stack or memory.
+
+The rest is only tested: parsing and the wording of replies, that a valid change is accepted and has the effect it should, the other kinds of FIND, where the unsorted orders put a member, the trace, and how connections share the database.
+
+Random commands on random schemas are compared with a plain model (src/model.tests). They have text and number fields, keys, and definitions that come after records. Three clients also send them to the whole server on a simulated network, with transactions, hang-ups and tracing, and every reply and line of trace is compared with src/model_server.tests. Other tests there have racing clients. test/run.stet tries the built server at large sizes and with little memory, and slow/million.stet fills it to its limit.
