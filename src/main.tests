@@ -138,6 +138,29 @@ test "if nothing followed an erased member, the next step is to one that has joi
   })
 }
 
+test "the next step from a gap doesn't go back to a member that was changed where it stood" {
+  (order, first, change) =
+    each(("ASCENDING N", 10, "10: MODIFY PART N=35"), ("DESCENDING N", 50, "50: MODIFY PART N=25"))
+  with_server(() => {
+    set_up_bin(order, [first, 30])
+    expect next_after(["30: ERASE PART", change]) is none
+  })
+}
+
+test "the next step from a gap doesn't go back to an equal member that was reconnected in place" {
+  with_server(() => {
+    definitions = """
+      DEFINE RECORD BIN
+      DEFINE RECORD PART N:NUMBER
+      DEFINE CHAIN PARTS OWNER BIN MEMBER PART OPTIONAL AUTOMATIC ORDER ASCENDING N
+      """
+    expect send("walker", definitions) == "OK\nOK\nOK"
+    expect send("walker", "STORE BIN\nSTORE PART\nSTORE PART\nERASE PART").ends_with("#3\nOK 1")
+    expect send("other", "FIND FIRST PART\nRECONNECT PART WITHIN PARTS") == "OK PART#2 N=0\nOK"
+    expect send("walker", "FIND NEXT WITHIN PARTS").starts_with("ERR end ")
+  })
+}
+
 test "a session keeps its place through a command that was refused as busy" {
   with_server(() => {
     set_up_shop()
