@@ -1,8 +1,7 @@
 // Where a step and an erase have to lead, and the proof that an erase does. None of this runs.
 part of chain
 
-// Whether a step from this position should lead to `found`. If nothing follows a gap, this says
-// only that the step finds nothing while the chain ends where the gap is, and isn't sorted.
+// Whether a step from this position should lead to `found`.
 pub spec fn Chain.is_step(
   self,
   from: ChainPosition,
@@ -22,8 +21,34 @@ pub spec fn Chain.is_step(
     (:gap(gap), :forward) => if gap.next is not none {
       found == gap.next
     } else {
-      if gap.prior == list.last() and @definition.order is not :sorted(_, _) { found is none }
+      if @is_gap_in(from.owner, gap) { @is_first_past(list, gap, found) }
     }
+  }
+}
+
+spec fn Chain.is_gap_in(self, owner: RecordId, gap: Gap) -> Bool {
+  (if gap.prior is some(prior) { @owner(prior) == owner })
+    and if gap.rank is some(rank) { rank.owner == owner }
+}
+
+// Whether `found` is the first of `list` that's past the gap, or is none if there's none.
+spec fn Chain.is_first_past(self, list: [RecordId], gap: Gap, found: RecordId?) -> Bool {
+  (if found is some(member) { list.has(member) }) and every at in 0..list.size {
+    (if list[at] == found { @is_past(list, at, gap) })
+      and if @is_past(list, at, gap) {
+        found is not none and every later in at + 1..list.size { list[later] != found }
+      }
+  }
+}
+
+// Whether a member is past a gap that nothing followed. **The member before the gap never is,** and
+// nor is an earlier one, so a walk doesn't meet them again.
+spec fn Chain.is_past(self, list: [RecordId], at: Int, gap: Gap) -> Bool {
+  member = list.get(at) else return false
+  (every later in at..list.size { list.get(later) != gap.prior }) and match @definition.order {
+    :first => false
+    :sorted(sorting, _) => gap.rank is some(rank) and @sort_index.is_after(member, rank, sorting)
+    :last | :next | :prior => true
   }
 }
 

@@ -283,10 +283,10 @@ fn Model.rank(self, chain: Int, id: Int) -> (Int, Int) {
 
 // Whether a member is past a gap that nothing followed.
 fn Model.is_past(self, chain: Int, list: [Int], id: Int, hole: Hole) -> Bool {
-  match @rules[chain].order {
+  list[hole.from..].has(id) and match @rules[chain].order {
     :first => false
     :sorted(_, _) => @rank(chain, id) > hole.rank
-    else => list[hole.from..].has(id)
+    else => true
   }
 }
 

@@ -31,6 +31,11 @@ pub spec fn SortIndex.precedes(self, a: RecordId, b: RecordId, sorting: Sorting)
     and if sorting is :ascending { first < second } else { second < first }
 }
 
+// Whether the member is here, and has to come after one with this rank.
+pub spec fn SortIndex.is_after(self, member: RecordId, rank: Rank, sorting: Sorting) -> Bool {
+  @rank(member) is some(own) and if sorting is :ascending { rank < own } else { own < rank }
+}
+
 pub spec fn SortIndex.has_in_order(self, list: [RecordId], sorting: Sorting) -> Bool {
   every j in 0..list.size {
     every i in 0..j { @precedes(list[i], list[j], sorting) }
