@@ -23,7 +23,7 @@
 - A record's number comes from one counter for all types. An erased record's number isn't used again, but a rolled-back one's is, so a replay gives the same ids.
 - If a session moves a member, by its sort field or by RECONNECT, that session's position follows the member. Other sessions get a gap where it was. A member that ends up between the same neighbors hasn't moved.
 - A gap is between the members that were beside the one that left, at the moment it left. If one of those leaves too, the one that was then beyond it takes its place. NEXT and PRIOR pass over a member that another session has since added in the gap, even in a sorted chain.
-- If nothing follows a gap, NEXT finds a member that has since joined past it, as a queue's reader needs. In a sorted chain that's one that sorts after the member that left, and with ORDER FIRST there's never one.
+- If nothing follows a gap, NEXT finds a member that has since joined past it, as a queue's reader needs. In a sorted chain that's one that sorts after the member that left, and with ORDER FIRST there's never one. The member before the gap never counts, whatever its sort field has been changed to.
 - POSITIONS and the trace name a gap by the member before it, so a gap hasn't moved when only the member after it changes.
 - SHIFTED lines show the net effect since the session's last command. `ERR busy` and the reply to a line that can't be parsed have none, so they come with the next reply.
 - A newer savepoint hides an older one of the same name. COMMIT with no savepoint does nothing, and ROLLBACK with none is refused.

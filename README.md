@@ -106,7 +106,7 @@ These are proved, for every schema and all data:
 | ERASE takes no other record unless it erases one of that record's owners too. | Which optional members it takes is only tested. |
 | In each chain type, ERASE moves a position on an erased member to the gap between the nearest members that are left, however many neighbors a cascade takes. It widens an earlier gap in the same way, clears a position whose owner it erases, and moves no other. | The gaps that DISCONNECT, RECONNECT and MODIFY leave are only tested. |
 | When an ERASE is committed by itself, the chain positions that other sessions have left with the server go to their gaps in the same way. | That each connection leaves its positions there and picks them up again is only tested, and so is what a transaction of several changes does to them. |
-| From a gap, FIND NEXT and FIND PRIOR go to the members on either side of it. | FIND NEXT from a gap that nothing follows is only tested. |
+| From a gap, FIND NEXT and FIND PRIOR go to the members on either side of it. If nothing follows it, NEXT goes to the first member that has joined past it, and never back to one before it. | |
 | By record type, FIND NEXT and FIND PRIOR go to the nearest record that was stored after or before the current one, even if that's erased. They're refused only if there's none. | |
 | No two records of a type have the same key. The lookup for FIND KEY gives the record that has that key whenever there's one, and never another. | |
 | A sorted chain is always in the order of the values that its members have now. | The order of equal values is only tested. |

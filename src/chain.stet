@@ -118,14 +118,31 @@ pub fn Chain.step(self, from: ChainPosition, direction: Direction) -> RecordId? 
 
 // Nothing followed this gap, but a member may have joined past it since, as in a queue.
 fn Chain.newcomer_past(self, owner: RecordId, gap: Gap) -> RecordId? {
-  match @definition.order {
-    :first => none
-    :sorted(sorting, _) => @sort_index.member_after(try gap.rank, sorting)
-    :last | :next | :prior => {
-      place: Place = if gap.prior is some(prior) { :on(prior) } else { :at_owner }
-      @links.step(ChainPosition { owner, place }, :forward)
-    }
+  spec list = @links.members(owner)
+  claim if @is_gap_in(owner, gap) { @is_first_past(list, gap, result) }
+
+  prove every at in 0..list.size { @owner(list[at]) == owner } by {
+    links.neighbors_are_listed(@links, owner, at)
   }
+
+  prove every j in 0..list.size {
+    every i in 0..j { list[i] != list[j] }
+  }
+
+  prove if @definition.order is :sorted(sorting, _) { @sort_index.has_in_order(list, sorting) }
+  prove if gap.prior is some(prior) and @owner(prior) == owner { list.has(prior) }
+
+  if @definition.order is :first { return none }
+  if @definition.order is :sorted(sorting, _) {
+    rank = try gap.rank
+
+    // The member before the gap can be given a later rank without moving.
+    is_outranked = gap.prior is some(prior) and @sort_index.sorts_after(prior, rank, sorting)
+    if not is_outranked { return @sort_index.member_after(rank, sorting) }
+  }
+
+  place: Place = if gap.prior is some(prior) { :on(prior) } else { :at_owner }
+  @links.step(ChainPosition { owner, place }, :forward)
 }
 
 // Brings a position up to date with the departures from number `since` on. If its member has left,

@@ -54,8 +54,25 @@ pub fn SortIndex.new() -> SortIndex {
 
 pub fn SortIndex.rank_of(self, member: RecordId) -> Rank? { @ranks.get(member) }
 
+pub fn SortIndex.sorts_after(self, member: RecordId, rank: Rank, sorting: Sorting) -> Bool {
+  claim result == @is_after(member, rank, sorting)
+
+  own = @ranks.get(member) else return false
+  if sorting is :ascending { rank < own } else { own < rank }
+}
+
 // The first member of the same owner that sorts after a rank, which needn't be in use.
 pub fn SortIndex.member_after(self, rank: Rank, sorting: Sorting) -> RecordId? {
+  claim if result is some(first) {
+    @rank(first)?.owner == rank.owner and @is_after(first, rank, sorting)
+  }
+
+  claim every other: RecordId {
+    if @rank(other)?.owner == rank.owner and @is_after(other, rank, sorting) {
+      result is some(first) and not @precedes(other, first, sorting)
+    }
+  }
+
   found = try if sorting is :ascending { @by_rank.after(rank) } else { @by_rank.before(rank) }
   if found.key.owner == rank.owner { found.row } else { none }
 }
