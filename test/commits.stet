@@ -1,28 +1,70 @@
 // A commit moves every session's positions while the whole server waits, so it has to be quick.
+import net
 import ./driver { check, connect, pipeline, with_server }
 
-const member_count = 40_000
-const session_count = 500
+// These parts leave the bin's chain, from between PART#3 and the last part, which stay.
+const first_to_leave = 5
+const leaver_count = 20_000
+const last_part = first_to_leave + leaver_count + 1
+const session_count = 800
 
-fn main() { with_server("1G", many_sessions_inside_a_cascade) }
+type Way = cascade | erase_forward | erase_backward | disconnect | reconnect
+
+fn main() {
+  for way in Way.all {
+    with_server("1G", () => commit_is_quick_for_many_sessions(way))
+  }
+}
 
 // The commit is compared with the work that it commits, so the machine's speed doesn't matter.
-fn many_sessions_inside_a_cascade() {
+fn commit_is_quick_for_many_sessions(way: Way) {
   writer = connect()
-  for name in ["BIN", "BATCH", "PART"] { check(writer, "DEFINE RECORD {name}", "OK") }
+  fill_bin(writer)
+  sessions = List.filled_by(session_count, _ => connect())
+  for i, session in sessions {
+    check(session, "FIND ID PART#{first_to_leave + i * leaver_count / session_count}", "OK")
+  }
+
+  check(writer, "SAVEPOINT S", "OK")
+  work = time_of(() => take_parts_out(writer, way))
+  commit = time_of(() => check(writer, "COMMIT", "OK"))
+  if commit > work / 2 { panic("{way} took {work}, and its commit took {commit}") }
+
+  for i, session in sessions {
+    (word, number) = if i % 2 == 0 { ("NEXT", last_part) } else { ("PRIOR", 3) }
+    check(session, "FIND {word} WITHIN PARTS", "OK PART#{number} ")
+  }
+}
+
+// The parts that will leave are those of BATCH#4.
+fn fill_bin(writer: net.Conn) {
+  for name in ["BIN", "BATCH", "PART"] { check(writer, "DEFINE RECORD {name} N:NUMBER", "OK") }
   rules = "MEMBER PART OPTIONAL AUTOMATIC ORDER LAST"
   check(writer, "DEFINE CHAIN PARTS OWNER BIN {rules}", "OK")
   check(writer, "DEFINE CHAIN MADE OWNER BATCH {rules}", "OK")
-  for name in ["BIN", "BATCH"] { check(writer, "STORE {name}", "OK") }
-  _ = pipeline(writer, member_count, _ => "STORE PART")
-  sessions = List.filled_by(session_count, _ => connect())
-  for session in sessions { check(session, "FIND FIRST PART", "OK") }
+  for name in ["BIN", "BATCH", "PART", "BATCH"] { check(writer, "STORE {name}", "OK") }
+  _ = pipeline(writer, leaver_count, _ => "STORE PART")
+  check(writer, "STORE BATCH", "OK")
+  check(writer, "STORE PART", "OK PART#{last_part}")
+}
 
-  check(writer, "SAVEPOINT S", "OK")
-  check(writer, "FIND FIRST BATCH", "OK")
-  work = time_of(() => check(writer, "ERASE BATCH ALL", "OK {member_count + 1}"))
-  commit = time_of(() => check(writer, "COMMIT", "OK"))
-  if commit > work { panic("the work took {work}, and its commit took {commit}") }
+fn take_parts_out(writer: net.Conn, way: Way) {
+  command = match way {
+    :cascade => {
+      check(writer, "FIND ID BATCH#4", "OK")
+      return check(writer, "ERASE BATCH ALL", "OK {leaver_count + 1}")
+    }
+    :erase_forward | :erase_backward => "ERASE PART"
+    :disconnect => "DISCONNECT PART FROM PARTS"
+    :reconnect => "RECONNECT PART WITHIN PARTS"
+  }
+
+  replies = pipeline(writer, 2 * leaver_count, i => {
+    nth = if way is :erase_backward { leaver_count - 1 - i / 2 } else { i / 2 }
+    if i % 2 == 0 { "FIND ID PART#{first_to_leave + nth}" } else { copy command }
+  })
+
+  if not replies.all(reply => reply.starts_with("OK")) { panic("{command} was refused") }
 }
 
 fn time_of(run: fn()) -> Duration {
