@@ -1,7 +1,7 @@
 // One chain type: its definition, and the chains of all its owners.
 part chain_gaps
 
-import ./departures { Departures, Gap }
+import ./departures { Departures, Gap, Shortcuts }
 import ./ids { Direction, RecordId, TypeIndex }
 import ./links { ChainPosition, Links, Place }
 import ./schema { ChainType, SortKey, Sorting, Value }
@@ -148,7 +148,19 @@ fn Chain.newcomer_past(self, owner: RecordId, gap: Gap) -> RecordId? {
 // Brings a position up to date with the departures from number `since` on. If its member has left,
 // it becomes that member's gap, which widens as the members beside it leave.
 pub fn Chain.carry(self, from: ChainPosition, since: Size) -> ChainPosition {
-  claim result.owner == from.owner
+  var shortcuts = Shortcuts()
+  @carry_with(from, since, edit shortcuts)
+}
+
+// The same, for one of many positions.
+pub fn Chain.carry_with(
+  self,
+  from: ChainPosition,
+  since: Size,
+  edit shortcuts: Shortcuts,
+) -> ChainPosition {
+  proved require @departures.agrees_with(shortcuts)
+  claim result.owner == from.owner and @departures.agrees_with(shortcuts)
   claim every before: Chain {
     if since == before.departures.count and @has_gaps_of(before, from.owner) {
       @keeps_place(before, from, result)
@@ -164,8 +176,8 @@ pub fn Chain.carry(self, from: ChainPosition, since: Size) -> ChainPosition {
     :gap(gap) => gap
   }
 
-  prior = @departures.follow(gap.prior, since, :backward)
-  next = @departures.follow(gap.next, since, :forward)
+  prior = @departures.follow(gap.prior, since, :backward, edit shortcuts)
+  next = @departures.follow(gap.next, since, :forward, edit shortcuts)
   ChainPosition { ..from, place: :gap(Gap { ..gap, prior, next }) }
 }
 

@@ -111,42 +111,87 @@ pub fn Departures.first_of(self, member: RecordId, since: Size) -> (Int, Gap)? {
   if found.key.0 == member { (found.key.1, found.row) } else { none }
 }
 
+// Where earlier calls of `follow` ended, by a departure that they passed and their direction. With
+// these, a long run of departures is walked once, however many sessions are inside it.
+pub type Shortcuts = Map<(Int, Direction), RecordId?>
+
+// One for every departure could take as much memory as the departures do.
+const steps_per_shortcut = 32
+
+pub spec fn Departures.agrees_with(self, shortcuts: Shortcuts) -> Bool {
+  every key, end in shortcuts { end == @end_from(key.0, key.1) }
+}
+
+// Where a step that led to the member of this departure leads in the end.
+spec fn Departures.end_from(self, number: Int, direction: Direction) -> RecordId? {
+  replay(@history, number, @history.size, @history.get(number)?.member, direction)
+}
+
 // Where a step that would have led to `member` leads, after the departures from number `since` on.
 // That's the member itself, or if it has left, the one that was then beyond it, and so on.
-pub fn Departures.follow(self, member: RecordId?, since: Size, direction: Direction) -> RecordId? {
-  claim result == @stand_in(member, since, direction)
+pub fn Departures.follow(
+  self,
+  member: RecordId?,
+  since: Size,
+  direction: Direction,
+  edit shortcuts: Shortcuts,
+) -> RecordId? {
+  proved require @agrees_with(shortcuts)
+  claim result == @stand_in(member, since, direction) and @agrees_with(shortcuts)
   claim terminates
 
-  var reached = member, from = since
+  spec end = @stand_in(member, since, direction)
+  var reached = member, from = since, passed = List<Int>(), step_count = 0
   while reached is some(id) and @first_of(id, from) is some((number, gap)) {
-    invariant since <= from and (from == since or from <= @count)
-    invariant reached == replay(@history, since, from, member, direction)
+    invariant 0 <= step_count <= from and end == @stand_in(reached, from, direction)
+    invariant every each in passed { @end_from(each, direction) == end }
     decreases max(@count - from, 0)
 
-    proof others_are_ignored(@history, since, from, number, member, direction)
-    reached = gap.side(direction)
-    from = number + 1
+    proof others_are_ignored(@history, from, number, reached, direction)
+    proof replays_in_two_parts(@history, from, number, @count, reached, direction)
+    proof replays_in_two_parts(@history, number, number + 1, @count, reached, direction)
+    if shortcuts.get((number, direction)) is some(known) {
+      (reached, from) = (known, @count)
+      continue
+    }
+
+    step_count += 1
+    if step_count % steps_per_shortcut == 0 { passed.push(number) }
+    (reached, from) = (gap.side(direction), number + 1)
   }
 
   proof if from <= @count {
-    others_are_ignored(@history, since, from, @count, member, direction)
+    others_are_ignored(@history, from, @count, reached, direction)
   }
 
+  for number in passed { shortcuts[(number, direction)] = reached }
   reached
+}
+
+proof fn replays_in_two_parts(
+  history: [Departure],
+  since: Int,
+  middle: Int,
+  end: Int,
+  member: RecordId?,
+  direction: Direction,
+) {
+  require since <= middle <= end
+
+  spec reached = replay(history, since, middle, member, direction)
+  claim replay(history, since, end, member, direction)
+    == replay(history, middle, end, reached, direction)
 }
 
 proof fn others_are_ignored(
   history: [Departure],
   since: Int,
-  from: Int,
   end: Int,
   member: RecordId?,
   direction: Direction,
 ) {
-  spec reached = replay(history, since, from, member, direction)
+  require 0 <= since <= end <= history.size
+  require every number in since..end { member != history[number].member }
 
-  require 0 <= since <= from <= end <= history.size
-  require every number in from..end { reached != history[number].member }
-
-  claim replay(history, since, end, member, direction) == reached
+  claim replay(history, since, end, member, direction) == member
 }

@@ -1,5 +1,6 @@
 // A session's remembered positions, which the old systems call currency indicators.
 import ./database { Database }
+import ./departures { Shortcuts }
 import ./ids { ChainIndex, RecordId, TypeIndex }
 import ./links { ChainPosition }
 
@@ -56,18 +57,46 @@ pub fn Positions.drop_ownerless(edit self, database: Database) {
   @in_chains.retain((_, position) => database.has(position.owner))
 }
 
-// Moves another session's positions past all of the departures that are being committed.
-pub fn carry_over_commit(edit in_chains: ChainPositions, database: Database) {
+// Moves each session's positions past all of the departures that are being committed.
+pub fn carry_over_commit(edit sessions: Map<Int, ChainPositions>, database: Database) {
+  claim every before: Database {
+    every id, was in old sessions {
+      sessions.get(id) is some(now) and are_kept(was, now, before, database)
+    }
+  }
+
+  var shortcuts = List.filled(database.chains.size, Shortcuts())
+  for _, edit in_chains in sessions {
+    invariant are_shortcuts_in(shortcuts, database)
+
+    carry_session(edit in_chains, database, edit shortcuts)
+  }
+}
+
+// Whether these are right for each chain type in turn.
+spec fn are_shortcuts_in(shortcuts: [Shortcuts], database: Database) -> Bool {
+  shortcuts.size == database.chains.size
+    and every i in 0..shortcuts.size { database.chains[i].departures.agrees_with(shortcuts[i]) }
+}
+
+fn carry_session(
+  edit in_chains: ChainPositions,
+  database: Database,
+  edit shortcuts: List<Shortcuts>,
+) {
+  proved require are_shortcuts_in(shortcuts, database)
+  claim are_shortcuts_in(shortcuts, database)
   claim every before: Database { are_kept(old in_chains, in_chains, before, database) }
 
   for index, chain in database.chains {
+    invariant are_shortcuts_in(shortcuts, database)
     invariant every i: ChainIndex { i < index or in_chains.get(i) == (old in_chains).get(i) }
     invariant every before: Database {
       every i in 0..index { is_kept(old in_chains, in_chains, before, database, i) }
     }
 
     if chain.departures.count > 0 and edit in_chains.get(index) is some(position) {
-      position = chain.carry(position, 0)
+      position = chain.carry_with(position, 0, edit shortcuts[index])
     }
   }
 }

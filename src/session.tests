@@ -12,9 +12,9 @@ fn Session.send(edit self, line: Str) -> Text {
 // Commits this session's changes, and brings another session up to date with them.
 fn Session.commit_for(edit self, edit other: Session) {
   database = @hand_over()
-  var in_chains = copy other.workspace.positions.in_chains
-  positions.carry_over_commit(edit in_chains, database)
-  _ = other.catch_up(@workspace.database, in_chains)
+  var parked = Map.of_pairs([(0, copy other.workspace.positions.in_chains)])
+  positions.carry_over_commit(edit parked, database)
+  _ = other.catch_up(@workspace.database, parked[0])
 }
 
 // Each line of the script is a command and its reply, with => between them.

@@ -70,6 +70,6 @@ fn settle_departures(edit parked: Map<Int, ChainPositions>, edit database: Datab
   }
 
   if not database.has_departures() { return }
-  for _, edit in_chains in parked { positions.carry_over_commit(edit in_chains, database) }
+  positions.carry_over_commit(edit parked, database)
   database.forget_departures()
 }
