@@ -1,0 +1,62 @@
+// The built server, with little memory.
+import net
+import ./driver { check, connect, with_server }
+
+const long_text = "\"{"x".repeat(4_000)}\""
+
+fn main() {
+  with_server("64M", full_server_refuses_data_until_some_is_erased)
+  with_server("32M", silent_session_holds_on_to_nothing)
+  with_server("64M", many_sessions_get_the_gaps_of_a_long_text)
+}
+
+fn full_server_refuses_data_until_some_is_erased() {
+  client = connect()
+  store = "STORE PAGE T={long_text}"
+  check(client, "DEFINE RECORD PAGE T:TEXT", "OK")
+  _ = driver.pipeline(client, 20_000, _ => store)
+  check(client, store, "ERR full ")
+  for _ in 0..2_000 {
+    check(client, "FIND FIRST PAGE", "OK")
+    check(client, "ERASE PAGE", "OK 1")
+  }
+
+  check(client, store, "OK")
+}
+
+// If the gaps of all these members were kept for the silent session, they would take over 40 MB.
+fn silent_session_holds_on_to_nothing() {
+  (silent, busy) = (connect(), connect())
+  check(busy, "DEFINE RECORD BOOK", "OK")
+  check(busy, "DEFINE RECORD PAGE T:TEXT", "OK")
+  check(busy, "DEFINE CHAIN C OWNER BOOK MEMBER PAGE OPTIONAL AUTOMATIC ORDER ASCENDING T", "OK")
+  for command in ["STORE BOOK", "STORE PAGE", "STORE PAGE"] { check(busy, command, "OK") }
+  check(silent, "FIND FIRST PAGE", "OK PAGE#2")
+  check(busy, "FIND FIRST PAGE", "OK PAGE#2")
+  check(busy, "ERASE PAGE", "OK 1")
+
+  store = "STORE PAGE T={long_text}"
+  replies = driver.pipeline(busy, 20_000, i => if i % 2 == 0 { store } else { "ERASE PAGE" })
+  if not replies.all(reply => reply.starts_with("OK")) { panic("the server filled up") }
+  check(silent, "FIND NEXT WITHIN C", "OK PAGE#3")
+}
+
+// PAGE#2 has a long text, and is in as many chains as there can be, which are all sorted by it.
+fn store_page_in_every_chain(client: net.Conn) {
+  check(client, "DEFINE RECORD BOOK", "OK")
+  check(client, "DEFINE RECORD PAGE T:TEXT", "OK")
+  rules = "OWNER BOOK MEMBER PAGE OPTIONAL AUTOMATIC ORDER ASCENDING T"
+  for i in 0..250 { check(client, "DEFINE CHAIN C{i} {rules}", "OK") }
+  check(client, "STORE BOOK", "OK")
+  check(client, "STORE PAGE T={long_text}", "OK PAGE#2")
+}
+
+// A copy of the text for each gap of each session would take 100 MB.
+fn many_sessions_get_the_gaps_of_a_long_text() {
+  writer = connect()
+  store_page_in_every_chain(writer)
+  sessions = List.filled_by(100, _ => connect())
+  for session in sessions { check(session, "FIND FIRST PAGE", "OK PAGE#2") }
+  check(writer, "ERASE PAGE", "OK 1")
+  for session in sessions { check(session, "FIND NEXT WITHIN C0", "ERR end ") }
+}
