@@ -4,10 +4,14 @@ import ./driver { check, connect, with_server }
 
 const long_text = "\"{"x".repeat(4_000)}\""
 
+type Leaving = erase | cascade | modify | disconnect | reconnect
+
 fn main() {
   with_server("64M", full_server_refuses_data_until_some_is_erased)
   with_server("32M", silent_session_holds_on_to_nothing)
-  with_server("64M", many_sessions_get_the_gaps_of_a_long_text)
+  for way in Leaving.all {
+    with_server("64M", () => many_sessions_get_the_gaps_of_a_long_text(way))
+  }
 }
 
 fn full_server_refuses_data_until_some_is_erased() {
@@ -52,11 +56,23 @@ fn store_page_in_every_chain(client: net.Conn) {
 }
 
 // A copy of the text for each gap of each session would take 100 MB.
-fn many_sessions_get_the_gaps_of_a_long_text() {
+fn many_sessions_get_the_gaps_of_a_long_text(way: Leaving) {
   writer = connect()
   store_page_in_every_chain(writer)
   sessions = List.filled_by(100, _ => connect())
   for session in sessions { check(session, "FIND FIRST PAGE", "OK PAGE#2") }
-  check(writer, "ERASE PAGE", "OK 1")
-  for session in sessions { check(session, "FIND NEXT WITHIN C0", "ERR end ") }
+  check(writer, "STORE PAGE T=\"y\"", "OK PAGE#3")
+  check(writer, "FIND FIRST PAGE", "OK PAGE#2")
+  match way {
+    :erase => check(writer, "ERASE PAGE", "OK 1")
+    :cascade => check(writer, "ERASE PAGE ALL", "OK 1")
+    :modify => check(writer, "MODIFY PAGE T=\"z\"", "OK")
+    :disconnect => for i in 0..250 { check(writer, "DISCONNECT PAGE FROM C{i}", "OK") }
+    :reconnect => for i in 0..250 {
+      check(writer, "STORE BOOK", "OK")
+      check(writer, "RECONNECT PAGE WITHIN C{i}", "OK")
+    }
+  }
+
+  for session in sessions { check(session, "FIND NEXT WITHIN C0", "OK PAGE#3") }
 }
