@@ -235,7 +235,8 @@ pub fn Chain.leave(edit self, member: RecordId) {
 
   if @links.owner_of(member) is none { return }
   (prior, next) = @links.neighbors(member)
-  @departures.add(member, Gap { prior, next, rank: @sort_index.rank_of(member) })
+  rank = @sort_index.rank_of(member).map(own => Frozen.of(own))
+  @departures.add(member, Gap { prior, next, rank })
   @unlink(member)
 }
 

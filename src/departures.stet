@@ -6,8 +6,9 @@ import ./sort_index { Rank }
 import ./tree { Tree }
 
 // Where a member used to be: between these two, where none stands for an end of the chain. `rank`
-// is the one that it had, if the chain is sorted.
-pub data Gap { prior: RecordId?, next: RecordId?, rank: Rank? }
+// is the one that it had, if the chain is sorted. A commit copies a gap for every session that's at
+// it, and can't stop if memory runs out, so anything large in it has to be shared.
+pub data Gap { prior: RecordId?, next: RecordId?, rank: Frozen<Rank>? }
 
 pub fn Gap.side(self, direction: Direction) -> RecordId? {
   if direction is :forward { @next } else { @prior }
