@@ -9,6 +9,8 @@ type Leaving = erase | cascade | modify | disconnect | reconnect
 fn main() {
   with_server("64M", full_server_refuses_data_until_some_is_erased)
   with_server("32M", silent_session_holds_on_to_nothing)
+  with_server("32M", savepoints_are_refused_when_they_dont_fit)
+  with_server("32M", cascade_is_refused_when_it_doesnt_fit)
   for way in Leaving.all {
     with_server("64M", () => many_sessions_get_the_gaps_of_a_long_text(way))
   }
@@ -75,4 +77,30 @@ fn many_sessions_get_the_gaps_of_a_long_text(way: Leaving) {
   }
 
   for session in sessions { check(session, "FIND NEXT WITHIN C0", "OK PAGE#3") }
+}
+
+fn savepoints_are_refused_when_they_dont_fit() {
+  client = connect()
+  store_page_in_every_chain(client)
+  _ = driver.pipeline(client, 1_000, _ => "SAVEPOINT S")
+  check(client, "SAVEPOINT S", "ERR full ")
+  check(client, "ROLLBACK", "OK")
+}
+
+// BOOK#1 owns as many pages as there's room for.
+fn fill_book(client: net.Conn) {
+  check(client, "DEFINE RECORD BOOK", "OK")
+  check(client, "DEFINE RECORD PAGE", "OK")
+  check(client, "DEFINE CHAIN C OWNER BOOK MEMBER PAGE OPTIONAL AUTOMATIC ORDER LAST", "OK")
+  check(client, "STORE BOOK", "OK")
+  _ = driver.pipeline(client, 120_000, _ => "STORE PAGE")
+  check(client, "STORE PAGE", "ERR full ")
+}
+
+fn cascade_is_refused_when_it_doesnt_fit() {
+  client = connect()
+  fill_book(client)
+  check(client, "FIND FIRST BOOK", "OK")
+  check(client, "ERASE BOOK ALL", "ERR full ")
+  check(client, "FIND NEXT WITHIN C", "OK PAGE#2")
 }
