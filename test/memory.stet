@@ -11,6 +11,7 @@ fn main() {
   with_server("32M", silent_session_holds_on_to_nothing)
   with_server("32M", savepoints_are_refused_when_they_dont_fit)
   with_server("32M", cascade_is_refused_when_it_doesnt_fit)
+  with_server("32M", transaction_survives_any_flood_of_changes)
   for way in Leaving.all {
     with_server("64M", () => many_sessions_get_the_gaps_of_a_long_text(way))
   }
@@ -87,20 +88,53 @@ fn savepoints_are_refused_when_they_dont_fit() {
   check(client, "ROLLBACK", "OK")
 }
 
-// BOOK#1 owns as many pages as there's room for.
-fn fill_book(client: net.Conn) {
+// BOOK#1 owns as many pages as there's room for in 32 MB. Returns their number.
+fn fill_book(client: net.Conn) -> Size {
   check(client, "DEFINE RECORD BOOK", "OK")
   check(client, "DEFINE RECORD PAGE", "OK")
   check(client, "DEFINE CHAIN C OWNER BOOK MEMBER PAGE OPTIONAL AUTOMATIC ORDER LAST", "OK")
   check(client, "STORE BOOK", "OK")
-  _ = driver.pipeline(client, 120_000, _ => "STORE PAGE")
+  replies = driver.pipeline(client, 120_000, _ => "STORE PAGE")
   check(client, "STORE PAGE", "ERR full ")
+  replies.count(reply => reply.starts_with("OK"))
 }
 
 fn cascade_is_refused_when_it_doesnt_fit() {
   client = connect()
-  fill_book(client)
+  _ = fill_book(client)
   check(client, "FIND FIRST BOOK", "OK")
   check(client, "ERASE BOOK ALL", "ERR full ")
   check(client, "FIND NEXT WITHIN C", "OK PAGE#2")
+}
+
+// Each flood is a FIND and a change, which are sent over and over on a server that's nearly full.
+const floods: List<(Text, Text)> = [
+  ("FIND NEXT PAGE", "ERASE PAGE"),
+  ("FIND NEXT PAGE", "DISCONNECT PAGE FROM C"),
+  ("FIND NEXT PAGE", "RECONNECT PAGE WITHIN C"),
+  ("FIND NEXT PAGE", "MODIFY PAGE"),
+  ("FIND LAST PAGE", "STORE PAGE"),
+  ("FIND FIRST BOOK", "ERASE BOOK PERMANENT"),
+  ("FIND FIRST BOOK", "ERASE BOOK SELECTIVE"),
+  ("FIND FIRST BOOK", "ERASE BOOK ALL"),
+]
+
+fn transaction_survives_any_flood_of_changes() {
+  client = connect()
+  page_count = fill_book(client) - 8_000
+  _ = repeat(client, 8_000, "FIND LAST PAGE", "ERASE PAGE")
+  for (find, change) in floods {
+    check(client, "FIND FIRST PAGE", "OK PAGE#2")
+    check(client, "SAVEPOINT S", "OK")
+    replies = repeat(client, if find.ends_with("BOOK") { 1 } else { page_count - 1 }, find, change)
+    if not replies.all(reply => reply.starts_with("OK") or reply.starts_with("ERR full ")) {
+      panic("{change} was refused for another reason")
+    }
+
+    check(client, "ROLLBACK", "OK")
+  }
+}
+
+fn repeat(client: net.Conn, count: Int, find: Str, change: Str) -> List<Text> {
+  driver.pipeline(client, 2 * count, i => if i % 2 == 0 { copy find } else { copy change })
 }
