@@ -10,8 +10,9 @@ import ./trace
 
 const max_savepoints = 1_000
 
-// A savepoint is a copy of the whole workspace, so nothing can be left out of a rollback.
-data Savepoint { name: Name, workspace: Workspace }
+// A savepoint is a copy of the whole workspace, so nothing can be left out of a rollback. It's
+// Frozen so that it counts as data when the server checks whether it's full.
+data Savepoint { name: Name, workspace: Frozen<Workspace> }
 
 // `savepoints` has the oldest first.
 pub type Session {
@@ -58,21 +59,23 @@ pub fn Session.run(edit self, command: Command) -> Text {
 
   // **ROLLBACK TO restores the records and positions that there were at the savepoint.**
   claim if succeeds and command is :control(:savepoint(name)) {
-    identical(@savepoints, old @savepoints + [Savepoint { name, workspace: old @workspace }])
-      and identical(@workspace, old @workspace)
+    identical(
+      @savepoints,
+      old @savepoints + [Savepoint { name, workspace: Frozen.of(old @workspace) }],
+    ) and identical(@workspace, old @workspace)
   }
 
   claim if command is :control(:rollback_to(name)) {
     match (old @savepoints).find_last_where(savepoint => savepoint.name == name) {
       some(at) => succeeds
-        and identical(@workspace, (old @savepoints)[at].workspace)
+        and identical(@workspace, (old @savepoints)[at].workspace.value)
         and @savepoints.size == at + 1
       none => fails
     }
   }
 
   claim if command is :control(:rollback) and (old self).is_in_transaction() {
-    succeeds and identical(@workspace, (old @savepoints)[0].workspace)
+    succeeds and identical(@workspace, (old @savepoints)[0].workspace.value)
   }
 
   // ERASE leaves each position at its gap.
@@ -148,11 +151,11 @@ fn Session.savepoint_named(self, name: Name) -> Size {
 
 fn Session.save(edit self, name: Name) {
   if @savepoints.size >= max_savepoints { fail Refusal.limit }
-  @savepoints.push(Savepoint { name, workspace: @workspace })
+  @savepoints.push(Savepoint { name, workspace: Frozen.of(@workspace) })
 }
 
 // That savepoint stays, and the later ones go.
 fn Session.roll_back_to(edit self, at: Size) {
-  @workspace = @savepoints[at].workspace
+  @workspace = @savepoints[at].workspace.value
   @savepoints.truncate(at + 1)
 }

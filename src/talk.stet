@@ -68,7 +68,7 @@ fn Client.park(self) {
 
 fn Client.answer(edit self, command: Command) -> Text {
   shifts = @catch_up()
-  if adds_data(command) and not config.has_memory_for_growth() {
+  if adds_data(command, @session.is_in_transaction()) and not config.has_memory_for_growth() {
     return shifts + replies.refused(:full)
   }
 
@@ -79,11 +79,20 @@ fn Client.run(edit self, command: Command) -> Text {
   may_take_long = command is :change(:erase(_, reach)) and reach is not :alone
   if not may_take_long { return @session.run(command) }
 
-  // Other sessions go on reading while another thread does the work.
-  (after, reply) =
-    cores.compute(() => run_on_copy(copy @session, command)) else fail listener.EndReason.aborted
+  (after, reply) = run_apart(@session, command)
   @session = after
   reply
+}
+
+// Other sessions go on reading while another thread does the work. It needs memory for all that it
+// erases, and if that runs out, the session is still as it was.
+fn run_apart(current: Session, command: Command) -> (Session, Text) {
+  tasks.isolated(() => {
+    cores.compute(() => run_on_copy(copy current, command)) else fail listener.EndReason.aborted
+  }) catch tasks.StopReport(stop) {
+    if stop.reason is :memory { fail Refusal.full }
+    fail listener.EndReason.aborted
+  }
 }
 
 fn run_on_copy(take draft: Session, command: Command) -> (Session, Text) {
@@ -91,9 +100,10 @@ fn run_on_copy(take draft: Session, command: Command) -> (Session, Text) {
   (draft, reply)
 }
 
-fn adds_data(command: Command) -> Bool {
+// In a transaction even a removal does, since a savepoint keeps what it removes.
+fn adds_data(command: Command, is_in_transaction: Bool) -> Bool {
   match command {
-    :change(change) => change is not :erase(_, _) | :link(:disconnect, _, _)
+    :change(change) => is_in_transaction or change is not :erase(_, _) | :link(:disconnect, _, _)
     :control(control) => control is :savepoint(_)
     :query(_) | :positions | :trace(_) => false
   }
