@@ -3,12 +3,14 @@ import net
 import ./driver { check, connect, with_server }
 
 const long_text = "\"{"x".repeat(4_000)}\""
+const long_page_count = 4_000
 
 type Leaving = erase | cascade | modify | disconnect | reconnect
 
 fn main() {
   with_server("64M", full_server_refuses_data_until_some_is_erased)
   with_server("32M", silent_session_holds_on_to_nothing)
+  with_server("32M", erased_records_make_room_while_others_are_silent)
   with_server("32M", savepoints_are_refused_when_they_dont_fit)
   with_server("32M", cascade_is_refused_when_it_doesnt_fit)
   with_server("32M", transaction_survives_any_flood_of_changes)
@@ -46,6 +48,23 @@ fn silent_session_holds_on_to_nothing() {
   replies = driver.pipeline(busy, 20_000, i => if i % 2 == 0 { store } else { "ERASE PAGE" })
   if not replies.all(reply => reply.starts_with("OK")) { panic("the server filled up") }
   check(silent, "FIND NEXT WITHIN C", "OK PAGE#3")
+}
+
+// The pages take over half of the memory, so there's room for them only once.
+fn erased_records_make_room_while_others_are_silent() {
+  (silent, busy) = (connect(), connect())
+  check(busy, "DEFINE RECORD PAGE T:TEXT", "OK")
+  store_long_pages(busy)
+  check(silent, "FIND FIRST PAGE", "OK PAGE#1")
+  _ = repeat(busy, long_page_count, "FIND FIRST PAGE", "ERASE PAGE")
+  check(busy, "FIND FIRST PAGE", "ERR end ")
+  store_long_pages(busy)
+  check(silent, "FIND NEXT PAGE", "OK PAGE#{long_page_count + 1} ")
+}
+
+fn store_long_pages(client: net.Conn) {
+  replies = driver.pipeline(client, long_page_count, _ => "STORE PAGE T={long_text}")
+  if not replies.all(reply => reply.starts_with("OK")) { panic("the server filled up") }
 }
 
 // PAGE#2 has a long text, and is in as many chains as there can be, which are all sorted by it.
