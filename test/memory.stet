@@ -50,16 +50,44 @@ fn silent_session_holds_on_to_nothing() {
   check(silent, "FIND NEXT WITHIN C", "OK PAGE#3")
 }
 
+// What a session may have done just before it falls silent. Each reply is one line.
+const last_words: List<Text> = [
+  "GET",
+  "FIND PRIOR PAGE",
+  "TRACE ON",
+  "STORE",
+  "STORE NOTE",
+  "STORE NOTE\nERASE NOTE ALL",
+  "SAVEPOINT S\nSTORE NOTE\nCOMMIT",
+  "SAVEPOINT S\nSTORE NOTE\nROLLBACK",
+]
+
 // The pages take over half of the memory, so there's room for them only once.
 fn erased_records_make_room_while_others_are_silent() {
-  (silent, busy) = (connect(), connect())
+  busy = connect()
   check(busy, "DEFINE RECORD PAGE T:TEXT", "OK")
+  check(busy, "DEFINE RECORD NOTE", "OK")
   store_long_pages(busy)
-  check(silent, "FIND FIRST PAGE", "OK PAGE#1")
+  silent = last_words.map(_ => connect())
+  for i, session in silent {
+    check(session, "FIND FIRST PAGE", "OK PAGE#1")
+    for line in last_words[i].lines() { _ = driver.ask(session, line) }
+  }
+
   _ = repeat(busy, long_page_count, "FIND FIRST PAGE", "ERASE PAGE")
   check(busy, "FIND FIRST PAGE", "ERR end ")
   store_long_pages(busy)
-  check(silent, "FIND NEXT PAGE", "OK PAGE#{long_page_count + 1} ")
+  first_page = driver.ask(busy, "FIND FIRST PAGE")
+  for i, session in silent {
+    if last_words[i] == "TRACE ON" {
+      driver.send(session, "TRACE OFF")
+      if driver.receive(session, 3)[0] != "SHIFTED SESSION PAGE#1 -> PAGE#1/ERASED" {
+        panic("the trace has lost the session's position")
+      }
+    }
+
+    check(session, "FIND NEXT PAGE", first_page)
+  }
 }
 
 fn store_long_pages(client: net.Conn) {
