@@ -28,5 +28,5 @@
 - SHIFTED lines show the net effect since the session's last command. `ERR busy` and the reply to a line that can't be parsed have none, so they come with the next reply.
 - A newer savepoint hides an older one of the same name. COMMIT with no savepoint does nothing, and ROLLBACK with none is refused.
 - A blank line gets no reply. A line that's too long gets `ERR limit`, and closes the connection.
-- Once data fills 70% of the memory limit (`STET_MEMORY`), commands that may add to it get `ERR full`. Those are SAVEPOINT, every change in a transaction, and every other change but ERASE and DISCONNECT. Erased records still take memory until savepoints let go of them, and each other session has sent a command or left.
+- Once data fills 70% of the memory limit (`STET_MEMORY`), commands that may add to it get `ERR full`. Those are SAVEPOINT, every change in a transaction, and every other change but ERASE and DISCONNECT. Erased records take memory until their ERASE is committed.
 - An ERASE needs memory for all that it takes, so a very large one can get `ERR full` before the server is full. Smaller ones still work.

@@ -2,21 +2,22 @@
 import ./database { Database }
 import ./ids { ChainIndex, RecordId, TypeIndex }
 import ./links { ChainPosition }
-import ./positions { ChainPositions, Positions }
+import ./positions { Positions }
 import ./protocol { Change, Linking, Query, Step, Target }
 import ./refusal { Refusal }
 import ./replies
 import ./schema { Name }
 
 // The database as one session sees it, and where that session is in it.
-pub type Workspace {
-  pub readonly database: Database = Database.new(),
-  pub readonly positions: Positions = Positions {},
-}
+pub type Workspace { pub readonly database: Database, pub readonly positions: Positions }
   // So a new member is never given to an owner that has been erased.
   claim @positions.has_owners_in(@database)
 
-pub fn Workspace.new() -> Workspace { Workspace {} }
+// The chain positions have to be in this database, unless their owners have been erased.
+pub fn Workspace.new(take database: Database, take positions: Positions) -> Workspace {
+  positions.drop_ownerless(database)
+  Workspace { database, positions }
+}
 
 // Returns the reply.
 pub fn Workspace.query(edit self, query: Query) -> Text {
@@ -134,20 +135,6 @@ fn Workspace.link(edit self, linking: Linking, type_index: TypeIndex, index: Cha
 
   @advance_to(later)
   @positions.make_current(@database, id)
-}
-
-// Moves on to what has been committed. `in_chains` has this session's positions in that.
-pub fn Workspace.catch_up(edit self, take latest: Database, take in_chains: ChainPositions) {
-  @positions.in_chains = in_chains
-  @positions.drop_ownerless(latest)
-  @database = latest
-}
-
-// Returns the database to commit. The next commit mustn't have the same departures again.
-pub fn Workspace.hand_over(edit self) -> Database {
-  finished = copy @database
-  @database.forget_departures()
-  finished
 }
 
 // Moves on to a later version of the database.

@@ -1,12 +1,13 @@
 // One client's session. Nothing here waits or is shared, so its tests need no server.
 import ./commands { Workspace }
 import ./database { Database }
-import ./positions { ChainPositions }
+import ./ids { RecordId, TypeIndex }
+import ./positions { ChainPositions, Positions }
 import ./protocol { Command, Control }
 import ./refusal { Refusal }
 import ./replies
 import ./schema { Name }
-import ./trace
+import ./trace { Listing }
 
 const max_savepoints = 1_000
 
@@ -16,34 +17,65 @@ data Savepoint { name: Name, workspace: Frozen<Workspace> }
 
 // `savepoints` has the oldest first.
 pub type Session {
-  pub readonly workspace: Workspace = Workspace.new(),
+  pub readonly workspace: Workspace,
   savepoints: List<Savepoint> = [],
   is_tracing: Bool = false,
 }
 
-pub fn Session.new() -> Session { Session {} }
-
 // A transaction lasts for as long as there's a savepoint.
 pub fn Session.is_in_transaction(self) -> Bool { not @savepoints.is_empty() }
 
-// Takes in what other sessions have committed, and returns the trace of what that did to this one.
-pub fn Session.catch_up(edit self, take latest: Database, take in_chains: ChainPositions) -> Text {
-  // A rollback would undo their work. They can't commit while this session has the writer's turn.
-  require not @is_in_transaction()
+// What's left of a session between commands, outside a transaction. It has no database, or a silent
+// session would keep erased records in memory. Its chain positions are parked with the server.
+pub type Bookmark {
+  current: RecordId? = none,
+  in_types: Map<TypeIndex, RecordId> = Map(),
+  last_traced: Listing? = none,  // This is none unless the trace is on.
+}
 
-  before = copy @workspace
-  @workspace.catch_up(latest, in_chains)
-  @trace_since(before, "SHIFTED")
+pub fn Bookmark.new() -> Bookmark { Bookmark {} }
+
+pub spec fn Bookmark.marks(self, positions: Positions) -> Bool {
+  @current == positions.session and identical(@in_types, positions.in_types)
+}
+
+pub fn Session.bookmark(self) -> Bookmark {
+  require not @is_in_transaction()
+  claim result.marks(@workspace.positions)
+
+  Bookmark {
+    current: @workspace.positions.session,
+    in_types: @workspace.positions.in_types,
+    last_traced: if @is_tracing { some(trace.listing(@workspace)) } else { none },
+  }
+}
+
+// Takes a session up again in what has been committed. Also returns the trace of what other
+// sessions' commits have done to it.
+pub fn Bookmark.resume(
+  self,
+  take latest: Database,
+  take in_chains: ChainPositions,
+) -> (Session, Text) {
+  // No position is lost, except in a chain whose owner has been erased.
+  spec now = result.0.workspace
+  claim identical(now.database, old latest) and @marks(now.positions)
+  claim every index, position in old in_chains {
+    if now.database.exists(position.owner) { now.positions.in_chains.get(index) == position }
+  }
+
+  workspace = Workspace.new(latest, Positions { session: @current, in_types: @in_types, in_chains })
+  shifts = if @last_traced is some(from) { trace.moves("SHIFTED", from, workspace) } else { "" }
+  (Session { workspace, is_tracing: @last_traced is not none }, shifts)
 }
 
 // Returns the database to commit.
-pub fn Session.hand_over(edit self) -> Database {
+pub fn Session.hand_over(self) -> Database {
   // Nobody may see what could still be rolled back.
   proved require not @is_in_transaction()
-  claim identical(result, old @workspace.database) and @workspace.database.has_data_of(result)
-  claim identical(@workspace.positions, old @workspace.positions)
+  claim identical(result, @workspace.database)
 
-  @workspace.hand_over()
+  @workspace.database
 }
 
 // Returns the reply, after any lines of trace.
@@ -111,11 +143,11 @@ pub fn Session.run(edit self, command: Command) -> Text {
     fail reason
   }
 
-  @trace_since(before, "MOVED") + reply
-}
-
-fn Session.trace_since(self, before: Workspace, cause: Str) -> Text {
-  if @is_tracing { trace.moves(cause, before, @workspace) } else { "" }
+  if @is_tracing {
+    trace.moves("MOVED", trace.listing(before), @workspace) + reply
+  } else {
+    reply
+  }
 }
 
 fn Session.carry_out(edit self, command: Command) -> Text {

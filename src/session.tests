@@ -3,6 +3,8 @@ import ./positions
 import ./draw { pick }
 import ./model { Model }
 
+fn Session.new() -> Session { Bookmark.new().resume(Database.new(), Map()).0 }
+
 // Returns the reply, without a refusal's message.
 fn Session.send(edit self, line: Str) -> Text {
   reply = @run(protocol.parse(line)) catch reason { return "ERR {reason.name}" }
@@ -11,10 +13,12 @@ fn Session.send(edit self, line: Str) -> Text {
 
 // Commits this session's changes, and brings another session up to date with them.
 fn Session.commit_for(edit self, edit other: Session) {
-  database = @hand_over()
+  var database = @hand_over()
   var parked = Map.of_pairs([(0, copy other.workspace.positions.in_chains)])
   positions.carry_over_commit(edit parked, database)
-  _ = other.catch_up(@workspace.database, parked[0])
+  database.forget_departures()
+  self = @bookmark().resume(database, @workspace.positions.in_chains).0
+  other = other.bookmark().resume(database, parked[0]).0
 }
 
 // Each line of the script is a command and its reply, with => between them.

@@ -8,18 +8,14 @@ import ./positions { ChainPositions }
 // after it publishes the result. Otherwise one change could overwrite another.
 pub shared port Writers = semaphore.Semaphore
 
-pub shared port Committed = Latest { open, close, park, since, publish }
+pub shared port Committed = Latest { open, close, park, fetch, publish }
 
 // Stands for one session, for as long as its connection lasts.
 pub unique type Ticket { pub readonly id: Int } cleanup Committed.close(id)
 
-// What a session has missed: the database, and its own chain positions in that.
-pub data Update { version: Int, database: Database, in_chains: ChainPositions }
-
 // Each session parks its chain positions here between commands, and a commit moves them. So a
 // commit's departures can be dropped at once, however long some session stays silent.
 pub type Latest {
-  version: Int = 0,
   database: Database = Database.new(),
   parked: Map<Int, ChainPositions> = Map(),
   ticket_count: Int = 0,
@@ -35,17 +31,16 @@ pub fn Latest.open(edit self) -> Ticket {
 
 pub fn Latest.close(edit self, id: Int) { @parked.swap_remove(id) }
 
-// The positions have to be in the latest version.
+// The positions have to be in the latest database.
 pub fn Latest.park(edit self, id: Int, take in_chains: ChainPositions) { @parked[id] = in_chains }
 
-// Returns none if `version` is still the latest.
-pub fn Latest.since(self, id: Int, version: Int) -> Update? {
-  if @version == version { return none }
-  Update { version: @version, database: @database, in_chains: @parked.get(id) else Map() }
+// Returns the database, and a session's chain positions in it.
+pub fn Latest.fetch(self, id: Int) -> (Database, ChainPositions) {
+  (@database, @parked.get(id) else Map())
 }
 
-// `database` has to have the departures since the latest version. Returns the new version.
-pub fn Latest.publish(edit self, take database: Database) -> Int {
+// `database` has to have been made from the latest one, and to have the departures since then.
+pub fn Latest.publish(edit self, take database: Database) {
   claim @database.has_data_of(old database)
 
   // **Once an ERASE is committed, every other session is at the gap too.**
@@ -55,8 +50,6 @@ pub fn Latest.publish(edit self, take database: Database) -> Int {
 
   settle_departures(edit @parked, edit database)
   @database = database
-  @version += 1
-  @version
 }
 
 fn settle_departures(edit parked: Map<Int, ChainPositions>, edit database: Database) {

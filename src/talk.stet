@@ -8,7 +8,7 @@ import server/listener
 import ./protocol { Command }
 import ./refusal { Refusal }
 import ./replies
-import ./session { Session }
+import ./session { Bookmark, Session }
 import ./state { Committed, Ticket, Writers }
 
 const max_line_size = 65_536
@@ -23,8 +23,7 @@ pub const options: listener.Options = listener.Options {
   memory_per_connection: 4 * max_line_size,
 }
 
-// `version` is that of the committed database that the session last saw.
-type Client { ticket: Ticket, session: Session = Session.new(), version: Int = 0 }
+type Client { ticket: Ticket, bookmark: Bookmark = Bookmark.new() }
 
 pub fn handle_connection(edit connection: listener.Connection) {
   var client = Client { ticket: Committed.open() }
@@ -55,32 +54,40 @@ fn read_command(edit connection: listener.Connection) -> Command? {
   }
 }
 
-// Nothing here may wait, or a commit could come between catching up and parking.
+// Nothing here may wait, or a commit could come between resuming and parking.
 fn Client.answer_without_turn(edit self, command: Command) -> Text {
-  reply = @answer(command)
-  @park()
-  reply
+  (resumed, shifts) = @resume()
+  var current = resumed
+  reply = answer(edit current, command)
+  @park(current)
+  shifts + reply
 }
 
-fn Client.park(self) {
-  Committed.park(@ticket.id, @session.workspace.positions.in_chains)
+// Also returns any lines of trace.
+fn Client.resume(self) -> (Session, Text) {
+  (latest, in_chains) = Committed.fetch(@ticket.id)
+  @bookmark.resume(latest, in_chains)
 }
 
-fn Client.answer(edit self, command: Command) -> Text {
-  shifts = @catch_up()
-  if adds_data(command, @session.is_in_transaction()) and not config.has_memory_for_growth() {
-    return shifts + replies.refused(:full)
+fn Client.park(edit self, current: Session) {
+  @bookmark = current.bookmark()
+  Committed.park(@ticket.id, current.workspace.positions.in_chains)
+}
+
+fn answer(edit current: Session, command: Command) -> Text {
+  if adds_data(command, current.is_in_transaction()) and not config.has_memory_for_growth() {
+    return replies.refused(:full)
   }
 
-  shifts + (@run(command) catch Refusal(reason) { replies.refused(reason) })
+  run(edit current, command) catch Refusal(reason) { replies.refused(reason) }
 }
 
-fn Client.run(edit self, command: Command) -> Text {
+fn run(edit current: Session, command: Command) -> Text {
   may_take_long = command is :change(:erase(_, reach)) and reach is not :alone
-  if not may_take_long { return @session.run(command) }
+  if not may_take_long { return current.run(command) }
 
-  (after, reply) = run_apart(@session, command)
-  @session = after
+  (after, reply) = run_apart(current, command)
+  current = after
   reply
 }
 
@@ -109,13 +116,6 @@ fn adds_data(command: Command, is_in_transaction: Bool) -> Bool {
   }
 }
 
-// Returns any lines of trace.
-fn Client.catch_up(edit self) -> Text {
-  latest = Committed.since(@ticket.id, @version) else return ""
-  @version = latest.version
-  @session.catch_up(latest.database, latest.in_chains)
-}
-
 // Runs one change, or a whole transaction, as the only writer. Returns the last reply once the
 // result is committed, or none if the connection should be closed. If the connection ends first,
 // nothing is published, which is all that a rollback takes.
@@ -123,14 +123,16 @@ fn Client.take_turn(edit self, edit connection: listener.Connection, first: Comm
   if not Writers.is_idle() { connection.flush() }  // Earlier replies shouldn't wait too.
 
   semaphore.with_permit(Writers, max_wait_for_turn, () => {
-    var reply = @answer(first)
-    while @session.is_in_transaction() {
+    (resumed, shifts) = @resume()
+    var current = resumed
+    var reply = shifts + answer(edit current, first)
+    while current.is_in_transaction() {
       connection.send(reply)
-      reply = @answer(try read_command(edit connection))
+      reply = answer(edit current, try read_command(edit connection))
     }
 
-    @version = Committed.publish(@session.hand_over())
-    @park()
+    Committed.publish(current.hand_over())
+    @park(current)
     some(reply)
   }) catch tasks.CancelReason(reason) {
     if reason is not :timed_out { fail listener.EndReason.aborted }

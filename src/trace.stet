@@ -7,7 +7,7 @@ import ./links { ChainPosition }
 import ./replies { id_text }
 
 // Each position that's set, under a label such as "CHAIN ORDERS".
-type Listing = Map<Text, Text>
+pub type Listing = Map<Text, Text>
 
 // The reply to POSITIONS.
 pub fn positions(workspace: Workspace) -> Text {
@@ -17,8 +17,7 @@ pub fn positions(workspace: Workspace) -> Text {
 }
 
 // A line that begins with `cause` for each position that differs.
-pub fn moves(cause: Str, before: Workspace, after: Workspace) -> Text {
-  from = listing(before)
+pub fn moves(cause: Str, from: Listing, after: Workspace) -> Text {
   to = listing(after)
   var lines = ""
   for label in changed_labels(from, to) {
@@ -36,7 +35,7 @@ fn changed_labels(from: Listing, to: Listing) -> List<Text> {
   set_or_moved + from.keys().filter(label => not to.has(label))
 }
 
-fn listing(workspace: Workspace) -> Listing {
+pub fn listing(workspace: Workspace) -> Listing {
   database = workspace.database
   var all = Listing()
   if workspace.positions.session is some(id) { all["SESSION"] = record_text(database, id) }
