@@ -108,6 +108,7 @@ These are proved, for every schema and all data:
 | When an ERASE is committed by itself, the chain positions that other sessions have left with the server go to their gaps in the same way. | That each connection leaves its positions there and picks them up again is only tested, and so is what a transaction of several changes does to them. |
 | From a gap, FIND NEXT and FIND PRIOR go to the members on either side of it. If nothing follows it, NEXT goes to the first member that has joined past it, and never back to one before it. | |
 | By record type, FIND NEXT and FIND PRIOR go to the nearest record that was stored after or before the current one, even if that's erased. They're refused only if there's none. | |
+| FIND makes the record that it finds current of its type, and of each chain that it owns or is in, and moves no other position. | |
 | No two records of a type have the same key. The lookup for FIND KEY gives the record that has that key whenever there's one, and never another. | |
 | A sorted chain is always in the order of the values that its members have now. | The order of equal values is only tested. |
 | A savepoint holds the session's records and positions as they were, no later command alters it, and a rollback to it restores exactly those. | |

@@ -23,6 +23,8 @@ pub fn Workspace.new(take database: Database, take positions: Positions) -> Work
 pub fn Workspace.query(edit self, query: Query) -> Text {
   claim (old self).allows_step(query, if succeeds { @positions.session } else { none })
 
+  claim if succeeds and query is :find(_) { @positions.have_moved_from(old @positions, @database) }
+
   // The reply shows the record that was found.
   claim if succeeds and query is :find(_) {
     @positions.session is some(id) and result == replies.record(@database, id)
@@ -60,7 +62,9 @@ pub spec fn Workspace.allows_step(self, query: Query, found: RecordId?) -> Bool 
 // Returns the reply.
 pub fn Workspace.change(edit self, change: Change) -> Text {
   // **ERASE leaves the session at the gap, in every chain type,** however many neighbors go too.
-  claim if succeeds and change is :erase(_, _) { @keeps_places_of(old self) }
+  claim if succeeds and change is :erase(_, _) {
+    @keeps_places_of(old self) and @database.has_gaps_of(old @database)
+  }
 
   match change {
     :define_record_type(definition) => {

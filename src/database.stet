@@ -464,6 +464,15 @@ pub fn Database.reconnect(edit self, index: ChainIndex, position: ChainPosition,
 
 pub fn Database.has_departures(self) -> Bool { @chains.any(chain => chain.departures.count > 0) }
 
+// Whether the departures since `before` lead to the right gaps, in each chain that's left.
+pub spec fn Database.has_gaps_of(self, before: Database) -> Bool {
+  @chains.size == before.chains.size and every i in 0..@chains.size {
+    every owner: RecordId {
+      if @exists(owner) { @chains[i].has_gaps_of(before.chains[i], owner) }
+    }
+  }
+}
+
 // This is for a commit, once every session's positions have been carried past them.
 pub fn Database.forget_departures(edit self) {
   claim @has_data_of(old self) and not @has_departures()

@@ -18,14 +18,39 @@ pub spec fn Positions.has_owners_in(self, database: Database) -> Bool {
   every _, position in @in_chains { database.exists(position.owner) }
 }
 
+// Whether these are the positions of `before`, once the session's record has been made current.
+pub spec fn Positions.have_moved_from(self, before: Positions, database: Database) -> Bool {
+  id = @session else return false
+  spec has_types = every i: TypeIndex {
+    @in_types.get(i) == if i == id.type_index { some(id) } else { before.in_types.get(i) }
+  }
+
+  has_types and every i in 0..database.chains.size {
+    @in_chains.get(i)
+      == if id.type_index == database.chains[i].owner_type {
+        some(ChainPosition { owner: id, place: :at_owner })
+      } else if database.chains[i].owner(id) is some(owner) {
+        some(ChainPosition { owner, place: :on(id) })
+      } else {
+        before.in_chains.get(i)
+      }
+  }
+}
+
 // Makes a record current of the session, of its type, and of each chain that it owns or is in.
 pub fn Positions.make_current(edit self, database: Database, id: RecordId) {
   require database.has(id)
   claim if (old self).has_owners_in(database) { @has_owners_in(database) }
+  claim @session == id and @have_moved_from(old self, database)
 
   @session = id
   @in_types[id.type_index] = id
   for index, chain in database.chains {
+    invariant every i: ChainIndex { i < index or @in_chains.get(i) == (old @in_chains).get(i) }
+    invariant every i in 0..index {
+      @in_chains.get(i) == (database.chains[i].position_of(id) else (old @in_chains).get(i))
+    }
+
     if chain.position_of(id) is some(position) { @in_chains[index] = position }
   }
 }

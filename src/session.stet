@@ -110,14 +110,20 @@ pub fn Session.run(edit self, command: Command) -> Text {
     succeeds and identical(@workspace, (old @savepoints)[0].workspace.value)
   }
 
-  // ERASE leaves each position at its gap.
+  // ERASE leaves each position at its gap, and keeps the gaps for other sessions.
   claim if succeeds and command is :change(:erase(_, _)) {
     @workspace.keeps_places_of(old @workspace)
+      and @workspace.database.has_gaps_of(old @workspace.database)
   }
 
   // **FIND NEXT and PRIOR go to the neighbor,** and are refused only if there's none.
   claim if command is :query(query) {
     (old @workspace).allows_step(query, if succeeds { @workspace.positions.session } else { none })
+  }
+
+  // The next step starts from the record that was found, or a walk would never get any further.
+  claim if succeeds and command is :query(:find(_)) {
+    @workspace.positions.have_moved_from(old @workspace.positions, @workspace.database)
   }
 
   // COMMIT and RELEASE leave the records and positions alone, and end just what they should.

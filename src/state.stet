@@ -36,6 +36,9 @@ pub fn Latest.park(edit self, id: Int, take in_chains: ChainPositions) { @parked
 
 // Returns the database, and a session's chain positions in it.
 pub fn Latest.fetch(self, id: Int) -> (Database, ChainPositions) {
+  claim identical(result.0, @database)
+  claim if @parked.get(id) is some(in_chains) { identical(result.1, in_chains) }
+
   (@database, @parked.get(id) else Map())
 }
 
