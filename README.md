@@ -116,7 +116,7 @@ These are proved, for every schema and all data:
 | A refused command leaves the session's records and positions as they were. | |
 | A session never hands over its database while it has a savepoint, and a commit saves exactly the records and chains that it's handed. | That writers take turns, so that no commit undoes another, is only tested. |
 
-The proofs are about calls that return, and begin once a command has been parsed and the session has taken in what others have committed. A few assumptions, such as that a position's member is in its chain, are checked at run time. If one failed, only that connection would end, and nothing of its would be committed. Moving other sessions' positions is proved not to panic, short of running out of stack or memory.
+The proofs are about calls that return, and begin once a command has been parsed and the session has taken in what others have committed. That a position names only members of its own chain is checked on every step, and a few smaller assumptions are checked at run time too. If a check failed, only that connection would end, and nothing of its would be committed. Moving other sessions' positions is proved not to panic, short of running out of stack or memory.
 
 The rest is only tested: parsing and the wording of replies, that a valid change is accepted and has the effect it should, the other kinds of FIND, where the unsorted orders put a member, the trace, and how connections share the database.
 

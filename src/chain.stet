@@ -105,9 +105,29 @@ pub proof fn keys_are_in_order(chain: Chain, owner: RecordId, i: Size, j: Size) 
 
 // ## Keeping one's place
 
+// Whether all that a position names is in its owner's chain.
+fn Chain.has_position(self, position: ChainPosition) -> Bool {
+  owner = position.owner
+  match position.place {
+    :at_owner => true
+    :on(member) => @links.owner_of(member) == owner
+    :gap(gap) => @is_end_or_member(gap.prior, owner)
+      and @is_end_or_member(gap.next, owner)
+      and (gap.rank is none or gap.rank?.owner == owner)
+  }
+}
+
+fn Chain.is_end_or_member(self, side: RecordId?, owner: RecordId) -> Bool {
+  @links.owner_of(side else return true) == owner
+}
+
 // The member that's one step from a position, or none at the end of the chain.
 pub fn Chain.step(self, from: ChainPosition, direction: Direction) -> RecordId? {
+  require @has_position(from)
   claim @is_step(from, direction, result)
+
+  // A walk never strays into another owner's chain, or onto a record that's in none.
+  claim if result is some(member) { @owner(member) == from.owner }
 
   if from.place is :gap(gap) and gap.next is none and direction is :forward {
     return @newcomer_past(from.owner, gap)
@@ -118,8 +138,9 @@ pub fn Chain.step(self, from: ChainPosition, direction: Direction) -> RecordId? 
 
 // Nothing followed this gap, but a member may have joined past it since, as in a queue.
 fn Chain.newcomer_past(self, owner: RecordId, gap: Gap) -> RecordId? {
+  proved require @has_position(ChainPosition { owner, place: :gap(gap) })
   spec list = @links.members(owner)
-  claim if @is_gap_in(owner, gap) { @is_first_past(list, gap, result) }
+  claim @is_first_past(list, gap, result)
 
   prove every at in 0..list.size { @owner(list[at]) == owner } by {
     links.neighbors_are_listed(@links, owner, at)

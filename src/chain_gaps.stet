@@ -21,14 +21,9 @@ pub spec fn Chain.is_step(
     (:gap(gap), :forward) => if gap.next is not none {
       found == gap.next
     } else {
-      if @is_gap_in(from.owner, gap) { @is_first_past(list, gap, found) }
+      @is_first_past(list, gap, found)
     }
   }
-}
-
-spec fn Chain.is_gap_in(self, owner: RecordId, gap: Gap) -> Bool {
-  (if gap.prior is some(prior) { @owner(prior) == owner })
-    and if gap.rank is some(rank) { rank.owner == owner }
 }
 
 // Whether `found` is the first of `list` that's past the gap, or is none if there's none.
