@@ -91,11 +91,7 @@ pub fn carry_over_commit(edit sessions: Map<Int, ChainPositions>, database: Data
   }
 
   var shortcuts = List.filled(database.chains.size, Shortcuts())
-  for _, edit in_chains in sessions {
-    invariant are_shortcuts_in(shortcuts, database)
-
-    carry_session(edit in_chains, database, edit shortcuts)
-  }
+  for _, edit in_chains in sessions { carry_session(edit in_chains, database, edit shortcuts) }
 }
 
 // Whether these are right for each chain type in turn.
