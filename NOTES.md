@@ -6,6 +6,9 @@
 - **May a mandatory member be stored without an owner?** Only in a MANUAL chain, as in CODASYL. It isn't a member until it's connected, and from then on it always has an owner.
 - **What do sessions see of each other?** SPEC.md doesn't say. They share one database, and take turns to change it.
 - **Should a step from a gap find a member that was added there later?** Rule 3 says that it goes to the record that followed the erased one, so it doesn't. If 30 is erased from 10, 30, 50 and another session then stores 40, NEXT gives 50.
+- **Should a refused SAVEPOINT stop the commands that were sent behind it?** It doesn't. A client that sends SAVEPOINT, ERASE and ROLLBACK without waiting can get `ERR busy` or `ERR full` for the first, and the ERASE is then committed. The alternative is to refuse its changes until it sends ROLLBACK or COMMIT.
+- **Should the trace show the member after a gap?** POSITIONS and the trace name a gap by the member before it, so a gap hasn't moved when only the member after it changes, though NEXT then leads elsewhere. The alternative is to name both.
+- **How long may a transaction be silent?** For an hour, like any connection, since its client may be stopped in a debugger. Nobody else can change anything meanwhile.
 
 ## Rules that must always hold
 1. Walking a chain backward gives exactly the reverse of walking it forward.
@@ -24,9 +27,12 @@
 - If a session moves a member, by its sort field or by RECONNECT, that session's position follows the member. Other sessions get a gap where it was. A member that ends up between the same neighbors hasn't moved.
 - A gap is between the members that were beside the one that left, at the moment it left. If one of those leaves too, the one that was then beyond it takes its place. NEXT and PRIOR pass over a member that another session has since added in the gap, even in a sorted chain.
 - If nothing follows a gap, NEXT finds a member that has since joined past it, as a queue's reader needs. In a sorted chain that's one that sorts after the member that left, and with ORDER FIRST there's never one. The member before the gap never counts, whatever its sort field has been changed to.
-- POSITIONS and the trace name a gap by the member before it, so a gap hasn't moved when only the member after it changes.
 - SHIFTED lines show the net effect since the session's last command. `ERR busy` and the reply to a line that can't be parsed have none, so they come with the next reply.
 - A newer savepoint hides an older one of the same name. COMMIT with no savepoint does nothing, and ROLLBACK with none is refused.
+- A text can't have a tab or another ASCII control character.
+- A change also waits its turn behind another session's ERASE, so one that takes over five seconds gets others `ERR busy`.
 - A blank line gets no reply. A line that's too long gets `ERR limit`, and closes the connection.
 - Once data fills 70% of the memory limit (`STET_MEMORY`), commands that may add to it get `ERR full`. Those are SAVEPOINT, every change in a transaction, and every other change but ERASE and DISCONNECT. Erased records take memory until their ERASE is committed.
 - An ERASE needs memory for all that it takes, so a very large one can get `ERR full` before the server is full. Smaller ones still work.
+- On a full server with less than 128 MB, a reply of megabytes may not fit, which closes its connection.
+- The memory limit also limits connections, to about two for each MB. The next one gets `ERR limit`.

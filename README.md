@@ -105,7 +105,7 @@ These are proved, for every schema and all data:
 | Every member's owner exists. In a mandatory, automatic chain type, every record of the member type has an owner. A mandatory member that has an owner has one until it's erased, unless a rollback undoes its CONNECT. | |
 | ERASE takes no other record unless it erases one of that record's owners too. | Which optional members it takes is only tested. |
 | In each chain type, ERASE moves a position on an erased member to the gap between the nearest members that are left, however many neighbors a cascade takes. It widens an earlier gap in the same way, clears a position whose owner it erases, and moves no other. | The gaps that DISCONNECT, RECONNECT and MODIFY leave are only tested. |
-| When an ERASE is committed by itself, the chain positions that other sessions have left with the server go to their gaps in the same way. | That each connection leaves its positions there and picks them up again is only tested, and so is what a transaction of several changes does to them. |
+| When an ERASE is committed by itself, the chain positions that other sessions have left with the server go to their gaps in the same way. | That each connection leaves its positions there and fetches them again is only tested, and so is what a transaction of several changes does to them. |
 | From a gap, FIND NEXT and FIND PRIOR go to the members on either side of it. If nothing follows it, NEXT goes to the first member that has joined past it, and never back to one before it. | |
 | By record type, FIND NEXT and FIND PRIOR go to the nearest record that was stored after or before the current one, even if that's erased. They're refused only if there's none. | |
 | FIND makes the record that it finds current of its type, and of each chain that it owns or is in, and moves no other position. | |
@@ -118,6 +118,6 @@ These are proved, for every schema and all data:
 
 The proofs are about calls that return, and begin once a command has been parsed and the session has taken in what others have committed. That a position names only members of its own chain is checked on every step, and a few smaller assumptions are checked at run time too. If a check failed, only that connection would end, and nothing of its would be committed. Moving other sessions' positions is proved not to panic, short of running out of stack or memory.
 
-The rest is only tested: parsing and the wording of replies, that a valid change is accepted and has the effect it should, the other kinds of FIND, where the unsorted orders put a member, the trace, and how connections share the database.
+The rest is only tested: parsing and the wording of replies, that a valid change is accepted and has the effect it should, which record the other kinds of FIND choose, where the unsorted orders put a member, the trace, how connections share the database, and how much time and memory anything takes.
 
 Random commands on random schemas are compared with a plain model (src/model.tests). They have text and number fields, keys, and definitions that come after records. Three clients also send them to the whole server on a simulated network, with transactions, hang-ups and tracing, and every reply and line of trace is compared with src/model_server.tests. Other tests there have racing clients. The scripts in test/ try the built server at large sizes, with hundreds of sessions inside one commit, and with little memory, and slow/million.stet fills it to its limit.
