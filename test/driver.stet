@@ -29,13 +29,24 @@ pub fn send(client: net.Conn, lines: Str) {
 
 pub fn receive(client: net.Conn, count: Int) -> List<Text> {
   var bytes = List<u8>(), received = 0
-  while received < count {
+  while received < count or bytes.last() != '\n' {
     more = (client.next() catch e { panic("{e}") }) else panic("the server hung up")
     received += more.count(byte => byte == '\n')
     bytes.extend(more)
   }
 
   bytes.utf8_lossy().lines().map(line => copy line)
+}
+
+// Reads one reply, however many lines it has.
+pub fn receive_reply(client: net.Conn) -> List<Text> {
+  var lines = List<Text>()
+  loop {
+    lines.append(receive(client, 1))
+    if lines.last() is some(last) and (last.starts_with("OK") or last.starts_with("ERR ")) {
+      return lines
+    }
+  }
 }
 
 pub fn ask(client: net.Conn, command: Str) -> Text {
