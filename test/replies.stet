@@ -8,6 +8,8 @@ const pad_fields = "S=\"{"x".repeat(4_000)}\""
 fn main() {
   with_server("64M", full_server_lists_a_large_schema)
   with_server("64M", full_server_shows_a_large_record)
+  with_server("32M", slow_readers_all_get_whole_replies)
+  for is_in_transaction in [false, true] { full_server_answers_as_an_empty_one(is_in_transaction) }
 }
 
 fn full_server_lists_a_large_schema() {
@@ -26,6 +28,95 @@ fn full_server_shows_a_large_record() {
   check_whole(client, "GET", ["OK WIDE#1 {fields}"])
 }
 
+// These replies would take more than all of the memory, and the record is erased while they wait.
+fn slow_readers_all_get_whole_replies() {
+  writer = connect()
+  fields = store_wide_record(writer)
+  definitions = define_wide_types(writer, 248)
+  _ = fill_with_pads(writer)
+  record: List<Text> = ["OK WIDE#1 {fields}"]
+  schema = ["DEFINE RECORD WIDE {wide_fields()}"] + definitions + ["DEFINE RECORD PAD S:TEXT", "OK"]
+
+  readers = List.filled_by(30, _ => connect())
+  for i, reader in readers {
+    driver.send(reader, if i % 2 == 0 { "FIND FIRST WIDE" } else { "SCHEMA" })
+  }
+
+  starts = readers.map(reader => (reader.next() catch e { panic("{e}") }) else panic("it hung up"))
+  check_whole(writer, "FIND FIRST WIDE", record)
+  check(writer, "ERASE WIDE", "OK 1")
+  for i, reader in readers {
+    reply = starts[i].utf8_lossy() + driver.receive_reply(reader).join("\n")
+    expected = if i % 2 == 0 { record } else { schema }
+    if reply != expected.join("\n") { panic("reader {i} got another reply") }
+  }
+}
+
+// Each of these has a large reply or a large trace, or works on a large record.
+fn large_commands() -> List<Text> {
+  chain = long_name("C0")
+  finds: List<Text> = [
+    "ID WIDE#1",
+    "KEY WIDE {quotes}",
+    "FIRST WIDE",
+    "LAST WIDE",
+    "CURRENT WIDE",
+    "FIRST WITHIN {chain}",
+    "LAST WITHIN {chain}",
+    "NEXT WITHIN {chain}",
+    "PRIOR WITHIN {chain}",
+  ]
+
+  finds.flat_map(find => ["FIND FIRST {long_name("T0")}", "FIND {find}"])
+    + ["FIND CURRENT", "FIND CURRENT WITHIN {chain}", "GET", "SCHEMA", "POSITIONS"]
+}
+
+// However full it is, a server gives the same replies and the same trace as one with room.
+fn full_server_answers_as_an_empty_one(is_in_transaction: Bool) {
+  commands = large_commands()
+  var script = commands + ["TRACE ON"] + commands
+  if is_in_transaction { script.push("COMMIT") }
+  script.extend(["DISCONNECT WIDE FROM {long_name("C0")}", "ERASE WIDE", "POSITIONS"])
+
+  var expected = List<List<Text>>()
+  with_server("1G", () => {
+    client = start_largest_session(is_in_transaction, is_full: false)
+    for command in script {
+      driver.send(client, command)
+      reply = driver.receive_reply(client)
+      if not reply[reply.size - 1].starts_with("OK") { panic("{command} was refused") }
+      expected.push(reply)
+    }
+  })
+
+  for memory_limit in ["16M", "32M", "64M"] {
+    with_server(memory_limit, () => {
+      client = start_largest_session(is_in_transaction, is_full: true)
+      for i, command in script { check_whole(client, command, expected[i]) }
+    })
+  }
+}
+
+// There are as many record types and chain types as there can be, and each has a position.
+fn start_largest_session(is_in_transaction: Bool, is_full: Bool) -> net.Conn {
+  client = connect()
+  _ = store_wide_record(client)
+  _ = define_wide_types(client, 248)
+  for i in 0..248 { check(client, "STORE {long_name("T{i}")}", "OK") }
+  rules = "OWNER {long_name("T0")} MEMBER WIDE OPTIONAL MANUAL ORDER LAST"
+  for i in 0..250 {
+    check(client, "DEFINE CHAIN {long_name("C{i}")} {rules}", "OK")
+  }
+
+  check(client, "FIND FIRST {long_name("T0")}", "OK")
+  for i in 0..250 { check(client, "CONNECT WIDE TO {long_name("C{i}")}", "OK") }
+
+  if is_in_transaction { check(client, "SAVEPOINT S", "OK") }
+  _ = fill_with_pads(client, if is_full { Int.max_value() } else { 1 })
+  check(client, "FIND FIRST PAD", "OK")
+  client
+}
+
 fn check_whole(client: net.Conn, command: Str, expected: [Text]) {
   driver.send(client, command)
   reply = driver.receive_reply(client)
@@ -42,9 +133,11 @@ fn define_wide_types(client: net.Conn, count: Size) -> List<Text> {
   definitions
 }
 
+fn wide_fields() -> Text { "{List.filled_by(250, i => "F{i}:TEXT").join(" ")} KEY F0" }
+
 // Returns its fields as a reply has them, which take two megabytes.
 fn store_wide_record(client: net.Conn) -> Text {
-  check(client, "DEFINE RECORD WIDE {List.filled_by(250, i => "F{i}:TEXT").join(" ")}", "OK")
+  check(client, "DEFINE RECORD WIDE {wide_fields()}", "OK")
   check(client, "STORE WIDE", "OK")
   fields = List.filled_by(250, i => "F{i}={quotes}")
   for field in fields { check(client, "MODIFY WIDE {field}", "OK") }
@@ -52,13 +145,15 @@ fn store_wide_record(client: net.Conn) -> Text {
 }
 
 // Returns what GET shows of the last pad.
-fn fill_with_pads(client: net.Conn) -> Text {
+fn fill_with_pads(client: net.Conn, max_count: Int = Int.max_value()) -> Text {
   check(client, "DEFINE RECORD PAD S:TEXT", "OK")
   var last = ""
-  loop {
+  for _ in 0..max_count {
     reply = driver.ask(client, "STORE PAD {pad_fields}")
-    if reply.starts_with("ERR full ") { return "{last} {pad_fields}" }
+    if reply.starts_with("ERR full ") { break }
     if not reply.starts_with("OK ") { panic("a pad got {reply}") }
     last = reply
   }
+
+  "{last} {pad_fields}"
 }
