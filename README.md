@@ -120,4 +120,4 @@ The proofs are about calls that return, and begin once a command has been parsed
 
 The rest is only tested: parsing and the wording of replies, that a valid change is accepted and has the effect it should, which record the other kinds of FIND choose, where the unsorted orders put a member, the trace, how connections share the database, and how much time and memory anything takes.
 
-Random commands on random schemas are compared with a plain model (src/model.tests). They have text and number fields, keys, and definitions that come after records. Three clients also send them to the whole server on a simulated network, with transactions, hang-ups and tracing, and every reply and line of trace is compared with src/model_server.tests. Other tests there have racing clients. The scripts in test/ try the built server at large sizes, with hundreds of sessions inside one commit, and with little memory, and slow/million.stet fills it to its limit.
+Random commands on random schemas are compared with a plain model (src/model.tests). They have text and number fields, keys, and definitions that come after records. Three clients also send them to the whole server on a simulated network, with transactions, hang-ups and tracing, and every reply and line of trace is compared with src/model_server.tests. Other tests there have racing clients. The scripts in test/ try the built server at large sizes, with hundreds of sessions inside one commit, and with little memory, where its largest replies are compared with those of a server that has room. slow/million.stet fills it to its limit.

@@ -5,7 +5,7 @@ import ./links { ChainPosition }
 import ./positions { Positions }
 import ./protocol { Change, Linking, Query, Step, Target }
 import ./refusal { Refusal }
-import ./replies
+import ./replies { Body }
 import ./schema { Name }
 
 // The database as one session sees it, and where that session is in it.
@@ -19,15 +19,14 @@ pub fn Workspace.new(take database: Database, take positions: Positions) -> Work
   Workspace { database, positions }
 }
 
-// Returns the reply.
-pub fn Workspace.query(edit self, query: Query) -> Text {
+pub fn Workspace.query(edit self, query: Query) -> Body {
   claim (old self).allows_step(query, if succeeds { @positions.session } else { none })
 
   claim if succeeds and query is :find(_) { @positions.have_moved_from(old @positions, @database) }
 
   // The reply shows the record that was found.
   claim if succeeds and query is :find(_) {
-    @positions.session is some(id) and result == replies.record(@database, id)
+    @positions.session is some(id) and identical(result, replies.record(@database, id))
   }
 
   match query {
@@ -59,8 +58,7 @@ pub spec fn Workspace.allows_step(self, query: Query, found: RecordId?) -> Bool 
   }
 }
 
-// Returns the reply.
-pub fn Workspace.change(edit self, change: Change) -> Text {
+pub fn Workspace.change(edit self, change: Change) -> Body {
   // **ERASE leaves the session at the gap, in every chain type,** however many neighbors go too.
   claim if succeeds and change is :erase(_, _) {
     @keeps_places_of(old self) and @database.has_gaps_of(old @database)
@@ -69,11 +67,11 @@ pub fn Workspace.change(edit self, change: Change) -> Text {
   match change {
     :define_record_type(definition) => {
       @database.define_record_type(definition)
-      replies.ok
+      replies.ok()
     }
     :define_chain_type(definition) => {
       @database.define_chain_type(definition)
-      replies.ok
+      replies.ok()
     }
     :store(type_name, assignments) => {
       type_index = @database.type_named(type_name)
@@ -85,12 +83,12 @@ pub fn Workspace.change(edit self, change: Change) -> Text {
     }
     :modify(type_name, assignments) => {
       id = @current_as(type_name)
-      values = @database.record_types[id.type_index].assign(@database.values(id), assignments)
+      values = @database.record_types[id.type_index].assign(@database.record(id).row, assignments)
       var later = copy @database
       later.modify(id, values)
       @advance_to(later)
       @positions.make_current(@database, id)
-      replies.ok
+      replies.ok()
     }
     :erase(type_name, reach) => {
       id = @current_as(type_name)
@@ -101,7 +99,7 @@ pub fn Workspace.change(edit self, change: Change) -> Text {
     }
     :link(linking, type_name, chain_name) => {
       @link(linking, @database.type_named(type_name), @database.chain_named(chain_name))
-      replies.ok
+      replies.ok()
     }
   }
 }

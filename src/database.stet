@@ -5,9 +5,12 @@ import ./ids { ChainIndex, Direction, RecordId, TypeIndex }
 import ./links { ChainPosition }
 import ./refusal { Refusal }
 import ./schema { ChainType, Name, RecordType, SortKey, Value }
-import ./tree { Tree }
+import ./tree { Entry, Tree }
 
 const max_records = 1_000_000
+
+// A record's id and values. They can take a megabyte, so they're shared, and not copied.
+pub type Record = Frozen<Entry<RecordId, List<Value>>>
 
 pub type Database {
   pub readonly record_types: List<Frozen<RecordType>> = [],
@@ -118,8 +121,8 @@ pub fn Database.define_chain_type(edit self, definition: ChainType) {
 
 pub fn Database.has(self, id: RecordId) -> Bool { @records.has(id) }
 
-pub fn Database.values(self, id: RecordId) -> List<Value> {
-  @records.get(id) else panic("the id is of a record that exists")
+pub fn Database.record(self, id: RecordId) -> Record {
+  @records.entry(id) else panic("the id is of a record that exists")
 }
 
 // Whether `found` is the nearest record of the same type on that side, or is none if there's none.
@@ -333,8 +336,8 @@ fn join_automatic_chains(
 pub fn Database.modify(edit self, id: RecordId, take values: List<Value>) {
   proved require @exists(id) and @record_types[id.type_index].fits(values)
 
-  was = @values(id)
-  if key_of(@record_types, id.type_index, was) is some(old_key)
+  was = @record(id)
+  if key_of(@record_types, id.type_index, was.row) is some(old_key)
       and key_of(@record_types, id.type_index, values) is some(new_key)
       and new_key != old_key {
     if @by_key.has(new_key) { fail Refusal.duplicate }
@@ -342,7 +345,7 @@ pub fn Database.modify(edit self, id: RecordId, take values: List<Value>) {
     @by_key.put(new_key, id)
   }
 
-  resort_in_all(edit @chains, id, was, values)
+  resort_in_all(edit @chains, id, was.row, values)
   @records.put(id, values)
 }
 
@@ -426,8 +429,8 @@ fn remove_records(
   claim is_key_index(by_key, records, record_types)
 
   for id in erased {
-    values = records.get(id) else panic("a chain's members exist")
-    if key_of(record_types, id.type_index, values) is some(key) { by_key.remove(key) }
+    record = records.entry(id) else panic("a chain's members exist")
+    if key_of(record_types, id.type_index, record.row) is some(key) { by_key.remove(key) }
     records.remove(id)
   }
 }
@@ -442,8 +445,8 @@ pub fn Database.connect(edit self, index: ChainIndex, position: ChainPosition, i
   proved require @exists(id) and @exists(position.owner)
 
   if @is_member(index, id) { fail Refusal.is_member }
-  values = @values(id)
-  @chains[index].join(position, id, values)
+  record = @record(id)
+  @chains[index].join(position, id, record.row)
 }
 
 pub fn Database.disconnect(edit self, index: ChainIndex, id: RecordId) {
@@ -456,8 +459,8 @@ pub fn Database.reconnect(edit self, index: ChainIndex, position: ChainPosition,
   proved require @exists(position.owner)
 
   if not @is_member(index, id) { fail Refusal.not_member }
-  values = @values(id)
-  @chains[index].rejoin(position, id, values)
+  record = @record(id)
+  @chains[index].rejoin(position, id, record.row)
 }
 
 // ## Departures

@@ -5,7 +5,7 @@ import ./ids { RecordId, TypeIndex }
 import ./positions { ChainPositions, Positions }
 import ./protocol { Command, Control }
 import ./refusal { Refusal }
-import ./replies
+import ./replies { Body, Reply }
 import ./schema { Name }
 import ./trace { Listing }
 
@@ -78,8 +78,7 @@ pub fn Session.hand_over(self) -> Database {
   @workspace.database
 }
 
-// Returns the reply, after any lines of trace.
-pub fn Session.run(edit self, command: Command) -> Text {
+pub fn Session.run(edit self, command: Command) -> Reply {
   // A command that's refused changes no record and moves no position.
   claim if fails { identical(self, old self) }
 
@@ -144,19 +143,16 @@ pub fn Session.run(edit self, command: Command) -> Text {
   }
 
   before = copy @workspace
-  reply = @carry_out(command) catch reason {
+  body = @carry_out(command) catch reason {
     @workspace = before
     fail reason
   }
 
-  if @is_tracing {
-    trace.moves("MOVED", trace.listing(before), @workspace) + reply
-  } else {
-    reply
-  }
+  moves = if @is_tracing { trace.moves("MOVED", trace.listing(before), @workspace) } else { "" }
+  Reply { trace: moves, body }
 }
 
-fn Session.carry_out(edit self, command: Command) -> Text {
+fn Session.carry_out(edit self, command: Command) -> Body {
   match command {
     :query(query) => return @workspace.query(query)
     :change(change) => return @workspace.change(change)
@@ -165,7 +161,7 @@ fn Session.carry_out(edit self, command: Command) -> Text {
     :control(control) => @control(control)
   }
 
-  replies.ok
+  replies.ok()
 }
 
 fn Session.control(edit self, control: Control) {

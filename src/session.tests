@@ -8,7 +8,7 @@ fn Session.new() -> Session { Bookmark.new().resume(Database.new(), Map()).0 }
 // Returns the reply, without a refusal's message.
 fn Session.send(edit self, line: Str) -> Text {
   reply = @run(protocol.parse(line)) catch reason { return "ERR {reason.name}" }
-  reply.trim_end()
+  reply.text().trim_end()
 }
 
 // Commits this session's changes, and brings another session up to date with them.

@@ -5,14 +5,20 @@ import semaphore
 import tasks
 import server/config
 import server/listener
+import ./commands { Workspace }
 import ./protocol { Command }
 import ./refusal { Refusal }
-import ./replies
+import ./replies { Reply }
 import ./session { Bookmark, Session }
 import ./state { Committed, Ticket, Writers }
 
 const max_line_size = 65_536
+const send_size = 8_192  // A long reply is sent in parts of about this size.
 const max_wait_for_turn = 5s
+
+// A command takes about 1 KB for each record type and chain type, to copy and trace its position.
+// The rest allows for memory that's been freed and is still counted as in use.
+const room_per_definition = 4_096
 
 pub const options: listener.Options = listener.Options {
   idle_timeout: 1h,  // The client may be stopped in a debugger.
@@ -34,7 +40,7 @@ pub fn handle_connection(edit connection: listener.Connection) {
       client.answer_without_turn(command)
     }
 
-    connection.send(reply)
+    send(edit connection, reply)
   }
 }
 
@@ -45,7 +51,7 @@ fn read_command(edit connection: listener.Connection) -> Command? {
     line = connection.read_line(max_line_size)
     if line.trim().is_empty() { continue }
     return protocol.parse(line) catch reason {
-      connection.send(replies.refused(reason))
+      send(edit connection, replies.refused(reason))
 
       // The client may be speaking another protocol, so its later lines mustn't run as commands.
       if reason is :unknown_command { return none }
@@ -54,13 +60,28 @@ fn read_command(edit connection: listener.Connection) -> Command? {
   }
 }
 
+fn send(edit connection: listener.Connection, reply: Reply) {
+  var unsent = ""
+  reply.write(piece => {
+    if unsent.size >= send_size {
+      connection.send(unsent)
+      connection.flush()  // Otherwise each slow reader would hold a large buffer.
+      unsent.clear()
+    }
+
+    unsent.add(piece)
+  })
+
+  connection.send(unsent)
+}
+
 // Nothing here may wait, or a commit could come between resuming and parking.
-fn Client.answer_without_turn(edit self, command: Command) -> Text {
+fn Client.answer_without_turn(edit self, command: Command) -> Reply {
   (resumed, shifts) = @resume()
   var current = resumed
   reply = answer(edit current, command)
   @park(current)
-  shifts + reply
+  reply.after(shifts)
 }
 
 // Also returns any lines of trace.
@@ -74,15 +95,21 @@ fn Client.park(edit self, current: Session) {
   Committed.park(@ticket.id, current.workspace.positions.in_chains)
 }
 
-fn answer(edit current: Session, command: Command) -> Text {
-  if adds_data(command, current.is_in_transaction()) and not config.has_memory_for_growth() {
+fn answer(edit current: Session, command: Command) -> Reply {
+  if adds_data(command, current.is_in_transaction()) and is_full(current.workspace) {
     return replies.refused(:full)
   }
 
   run(edit current, command) catch Refusal(reason) { replies.refused(reason) }
 }
 
-fn run(edit current: Session, command: Command) -> Text {
+// A small server has to stop early, or it would have no room left to run a command.
+fn is_full(workspace: Workspace) -> Bool {
+  definition_count = workspace.database.record_types.size + workspace.database.chains.size
+  not config.has_memory_for_growth(definition_count * room_per_definition)
+}
+
+fn run(edit current: Session, command: Command) -> Reply {
   may_take_long = command is :change(:erase(_, reach)) and reach is not :alone
   if not may_take_long { return current.run(command) }
 
@@ -93,7 +120,7 @@ fn run(edit current: Session, command: Command) -> Text {
 
 // Other sessions go on reading while another thread does the work. It needs memory for all that it
 // erases, and if that runs out, the session is still as it was.
-fn run_apart(current: Session, command: Command) -> (Session, Text) {
+fn run_apart(current: Session, command: Command) -> (Session, Reply) {
   tasks.isolated(() => {
     cores.compute(() => run_on_copy(copy current, command)) else fail listener.EndReason.aborted
   }) catch tasks.StopReport(stop) {
@@ -102,7 +129,7 @@ fn run_apart(current: Session, command: Command) -> (Session, Text) {
   }
 }
 
-fn run_on_copy(take draft: Session, command: Command) -> (Session, Text) {
+fn run_on_copy(take draft: Session, command: Command) -> (Session, Reply) {
   reply = draft.run(command)
   (draft, reply)
 }
@@ -119,15 +146,15 @@ fn adds_data(command: Command, is_in_transaction: Bool) -> Bool {
 // Runs one change, or a whole transaction, as the only writer. Returns the last reply once the
 // result is committed, or none if the connection should be closed. If the connection ends first,
 // nothing is published, which is all that a rollback takes.
-fn Client.take_turn(edit self, edit connection: listener.Connection, first: Command) -> Text? {
+fn Client.take_turn(edit self, edit connection: listener.Connection, first: Command) -> Reply? {
   if not Writers.is_idle() { connection.flush() }  // Earlier replies shouldn't wait too.
 
   semaphore.with_permit(Writers, max_wait_for_turn, () => {
     (resumed, shifts) = @resume()
     var current = resumed
-    var reply = shifts + answer(edit current, first)
+    var reply = answer(edit current, first).after(shifts)
     while current.is_in_transaction() {
-      connection.send(reply)
+      send(edit connection, reply)
       reply = answer(edit current, try read_command(edit connection))
     }
 
@@ -142,7 +169,7 @@ fn Client.take_turn(edit self, edit connection: listener.Connection, first: Comm
 
 pub fn send_goodbye(socket: net.Conn, reason: listener.EndReason) {
   match reason {
-    :full | :too_long => _ = Net.write(socket, replies.refused(:limit))
+    :full | :too_long => _ = Net.write(socket, replies.refused(:limit).text())
     :draining | :idle | :stopped(_) | :closed | :aborted => {}
   }
 }

@@ -4,16 +4,16 @@ import ./commands { Workspace }
 import ./database { Database }
 import ./ids { RecordId }
 import ./links { ChainPosition }
-import ./replies { id_text }
+import ./replies { Body, id_text }
 
 // Each position that's set, under a label such as "CHAIN ORDERS".
 pub type Listing = Map<Text, Text>
 
 // The reply to POSITIONS.
-pub fn positions(workspace: Workspace) -> Text {
-  var reply = ""
-  for label, position in listing(workspace) { reply.add("AT {label} {position}\n") }
-  reply + replies.ok
+pub fn positions(workspace: Workspace) -> Body {
+  var lines = ""
+  for label, position in listing(workspace) { lines.add("AT {label} {position}\n") }
+  :text(lines + "OK\n")
 }
 
 // A line that begins with `cause` for each position that differs.

@@ -37,13 +37,20 @@ pub fn Tree.new<K: Ordered + Copy + Owned, V: Copy + Owned>() -> Tree<K, V> {
 
 // ## Reading
 
+// The entry is shared with the tree, so a large row isn't copied.
+pub fn Tree.entry(self, key: K) -> Frozen<Entry<K, V>>? {
+  claim identical(result?.row, @at(key))
+
+  node = @root else return none
+  if key < node.entry.key { return node.left.entry(key) }
+  if node.entry.key < key { return node.right.entry(key) }
+  node.entry
+}
+
 pub fn Tree.get(self, key: K) -> V? {
   claim identical(result, @at(key))
 
-  node = @root else return none
-  if key < node.entry.key { return node.left.get(key) }
-  if node.entry.key < key { return node.right.get(key) }
-  node.entry.row
+  @entry(key)?.row
 }
 
 pub fn Tree.has(self, key: K) -> Bool {

@@ -28,27 +28,21 @@ fn full_server_shows_a_large_record() {
   check_whole(client, "GET", ["OK WIDE#1 {fields}"])
 }
 
-// These replies would take more than all of the memory, and the record is erased while they wait.
+// Each reader asks for more than its socket holds, and then waits for the others to read theirs.
 fn slow_readers_all_get_whole_replies() {
   writer = connect()
-  fields = store_wide_record(writer)
+  record = "OK WIDE#1 {store_wide_record(writer)}"
   definitions = define_wide_types(writer, 248)
   _ = fill_with_pads(writer)
-  record: List<Text> = ["OK WIDE#1 {fields}"]
-  schema = ["DEFINE RECORD WIDE {wide_fields()}"] + definitions + ["DEFINE RECORD PAD S:TEXT", "OK"]
+  expected = [record, "DEFINE RECORD WIDE {wide_fields()}"]
+    + definitions
+    + ["DEFINE RECORD PAD S:TEXT", "OK", record]
 
-  readers = List.filled_by(30, _ => connect())
+  readers = List.filled_by(55, _ => connect())
+  for reader in readers { driver.send(reader, "FIND FIRST WIDE\nSCHEMA\nGET") }
+  check_whole(writer, "FIND FIRST WIDE", [record])
   for i, reader in readers {
-    driver.send(reader, if i % 2 == 0 { "FIND FIRST WIDE" } else { "SCHEMA" })
-  }
-
-  starts = readers.map(reader => (reader.next() catch e { panic("{e}") }) else panic("it hung up"))
-  check_whole(writer, "FIND FIRST WIDE", record)
-  check(writer, "ERASE WIDE", "OK 1")
-  for i, reader in readers {
-    reply = starts[i].utf8_lossy() + driver.receive_reply(reader).join("\n")
-    expected = if i % 2 == 0 { record } else { schema }
-    if reply != expected.join("\n") { panic("reader {i} got another reply") }
+    if driver.receive(reader, expected.size) != expected { panic("reader {i} got other replies") }
   }
 }
 
