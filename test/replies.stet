@@ -1,4 +1,4 @@
-// The largest replies, from a built server that's small and full.
+// The largest replies and records, on a built server that's small and full.
 import net
 import ./driver { check, connect, with_server }
 
@@ -8,6 +8,7 @@ const pad_fields = "S=\"{"x".repeat(4_000)}\""
 fn main() {
   with_server("64M", full_server_lists_a_large_schema)
   with_server("64M", full_server_shows_a_large_record)
+  with_server("32M", large_record_is_modified_once_there_is_room)
   with_server("32M", slow_readers_all_get_whole_replies)
   for is_in_transaction in [false, true] { full_server_answers_as_an_empty_one(is_in_transaction) }
 }
@@ -26,6 +27,19 @@ fn full_server_shows_a_large_record() {
   _ = fill_with_pads(client)
   check_whole(client, "FIND FIRST WIDE", ["OK WIDE#1 {fields}"])
   check_whole(client, "GET", ["OK WIDE#1 {fields}"])
+}
+
+fn large_record_is_modified_once_there_is_room() {
+  (client, filler) = (connect(), connect())
+  _ = store_wide_record(client)
+  _ = fill_with_pads(filler)
+  while driver.ask(client, "MODIFY WIDE F1=\"a\"").starts_with("ERR full ") { erase_pad(filler) }
+  check(client, "GET", "OK WIDE#1 F0={quotes} F1=\"a\" ")
+}
+
+fn erase_pad(client: net.Conn) {
+  check(client, "FIND LAST PAD", "OK")
+  check(client, "ERASE PAD", "OK 1")
 }
 
 // Each reader asks for more than its socket holds, and then waits for the others to read theirs.
