@@ -9,6 +9,10 @@ fn main() {
   with_server("64M", full_server_lists_a_large_schema)
   with_server("64M", full_server_shows_a_large_record)
   with_server("32M", large_record_is_modified_once_there_is_room)
+  for memory_limit in ["16M", "32M"] {
+    with_server(memory_limit, large_changes_are_made_or_refused)
+  }
+
   with_server("32M", slow_readers_all_get_whole_replies)
   for is_in_transaction in [false, true] { full_server_answers_as_an_empty_one(is_in_transaction) }
 }
@@ -35,6 +39,46 @@ fn large_record_is_modified_once_there_is_room() {
   _ = fill_with_pads(filler)
   while driver.ask(client, "MODIFY WIDE F1=\"a\"").starts_with("ERR full ") { erase_pad(filler) }
   check(client, "GET", "OK WIDE#1 F0={quotes} F1=\"a\" ")
+}
+
+// Each kind of change is tried on the largest record, as the server goes from full to having room.
+fn large_changes_are_made_or_refused() {
+  (client, filler) = (connect(), connect())
+  record = "OK WIDE#1 {store_wide_record(client)}"
+  check(client, "DEFINE RECORD BIN", "OK")
+  check(client, "STORE BIN", "OK")
+  rules = "OWNER BIN MEMBER WIDE OPTIONAL MANUAL ORDER ASCENDING F1"
+  for name in ["IN", "OUT"] { check(client, "DEFINE CHAIN {name} {rules}", "OK") }
+  for command in ["FIND FIRST BIN", "CONNECT WIDE TO IN"] { check(client, command, "OK") }
+  changes: List<Text> = [
+    "STORE WIDE {List.filled_by(7, i => "F{i + 1}={quotes}").join(" ")}",
+    "MODIFY WIDE F0=\"a\"",
+    "MODIFY WIDE F1=\"a\"",
+    "CONNECT WIDE TO OUT",
+    "RECONNECT WIDE WITHIN IN",
+    "DISCONNECT WIDE FROM IN",
+    "ERASE WIDE",
+    "ERASE WIDE ALL",
+  ]
+
+  _ = fill_with_pads(filler)
+  var made = Set<Text>()
+  while made.size < changes.size {
+    for _ in 0..20 { erase_pad(filler) }
+    for change in changes {
+      if driver.ask(client, "SAVEPOINT S").starts_with("ERR full ") { break }
+      reply = driver.ask(client, change)
+      if reply.starts_with("OK") {
+        made.add(change)
+      } else if reply.starts_with("ERR full ") {
+        check_whole(client, "GET", [record])
+      } else {
+        panic("{change.first_bytes(80)}: {reply}")
+      }
+
+      check(client, "ROLLBACK", "OK")
+    }
+  }
 }
 
 fn erase_pad(client: net.Conn) {
