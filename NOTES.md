@@ -32,7 +32,7 @@
 - A text can't have a tab or another ASCII control character.
 - A change also waits its turn behind another session's ERASE, so one that takes over five seconds gets others `ERR busy`.
 - A blank line gets no reply. A line that's too long gets `ERR limit`, and closes the connection.
-- Once data fills 70% of the memory limit (`STET_MEMORY`), less 4 KB for each record type and chain type, commands that may add to it get `ERR full`. Those are SAVEPOINT, every change in a transaction, and every other change but ERASE and DISCONNECT. Erased records take memory until their ERASE is committed.
-- An ERASE needs memory for all that it takes, so a very large one can get `ERR full` before the server is full. Smaller ones still work.
+- Once data fills 70% of the memory limit (`STET_MEMORY`), commands that may add to it get `ERR full`. Those are SAVEPOINT, every change in a transaction, and every other change but ERASE and DISCONNECT. Under 64 MB that's at 75% less 3 MB, if that comes sooner, to leave room to run a command. Erased records take memory until their ERASE is committed.
+- An ERASE needs memory for all that it takes, and a MODIFY for a copy of its record, so a very large one can get `ERR full` before the server is full. Smaller ones still work.
 - A full server still sends every reply whole, however large, so a command that only reads never gets `ERR full`.
 - The memory limit also limits connections, to about two for each MB. The next one gets `ERR limit`.

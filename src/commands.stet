@@ -153,6 +153,12 @@ fn Workspace.record_at(self, position: RecordId?) -> RecordId {
 
 fn Workspace.current(self) -> RecordId { @record_at(@positions.session) }
 
+// The bytes of text in the session's record, if it's on one.
+pub fn Workspace.current_text_size(self) -> Int {
+  id = @current() catch _ { return 0 }
+  @database.record(id).row.sum(value => if value is :text(text) { text.size } else { 0 })
+}
+
 // The session's current record, for a command that names the type that it expects that to have.
 fn Workspace.current_as(self, type_name: Name) -> RecordId {
   type_index = @database.type_named(type_name)

@@ -2,10 +2,10 @@
 import cores
 import net
 import semaphore
+import serving
 import tasks
 import server/config
 import server/listener
-import ./commands { Workspace }
 import ./protocol { Command }
 import ./refusal { Refusal }
 import ./replies { Reply }
@@ -15,10 +15,12 @@ import ./state { Committed, Ticket, Writers }
 const max_line_size = 65_536
 const send_size = 8_192  // A long reply is sent in parts of about this size.
 const max_wait_for_turn = 5s
+const large_record_size = 65_536  // A connection can always spare this much for a copy.
 
-// A command takes about 1 KB for each record type and chain type, to copy and trace its position.
-// The rest allows for memory that's been freed and is still counted as in use.
-const room_per_definition = 4_096
+// The runtime stops a connection that takes much memory once 75% of the limit is in use. Data has
+// to leave room below that to parse and trace a command, and for freed memory that still counts.
+const stopping_percent = 75
+const working_pages = 768  // These are of 4 KB.
 
 pub const options: listener.Options = listener.Options {
   idle_timeout: 1h,  // The client may be stopped in a debugger.
@@ -96,22 +98,24 @@ fn Client.park(edit self, current: Session) {
 }
 
 fn answer(edit current: Session, command: Command) -> Reply {
-  if adds_data(command, current.is_in_transaction()) and is_full(current.workspace) {
-    return replies.refused(:full)
-  }
+  if adds_data(command, current.is_in_transaction()) and is_full() { return replies.refused(:full) }
 
   run(edit current, command) catch Refusal(reason) { replies.refused(reason) }
 }
 
-// A small server has to stop early, or it would have no room left to run a command.
-fn is_full(workspace: Workspace) -> Bool {
-  definition_count = workspace.database.record_types.size + workspace.database.chains.size
-  not config.has_memory_for_growth(definition_count * room_per_definition)
+// The second test only matters on a server with less than 64 MB.
+fn is_full() -> Bool {
+  not config.has_memory_for_growth() or serving.lasts_past(stopping_percent, working_pages)
 }
 
 fn run(edit current: Session, command: Command) -> Reply {
-  may_take_long = command is :change(:erase(_, reach)) and reach is not :alone
-  if not may_take_long { return current.run(command) }
+  is_heavy = match command {
+    :change(:erase(_, reach)) => reach is not :alone
+    :change(:modify(_, _)) => current.workspace.current_text_size() > large_record_size
+    else => false
+  }
+
+  if not is_heavy { return current.run(command) }
 
   (after, reply) = run_apart(current, command)
   current = after
@@ -119,7 +123,7 @@ fn run(edit current: Session, command: Command) -> Reply {
 }
 
 // Other sessions go on reading while another thread does the work. It needs memory for all that it
-// erases, and if that runs out, the session is still as it was.
+// erases or copies, and if that runs out, the session is still as it was.
 fn run_apart(current: Session, command: Command) -> (Session, Reply) {
   tasks.isolated(() => {
     cores.compute(() => run_on_copy(copy current, command)) else fail listener.EndReason.aborted
