@@ -282,16 +282,101 @@ test "a shutdown doesn't wait for an idle client" {
   })
 }
 
+// ## A SAVEPOINT that's refused
+
+// Gives a refusal's code without its message.
+fn shortened(reply: Str) -> List<Text> {
+  reply.lines().map(each => {
+    if each.starts_with("ERR ") { each.words().list()[..2].join(" ") } else { copy each }
+  })
+}
+
+// As in README.md, Ann has ORDER#2 and ORDER#3. The session "a" is on ORDER#3.
+fn set_up_ann() {
+  commands = """
+    DEFINE RECORD customer name:TEXT KEY name
+    DEFINE RECORD order total:NUMBER
+    DEFINE CHAIN orders OWNER customer MEMBER order MANDATORY AUTOMATIC ORDER LAST
+    STORE customer name="Ann"
+    STORE order total=120
+    STORE order total=75
+    """
+  expect send("a", commands) == "OK\nOK\nOK\nOK CUSTOMER#1\nOK ORDER#2\nOK ORDER#3"
+}
+
+test "a script whose SAVEPOINT has a bad name changes nothing" {
+  with_server(() => {
+    set_up_ann()
+    script = "SAVEPOINT 1\nFIND KEY customer \"Ann\"\nERASE customer ALL\nROLLBACK\nGET"
+    expect shortened(send("a", script))
+      == ["ERR bad_name", "ERR no_transaction", "ERR no_transaction", "OK", "OK ORDER#3 TOTAL=75"]
+  })
+}
+
+test "a script whose SAVEPOINT is refused as busy changes nothing, and waits only once" {
+  with_server(() => {
+    set_up_ann()
+    expect send("b", "SAVEPOINT hold") == "OK"
+    expect write_bytes("a", "SAVEPOINT t\nERASE order\nROLLBACK\nGET\n", 4500ms).bytes().is_empty()
+    expect shortened(receive("a"))
+      == ["ERR busy", "ERR no_transaction", "OK", "OK ORDER#3 TOTAL=75"]
+  })
+}
+
+test "only a plain ROLLBACK ends a stop" {
+  with_server(() => {
+    set_up_ann()
+    expect shortened(send("a", "SAVEPOINT")) == ["ERR syntax"]
+    for command in ["SAVEPOINT b", "ERASE order", "RELEASE b", "ROLLBACK TO b", "COMMIT"] {
+      expect send("a", command)
+        == "ERR no_transaction the SAVEPOINT was refused, so send ROLLBACK to go on"
+    }
+
+    expect shortened(send("a", "ROLLBACK WORK\nSTORE order"))
+      == ["ERR syntax", "ERR no_transaction"]
+    expect shortened(send("a", "ROLLBACK\nROLLBACK\nSTORE order"))
+      == ["OK", "ERR no_savepoint", "OK ORDER#4"]
+  })
+}
+
+test "a stopped session holds nobody up, and is told how its positions have shifted" {
+  with_server(() => {
+    set_up_ann()
+    expect shortened(send("a", "FIND FIRST WITHIN orders\nTRACE ON\nSAVEPOINT 1"))
+      == ["OK ORDER#2 TOTAL=120", "OK", "ERR bad_name"]
+    expect send("b", "FIND ID ORDER#2\nERASE order") == "OK ORDER#2 TOTAL=120\nOK 1"
+    expect shortened(send("a", "FIND NEXT WITHIN orders")) == [
+      "SHIFTED SESSION ORDER#2 -> ORDER#2/ERASED",
+      "SHIFTED RECORD ORDER ORDER#2 -> ORDER#2/ERASED",
+      "SHIFTED CHAIN ORDERS CUSTOMER#1/ORDER#2 -> CUSTOMER#1/GAP",
+      "ERR no_transaction",
+    ]
+    expect send("a", "ROLLBACK") == "OK"
+    expect send("a", "FIND NEXT WITHIN orders").lines() == [
+      "MOVED SESSION ORDER#2/ERASED -> ORDER#3",
+      "MOVED RECORD ORDER ORDER#2/ERASED -> ORDER#3",
+      "MOVED CHAIN ORDERS CUSTOMER#1/GAP -> CUSTOMER#1/ORDER#3",
+      "OK ORDER#3 TOTAL=75",
+    ]
+  })
+}
+
+test "a transaction goes on after a SAVEPOINT inside it is refused" {
+  with_server(() => {
+    set_up_ann()
+    expect shortened(send("a", "SAVEPOINT a\nSAVEPOINT 1\nSTORE order total=5\nCOMMIT"))
+      == ["OK", "ERR bad_name", "OK ORDER#4", "OK"]
+    expect send("b", "FIND LAST order") == "OK ORDER#4 TOTAL=5"
+    expect send("a", "STORE order") == "OK ORDER#5"
+  })
+}
+
 // ## Against the model
 
 // Gives the server and the model the same request. Of a refusal, only its code is compared.
 fn ask_both(edit expected: Server, user: Int, request: Request, line: Str) {
   reply = write_bytes("{user}", "{line}\n", 6s).bytes().utf8_lossy().trim_end()
-  shortened = reply.lines().map(each => {
-    if each.starts_with("ERR ") { each.words().list()[..2].join(" ") } else { copy each }
-  })
-
-  expect (user, line, shortened.join("\n")) == (user, line, expected.ask(user, request))
+  expect (user, line, shortened(reply).join("\n")) == (user, line, expected.ask(user, request))
 }
 
 // A user sends several commands in a row, so the others often have a lot to catch up with.
