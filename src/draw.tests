@@ -130,6 +130,25 @@ pub fn line(now: Model, next: Step) -> Text {
   }
 }
 
+// Lines whose first word is SAVEPOINT and that can't be parsed, each with its code.
+pub const bad_savepoints: List<(Text, Text)> = [
+  ("SAVEPOINT", "syntax"),
+  ("SAVEPOINT 1", "bad_name"),
+  ("SAVEPOINT {"A".repeat(33)}", "bad_name"),
+  ("SAVEPOINT A B", "syntax"),
+  ("SAVEPOINT \"A", "syntax"),
+  (" \tsavePoint\té", "bad_name"),
+]
+
+fn malformed(edit rng: Rng) -> (Request, Text) {
+  if rng.below(2) == 0 {
+    (text, code) = bad_savepoints[rng.below(bad_savepoints.size)]
+    return (:malformed(code, true), text)
+  }
+
+  (:malformed("syntax", false), pick(edit rng, ["ROLLBACK WORK", "RELEASE SAVEPOINT A", "ERASE"]))
+}
+
 // Returns a request and its line. Savepoints have few names, so that one often hides another.
 pub fn request(
   edit rng: Rng,
@@ -138,7 +157,8 @@ pub fn request(
   draw_step: fn(edit Rng, Model, Int?) -> Step,
 ) -> (Request, Text) {
   name = pick(edit rng, ["A", "B"])
-  match rng.below(if server.writer() == user { 50 } else { 100 }) {
+  if server.is_stopped(user) and rng.below(6) == 0 { return (:rollback, "ROLLBACK") }
+  match rng.below(if server.writer() == user or server.is_stopped(user) { 50 } else { 100 }) {
     0..=2 => (:savepoint(name), "SAVEPOINT {name}")
     3..=4 => (:rollback_to(name), "ROLLBACK TO {name}")
     5..=6 => (:release(name), "RELEASE {name}")
@@ -147,6 +167,7 @@ pub fn request(
     10 => (:positions, "POSITIONS")
     11..=13 => (:trace(true), "TRACE ON")
     14 => (:trace(false), "TRACE OFF")
+    15..=16 => malformed(edit rng)
     else => {
       now = server.seen_by(user)
       next = draw_step(edit rng, now, now.current(user))

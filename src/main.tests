@@ -371,6 +371,51 @@ test "a transaction goes on after a SAVEPOINT inside it is refused" {
   })
 }
 
+// The definitions, the records and the chains that they're in, as a new connection sees them.
+fn everything(connection: Str) -> Text {
+  walks = List.filled_by(3, kind => "FIND FIRST T{kind}" + "\nFIND NEXT T{kind}".repeat(30))
+  send(connection, "TRACE ON\nSCHEMA\n{walks.join("\n")}")
+}
+
+test "however a SAVEPOINT is refused, no script behind it changes or moves anything" (seed: u32) {
+  set_time_limit(120s)
+  with_server(() => {
+    var rng = random.new(seed), start = Server.new()
+    for step in draw.schema(edit rng) {
+      ask_both(edit start, 0, :step(step), draw.line(start.seen_by(0), step))
+    }
+
+    for _ in 0..30 {
+      step = draw.step(edit rng, start.seen_by(0), start.seen_by(0).current(0))
+      ask_both(edit start, 0, :step(step), draw.line(start.seen_by(0), step))
+    }
+
+    (data, positions) = (everything("before"), send("0", "POSITIONS"))
+    script = List
+      .filled_by(60, _ => draw.request(edit rng, start, 0, draw.step).1)
+      .filter(line => line != "ROLLBACK")
+      .join("\n")
+    if rng.below(3) == 0 {
+      expect send("holder", "SAVEPOINT S") == "OK"
+      expect write_bytes("0", "SAVEPOINT S\n{script}\n", 6s).bytes().starts_with("ERR busy ")
+      expect send("holder", "COMMIT") == "OK"
+    } else {
+      (line, code) = draw.bad_savepoints[rng.below(draw.bad_savepoints.size)]
+      expect send("0", "{line}\n{script}").starts_with("ERR {code} ")
+    }
+
+    expect send("0", "TRACE OFF\nROLLBACK").ends_with("OK\nOK")
+    expect (everything("after"), send("0", "POSITIONS")) == (data, positions)
+  })
+}
+
+test "a SAVEPOINT that isn't UTF-8 stops the session too" {
+  with_server(() => {
+    reply = write_bytes("a", concat(["SAVEPOINT ", [0xff], "\nDEFINE RECORD A\nSCHEMA\n"]), 1s)
+    expect shortened(reply.bytes().utf8_lossy()) == ["ERR syntax", "ERR no_transaction", "OK"]
+  })
+}
+
 // ## Against the model
 
 // Gives the server and the model the same request. Of a refusal, only its code is compared.

@@ -11,6 +11,7 @@ pub type Request =
   | commit
   | positions
   | trace(is_on: Bool)
+  | malformed(code: Text, begins_with_savepoint: Bool)
 
 data Savepoint { name: Text, draft: Model, step_count: Size }
 
@@ -28,12 +29,15 @@ pub type Server {
   committed: Model = Model.new(),
   open: Transaction? = none,
   watchers: List<Watcher> = List.filled(model.user_count, Watcher {}),
+  stopped: Set<Int> = Set(),
 }
 
 pub fn Server.new() -> Server { Server {} }
 
 // The user who is in a transaction, if any.
 pub fn Server.writer(self) -> Int? { @open?.user }
+
+pub fn Server.is_stopped(self, user: Int) -> Bool { @stopped.has(user) }
 
 // The database as this user sees it.
 pub fn Server.seen_by(self, user: Int) -> Model {
@@ -48,7 +52,7 @@ pub fn Server.has_to_wait(self, user: Int, request: Request) -> Bool {
     else => false
   }
 
-  needs_turn and @writer() is some(writer) and writer != user
+  needs_turn and not @is_stopped(user) and @writer() is some(writer) and writer != user
 }
 
 // The next request from this user is on a new connection.
@@ -56,11 +60,20 @@ pub fn Server.hang_up(edit self, user: Int) {
   if @writer() == user { @open = none }
   @committed.forget_user(user)
   @watchers[user] = Watcher {}
+  @stopped.swap_remove(user)
 }
 
 // Returns the reply, with any trace.
 pub fn Server.ask(edit self, user: Int, request: Request) -> Text {
-  if @has_to_wait(user, request) { return "ERR busy" }
+  if request is :malformed(code, begins_with_savepoint) {
+    if begins_with_savepoint and @writer() != user { @stopped.add(user) }
+    return "ERR {code}"
+  }
+
+  if @has_to_wait(user, request) {
+    if request is :savepoint(_) { @stopped.add(user) }
+    return "ERR busy"
+  }
 
   var trace = ""
   before = @seen_by(user).listing(user)
@@ -86,6 +99,17 @@ fn moves(cause: Str, before: Listing, after: Listing) -> Text {
 }
 
 fn Server.answer(edit self, user: Int, request: Request) -> Text {
+  if @is_stopped(user) {
+    match request {
+      :step(:get) | :positions | :trace(_) => {}
+      :rollback => {
+        @stopped.swap_remove(user)
+        return "OK"
+      }
+      else => return "ERR no_transaction"
+    }
+  }
+
   match request {
     :step(step) => {
       if edit @open is some(open) and open.user == user {
@@ -116,6 +140,7 @@ fn Server.answer(edit self, user: Int, request: Request) -> Text {
     :commit => if @writer() == user { @commit() }
     :positions => return @seen_by(user).positions(user)
     :trace(is_on) => @watchers[user].is_tracing = is_on
+    :malformed(_, _) => panic("it has been refused already")
   }
 
   "OK"

@@ -12,6 +12,7 @@ fn main() {
   with_server("32M", silent_session_holds_on_to_nothing)
   with_server("32M", erased_records_make_room_while_others_are_silent)
   with_server("32M", savepoints_are_refused_when_they_dont_fit)
+  with_server("32M", savepoint_on_a_full_server_stops_the_session)
   with_server("32M", cascade_is_refused_when_it_doesnt_fit)
   with_server("32M", transaction_survives_any_flood_of_changes)
   for way in Leaving.all {
@@ -144,6 +145,29 @@ fn fill_book(client: net.Conn) -> Size {
   replies = driver.pipeline(client, 120_000, _ => "STORE PAGE")
   check(client, "STORE PAGE", "ERR full ")
   replies.count(reply => reply.starts_with("OK"))
+}
+
+// Outside a transaction, a full server would accept the ERASE and the DISCONNECT.
+fn savepoint_on_a_full_server_stops_the_session() {
+  client = connect()
+  _ = fill_book(client)
+  check(client, "FIND FIRST PAGE", "OK PAGE#2")
+  check(client, "SAVEPOINT S", "ERR full ")
+  for command in [
+    "ERASE PAGE",
+    "ERASE PAGE ALL",
+    "DISCONNECT PAGE FROM C",
+    "STORE PAGE",
+    "SAVEPOINT S",
+    "FIND NEXT PAGE",
+    "COMMIT",
+  ] {
+    check(client, command, "ERR no_transaction ")
+  }
+
+  check(client, "GET", "OK PAGE#2")
+  check(client, "ROLLBACK", "OK")
+  check(client, "ERASE PAGE", "OK 1")
 }
 
 fn cascade_is_refused_when_it_doesnt_fit() {
