@@ -6,7 +6,6 @@
 - **May a mandatory member be stored without an owner?** Only in a MANUAL chain, as in CODASYL. It isn't a member until it's connected, and from then on it always has an owner.
 - **What do sessions see of each other?** SPEC.md doesn't say. They share one database, and take turns to change it.
 - **Should a step from a gap find a member that was added there later?** Rule 3 says that it goes to the record that followed the erased one, so it doesn't. If 30 is erased from 10, 30, 50 and another session then stores 40, NEXT gives 50.
-- **Should a refused SAVEPOINT stop the commands that were sent behind it?** It doesn't. A client that sends SAVEPOINT, ERASE and ROLLBACK without waiting can get `ERR busy` or `ERR full` for the first, and the ERASE is then committed. The alternative is to refuse its changes until it sends ROLLBACK or COMMIT.
 - **Should the trace show the member after a gap?** POSITIONS and the trace name a gap by the member before it, so a gap hasn't moved when only the member after it changes, though NEXT then leads elsewhere. The alternative is to name both.
 - **How long may a transaction be silent?** For an hour, like any connection, since its client may be stopped in a debugger. Nobody else can change anything meanwhile.
 
@@ -18,6 +17,7 @@
 5. A command that's refused changes no record and moves no position.
 6. Nobody sees my changes before I commit them, and nobody's rollback undoes what I've committed.
 7. The trace shows every position that moved, and no other.
+8. If my SAVEPOINT fails to begin a transaction, nothing that I send before my next plain ROLLBACK changes a record or a definition, or moves a position of mine.
 
 ## Other rules
 - A step past the end of a chain leaves the position on the last member, as in CODASYL. IDMS would move it to the owner.
@@ -29,6 +29,7 @@
 - If nothing follows a gap, NEXT finds a member that has since joined past it, as a queue's reader needs. In a sorted chain that's one that sorts after the member that left, and with ORDER FIRST there's never one. The member before the gap never counts, whatever its sort field has been changed to.
 - SHIFTED lines show the net effect since the session's last command. `ERR busy` and the reply to a line that can't be parsed have none, so they come with the next reply.
 - A newer savepoint hides an older one of the same name. COMMIT with no savepoint does nothing, and ROLLBACK with none is refused.
+- A line that's wrong whatever the database holds, such as one that names a field twice, counts as one that can't be parsed. So in a stopped session it gets its own refusal, and not `ERR no_transaction`.
 - A text can't have a tab or another ASCII control character.
 - A change also waits its turn behind another session's ERASE, so one that takes over five seconds gets others `ERR busy`.
 - A blank line gets no reply. A line that's too long gets `ERR limit`, and closes the connection.

@@ -88,6 +88,8 @@ When a chain's current member is erased or disconnected, the position becomes th
 
 Without a savepoint, each change is committed at once. The first SAVEPOINT begins a transaction. ROLLBACK TO restores records, definitions and positions, and keeps that savepoint. RELEASE forgets a savepoint and the later ones, and commits if none is left. ROLLBACK goes back to the first savepoint and ends the transaction. Losing the connection rolls back too.
 
+If a SAVEPOINT that would begin a transaction is refused, for any reason, the session is *stopped*, so that a script which was sent behind it can't change anything for good. GET, POSITIONS, SCHEMA and TRACE still work. Every other command but a plain ROLLBACK gets `ERR no_transaction` at once, including FIND, SAVEPOINT, ROLLBACK TO, RELEASE and COMMIT. ROLLBACK ends the stop and moves no position, so send it before you try the SAVEPOINT again. A line that can't be parsed gets its usual reply, and doesn't end the stop. A stopped session holds nobody up, and others' commits shift its positions as ever. A SAVEPOINT that's refused inside a transaction stops nothing, and the transaction goes on.
+
 Each connection is a session with its own positions, and all share one database. During a transaction, other sessions read what was last committed. Their changes and savepoints wait their turn for up to five seconds, and then get `ERR busy`.
 
 ### Tracing
@@ -114,10 +116,11 @@ These are proved, for every schema and all data:
 | A savepoint holds the session's records and positions as they were, no later command alters it, and a rollback to it restores exactly those. | |
 | COMMIT, RELEASE, GET, SCHEMA, POSITIONS and TRACE change no record and move none of the session's positions. FIND changes no record. | |
 | A refused command leaves the session's records and positions as they were. | |
+| A stopped session's commands change no record or definition and move no position, and it never takes a turn to write or commits. A plain ROLLBACK is always accepted and ends the stop, and no other command does. | That a refused SAVEPOINT stops the session is only tested, and so is which other commands it accepts. |
 | A session never hands over its database while it has a savepoint, and a commit saves exactly the records and chains that it's handed. | That writers take turns, so that no commit undoes another, is only tested. |
 
-The proofs are about calls that return, and begin once a command has been parsed and the session has taken in what others have committed. That a position names only members of its own chain is checked on every step, and a few smaller assumptions are checked at run time too. If a check failed, only that connection would end, and nothing of its would be committed. Moving other sessions' positions is proved not to panic, short of running out of stack or memory.
+The proofs are about calls that return, and begin once a command has been parsed and the session has taken in what others have committed. What they say of FIND is for a session that isn't stopped. That a position names only members of its own chain is checked on every step, and a few smaller assumptions are checked at run time too. If a check failed, only that connection would end, and nothing of its would be committed. Moving other sessions' positions is proved not to panic, short of running out of stack or memory.
 
 The rest is only tested: parsing and the wording of replies, that a valid change is accepted and has the effect it should, which record the other kinds of FIND choose, where the unsorted orders put a member, the trace, how connections share the database, and how much time and memory anything takes.
 
-Random commands on random schemas are compared with a plain model (src/model.tests). They have text and number fields, keys, and definitions that come after records. Three clients also send them to the whole server on a simulated network, with transactions, hang-ups and tracing, and every reply and line of trace is compared with src/model_server.tests. Other tests there have racing clients. The scripts in test/ try the built server at large sizes, with hundreds of sessions inside one commit, and with little memory, where its largest replies are compared with those of a server that has room. slow/million.stet fills it to its limit.
+Random commands on random schemas are compared with a plain model (src/model.tests). They have text and number fields, keys, and definitions that come after records. Three clients also send them to the whole server on a simulated network, with transactions, refused SAVEPOINTs, hang-ups and tracing, and every reply and line of trace is compared with src/model_server.tests. Other tests there have racing clients. The scripts in test/ try the built server at large sizes, with hundreds of sessions inside one commit, and with little memory, where its largest replies are compared with those of a server that has room. slow/million.stet fills it to its limit.

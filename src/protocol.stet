@@ -36,7 +36,7 @@ pub type Linking = connect | disconnect | reconnect
 pub type Control = savepoint(Name) | rollback_to(Name) | release(Name) | rollback | commit
 
 pub fn parse(line: [u8]) -> Command {
-  if not is_verb(line.words().first() else []) { fail Refusal.unknown_command }
+  if not is_verb(first_word(line)) { fail Refusal.unknown_command }
 
   words = syntax.split_words(line)
   match words[..] {
@@ -61,6 +61,11 @@ const verbs: List<Text> = [
 ]
 
 fn is_verb(word: [u8]) -> Bool { verbs.any(verb => word.equals_no_case_ascii(verb)) }
+
+fn first_word(line: [u8]) -> [u8] { line.words().first() else [] }
+
+// This is true whether or not the rest of the line can be parsed.
+pub fn is_savepoint(line: [u8]) -> Bool { first_word(line).equals_no_case_ascii("SAVEPOINT") }
 
 fn parse_target(words: [Text]) -> Target {
   match words {

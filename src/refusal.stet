@@ -22,6 +22,7 @@ pub table Refusal | message: Str {
   not_member      | "the record isn't a member of that chain type"
   has_members     | "the record still owns members"
   no_savepoint    | "there is no such savepoint"
+  no_transaction  | "the SAVEPOINT was refused, so send ROLLBACK to go on"
   limit           | "that would go over one of the server's limits"
   full            | "the server has no memory for more data"
   busy            | "another session is changing the database"

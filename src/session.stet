@@ -15,12 +15,15 @@ const max_savepoints = 1_000
 // Frozen so that it counts as data when the server checks whether it's full.
 data Savepoint { name: Name, workspace: Frozen<Workspace> }
 
-// `savepoints` has the oldest first.
+// `savepoints` has the oldest first. A session is stopped from when its SAVEPOINT fails to begin a
+// transaction until its next plain ROLLBACK, since what it sends meanwhile was meant to be undone.
 pub type Session {
   pub readonly workspace: Workspace,
   savepoints: List<Savepoint> = [],
   is_tracing: Bool = false,
+  pub readonly is_stopped: Bool = false,
 }
+  claim not @is_stopped or @savepoints.is_empty()
 
 // A transaction lasts for as long as there's a savepoint.
 pub fn Session.is_in_transaction(self) -> Bool { not @savepoints.is_empty() }
@@ -31,9 +34,12 @@ pub type Bookmark {
   current: RecordId? = none,
   in_types: Map<TypeIndex, RecordId> = Map(),
   last_traced: Listing? = none,  // This is none unless the trace is on.
+  pub readonly is_stopped: Bool = false,
 }
 
 pub fn Bookmark.new() -> Bookmark { Bookmark {} }
+
+pub fn Bookmark.stop(edit self) { @is_stopped = true }
 
 pub spec fn Bookmark.marks(self, positions: Positions) -> Bool {
   @current == positions.session and identical(@in_types, positions.in_types)
@@ -41,12 +47,13 @@ pub spec fn Bookmark.marks(self, positions: Positions) -> Bool {
 
 pub fn Session.bookmark(self) -> Bookmark {
   require not @is_in_transaction()
-  claim result.marks(@workspace.positions)
+  claim result.marks(@workspace.positions) and result.is_stopped == @is_stopped
 
   Bookmark {
     current: @workspace.positions.session,
     in_types: @workspace.positions.in_types,
     last_traced: if @is_tracing { some(trace.listing(@workspace)) } else { none },
+    is_stopped: @is_stopped,
   }
 }
 
@@ -64,9 +71,11 @@ pub fn Bookmark.resume(
     if now.database.exists(position.owner) { now.positions.in_chains.get(index) == position }
   }
 
+  claim result.0.is_stopped == @is_stopped
+
   workspace = Workspace.new(latest, Positions { session: @current, in_types: @in_types, in_chains })
   shifts = if @last_traced is some(from) { trace.moves("SHIFTED", from, workspace) } else { "" }
-  (Session { workspace, is_tracing: @last_traced is not none }, shifts)
+  (Session { workspace, is_tracing: @last_traced is not none, is_stopped: @is_stopped }, shifts)
 }
 
 // Returns the database to commit.
@@ -81,6 +90,15 @@ pub fn Session.hand_over(self) -> Database {
 pub fn Session.run(edit self, command: Command) -> Reply {
   // A command that's refused changes no record and moves no position.
   claim if fails { identical(self, old self) }
+
+  // **A stopped session changes no record or definition, and moves no position.** It stays stopped
+  // until a plain ROLLBACK, which it always accepts.
+  claim if old @is_stopped {
+    identical(@workspace, old @workspace) and not @is_in_transaction()
+  }
+
+  claim @is_stopped == (old @is_stopped and command is not :control(:rollback))
+  claim if old @is_stopped and command is :control(:rollback) { succeeds }
 
   // Nothing that's done after a savepoint alters what it holds.
   claim command is :control(_) or identical(@savepoints, old @savepoints)
@@ -116,7 +134,7 @@ pub fn Session.run(edit self, command: Command) -> Reply {
   }
 
   // **FIND NEXT and PRIOR go to the neighbor,** and are refused only if there's none.
-  claim if command is :query(query) {
+  claim if not old @is_stopped and command is :query(query) {
     (old @workspace).allows_step(query, if succeeds { @workspace.positions.session } else { none })
   }
 
@@ -128,7 +146,7 @@ pub fn Session.run(edit self, command: Command) -> Reply {
   // COMMIT and RELEASE leave the records and positions alone, and end just what they should.
   claim if command is :control(:commit | :release(_)) { identical(@workspace, old @workspace) }
   claim if command is :control(:commit | :rollback) { not @is_in_transaction() }
-  claim if command is :control(:commit) { succeeds }
+  claim if command is :control(:commit) { succeeds == not old @is_stopped }
   claim if command is :control(:release(name)) {
     match (old @savepoints).find_last_where(savepoint => savepoint.name == name) {
       some(at) => succeeds and @savepoints.size == at
@@ -153,6 +171,17 @@ pub fn Session.run(edit self, command: Command) -> Reply {
 }
 
 fn Session.carry_out(edit self, command: Command) -> Body {
+  if @is_stopped {
+    match command {
+      :query(:get | :schema) | :positions | :trace(_) => {}
+      :control(:rollback) => {
+        @is_stopped = false
+        return replies.ok()
+      }
+      else => fail Refusal.no_transaction
+    }
+  }
+
   match command {
     :query(query) => return @workspace.query(query)
     :change(change) => return @workspace.change(change)
@@ -165,6 +194,8 @@ fn Session.carry_out(edit self, command: Command) -> Body {
 }
 
 fn Session.control(edit self, control: Control) {
+  proved require not @is_stopped
+
   match control {
     :savepoint(name) => @save(name)
     :rollback_to(name) => @roll_back_to(@savepoint_named(name))
@@ -184,6 +215,8 @@ fn Session.savepoint_named(self, name: Name) -> Size {
 }
 
 fn Session.save(edit self, name: Name) {
+  proved require not @is_stopped
+
   if @savepoints.size >= max_savepoints { fail Refusal.limit }
   @savepoints.push(Savepoint { name, workspace: Frozen.of(@workspace) })
 }

@@ -34,31 +34,38 @@ pub const options: listener.Options = listener.Options {
 type Client { ticket: Ticket, bookmark: Bookmark = Bookmark.new() }
 
 pub fn handle_connection(edit connection: listener.Connection) {
-  var client = Client { ticket: Committed.open() }
-  while read_command(edit connection) is some(command) {
-    reply = if command is :change(_) | :control(:savepoint(_)) {
-      client.take_turn(edit connection, command) else return
-    } else {
-      client.answer_without_turn(command)
-    }
+  claim never uses Committed.publish except [Client.take_turn]
 
+  var client = Client { ticket: Committed.open() }
+  loop {
+    line = read_line(edit connection)
+    reply = client.serve(edit connection, line)
+
+    // Every line outside a transaction gets its reply here, so no kind of refusal is missed.
+    if reply.is_refusal() and protocol.is_savepoint(line) { client.bookmark.stop() }
     send(edit connection, reply)
+
+    // The client may be speaking another protocol, so its later lines mustn't run as commands.
+    if reply.body is :refused(:unknown_command) { return }
   }
 }
 
-// Answers the lines that can't be parsed, and returns none if the connection should be closed.
-fn read_command(edit connection: listener.Connection) -> Command? {
+// Skips blank lines.
+fn read_line(edit connection: listener.Connection) -> List<u8> {
   loop {
     connection.mark_idle()  // A shutdown doesn't wait for a connection that is between requests.
     line = connection.read_line(max_line_size)
-    if line.trim().is_empty() { continue }
-    return protocol.parse(line) catch reason {
-      send(edit connection, replies.refused(reason))
+    if not line.trim().is_empty() { return line }
+  }
+}
 
-      // The client may be speaking another protocol, so its later lines mustn't run as commands.
-      if reason is :unknown_command { return none }
-      continue
-    }
+// If the line begins a transaction, this serves all of that, and returns its last reply.
+fn Client.serve(edit self, edit connection: listener.Connection, line: [u8]) -> Reply {
+  command = protocol.parse(line) catch reason { return replies.refused(reason) }
+  if command is :change(_) | :control(:savepoint(_)) and not @bookmark.is_stopped {
+    @take_turn(edit connection, command)
+  } else {
+    @answer_without_turn(command)
   }
 }
 
@@ -81,7 +88,7 @@ fn send(edit connection: listener.Connection, reply: Reply) {
 fn Client.answer_without_turn(edit self, command: Command) -> Reply {
   (resumed, shifts) = @resume()
   var current = resumed
-  reply = answer(edit current, command)
+  reply = current.run(command) catch reason { replies.refused(reason) }
   @park(current)
   reply.after(shifts)
 }
@@ -148,9 +155,12 @@ fn adds_data(command: Command, is_in_transaction: Bool) -> Bool {
 }
 
 // Runs one change, or a whole transaction, as the only writer. Returns the last reply once the
-// result is committed, or none if the connection should be closed. If the connection ends first,
-// nothing is published, which is all that a rollback takes.
-fn Client.take_turn(edit self, edit connection: listener.Connection, first: Command) -> Reply? {
+// result is committed. If the connection ends first, or a line that isn't a command is about to end
+// it, nothing is published, which is all that a rollback takes.
+fn Client.take_turn(edit self, edit connection: listener.Connection, first: Command) -> Reply {
+  // This is the only way to commit, and to hold others up.
+  proved require not @bookmark.is_stopped
+
   if not Writers.is_idle() { connection.flush() }  // Earlier replies shouldn't wait too.
 
   semaphore.with_permit(Writers, max_wait_for_turn, () => {
@@ -159,12 +169,16 @@ fn Client.take_turn(edit self, edit connection: listener.Connection, first: Comm
     var reply = answer(edit current, first).after(shifts)
     while current.is_in_transaction() {
       send(edit connection, reply)
-      reply = answer(edit current, try read_command(edit connection))
+      line = read_line(edit connection)
+      reply = answer(edit current, protocol.parse(line)) catch Refusal(reason) {
+        if reason is :unknown_command { return replies.refused(reason) }
+        replies.refused(reason)
+      }
     }
 
     Committed.publish(current.hand_over())
     @park(current)
-    some(reply)
+    reply
   }) catch tasks.CancelReason(reason) {
     if reason is not :timed_out { fail listener.EndReason.aborted }
     replies.refused(:busy)

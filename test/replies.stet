@@ -66,7 +66,11 @@ fn large_changes_are_made_or_refused() {
   while made.size < changes.size {
     for _ in 0..20 { erase_pad(filler) }
     for change in changes {
-      if driver.ask(client, "SAVEPOINT S").starts_with("ERR full ") { break }
+      if driver.ask(client, "SAVEPOINT S").starts_with("ERR full ") {
+        check(client, "ROLLBACK", "OK")
+        break
+      }
+
       reply = driver.ask(client, change)
       if reply.starts_with("OK") {
         made.add(change)
