@@ -1,13 +1,7 @@
 # Notes
 
 ## Open questions
-- **Which old database?** SPEC.md names none. The commands follow CODASYL and IDMS, without their status numbers.
-- **Should data survive a restart?** SPEC.md asks for a test database, so it's kept in memory, and each start is clean.
-- **May a mandatory member be stored without an owner?** Only in a MANUAL chain, as in CODASYL. It isn't a member until it's connected, and from then on it always has an owner.
-- **What do sessions see of each other?** SPEC.md doesn't say. They share one database, and take turns to change it.
-- **Should a step from a gap find a member that was added there later?** Rule 3 says that it goes to the record that followed the erased one, so it doesn't. If 30 is erased from 10, 30, 50 and another session then stores 40, NEXT gives 50.
-- **Should the trace show the member after a gap?** POSITIONS and the trace name a gap by the member before it, so a gap hasn't moved when only the member after it changes, though NEXT then leads elsewhere. The alternative is to name both.
-- **How long may a transaction be silent?** For an hour, like any connection, since its client may be stopped in a debugger. Nobody else can change anything meanwhile.
+There are none.
 
 ## Rules that must always hold
 1. Walking a chain backward gives exactly the reverse of walking it forward.
@@ -20,12 +14,16 @@
 8. If my SAVEPOINT fails to begin a transaction, nothing that I send before my next plain ROLLBACK changes a record or a definition, or moves a position of mine.
 
 ## Other rules
+- The dialect is CODASYL's, without its status numbers. The data is in memory, and each start is clean.
+- A MANDATORY MANUAL record has no owner until it's connected. It isn't a member until then, and from then on it always has an owner.
+- Writers take turns, and a transaction may be silent for an hour, since its client may be stopped in a debugger. Nobody else can change anything meanwhile.
 - A step past the end of a chain leaves the position on the last member, as in CODASYL. IDMS would move it to the owner.
 - A chain type has one member type, which can't be its owner's type. Chain types may form a cycle.
 - A chain type that's defined after some records of its member type starts empty. If it's mandatory and automatic, it's refused.
 - A record's number comes from one counter for all types. An erased record's number isn't used again, but a rolled-back one's is, so a replay gives the same ids.
 - If a session moves a member, by its sort field or by RECONNECT, that session's position follows the member. Other sessions get a gap where it was. A member that ends up between the same neighbors hasn't moved.
-- A gap is between the members that were beside the one that left, at the moment it left. If one of those leaves too, the one that was then beyond it takes its place. NEXT and PRIOR pass over a member that another session has since added in the gap, even in a sorted chain.
+- A gap is between the members that were beside the one that left, at the moment it left. If one of those leaves too, the one that was then beyond it takes its place. NEXT and PRIOR pass over a member that another session has since added in the gap, even in a sorted chain. If 30 is erased from 10, 30, 50 and another session then stores 40, NEXT gives 50.
+- POSITIONS and the trace name a gap by the member before it. So a gap hasn't moved when only the member after it changes, though NEXT then leads elsewhere.
 - If nothing follows a gap, NEXT finds a member that has since joined past it, as a queue's reader needs. In a sorted chain that's one that sorts after the member that left, and with ORDER FIRST there's never one. The member before the gap never counts, whatever its sort field has been changed to.
 - SHIFTED lines show the net effect since the session's last command. `ERR busy` and the reply to a line that can't be parsed have none, so they come with the next reply.
 - A newer savepoint hides an older one of the same name. COMMIT with no savepoint does nothing, and ROLLBACK with none is refused.
