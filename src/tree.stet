@@ -40,6 +40,7 @@ pub fn Tree.new<K: Ordered + Copy + Owned, V: Copy + Owned>() -> Tree<K, V> {
 // The entry is shared with the tree, so a large row isn't copied.
 pub fn Tree.entry(self, key: K) -> Frozen<Entry<K, V>>? {
   claim identical(result?.row, @at(key))
+  claim if result is some(found) { found.key == key }
 
   node = @root else return none
   if key < node.entry.key { return node.left.entry(key) }
