@@ -26,7 +26,7 @@ There are none.
 - POSITIONS and the trace name a gap by the member before it. So a gap hasn't moved when only the member after it changes, though NEXT then leads elsewhere.
 - If nothing follows a gap, NEXT finds a member that has since joined past it, as a queue's reader needs. In a sorted chain that's one that sorts after the member that left, and with ORDER FIRST there's never one. The member before the gap never counts, whatever its sort field has been changed to.
 - SHIFTED lines show the net effect since the session's last command. `ERR busy` and the reply to a line that can't be parsed have none, so they come with the next reply.
-- A newer savepoint hides an older one of the same name. COMMIT with no savepoint does nothing, and ROLLBACK with none is refused.
+- A newer savepoint hides an older one of the same name. COMMIT with no savepoint does nothing, and ROLLBACK with none is refused unless the session is stopped.
 - A line that's wrong whatever the database holds, such as one that names a field twice, counts as one that can't be parsed. So in a stopped session it gets its own refusal, and not `ERR no_transaction`.
 - A text can't have a tab or another ASCII control character.
 - A change also waits its turn behind another session's ERASE, so one that takes over five seconds gets others `ERR busy`.
@@ -35,3 +35,4 @@ There are none.
 - An ERASE needs memory for all that it takes, and a MODIFY for a copy of its record, so a very large one can get `ERR full` before the server is full. Smaller ones still work.
 - A full server still sends every reply whole, however large, so a command that only reads never gets `ERR full`.
 - The memory limit also limits connections, to about two for each MB. The next one gets `ERR limit`.
+- Sessions' positions take memory that's never refused. On a full 64 MB server, about 60 sessions that each have a position in 250 chain types use it up, or 40 with the trace on, and a connection can then be closed.
