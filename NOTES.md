@@ -12,6 +12,9 @@ There are none.
 6. Nobody sees my changes before I commit them, and nobody's rollback undoes what I've committed.
 7. The trace shows every position that moved, and no other.
 8. If my SAVEPOINT fails to begin a transaction, nothing that I send before my next plain ROLLBACK changes a record or a definition, or moves a position of mine.
+9. A search finds exactly the member that I'd reach by taking plain steps and comparing each one myself.
+10. Where duplicates aren't allowed, no two members of one owner ever have the same sort key.
+11. A sorted chain is always in the order of its members' whole keys.
 
 ## Other rules
 - The dialect is CODASYL's, without its status numbers. The data is in memory, and each start is clean.
@@ -21,10 +24,15 @@ There are none.
 - A chain type has one member type, which can't be its owner's type. Chain types may form a cycle.
 - A chain type that's defined after some records of its member type starts empty. If it's mandatory and automatic, it's refused.
 - A record's number comes from one counter for all types. An erased record's number isn't used again, but a rolled-back one's is, so a replay gives the same ids.
-- If a session moves a member, by its sort field or by RECONNECT, that session's position follows the member. Other sessions get a gap where it was. A member that ends up between the same neighbors hasn't moved.
+- If a session moves a member, by changing its sort key or by RECONNECT, that session's position follows the member. Other sessions get a gap where it was. A member that ends up between the same neighbors hasn't moved.
+- MODIFY places a member afresh only if its sort key's value changes. RECONNECT always does, so even under the same owner it goes before or after its equals, as DUPLICATES says.
+- A duplicate sort key is the last thing that a change is refused for. A member never clashes with itself, or with another owner's.
+- Each sort field needs its own ASCENDING or DESCENDING, so a field may be called DUPLICATES. A sort field that's named twice gets `ERR name_in_use`, and DUPLICATES on an unsorted order gets `ERR syntax`.
+- A search that names no field gets `ERR syntax`, and a wrong or repeated field or value is refused as STORE refuses it. Those refusals come first, then `ERR no_key`, and then `ERR no_position`. FROM in an unsorted chain gets `ERR no_key`.
+- A search on the first one or more sort fields is quick however long the chain is, and however many keys are equal. So is the check for a duplicate.
 - A gap is between the members that were beside the one that left, at the moment it left. If one of those leaves too, the one that was then beyond it takes its place. NEXT and PRIOR pass over a member that another session has since added in the gap, even in a sorted chain. If 30 is erased from 10, 30, 50 and another session then stores 40, NEXT gives 50.
 - POSITIONS and the trace name a gap by the member before it. So a gap hasn't moved when only the member after it changes, though NEXT then leads elsewhere.
-- If nothing follows a gap, NEXT finds a member that has since joined past it, as a queue's reader needs. In a sorted chain that's one that sorts after the member that left, and with ORDER FIRST there's never one. The member before the gap never counts, whatever its sort field has been changed to.
+- If nothing follows a gap, NEXT finds a member that has since joined past it, as a queue's reader needs. In a sorted chain that's one that sorts after the member that left, or has the same key unless the order says DUPLICATES FIRST. With ORDER FIRST there's never one. The member before the gap never counts, whatever its sort key has been changed to.
 - SHIFTED lines show the net effect since the session's last command. `ERR busy` and the reply to a line that can't be parsed have none, so they come with the next reply.
 - A newer savepoint hides an older one of the same name. COMMIT with no savepoint does nothing, and ROLLBACK with none is refused unless the session is stopped.
 - A line that's wrong whatever the database holds, such as one that names a field twice, counts as one that can't be parsed. So in a stopped session it gets its own refusal, and not `ERR no_transaction`.
