@@ -4,8 +4,9 @@ part chain_gaps
 import ./departures { Departures, Gap, Shortcuts }
 import ./ids { Direction, RecordId, TypeIndex }
 import ./links { ChainPosition, Links, Place }
-import ./schema { ChainType, SortKey, Sorting, Value }
+import ./schema { ChainType, Value }
 import ./sort_index { SortIndex }
+import ./sort_key { KeyField, key_bytes }
 
 pub type Chain {
   pub readonly definition: Frozen<ChainType>,
@@ -13,8 +14,8 @@ pub type Chain {
   pub readonly member_type: TypeIndex,
   pub readonly links: Links = Links.new(),
   pub readonly departures: Departures = Departures.new(),
-  // Its position among the member's fields, if the chain is sorted.
-  pub readonly sort_field: Size?,
+  // There are none unless the chain is sorted.
+  pub readonly sort_fields: Frozen<List<KeyField>>,
   sort_index: SortIndex = SortIndex.new(),
 }
   claim every member: RecordId {
@@ -24,20 +25,21 @@ pub type Chain {
   }
   claim every method { @has_definition_of(old self) }
   // The sort index has just the members of a sorted chain type, in the order that they're linked.
-  claim (@sort_field is not none) == (@definition.order is :sorted(_, _))
   claim every member: RecordId {
-    @sort_index.rank(member)?.owner == if @sort_field is none { none } else { @links.owner(member) }
+    @sort_index.rank(member)?.owner == if @is_sorted() { @links.owner(member) } else { none }
   }
-  claim if @definition.order is :sorted(sorting, _) {
-    every owner: RecordId { @sort_index.has_in_order(@links.members(owner), sorting) }
+  claim if @is_sorted() {
+    every owner: RecordId { @sort_index.has_in_order(@links.members(owner)) }
   }
+
+pub spec fn Chain.is_sorted(self) -> Bool { @definition.order is :sorted(_) }
 
 // What a member is filed under, if the chain type is sorted.
-pub spec fn Chain.key(self, member: RecordId) -> SortKey? { @sort_index.rank(member)?.key }
+pub spec fn Chain.key(self, member: RecordId) -> List<u8>? { @sort_index.rank(member)?.key.value }
 
 // What a member with these values should be filed under.
-pub spec fn Chain.key_for(self, values: [Value]) -> SortKey? {
-  values.get(try @sort_field)?.sort_key()
+pub spec fn Chain.key_for(self, values: [Value]) -> List<u8>? {
+  if @is_sorted() { key_bytes(@sort_fields.value, values) } else { none }
 }
 
 pub spec fn Chain.keeps_other_keys(self, before: Chain, member: RecordId) -> Bool {
@@ -56,18 +58,21 @@ pub spec fn Chain.has_definition_of(self, other: Chain) -> Bool {
   identical(@definition, other.definition)
     and @owner_type == other.owner_type
     and @member_type == other.member_type
-    and @sort_field == other.sort_field
+    and @sort_fields == other.sort_fields
 }
 
 pub fn Chain.new(
   take definition: ChainType,
   owner_type: TypeIndex,
   member_type: TypeIndex,
-  sort_field: Size?,
+  take fields: List<KeyField>,
 ) -> Chain {
-  proved require (sort_field is not none) == (definition.order is :sorted(_, _))
-
-  Chain { definition: Frozen.of(definition), owner_type, member_type, sort_field }
+  Chain {
+    definition: Frozen.of(definition),
+    owner_type,
+    member_type,
+    sort_fields: Frozen.of(fields),
+  }
 }
 
 pub fn Chain.connects_on_store(self, type_index: TypeIndex) -> Bool {
@@ -96,10 +101,8 @@ pub proof fn keys_are_in_order(chain: Chain, owner: RecordId, i: Size, j: Size) 
 
   require i < j < list.size
 
-  claim if chain.definition.order is :sorted(sorting, _) {
-    chain.key(list[i]) is some(first)
-      and chain.key(list[j]) is some(second)
-      and if sorting is :ascending { first <= second } else { second <= first }
+  claim if chain.is_sorted() {
+    chain.key(list[i]) is some(first) and chain.key(list[j]) is some(second) and first <= second
   }
 }
 
@@ -150,16 +153,16 @@ fn Chain.newcomer_past(self, owner: RecordId, gap: Gap) -> RecordId? {
     every i in 0..j { list[i] != list[j] }
   }
 
-  prove if @definition.order is :sorted(sorting, _) { @sort_index.has_in_order(list, sorting) }
+  prove if @is_sorted() { @sort_index.has_in_order(list) }
   prove if gap.prior is some(prior) and @owner(prior) == owner { list.has(prior) }
 
   if @definition.order is :first { return none }
-  if @definition.order is :sorted(sorting, _) {
+  if @definition.order is :sorted(_) {
     rank = try gap.rank
 
     // The member before the gap can be given a later rank without moving.
-    is_outranked = gap.prior is some(prior) and @sort_index.sorts_after(prior, rank, sorting)
-    if not is_outranked { return @sort_index.member_after(rank, sorting) }
+    is_outranked = gap.prior is some(prior) and @sort_index.sorts_after(prior, rank)
+    if not is_outranked { return @sort_index.member_after(rank) }
   }
 
   place: Place = if gap.prior is some(prior) { :on(prior) } else { :at_owner }
@@ -223,24 +226,19 @@ pub fn Chain.join(edit self, position: ChainPosition, member: RecordId, values: 
     :last => @links.step(ChainPosition { owner, place: :at_owner }, :backward)
     :next => position.place.anchor()
     :prior => @links.step(position, :backward)
-    :sorted(sorting, _) => {
-      value = values[@sort_field else panic("a sorted chain has a sort field")]
-      @sort_index.add(owner, member, value.sort_key(), sorting)
-    }
+    :sorted(_) => @sort_index.add(owner, member, sort_key.of(@sort_fields.value, values))
   }
 
   // allow(slow-guard): its checks are two lookups in a tree.
   @links.insert(owner, prior, member)
   prove every other: RecordId {
-    if @definition.order is :sorted(sorting, _) {
-      @sort_index.has_in_order(@links.members(other), sorting)
-    }
+    if @is_sorted() { @sort_index.has_in_order(@links.members(other)) }
   } by {
-    if @definition.order is :sorted(sorting, _) {
+    if @is_sorted() {
       spec list = (old @links).members(other)
-      sort_index.order_survives_others(old @sort_index, @sort_index, member, list, sorting)
+      sort_index.order_survives_others(old @sort_index, @sort_index, member, list)
       if other == owner {
-        sort_index.order_survives_adding(@sort_index, member, prior, list, sorting)
+        sort_index.order_survives_adding(@sort_index, member, prior, list)
       }
     }
   }
@@ -273,17 +271,14 @@ fn Chain.unlink(edit self, member: RecordId) {
   @links.remove(member)
   @sort_index.remove(member)
   prove every owner: RecordId {
-    if @definition.order is :sorted(sorting, _) {
-      @sort_index.has_in_order(@links.members(owner), sorting)
-    }
+    if @is_sorted() { @sort_index.has_in_order(@links.members(owner)) }
   } by {
-    if @definition.order is :sorted(sorting, _) {
+    if @is_sorted() {
       sort_index.order_survives_removal(
         old @sort_index,
         @sort_index,
         member,
         (old @links).members(owner),
-        sorting,
       )
     }
   }
@@ -305,7 +300,7 @@ pub fn Chain.rejoin(edit self, position: ChainPosition, member: RecordId, values
   if (@links.owner_of(member), @links.neighbors(member)) == was { @departures = earlier }
 }
 
-// Moves a member to its new place, if the field that the chain is sorted by has changed.
+// Moves a member to its new place, if its sort key has changed.
 pub fn Chain.resort(edit self, id: RecordId, was: [Value], values: [Value]) {
   claim every member: RecordId { @owner(member) == (old self).owner(member) }
   claim @keeps_other_keys(old self, id)
@@ -313,9 +308,9 @@ pub fn Chain.resort(edit self, id: RecordId, was: [Value], values: [Value]) {
     @key(id) == @key_for(values)
   }
 
-  field = @sort_field else return
+  if @definition.order is not :sorted(_) { return }
   owner = @links.owner_of(id) else return
-  if values[field] != was[field] {
+  if sort_key.is_changed(@sort_fields.value, was, values) {
     @rejoin(ChainPosition { owner, place: :at_owner }, id, values)
   }
 }

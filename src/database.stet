@@ -4,7 +4,8 @@ import ./chain { Chain, keys_are_in_order }
 import ./ids { ChainIndex, Direction, RecordId, TypeIndex }
 import ./links { ChainPosition }
 import ./refusal { Refusal }
-import ./schema { ChainType, Name, RecordType, SortKey, Value }
+import ./schema { ChainType, Name, Order, RecordType, Comparable, Value }
+import ./sort_key { KeyField, sorts_before }
 import ./tree { Entry, Tree }
 
 const max_records = 1_000_000
@@ -16,7 +17,7 @@ pub type Database {
   pub readonly record_types: List<Frozen<RecordType>> = [],
   pub readonly chains: List<Chain> = [],
   records: Tree<RecordId, List<Value>> = Tree.new(),
-  by_key: Tree<(TypeIndex, SortKey), RecordId> = Tree.new(),
+  by_key: Tree<(TypeIndex, Comparable), RecordId> = Tree.new(),
   record_count: Int = 0,
   last_number: Int = 0,
 }
@@ -56,7 +57,7 @@ pub type Database {
     }
   }
   claim is_key_index(@by_key, @records, @record_types)
-  // A sorted chain type files each member under the value that it has now, of the field that's
+  // A sorted chain type files each member under the values that it has now, of the fields that are
   // named.
   claim every i in 0..@chains.size {
     spec chain = @chains[i]
@@ -68,12 +69,18 @@ pub type Database {
   }
   claim every i in 0..@chains.size {
     spec chain = @chains[i]
-    if chain.definition.order is :sorted(_, name) {
-      @record_types.get(chain.member_type) is some(record_type)
-        and chain.sort_field is some(at)
-        and record_type.fields.get(at)?.name == name
-    }
+    @record_types.get(chain.member_type) is some(record_type)
+      and are_named(chain.sort_fields.value, chain.definition.order, record_type)
   }
+
+// Whether these are the fields that an order names, each with its direction.
+spec fn are_named(fields: [KeyField], order: Order, record_type: RecordType) -> Bool {
+  :sorted(named) = order else return fields.size == 0
+  fields.size == named.size and every i in 0..fields.size {
+    record_type.fields.get(fields[i].at)?.name == named[i].name
+      and fields[i].sorting == named[i].sorting
+  }
+}
 
 pub spec fn Database.exists(self, id: RecordId) -> Bool { @records.at(id) is not none }
 
@@ -108,13 +115,15 @@ pub fn Database.define_chain_type(edit self, definition: ChainType) {
   needs_owners = definition.retention is :mandatory and definition.insertion is :automatic
   if needs_owners and @end_of_type(member_type, :forward) is not none { fail Refusal.mandatory }
 
-  sort_field = if definition.order is :sorted(_, field) {
-    some(@record_types[member_type].field_named(field))
-  } else {
-    none
-  }
+  sort_fields = key_fields(definition.order, @record_types[member_type])
+  @chains.push(Chain.new(definition, owner_type, member_type, sort_fields))
+}
 
-  @chains.push(Chain.new(definition, owner_type, member_type, sort_field))
+fn key_fields(order: Order, record_type: RecordType) -> List<KeyField> {
+  claim if succeeds { are_named(result, order, record_type) }
+
+  :sorted(named) = order else return []
+  named.map(field => KeyField { at: record_type.field_named(field.name), sorting: field.sorting })
 }
 
 // ## Reading records
@@ -183,20 +192,20 @@ spec fn key_value_in(
 
 // Whether `by_key` has each record that has a key, under that key, and has nothing else.
 spec fn is_key_index(
-  by_key: Tree<(TypeIndex, SortKey), RecordId>,
+  by_key: Tree<(TypeIndex, Comparable), RecordId>,
   records: Tree<RecordId, List<Value>>,
   record_types: [Frozen<RecordType>],
 ) -> Bool {
   spec has_all = every id: RecordId {
     if key_value_in(records, record_types, id) is some(value) {
-      by_key.at((id.type_index, value.sort_key())) == id
+      by_key.at((id.type_index, value.comparable())) == id
     }
   }
 
-  has_all and every key: (TypeIndex, SortKey) {
+  has_all and every key: (TypeIndex, Comparable) {
     if by_key.at(key) is some(id) {
       key_value_in(records, record_types, id) is some(value)
-        and key == (id.type_index, value.sort_key())
+        and key == (id.type_index, value.comparable())
     }
   }
 }
@@ -219,7 +228,7 @@ pub fn Database.find_by_key(self, type_index: TypeIndex, value: Value) -> Record
 
   record_type = @record_types[type_index]
   record_type.fields[record_type.key else fail Refusal.no_key].check(value)
-  @by_key.get((type_index, value.sort_key())) else fail Refusal.not_found
+  @by_key.get((type_index, value.comparable())) else fail Refusal.not_found
 }
 
 // Where `by_key` has a record with these values, if its type has a key.
@@ -227,13 +236,13 @@ fn key_of(
   record_types: [Frozen<RecordType>],
   type_index: TypeIndex,
   values: [Value],
-) -> (TypeIndex, SortKey)? {
-  (type_index, values[try record_types[type_index].key].sort_key())
+) -> (TypeIndex, Comparable)? {
+  (type_index, values[try record_types[type_index].key].comparable())
 }
 
 // ## Sorted chains
 
-// **A sorted chain is in the order of the values that its members have now.**
+// **A sorted chain is in the order of the whole keys that its members have now.**
 pub proof fn sorted_chains_are_in_order(
   database: Database,
   index: ChainIndex,
@@ -248,29 +257,19 @@ pub proof fn sorted_chains_are_in_order(
 
   require i < j < list.size
 
-  claim if chain.definition.order is :sorted(sorting, name) {
-    chain.sort_field is some(at)
-      and database.record_types[chain.member_type].fields[at].name == name
-      and database.records.at(list[i]) is some(first)
-      and database.records.at(list[j]) is some(second)
-      and if sorting is :ascending {
-        is_at_most(first[at], second[at])
-      } else {
-        is_at_most(second[at], first[at])
-      }
-  }
+  claim are_named(
+    chain.sort_fields.value,
+    chain.definition.order,
+    database.record_types[chain.member_type],
+  )
+
+  claim database.records.at(list[i]) is some(first)
+    and database.records.at(list[j]) is some(second)
+    and not sorts_before(chain.sort_fields.value, second, first)
 
   links.neighbors_are_listed(chain.links, owner, i)
   links.neighbors_are_listed(chain.links, owner, j)
   keys_are_in_order(chain, owner, i, j)
-}
-
-spec fn is_at_most(a: Value, b: Value) -> Bool {
-  match (a, b) {
-    (:number(x), :number(y)) => x <= y
-    (:text(x), :text(y)) => x <= y
-    else => false
-  }
 }
 
 // ## Changing records
@@ -413,7 +412,7 @@ fn forget_in_all(edit chains: List<Chain>, erased: Set<RecordId>) {
 
 fn remove_records(
   edit records: Tree<RecordId, List<Value>>,
-  edit by_key: Tree<(TypeIndex, SortKey), RecordId>,
+  edit by_key: Tree<(TypeIndex, Comparable), RecordId>,
   record_types: [Frozen<RecordType>],
   erased: Set<RecordId>,
 ) {

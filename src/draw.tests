@@ -5,11 +5,15 @@ import ./model_server { Request, Server }
 
 pub fn pick(edit rng: Rng, words: [Str]) -> Text { words[rng.below(words.size)] }
 
-fn field(edit rng: Rng) -> Field { Field.all[rng.below(2)] }
+fn field(edit rng: Rng) -> Field { Field.all[rng.below(Field.all.size)] }
 
 // There are few values, so that they often tie.
 fn value(edit rng: Rng, of: Field) -> Int {
-  if of is :n { rng.below(8) - 3 } else { rng.below(model.texts.size) }
+  match of {
+    :n => rng.below(8) - 3
+    :t => rng.below(model.texts.size)
+    :m => rng.below(2)
+  }
 }
 
 fn values(edit rng: Rng) -> Values {
@@ -20,10 +24,16 @@ fn define_record(edit rng: Rng) -> Step {
   :define_record(Kind { key: if rng.below(3) == 0 { some(field(edit rng)) } else { none } })
 }
 
+fn some_fields(edit rng: Rng) -> List<Field> {
+  var fields = copy Field.all
+  rng.shuffle(edit fields)
+  copy fields[..[1, 1, 2, 3][rng.below(4)]]
+}
+
 // A chain type that closes a cycle is manual, or no record in that cycle could be stored.
 fn define_chain(edit rng: Rng, owner: Int, member: Int) -> Step {
-  by = field(edit rng)
-  orders: List<Order> = [:first, :last, :next, :prior, :sorted(1, by), :sorted(-1, by)]
+  sorted = Order.sorted(some_fields(edit rng).map(by => (1 - 2 * rng.below(2), by)))
+  orders: List<Order> = [:first, :last, :next, :prior, sorted, sorted, sorted, sorted]
   :define_chain(Rules {
     owner,
     member,
@@ -97,7 +107,9 @@ fn chain_definition(rules: Rules) -> Text {
     :last => "LAST"
     :next => "NEXT"
     :prior => "PRIOR"
-    :sorted(sign, by) => "{if sign > 0 { "ASCENDING" } else { "DESCENDING" }} {by.word}"
+    :sorted(key) => key
+      .map(((sign, by)) => "{if sign > 0 { "ASCENDING" } else { "DESCENDING" }} {by.word}")
+      .join(" ")
   }
 
   "OWNER T{rules.owner} MEMBER T{rules.member} {retention} {insertion} ORDER {order}"
@@ -108,7 +120,7 @@ pub fn line(now: Model, next: Step) -> Text {
   match next {
     :define_record(kind) => {
       key: Text = if kind.key is some(by) { " KEY {by.word}" } else { "" }
-      "DEFINE RECORD T{now.kinds.size} N:NUMBER T:TEXT{key}"
+      "DEFINE RECORD T{now.kinds.size} N:NUMBER T:TEXT M:NUMBER{key}"
     }
     :define_chain(rules) => "DEFINE CHAIN C{now.rules.size} {chain_definition(rules)}"
     :store(kind, given) => "STORE T{kind} {assignments(given)}"

@@ -1,27 +1,33 @@
 // A slow, plain database that's written from README.md, and shares no code with the real one.
-// Its record types are T0 and up, each with a number N and a text T. Its chain types are C0 and up.
-// A chain is a list of record numbers, and a gap is a range of that list.
+// Its record types are T0 and up, each with numbers N and M and a text T. Its chain types are C0
+// and up. A chain is a list of record numbers, and a gap is a range of that list.
 
 pub const user_count = 3
 
 pub table Field | word: Str {
   n             | "N"
   t             | "T"
+  m             | "M"
 }
 
 // These are in the order of their bytes, and the model holds a text as its position here.
 pub const texts: List<Text> = ["", " ", "10", "9", "B", "a", "a\"\"b", "ab", "é"]
 
 pub fn literal(field: Field, value: Int) -> Text {
-  if field is :n { "{value}" } else { "\"{texts[value]}\"" }
+  if field is not :t { "{value}" } else { "\"{texts[value]}\"" }
 }
 
 pub type Values = List<(Field, Int)>
 pub data Kind { key: Field? }
 
-// `sign` is 1 for ascending, and -1 for descending.
-pub type Order = first | last | next | prior | sorted(sign: Int, Field)
+// Each field has a sign, which is 1 for ascending, and -1 for descending.
+pub type Key = List<(Int, Field)>
+pub type Order = first | last | next | prior | sorted(Key)
 pub data Rules { owner: Int, member: Int, is_mandatory: Bool, is_automatic: Bool, order: Order }
+
+pub fn Rules.key(self) -> Key {
+  if @order is :sorted(key) { key } else { [] }
+}
 
 pub type Step =
   | define_record(Kind)
@@ -37,11 +43,11 @@ pub type Step =
 
 data Refused { code: Text }
 
-data Record { kind: Int, values: [Int; 2] = [0, 0], is_erased: Bool = false }
+data Record { kind: Int, values: [Int; 3] = [0, 0, 0], is_erased: Bool = false }
 type Spot = at_owner | on(Int) | gap(Hole)
 
 // The members at `from..to` have joined in the gap. `rank` is that of the one that left it.
-data Hole { from: Int, to: Int, rank: (Int, Int) }
+data Hole { from: Int, to: Int, rank: (List<Int>, Int) }
 data Seat { owner: Int, spot: Spot }
 data User { current: Int? = none, types: Map<Int, Int> = Map(), chains: Map<Int, Seat> = Map() }
 
@@ -96,8 +102,8 @@ fn Model.attempt(edit self, user: Int, step: Step) -> Text {
       id = @current_as(user, kind)
       before = copy self
       for chain, rules in before.rules {
-        :sorted(_, by) = rules.order else continue
-        if values.any(((field, to)) => field == by and to != @value(id, by)) { @leave(chain, id) }
+        changed = values.filter(((field, to)) => to != @value(id, field)).map(each => each.0)
+        if rules.key().any(((_, by)) => changed.has(by)) { @leave(chain, id) }
       }
 
       @assign(id, values)
@@ -231,7 +237,7 @@ fn Model.found(edit self, user: Int, id: Int) -> Text {
 }
 
 fn Model.shown(self, id: Int) -> Text {
-  "OK {@name(id)} N={@value(id, :n)} T={literal(:t, @value(id, :t))}"
+  "OK {@name(id)} N={@value(id, :n)} T={literal(:t, @value(id, :t))} M={@value(id, :m)}"
 }
 
 fn Model.in_type(self, user: Int, word: Str, kind: Int) -> Int {
@@ -275,17 +281,21 @@ fn Model.in_chain(self, user: Int, word: Str, chain: Int) -> Int {
   }
 }
 
-// What a sorted chain is in the order of: the field, and then when each member last joined.
-fn Model.rank(self, chain: Int, id: Int) -> (Int, Int) {
+fn Model.sort_key(self, chain: Int, id: Int) -> List<Int> {
+  @rules[chain].key().map(((sign, by)) => sign * @value(id, by))
+}
+
+// What a sorted chain is in the order of: the key, and then when each member last joined.
+fn Model.rank(self, chain: Int, id: Int) -> (List<Int>, Int) {
   turn = @joins.find_last_where(join => join == (chain, id)) else panic("a member has joined")
-  (if @rules[chain].order is :sorted(sign, by) { sign * @value(id, by) } else { 0 }, turn)
+  (@sort_key(chain, id), turn)
 }
 
 // Whether a member is past a gap that nothing followed.
 fn Model.is_past(self, chain: Int, list: [Int], id: Int, hole: Hole) -> Bool {
   list[hole.from..].has(id) and match @rules[chain].order {
     :first => false
-    :sorted(_, _) => @rank(chain, id) > hole.rank
+    :sorted(_) => @rank(chain, id) > hole.rank
     else => true
   }
 }
@@ -302,7 +312,7 @@ fn Model.insert(edit self, chain: Int, seat: Seat, id: Int) {
     :last => list.size
     :next => if seat.spot is :gap(hole) { hole.from } else { neighbors(list, seat.spot).1 }
     :prior => neighbors(list, seat.spot).0 + 1
-    :sorted(_, _) => list.count(other => @rank(chain, other) < @rank(chain, id))
+    :sorted(_) => list.count(other => @rank(chain, other) < @rank(chain, id))
   }
 
   @lists.get_or_insert((chain, seat.owner), []).insert(at, id)

@@ -3,7 +3,8 @@ import ./cascade { Reach }
 import ./ids { Direction }
 import ./refusal { Refusal }
 import ./schema {
-  Assignment, ChainType, Field, FieldKind, Insertion, Name, Order, RecordType, Retention, Value,
+  Assignment, ChainType, Field, FieldKind, Insertion, Name, Order, RecordType, Retention, SortField,
+  Sorting, Value,
 }
 import ./syntax { parse_name }
 
@@ -171,8 +172,20 @@ fn parse_order(words: [Text]) -> Order {
     ["LAST"] => :last
     ["NEXT"] => :next
     ["PRIOR"] => :prior
-    ["ASCENDING", field] => :sorted(:ascending, parse_name(field))
-    ["DESCENDING", field] => :sorted(:descending, parse_name(field))
-    else => fail Refusal.syntax
+    else => parse_sorted_order(words)
   }
+}
+
+fn parse_sorted_order(words: [Text]) -> Order {
+  var keys = List<(Sorting, Str)>(), rest = words
+  while rest is [direction, name, ..]
+      and Sorting.from_name(direction.lower_ascii()) is some(sorting) {
+    keys.push((sorting, name))
+    rest = rest[2..]
+  }
+
+  if keys.is_empty() or not rest.is_empty() { fail Refusal.syntax }
+  fields = keys.map(((sorting, name)) => SortField { name: parse_name(name), sorting })
+  check_distinct(fields.map(field => field.name))
+  :sorted(fields)
 }

@@ -91,6 +91,7 @@ fn order_text(order: Order) -> Text {
     :last => "LAST"
     :next => "NEXT"
     :prior => "PRIOR"
-    :sorted(sorting, field) => "{sorting.name.upper_ascii()} {field}"
+    :sorted(fields) =>
+      fields.map(field => "{field.sorting.name.upper_ascii()} {field.name}").join(" ")
   }
 }

@@ -36,7 +36,8 @@ pub type Retention = mandatory | optional
 pub type Insertion = automatic | manual
 
 // Where a new member goes. `next` and `prior` are from the session's position in the chain.
-pub type Order = first | last | next | prior | sorted(Sorting, field: Name)
+pub type Order = first | last | next | prior | sorted(List<SortField>)
+pub data SortField { name: Name, sorting: Sorting }
 pub type Sorting = ascending | descending
 
 // It has no control characters, so a reply is always one line.
@@ -47,9 +48,9 @@ pub type Value = number(Int) | text(FieldText)
 pub data Assignment { field: Name, value: Value }
 
 // A value in a form that can be compared with another from the same field.
-pub type SortKey = (Int, Text)
+pub type Comparable = (Int, Text)
 
-pub fn Value.sort_key(self) -> SortKey {
+pub fn Value.comparable(self) -> Comparable {
   match self {
     :number(number) => (number, "")
     :text(text) => (0, text)

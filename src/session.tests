@@ -376,6 +376,44 @@ test "a sorted chain keeps ties in the order they joined, and moves a member who
   expect session.send("SCHEMA").ends_with(" ORDER DESCENDING T\nOK")
 }
 
+test "the first sort field that differs decides, in its own direction" {
+  (order, expected) = each(
+    ("ASCENDING T ASCENDING N", [3, 2, 5, 4]),
+    ("ASCENDING T DESCENDING N", [2, 5, 3, 4]),
+    ("DESCENDING T ASCENDING N", [4, 3, 2, 5]),
+    ("DESCENDING N DESCENDING T", [2, 5, 4, 3]),
+  )
+  var session = Session.new()
+  session.play("""
+    DEFINE RECORD BIN
+    DEFINE RECORD PART N:NUMBER T:TEXT
+    DEFINE CHAIN C OWNER BIN MEMBER PART MANDATORY AUTOMATIC ORDER {order}
+    STORE BIN               => OK BIN#1
+    STORE PART T="a" N=9    => OK PART#2
+    STORE PART T="a" N=-1   => OK PART#3
+    STORE PART T="ab" N=-1  => OK PART#4
+    STORE PART T="a" N=9    => OK PART#5
+    """)
+  expect session.members("C", "BIN#1") == expected
+  expect session.send("SCHEMA").ends_with(" ORDER {order}\nOK")
+}
+
+test "a bad sorted order is refused" {
+  var session = Session.new()
+  define = "DEFINE CHAIN C OWNER BIN MEMBER PART OPTIONAL MANUAL ORDER"
+  session.play("""
+    DEFINE RECORD BIN
+    DEFINE RECORD PART N:NUMBER ASCENDING:TEXT
+    {define}                                    => ERR syntax
+    {define} ASCENDING N ASCENDING              => ERR syntax
+    {define} ASCENDING 9 N                      => ERR syntax
+    {define} ASCENDING N DESCENDING 9           => ERR bad_name
+    {define} ASCENDING N DESCENDING N           => ERR name_in_use
+    {define} ASCENDING N DESCENDING Z           => ERR no_such_field
+    {define} ASCENDING N DESCENDING ASCENDING   => OK
+    """)
+}
+
 test "a savepoint restores records, definitions and every position, as often as it's asked to" {
   var session = shop_with_orders("MANDATORY AUTOMATIC ORDER LAST")
   session.play("""

@@ -1,6 +1,6 @@
 // Finds a new member's place in a sorted chain, without walking the chain.
 import ./ids { RecordId }
-import ./schema { SortKey, Sorting }
+import ./sort_key { SortKey }
 import ./tree { Tree }
 
 // `tie` puts members with equal keys in the order that they joined.
@@ -25,20 +25,18 @@ pub type SortIndex {
 pub spec fn SortIndex.rank(self, member: RecordId) -> Rank? { @ranks.at(member) }
 
 // Whether both members are here, and `a` has to come first.
-pub spec fn SortIndex.precedes(self, a: RecordId, b: RecordId, sorting: Sorting) -> Bool {
-  @rank(a) is some(first)
-    and @rank(b) is some(second)
-    and if sorting is :ascending { first < second } else { second < first }
+pub spec fn SortIndex.precedes(self, a: RecordId, b: RecordId) -> Bool {
+  @rank(a) is some(first) and @rank(b) is some(second) and first < second
 }
 
 // Whether the member is here, and has to come after one with this rank.
-pub spec fn SortIndex.is_after(self, member: RecordId, rank: Rank, sorting: Sorting) -> Bool {
-  @rank(member) is some(own) and if sorting is :ascending { rank < own } else { own < rank }
+pub spec fn SortIndex.is_after(self, member: RecordId, rank: Rank) -> Bool {
+  @rank(member) is some(own) and rank < own
 }
 
-pub spec fn SortIndex.has_in_order(self, list: [RecordId], sorting: Sorting) -> Bool {
+pub spec fn SortIndex.has_in_order(self, list: [RecordId]) -> Bool {
   every j in 0..list.size {
-    every i in 0..j { @precedes(list[i], list[j], sorting) }
+    every i in 0..j { @precedes(list[i], list[j]) }
   }
 }
 
@@ -54,54 +52,43 @@ pub fn SortIndex.new() -> SortIndex {
 
 pub fn SortIndex.rank_of(self, member: RecordId) -> Rank? { @ranks.get(member) }
 
-pub fn SortIndex.sorts_after(self, member: RecordId, rank: Rank, sorting: Sorting) -> Bool {
-  claim result == @is_after(member, rank, sorting)
+pub fn SortIndex.sorts_after(self, member: RecordId, rank: Rank) -> Bool {
+  claim result == @is_after(member, rank)
 
   own = @ranks.get(member) else return false
-  if sorting is :ascending { rank < own } else { own < rank }
+  rank < own
 }
 
 // The first member of the same owner that sorts after a rank, which needn't be in use.
-pub fn SortIndex.member_after(self, rank: Rank, sorting: Sorting) -> RecordId? {
-  claim if result is some(first) {
-    @rank(first)?.owner == rank.owner and @is_after(first, rank, sorting)
-  }
+pub fn SortIndex.member_after(self, rank: Rank) -> RecordId? {
+  claim if result is some(first) { @rank(first)?.owner == rank.owner and @is_after(first, rank) }
 
   claim every other: RecordId {
-    if @rank(other)?.owner == rank.owner and @is_after(other, rank, sorting) {
-      result is some(first) and not @precedes(other, first, sorting)
+    if @rank(other)?.owner == rank.owner and @is_after(other, rank) {
+      result is some(first) and not @precedes(other, first)
     }
   }
 
-  found = try if sorting is :ascending { @by_rank.after(rank) } else { @by_rank.before(rank) }
+  found = try @by_rank.after(rank)
   if found.key.owner == rank.owner { found.row } else { none }
 }
 
 // Returns the member that the new one has to follow, or none if it goes first.
-pub fn SortIndex.add(
-  edit self,
-  owner: RecordId,
-  member: RecordId,
-  take key: SortKey,
-  sorting: Sorting,
-) -> RecordId? {
+pub fn SortIndex.add(edit self, owner: RecordId, member: RecordId, take key: SortKey) -> RecordId? {
   proved require @rank(member) is none
   claim @rank(member) is some(rank) and rank.owner == owner and rank.key == old key
   claim @keeps_others(old self, member)
-  claim if result is some(prior) {
-    @rank(prior)?.owner == owner and @precedes(prior, member, sorting)
-  }
+  claim if result is some(prior) { @rank(prior)?.owner == owner and @precedes(prior, member) }
 
   claim every other: RecordId {
     if other != member and other != result and @rank(other)?.owner == owner {
-      @precedes(member, other, sorting)
-        or (result is some(prior) and @precedes(other, prior, sorting))
+      @precedes(member, other) or (result is some(prior) and @precedes(other, prior))
     }
   }
 
   @added_count += 1
-  rank = Rank { owner, key, tie: if sorting is :ascending { @added_count } else { -@added_count } }
-  neighbor = if sorting is :ascending { @by_rank.before(rank) } else { @by_rank.after(rank) }
+  rank = Rank { owner, key, tie: @added_count }
+  neighbor = @by_rank.before(rank)
   @by_rank.put(rank, member)
   @ranks.put(member, rank)
   if neighbor is some(prior) and prior.key.owner == owner { prior.row } else { none }
@@ -123,12 +110,9 @@ pub proof fn order_survives_others(
   after: SortIndex,
   member: RecordId,
   list: [RecordId],
-  sorting: Sorting,
 ) {
-  require before.has_in_order(list, sorting)
-    and after.keeps_others(before, member)
-    and not list.has(member)
-  claim after.has_in_order(list, sorting)
+  require before.has_in_order(list) and after.keeps_others(before, member) and not list.has(member)
+  claim after.has_in_order(list)
 }
 
 pub proof fn order_survives_removal(
@@ -136,12 +120,11 @@ pub proof fn order_survives_removal(
   after: SortIndex,
   member: RecordId,
   list: [RecordId],
-  sorting: Sorting,
 ) {
-  require before.has_in_order(list, sorting) and after.keeps_others(before, member)
+  require before.has_in_order(list) and after.keeps_others(before, member)
 
   spec rest = if list.find(member) is some(at) { list.without(at) } else { list }
-  claim after.has_in_order(rest, sorting)
+  claim after.has_in_order(rest)
 
   prove not rest.has(member)
 }
@@ -151,16 +134,15 @@ pub proof fn order_survives_adding(
   member: RecordId,
   prior: RecordId?,
   list: [RecordId],
-  sorting: Sorting,
 ) {
-  require index.has_in_order(list, sorting)
-  require if prior is some(id) { list.has(id) and index.precedes(id, member, sorting) }
+  require index.has_in_order(list)
+  require if prior is some(id) { list.has(id) and index.precedes(id, member) }
   require every other in list {
     other == prior
-      or index.precedes(member, other, sorting)
-      or (prior is some(id) and index.precedes(other, id, sorting))
+      or index.precedes(member, other)
+      or (prior is some(id) and index.precedes(other, id))
   }
 
   spec at = if prior is some(id) { (list.find(id) else 0) + 1 } else { 0 }
-  claim index.has_in_order(list[..at] + [member] + list[at..], sorting)
+  claim index.has_in_order(list[..at] + [member] + list[at..])
 }

@@ -1,0 +1,96 @@
+// A member's sort key, written as bytes that sort just as the members have to. So an index can
+// compare two keys without knowing their fields or directions.
+import ./schema { Sorting, Value }
+
+// `at` is the field's position among the member's fields.
+pub data KeyField { at: Size, sorting: Sorting }
+
+// It can take a megabyte, so it's shared, and not copied.
+pub type SortKey = Frozen<List<u8>>
+
+// Whether a member with the values `a` has to come before one with `b`. **The first field that
+// differs decides.**
+pub spec fn sorts_before(fields: [KeyField], a: [Value], b: [Value]) -> Bool {
+  any i in 0..fields.size {
+    are_equal_in(fields[..i], a, b) and fields[i].puts_before(a, b)
+  }
+}
+
+pub spec fn are_equal_in(fields: [KeyField], a: [Value], b: [Value]) -> Bool {
+  every i in 0..fields.size { a.get(fields[i].at) == b.get(fields[i].at) }
+}
+
+spec fn KeyField.puts_before(self, a: [Value], b: [Value]) -> Bool {
+  a.get(@at) is some(x)
+    and b.get(@at) is some(y)
+    and if @sorting is :ascending { is_less(x, y) } else { is_less(y, x) }
+}
+
+spec fn is_less(a: Value, b: Value) -> Bool {
+  match (a, b) {
+    (:number(x), :number(y)) => x < y
+    (:text(x), :text(y)) => x < y
+    else => false
+  }
+}
+
+pub fn is_changed(fields: [KeyField], was: [Value], values: [Value]) -> Bool {
+  claim result == not are_equal_in(fields, was, values)
+
+  fields.any(field => was[field.at] != values[field.at])
+}
+
+// ## The bytes
+
+pub fn of(fields: [KeyField], values: [Value]) -> SortKey {
+  claim result.value == key_bytes(fields, values)
+
+  var key = List<u8>()
+  key.reserve(fields.sum(field => if values[field.at] is :text(text) { text.size + 1 } else { 8 }))
+  for done, field in fields {
+    invariant key == key_bytes(fields[..done], values)
+
+    add_field(edit key, values[field.at], field.sorting)
+  }
+
+  Frozen.of(key)
+}
+
+// A text ends with a zero, which it can't contain, so it's never compared with the next field.
+fn add_field(edit key: List<u8>, value: Value, sorting: Sorting) {
+  claim key == old key + field_bytes(value, sorting)
+
+  start = key.size
+  match value {
+    :number(number) => key.put_be64(u64(i128(number) + (1 << 63)))
+    :text(text) => {
+      key.extend(text)
+      key.push(0)
+    }
+  }
+
+  if sorting is :descending {
+    for edit byte in key[start..] { byte = 255 - byte }
+  }
+}
+
+pub spec fn key_bytes(fields: [KeyField], values: [Value]) -> [u8] {
+  last = fields.last() else return []
+  value = values.get(last.at) else return []
+  key_bytes(fields[..fields.size - 1], values) + field_bytes(value, last.sorting)
+}
+
+spec fn field_bytes(value: Value, sorting: Sorting) -> [u8] {
+  if sorting is :ascending {
+    value_bytes(value)
+  } else {
+    value_bytes(value).map(byte => 255 - byte)
+  }
+}
+
+spec fn value_bytes(value: Value) -> [u8] {
+  match value {
+    :number(number) => big_endian_bytes(number + (1 << 63), 8)
+    :text(text) => text.bytes + [0]
+  }
+}
