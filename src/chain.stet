@@ -32,7 +32,7 @@ pub type Chain {
     every owner: RecordId { @sort_index.has_in_order(@links.members(owner)) }
   }
 
-pub spec fn Chain.is_sorted(self) -> Bool { @definition.order is :sorted(_) }
+pub spec fn Chain.is_sorted(self) -> Bool { @definition.order is :sorted(_, _) }
 
 // What a member is filed under, if the chain type is sorted.
 pub spec fn Chain.key(self, member: RecordId) -> List<u8>? { @sort_index.rank(member)?.key.value }
@@ -157,7 +157,7 @@ fn Chain.newcomer_past(self, owner: RecordId, gap: Gap) -> RecordId? {
   prove if gap.prior is some(prior) and @owner(prior) == owner { list.has(prior) }
 
   if @definition.order is :first { return none }
-  if @definition.order is :sorted(_) {
+  if @definition.order is :sorted(_, _) {
     rank = try gap.rank
 
     // The member before the gap can be given a later rank without moving.
@@ -226,7 +226,8 @@ pub fn Chain.join(edit self, position: ChainPosition, member: RecordId, values: 
     :last => @links.step(ChainPosition { owner, place: :at_owner }, :backward)
     :next => position.place.anchor()
     :prior => @links.step(position, :backward)
-    :sorted(_) => @sort_index.add(owner, member, sort_key.of(@sort_fields.value, values))
+    :sorted(_, duplicates) =>
+      @sort_index.add(owner, member, sort_key.of(@sort_fields.value, values), duplicates)
   }
 
   // allow(slow-guard): its checks are two lookups in a tree.
@@ -308,7 +309,7 @@ pub fn Chain.resort(edit self, id: RecordId, was: [Value], values: [Value]) {
     @key(id) == @key_for(values)
   }
 
-  if @definition.order is not :sorted(_) { return }
+  if @definition.order is not :sorted(_, _) { return }
   owner = @links.owner_of(id) else return
   if sort_key.is_changed(@sort_fields.value, was, values) {
     @rejoin(ChainPosition { owner, place: :at_owner }, id, values)

@@ -42,7 +42,7 @@ spec fn Chain.is_past(self, list: [RecordId], at: Int, gap: Gap) -> Bool {
   member = list.get(at) else return false
   (every later in at..list.size { list.get(later) != gap.prior }) and match @definition.order {
     :first => false
-    :sorted(_) => gap.rank is some(rank) and @sort_index.is_after(member, rank)
+    :sorted(_, _) => gap.rank is some(rank) and @sort_index.is_after(member, rank)
     :last | :next | :prior => true
   }
 }

@@ -75,7 +75,7 @@ pub type Database {
 
 // Whether these are the fields that an order names, each with its direction.
 spec fn are_named(fields: [KeyField], order: Order, record_type: RecordType) -> Bool {
-  :sorted(named) = order else return fields.size == 0
+  :sorted(named, _) = order else return fields.size == 0
   fields.size == named.size and every i in 0..fields.size {
     record_type.fields.get(fields[i].at)?.name == named[i].name
       and fields[i].sorting == named[i].sorting
@@ -122,7 +122,7 @@ pub fn Database.define_chain_type(edit self, definition: ChainType) {
 fn key_fields(order: Order, record_type: RecordType) -> List<KeyField> {
   claim if succeeds { are_named(result, order, record_type) }
 
-  :sorted(named) = order else return []
+  :sorted(named, _) = order else return []
   named.map(field => KeyField { at: record_type.field_named(field.name), sorting: field.sorting })
 }
 

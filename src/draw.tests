@@ -32,7 +32,10 @@ fn some_fields(edit rng: Rng) -> List<Field> {
 
 // A chain type that closes a cycle is manual, or no record in that cycle could be stored.
 fn define_chain(edit rng: Rng, owner: Int, member: Int) -> Step {
-  sorted = Order.sorted(some_fields(edit rng).map(by => (1 - 2 * rng.below(2), by)))
+  key = some_fields(edit rng).map(by => (1 - 2 * rng.below(2), by))
+  sorted = Order.sorted(key, pick(edit rng, [
+    "", "DUPLICATES LAST", "DUPLICATES FIRST", "DUPLICATES FIRST",
+  ]))
   orders: List<Order> = [:first, :last, :next, :prior, sorted, sorted, sorted, sorted]
   :define_chain(Rules {
     owner,
@@ -107,9 +110,11 @@ fn chain_definition(rules: Rules) -> Text {
     :last => "LAST"
     :next => "NEXT"
     :prior => "PRIOR"
-    :sorted(key) => key
-      .map(((sign, by)) => "{if sign > 0 { "ASCENDING" } else { "DESCENDING" }} {by.word}")
-      .join(" ")
+    :sorted(key, duplicates) => {
+      words =
+        key.map(((sign, by)) => "{if sign > 0 { "ASCENDING" } else { "DESCENDING" }} {by.word}")
+      "{words.join(" ")} {duplicates}"
+    }
   }
 
   "OWNER T{rules.owner} MEMBER T{rules.member} {retention} {insertion} ORDER {order}"

@@ -131,6 +131,10 @@ test "if nothing followed an erased member, the next step is to one that has joi
     ("DESCENDING N", 20, some(20)),
     ("DESCENDING N", 30, some(30)),
     ("DESCENDING N", 40, none),
+    ("ASCENDING N DUPLICATES FIRST", 30, none),
+    ("ASCENDING N DUPLICATES FIRST", 40, some(40)),
+    ("DESCENDING N DUPLICATES FIRST", 20, some(20)),
+    ("DESCENDING N DUPLICATES FIRST", 30, none),
   )
   with_server(() => {
     set_up_bin(order, [30])

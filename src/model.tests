@@ -22,11 +22,13 @@ pub data Kind { key: Field? }
 
 // Each field has a sign, which is 1 for ascending, and -1 for descending.
 pub type Key = List<(Int, Field)>
-pub type Order = first | last | next | prior | sorted(Key)
+
+// `duplicates` is the clause as it was written, if there was one.
+pub type Order = first | last | next | prior | sorted(Key, duplicates: Text)
 pub data Rules { owner: Int, member: Int, is_mandatory: Bool, is_automatic: Bool, order: Order }
 
 pub fn Rules.key(self) -> Key {
-  if @order is :sorted(key) { key } else { [] }
+  if @order is :sorted(key, _) { key } else { [] }
 }
 
 pub type Step =
@@ -288,14 +290,17 @@ fn Model.sort_key(self, chain: Int, id: Int) -> List<Int> {
 // What a sorted chain is in the order of: the key, and then when each member last joined.
 fn Model.rank(self, chain: Int, id: Int) -> (List<Int>, Int) {
   turn = @joins.find_last_where(join => join == (chain, id)) else panic("a member has joined")
-  (@sort_key(chain, id), turn)
+  (
+    @sort_key(chain, id),
+    if @rules[chain].order is :sorted(_, "DUPLICATES FIRST") { -turn } else { turn },
+  )
 }
 
 // Whether a member is past a gap that nothing followed.
 fn Model.is_past(self, chain: Int, list: [Int], id: Int, hole: Hole) -> Bool {
   list[hole.from..].has(id) and match @rules[chain].order {
     :first => false
-    :sorted(_) => @rank(chain, id) > hole.rank
+    :sorted(_, _) => @rank(chain, id) > hole.rank
     else => true
   }
 }
@@ -312,7 +317,7 @@ fn Model.insert(edit self, chain: Int, seat: Seat, id: Int) {
     :last => list.size
     :next => if seat.spot is :gap(hole) { hole.from } else { neighbors(list, seat.spot).1 }
     :prior => neighbors(list, seat.spot).0 + 1
-    :sorted(_) => list.count(other => @rank(chain, other) < @rank(chain, id))
+    :sorted(_, _) => list.count(other => @rank(chain, other) < @rank(chain, id))
   }
 
   @lists.get_or_insert((chain, seat.owner), []).insert(at, id)

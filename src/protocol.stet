@@ -3,8 +3,8 @@ import ./cascade { Reach }
 import ./ids { Direction }
 import ./refusal { Refusal }
 import ./schema {
-  Assignment, ChainType, Field, FieldKind, Insertion, Name, Order, RecordType, Retention, SortField,
-  Sorting, Value,
+  Assignment, ChainType, Duplicates, Field, FieldKind, Insertion, Name, Order, RecordType,
+  Retention, SortField, Sorting, Value,
 }
 import ./syntax { parse_name }
 
@@ -184,8 +184,17 @@ fn parse_sorted_order(words: [Text]) -> Order {
     rest = rest[2..]
   }
 
-  if keys.is_empty() or not rest.is_empty() { fail Refusal.syntax }
+  if keys.is_empty() { fail Refusal.syntax }
+  duplicates = parse_duplicates(rest)
   fields = keys.map(((sorting, name)) => SortField { name: parse_name(name), sorting })
   check_distinct(fields.map(field => field.name))
-  :sorted(fields)
+  :sorted(fields, duplicates)
+}
+
+fn parse_duplicates(words: [Text]) -> Duplicates {
+  match words {
+    ["DUPLICATES", "FIRST"] => :first
+    [] | ["DUPLICATES", "LAST"] => :last
+    else => fail Refusal.syntax
+  }
 }

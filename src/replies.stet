@@ -2,7 +2,7 @@
 import ./database { Database, Record }
 import ./ids { RecordId }
 import ./refusal { Refusal }
-import ./schema { ChainType, Order, RecordType }
+import ./schema { ChainType, Duplicates, Order, RecordType }
 import ./syntax
 
 // The text of a record or a schema can take megabytes, which a connection can't have on a full
@@ -91,7 +91,14 @@ fn order_text(order: Order) -> Text {
     :last => "LAST"
     :next => "NEXT"
     :prior => "PRIOR"
-    :sorted(fields) =>
-      fields.map(field => "{field.sorting.name.upper_ascii()} {field.name}").join(" ")
+    :sorted(fields, duplicates) => {
+      words = fields.map(field => "{field.sorting.name.upper_ascii()} {field.name}")
+      words.join(" ") + duplicates_text(duplicates)
+    }
   }
+}
+
+table duplicates_text(duplicates: Duplicates) -> Str {
+  :first => " DUPLICATES FIRST"
+  :last  => ""
 }

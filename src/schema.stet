@@ -36,9 +36,12 @@ pub type Retention = mandatory | optional
 pub type Insertion = automatic | manual
 
 // Where a new member goes. `next` and `prior` are from the session's position in the chain.
-pub type Order = first | last | next | prior | sorted(List<SortField>)
+pub type Order = first | last | next | prior | sorted(List<SortField>, Duplicates)
 pub data SortField { name: Name, sorting: Sorting }
 pub type Sorting = ascending | descending
+
+// Where a new member goes among those that have the same sort key.
+pub type Duplicates = first | last
 
 // It has no control characters, so a reply is always one line.
 pub type FieldText = Text

@@ -382,6 +382,8 @@ test "the first sort field that differs decides, in its own direction" {
     ("ASCENDING T DESCENDING N", [2, 5, 3, 4]),
     ("DESCENDING T ASCENDING N", [4, 3, 2, 5]),
     ("DESCENDING N DESCENDING T", [2, 5, 4, 3]),
+    ("ASCENDING T ASCENDING N DUPLICATES FIRST", [3, 5, 2, 4]),
+    ("DESCENDING N DUPLICATES FIRST", [5, 2, 4, 3]),
   )
   var session = Session.new()
   session.play("""
@@ -398,6 +400,17 @@ test "the first sort field that differs decides, in its own direction" {
   expect session.send("SCHEMA").ends_with(" ORDER {order}\nOK")
 }
 
+test "SCHEMA leaves out DUPLICATES LAST, and a sort field may be called DUPLICATES" {
+  var session = Session.new()
+  definition = "DEFINE CHAIN C OWNER BIN MEMBER PART OPTIONAL MANUAL ORDER ASCENDING DUPLICATES"
+  session.play("""
+    DEFINE RECORD BIN
+    DEFINE RECORD PART DUPLICATES:NUMBER
+    {definition} {each("", "DUPLICATES LAST")}
+    """)
+  expect session.send("SCHEMA").lines()[2] == definition
+}
+
 test "a bad sorted order is refused" {
   var session = Session.new()
   define = "DEFINE CHAIN C OWNER BIN MEMBER PART OPTIONAL MANUAL ORDER"
@@ -406,6 +419,10 @@ test "a bad sorted order is refused" {
     DEFINE RECORD PART N:NUMBER ASCENDING:TEXT
     {define}                                    => ERR syntax
     {define} ASCENDING N ASCENDING              => ERR syntax
+    {define} LAST DUPLICATES LAST               => ERR syntax
+    {define} DUPLICATES FIRST                   => ERR syntax
+    {define} ASCENDING DUPLICATES FIRST         => ERR syntax
+    {define} ASCENDING N DUPLICATES             => ERR syntax
     {define} ASCENDING 9 N                      => ERR syntax
     {define} ASCENDING N DESCENDING 9           => ERR bad_name
     {define} ASCENDING N DESCENDING N           => ERR name_in_use

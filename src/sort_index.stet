@@ -1,9 +1,10 @@
 // Finds a new member's place in a sorted chain, without walking the chain.
 import ./ids { RecordId }
+import ./schema { Duplicates }
 import ./sort_key { SortKey }
 import ./tree { Tree }
 
-// `tie` puts members with equal keys in the order that they joined.
+// `tie` puts members with equal keys in the order that they joined, or in the reverse of that.
 pub data Rank { owner: RecordId, key: SortKey, tie: Int }
 pub Rank is Ordered
 
@@ -74,7 +75,13 @@ pub fn SortIndex.member_after(self, rank: Rank) -> RecordId? {
 }
 
 // Returns the member that the new one has to follow, or none if it goes first.
-pub fn SortIndex.add(edit self, owner: RecordId, member: RecordId, take key: SortKey) -> RecordId? {
+pub fn SortIndex.add(
+  edit self,
+  owner: RecordId,
+  member: RecordId,
+  take key: SortKey,
+  duplicates: Duplicates,
+) -> RecordId? {
   proved require @rank(member) is none
   claim @rank(member) is some(rank) and rank.owner == owner and rank.key == old key
   claim @keeps_others(old self, member)
@@ -87,7 +94,7 @@ pub fn SortIndex.add(edit self, owner: RecordId, member: RecordId, take key: Sor
   }
 
   @added_count += 1
-  rank = Rank { owner, key, tie: @added_count }
+  rank = Rank { owner, key, tie: if duplicates is :first { -@added_count } else { @added_count } }
   neighbor = @by_rank.before(rank)
   @by_rank.put(rank, member)
   @ranks.put(member, rank)
