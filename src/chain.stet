@@ -4,6 +4,7 @@ part chain_gaps
 import ./departures { Departures, Gap, Shortcuts }
 import ./ids { Direction, RecordId, TypeIndex }
 import ./links { ChainPosition, Links, Place }
+import ./refusal { Refusal }
 import ./schema { ChainType, Value }
 import ./sort_index { SortIndex }
 import ./sort_key { KeyField, key_bytes }
@@ -30,6 +31,14 @@ pub type Chain {
   }
   claim if @is_sorted() {
     every owner: RecordId { @sort_index.has_in_order(@links.members(owner)) }
+  }
+  // **Where duplicates aren't allowed, no two members of one owner are filed under the same key.**
+  claim if @refuses_duplicates() {
+    every a: RecordId {
+      every b: RecordId {
+        if a != b and @owner(a) is not none and @owner(a) == @owner(b) { @key(a) != @key(b) }
+      }
+    }
   }
 
 pub spec fn Chain.is_sorted(self) -> Bool { @definition.order is :sorted(_, _) }
@@ -78,6 +87,8 @@ pub fn Chain.new(
 pub fn Chain.connects_on_store(self, type_index: TypeIndex) -> Bool {
   type_index == @member_type and @definition.insertion is :automatic
 }
+
+pub fn Chain.refuses_duplicates(self) -> Bool { @definition.order is :sorted(_, :not_allowed) }
 
 // Where a record is in this chain type, if it's an owner or a member.
 pub fn Chain.position_of(self, id: RecordId) -> ChainPosition? {
@@ -213,10 +224,26 @@ pub fn Chain.forget_departures(edit self) {
 
 // ## Joining and leaving
 
+// Whether a member with these values would be a duplicate that isn't allowed, under this owner.
+pub spec fn Chain.clashes(self, owner: RecordId, member: RecordId, values: [Value]) -> Bool {
+  @refuses_duplicates() and any other: RecordId {
+    other != member and @owner(other) == owner and @key(other) == @key_for(values)
+  }
+}
+
+pub fn Chain.check_duplicate(self, owner: RecordId, member: RecordId, values: [Value]) {
+  claim fails == @clashes(owner, member, values)
+
+  if not @refuses_duplicates() { return }
+  key = sort_key.of(@sort_fields.value, values)
+  other = @sort_index.first_from(owner, key) else return
+  if other != member and @sort_index.rank_of(other)?.key == key { fail Refusal.same_sort_key }
+}
+
 // Adds a member to the chain that `position` is in, at the place that the order gives it.
 pub fn Chain.join(edit self, position: ChainPosition, member: RecordId, values: [Value]) {
   require position.owner.type_index == @owner_type and member.type_index == @member_type
-  proved require @owner(member) is none
+  proved require @owner(member) is none and not @clashes(position.owner, member, values)
   claim @owner(member) == position.owner and @links.keeps_others(old @links, member)
   claim @key(member) == @key_for(values) and @keeps_other_keys(old self, member)
 
@@ -287,6 +314,7 @@ fn Chain.unlink(edit self, member: RecordId) {
 
 // Takes a member out of its chain, and adds it to the one that `position` is in.
 pub fn Chain.rejoin(edit self, position: ChainPosition, member: RecordId, values: [Value]) {
+  proved require not @clashes(position.owner, member, values)
   claim @owner(member) == position.owner and @links.keeps_others(old @links, member)
   claim @key(member) == @key_for(values) and @keeps_other_keys(old self, member)
 
@@ -303,6 +331,7 @@ pub fn Chain.rejoin(edit self, position: ChainPosition, member: RecordId, values
 
 // Moves a member to its new place, if its sort key has changed.
 pub fn Chain.resort(edit self, id: RecordId, was: [Value], values: [Value]) {
+  proved require if @owner(id) is some(owner) { not @clashes(owner, id, values) }
   claim every member: RecordId { @owner(member) == (old self).owner(member) }
   claim @keeps_other_keys(old self, id)
   claim if @owner(id) is not none and (old self).key(id) == @key_for(was) {

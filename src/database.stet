@@ -5,7 +5,7 @@ import ./ids { ChainIndex, Direction, RecordId, TypeIndex }
 import ./links { ChainPosition }
 import ./refusal { Refusal }
 import ./schema { ChainType, Name, Order, RecordType, Comparable, Value }
-import ./sort_key { KeyField, sorts_before }
+import ./sort_key { KeyField, are_equal_in, sorts_before }
 import ./tree { Entry, Tree }
 
 const max_records = 1_000_000
@@ -272,6 +272,20 @@ pub proof fn sorted_chains_are_in_order(
   keys_are_in_order(chain, owner, i, j)
 }
 
+// **Where duplicates aren't allowed, no two members of one owner have the same sort key.**
+pub proof fn sort_keys_are_unique(database: Database, index: ChainIndex, a: RecordId, b: RecordId) {
+  require index < database.chains.size
+
+  spec chain = database.chains[index]
+
+  require chain.refuses_duplicates()
+  require a != b and chain.owner(a) is not none and chain.owner(a) == chain.owner(b)
+
+  claim database.records.at(a) is some(first)
+    and database.records.at(b) is some(second)
+    and not are_equal_in(chain.sort_fields.value, first, second)
+}
+
 // ## Changing records
 
 // In each automatic chain type, the new record joins the chain that the session's position is in.
@@ -296,9 +310,15 @@ pub fn Database.store(
   key = key_of(@record_types, type_index, values)
   if key is some(wanted) and @by_key.has(wanted) { fail Refusal.duplicate }
 
+  id = RecordId { type_index, number: @last_number + 1 }
+  for index, chain in @chains {
+    if chain.connects_on_store(type_index) {
+      chain.check_duplicate(positions[index].owner, id, values)
+    }
+  }
+
   @last_number += 1
   @record_count += 1
-  id = RecordId { type_index, number: @last_number }
   join_automatic_chains(edit @chains, positions, id, values)
   if key is some(new_key) { @by_key.put(new_key, id) }
   @records.put(id, values)
@@ -312,6 +332,12 @@ fn join_automatic_chains(
   values: [Value],
 ) {
   proved require every chain in chains { chain.owner(id) is none }
+  proved require every i in 0..chains.size {
+    if chains[i].connects_on_store(id.type_index) and positions.get(i) is some(position) {
+      not chains[i].clashes(position.owner, id, values)
+    }
+  }
+
   claim chains.size == old chains.size
   claim every i in 0..chains.size {
     spec was = (old chains)[i]
@@ -336,12 +362,21 @@ pub fn Database.modify(edit self, id: RecordId, take values: List<Value>) {
   proved require @exists(id) and @record_types[id.type_index].fits(values)
 
   was = @record(id)
-  if key_of(@record_types, id.type_index, was.row) is some(old_key)
-      and key_of(@record_types, id.type_index, values) is some(new_key)
-      and new_key != old_key {
-    if @by_key.has(new_key) { fail Refusal.duplicate }
-    @by_key.remove(old_key)
-    @by_key.put(new_key, id)
+  old_key = key_of(@record_types, id.type_index, was.row)
+  new_key = key_of(@record_types, id.type_index, values)
+  if new_key != old_key and new_key is some(wanted) and @by_key.has(wanted) {
+    fail Refusal.duplicate
+  }
+
+  for chain in @chains {
+    if chain.refuses_duplicates() and chain.links.owner_of(id) is some(owner) {
+      chain.check_duplicate(owner, id, values)
+    }
+  }
+
+  if new_key != old_key and old_key is some(from) and new_key is some(to) {
+    @by_key.remove(from)
+    @by_key.put(to, id)
   }
 
   resort_in_all(edit @chains, id, was.row, values)
@@ -349,6 +384,10 @@ pub fn Database.modify(edit self, id: RecordId, take values: List<Value>) {
 }
 
 fn resort_in_all(edit chains: List<Chain>, id: RecordId, was: [Value], values: [Value]) {
+  proved require every chain in chains {
+    if chain.owner(id) is some(owner) { not chain.clashes(owner, id, values) }
+  }
+
   claim chains.size == old chains.size
   claim every i in 0..chains.size {
     spec before = (old chains)[i]
@@ -445,6 +484,7 @@ pub fn Database.connect(edit self, index: ChainIndex, position: ChainPosition, i
 
   if @is_member(index, id) { fail Refusal.is_member }
   record = @record(id)
+  @chains[index].check_duplicate(position.owner, id, record.row)
   @chains[index].join(position, id, record.row)
 }
 
@@ -459,6 +499,7 @@ pub fn Database.reconnect(edit self, index: ChainIndex, position: ChainPosition,
 
   if not @is_member(index, id) { fail Refusal.not_member }
   record = @record(id)
+  @chains[index].check_duplicate(position.owner, id, record.row)
   @chains[index].rejoin(position, id, record.row)
 }
 

@@ -33,9 +33,8 @@ fn some_fields(edit rng: Rng) -> List<Field> {
 // A chain type that closes a cycle is manual, or no record in that cycle could be stored.
 fn define_chain(edit rng: Rng, owner: Int, member: Int) -> Step {
   key = some_fields(edit rng).map(by => (1 - 2 * rng.below(2), by))
-  sorted = Order.sorted(key, pick(edit rng, [
-    "", "DUPLICATES LAST", "DUPLICATES FIRST", "DUPLICATES FIRST",
-  ]))
+  duplicates = pick(edit rng, ["", "DUPLICATES LAST", "DUPLICATES FIRST", "DUPLICATES NOT ALLOWED"])
+  sorted = Order.sorted(key, duplicates)
   orders: List<Order> = [:first, :last, :next, :prior, sorted, sorted, sorted, sorted]
   :define_chain(Rules {
     owner,

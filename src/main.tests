@@ -286,6 +286,78 @@ test "a shutdown doesn't wait for an idle client" {
   })
 }
 
+// ## Sort keys and searches
+
+// DEPT#1 owns EMP#2 to EMP#6, and the session "a" is on the last.
+fn set_up_department() {
+  commands = """
+    DEFINE RECORD dept no:NUMBER KEY no
+    DEFINE RECORD emp name:TEXT grade:NUMBER desk:NUMBER
+    DEFINE CHAIN staff OWNER dept MEMBER emp MANDATORY AUTOMATIC ORDER ASCENDING name DESCENDING grade DUPLICATES FIRST
+    DEFINE CHAIN desks OWNER dept MEMBER emp OPTIONAL AUTOMATIC ORDER ASCENDING desk DUPLICATES NOT ALLOWED
+    STORE dept no=1
+    STORE emp name="Lee" grade=3 desk=10
+    STORE emp name="Cho" grade=1 desk=20
+    STORE emp name="Lee" grade=7 desk=30
+    STORE emp name="Lee" grade=3 desk=40
+    STORE emp name="Roy" grade=3 desk=50
+    """
+  expect send("a", commands).ends_with("OK EMP#6")
+}
+
+// Each line of the script is a command, and after => the first two words of its reply.
+fn play(connection: Str, script: Str) {
+  for line in script.lines() {
+    (command, reply) = line.cut_text("=>")
+    start = send(connection, command).words().list().first_items(2).join(" ")
+    expect (command, start[..]) == (command, reply?.trim() else "OK")
+  }
+}
+
+test "a newcomer with the key of the member that left is past its gap, but for DUPLICATES FIRST" {
+  with_server(() => {
+    set_up_department()
+    play(
+      "b",
+      """
+        FIND ID EMP#6                         => OK EMP#6
+        ERASE emp                             => OK 1
+        STORE emp name="Roy" grade=3 desk=50  => OK EMP#7
+        """,
+    )
+    play(
+      "a",
+      """
+        FIND NEXT WITHIN staff  => ERR end
+        FIND NEXT WITHIN desks  => OK EMP#7
+        """,
+    )
+  })
+}
+
+test "when several sessions take one sort key at once, just one succeeds" {
+  with_server(() => {
+    simulate(only: [], () => {
+      set_up_department()
+      for i in 0..3 { play("{i}", "FIND ID EMP#{i + 2} => OK EMP#{i + 2}") }
+      commands = ["STORE emp desk=60", "MODIFY emp desk=60", "MODIFY emp name=\"Kim\" desk=60"]
+      answers = tasks.map_index(3, i => send("{i}", commands[i]))
+      expect answers.count(answer => answer.starts_with("OK")) == 1
+      expect answers.count(answer => answer.starts_with("ERR duplicate ")) == 2
+    })
+  })
+}
+
+test "the message for a duplicate says which kind it is" {
+  with_server(() => {
+    set_up_department()
+    expect send("a", "STORE emp desk=20\nSTORE dept no=1").lines() == [
+      "ERR duplicate another member of that owner has that sort key",
+      "ERR duplicate another record of that type has that key",
+    ]
+  })
+}
+
 // ## A SAVEPOINT that's refused
 
 // Gives a refusal's code without its message.

@@ -71,6 +71,7 @@ fn refused(code: Str) -> Refused { Refused { code } }
 pub fn Model.run(edit self, user: Int, step: Step) -> Text {
   var draft = copy self
   reply = draft.attempt(user, step) catch refusal { return "ERR {refusal.code}" }
+  if draft.has_forbidden_duplicates() { return "ERR duplicate" }
   self = draft
   reply
 }
@@ -198,6 +199,13 @@ fn Model.check_key(self, id: Int) {
   key = @kinds[@kind_of(id)].key else return
   same = @ids(@kind_of(id)).filter(other => @value(other, key) == @value(id, key))
   if same.size > 1 { fail refused("duplicate") }
+}
+
+fn Model.has_forbidden_duplicates(self) -> Bool {
+  @lists.any(
+    ((chain, _), list) => @rules[chain].order is :sorted(_, "DUPLICATES NOT ALLOWED")
+      and Set.of(list.map(id => @sort_key(chain, id))).size < list.size
+  )
 }
 
 // ## Finding

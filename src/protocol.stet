@@ -195,6 +195,7 @@ fn parse_duplicates(words: [Text]) -> Duplicates {
   match words {
     ["DUPLICATES", "FIRST"] => :first
     [] | ["DUPLICATES", "LAST"] => :last
+    ["DUPLICATES", "NOT", "ALLOWED"] => :not_allowed
     else => fail Refusal.syntax
   }
 }

@@ -1,4 +1,4 @@
-// Why a command was refused. The client gets ERR, the case's name and its message.
+// Why a command was refused. The client gets ERR, the case's code and its message.
 pub table Refusal | message: Str {
   unknown_command | "there is no such command"
   syntax          | "the command is malformed"
@@ -18,6 +18,7 @@ pub table Refusal | message: Str {
   mandatory       | "that would leave a mandatory member without an owner"
   no_key          | "the record type has no key"
   duplicate       | "another record of that type has that key"
+  same_sort_key   | "another member of that owner has that sort key"
   is_member       | "the record is already a member of that chain type"
   not_member      | "the record isn't a member of that chain type"
   has_members     | "the record still owns members"
@@ -26,4 +27,12 @@ pub table Refusal | message: Str {
   limit           | "that would go over one of the server's limits"
   full            | "the server has no memory for more data"
   busy            | "another session is changing the database"
+}
+
+// Two causes can share a code, and each have a message that fits it.
+pub fn Refusal.code(self) -> Str {
+  match self {
+    :same_sort_key => "duplicate"
+    else => @name
+  }
 }

@@ -48,7 +48,7 @@ pub fn Reply.write<E>(self, add: fn(Str) fails E) fails E {
   add(@trace)
   match @body {
     :text(text) => add(text)
-    :refused(reason) => add("ERR {reason.name} {reason.message}\n")
+    :refused(reason) => add("ERR {reason.code()} {reason.message}\n")
     :record(record_type, found) => {
       add("OK {typed_id_text(record_type, found.key)}")
       for at, value in found.row {
@@ -99,6 +99,7 @@ fn order_text(order: Order) -> Text {
 }
 
 table duplicates_text(duplicates: Duplicates) -> Str {
-  :first => " DUPLICATES FIRST"
-  :last  => ""
+  :first       => " DUPLICATES FIRST"
+  :last        => ""
+  :not_allowed => " DUPLICATES NOT ALLOWED"
 }

@@ -41,7 +41,7 @@ pub data SortField { name: Name, sorting: Sorting }
 pub type Sorting = ascending | descending
 
 // Where a new member goes among those that have the same sort key.
-pub type Duplicates = first | last
+pub type Duplicates = first | last | not_allowed
 
 // It has no control characters, so a reply is always one line.
 pub type FieldText = Text

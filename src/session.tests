@@ -7,7 +7,7 @@ fn Session.new() -> Session { Bookmark.new().resume(Database.new(), Map()).0 }
 
 // Returns the reply, without a refusal's message.
 fn Session.send(edit self, line: Str) -> Text {
-  reply = @run(protocol.parse(line)) catch reason { return "ERR {reason.name}" }
+  reply = @run(protocol.parse(line)) catch reason { return "ERR {reason.code()}" }
   reply.text().trim_end()
 }
 
@@ -423,6 +423,8 @@ test "a bad sorted order is refused" {
     {define} DUPLICATES FIRST                   => ERR syntax
     {define} ASCENDING DUPLICATES FIRST         => ERR syntax
     {define} ASCENDING N DUPLICATES             => ERR syntax
+    {define} NEXT DUPLICATES NOT ALLOWED        => ERR syntax
+    {define} ASCENDING N DUPLICATES NOT         => ERR syntax
     {define} ASCENDING 9 N                      => ERR syntax
     {define} ASCENDING N DESCENDING 9           => ERR bad_name
     {define} ASCENDING N DESCENDING N           => ERR name_in_use
@@ -525,6 +527,86 @@ test "the trace shows how each command moved each position" {
     "AT CHAIN ORDERS CUSTOMER#1/ORDER#4",
     "OK",
   ]
+}
+
+// ## Sort keys and searches
+
+const staff_chains: List<Text> = [
+  "DEFINE CHAIN STAFF OWNER DEPT MEMBER EMP MANDATORY AUTOMATIC"
+    + " ORDER ASCENDING NAME DESCENDING GRADE DUPLICATES FIRST",
+  "DEFINE CHAIN DESKS OWNER DEPT MEMBER EMP OPTIONAL AUTOMATIC"
+    + " ORDER ASCENDING DESK DUPLICATES NOT ALLOWED",
+]
+
+// STAFF has EMP#3, #4, #5, #2 and #6, and DESKS has them in the order they were stored.
+fn department() -> Session {
+  var session = Session.new()
+  session.play("""
+    DEFINE RECORD dept no:NUMBER KEY no
+    DEFINE RECORD emp name:TEXT grade:NUMBER desk:NUMBER
+    {staff_chains.join("\n").lower_ascii()}
+    STORE dept no=1                       => OK DEPT#1
+    STORE emp name="Lee" grade=3 desk=10  => OK EMP#2
+    STORE emp name="Cho" grade=1 desk=20  => OK EMP#3
+    STORE emp name="Lee" grade=7 desk=30  => OK EMP#4
+    STORE emp name="Lee" grade=3 desk=40  => OK EMP#5
+    STORE emp name="Roy" grade=3 desk=50  => OK EMP#6
+    """)
+  session
+}
+
+// Like `play`, but a record is given by its id alone.
+fn Session.play_ids(edit self, script: Str) {
+  for line in script.lines() {
+    (command, reply) = line.cut_text("=>")
+    start = @send(command).words().list().first_items(2).join(" ")
+    expect (command, start[..]) == (command, reply?.trim() else "OK")
+  }
+}
+
+test "MODIFY places a member afresh only if the value of its key changes" {
+  var session = department()
+  expect session.members("STAFF", "DEPT#1") == [3, 4, 5, 2, 6]
+  session.play_ids("FIND ID EMP#2 => OK EMP#2\nMODIFY emp grade=3 desk=11")
+  expect session.members("STAFF", "DEPT#1") == [3, 4, 5, 2, 6]
+  session.play("MODIFY emp grade=7")
+  expect session.members("STAFF", "DEPT#1") == [3, 2, 4, 5, 6]
+  expect session.send("SCHEMA").lines()[2..4].join("\n") == staff_chains.join("\n")
+}
+
+test "no kind of change gives one owner two members with a key that has to be unique" {
+  var session = department()
+  session.play("""
+    STORE emp desk=20              => ERR duplicate
+    MODIFY emp name="Abe" desk=20  => ERR duplicate
+    GET                            => OK EMP#6 NAME="Roy" GRADE=3 DESK=50
+    RECONNECT emp WITHIN desks
+    DISCONNECT emp FROM desks
+    MODIFY emp desk=20
+    CONNECT emp TO desks           => ERR duplicate
+    STORE dept no=2                => OK DEPT#7
+    STORE emp desk=20              => OK EMP#8
+    FIND ID EMP#3                  => OK EMP#3 NAME="Cho" GRADE=1 DESK=20
+    FIND KEY dept 2                => OK DEPT#7 NO=2
+    RECONNECT emp WITHIN desks     => ERR duplicate
+    """)
+}
+
+test "a duplicate sort key is the last thing that a change is refused for" {
+  var session = department()
+  session.play_ids("""
+    DEFINE RECORD site
+    DEFINE CHAIN there OWNER site MEMBER emp OPTIONAL AUTOMATIC ORDER LAST
+    STORE emp desk=20           => ERR no_position
+    MODIFY emp desk=20 name=1   => ERR wrong_kind
+    DISCONNECT emp FROM desks
+    MODIFY emp desk=20
+    RECONNECT emp WITHIN desks  => ERR not_member
+    STORE dept no=2             => OK DEPT#7
+    CONNECT emp TO desks
+    FIND KEY dept 1             => OK DEPT#1
+    CONNECT emp TO desks        => ERR is_member
+    """)
 }
 
 // ## Against the model

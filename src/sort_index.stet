@@ -74,6 +74,21 @@ pub fn SortIndex.member_after(self, rank: Rank) -> RecordId? {
   if found.key.owner == rank.owner { found.row } else { none }
 }
 
+// The first of an owner's members whose key isn't less than this one.
+pub fn SortIndex.first_from(self, owner: RecordId, key: SortKey) -> RecordId? {
+  claim if result is some(first) {
+    @rank(first) is some(rank) and rank.owner == owner and key <= rank.key
+  }
+
+  claim every other: RecordId {
+    if @rank(other) is some(rank) and rank.owner == owner and key <= rank.key {
+      result is some(first) and not @precedes(other, first)
+    }
+  }
+
+  @member_after(Rank { owner, key, tie: Int.min_value() })
+}
+
 // Returns the member that the new one has to follow, or none if it goes first.
 pub fn SortIndex.add(
   edit self,
