@@ -7,6 +7,7 @@ import ./protocol { Change, Linking, Query, Step, Target }
 import ./refusal { Refusal }
 import ./replies { Body }
 import ./schema { Name }
+import ./search { Search }
 
 // The database as one session sees it, and where that session is in it.
 pub type Workspace { pub readonly database: Database, pub readonly positions: Positions }
@@ -182,6 +183,7 @@ fn Workspace.locate(self, target: Target) -> RecordId {
     :by_key(type_name, value) => @database.find_by_key(@database.type_named(type_name), value)
     :in_type(type_name, step) => @step_in_type(@database.type_named(type_name), step)
     :in_chain(chain_name, step) => @step_in_chain(@database.chain_named(chain_name), step)
+    :search(chain_name, search) => @search_chain(@database.chain_named(chain_name), search)
     :owner(chain_name) => @position_in_chain(@database.chain_named(chain_name)).owner
   }
 }
@@ -211,4 +213,10 @@ fn Workspace.step_in_chain(self, index: ChainIndex, step: Step) -> RecordId {
       chain.step(ChainPosition { ..position, place: :at_owner }, direction) else fail Refusal.end
     :neighbor(direction) => chain.step(position, direction) else fail Refusal.end
   }
+}
+
+fn Workspace.search_chain(self, index: ChainIndex, search: Search) -> RecordId {
+  criteria = search.criteria(@database, index)
+  from = search.start(@position_in_chain(index))
+  criteria.find(@database, from) else fail Refusal.not_found
 }

@@ -52,13 +52,37 @@ pub fn schema(edit rng: Rng) -> List<Step> {
   kinds + pairs.map(((owner, member)) => define_chain(edit rng, owner, member))
 }
 
+// Half of the time it names the first fields of the sort key.
+fn search(edit rng: Rng, now: Model, chain: Int) -> Step {
+  key = now.rules[chain].key().map(each => each.1)
+  fields = if key.is_empty() or rng.below(2) == 0 {
+    some_fields(edit rng)
+  } else {
+    copy key[..1 + rng.below(key.size)]
+  }
+
+  // Most values are those of some record, or few searches would find anything.
+  like = rng.choice(now.ids(now.rules[chain].member))
+  given = fields.map(
+    each => (
+      each,
+      if rng.below(5) > 0 and like is some(id) {
+        now.value(id, each)
+      } else {
+        value(edit rng, each)
+      },
+    )
+  )
+  :search(pick(edit rng, ["FIRST", "LAST", "NEXT", "PRIOR"]), chain, given)
+}
+
 // `near` is the record that the user is on, if any. Steps favor its type, or few would succeed.
 pub fn step(edit rng: Rng, now: Model, near: Int?) -> Step {
   (kinds, chain) = (now.kinds.size, rng.below(now.rules.size))
   kind = if rng.below(3) == 0 { 1 } else { rng.below(kinds) }
   own_kind = if rng.below(5) > 0 and near is some(id) { now.kind_of(id) } else { kind }
   word = pick(edit rng, ["FIRST", "LAST", "NEXT", "NEXT", "NEXT", "PRIOR", "PRIOR", "CURRENT"])
-  match rng.below(100) {
+  match rng.below(115) {
     0..=23 => :store(kind, values(edit rng))
     24..=31 => :modify(own_kind, values(edit rng))
     32..=41 => :erase(own_kind, pick(edit rng, ["", "", "PERMANENT", "SELECTIVE", "ALL"]))
@@ -73,6 +97,7 @@ pub fn step(edit rng: Rng, now: Model, near: Int?) -> Step {
     82..=87 => :link("CONNECT", chain)
     88..=91 => :link("DISCONNECT", chain)
     92..=97 => :link("RECONNECT", chain)
+    100..=114 => search(edit rng, now, chain)
     98 if kinds < 4 => define_record(edit rng)
     else => define_chain(edit rng, rng.below(kinds), kind)
   }
@@ -86,13 +111,14 @@ pub fn crowded_schema(edit rng: Rng) -> List<Step> {
   [record_type, record_type, chain_type, :store(0, [])]
 }
 
-pub fn crowded_step(edit rng: Rng, _now: Model, near: Int?) -> Step {
+pub fn crowded_step(edit rng: Rng, now: Model, near: Int?) -> Step {
   if near is none { return :find_in_type("FIRST", 0) }
-  match rng.below(20) {
+  match rng.below(25) {
     0..=3 => :store(1, values(edit rng))
     4..=8 => :erase(1, "")
     9..=10 => :modify(1, values(edit rng))
     11..=13 => :link(pick(edit rng, ["CONNECT", "DISCONNECT", "RECONNECT", "RECONNECT"]), 0)
+    14..=18 => search(edit rng, now, 0)
     else => :find_in_chain(pick(edit rng, ["NEXT", "NEXT", "NEXT", "PRIOR", "LAST", "OWNER"]), 0)
   }
 }
@@ -134,6 +160,7 @@ pub fn line(now: Model, next: Step) -> Text {
     :find_key(kind, by, wanted) => "FIND KEY T{kind} {model.literal(by, wanted)}"
     :find_in_type(word, kind) => "FIND {word} T{kind}"
     :find_in_chain(word, chain) => "FIND {word} WITHIN C{chain}"
+    :search(word, chain, given) => "FIND {word} WITHIN C{chain} USING {assignments(given)}"
     :link(verb, chain) => {
       joint = match verb {
         "CONNECT" => "TO"

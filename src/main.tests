@@ -335,6 +335,58 @@ test "a newcomer with the key of the member that left is past its gap, but for D
   })
 }
 
+test "a search and the check for a duplicate see only what the session may see" {
+  with_server(() => {
+    set_up_department()
+    play(
+      "a",
+      """
+        FIND ID EMP#3                 => OK EMP#3
+        SAVEPOINT s
+        ERASE emp                     => OK 1
+        STORE emp name="Kim" desk=20  => OK EMP#7
+        """,
+    )
+    play(
+      "b",
+      """
+        FIND KEY dept 1                        => OK DEPT#1
+        FIND FIRST WITHIN desks USING desk=20  => OK EMP#3
+        """,
+    )
+    play(
+      "a",
+      """
+        ROLLBACK
+        STORE emp desk=20                         => ERR duplicate
+        FIND FIRST WITHIN staff USING name="Kim"  => ERR not_found
+        """,
+    )
+  })
+}
+
+test "a search from a gap begins where a plain step would" {
+  with_server(() => {
+    set_up_department()
+    play("a", "FIND ID EMP#5 => OK EMP#5")
+    play(
+      "b",
+      """
+        FIND ID EMP#5                         => OK EMP#5
+        ERASE emp                             => OK 1
+        STORE emp name="Lee" grade=3 desk=60  => OK EMP#7
+        """,
+    )
+    play(
+      "a",
+      """
+        FIND NEXT WITHIN staff USING name="Lee"   => OK EMP#2
+        FIND PRIOR WITHIN staff USING name="Lee"  => OK EMP#7
+        """,
+    )
+  })
+}
+
 test "when several sessions take one sort key at once, just one succeeds" {
   with_server(() => {
     simulate(only: [], () => {

@@ -41,6 +41,7 @@ pub type Step =
   | find_key(kind: Int, Field, Int)
   | find_in_type(word: Text, kind: Int)
   | find_in_chain(word: Text, chain: Int)
+  | search(word: Text, chain: Int, Values)
   | link(verb: Text, chain: Int)
 
 data Refused { code: Text }
@@ -130,6 +131,7 @@ fn Model.attempt(edit self, user: Int, step: Step) -> Text {
     }
     :find_in_type(word, kind) => @found(user, @in_type(user, word, kind))
     :find_in_chain(word, chain) => @found(user, @in_chain(user, word, chain))
+    :search(word, chain, values) => @found(user, @search(user, word, chain, values))
     :link(verb, chain) => {
       @link(user, verb, chain)
       "OK"
@@ -189,7 +191,7 @@ pub fn Model.current(self, user: Int) -> Int? { @users[user].current }
 
 pub fn Model.kind_of(self, id: Int) -> Int { @records[id - 1].kind }
 
-fn Model.value(self, id: Int, field: Field) -> Int { @records[id - 1].values[Int(field)] }
+pub fn Model.value(self, id: Int, field: Field) -> Int { @records[id - 1].values[Int(field)] }
 
 fn Model.assign(edit self, id: Int, values: Values) {
   for (field, to) in values { @records[id - 1].values[Int(field)] = to }
@@ -288,6 +290,19 @@ fn Model.in_chain(self, user: Int, word: Str, chain: Int) -> Int {
     ("CURRENT", :gap(_)) => fail refused("erased")
     ("CURRENT", :on(id)) => id
     else => seat.owner
+  }
+}
+
+// Takes plain steps on a copy, and compares each member that they reach.
+fn Model.search(self, user: Int, word: Str, chain: Int, values: Values) -> Int {
+  _ = @seat(user, chain)
+  onward = if word is "FIRST" | "NEXT" { "NEXT" } else { "PRIOR" }
+  var walker = copy self, step = word
+  loop {
+    id = walker.in_chain(user, step, chain) catch _ { fail refused("not_found") }
+    if values.all(((field, wanted)) => @value(id, field) == wanted) { return id }
+    walker.visit(user, id)
+    step = onward
   }
 }
 

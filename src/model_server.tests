@@ -46,8 +46,11 @@ pub fn Server.seen_by(self, user: Int) -> Model {
 
 pub fn Server.has_to_wait(self, user: Int, request: Request) -> Bool {
   needs_turn = match request {
-    :step(step) =>
-      step is not :get | :find_key(_, _, _) | :find_in_type(_, _) | :find_in_chain(_, _)
+    :step(step) => step is not :get
+      | :find_key(_, _, _)
+      | :find_in_type(_, _)
+      | :find_in_chain(_, _)
+      | :search(_, _, _)
     :savepoint(_) => true
     else => false
   }

@@ -6,6 +6,7 @@ import ./schema {
   Assignment, ChainType, Duplicates, Field, FieldKind, Insertion, Name, Order, RecordType,
   Retention, SortField, Sorting, Value,
 }
+import ./search { Search }
 import ./syntax { parse_name }
 
 pub type Command = query(Query) | change(Change) | control(Control) | positions | trace(is_on: Bool)
@@ -19,6 +20,7 @@ pub type Target =
   | by_key(type_name: Name, Value)
   | in_type(Name, Step)
   | in_chain(Name, Step)
+  | search(chain_name: Name, Search)
   | owner(chain_name: Name)
 
 // FIRST is the end that a forward walk begins at, and LAST is the other.
@@ -78,6 +80,10 @@ fn parse_target(words: [Text]) -> Target {
     ["KEY", type_name, value] => :by_key(parse_name(type_name), syntax.parse_value(value))
     ["OWNER", "WITHIN", chain_name] => :owner(parse_name(chain_name))
     [step, "WITHIN", chain_name] => :in_chain(parse_name(chain_name), parse_step(step))
+    [step, "WITHIN", chain_name, "USING", _, ..] => {
+      search = parse_search(parse_step(step), words[4..])
+      :search(parse_name(chain_name), search)
+    }
     [step, type_name] => :in_type(parse_name(type_name), parse_step(step))
     else => fail Refusal.syntax
   }
@@ -92,6 +98,16 @@ fn parse_step(word: Str) -> Step {
     "PRIOR" => :neighbor(:backward)
     else => fail Refusal.syntax
   }
+}
+
+fn parse_search(step: Step, words: [Text]) -> Search {
+  (begins_at_end, direction) = match step {
+    :end(direction) => (true, direction)
+    :neighbor(direction) => (false, direction)
+    :current => fail Refusal.syntax
+  }
+
+  Search { begins_at_end, direction, given: parse_assignments(words) }
 }
 
 fn parse_change(words: [Text]) -> Change {

@@ -609,6 +609,47 @@ test "a duplicate sort key is the last thing that a change is refused for" {
     """)
 }
 
+test "USING finds the members that have all of the values, on any fields" {
+  var session = department()
+  session.play_ids("""
+    FIND FIRST WITHIN staff USING name="Lee"         => OK EMP#4
+    FIND NEXT WITHIN staff USING name="Lee"          => OK EMP#5
+    FIND NEXT WITHIN staff USING name="Lee"          => OK EMP#2
+    FIND NEXT WITHIN staff USING name="Lee"          => ERR not_found
+    GET                                              => OK EMP#2
+    FIND LAST WITHIN desks USING grade=3 name="Lee"  => OK EMP#5
+    FIND PRIOR WITHIN staff USING desk=20            => OK EMP#3
+    STORE dept no=2                                  => OK DEPT#7
+    FIND FIRST WITHIN staff USING name="Lee"         => ERR not_found
+    """)
+}
+
+test "a search has the reply, positions and trace of FIND ID" {
+  var session = department()
+  session.play("TRACE ON")
+  var other = copy session
+  expect session.send("FIND LAST WITHIN staff USING grade=7") == other.send("FIND ID EMP#4")
+  expect session.send("POSITIONS") == other.send("POSITIONS")
+}
+
+test "a bad search is refused before a missing position is" {
+  var session = department()
+  session.play("""
+    DEFINE CHAIN new OWNER dept MEMBER emp OPTIONAL MANUAL ORDER LAST
+    FIND FIRST WITHIN new USING                => ERR syntax
+    FIND CURRENT WITHIN new USING desk=1       => ERR syntax
+    FIND OWNER WITHIN new USING desk=1         => ERR syntax
+    FIND FIRST emp USING desk=1                => ERR syntax
+    FIND FIRST WITHIN old USING desk=1         => ERR no_such_chain
+    FIND FIRST WITHIN new USING desk=1         => ERR no_position
+    """)
+  for given in ["desk", "9=1", "desk=x", "desk=1 desk=1", "no=1", "name=1 no=1", "no=1 name=1"] {
+    refusal = session.send("STORE emp {given}")
+    expect refusal.starts_with("ERR ")
+    expect session.send("FIND NEXT WITHIN new USING {given}") == refusal
+  }
+}
+
 // ## Against the model
 
 // A session and a model that have the same random definitions.

@@ -1,0 +1,42 @@
+// Finds a member of a chain by its values.
+import ./database { Database }
+import ./ids { ChainIndex, Direction, RecordId }
+import ./links { ChainPosition }
+import ./schema { Assignment, Value }
+
+// A FIND with USING. FIRST and LAST begin at an end, and NEXT and PRIOR at the session's position.
+pub data Search { begins_at_end: Bool, direction: Direction, given: List<Assignment> }
+
+// A search whose names have been looked up. `wanted` is a whole record, of which only the fields at
+// the positions `named` count.
+pub data Criteria {
+  index: ChainIndex,
+  direction: Direction,
+  named: List<Size>,
+  wanted: List<Value>,
+}
+
+// A wrong field or value is refused as STORE refuses it.
+pub fn Search.criteria(self, database: Database, index: ChainIndex) -> Criteria {
+  record_type = database.record_types[database.chains[index].member_type]
+  wanted = record_type.assign(record_type.blank(), @given)
+  named = @given.map(each => record_type.field_named(each.field))
+  Criteria { index, direction: @direction, named, wanted }
+}
+
+pub fn Search.start(self, position: ChainPosition) -> ChainPosition {
+  if @begins_at_end { ChainPosition { ..position, place: :at_owner } } else { position }
+}
+
+// The first member that qualifies, from the one that's a step from `from`.
+pub fn Criteria.find(self, database: Database, from: ChainPosition) -> RecordId? {
+  chain = database.chains[@index]
+  var next = chain.step(from, @direction)
+  while next is some(member) {
+    record = database.record(member)
+    if @named.all(at => record.row[at] == @wanted[at]) { return member }
+    next = chain.links.step(ChainPosition { ..from, place: :on(member) }, @direction)
+  }
+
+  none
+}
