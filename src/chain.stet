@@ -7,7 +7,7 @@ import ./links { ChainPosition, Links, Place }
 import ./refusal { Refusal }
 import ./schema { ChainType, Value }
 import ./sort_index { SortIndex }
-import ./sort_key { KeyField, key_bytes }
+import ./sort_key { KeyField, SortKey, key_bytes }
 
 pub type Chain {
   pub readonly definition: Frozen<ChainType>,
@@ -178,6 +178,16 @@ fn Chain.newcomer_past(self, owner: RecordId, gap: Gap) -> RecordId? {
 
   place: Place = if gap.prior is some(prior) { :on(prior) } else { :at_owner }
   @links.step(ChainPosition { owner, place }, :forward)
+}
+
+// The first member that has reached the bound, going from `start` in this direction. The chain has
+// to be sorted.
+pub fn Chain.skip_to(self, start: RecordId, bound: SortKey, direction: Direction) -> RecordId? {
+  rank = @sort_index.rank_of(start) else panic("a sorted chain's members have ranks")
+  match direction {
+    :forward => if bound <= rank.key { start } else { @sort_index.first_from(rank.owner, bound) }
+    :backward => if rank.key < bound { start } else { @sort_index.last_below(rank.owner, bound) }
+  }
 }
 
 // Brings a position up to date with the departures from number `since` on. If its member has left,

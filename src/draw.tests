@@ -73,7 +73,9 @@ fn search(edit rng: Rng, now: Model, chain: Int) -> Step {
       },
     )
   )
-  :search(pick(edit rng, ["FIRST", "LAST", "NEXT", "PRIOR"]), chain, given)
+  is_key = fields == key.first_items(fields.size)
+  clause = if rng.below(if is_key { 2 } else { 10 }) == 0 { "FROM" } else { "USING" }
+  :search(pick(edit rng, ["FIRST", "LAST", "NEXT", "PRIOR"]), chain, clause, given)
 }
 
 // `near` is the record that the user is on, if any. Steps favor its type, or few would succeed.
@@ -160,7 +162,8 @@ pub fn line(now: Model, next: Step) -> Text {
     :find_key(kind, by, wanted) => "FIND KEY T{kind} {model.literal(by, wanted)}"
     :find_in_type(word, kind) => "FIND {word} T{kind}"
     :find_in_chain(word, chain) => "FIND {word} WITHIN C{chain}"
-    :search(word, chain, given) => "FIND {word} WITHIN C{chain} USING {assignments(given)}"
+    :search(word, chain, clause, given) =>
+      "FIND {word} WITHIN C{chain} {clause} {assignments(given)}"
     :link(verb, chain) => {
       joint = match verb {
         "CONNECT" => "TO"

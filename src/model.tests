@@ -41,7 +41,7 @@ pub type Step =
   | find_key(kind: Int, Field, Int)
   | find_in_type(word: Text, kind: Int)
   | find_in_chain(word: Text, chain: Int)
-  | search(word: Text, chain: Int, Values)
+  | search(word: Text, chain: Int, clause: Text, Values)
   | link(verb: Text, chain: Int)
 
 data Refused { code: Text }
@@ -131,7 +131,7 @@ fn Model.attempt(edit self, user: Int, step: Step) -> Text {
     }
     :find_in_type(word, kind) => @found(user, @in_type(user, word, kind))
     :find_in_chain(word, chain) => @found(user, @in_chain(user, word, chain))
-    :search(word, chain, values) => @found(user, @search(user, word, chain, values))
+    :search(word, chain, clause, values) => @found(user, @search(user, word, chain, clause, values))
     :link(verb, chain) => {
       @link(user, verb, chain)
       "OK"
@@ -294,13 +294,24 @@ fn Model.in_chain(self, user: Int, word: Str, chain: Int) -> Int {
 }
 
 // Takes plain steps on a copy, and compares each member that they reach.
-fn Model.search(self, user: Int, word: Str, chain: Int, values: Values) -> Int {
+fn Model.search(self, user: Int, word: Str, chain: Int, clause: Str, values: Values) -> Int {
+  key = @rules[chain].key().first_items(values.size)
+  is_key = key.map(each => each.1) == values.map(each => each.0)
+  if clause == "FROM" and not is_key { fail refused("no_key") }
   _ = @seat(user, chain)
   onward = if word is "FIRST" | "NEXT" { "NEXT" } else { "PRIOR" }
   var walker = copy self, step = word
   loop {
     id = walker.in_chain(user, step, chain) catch _ { fail refused("not_found") }
-    if values.all(((field, wanted)) => @value(id, field) == wanted) { return id }
+    qualifies = if clause == "USING" {
+      values.all(((field, wanted)) => @value(id, field) == wanted)
+    } else {
+      own = copy @sort_key(chain, id)[..key.size]
+      given = List.filled_by(key.size, i => key[i].0 * values[i].1)
+      if onward == "NEXT" { own >= given } else { own <= given }
+    }
+
+    if qualifies { return id }
     walker.visit(user, id)
     step = onward
   }

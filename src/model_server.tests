@@ -50,7 +50,7 @@ pub fn Server.has_to_wait(self, user: Int, request: Request) -> Bool {
       | :find_key(_, _, _)
       | :find_in_type(_, _)
       | :find_in_chain(_, _)
-      | :search(_, _, _)
+      | :search(_, _, _, _)
     :savepoint(_) => true
     else => false
   }

@@ -6,7 +6,7 @@ import ./schema {
   Assignment, ChainType, Duplicates, Field, FieldKind, Insertion, Name, Order, RecordType,
   Retention, SortField, Sorting, Value,
 }
-import ./search { Search }
+import ./search { Clause, Search }
 import ./syntax { parse_name }
 
 pub type Command = query(Query) | change(Change) | control(Control) | positions | trace(is_on: Bool)
@@ -80,8 +80,8 @@ fn parse_target(words: [Text]) -> Target {
     ["KEY", type_name, value] => :by_key(parse_name(type_name), syntax.parse_value(value))
     ["OWNER", "WITHIN", chain_name] => :owner(parse_name(chain_name))
     [step, "WITHIN", chain_name] => :in_chain(parse_name(chain_name), parse_step(step))
-    [step, "WITHIN", chain_name, "USING", _, ..] => {
-      search = parse_search(parse_step(step), words[4..])
+    [step, "WITHIN", chain_name, clause, _, ..] => {
+      search = parse_search(parse_step(step), clause, words[4..])
       :search(parse_name(chain_name), search)
     }
     [step, type_name] => :in_type(parse_name(type_name), parse_step(step))
@@ -100,14 +100,15 @@ fn parse_step(word: Str) -> Step {
   }
 }
 
-fn parse_search(step: Step, words: [Text]) -> Search {
+fn parse_search(step: Step, clause_word: Str, words: [Text]) -> Search {
   (begins_at_end, direction) = match step {
     :end(direction) => (true, direction)
     :neighbor(direction) => (false, direction)
     :current => fail Refusal.syntax
   }
 
-  Search { begins_at_end, direction, given: parse_assignments(words) }
+  clause = Clause.from_name(clause_word.lower_ascii()) else fail Refusal.syntax
+  Search { begins_at_end, direction, clause, given: parse_assignments(words) }
 }
 
 fn parse_change(words: [Text]) -> Change {

@@ -17,6 +17,7 @@ pub table Refusal | message: Str {
   same_type       | "a chain's owner and member have to be of different types"
   mandatory       | "that would leave a mandatory member without an owner"
   no_key          | "the record type has no key"
+  not_sort_key    | "FROM needs the first fields of the chain's sort key, in their order"
   duplicate       | "another record of that type has that key"
   same_sort_key   | "another member of that owner has that sort key"
   is_member       | "the record is already a member of that chain type"
@@ -32,6 +33,7 @@ pub table Refusal | message: Str {
 // Two causes can share a code, and each have a message that fits it.
 pub fn Refusal.code(self) -> Str {
   match self {
+    :not_sort_key => "no_key"
     :same_sort_key => "duplicate"
     else => @name
   }

@@ -2,26 +2,43 @@
 import ./database { Database }
 import ./ids { ChainIndex, Direction, RecordId }
 import ./links { ChainPosition }
+import ./refusal { Refusal }
 import ./schema { Assignment, Value }
+import ./sort_key
 
-// A FIND with USING. FIRST and LAST begin at an end, and NEXT and PRIOR at the session's position.
-pub data Search { begins_at_end: Bool, direction: Direction, given: List<Assignment> }
+// USING asks for members that have some values, and FROM for those at or beyond them.
+pub type Clause = using | from
+
+// FIRST and LAST begin at an end, and NEXT and PRIOR at the session's position.
+pub data Search {
+  begins_at_end: Bool,
+  direction: Direction,
+  clause: Clause,
+  given: List<Assignment>,
+}
 
 // A search whose names have been looked up. `wanted` is a whole record, of which only the fields at
 // the positions `named` count.
 pub data Criteria {
   index: ChainIndex,
   direction: Direction,
+  clause: Clause,
   named: List<Size>,
   wanted: List<Value>,
 }
 
 // A wrong field or value is refused as STORE refuses it.
 pub fn Search.criteria(self, database: Database, index: ChainIndex) -> Criteria {
-  record_type = database.record_types[database.chains[index].member_type]
+  chain = database.chains[index]
+  record_type = database.record_types[chain.member_type]
   wanted = record_type.assign(record_type.blank(), @given)
   named = @given.map(each => record_type.field_named(each.field))
-  Criteria { index, direction: @direction, named, wanted }
+  if @clause is :from
+      and named != chain.sort_fields.value.first_items(named.size).map(field => field.at) {
+    fail Refusal.not_sort_key
+  }
+
+  Criteria { index, direction: @direction, clause: @clause, named, wanted }
 }
 
 pub fn Search.start(self, position: ChainPosition) -> ChainPosition {
@@ -32,6 +49,11 @@ pub fn Search.start(self, position: ChainPosition) -> ChainPosition {
 pub fn Criteria.find(self, database: Database, from: ChainPosition) -> RecordId? {
   chain = database.chains[@index]
   var next = chain.step(from, @direction)
+  if @clause is :from {
+    bound = sort_key.bound(chain.sort_fields.value[..@named.size], @wanted, @direction)
+    return chain.skip_to(try next, bound, @direction)
+  }
+
   while next is some(member) {
     record = database.record(member)
     if @named.all(at => record.row[at] == @wanted[at]) { return member }

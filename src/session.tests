@@ -624,6 +624,21 @@ test "USING finds the members that have all of the values, on any fields" {
     """)
 }
 
+test "FROM finds the first member that's at or beyond the values, the way that it's going" {
+  var session = department()
+  session.play_ids("""
+    FIND FIRST WITHIN staff FROM name="D"                   => OK EMP#4
+    FIND FIRST WITHIN staff FROM name="Lee" grade=5         => OK EMP#5
+    FIND LAST WITHIN staff FROM name="Lee"                  => OK EMP#2
+    FIND LAST WITHIN desks FROM desk=35                     => OK EMP#4
+    FIND NEXT WITHIN desks FROM desk=0                      => OK EMP#5
+    FIND LAST WITHIN desks FROM desk=9                      => ERR not_found
+    FIND FIRST WITHIN staff FROM grade=3                    => ERR no_key
+    FIND FIRST WITHIN staff FROM grade=3 name="Lee"         => ERR no_key
+    FIND FIRST WITHIN staff FROM name="Lee" grade=3 desk=1  => ERR no_key
+    """)
+}
+
 test "a search has the reply, positions and trace of FIND ID" {
   var session = department()
   session.play("TRACE ON")
@@ -634,19 +649,24 @@ test "a search has the reply, positions and trace of FIND ID" {
 
 test "a bad search is refused before a missing position is" {
   var session = department()
+  clause = each("USING", "FROM")
   session.play("""
     DEFINE CHAIN new OWNER dept MEMBER emp OPTIONAL MANUAL ORDER LAST
-    FIND FIRST WITHIN new USING                => ERR syntax
-    FIND CURRENT WITHIN new USING desk=1       => ERR syntax
-    FIND OWNER WITHIN new USING desk=1         => ERR syntax
-    FIND FIRST emp USING desk=1                => ERR syntax
-    FIND FIRST WITHIN old USING desk=1         => ERR no_such_chain
-    FIND FIRST WITHIN new USING desk=1         => ERR no_position
+    DEFINE CHAIN up OWNER dept MEMBER emp OPTIONAL MANUAL ORDER ASCENDING desk
+    FIND FIRST WITHIN new {clause}           => ERR syntax
+    FIND FIRST WITHIN new WITH desk=1        => ERR syntax
+    FIND CURRENT WITHIN new {clause} desk=1  => ERR syntax
+    FIND OWNER WITHIN new {clause} desk=1    => ERR syntax
+    FIND FIRST emp {clause} desk=1           => ERR syntax
+    FIND FIRST WITHIN old {clause} desk=1    => ERR no_such_chain
+    FIND FIRST WITHIN new FROM desk=1        => ERR no_key
+    FIND FIRST WITHIN new USING desk=1       => ERR no_position
+    FIND FIRST WITHIN up FROM desk=1         => ERR no_position
     """)
   for given in ["desk", "9=1", "desk=x", "desk=1 desk=1", "no=1", "name=1 no=1", "no=1 name=1"] {
     refusal = session.send("STORE emp {given}")
     expect refusal.starts_with("ERR ")
-    expect session.send("FIND NEXT WITHIN new USING {given}") == refusal
+    expect session.send("FIND NEXT WITHIN new {clause} {given}") == refusal
   }
 }
 

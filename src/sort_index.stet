@@ -1,4 +1,4 @@
-// Finds a new member's place in a sorted chain, without walking the chain.
+// Finds a place in a sorted chain, for a new member or for a search, without walking the chain.
 import ./ids { RecordId }
 import ./schema { Duplicates }
 import ./sort_key { SortKey }
@@ -87,6 +87,22 @@ pub fn SortIndex.first_from(self, owner: RecordId, key: SortKey) -> RecordId? {
   }
 
   @member_after(Rank { owner, key, tie: Int.min_value() })
+}
+
+// The last of an owner's members whose key is less than this one.
+pub fn SortIndex.last_below(self, owner: RecordId, key: SortKey) -> RecordId? {
+  claim if result is some(last) {
+    @rank(last) is some(rank) and rank.owner == owner and rank.key < key
+  }
+
+  claim every other: RecordId {
+    if @rank(other) is some(rank) and rank.owner == owner and rank.key < key {
+      result is some(last) and not @precedes(last, other)
+    }
+  }
+
+  found = try @by_rank.before(Rank { owner, key, tie: Int.min_value() })
+  if found.key.owner == owner { found.row } else { none }
 }
 
 // Returns the member that the new one has to follow, or none if it goes first.

@@ -1,5 +1,6 @@
 // A member's sort key, written as bytes that sort just as the members have to. So an index can
 // compare two keys without knowing their fields or directions.
+import ./ids { Direction }
 import ./schema { Sorting, Value }
 
 // `at` is the field's position among the member's fields.
@@ -42,11 +43,14 @@ pub fn is_changed(fields: [KeyField], was: [Value], values: [Value]) -> Bool {
 
 // ## The bytes
 
+const field_start: u8 = 0
+const above_any_field: u8 = 1
+
 pub fn of(fields: [KeyField], values: [Value]) -> SortKey {
   claim result.value == key_bytes(fields, values)
 
   var key = List<u8>()
-  key.reserve(fields.sum(field => if values[field.at] is :text(text) { text.size + 1 } else { 8 }))
+  key.reserve(fields.sum(field => if values[field.at] is :text(text) { text.size + 2 } else { 9 }))
   for done, field in fields {
     invariant key == key_bytes(fields[..done], values)
 
@@ -56,10 +60,20 @@ pub fn of(fields: [KeyField], values: [Value]) -> SortKey {
   Frozen.of(key)
 }
 
+// Where a search for some values of a key's first fields divides the keys. Those that begin with
+// these values are on the side that it's going to.
+pub fn bound(fields: [KeyField], values: [Value], direction: Direction) -> SortKey {
+  claim result.value == bound_bytes(fields, values, direction)
+
+  key = of(fields, values)
+  if direction is :forward { key } else { Frozen.of(key.value + [above_any_field]) }
+}
+
 // A text ends with a zero, which it can't contain, so it's never compared with the next field.
 fn add_field(edit key: List<u8>, value: Value, sorting: Sorting) {
   claim key == old key + field_bytes(value, sorting)
 
+  key.push(field_start)
   start = key.size
   match value {
     :number(number) => key.put_be64(u64(i128(number) + (1 << 63)))
@@ -80,12 +94,18 @@ pub spec fn key_bytes(fields: [KeyField], values: [Value]) -> [u8] {
   key_bytes(fields[..fields.size - 1], values) + field_bytes(value, last.sorting)
 }
 
+pub spec fn bound_bytes(fields: [KeyField], values: [Value], direction: Direction) -> [u8] {
+  key = key_bytes(fields, values)
+  if direction is :forward { key } else { key + [above_any_field] }
+}
+
 spec fn field_bytes(value: Value, sorting: Sorting) -> [u8] {
-  if sorting is :ascending {
-    value_bytes(value)
-  } else {
-    value_bytes(value).map(byte => 255 - byte)
-  }
+  [field_start]
+    + if sorting is :ascending {
+      value_bytes(value)
+    } else {
+      value_bytes(value).map(byte => 255 - byte)
+    }
 }
 
 spec fn value_bytes(value: Value) -> [u8] {

@@ -17,6 +17,10 @@ test "keys sort as their values do, with the extreme numbers and with texts that
   for a in rows {
     for b in rows {
       expect (of(fields, a) < of(fields, b)) == comes_first(fields, a, b)
+      for leading in [fields[..1], fields[..]] {
+        expect (of(fields, a) < bound(leading, b, :forward)) == comes_first(leading, a, b)
+        expect (of(fields, a) < bound(leading, b, :backward)) == not comes_first(leading, b, a)
+      }
     }
   }
 }
