@@ -350,7 +350,7 @@ pub fn Chain.resort(edit self, id: RecordId, was: [Value], values: [Value]) {
 
   if @definition.order is not :sorted(_, _) { return }
   owner = @links.owner_of(id) else return
-  if sort_key.is_changed(@sort_fields.value, was, values) {
+  if sort_key.differs(@sort_fields.value, was, values) {
     @rejoin(ChainPosition { owner, place: :at_owner }, id, values)
   }
 }

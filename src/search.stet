@@ -4,7 +4,7 @@ import ./ids { ChainIndex, Direction, RecordId }
 import ./links { ChainPosition }
 import ./refusal { Refusal }
 import ./schema { Assignment, Value }
-import ./sort_key
+import ./sort_key { KeyField }
 
 // USING asks for members that have some values, and FROM for those at or beyond them.
 pub type Clause = using | from
@@ -45,20 +45,28 @@ pub fn Search.start(self, position: ChainPosition) -> ChainPosition {
   if @begins_at_end { ChainPosition { ..position, place: :at_owner } } else { position }
 }
 
-// The first member that qualifies, from the one that's a step from `from`.
+// The first member that qualifies, from the one that's a step from `from`. The index rules out
+// those that it can by the first fields of the sort key, and the rest are walked.
 pub fn Criteria.find(self, database: Database, from: ChainPosition) -> RecordId? {
   chain = database.chains[@index]
-  var next = chain.step(from, @direction)
-  if @clause is :from {
-    bound = sort_key.bound(chain.sort_fields.value[..@named.size], @wanted, @direction)
-    return chain.skip_to(try next, bound, @direction)
+  leading = @leading_fields(chain.sort_fields.value)
+  var member = try chain.step(from, @direction)
+  if not leading.is_empty() {
+    member = try chain.skip_to(member, sort_key.bound(leading, @wanted, @direction), @direction)
   }
 
-  while next is some(member) {
+  if @clause is :from { return member }
+  loop {
     record = database.record(member)
     if @named.all(at => record.row[at] == @wanted[at]) { return member }
-    next = chain.links.step(ChainPosition { ..from, place: :on(member) }, @direction)
-  }
 
-  none
+    // The chain has gone past the values, so no later member can have them.
+    if sort_key.differs(leading, record.row, @wanted) { return none }
+    member = try chain.links.step(ChainPosition { ..from, place: :on(member) }, @direction)
+  }
+}
+
+// The fields of a sort key, up to the first that isn't named.
+fn Criteria.leading_fields(self, key: [KeyField]) -> [KeyField] {
+  key[..key.find_where(field => not @named.has(field.at)) else key.size]
 }

@@ -35,10 +35,10 @@ spec fn is_less(a: Value, b: Value) -> Bool {
   }
 }
 
-pub fn is_changed(fields: [KeyField], was: [Value], values: [Value]) -> Bool {
-  claim result == not are_equal_in(fields, was, values)
+pub fn differs(fields: [KeyField], a: [Value], b: [Value]) -> Bool {
+  claim result == not are_equal_in(fields, a, b)
 
-  fields.any(field => was[field.at] != values[field.at])
+  fields.any(field => a[field.at] != b[field.at])
 }
 
 // ## The bytes

@@ -1,6 +1,6 @@
 // A commit moves every session's positions while the whole server waits, so it has to be quick.
 import net
-import ./driver { check, connect, pipeline, with_server }
+import ./driver { check, connect, pipeline, time_of, with_server }
 
 // These parts leave the bin's chain, from between PART#3 and the last part, which stay.
 const first_to_leave = 5
@@ -65,10 +65,4 @@ fn take_parts_out(writer: net.Conn, way: Way) {
   })
 
   if not replies.all(reply => reply.starts_with("OK")) { panic("{command} was refused") }
-}
-
-fn time_of(run: fn()) -> Duration {
-  start = Clock.monotonic()
-  run()
-  Clock.monotonic() - start
 }

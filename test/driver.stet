@@ -96,3 +96,9 @@ pub fn check_long_chain(client: net.Conn, length: Size) {
   check(client, "ROLLBACK", "OK")
   check(client, "FIND NEXT WITHIN C", forward[1])
 }
+
+pub fn time_of(run: fn()) -> Duration {
+  start = Clock.monotonic()
+  run()
+  Clock.monotonic() - start
+}
