@@ -41,6 +41,7 @@ There are none.
 - A blank line gets no reply. A line that's too long gets `ERR limit`, and closes the connection.
 - Once data fills 70% of the memory limit (`STET_MEMORY`), commands that may add to it get `ERR full`. Those are SAVEPOINT, every change in a transaction, and every other change but ERASE and DISCONNECT. Under 64 MB that's at 75% less 3 MB, if that comes sooner, to leave room to run a command. Erased records take memory until their ERASE is committed.
 - An ERASE needs memory for all that it takes, and a MODIFY for a copy of its record, so a very large one can get `ERR full` before the server is full. Smaller ones still work.
+- A sorted chain keeps a copy of each member's sort key, and that of a member that has left for as long as any position is at its gap. A STORE, MODIFY, CONNECT or RECONNECT gets `ERR full` if the keys of several fields that it may make would fill the server.
 - A full server still sends every reply whole, however large, so a command that only reads never gets `ERR full`.
 - The memory limit also limits connections, to about two for each MB. The next one gets `ERR limit`.
 - Sessions' positions take memory that's never refused. On a full 64 MB server, about 60 sessions that each have a position in 250 chain types use it up, or 40 with the trace on, and a connection can then be closed.

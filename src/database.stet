@@ -369,7 +369,9 @@ pub fn Database.modify(edit self, id: RecordId, take values: List<Value>) {
   }
 
   for chain in @chains {
-    if chain.refuses_duplicates() and chain.links.owner_of(id) is some(owner) {
+    if chain.refuses_duplicates()
+        and chain.links.owner_of(id) is some(owner)
+        and sort_key.differs(chain.sort_fields.value, was.row, values) {
       chain.check_duplicate(owner, id, values)
     }
   }

@@ -90,6 +90,10 @@ pub fn RecordType.field_named(self, name: Name) -> Size {
   @fields.find_where(field => field.name == name) else fail Refusal.no_such_field
 }
 
+pub fn RecordType.fields_named(self, assignments: [Assignment]) -> List<Size> {
+  assignments.map(assignment => @field_named(assignment.field))
+}
+
 pub fn RecordType.assign(self, take values: List<Value>, assignments: [Assignment]) -> List<Value> {
   claim if succeeds and @fits(old values) { @fits(result) }
 

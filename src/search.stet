@@ -32,7 +32,7 @@ pub fn Search.criteria(self, database: Database, index: ChainIndex) -> Criteria 
   chain = database.chains[index]
   record_type = database.record_types[chain.member_type]
   wanted = record_type.assign(record_type.blank(), @given)
-  named = @given.map(each => record_type.field_named(each.field))
+  named = record_type.fields_named(@given)
   if @clause is :from
       and named != chain.sort_fields.value.first_items(named.size).map(field => field.at) {
     fail Refusal.not_sort_key

@@ -46,11 +46,15 @@ pub fn differs(fields: [KeyField], a: [Value], b: [Value]) -> Bool {
 const field_start: u8 = 0
 const above_any_field: u8 = 1
 
+pub fn size(fields: [KeyField], values: [Value]) -> Int {
+  fields.sum(field => if values[field.at] is :text(text) { text.size + 2 } else { 9 })
+}
+
 pub fn of(fields: [KeyField], values: [Value]) -> SortKey {
   claim result.value == key_bytes(fields, values)
 
   var key = List<u8>()
-  key.reserve(fields.sum(field => if values[field.at] is :text(text) { text.size + 2 } else { 9 }))
+  key.reserve(size(fields, values))
   for done, field in fields {
     invariant key == key_bytes(fields[..done], values)
 

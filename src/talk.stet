@@ -20,7 +20,8 @@ const large_record_size = 65_536  // A connection can always spare this much for
 // The runtime stops a connection that takes much memory once 75% of the limit is in use. Data has
 // to leave room below that to parse and trace a command, and for freed memory that still counts.
 const stopping_percent = 75
-const working_pages = 768  // These are of 4 KB.
+const page_size = 4_096
+const working_pages = 768
 
 pub const options: listener.Options = listener.Options {
   idle_timeout: 1h,  // The client may be stopped in a debugger.
@@ -105,14 +106,24 @@ fn Client.park(edit self, current: Session) {
 }
 
 fn answer(edit current: Session, command: Command) -> Reply {
-  if adds_data(command, current.is_in_transaction()) and is_full() { return replies.refused(:full) }
+  if adds_data(command, current.is_in_transaction()) and is_full(new_keys_size(current, command)) {
+    return replies.refused(:full)
+  }
 
   run(edit current, command) catch Refusal(reason) { replies.refused(reason) }
 }
 
-// The second test only matters on a server with less than 64 MB.
-fn is_full() -> Bool {
-  not config.has_memory_for_growth() or serving.lasts_past(stopping_percent, working_pages)
+// A change that can't be measured is about to be refused, so it makes no keys.
+fn new_keys_size(current: Session, command: Command) -> Int {
+  :change(change) = command else return 0
+  current.workspace.new_keys_size(change) catch Refusal(_) { 0 }
+}
+
+// Whether it would be full with this many more bytes. The second test only matters on a server with
+// less than 64 MB.
+fn is_full(more: Int) -> Bool {
+  not config.has_memory_for_growth(more)
+    or serving.lasts_past(stopping_percent, working_pages + more / page_size)
 }
 
 fn run(edit current: Session, command: Command) -> Reply {
