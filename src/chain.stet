@@ -7,7 +7,7 @@ import ./links { ChainPosition, Links, Place }
 import ./refusal { Refusal }
 import ./schema { ChainType, Value }
 import ./sort_index { SortIndex }
-import ./sort_key { KeyField, SortKey, key_bytes }
+import ./sort_key { KeyField, SortKey, are_equal_in, key_bytes }
 
 pub type Chain {
   pub readonly definition: Frozen<ChainType>,
@@ -339,9 +339,14 @@ pub fn Chain.rejoin(edit self, position: ChainPosition, member: RecordId, values
   if (@links.owner_of(member), @links.neighbors(member)) == was { @departures = earlier }
 }
 
+pub spec fn Chain.allows_resort(self, id: RecordId, was: [Value], values: [Value]) -> Bool {
+  owner = @owner(id) else return true
+  are_equal_in(@sort_fields.value, was, values) or not @clashes(owner, id, values)
+}
+
 // Moves a member to its new place, if its sort key has changed.
 pub fn Chain.resort(edit self, id: RecordId, was: [Value], values: [Value]) {
-  proved require if @owner(id) is some(owner) { not @clashes(owner, id, values) }
+  proved require @allows_resort(id, was, values)
   claim every member: RecordId { @owner(member) == (old self).owner(member) }
   claim @keeps_other_keys(old self, id)
   claim if @owner(id) is not none and (old self).key(id) == @key_for(was) {
@@ -352,6 +357,8 @@ pub fn Chain.resort(edit self, id: RecordId, was: [Value], values: [Value]) {
   owner = @links.owner_of(id) else return
   if sort_key.differs(@sort_fields.value, was, values) {
     @rejoin(ChainPosition { owner, place: :at_owner }, id, values)
+  } else {
+    proof sort_key.equal_values_have_one_key(@sort_fields.value, was, values)
   }
 }
 

@@ -270,6 +270,9 @@ pub proof fn sorted_chains_are_in_order(
   links.neighbors_are_listed(chain.links, owner, i)
   links.neighbors_are_listed(chain.links, owner, j)
   keys_are_in_order(chain, owner, i, j)
+  if database.records.at(list[i]) is some(first) and database.records.at(list[j]) is some(second) {
+    sort_key.keys_sort_as_values(chain.sort_fields.value, second, first)
+  }
 }
 
 // **Where duplicates aren't allowed, no two members of one owner have the same sort key.**
@@ -284,6 +287,10 @@ pub proof fn sort_keys_are_unique(database: Database, index: ChainIndex, a: Reco
   claim database.records.at(a) is some(first)
     and database.records.at(b) is some(second)
     and not are_equal_in(chain.sort_fields.value, first, second)
+
+  if database.records.at(a) is some(first) and database.records.at(b) is some(second) {
+    sort_key.keys_sort_as_values(chain.sort_fields.value, first, second)
+  }
 }
 
 // ## Changing records
@@ -386,9 +393,7 @@ pub fn Database.modify(edit self, id: RecordId, take values: List<Value>) {
 }
 
 fn resort_in_all(edit chains: List<Chain>, id: RecordId, was: [Value], values: [Value]) {
-  proved require every chain in chains {
-    if chain.owner(id) is some(owner) { not chain.clashes(owner, id, values) }
-  }
+  proved require every chain in chains { chain.allows_resort(id, was, values) }
 
   claim chains.size == old chains.size
   claim every i in 0..chains.size {

@@ -1,5 +1,7 @@
 // A member's sort key, written as bytes that sort just as the members have to. So an index can
 // compare two keys without knowing their fields or directions.
+part sort_key_order
+
 import ./ids { Direction }
 import ./schema { Sorting, Value }
 
