@@ -180,10 +180,53 @@ fn Chain.newcomer_past(self, owner: RecordId, gap: Gap) -> RecordId? {
   @links.step(ChainPosition { owner, place }, :forward)
 }
 
+pub spec fn Chain.has_reached(self, member: RecordId, bound: [u8], direction: Direction) -> Bool {
+  @key(member) is some(key) and key.less(bound) == (direction is :backward)
+}
+
+// Whether `found` is `start` or a later member that has reached the bound, and none between has.
+pub spec fn Chain.is_skip(
+  self,
+  owner: RecordId,
+  start: RecordId,
+  bound: [u8],
+  direction: Direction,
+  found: RecordId?,
+) -> Bool {
+  spec list = @links.members(owner)
+  (if found is some(member) {
+    @owner(member) == owner and @has_reached(member, bound, direction)
+  })
+    and every from in 0..list.size {
+      every at in 0..list.size {
+        spec is_onward = if direction is :forward { from <= at } else { at <= from }
+        if list[from] == start {
+          (if list[at] == found { is_onward })
+            and if is_onward and @has_reached(list[at], bound, direction) {
+              found is not none and every other in 0..list.size {
+                if list[other] == found {
+                  if direction is :forward { other <= at } else { at <= other }
+                }
+              }
+            }
+        }
+      }
+    }
+}
+
 // The first member that has reached the bound, going from `start` in this direction. The chain has
 // to be sorted.
 pub fn Chain.skip_to(self, start: RecordId, bound: SortKey, direction: Direction) -> RecordId? {
+  claim if @owner(start) is some(owner) { @is_skip(owner, start, bound.value, direction, result) }
+
   rank = @sort_index.rank_of(start) else panic("a sorted chain's members have ranks")
+  spec list = @links.members(rank.owner)
+  prove every at in 0..list.size { @owner(list[at]) == rank.owner } by {
+    links.neighbors_are_listed(@links, rank.owner, at)
+  }
+
+  prove @sort_index.has_in_order(list)
+
   match direction {
     :forward => if bound <= rank.key { start } else { @sort_index.first_from(rank.owner, bound) }
     :backward => if rank.key < bound { start } else { @sort_index.last_below(rank.owner, bound) }

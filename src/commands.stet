@@ -43,8 +43,8 @@ pub fn Workspace.query(edit self, query: Query) -> Body {
   }
 }
 
-// Whether `found` is right, if the query is a FIND NEXT or PRIOR from a position. None is a
-// refusal.
+// Whether `found` is right, if the query is a search, FIND NEXT or FIND PRIOR from a position. None
+// is a refusal.
 pub spec fn Workspace.allows_step(self, query: Query, found: RecordId?) -> Bool {
   match query {
     :find(:in_type(name, :neighbor(direction))) => {
@@ -56,6 +56,13 @@ pub spec fn Workspace.allows_step(self, query: Query, found: RecordId?) -> Bool 
       index = @database.chains.find_where(each => each.definition.name == name) else return true
       from = @positions.in_chains.get(index) else return true
       @database.chains[index].is_step(from, direction, found)
+    }
+    :find(:search(name, search)) => {
+      index = @database.chains.find_where(each => each.definition.name == name) else return true
+      position = @positions.in_chains.get(index) else return true
+      if search.criteria(@database, index) returns criteria {
+        criteria.is_answer(@database, search.start(position), found)
+      }
     }
     else => true
   }

@@ -84,6 +84,9 @@ spec fn are_named(fields: [KeyField], order: Order, record_type: RecordType) -> 
 
 pub spec fn Database.exists(self, id: RecordId) -> Bool { @records.at(id) is not none }
 
+// A record's values, or none if it doesn't exist.
+pub spec fn Database.row(self, id: RecordId) -> List<Value>? { @records.at(id) }
+
 pub fn Database.new() -> Database { Database {} }
 
 // ## Definitions

@@ -86,6 +86,28 @@ pub fn RecordType.blank(self) -> List<Value> {
   })
 }
 
+pub spec fn RecordType.position_of(self, name: Name) -> Int? {
+  @fields.find_where(field => field.name == name)
+}
+
+// Whether each assignment is to one of these fields, and has the right kind of value.
+pub spec fn RecordType.accepts(self, assignments: [Assignment]) -> Bool {
+  every i in 0..assignments.size {
+    @position_of(assignments[i].field) is some(at)
+      and @fields[at].kind == assignments[i].value.kind()
+  }
+}
+
+// Whether each field that's assigned has the last value that it's given.
+pub spec fn RecordType.has_assigned(self, values: [Value], assignments: [Assignment]) -> Bool {
+  every i in 0..assignments.size {
+    spec name = assignments[i].field
+    if every later in i + 1..assignments.size { assignments[later].field != name } {
+      @position_of(name) is some(at) and values.get(at) == assignments[i].value
+    }
+  }
+}
+
 pub fn RecordType.field_named(self, name: Name) -> Size {
   @fields.find_where(field => field.name == name) else fail Refusal.no_such_field
 }
@@ -96,8 +118,12 @@ pub fn RecordType.fields_named(self, assignments: [Assignment]) -> List<Size> {
 
 pub fn RecordType.assign(self, take values: List<Value>, assignments: [Assignment]) -> List<Value> {
   claim if succeeds and @fits(old values) { @fits(result) }
+  claim succeeds == @accepts(assignments)
+  claim if succeeds { @has_assigned(result, assignments) }
 
-  for assignment in assignments {
+  for done, assignment in assignments {
+    invariant @accepts(assignments[..done]) and @has_assigned(values, assignments[..done])
+
     at = @field_named(assignment.field)
     @fields[at].check(assignment.value)
     values[at] = assignment.value

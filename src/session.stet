@@ -133,7 +133,8 @@ pub fn Session.run(edit self, command: Command) -> Reply {
       and @workspace.database.has_gaps_of(old @workspace.database)
   }
 
-  // **FIND NEXT and PRIOR go to the neighbor,** and are refused only if there's none.
+  // **FIND NEXT and PRIOR go to the neighbor, and a search to the first member that qualifies.**
+  // They're refused only if there's none.
   claim if not old @is_stopped and command is :query(query) {
     (old @workspace).allows_step(query, if succeeds { @workspace.positions.session } else { none })
   }
