@@ -400,8 +400,6 @@ pub fn Chain.resort(edit self, id: RecordId, was: [Value], values: [Value]) {
   owner = @links.owner_of(id) else return
   if sort_key.differs(@sort_fields.value, was, values) {
     @rejoin(ChainPosition { owner, place: :at_owner }, id, values)
-  } else {
-    proof sort_key.equal_values_have_one_key(@sort_fields.value, was, values)
   }
 }
 

@@ -121,9 +121,7 @@ pub fn RecordType.assign(self, take values: List<Value>, assignments: [Assignmen
   claim succeeds == @accepts(assignments)
   claim if succeeds { @has_assigned(result, assignments) }
 
-  for done, assignment in assignments {
-    invariant @accepts(assignments[..done]) and @has_assigned(values, assignments[..done])
-
+  for assignment in assignments {
     at = @field_named(assignment.field)
     @fields[at].check(assignment.value)
     values[at] = assignment.value

@@ -169,7 +169,6 @@ proof fn skipping_misses_nothing(
         == not criteria.is_short(database, list[at])
       and if criteria.qualifies(database, list[at]) { not criteria.is_short(database, list[at]) }
   } by {
-    links.neighbors_are_listed(chain.links, owner, at)
     key_tells(criteria, database, list[at])
   }
 

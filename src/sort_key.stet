@@ -57,11 +57,7 @@ pub fn of(fields: [KeyField], values: [Value]) -> SortKey {
 
   var key = List<u8>()
   key.reserve(size(fields, values))
-  for done, field in fields {
-    invariant key == key_bytes(fields[..done], values)
-
-    add_field(edit key, values[field.at], field.sorting)
-  }
+  for field in fields { add_field(edit key, values[field.at], field.sorting) }
 
   Frozen.of(key)
 }

@@ -23,7 +23,6 @@ pub proof fn keys_sort_as_values(fields: [KeyField], a: [Value], b: [Value]) {
   claim (key_bytes(fields, a) == key_bytes(fields, b)) == are_equal_in(fields, a, b)
 
   values_are_ordered(fields, a, b)
-  if are_equal_in(fields, a, b) { equal_values_have_one_key(fields, a, b) }
   if sorts_before(fields, a, b) { first_difference_decides(fields, a, b, [], []) }
   if sorts_before(fields, b, a) { first_difference_decides(fields, b, a, [], []) }
 }
@@ -44,18 +43,13 @@ pub proof fn bounds_divide_keys(fields: [KeyField], count: Int, row: [Value], wa
   later_fields_follow(fields, count, row)
   spec rest = key[start.size..]
   prove key == start + rest
-  prove are_comparable(leading, row, wanted)
   values_are_ordered(leading, row, wanted)
   if sorts_before(leading, row, wanted) {
     first_difference_decides(leading, row, wanted, rest, [])
-    first_difference_decides(leading, row, wanted, rest, [above_any_field])
   } else if sorts_before(leading, wanted, row) {
     first_difference_decides(leading, wanted, row, [], rest)
-    first_difference_decides(leading, wanted, row, [above_any_field], rest)
   } else {
     equal_values_have_one_key(leading, row, wanted)
-    less_past(key, start, start.size)
-    less_past(key, start + [above_any_field], start.size)
   }
 }
 
@@ -67,20 +61,7 @@ proof fn values_are_ordered(fields: [KeyField], a: [Value], b: [Value]) {
   if fields.size > 0 {
     spec earlier = fields[..fields.size - 1]
     values_are_ordered(earlier, a, b)
-    last_field_breaks_ties(fields, a, b)
-    last_field_breaks_ties(fields, b, a)
   }
-}
-
-proof fn last_field_breaks_ties(fields: [KeyField], a: [Value], b: [Value]) {
-  require fields.size > 0
-
-  spec earlier = fields[..fields.size - 1]
-  claim sorts_before(fields, a, b)
-    == (sorts_before(earlier, a, b)
-      or (are_equal_in(earlier, a, b) and fields[fields.size - 1].puts_before(a, b)))
-
-  prove every i in 0..earlier.size { earlier[..i] == fields[..i] and earlier[i] == fields[i] }
 }
 
 proof fn later_fields_follow(fields: [KeyField], count: Int, row: [Value]) {
@@ -90,10 +71,7 @@ proof fn later_fields_follow(fields: [KeyField], count: Int, row: [Value]) {
   spec key = key_bytes(fields, row)
   claim start.is_prefix_of(key) and (key.size == start.size or key[start.size] == field_start)
 
-  if count < fields.size {
-    later_fields_follow(fields[..fields.size - 1], count, row)
-    prove fields[..fields.size - 1][..count] == fields[..count]
-  }
+  if count < fields.size { later_fields_follow(fields[..fields.size - 1], count, row) }
 }
 
 // Whatever bytes come after the keys.
@@ -106,9 +84,6 @@ proof fn first_difference_decides(fields: [KeyField], a: [Value], b: [Value], s:
   spec last = fields[fields.size - 1]
   spec a_rest = field_bytes(a[last.at], last.sorting) + s
   spec b_rest = field_bytes(b[last.at], last.sorting) + t
-  prove key_bytes(fields, a) + s == key_bytes(earlier, a) + a_rest
-  prove key_bytes(fields, b) + t == key_bytes(earlier, b) + b_rest
-  last_field_breaks_ties(fields, a, b)
   if sorts_before(earlier, a, b) {
     first_difference_decides(earlier, a, b, a_rest, b_rest)
   } else {
@@ -120,8 +95,6 @@ proof fn first_difference_decides(fields: [KeyField], a: [Value], b: [Value], s:
 
 proof fn same_start_is_ignored(start: [u8], a: [u8], b: [u8]) {
   claim (start + a).less(start + b) == a.less(b)
-
-  less_past(start + a, start + b, start.size)
 }
 
 proof fn field_decides(a: Value, b: Value, sorting: Sorting, s: [u8], t: [u8]) {
@@ -149,8 +122,6 @@ spec fn is_lower_at(a: [u8], b: [u8], at: Int) -> Bool {
 proof fn lower_byte_decides(a: [u8], b: [u8], at: Int, s: [u8], t: [u8]) {
   require is_lower_at(a, b, at)
   claim (a + s).less(b + t)
-
-  less_past(a + s, b + t, at)
 }
 
 // Neither value's bytes are the start of the other's, so inverting them reverses their order.
@@ -160,10 +131,5 @@ proof fn lesser_value_has_a_lower_byte(a: Value, b: Value) {
   spec at = shared_size(value_bytes(a), value_bytes(b))
   claim is_lower_at(value_bytes(a), value_bytes(b), at)
 
-  if a is :text(x) and b is :text(y) {
-    less_past(x.bytes, y.bytes, min(at, min(x.size, y.size)))
-  } else {
-    big_endian_order(value_bytes(a), value_bytes(b))
-    less_past(value_bytes(a), value_bytes(b), at)
-  }
+  if a is :number(_) { big_endian_order(value_bytes(a), value_bytes(b)) }
 }
