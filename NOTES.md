@@ -30,6 +30,7 @@ There are none.
 - Each sort field needs its own ASCENDING or DESCENDING, so a field may be called DUPLICATES. A sort field that's named twice gets `ERR name_in_use`, and DUPLICATES on an unsorted order gets `ERR syntax`.
 - A search that names no field gets `ERR syntax`, and a wrong or repeated field or value is refused as STORE refuses it. Those refusals come first, then `ERR no_key`, and then `ERR no_position`. FROM in an unsorted chain gets `ERR no_key`.
 - A search on the first one or more sort fields is quick however long the chain is, and however many keys are equal. So is the check for a duplicate.
+- Other sessions wait while a search walks a chain, even if they only read. That time counts toward the five seconds of a change that's waiting its turn.
 - A gap is between the members that were beside the one that left, at the moment it left. If one of those leaves too, the one that was then beyond it takes its place. NEXT and PRIOR pass over a member that another session has since added in the gap, even in a sorted chain. If 30 is erased from 10, 30, 50 and another session then stores 40, NEXT gives 50.
 - POSITIONS and the trace name a gap by the member before it. So a gap hasn't moved when only the member after it changes, though NEXT then leads elsewhere.
 - If nothing follows a gap, NEXT finds a member that has since joined past it, as a queue's reader needs. In a sorted chain that's one that sorts after the member that left, or has the same key unless the order says DUPLICATES FIRST. With ORDER FIRST there's never one. The member before the gap never counts, whatever its sort key has been changed to.

@@ -56,7 +56,11 @@ No two records of a type may have the same KEY. A MANDATORY member can't be disc
 |-|-|
 | `FIRST`, `LAST` | at that end |
 | `NEXT`, `PRIOR` | just after or before the chain type's position |
-| `ASCENDING field`, `DESCENDING field` | by that field, after any equal ones. Text is compared by its bytes |
+| `ASCENDING\|DESCENDING field ... [DUPLICATES FIRST\|LAST\|NOT ALLOWED]` | by its sort key |
+
+A sorted order has one or more fields, each with its own direction, as in `ORDER ASCENDING name DESCENDING grade`. Together they're the *sort key*, and the first field that differs decides. Text is compared by its bytes. MODIFY places a member afresh only if its key's value changes.
+
+A member whose whole key equals others' goes before them with DUPLICATES FIRST, and after them with DUPLICATES LAST, which is the default and which SCHEMA leaves out. With NOT ALLOWED, a STORE, MODIFY, CONNECT or RECONNECT that would give one owner two members with the same key gets `ERR duplicate`.
 
 ### Finding
 | Command | Finds |
@@ -67,6 +71,40 @@ No two records of a type may have the same KEY. A MANDATORY member can't be disc
 | `FIND CURRENT`, `GET` | the session's record. GET moves no position |
 
 A record that's found, stored, modified, connected, disconnected or reconnected becomes current of the session, of its type, and of every chain that it owns or is in. A step past either end gets `ERR end`.
+
+### Searching
+    FIND FIRST|LAST|NEXT|PRIOR WITHIN chain USING field=value ...
+    FIND FIRST|LAST|NEXT|PRIOR WITHIN chain FROM field=value ...
+
+A search begins with the member that the same FIND would give without USING or FROM. It goes forward for FIRST and NEXT, and backward for LAST and PRIOR, and finds the first member that qualifies. It never wraps around or enters another owner's chain. The reply, positions and trace are those of FIND ID on that member. If none qualifies, the reply is `ERR not_found`.
+
+- With USING, a member qualifies if all the named fields have those values. They may be any of its fields, in any order, and the chain needn't be sorted.
+- With FROM, the fields have to be the first one or more of the sort key, in its order, or the search gets `ERR no_key`. Going forward, a member qualifies unless it sorts before those values, and going backward, unless it sorts after them.
+
+Here each item has one price for a day, and `FIND LAST ... FROM` gives the price that was in force on any day.
+
+    > DEFINE RECORD item
+    OK
+    > DEFINE RECORD price day:NUMBER cents:NUMBER
+    OK
+    > DEFINE CHAIN prices OWNER item MEMBER price MANDATORY AUTOMATIC ORDER ASCENDING day DUPLICATES NOT ALLOWED
+    OK
+    > STORE item
+    OK ITEM#1
+    > STORE price day=19990901 cents=275
+    OK PRICE#2
+    > STORE price day=19990101 cents=250
+    OK PRICE#3
+    > STORE price day=19990101 cents=260
+    ERR duplicate another member of that owner has that sort key
+    > FIND LAST WITHIN prices FROM day=19990630
+    OK PRICE#3 DAY=19990101 CENTS=250
+    > FIND NEXT WITHIN prices USING cents=275
+    OK PRICE#2 DAY=19990901 CENTS=275
+    > FIND FIRST WITHIN prices USING day=19990630
+    ERR not_found there is no such record
+
+A search on the first one or more sort fields uses an index, so it's quick however long the chain is. If USING names other fields as well, it walks just the members that match on those first ones. Any other search walks the chain, and other sessions wait meanwhile, which can be several seconds for a million members.
 
 ### Changing
 | Command | Effect |
@@ -112,7 +150,9 @@ These are proved, for every schema and all data:
 | By record type, FIND NEXT and FIND PRIOR go to the nearest record that was stored after or before the current one, even if that's erased. They're refused only if there's none. | |
 | FIND makes the record that it finds current of its type, and of each chain that it owns or is in, and moves no other position. | |
 | No two records of a type have the same key. The lookup for FIND KEY gives the record that has that key whenever there's one, and never another. | |
-| A sorted chain is always in the order of the values that its members have now. | The order of equal values is only tested. |
+| A sorted chain is always in the order of the whole keys that its members have now. | The order of equal keys is only tested. |
+| Where duplicates aren't allowed, no two members of one owner have the same sort key. | That a change which makes no duplicate is accepted is only tested. |
+| A search finds exactly the member that you'd reach by taking plain steps and comparing each one, from a member, an owner or a gap. If its fields and values are valid and the chain has a position, it's refused only if no member qualifies. | Which refusal a search gets is only tested. |
 | A savepoint holds the session's records and positions as they were, no later command alters it, and a rollback to it restores exactly those. | |
 | COMMIT, RELEASE, GET, SCHEMA, POSITIONS and TRACE change no record and move none of the session's positions. FIND changes no record. | |
 | A refused command leaves the session's records and positions as they were. | |
@@ -123,4 +163,4 @@ The proofs are about calls that return, and begin once a command has been parsed
 
 The rest is only tested: parsing and the wording of replies, that a valid change is accepted and has the effect it should, which record the other kinds of FIND choose, where the unsorted orders put a member, the trace, how connections share the database, and how much time and memory anything takes.
 
-Random commands on random schemas are compared with a plain model (src/model.tests). They have text and number fields, keys, and definitions that come after records. Three clients also send them to the whole server on a simulated network, with transactions, refused SAVEPOINTs, hang-ups and tracing, and every reply and line of trace is compared with src/model_server.tests. Other tests there have racing clients. The scripts in test/ try the built server at large sizes, with hundreds of sessions inside one commit, and with little memory, where its largest replies are compared with those of a server that has room. slow/million.stet fills it to its limit.
+Random commands on random schemas are compared with a plain model (src/model.tests). They have text and number fields, keys, sort keys of up to three fields, searches, and definitions that come after records. Three clients also send them to the whole server on a simulated network, with transactions, refused SAVEPOINTs, hang-ups and tracing, and every reply and line of trace is compared with src/model_server.tests. Other tests there have racing clients. The scripts in test/ try the built server at large sizes, with hundreds of sessions inside one commit, and with little memory, where it's given the longest sort keys, and its largest replies are compared with those of a server that has room. They also time searches in a chain of 100,000. slow/million.stet fills it to its limit.
