@@ -2,7 +2,7 @@
 import ./chain { Chain }
 import ./database { Database }
 import ./ids { ChainIndex, RecordId, TypeIndex }
-import ./links { ChainPosition }
+import ./links { ChainPosition, Place }
 import ./positions { Positions }
 import ./protocol { Change, Linking, Query, Step, Target }
 import ./refusal { Refusal }
@@ -60,8 +60,9 @@ pub spec fn Workspace.allows_step(self, query: Query, found: RecordId?) -> Bool 
     :find(:search(name, search)) => {
       index = @database.chains.find_where(each => each.definition.name == name) else return true
       position = @positions.in_chains.get(index) else return true
+      place: Place = if search.begins_at_end { :at_owner } else { position.place }
       if search.criteria(@database, index) returns criteria {
-        criteria.is_answer(@database, search.start(position), found)
+        criteria.is_answer(@database, ChainPosition { owner: position.owner, place }, found)
       }
     }
     else => true
