@@ -1,7 +1,7 @@
 # Notes
 
 ## Open questions
-There are none.
+- What should CLEAR do when a record of that type owns a mandatory member? The ticket has it erase every record of the type and none of another, which would leave that member without an owner, against rule 2. So it's refused with `ERR mandatory`, and the members have to be cleared first. If records of two types own each other as mandatory members, neither type can be cleared until ERASE PERMANENT has taken those.
 
 ## Rules that must always hold
 1. Walking a chain backward gives exactly the reverse of walking it forward.
@@ -15,6 +15,8 @@ There are none.
 9. A search finds exactly the member that I'd reach by taking plain steps and comparing each one myself.
 10. Where duplicates aren't allowed, no two members of one owner ever have the same sort key.
 11. A sorted chain is always in the order of its members' whole keys.
+12. When CLEAR replies OK, no record of that type is left, and every record of another type is still there, with the same values.
+13. Rolling back a CLEAR brings back every record, in its old place in each chain.
 
 ## Other rules
 - The dialect is CODASYL's, without its status numbers. The data is in memory, and each start is clean.
@@ -37,11 +39,12 @@ There are none.
 - SHIFTED lines show the net effect since the session's last command. `ERR busy` and the reply to a line that can't be parsed have none, so they come with the next reply.
 - A newer savepoint hides an older one of the same name. COMMIT with no savepoint does nothing, and ROLLBACK with none is refused unless the session is stopped.
 - A line that's wrong whatever the database holds, such as one that names a field twice, counts as one that can't be parsed. So in a stopped session it gets its own refusal, and not `ERR no_transaction`.
+- A CLEAR whose type isn't a valid name gets `ERR bad_name`, as an ERASE does.
 - A text can't have a tab or another ASCII control character.
-- A change also waits its turn behind another session's ERASE, so one that takes over five seconds gets others `ERR busy`.
+- A change also waits its turn behind another session's ERASE or CLEAR, so one that takes over five seconds gets others `ERR busy`.
 - A blank line gets no reply. A line that's too long gets `ERR limit`, and closes the connection.
-- Once data fills 70% of the memory limit (`STET_MEMORY`), commands that may add to it get `ERR full`. Those are SAVEPOINT, every change in a transaction, and every other change but ERASE and DISCONNECT. Under 64 MB that's at 75% less 3 MB, if that comes sooner, to leave room to run a command. Erased records take memory until their ERASE is committed.
-- An ERASE needs memory for all that it takes, and a MODIFY for a copy of its record, so a very large one can get `ERR full` before the server is full. Smaller ones still work.
+- Once data fills 70% of the memory limit (`STET_MEMORY`), commands that may add to it get `ERR full`. Those are SAVEPOINT, every change in a transaction, and every other change but ERASE, CLEAR and DISCONNECT. Under 64 MB that's at 75% less 3 MB, if that comes sooner, to leave room to run a command. Erased records take memory until their ERASE or CLEAR is committed.
+- An ERASE or a CLEAR needs memory for all that it takes, and a MODIFY for a copy of its record, so a very large one can get `ERR full` before the server is full. Smaller ones still work.
 - A sorted chain keeps a copy of each member's sort key, and that of a member that has left for as long as any position is at its gap. A STORE, MODIFY, CONNECT or RECONNECT gets `ERR full` if the keys of several fields that it may make would fill the server.
 - A full server still sends every reply whole, however large, so a command that only reads never gets `ERR full`.
 - The memory limit also limits connections, to about two for each MB. The next one gets `ERR limit`.
