@@ -107,6 +107,11 @@ pub fn Chain.has_members(self, owner: RecordId) -> Bool {
   @links.step(ChainPosition { owner, place: :at_owner }, :forward) is not none
 }
 
+// Whether any record of this type owns a mandatory member here.
+pub fn Chain.needs_owners_of(self, type_index: TypeIndex) -> Bool {
+  type_index == @owner_type and @definition.retention is :mandatory and not @links.is_empty()
+}
+
 pub proof fn keys_are_in_order(chain: Chain, owner: RecordId, i: Size, j: Size) {
   spec list = chain.links.members(owner)
 

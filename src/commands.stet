@@ -108,6 +108,13 @@ pub fn Workspace.change(edit self, change: Change) -> Body {
       @advance_to(later)
       replies.erased(count)
     }
+    :clear(type_name) => {
+      type_index = @database.type_named(type_name)
+      var later = copy @database
+      count = later.clear(type_index)
+      @advance_to(later)
+      replies.erased(count)
+    }
     :link(linking, type_name, chain_name) => {
       @link(linking, @database.type_named(type_name), @database.chain_named(chain_name))
       replies.ok()
@@ -201,7 +208,8 @@ pub fn Workspace.new_keys_size(self, change: Change) -> Int {
       chain = @database.chains[@database.chain_named(chain_name)]
       key_size(chain, @database.record(@record_at(@positions.in_types.get(chain.member_type))).row)
     }
-    :link(:disconnect, _, _) | :erase(_, _) | :define_record_type(_) | :define_chain_type(_) => 0
+    :link(:disconnect, _, _) | :erase(_, _) | :clear(_) => 0
+    :define_record_type(_) | :define_chain_type(_) => 0
   }
 }
 

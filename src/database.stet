@@ -176,6 +176,16 @@ pub fn Database.end_of_type(self, type_index: TypeIndex, direction: Direction) -
   @neighbor_in_type(RecordId { type_index, number }, direction)
 }
 
+fn Database.ids_of_type(self, type_index: TypeIndex) -> Set<RecordId> {
+  var ids = Set<RecordId>(), next = @end_of_type(type_index, :forward)
+  while next is some(id) {
+    ids.add(id)
+    next = @neighbor_in_type(id, :forward)
+  }
+
+  ids
+}
+
 // ## Keys
 
 // The value in a record's KEY field, if the record exists and its type has a key.
@@ -438,7 +448,18 @@ pub fn Database.erase(edit self, root: RecordId, reach: Reach) -> Size {
 
   if reach is :alone and @chains.any(chain => chain.has_members(root)) { fail Refusal.has_members }
 
-  doomed = cascade.doomed_with(@chains, root, reach)
+  @erase_all(cascade.doomed_with(@chains, root, reach))
+}
+
+// Erases every record of a type, and returns how many there were. Their optional members are
+// disconnected.
+pub fn Database.clear(edit self, type_index: TypeIndex) -> Size {
+  if @chains.any(chain => chain.needs_owners_of(type_index)) { fail Refusal.mandatory }
+
+  @erase_all(@ids_of_type(type_index))
+}
+
+fn Database.erase_all(edit self, doomed: Set<RecordId>) -> Size {
   forget_in_all(edit @chains, doomed)
   remove_records(edit @records, edit @by_key, @record_types, doomed)
   @record_count -= doomed.size

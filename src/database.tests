@@ -22,3 +22,13 @@ test "an erase makes room under the limit on records, for each record that it ta
     expect database.erase(bin, :all) == 2
   }
 }
+
+test "a clear makes room under the limit on records, for each record that it takes" {
+  var database = Database { record_count: max_records - 2 }
+  database.define_record_type(RecordType { name: "BIN", fields: [], key: none })
+  for _ in 0..2 {
+    for _ in 0..2 { _ = database.store(0, [], Map()) }
+    expect database.store(0, [], Map()) fails :limit
+    expect database.clear(0) == 2
+  }
+}

@@ -92,6 +92,8 @@ pub fn Links.owner_of(self, member: RecordId) -> RecordId? {
   @by_member.get(member)?.owner
 }
 
+pub fn Links.is_empty(self) -> Bool { @by_member.is_empty() }
+
 fn Links.link(self, member: RecordId) -> Link {
   @by_member.get(member) else panic("the record is a member of this chain")
 }

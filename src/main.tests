@@ -544,6 +544,109 @@ test "a SAVEPOINT that isn't UTF-8 stops the session too" {
   })
 }
 
+// ## CLEAR
+
+// REP#1 has CUSTOMER#2, with ORDER#4 and ORDER#3, and CUSTOMER#5, with ORDER#6. The session "a" is
+// on ORDER#6.
+fn set_up_sales() {
+  commands = """
+    DEFINE RECORD rep name:TEXT
+    DEFINE RECORD customer no:NUMBER KEY no
+    DEFINE RECORD order no:NUMBER KEY no
+    DEFINE CHAIN accounts OWNER rep MEMBER customer OPTIONAL AUTOMATIC ORDER LAST
+    DEFINE CHAIN orders OWNER customer MEMBER order MANDATORY AUTOMATIC ORDER ASCENDING no DUPLICATES NOT ALLOWED
+    STORE rep name="Kim"
+    STORE customer no=1
+    STORE order no=20
+    STORE order no=10
+    STORE customer no=2
+    STORE order no=30
+    """
+  expect send("a", commands).ends_with("OK ORDER#6")
+}
+
+test "a CLEAR in a transaction is hidden from others, and a rollback puts every record back" {
+  with_server(() => {
+    set_up_sales()
+    positions = send("a", "POSITIONS")
+    expect send("a", "SAVEPOINT s\nCLEAR order\nCLEAR customer") == "OK\nOK 3\nOK 2"
+    expect send("b", "FIND KEY order 10") == "OK ORDER#4 NO=10"
+    expect send("a", "ROLLBACK") == "OK"
+    expect send("a", "POSITIONS") == positions
+    play(
+      "a",
+      """
+        FIND ID REP#1              => OK REP#1
+        FIND NEXT WITHIN accounts  => OK CUSTOMER#2
+        FIND NEXT WITHIN accounts  => OK CUSTOMER#5
+        FIND NEXT WITHIN accounts  => ERR end
+        FIND ID CUSTOMER#2         => OK CUSTOMER#2
+        FIND NEXT WITHIN orders    => OK ORDER#4
+        FIND NEXT WITHIN orders    => OK ORDER#3
+        FIND NEXT WITHIN orders    => ERR end
+        """,
+    )
+  })
+}
+
+test "CLEAR needs no position, and leaves another session at a gap" {
+  with_server(() => {
+    set_up_sales()
+    play("a", "FIND ID ORDER#4 => OK ORDER#4")
+    expect send("b", "CLEAR order\nPOSITIONS") == "OK 3\nOK"
+    play(
+      "a",
+      """
+        GET                       => ERR erased
+        FIND NEXT WITHIN orders   => ERR end
+        FIND OWNER WITHIN orders  => OK CUSTOMER#2
+        """,
+    )
+  })
+}
+
+test "a bad CLEAR is refused, and so is one in a stopped session" {
+  with_server(() => {
+    set_up_sales()
+    play(
+      "a",
+      """
+        CLEAR            => ERR syntax
+        CLEAR order now  => ERR syntax
+        CLEAR invoice    => ERR no_such_type
+        CLEAR 9          => ERR bad_name
+        SAVEPOINT 1      => ERR bad_name
+        CLEAR order      => ERR no_transaction
+        ROLLBACK
+        CLEAR order      => OK 3
+        """,
+    )
+  })
+}
+
+test "CLEAR waits its turn, and takes what was committed meanwhile" {
+  with_server(() => {
+    set_up_sales()
+    expect send("a", "SAVEPOINT s\nSTORE order no=40") == "OK\nOK ORDER#7"
+    expect write_bytes("b", "CLEAR order\n", 6s).bytes().starts_with("ERR busy ")
+    expect send("b", "CLEAR order") == ""
+    expect send("a", "COMMIT") == "OK"
+    expect receive("b") == "OK 4"
+  })
+}
+
+test "when one session clears the owners as another stores a member, just one succeeds" {
+  with_server(() => {
+    simulate(only: [], () => {
+      set_up_sales()
+      expect send("a", "CLEAR order") == "OK 3"
+      (clear, store) = tasks.all(() => send("b", "CLEAR customer"), () => send("a", "STORE order"))
+      expect (clear == "OK 2" and store.starts_with("ERR no_position "))
+        or (store == "OK ORDER#7" and clear.starts_with("ERR mandatory "))
+    })
+  })
+}
+
 // ## Against the model
 
 // Gives the server and the model the same request. Of a refusal, only its code is compared.

@@ -32,6 +32,7 @@ pub type Change =
   | store(type_name: Name, List<Assignment>)
   | modify(type_name: Name, List<Assignment>)
   | erase(type_name: Name, Reach)
+  | clear(type_name: Name)
   | link(Linking, type_name: Name, chain_name: Name)
 
 pub type Linking = connect | disconnect | reconnect
@@ -59,7 +60,7 @@ pub fn parse(line: [u8]) -> Command {
 }
 
 const verbs: List<Text> = [
-  "DEFINE", "SCHEMA", "STORE", "FIND", "GET", "MODIFY", "ERASE", "CONNECT", "DISCONNECT",
+  "DEFINE", "SCHEMA", "STORE", "FIND", "GET", "MODIFY", "ERASE", "CLEAR", "CONNECT", "DISCONNECT",
   "RECONNECT", "SAVEPOINT", "ROLLBACK", "RELEASE", "COMMIT", "POSITIONS", "TRACE",
 ]
 
@@ -128,6 +129,7 @@ fn parse_change(words: [Text]) -> Change {
     ["ERASE", type_name, "PERMANENT"] => :erase(parse_name(type_name), :permanent)
     ["ERASE", type_name, "SELECTIVE"] => :erase(parse_name(type_name), :selective)
     ["ERASE", type_name, "ALL"] => :erase(parse_name(type_name), :all)
+    ["CLEAR", type_name] => :clear(parse_name(type_name))
     ["CONNECT", member, "TO", chain] => :link(:connect, parse_name(member), parse_name(chain))
     ["DISCONNECT", member, "FROM", chain] =>
       :link(:disconnect, parse_name(member), parse_name(chain))

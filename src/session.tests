@@ -670,6 +670,105 @@ test "a bad search is refused before a missing position is" {
   }
 }
 
+// ## CLEAR
+
+// REP#1 has CUSTOMER#2, with ORDER#4 and ORDER#3, and CUSTOMER#5, with ORDER#6.
+fn sales() -> Session {
+  var session = Session.new()
+  session.play("""
+    DEFINE RECORD rep name:TEXT
+    DEFINE RECORD customer no:NUMBER KEY no
+    DEFINE RECORD order no:NUMBER KEY no
+    DEFINE CHAIN accounts OWNER rep MEMBER customer OPTIONAL AUTOMATIC ORDER LAST
+    DEFINE CHAIN orders OWNER customer MEMBER order MANDATORY AUTOMATIC ORDER ASCENDING no DUPLICATES NOT ALLOWED
+    STORE rep name="Kim"  => OK REP#1
+    STORE customer no=1   => OK CUSTOMER#2
+    STORE order no=20     => OK ORDER#3
+    STORE order no=10     => OK ORDER#4
+    STORE customer no=2   => OK CUSTOMER#5
+    STORE order no=30     => OK ORDER#6
+    """)
+  session
+}
+
+test "CLEAR erases every record of a type, and frees their keys but not their numbers" {
+  var session = sales()
+  session.play("""
+    CLEAR order               => OK 3
+    CLEAR order               => OK 0
+    FIND FIRST order          => ERR end
+    FIND KEY order 10         => ERR not_found
+    FIND KEY customer 1       => OK CUSTOMER#2 NO=1
+    FIND FIRST WITHIN orders  => ERR end
+    STORE order no=10         => OK ORDER#7
+    """)
+}
+
+test "the trace shows the positions that CLEAR moved" {
+  var session = sales()
+  session.play("TRACE ON")
+  expect session.send("CLEAR order").lines() == [
+    "MOVED SESSION ORDER#6 -> ORDER#6/ERASED",
+    "MOVED RECORD ORDER ORDER#6 -> ORDER#6/ERASED",
+    "MOVED CHAIN ORDERS CUSTOMER#5/ORDER#6 -> CUSTOMER#5/GAP",
+    "OK 3",
+  ]
+}
+
+test "CLEAR disconnects optional members, which keep their own members" {
+  var session = sales()
+  session.play("""
+    CLEAR rep                     => OK 1
+    GET                           => OK ORDER#6 NO=30
+    FIND FIRST WITHIN accounts    => ERR no_position
+    STORE rep name="Lee"          => OK REP#7
+    FIND KEY customer 1           => OK CUSTOMER#2 NO=1
+    CONNECT customer TO accounts  => OK
+    FIND FIRST WITHIN orders      => OK ORDER#4 NO=10
+    """)
+}
+
+test "CLEAR is refused while any record of the type owns a mandatory member" {
+  var session = sales()
+  session.play("""
+    ERASE order          => OK 1
+    TRACE ON
+    CLEAR customer       => ERR mandatory
+    TRACE OFF
+    FIND KEY customer 2  => OK CUSTOMER#5 NO=2
+    """)
+  expect session.members("orders", "CUSTOMER#2") == [4, 3]
+  session.play("""
+    CLEAR order     => OK 2
+    CLEAR customer  => OK 2
+    """)
+}
+
+test "a mandatory, manual record stands in the way of CLEAR only once it's connected" {
+  var session = shop("MANDATORY MANUAL ORDER LAST")
+  session.play("""
+    STORE CUSTOMER           => OK CUSTOMER#1
+    STORE ORDER              => OK ORDER#2
+    CLEAR CUSTOMER           => OK 1
+    STORE CUSTOMER           => OK CUSTOMER#3
+    CONNECT ORDER TO ORDERS  => OK
+    CLEAR CUSTOMER           => ERR mandatory
+    """)
+}
+
+test "records that are each other's mandatory members have to be erased, and not cleared" {
+  var session = shop("MANDATORY AUTOMATIC ORDER LAST")
+  session.play("""
+    DEFINE CHAIN PAYERS OWNER ORDER MEMBER CUSTOMER MANDATORY MANUAL ORDER LAST
+    STORE CUSTOMER              => OK CUSTOMER#1
+    STORE ORDER                 => OK ORDER#2
+    CONNECT CUSTOMER TO PAYERS  => OK
+    CLEAR CUSTOMER              => ERR mandatory
+    CLEAR ORDER                 => ERR mandatory
+    ERASE CUSTOMER PERMANENT    => OK 2
+    """)
+}
+
 // ## Against the model
 
 // A session and a model that have the same random definitions.

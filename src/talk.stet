@@ -129,6 +129,7 @@ fn is_full(more: Int) -> Bool {
 fn run(edit current: Session, command: Command) -> Reply {
   is_heavy = match command {
     :change(:erase(_, reach)) => reach is not :alone
+    :change(:clear(_)) => true
     :change(:modify(_, _)) => current.workspace.current_text_size() > large_record_size
     else => false
   }
@@ -159,7 +160,8 @@ fn run_on_copy(take draft: Session, command: Command) -> (Session, Reply) {
 // In a transaction even a removal does, since a savepoint keeps what it removes.
 fn adds_data(command: Command, is_in_transaction: Bool) -> Bool {
   match command {
-    :change(change) => is_in_transaction or change is not :erase(_, _) | :link(:disconnect, _, _)
+    :change(change) =>
+      is_in_transaction or change is not :erase(_, _) | :clear(_) | :link(:disconnect, _, _)
     :control(control) => control is :savepoint(_)
     :query(_) | :positions | :trace(_) => false
   }
