@@ -84,7 +84,7 @@ pub fn step(edit rng: Rng, now: Model, near: Int?) -> Step {
   kind = if rng.below(3) == 0 { 1 } else { rng.below(kinds) }
   own_kind = if rng.below(5) > 0 and near is some(id) { now.kind_of(id) } else { kind }
   word = pick(edit rng, ["FIRST", "LAST", "NEXT", "NEXT", "NEXT", "PRIOR", "PRIOR", "CURRENT"])
-  match rng.below(115) {
+  match rng.below(116) {
     0..=23 => :store(kind, values(edit rng))
     24..=31 => :modify(own_kind, values(edit rng))
     32..=41 => :erase(own_kind, pick(edit rng, ["", "", "PERMANENT", "SELECTIVE", "ALL"]))
@@ -100,6 +100,7 @@ pub fn step(edit rng: Rng, now: Model, near: Int?) -> Step {
     88..=91 => :link("DISCONNECT", chain)
     92..=97 => :link("RECONNECT", chain)
     100..=114 => search(edit rng, now, chain)
+    115 => :clear(kind)
     98 if kinds < 4 => define_record(edit rng)
     else => define_chain(edit rng, rng.below(kinds), kind)
   }
@@ -115,6 +116,7 @@ pub fn crowded_schema(edit rng: Rng) -> List<Step> {
 
 pub fn crowded_step(edit rng: Rng, now: Model, near: Int?) -> Step {
   if near is none { return :find_in_type("FIRST", 0) }
+  if rng.below(100) == 0 { return :clear(1) }
   match rng.below(25) {
     0..=3 => :store(1, values(edit rng))
     4..=8 => :erase(1, "")
@@ -158,6 +160,7 @@ pub fn line(now: Model, next: Step) -> Text {
     :store(kind, given) => "STORE T{kind} {assignments(given)}"
     :modify(kind, given) => "MODIFY T{kind} {assignments(given)}"
     :erase(kind, reach) => "ERASE T{kind} {reach}"
+    :clear(kind) => "CLEAR T{kind}"
     :get => "GET"
     :find_key(kind, by, wanted) => "FIND KEY T{kind} {model.literal(by, wanted)}"
     :find_in_type(word, kind) => "FIND {word} T{kind}"

@@ -37,6 +37,7 @@ pub type Step =
   | store(kind: Int, Values)
   | modify(kind: Int, Values)
   | erase(kind: Int, reach: Text)
+  | clear(kind: Int)
   | get
   | find_key(kind: Int, Field, Int)
   | find_in_type(word: Text, kind: Int)
@@ -123,6 +124,7 @@ fn Model.attempt(edit self, user: Int, step: Step) -> Text {
       "OK"
     }
     :erase(kind, reach) => "OK {@erase(@current_as(user, kind), reach)}"
+    :clear(kind) => "OK {@clear(kind)}"
     :get => @shown(@live(@users[user].current))
     :find_key(kind, by, wanted) => {
       if @kinds[kind].key is none { fail refused("no_key") }
@@ -426,6 +428,21 @@ fn Model.erase(edit self, root: Int, reach: Str) -> Int {
     gone.push(id)
   }
 
+  @remove(gone)
+}
+
+fn Model.clear(edit self, kind: Int) -> Int {
+  gone = @ids(kind)
+  for chain, rules in @rules {
+    if rules.is_mandatory and gone.any(id => not @list(chain, id).is_empty()) {
+      fail refused("mandatory")
+    }
+  }
+
+  @remove(gone)
+}
+
+fn Model.remove(edit self, gone: [Int]) -> Int {
   for id in gone {
     @records[id - 1].is_erased = true
     for chain in 0..@rules.size {
