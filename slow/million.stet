@@ -1,4 +1,4 @@
-// Fills the server to its limit of a million records. This takes about two minutes.
+// Fills the server to its limit of a million records. This takes about three minutes.
 import ../test/driver
 
 fn main() {
@@ -6,5 +6,7 @@ fn main() {
     client = driver.connect()
     driver.check_long_chain(client, 999_999)
     driver.check(client, "STORE BIN", "ERR limit ")
+    driver.check(client, "CLEAR PART", "OK 999999")
+    driver.check(client, "STORE BIN", "OK")
   })
 }

@@ -14,6 +14,8 @@ fn main() {
   with_server("32M", savepoints_are_refused_when_they_dont_fit)
   with_server("32M", savepoint_on_a_full_server_stops_the_session)
   with_server("32M", cascade_is_refused_when_it_doesnt_fit)
+  with_server("32M", full_server_accepts_a_clear_that_fits)
+  with_server("32M", clear_is_refused_when_it_doesnt_fit)
   with_server("32M", transaction_survives_any_flood_of_changes)
   for way in Leaving.all {
     with_server("64M", () => many_sessions_get_the_gaps_of_a_long_text(way))
@@ -156,6 +158,7 @@ fn savepoint_on_a_full_server_stops_the_session() {
   for command in [
     "ERASE PAGE",
     "ERASE PAGE ALL",
+    "CLEAR PAGE",
     "DISCONNECT PAGE FROM C",
     "STORE PAGE",
     "SAVEPOINT S",
@@ -178,6 +181,24 @@ fn cascade_is_refused_when_it_doesnt_fit() {
   check(client, "FIND NEXT WITHIN C", "OK PAGE#2")
 }
 
+fn full_server_accepts_a_clear_that_fits() {
+  client = connect()
+  store = "STORE PAGE T={long_text}"
+  check(client, "DEFINE RECORD PAGE T:TEXT", "OK")
+  stored = driver.pipeline(client, 10_000, _ => store).count(reply => reply.starts_with("OK"))
+  check(client, store, "ERR full ")
+  check(client, "CLEAR PAGE", "OK {stored}")
+  store_long_pages(client)
+}
+
+fn clear_is_refused_when_it_doesnt_fit() {
+  client = connect()
+  _ = fill_book(client)
+  check(client, "FIND FIRST BOOK", "OK")
+  check(client, "CLEAR PAGE", "ERR full ")
+  check(client, "FIND NEXT WITHIN C", "OK PAGE#2")
+}
+
 // Each flood is a FIND and a change, which are sent over and over on a server that's nearly full.
 const floods: List<(Text, Text)> = [
   ("FIND NEXT PAGE", "ERASE PAGE"),
@@ -188,6 +209,8 @@ const floods: List<(Text, Text)> = [
   ("FIND FIRST BOOK", "ERASE BOOK PERMANENT"),
   ("FIND FIRST BOOK", "ERASE BOOK SELECTIVE"),
   ("FIND FIRST BOOK", "ERASE BOOK ALL"),
+  ("FIND FIRST BOOK", "CLEAR BOOK"),
+  ("FIND FIRST BOOK", "CLEAR PAGE"),
 ]
 
 fn transaction_survives_any_flood_of_changes() {

@@ -1,0 +1,65 @@
+// A large CLEAR takes about as long as an ERASE of as many records, and others can read meanwhile.
+import net
+import ./driver { check, connect, pipeline, receive, send, time_of, with_server }
+
+const order_count = 100_003
+
+fn main() {
+  with_server("1G", () => {
+    (client, reader) = (connect(), connect())
+    store_orders(client)
+
+    check(client, "SAVEPOINT s", "OK")
+    erase = time_of(() => check(client, "ERASE customer ALL", "OK {order_count - 1}"))
+    check(client, "ROLLBACK", "OK")
+
+    var read_count = 0
+    clear = time_of(() => {
+      send(client, "CLEAR order")
+      read_count = reads_until_cleared(reader)
+      if receive(client, 1) != ["OK {order_count}"] { panic("CLEAR missed some orders") }
+    })
+
+    if clear >= 10s or clear > erase * 3 { panic("CLEAR took {clear}, and ERASE took {erase}") }
+    if read_count < 100 {
+      panic("another session got only {read_count} replies meanwhile")
+    }
+  })
+}
+
+// All but two are CUSTOMER#5's, which is left current.
+fn store_orders(client: net.Conn) {
+  for command in [
+    "DEFINE RECORD rep name:TEXT",
+    "DEFINE RECORD customer no:NUMBER KEY no",
+    "DEFINE RECORD order no:NUMBER KEY no",
+    "DEFINE CHAIN accounts OWNER rep MEMBER customer OPTIONAL AUTOMATIC ORDER LAST",
+    "DEFINE CHAIN orders OWNER customer MEMBER order MANDATORY AUTOMATIC"
+      + " ORDER ASCENDING no DUPLICATES NOT ALLOWED",
+    "STORE rep name=\"Kim\"",
+    "STORE customer no=1",
+    "STORE order no=20",
+    "STORE order no=10",
+    "STORE customer no=2",
+    "STORE order no=30",
+  ] {
+    check(client, command, "OK")
+  }
+
+  replies = pipeline(client, order_count - 3, i => "STORE order no={100 + i}")
+  if not replies.all(reply => reply.starts_with("OK")) { panic("an order was refused") }
+  check(client, "FIND KEY customer 2", "OK CUSTOMER#5 ")
+}
+
+// The first order is the first to go, so this would notice a CLEAR that showed when half done.
+fn reads_until_cleared(reader: net.Conn) -> Int {
+  var count = 0
+  start = Clock.monotonic()
+  while driver.ask(reader, "FIND ID ORDER#3") == "OK ORDER#3 NO=20" {
+    count += 1
+    if Clock.monotonic() - start >= 10s { panic("the orders are still there") }
+  }
+
+  check(reader, "FIND FIRST order", "ERR end ")
+  count
+}
