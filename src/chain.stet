@@ -416,10 +416,18 @@ pub spec fn Chain.has_forgotten(self, before: Chain, erased: Set<RecordId>) -> B
   }
 }
 
+// Whether each owner that's left has the same members in the same order, if no member was erased.
+pub spec fn Chain.keeps_chains_of(self, before: Chain, erased: Set<RecordId>) -> Bool {
+  (any id in erased { id.type_index == before.member_type }) or every owner: RecordId {
+    erased.has(owner) or @links.members(owner) == before.links.members(owner)
+  }
+}
+
 // Removes every link that has one of these records at either end.
 pub fn Chain.forget(edit self, erased: Set<RecordId>) {
   claim @has_forgotten(old self, erased) and @keeps_keys_of_members(old self)
   claim every owner: RecordId { erased.has(owner) or @has_gaps_of(old self, owner) }
+  claim @keeps_chains_of(old self, erased)
 
   for id in erased {
     invariant every member: RecordId {
@@ -449,9 +457,12 @@ fn Chain.leave_all(edit self, erased: Set<RecordId>) {
 
   claim every owner: RecordId { @has_gaps_of(old self, owner) }
   claim @keeps_keys_of_members(old self)
+  spec takes_members = any id in erased { id.type_index == (old self).member_type }
+  claim takes_members or identical(@links, old @links)
 
   for id in erased {
     invariant @accounts_for(old self) and @keeps_keys_of_members(old self)
+    invariant takes_members or identical(@links, old @links)
 
     if id.type_index == @member_type { @leave(id) }
   }

@@ -70,10 +70,14 @@ pub spec fn Workspace.allows_step(self, query: Query, found: RecordId?) -> Bool 
 }
 
 pub fn Workspace.change(edit self, change: Change) -> Body {
-  // **ERASE leaves the session at the gap, in every chain type,** however many neighbors go too.
-  claim if succeeds and change is :erase(_, _) {
+  // **ERASE and CLEAR leave the session at the gap, in every chain type,** however many neighbors
+  // go too.
+  claim if succeeds and change is :erase(_, _) | :clear(_) {
     @keeps_places_of(old self) and @database.has_gaps_of(old @database)
   }
+
+  claim if succeeds and change is :erase(_, _) { @is_on_erased_record() }
+  claim if change is :clear(name) { (old self).allows_clear(name, succeeds, @database) }
 
   match change {
     :define_record_type(definition) => {
@@ -122,13 +126,23 @@ pub fn Workspace.change(edit self, change: Change) -> Body {
   }
 }
 
-// Whether the positions are where they should be, after an ERASE of the record that `before` was
-// on.
+// Whether CLEAR should be accepted, and if it is, whether it should leave `after`.
+pub spec fn Workspace.allows_clear(self, name: Name, is_accepted: Bool, after: Database) -> Bool {
+  type_index =
+    @database.record_types.find_where(each => each.name == name) else return not is_accepted
+  is_accepted == not @database.has_mandatory_owner_in(type_index)
+    and if is_accepted { after.is_cleared_from(@database, type_index) }
+}
+
+pub spec fn Workspace.is_on_erased_record(self) -> Bool {
+  @positions.session is some(id) and not @database.exists(id)
+}
+
+// Whether the positions are where they should be, after some of the records of `before` were
+// erased.
 pub spec fn Workspace.keeps_places_of(self, before: Workspace) -> Bool {
   spec chains = @database.chains
-  before.positions.session is some(erased)
-    and not @database.exists(erased)
-    and @positions.session == erased
+  @positions.session == before.positions.session
     and identical(@positions.in_types, before.positions.in_types)
     and chains.size == before.database.chains.size
     and every i in 0..chains.size {

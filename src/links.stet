@@ -92,7 +92,11 @@ pub fn Links.owner_of(self, member: RecordId) -> RecordId? {
   @by_member.get(member)?.owner
 }
 
-pub fn Links.is_empty(self) -> Bool { @by_member.is_empty() }
+pub fn Links.is_empty(self) -> Bool {
+  claim result == every member: RecordId { @owner(member) is none }
+
+  @by_member.is_empty()
+}
 
 fn Links.link(self, member: RecordId) -> Link {
   @by_member.get(member) else panic("the record is a member of this chain")

@@ -127,8 +127,16 @@ pub fn Session.run(edit self, command: Command) -> Reply {
     succeeds and identical(@workspace, (old @savepoints)[0].workspace.value)
   }
 
-  // ERASE leaves each position at its gap, and keeps the gaps for other sessions.
-  claim if succeeds and command is :change(:erase(_, _)) {
+  // **CLEAR erases every record of its type, and no other.** It's refused only if that would leave
+  // a mandatory member without an owner, or there's no such type.
+  claim if not old @is_stopped and command is :change(:clear(name)) {
+    (old @workspace).allows_clear(name, succeeds, @workspace.database)
+  }
+
+  claim if succeeds and command is :change(:erase(_, _)) { @workspace.is_on_erased_record() }
+
+  // ERASE and CLEAR leave each position at its gap, and keep the gaps for other sessions.
+  claim if succeeds and command is :change(:erase(_, _) | :clear(_)) {
     @workspace.keeps_places_of(old @workspace)
       and @workspace.database.has_gaps_of(old @workspace.database)
   }

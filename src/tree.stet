@@ -37,7 +37,11 @@ pub fn Tree.new<K: Ordered + Copy + Owned, V: Copy + Owned>() -> Tree<K, V> {
 
 // ## Reading
 
-pub fn Tree.is_empty(self) -> Bool { @root is none }
+pub fn Tree.is_empty(self) -> Bool {
+  claim result == every key: K { @at(key) is none }
+
+  @root is none
+}
 
 // The entry is shared with the tree, so a large row isn't copied.
 pub fn Tree.entry(self, key: K) -> Frozen<Entry<K, V>>? {
