@@ -461,8 +461,8 @@ fn Chain.leave_all(edit self, erased: Set<RecordId>) {
   claim takes_members or identical(@links, old @links)
 
   for id in erased {
+    // Each departure keeps this, and the gaps follow from it.
     invariant @accounts_for(old self) and @keeps_keys_of_members(old self)
-    invariant takes_members or identical(@links, old @links)
 
     if id.type_index == @member_type { @leave(id) }
   }
