@@ -115,11 +115,34 @@ A search on the first one or more sort fields uses an index, so it's quick howev
 | `ERASE type PERMANENT` | Also erases its mandatory members, and theirs in turn, and disconnects optional ones |
 | `ERASE type SELECTIVE` | Also erases optional members that would be left in no chain |
 | `ERASE type ALL` | Erases all of its members, and theirs in turn |
+| `CLEAR type` | Erases every record of that type and no other, as described below |
 | `CONNECT type TO chain` | Adds that type's current record to the current chain |
 | `DISCONNECT type FROM chain` | Takes it out |
 | `RECONNECT type WITHIN chain` | Moves it to the current chain. Find the member first, and then its new owner |
 
 When a chain's current member is erased or disconnected, the position becomes the *gap* that it left. NEXT and PRIOR go to the members that were on either side at that moment, whichever session made the change, and `ORDER NEXT` or `ORDER PRIOR` fills the gap. When the owner is erased, the chain type has no position.
+
+### Clearing a record type
+`CLEAR type` erases every record of that type, and replies with their number, which is `OK 0` if there are none. It needs no position, and makes nothing current. Every session's positions end up as they do after ERASE. The type and its chain types stay defined. The erased records' keys are free again, but their numbers aren't used again.
+
+Records of other types keep their values, and their places under the owners that are left. Optional members of the erased records are disconnected. A mandatory member can't be, so clear the members' type before the owners':
+
+    > CLEAR customer
+    ERR mandatory that would leave a mandatory member without an owner
+    > CLEAR order
+    OK 2
+    > CLEAR customer
+    OK 1
+
+| Refusal | When |
+|-|-|
+| `ERR mandatory` | Some record of that type owns a mandatory member. If records of two types own each other that way, use ERASE PERMANENT |
+| `ERR no_such_type`, `ERR bad_name` | There's no such type, or the word isn't a valid name |
+| `ERR syntax` | The type is missing, or a word follows it |
+| `ERR no_transaction`, `ERR busy` | The session is stopped, or has waited five seconds for its turn, as with any change |
+| `ERR full` | The server is full and the session is in a transaction, or there isn't enough memory to erase so many records at once. Like an ERASE, it needs some for each record until it's committed |
+
+It takes about as long as one ERASE of as many records, which is a few seconds for 100,000. Other sessions can read meanwhile.
 
 ### Savepoints and other sessions
     SAVEPOINT name     ROLLBACK TO name     RELEASE name     ROLLBACK     COMMIT
@@ -144,8 +167,9 @@ These are proved, for every schema and all data:
 | Stepping backward from an owner gives exactly the reverse of stepping forward, and both meet all of its members. FIND NEXT and FIND PRIOR take those steps. | |
 | Every member's owner exists. In a mandatory, automatic chain type, every record of the member type has an owner. A mandatory member that has an owner has one until it's erased, unless a rollback undoes its CONNECT. | |
 | ERASE takes no other record unless it erases one of that record's owners too. | Which optional members it takes is only tested. |
-| In each chain type, ERASE moves a position on an erased member to the gap between the nearest members that are left, however many neighbors a cascade takes. It widens an earlier gap in the same way, clears a position whose owner it erases, and moves no other. | The gaps that DISCONNECT, RECONNECT and MODIFY leave are only tested. |
-| When an ERASE is committed by itself, the chain positions that other sessions have left with the server go to their gaps in the same way. | That each connection leaves its positions there and fetches them again is only tested, and so is what a transaction of several changes does to them. |
+| After CLEAR, no record of that type is left. Every record of another type has the same values, and the same place under each owner that's left. Unless the session is stopped, it's refused just when there's no such type, or a record of it owns a mandatory member. | The number in its reply is only tested, and so are `ERR busy` and `ERR full`. |
+| In each chain type, an ERASE or a CLEAR moves a position on an erased member to the gap between the nearest members that are left, however many neighbors go too. It widens an earlier gap in the same way, clears a position whose owner it erases, and moves no other. | The gaps that DISCONNECT, RECONNECT and MODIFY leave are only tested. |
+| When an ERASE or a CLEAR is committed by itself, the chain positions that other sessions have left with the server go to their gaps in the same way. | That each connection leaves its positions there and fetches them again is only tested, and so is what a transaction of several changes does to them. |
 | From a gap, FIND NEXT and FIND PRIOR go to the members on either side of it. If nothing follows it, NEXT goes to the first member that has joined past it, and never back to one before it. | |
 | By record type, FIND NEXT and FIND PRIOR go to the nearest record that was stored after or before the current one, even if that's erased. They're refused only if there's none. | |
 | FIND makes the record that it finds current of its type, and of each chain that it owns or is in, and moves no other position. | |
@@ -153,7 +177,7 @@ These are proved, for every schema and all data:
 | A sorted chain is always in the order of the whole keys that its members have now. | The order of equal keys is only tested. |
 | Where duplicates aren't allowed, no two members of one owner have the same sort key. | That a change which makes no duplicate is accepted is only tested. |
 | A search finds exactly the member that you'd reach by taking plain steps and comparing each one, from a member, an owner or a gap. If its fields and values are valid and the chain has a position, it's refused only if no member qualifies. | Which refusal a search gets is only tested. |
-| A savepoint holds the session's records and positions as they were, no later command alters it, and a rollback to it restores exactly those. | |
+| A savepoint holds the session's records and positions as they were, no later command alters it, and a rollback to it restores exactly those. So rolling back a CLEAR puts every record back in its old place in each chain. | |
 | COMMIT, RELEASE, GET, SCHEMA, POSITIONS and TRACE change no record and move none of the session's positions. FIND changes no record. | |
 | A refused command leaves the session's records and positions as they were. | |
 | A stopped session's commands change no record or definition and move no position, and it never takes a turn to write or commits. A plain ROLLBACK is always accepted and ends the stop, and no other command does. | That a refused SAVEPOINT stops the session is only tested, and so is which other commands it accepts. |
@@ -163,4 +187,4 @@ The proofs are about calls that return, and begin once a command has been parsed
 
 The rest is only tested: parsing and the wording of replies, that a valid change is accepted and has the effect it should, which record the other kinds of FIND choose, where the unsorted orders put a member, the trace, how connections share the database, and how much time and memory anything takes.
 
-Random commands on random schemas are compared with a plain model (src/model.tests). They have text and number fields, keys, sort keys of up to three fields, searches, and definitions that come after records. Three clients also send them to the whole server on a simulated network, with transactions, refused SAVEPOINTs, hang-ups and tracing, and every reply and line of trace is compared with src/model_server.tests. Other tests there have racing clients. The scripts in test/ try the built server at large sizes, with hundreds of sessions inside one commit, and with little memory, where it's given the longest sort keys, and its largest replies are compared with those of a server that has room. They also time searches in a chain of 100,000. slow/million.stet fills it to its limit.
+Random commands on random schemas are compared with a plain model (src/model.tests). They have text and number fields, keys, sort keys of up to three fields, searches, and definitions that come after records. Three clients also send them to the whole server on a simulated network, with transactions, refused SAVEPOINTs, hang-ups and tracing, and every reply and line of trace is compared with src/model_server.tests. Other tests there have racing clients. The scripts in test/ try the built server at large sizes, with hundreds of sessions inside one commit, and with little memory, where it's given the longest sort keys, and its largest replies are compared with those of a server that has room. They also time searches and a CLEAR in a chain of 100,000. slow/million.stet fills it to its limit, and clears it.
