@@ -160,31 +160,31 @@ POSITIONS lists each position that's set, as in `AT CHAIN ORDERS CUSTOMER#1/ORDE
 A million records, 250 record types, 250 chain types, 250 fields in a record, 4,000 bytes in a text, 65,536 bytes in a line, and 1,000 savepoints at a time. A connection is closed after an hour of silence.
 
 ## What's proved, and what's tested
-These are proved, for every schema and all data:
+The rules below are proved for every schema and all data, one command or one commit at a time. The code that joins commands together is only tested. That code remembers a session's positions and whether it's stopped, makes writers take turns, answers `ERR busy` and `ERR full`, and decides when to commit. So it's only tested that others see your changes once you commit and never before, and that no commit undoes another.
 
 | Proved | Where the proof stops |
 |-|-|
 | Stepping backward from an owner gives exactly the reverse of stepping forward, and both meet all of its members. FIND NEXT and FIND PRIOR take those steps. | |
 | Every member's owner exists. In a mandatory, automatic chain type, every record of the member type has an owner. A mandatory member that has an owner has one until it's erased, unless a rollback undoes its CONNECT. | |
 | ERASE takes no other record unless it erases one of that record's owners too. | Which optional members it takes is only tested. |
-| After CLEAR, no record of that type is left. Every record of another type has the same values, and the same place under each owner that's left. Unless the session is stopped, it's refused just when there's no such type, or a record of it owns a mandatory member. | The number in its reply is only tested, and so are `ERR busy` and `ERR full`. |
-| In each chain type, an ERASE or a CLEAR moves a position on an erased member to the gap between the nearest members that are left, however many neighbors go too. It widens an earlier gap in the same way, clears a position whose owner it erases, and moves no other. | The gaps that DISCONNECT, RECONNECT and MODIFY leave are only tested. |
-| When an ERASE or a CLEAR is committed by itself, the chain positions that other sessions have left with the server go to their gaps in the same way. | That each connection leaves its positions there and fetches them again is only tested, and so is what a transaction of several changes does to them. |
-| From a gap, FIND NEXT and FIND PRIOR go to the members on either side of it. If nothing follows it, NEXT goes to the first member that has joined past it, and never back to one before it. | |
+| After CLEAR, no record of that type is left. Every record of another type has the same values, and the same place under each owner that's left. Unless the server is busy or short of memory, it's refused just when there's no such type, or a record of that type owns a mandatory member. | The number in its reply is only tested. |
+| If an ERASE or a CLEAR takes a chain's current member, your position becomes the gap between the nearest members that are left. A gap that you're already at widens in the same way. If it takes the owner, you have no position in that chain type. No other position moves. | The gaps that DISCONNECT, RECONNECT and MODIFY leave are only tested. |
+| An ERASE or a CLEAR that's committed by itself moves other sessions' chain positions in the same way. | What a transaction of several changes does to them is only tested. |
+| From a gap, FIND NEXT and FIND PRIOR go to the members that were on either side of it. If none followed it, NEXT goes to the first member that has since joined past it, and never back to one before it. | In a sorted chain, "past it" depends on the sort key of the member that left. That the gap remembers that key is only tested. |
 | By record type, FIND NEXT and FIND PRIOR go to the nearest record that was stored after or before the current one, even if that's erased. They're refused only if there's none. | |
-| FIND makes the record that it finds current of its type, and of each chain that it owns or is in, and moves no other position. | |
-| No two records of a type have the same key. The lookup for FIND KEY gives the record that has that key whenever there's one, and never another. | |
+| FIND makes the record that it finds current of the session, of its type, and of each chain that it owns or is in, and moves no other position. | |
+| No two records of a type have the same key. Looking up a key gives the record that has it whenever there's one, and never another. | That FIND KEY looks up the type and value that you gave is only tested. |
 | A sorted chain is always in the order of the whole keys that its members have now. | The order of equal keys is only tested. |
 | Where duplicates aren't allowed, no two members of one owner have the same sort key. | That a change which makes no duplicate is accepted is only tested. |
 | A search finds exactly the member that you'd reach by taking plain steps and comparing each one, from a member, an owner or a gap. If its fields and values are valid and the chain has a position, it's refused only if no member qualifies. | Which refusal a search gets is only tested. |
 | A savepoint holds the session's records and positions as they were, no later command alters it, and a rollback to it restores exactly those. So rolling back a CLEAR puts every record back in its old place in each chain. | |
 | COMMIT, RELEASE, GET, SCHEMA, POSITIONS and TRACE change no record and move none of the session's positions. FIND changes no record. | |
-| A refused command leaves the session's records and positions as they were. | |
+| A refused command leaves the session's records and positions as they were. | For `ERR busy` and `ERR full` this is only tested, including when a change runs out of memory halfway. |
 | A stopped session's commands change no record or definition and move no position, and it never takes a turn to write or commits. A plain ROLLBACK is always accepted and ends the stop, and no other command does. | That a refused SAVEPOINT stops the session is only tested, and so is which other commands it accepts. |
-| A session never hands over its database while it has a savepoint, and a commit saves exactly the records and chains that it's handed. | That writers take turns, so that no commit undoes another, is only tested. |
+| A commit saves exactly the records and chains that it's given. | |
 
-The proofs are about calls that return, and begin once a command has been parsed and the session has taken in what others have committed. What they say of FIND is for a session that isn't stopped. That a position names only members of its own chain is checked on every step, and a few smaller assumptions are checked at run time too. If a check failed, only that connection would end, and nothing of its would be committed. Moving other sessions' positions is proved not to panic, short of running out of stack or memory.
+What the table says of FIND and CLEAR is for a session that isn't stopped. The proofs don't show that a command always finishes. That a position names only members of its own chain is checked on every step, and a few smaller assumptions are checked at run time too. If a check failed, only that connection would end, and nothing of its would be committed. Moving other sessions' positions is proved not to panic, short of running out of stack or memory.
 
-The rest is only tested: parsing and the wording of replies, that a valid change is accepted and has the effect it should, which record the other kinds of FIND choose, where the unsorted orders put a member, the trace, how connections share the database, and how much time and memory anything takes.
+The rest is only tested: parsing and the wording of replies, that a valid change is accepted and has the effect it should, which record the other kinds of FIND choose, where the unsorted orders put a member, the trace, and how much time and memory anything takes.
 
 Random commands on random schemas are compared with a plain model (src/model.tests). They have text and number fields, keys, sort keys of up to three fields, searches, and definitions that come after records. Three clients also send them to the whole server on a simulated network, with transactions, refused SAVEPOINTs, hang-ups and tracing, and every reply and line of trace is compared with src/model_server.tests. Other tests there have racing clients. The scripts in test/ try the built server at large sizes, with hundreds of sessions inside one commit, and with little memory, where it's given the longest sort keys, and its largest replies are compared with those of a server that has room. They also time searches and a CLEAR in a chain of 100,000. slow/million.stet fills it to its limit, and clears it.
