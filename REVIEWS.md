@@ -30,7 +30,8 @@ Two bugs, one in memory and one in a time limit. I found no wrong record or posi
 
 ### What I tried, in the built server
 - Refilling servers of 64 MB to 1 GB after CLEAR, ERASE, ROLLBACK and a hang-up, with records of the same size and of another. For the mixed loads, I compared with a server that never held the erased records.
-- Clients that pause in a transaction: between lines, in mid-line, and with replies unread. Scripts of up to 900,000 lines that are sent whole before any reply is read.
+- Clients that pause in a transaction: between lines, in mid-line, and with replies unread. One that was silent between lines for 58 minutes could still commit, and an idle one was closed at the hour.
+- Scripts of up to 900,000 lines that are sent whole before any reply is read.
 - A client that closes its sending side while it waits its turn, 20,000 connections that hang up or reset after sending a SAVEPOINT and a STORE, SIGTERM with a transaction open and a writer waiting, a restart on the same port, and a port that's in use.
 - HTTP requests, texts that look like HTTP or like a reply, a byte order mark, odd white space, and 200,000 lines behind an unknown command.
 - Forty writers that add to one counter in transactions, some of which roll back or hang up during an ERASE ALL. The counter equaled the 7,108 commits.
