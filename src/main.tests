@@ -647,6 +647,35 @@ test "when one session clears the owners as another stores a member, just one su
   })
 }
 
+// ## A change that's refused as busy
+
+test "a script whose first change is refused as busy files nothing under the wrong owner" {
+  with_server(() => {
+    set_up_sales()
+    script = "STORE customer no=3\nSTORE order no=40"
+    expect send("b", "SAVEPOINT t") == "OK"
+    expect shortened(write_bytes("a", "{script}\n", 6s).bytes().utf8_lossy())
+      == ["ERR busy", "ERR no_transaction"]
+    expect shortened(send("b", "COMMIT\nFIND KEY order 40")) == ["OK", "ERR not_found"]
+    expect send("a", "GET\nROLLBACK") == "OK ORDER#6 NO=30\nOK"
+    expect send("a", script) == "OK CUSTOMER#7\nOK ORDER#8"
+    expect send("a", "FIND OWNER WITHIN orders") == "OK CUSTOMER#7 NO=3"
+  })
+}
+
+test "a change stops the session if it's refused as busy, but not for another reason" {
+  with_server(() => {
+    set_up_sales()
+    expect shortened(send("a", "STORE customer no=1\nSTORE order no=40"))
+      == ["ERR duplicate", "OK ORDER#7"]
+    expect send("b", "SAVEPOINT t") == "OK"
+    expect write_bytes("a", "CLEAR order\n", 6s).bytes().starts_with("ERR busy ")
+    expect send("a", "FIND FIRST order")
+      == "ERR no_transaction a change was refused as busy, so send ROLLBACK to go on"
+    expect send("a", "ROLLBACK\nFIND FIRST order") == "OK\nOK ORDER#3 NO=20"
+  })
+}
+
 // ## Against the model
 
 // Gives the server and the model the same request. Of a refusal, only its code is compared.
