@@ -505,8 +505,9 @@ fn everything(connection: Str) -> Text {
   send(connection, "TRACE ON\nSCHEMA\n{walks.join("\n")}")
 }
 
-test "however a SAVEPOINT is refused, no script behind it changes or moves anything" (seed: u32) {
-  set_time_limit(120s)
+// Session 0 makes a random database. Then `refuse` has it send a line that's refused, with a random
+// script behind it.
+fn check_script_does_nothing(seed: u32, refuse: fn(edit random.Rng, Server, Str)) {
   with_server(() => {
     var rng = random.new(seed), start = Server.new()
     for step in draw.schema(edit rng) {
@@ -523,17 +524,40 @@ test "however a SAVEPOINT is refused, no script behind it changes or moves anyth
       .filled_by(60, _ => draw.request(edit rng, start, 0, draw.step).1)
       .filter(line => line != "ROLLBACK")
       .join("\n")
+    refuse(edit rng, start, script)
+    expect send("0", "TRACE OFF\nROLLBACK").ends_with("OK\nOK")
+    expect (everything("after"), send("0", "POSITIONS")) == (data, positions)
+  })
+}
+
+// The other session's transaction ends a second after the first line has been refused.
+fn send_while_busy(lines: Str) {
+  expect send("holder", "SAVEPOINT S") == "OK"
+  expect write_bytes("0", "{lines}\n", 6s).bytes().starts_with("ERR busy ")
+  expect send("holder", "COMMIT") == "OK"
+}
+
+test "however a SAVEPOINT is refused, no script behind it changes or moves anything" (seed: u32) {
+  set_time_limit(120s)
+  check_script_does_nothing(seed, (edit rng, _, script) => {
     if rng.below(3) == 0 {
-      expect send("holder", "SAVEPOINT S") == "OK"
-      expect write_bytes("0", "SAVEPOINT S\n{script}\n", 6s).bytes().starts_with("ERR busy ")
-      expect send("holder", "COMMIT") == "OK"
+      send_while_busy("SAVEPOINT S\n{script}")
     } else {
       (line, code) = draw.bad_savepoints[rng.below(draw.bad_savepoints.size)]
       expect send("0", "{line}\n{script}").starts_with("ERR {code} ")
     }
+  })
+}
 
-    expect send("0", "TRACE OFF\nROLLBACK").ends_with("OK\nOK")
-    expect (everything("after"), send("0", "POSITIONS")) == (data, positions)
+test "whichever change is refused as busy, no script behind it changes or moves anything" (
+  seed: u32,
+) {
+  set_time_limit(120s)
+  check_script_does_nothing(seed, (edit rng, start, script) => {
+    now = start.seen_by(0)
+    var step: Step = :get
+    while not model_server.is_change(step) { step = draw.step(edit rng, now, now.current(0)) }
+    send_while_busy("{draw.line(now, step)}\n{script}")
   })
 }
 

@@ -44,13 +44,17 @@ pub fn Server.seen_by(self, user: Int) -> Model {
   if @open is some(open) and open.user == user { open.draft } else { @committed }
 }
 
+pub fn is_change(step: Step) -> Bool {
+  step is not :get
+    | :find_key(_, _, _)
+    | :find_in_type(_, _)
+    | :find_in_chain(_, _)
+    | :search(_, _, _, _)
+}
+
 pub fn Server.has_to_wait(self, user: Int, request: Request) -> Bool {
   needs_turn = match request {
-    :step(step) => step is not :get
-      | :find_key(_, _, _)
-      | :find_in_type(_, _)
-      | :find_in_chain(_, _)
-      | :search(_, _, _, _)
+    :step(step) => is_change(step)
     :savepoint(_) => true
     else => false
   }
@@ -74,7 +78,7 @@ pub fn Server.ask(edit self, user: Int, request: Request) -> Text {
   }
 
   if @has_to_wait(user, request) {
-    if request is :savepoint(_) { @stopped.add(user) }
+    @stopped.add(user)
     return "ERR busy"
   }
 
