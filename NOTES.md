@@ -17,6 +17,7 @@
 11. A sorted chain is always in the order of its members' whole keys.
 12. When CLEAR replies OK, no record of that type is left, and every record of another type is still there, with the same values.
 13. Rolling back a CLEAR brings back every record, in its old place in each chain.
+14. After a change of mine gets `ERR busy`, nothing that I send before my next plain ROLLBACK changes a record or a definition, or moves a position of mine.
 
 ## Other rules
 - The dialect is CODASYL's, without its status numbers. The data is in memory, and each start is clean.

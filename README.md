@@ -149,9 +149,9 @@ It takes about as long as one ERASE of as many records, which is a few seconds f
 
 Without a savepoint, each change is committed at once. The first SAVEPOINT begins a transaction. ROLLBACK TO restores records, definitions and positions, and keeps that savepoint. RELEASE forgets a savepoint and the later ones, and commits if none is left. ROLLBACK goes back to the first savepoint and ends the transaction. Losing the connection rolls back too.
 
-If a SAVEPOINT that would begin a transaction is refused, for any reason, the session is *stopped*, so that a script which was sent behind it can't change anything for good. GET, POSITIONS, SCHEMA and TRACE still work. Every other command but a plain ROLLBACK gets `ERR no_transaction` at once, including FIND, SAVEPOINT, ROLLBACK TO, RELEASE and COMMIT. ROLLBACK ends the stop and moves no position, so send it before you try the SAVEPOINT again. A line that can't be parsed gets its usual reply, and doesn't end the stop. A stopped session holds nobody up, and others' commits shift its positions as ever. A SAVEPOINT that's refused inside a transaction stops nothing, and the transaction goes on.
+If a SAVEPOINT that would begin a transaction is refused for any reason, or a change gets `ERR busy`, the session is *stopped*, so that a script which was sent behind it can't change anything for good. GET, POSITIONS, SCHEMA and TRACE still work. Every other command but a plain ROLLBACK gets `ERR no_transaction` at once, including FIND, SAVEPOINT, ROLLBACK TO, RELEASE and COMMIT. ROLLBACK ends the stop and moves no position, so send it before you try again. A line that can't be parsed gets its usual reply, and doesn't end the stop. A stopped session holds nobody up, and others' commits shift its positions as ever. A change that's refused for another reason stops nothing. Nor does a SAVEPOINT that's refused inside a transaction, and the transaction goes on.
 
-Each connection is a session with its own positions, and all share one database. During a transaction, other sessions read what was last committed. Their changes and savepoints wait their turn for up to five seconds, and then get `ERR busy`.
+Each connection is a session with its own positions, and all share one database. During a transaction, other sessions read what was last committed. Their changes and savepoints wait their turn for up to five seconds, and then get `ERR busy`, which stops them.
 
 ### Tracing
 POSITIONS lists each position that's set, as in `AT CHAIN ORDERS CUSTOMER#1/ORDER#2`. After `TRACE ON`, each reply begins with a `SHIFTED` line for each position that other sessions' changes have affected, and a `MOVED` line for each that the command did. `CUSTOMER#1/ORDER#2/GAP` is the gap after that order, and `CUSTOMER#1/GAP` is at the front.
@@ -180,7 +180,7 @@ The rules below are proved for every schema and all data, one command or one com
 | A savepoint holds the session's records and positions as they were, no later command alters it, and a rollback to it restores exactly those. So rolling back a CLEAR puts every record back in its old place in each chain. | |
 | COMMIT, RELEASE, GET, SCHEMA, POSITIONS and TRACE change no record and move none of the session's positions. FIND changes no record. | |
 | A refused command leaves the session's records and positions as they were. | For `ERR busy` and `ERR full` this is only tested, including when a change runs out of memory halfway. |
-| A stopped session's commands change no record or definition and move no position, and it never takes a turn to write or commits. A plain ROLLBACK is always accepted and ends the stop, and no other command does. | That a refused SAVEPOINT stops the session is only tested, and so is which other commands it accepts. |
+| A stopped session's commands change no record or definition and move no position, and it never takes a turn to write or commits. A plain ROLLBACK is always accepted and ends the stop, and no other command does. | That a refused SAVEPOINT or `ERR busy` stops the session is only tested, and so is which other commands it accepts. |
 | A commit saves exactly the records and chains that it's given. | |
 
 What the table says of FIND and CLEAR is for a session that isn't stopped. The proofs don't show that a command always finishes. That a position names only members of its own chain is checked on every step, and a few smaller assumptions are checked at run time too. If a check failed, only that connection would end, and nothing of its would be committed. Moving other sessions' positions is proved not to panic, short of running out of stack or memory.

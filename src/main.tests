@@ -171,7 +171,7 @@ test "a session keeps its place through a command that was refused as busy" {
     expect send("walker", "FIND ID ORDER#3") == "OK ORDER#3"
     expect send("other", "FIND ID ORDER#3\nERASE ORDER\nSAVEPOINT S") == "OK ORDER#3\nOK 1\nOK"
     expect write_bytes("walker", "STORE ORDER\n", 6s).bytes().starts_with("ERR busy ")
-    expect send("walker", "FIND NEXT WITHIN ORDERS") == "OK ORDER#4"
+    expect send("walker", "ROLLBACK\nFIND NEXT WITHIN ORDERS") == "OK\nOK ORDER#4"
   })
 }
 
@@ -224,7 +224,7 @@ test "a change that waits five seconds is refused" {
     wait(4s)
     expect receive("b").starts_with("ERR busy ")
     expect send("a", "COMMIT") == "OK"
-    expect send("b", "DEFINE RECORD A") == "OK"
+    expect send("b", "ROLLBACK\nDEFINE RECORD A") == "OK\nOK"
   })
 }
 
@@ -653,7 +653,7 @@ test "CLEAR waits its turn, and takes what was committed meanwhile" {
     set_up_sales()
     expect send("a", "SAVEPOINT s\nSTORE order no=40") == "OK\nOK ORDER#7"
     expect write_bytes("b", "CLEAR order\n", 6s).bytes().starts_with("ERR busy ")
-    expect send("b", "CLEAR order") == ""
+    expect send("b", "ROLLBACK\nCLEAR order") == "OK"
     expect send("a", "COMMIT") == "OK"
     expect receive("b") == "OK 4"
   })

@@ -25,6 +25,7 @@ pub table Refusal | message: Str {
   has_members     | "the record still owns members"
   no_savepoint    | "there is no such savepoint"
   no_transaction  | "the SAVEPOINT was refused, so send ROLLBACK to go on"
+  after_busy      | "a change was refused as busy, so send ROLLBACK to go on"
   limit           | "that would go over one of the server's limits"
   full            | "the server has no memory for more data"
   busy            | "another session is changing the database"
@@ -35,6 +36,7 @@ pub fn Refusal.code(self) -> Str {
   match self {
     :not_sort_key => "no_key"
     :same_sort_key => "duplicate"
+    :after_busy => "no_transaction"
     else => @name
   }
 }

@@ -19,8 +19,6 @@ pub fn ok() -> Body { :text("OK\n") }
 
 pub fn refused(reason: Refusal) -> Reply { Reply { body: :refused(reason) } }
 
-pub fn Reply.is_refusal(self) -> Bool { @body is :refused(_) }
-
 pub fn id_text(database: Database, id: RecordId) -> Text {
   typed_id_text(database.record_types[id.type_index], id)
 }

@@ -15,15 +15,21 @@ const max_savepoints = 1_000
 // Frozen so that it counts as data when the server checks whether it's full.
 data Savepoint { name: Name, workspace: Frozen<Workspace> }
 
-// `savepoints` has the oldest first. A session is stopped from when its SAVEPOINT fails to begin a
-// transaction until its next plain ROLLBACK, since what it sends meanwhile was meant to be undone.
+// Why a session is stopped until its next plain ROLLBACK. What it sends after a SAVEPOINT that
+// failed to begin a transaction was meant to be undone, and what it sends after a change that was
+// refused as busy may count on that change.
+pub type Stop = refused_savepoint | busy_change
+
+// `savepoints` has the oldest first.
 pub type Session {
   pub readonly workspace: Workspace,
   savepoints: List<Savepoint> = [],
   is_tracing: Bool = false,
-  pub readonly is_stopped: Bool = false,
+  stop: Stop? = none,
 }
-  claim not @is_stopped or @savepoints.is_empty()
+  claim @stop is none or @savepoints.is_empty()
+
+pub fn Session.is_stopped(self) -> Bool { @stop is not none }
 
 // A transaction lasts for as long as there's a savepoint.
 pub fn Session.is_in_transaction(self) -> Bool { not @savepoints.is_empty() }
@@ -34,12 +40,15 @@ pub type Bookmark {
   current: RecordId? = none,
   in_types: Map<TypeIndex, RecordId> = Map(),
   last_traced: Listing? = none,  // This is none unless the trace is on.
-  pub readonly is_stopped: Bool = false,
+  stop: Stop? = none,
 }
 
 pub fn Bookmark.new() -> Bookmark { Bookmark {} }
 
-pub fn Bookmark.stop(edit self) { @is_stopped = true }
+// A session that's stopped already keeps its first cause.
+pub fn Bookmark.stop_for(edit self, cause: Stop) { @stop = @stop else cause }
+
+pub fn Bookmark.is_stopped(self) -> Bool { @stop is not none }
 
 pub spec fn Bookmark.marks(self, positions: Positions) -> Bool {
   @current == positions.session and identical(@in_types, positions.in_types)
@@ -47,13 +56,13 @@ pub spec fn Bookmark.marks(self, positions: Positions) -> Bool {
 
 pub fn Session.bookmark(self) -> Bookmark {
   require not @is_in_transaction()
-  claim result.marks(@workspace.positions) and result.is_stopped == @is_stopped
+  claim result.marks(@workspace.positions) and result.is_stopped() == @is_stopped()
 
   Bookmark {
     current: @workspace.positions.session,
     in_types: @workspace.positions.in_types,
     last_traced: if @is_tracing { some(trace.listing(@workspace)) } else { none },
-    is_stopped: @is_stopped,
+    stop: @stop,
   }
 }
 
@@ -71,11 +80,11 @@ pub fn Bookmark.resume(
     if now.database.exists(position.owner) { now.positions.in_chains.get(index) == position }
   }
 
-  claim result.0.is_stopped == @is_stopped
+  claim result.0.is_stopped() == @is_stopped()
 
   workspace = Workspace.new(latest, Positions { session: @current, in_types: @in_types, in_chains })
   shifts = if @last_traced is some(from) { trace.moves("SHIFTED", from, workspace) } else { "" }
-  (Session { workspace, is_tracing: @last_traced is not none, is_stopped: @is_stopped }, shifts)
+  (Session { workspace, is_tracing: @last_traced is not none, stop: @stop }, shifts)
 }
 
 // Returns the database to commit.
@@ -93,12 +102,12 @@ pub fn Session.run(edit self, command: Command) -> Reply {
 
   // **A stopped session changes no record or definition, and moves no position.** It stays stopped
   // until a plain ROLLBACK, which it always accepts.
-  claim if old @is_stopped {
+  claim if (old self).is_stopped() {
     identical(@workspace, old @workspace) and not @is_in_transaction()
   }
 
-  claim @is_stopped == (old @is_stopped and command is not :control(:rollback))
-  claim if old @is_stopped and command is :control(:rollback) { succeeds }
+  claim @is_stopped() == ((old self).is_stopped() and command is not :control(:rollback))
+  claim if (old self).is_stopped() and command is :control(:rollback) { succeeds }
 
   // Nothing that's done after a savepoint alters what it holds.
   claim command is :control(_) or identical(@savepoints, old @savepoints)
@@ -129,7 +138,7 @@ pub fn Session.run(edit self, command: Command) -> Reply {
 
   // **CLEAR erases every record of its type, and no other.** It's refused only if that would leave
   // a mandatory member without an owner, or there's no such type.
-  claim if not old @is_stopped and command is :change(:clear(name)) {
+  claim if not (old self).is_stopped() and command is :change(:clear(name)) {
     (old @workspace).allows_clear(name, succeeds, @workspace.database)
   }
 
@@ -143,7 +152,7 @@ pub fn Session.run(edit self, command: Command) -> Reply {
 
   // **FIND NEXT and PRIOR go to the neighbor, and a search to the first member that qualifies.**
   // They're refused only if there's none.
-  claim if not old @is_stopped and command is :query(query) {
+  claim if not (old self).is_stopped() and command is :query(query) {
     (old @workspace).allows_step(query, if succeeds { @workspace.positions.session } else { none })
   }
 
@@ -155,7 +164,7 @@ pub fn Session.run(edit self, command: Command) -> Reply {
   // COMMIT and RELEASE leave the records and positions alone, and end just what they should.
   claim if command is :control(:commit | :release(_)) { identical(@workspace, old @workspace) }
   claim if command is :control(:commit | :rollback) { not @is_in_transaction() }
-  claim if command is :control(:commit) { succeeds == not old @is_stopped }
+  claim if command is :control(:commit) { succeeds == not (old self).is_stopped() }
   claim if command is :control(:release(name)) {
     match (old @savepoints).find_last_where(savepoint => savepoint.name == name) {
       some(at) => succeeds and @savepoints.size == at
@@ -180,14 +189,14 @@ pub fn Session.run(edit self, command: Command) -> Reply {
 }
 
 fn Session.carry_out(edit self, command: Command) -> Body {
-  if @is_stopped {
+  if @stop is some(stop) {
     match command {
       :query(:get | :schema) | :positions | :trace(_) => {}
       :control(:rollback) => {
-        @is_stopped = false
+        @stop = none
         return replies.ok()
       }
-      else => fail Refusal.no_transaction
+      else => fail if stop is :busy_change { Refusal.after_busy } else { Refusal.no_transaction }
     }
   }
 
@@ -203,7 +212,7 @@ fn Session.carry_out(edit self, command: Command) -> Body {
 }
 
 fn Session.control(edit self, control: Control) {
-  proved require not @is_stopped
+  proved require not @is_stopped()
 
   match control {
     :savepoint(name) => @save(name)
@@ -224,7 +233,7 @@ fn Session.savepoint_named(self, name: Name) -> Size {
 }
 
 fn Session.save(edit self, name: Name) {
-  proved require not @is_stopped
+  proved require not @is_stopped()
 
   if @savepoints.size >= max_savepoints { fail Refusal.limit }
   @savepoints.push(Savepoint { name, workspace: Frozen.of(@workspace) })

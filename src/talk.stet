@@ -43,7 +43,14 @@ pub fn handle_connection(edit connection: listener.Connection) {
     reply = client.serve(edit connection, line)
 
     // Every line outside a transaction gets its reply here, so no kind of refusal is missed.
-    if reply.is_refusal() and protocol.is_savepoint(line) { client.bookmark.stop() }
+    if reply.body is :refused(reason) {
+      if protocol.is_savepoint(line) {
+        client.bookmark.stop_for(:refused_savepoint)
+      } else if reason is :busy {
+        client.bookmark.stop_for(:busy_change)
+      }
+    }
+
     send(edit connection, reply)
 
     // The client may be speaking another protocol, so its later lines mustn't run as commands.
@@ -63,7 +70,7 @@ fn read_line(edit connection: listener.Connection) -> List<u8> {
 // If the line begins a transaction, this serves all of that, and returns its last reply.
 fn Client.serve(edit self, edit connection: listener.Connection, line: [u8]) -> Reply {
   command = protocol.parse(line) catch reason { return replies.refused(reason) }
-  if command is :change(_) | :control(:savepoint(_)) and not @bookmark.is_stopped {
+  if command is :change(_) | :control(:savepoint(_)) and not @bookmark.is_stopped() {
     @take_turn(edit connection, command)
   } else {
     @answer_without_turn(command)
@@ -172,7 +179,7 @@ fn adds_data(command: Command, is_in_transaction: Bool) -> Bool {
 // it, nothing is published, which is all that a rollback takes.
 fn Client.take_turn(edit self, edit connection: listener.Connection, first: Command) -> Reply {
   // This is the only way to commit, and to hold others up.
-  proved require not @bookmark.is_stopped
+  proved require not @bookmark.is_stopped()
 
   if not Writers.is_idle() { connection.flush() }  // Earlier replies shouldn't wait too.
 
