@@ -700,6 +700,36 @@ test "a change stops the session if it's refused as busy, but not for another re
   })
 }
 
+// ## Pauses
+
+test "a pause in the middle of a line doesn't lose the transaction" {
+  with_server(() => {
+    set_up_sales()
+    expect send("a", "SAVEPOINT t\nSTORE order no=1") == "OK\nOK ORDER#7"
+    expect write_bytes("a", "STORE order n", 1s).bytes().is_empty()
+    wait(each(70s, 59m), jumps: 4)
+    expect send("a", "o=2\nCOMMIT") == "OK ORDER#8\nOK"
+    expect send("b", "FIND KEY order 1") == "OK ORDER#7 NO=1"
+  })
+}
+
+test "a pause with replies unread loses none, and outside a transaction holds nobody up" {
+  with_server(() => {
+    set_up_sales()
+    is_in_transaction = each(true, false)
+    body = "\"{"x".repeat(1_000)}\""
+    expect send("a", "DEFINE RECORD doc body:TEXT") == "OK"
+    if is_in_transaction { expect send("a", "SAVEPOINT t") == "OK" }
+    expect send("a", "STORE doc body={body}") == "OK DOC#7"
+    expect write_bytes("a", "GET\n".repeat(2_000), 0s).bytes().is_empty()
+    wait(each(90s, 59m), jumps: 4)
+    if not is_in_transaction { expect send("b", "STORE rep") == "OK REP#8" }
+    expect receive("a").lines() == List.filled(2_000, "OK DOC#7 BODY={body}")
+    expect send("a", "COMMIT") == "OK"
+    expect send("b", "FIND FIRST doc") == "OK DOC#7 BODY={body}"
+  })
+}
+
 // ## Against the model
 
 // Gives the server and the model the same request. Of a refusal, only its code is compared.
