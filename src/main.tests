@@ -1,7 +1,7 @@
 // These tests run the real main on a simulated network and clock.
 import random
 import tasks
-import server/scenarios { checkpoint, close, send_sigterm, wait, write_bytes }
+import server/scenarios { checkpoint, close, send_sigterm, wait, write_bytes, write_bytes_until }
 import ./draw
 import ./model { Model, Step }
 import ./model_server { Request, Server }
@@ -728,6 +728,42 @@ test "a pause with replies unread loses none, and outside a transaction holds no
     expect send("a", "COMMIT") == "OK"
     expect send("b", "FIND FIRST doc") == "OK DOC#7 BODY={body}"
   })
+}
+
+// Its replies are more than a socket holds, so the server has to wait if they aren't read.
+fn transaction_with_long_replies() -> (Text, Text) {
+  body = "\"{"x".repeat(4_000)}\""
+  (
+    "DEFINE RECORD doc body:TEXT\nSAVEPOINT t\nSTORE doc body={body}\n"
+      + "{"GET".pad_end(100)}\r\n".repeat(100)
+      + "COMMIT\n",
+    "OK\nOK\nOK DOC#1\n" + "OK DOC#1 BODY={body}\n".repeat(100) + "OK\n",
+  )
+}
+
+test "pauses of under an hour lose no reply and no transaction, wherever they come" (seed: u32) {
+  set_time_limit(120s)
+  with_server(() => {
+    var rng = random.new(seed), received = List<u8>(), sent = 0
+    (script, replies) = transaction_with_long_replies()
+    while sent < script.size {
+      end = min(script.size, sent + 1 + rng.below(4_000))
+      count = [0, 0, 10_000, replies.size][rng.below(4)]
+      received.extend(exchange(script.bytes[sent..end], count))
+      sent = end
+      wait([1s, 70s, 31m, 59m][rng.below(4)], jumps: 4)
+    }
+
+    received.extend(exchange("", replies.size))
+    expect received == replies.bytes
+    expect send("b", "FIND FIRST doc").starts_with("OK DOC#1 ")
+  })
+}
+
+// Sends some bytes, and stops reading once it has about `count`.
+fn exchange(bytes: [u8], count: Int) -> List<u8> {
+  if count == 0 { return write_bytes("a", bytes, 0s).bytes() }
+  write_bytes_until("a", bytes, 1s, reply => reply.bytes().size >= count).bytes()
 }
 
 // ## Against the model
