@@ -18,11 +18,12 @@
 12. When CLEAR replies OK, no record of that type is left, and every record of another type is still there, with the same values.
 13. Rolling back a CLEAR brings back every record, in its old place in each chain.
 14. After a change of mine gets `ERR busy`, nothing that I send before my next plain ROLLBACK changes a record or a definition, or moves a position of mine.
+15. A pause of under an hour never costs me my transaction or a reply, wherever I pause, on a server that has memory to spare.
 
 ## Other rules
 - The dialect is CODASYL's, without its status numbers. The data is in memory, and each start is clean.
 - A MANDATORY MANUAL record has no owner until it's connected. It isn't a member until then, and from then on it always has an owner.
-- Writers take turns, and a transaction may be silent for an hour, since its client may be stopped in a debugger. Nobody else can change anything meanwhile.
+- Writers take turns, and a transaction may pause for an hour, since its client may be stopped in a debugger. Nobody else can change anything meanwhile.
 - A step past the end of a chain leaves the position on the last member, as in CODASYL. IDMS would move it to the owner.
 - A chain type has one member type, which can't be its owner's type. Chain types may form a cycle.
 - A chain type that's defined after some records of its member type starts empty. If it's mandatory and automatic, it's refused.

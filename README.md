@@ -157,7 +157,9 @@ Each connection is a session with its own positions, and all share one database.
 POSITIONS lists each position that's set, as in `AT CHAIN ORDERS CUSTOMER#1/ORDER#2`. After `TRACE ON`, each reply begins with a `SHIFTED` line for each position that other sessions' changes have affected, and a `MOVED` line for each that the command did. `CUSTOMER#1/ORDER#2/GAP` is the gap after that order, and `CUSTOMER#1/GAP` is at the front.
 
 ### Limits
-A million records, 250 record types, 250 chain types, 250 fields in a record, 4,000 bytes in a text, 65,536 bytes in a line, and 1,000 savepoints at a time. A connection is closed after an hour of silence.
+A million records, 250 record types, 250 chain types, 250 fields in a record, 4,000 bytes in a text, 65,536 bytes in a line, and 1,000 savepoints at a time.
+
+A client may pause for an hour, whether between lines, in the middle of one, or with replies unread. After that its connection is closed, and any transaction is rolled back. Outside a transaction, a paused client holds nobody up.
 
 ## What's proved, and what's tested
 The rules below are proved for every schema and all data, one command or one commit at a time. The code that joins commands together is only tested. That code remembers a session's positions and whether it's stopped, makes writers take turns, answers `ERR busy` and `ERR full`, and decides when to commit. So it's only tested that others see your changes once you commit and never before, and that no commit undoes another.

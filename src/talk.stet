@@ -15,6 +15,7 @@ import ./state { Committed, Ticket, Writers }
 const max_line_size = 65_536
 const send_size = 8_192  // A long reply is sent in parts of about this size.
 const max_wait_for_turn = 5s
+const max_pause = 1h              // The client may be stopped in a debugger, at any point.
 const large_record_size = 65_536  // A connection can always spare this much for a copy.
 
 // The runtime stops a connection that takes much memory once 75% of the limit is in use. Data has
@@ -24,8 +25,9 @@ const page_size = 4_096
 const working_pages = 768
 
 pub const options: listener.Options = listener.Options {
-  idle_timeout: 1h,  // The client may be stopped in a debugger.
-  request_read_timeout: 1m,
+  idle_timeout: max_pause,
+  read_timeout: max_pause,
+  write_timeout: max_pause,
   shutdown_timeout: 4s,
   limits: tasks.Limits { cpu: :per_slice(5m) },  // One ERASE can take the whole database with it.
   files_per_connection: 0,
