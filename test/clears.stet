@@ -30,23 +30,7 @@ fn main() {
 
 // All but two are CUSTOMER#5's, which is left current.
 fn store_orders(client: net.Conn) {
-  for command in [
-    "DEFINE RECORD rep name:TEXT",
-    "DEFINE RECORD customer no:NUMBER KEY no",
-    "DEFINE RECORD order no:NUMBER KEY no",
-    "DEFINE CHAIN accounts OWNER rep MEMBER customer OPTIONAL AUTOMATIC ORDER LAST",
-    "DEFINE CHAIN orders OWNER customer MEMBER order MANDATORY AUTOMATIC"
-      + " ORDER ASCENDING no DUPLICATES NOT ALLOWED",
-    "STORE rep name=\"Kim\"",
-    "STORE customer no=1",
-    "STORE order no=20",
-    "STORE order no=10",
-    "STORE customer no=2",
-    "STORE order no=30",
-  ] {
-    check(client, command, "OK")
-  }
-
+  driver.set_up_sales(client)
   replies = pipeline(client, order_count - 3, i => "STORE order no={100 + i}")
   if not replies.all(reply => reply.starts_with("OK")) { panic("an order was refused") }
   check(client, "FIND KEY customer 2", "OK CUSTOMER#5 ")

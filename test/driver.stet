@@ -71,6 +71,26 @@ pub fn pipeline(client: net.Conn, count: Size, command: fn(Int) -> Text) -> List
   replies
 }
 
+// REP#1 has CUSTOMER#2, with ORDER#4 and ORDER#3, and CUSTOMER#5, with ORDER#6, which is current.
+pub fn set_up_sales(client: net.Conn) {
+  for command in [
+    "DEFINE RECORD rep name:TEXT",
+    "DEFINE RECORD customer no:NUMBER KEY no",
+    "DEFINE RECORD order no:NUMBER KEY no",
+    "DEFINE CHAIN accounts OWNER rep MEMBER customer OPTIONAL AUTOMATIC ORDER LAST",
+    "DEFINE CHAIN orders OWNER customer MEMBER order MANDATORY AUTOMATIC"
+      + " ORDER ASCENDING no DUPLICATES NOT ALLOWED",
+    "STORE rep name=\"Kim\"",
+    "STORE customer no=1",
+    "STORE order no=20",
+    "STORE order no=10",
+    "STORE customer no=2",
+    "STORE order no=30",
+  ] {
+    check(client, command, "OK")
+  }
+}
+
 // Fills one sorted chain in a scattered order, walks it both ways, and erases it.
 pub fn check_long_chain(client: net.Conn, length: Size) {
   check(client, "DEFINE RECORD BIN", "OK")

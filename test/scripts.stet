@@ -1,0 +1,42 @@
+// Scripts that are written whole before any reply is read.
+import net
+import tasks
+import ./driver { check, connect, receive, send, with_server }
+
+fn main() {
+  for is_transaction in [false, true] {
+    with_server("1G", () => long_script_is_run_and_answered(is_transaction))
+  }
+
+  with_server("1G", longest_script_is_run_and_answered)
+}
+
+fn long_script_is_run_and_answered(is_transaction: Bool) {
+  client = connect()
+  driver.set_up_sales(client)
+  stores = List.filled_by(300_000, i => "STORE order no={100 + i}").join("\n")
+  replies = List.filled_by(300_000, i => "OK ORDER#{7 + i}")
+  if is_transaction {
+    check_script(client, "SAVEPOINT t\n{stores}\nCOMMIT", ["OK"] + replies + ["OK"])
+  } else {
+    check_script(client, stores, replies)
+  }
+
+  check(connect(), "FIND LAST order", "OK ORDER#300006 ")
+}
+
+// It takes just 32 MB, and each of its lines has a longer reply, so nearly all of them have to
+// wait.
+fn longest_script_is_run_and_answered() {
+  client = connect()
+  body = "\"{"x".repeat(2_000)}\""
+  check(client, "DEFINE RECORD doc body:TEXT", "OK")
+  check(client, "STORE doc body={body}", "OK DOC#1")
+  script = List.filled(32 << 10, "GET".pad_end(1_023)).join("\n")
+  check_script(client, script, List.filled(32 << 10, "OK DOC#1 BODY={body}"))
+}
+
+fn check_script(client: net.Conn, script: Str, expected: [Text]) {
+  tasks.limit_waits(30s, () => send(client, script))  // This panics if the server stops reading.
+  if receive(client, expected.size) != expected { panic("the script got other replies") }
+}
