@@ -13,7 +13,8 @@ import ./session { Bookmark, Session }
 import ./state { Committed, Ticket, Writers }
 
 const max_line_size = 65_536
-const send_size = 8_192  // A long reply is sent in parts of about this size.
+const max_script_size = 32 << 20  // A client may write this much before it reads a reply.
+const send_size = 8_192           // Replies are sent in parts of about this size.
 const max_wait_for_turn = 5s
 const max_pause = 1h              // The client may be stopped in a debugger, at any point.
 const large_record_size = 65_536  // A connection can always spare this much for a copy.
@@ -34,14 +35,15 @@ pub const options: listener.Options = listener.Options {
   memory_per_connection: 4 * max_line_size,
 }
 
-type Client { ticket: Ticket, bookmark: Bookmark = Bookmark.new() }
+// `unsent` is held back to go with the replies to lines that have already arrived.
+type Client { ticket: Ticket, bookmark: Bookmark = Bookmark.new(), unsent: Text = "" }
 
 pub fn handle_connection(edit connection: listener.Connection) {
   claim never uses Committed.publish except [Client.take_turn]
 
   var client = Client { ticket: Committed.open() }
   loop {
-    line = read_line(edit connection)
+    line = client.read_line(edit connection)
     reply = client.serve(edit connection, line)
 
     // Every line outside a transaction gets its reply here, so no kind of refusal is missed.
@@ -53,16 +55,17 @@ pub fn handle_connection(edit connection: listener.Connection) {
       }
     }
 
-    send(edit connection, reply)
+    client.send(edit connection, reply)
 
     // The client may be speaking another protocol, so its later lines mustn't run as commands.
-    if reply.body is :refused(:unknown_command) { return }
+    if reply.body is :refused(:unknown_command) { return client.flush(edit connection) }
   }
 }
 
 // Skips blank lines.
-fn read_line(edit connection: listener.Connection) -> List<u8> {
+fn Client.read_line(edit self, edit connection: listener.Connection) -> List<u8> {
   loop {
+    if not connection.buffered().first_items(max_line_size).has('\n') { @flush(edit connection) }
     connection.mark_idle()  // A shutdown doesn't wait for a connection that is between requests.
     line = connection.read_line(max_line_size)
     if not line.trim().is_empty() { return line }
@@ -79,19 +82,19 @@ fn Client.serve(edit self, edit connection: listener.Connection, line: [u8]) -> 
   }
 }
 
-fn send(edit connection: listener.Connection, reply: Reply) {
-  var unsent = ""
+fn Client.send(edit self, edit connection: listener.Connection, reply: Reply) {
   reply.write(piece => {
-    if unsent.size >= send_size {
-      connection.send(unsent)
-      connection.flush()  // Otherwise each slow reader would hold a large buffer.
-      unsent.clear()
-    }
-
-    unsent.add(piece)
+    // Otherwise each slow reader would hold a large buffer.
+    if @unsent.size >= send_size { @flush(edit connection) }
+    @unsent.add(piece)
   })
+}
 
-  connection.send(unsent)
+// The client may not read until it has written its whole script, so this goes on taking that in.
+fn Client.flush(edit self, edit connection: listener.Connection) {
+  if @unsent.is_empty() { return }
+  connection.send_while_reading(@unsent, max_script_size)
+  @unsent = ""
 }
 
 // Nothing here may wait, or a commit could come between resuming and parking.
@@ -183,15 +186,15 @@ fn Client.take_turn(edit self, edit connection: listener.Connection, first: Comm
   // This is the only way to commit, and to hold others up.
   proved require not @bookmark.is_stopped()
 
-  if not Writers.is_idle() { connection.flush() }  // Earlier replies shouldn't wait too.
+  if not Writers.is_idle() { @flush(edit connection) }  // Earlier replies shouldn't wait too.
 
   semaphore.with_permit(Writers, max_wait_for_turn, () => {
     (resumed, shifts) = @resume()
     var current = resumed
     var reply = answer(edit current, first).after(shifts)
     while current.is_in_transaction() {
-      send(edit connection, reply)
-      line = read_line(edit connection)
+      @send(edit connection, reply)
+      line = @read_line(edit connection)
       reply = answer(edit current, protocol.parse(line)) catch Refusal(reason) {
         if reason is :unknown_command { return replies.refused(reason) }
         replies.refused(reason)
