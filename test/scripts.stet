@@ -9,6 +9,9 @@ fn main() {
   }
 
   with_server("1G", longest_script_is_run_and_answered)
+  for memory_limit in ["64M", "128M"] {
+    with_server(memory_limit, script_that_doesnt_fit_is_still_answered)
+  }
 }
 
 fn long_script_is_run_and_answered(is_transaction: Bool) {
@@ -36,7 +39,27 @@ fn longest_script_is_run_and_answered() {
   check_script(client, script, List.filled(32 << 10, "OK DOC#1 BODY={body}"))
 }
 
+// Its records would fill the server, and the part of it that's waiting takes memory too.
+fn script_that_doesnt_fit_is_still_answered() {
+  client = connect()
+  driver.set_up_sales(client)
+  count = 700_000
+  replies =
+    run_script(client, List.filled_by(count, i => "STORE order no={100 + i}").join("\n"), count)
+  if not replies.all(reply => reply.starts_with("OK ") or reply.starts_with("ERR full ")) {
+    panic("an order was refused for another reason")
+  }
+
+  stored_count = replies.count(reply => reply.starts_with("OK "))
+  if stored_count < 10_000 { panic("only {stored_count} orders were stored") }
+  check(client, "FIND LAST order", "OK ORDER#{6 + stored_count} ")
+}
+
 fn check_script(client: net.Conn, script: Str, expected: [Text]) {
+  if run_script(client, script, expected.size) != expected { panic("the script got other replies") }
+}
+
+fn run_script(client: net.Conn, script: Str, reply_count: Size) -> List<Text> {
   tasks.limit_waits(30s, () => send(client, script))  // This panics if the server stops reading.
-  if receive(client, expected.size) != expected { panic("the script got other replies") }
+  receive(client, reply_count)
 }
