@@ -1,6 +1,7 @@
 // Handles one connection: it reads each command, runs it in the session and sends the reply.
 import cores
 import net
+import runtime
 import semaphore
 import serving
 import tasks
@@ -35,8 +36,13 @@ pub const options: listener.Options = listener.Options {
   memory_per_connection: 4 * max_line_size,
 }
 
-// `unsent` is held back to go with the replies to lines that have already arrived.
-type Client { ticket: Ticket, bookmark: Bookmark = Bookmark.new(), unsent: Text = "" }
+type Client {
+  ticket: Ticket,
+  bookmark: Bookmark = Bookmark.new(),
+  // This is held back to go with the replies to lines that have already arrived.
+  unsent: Text = "",
+  backlog: Size = 0,  // The most input that has been waiting, since there was last none.
+}
 
 pub fn handle_connection(edit connection: listener.Connection) {
   claim never uses Committed.publish except [Client.take_turn]
@@ -65,6 +71,7 @@ pub fn handle_connection(edit connection: listener.Connection) {
 // Skips blank lines.
 fn Client.read_line(edit self, edit connection: listener.Connection) -> List<u8> {
   loop {
+    if connection.buffered_size() == 0 { @backlog = 0 }
     if not connection.buffered().first_items(max_line_size).has('\n') { @flush(edit connection) }
     connection.mark_idle()  // A shutdown doesn't wait for a connection that is between requests.
     line = connection.read_line(max_line_size)
@@ -75,12 +82,14 @@ fn Client.read_line(edit self, edit connection: listener.Connection) -> List<u8>
 // If the line begins a transaction, this serves all of that, and returns its last reply.
 fn Client.serve(edit self, edit connection: listener.Connection, line: [u8]) -> Reply {
   command = protocol.parse(line) catch reason { return replies.refused(reason) }
-  if command is :change(_) | :control(:savepoint(_)) and not @bookmark.is_stopped() {
+  if needs_turn(command) and not @bookmark.is_stopped() {
     @take_turn(edit connection, command)
   } else {
     @answer_without_turn(command)
   }
 }
+
+fn needs_turn(command: Command) -> Bool { command is :change(_) | :control(:savepoint(_)) }
 
 fn Client.send(edit self, edit connection: listener.Connection, reply: Reply) {
   reply.write(piece => {
@@ -93,8 +102,9 @@ fn Client.send(edit self, edit connection: listener.Connection, reply: Reply) {
 // The client may not read until it has written its whole script, so this goes on taking that in.
 fn Client.flush(edit self, edit connection: listener.Connection) {
   if @unsent.is_empty() { return }
-  connection.send_while_reading(@unsent, max_script_size)
+  connection.send_while_reading(@unsent, most_to_read_ahead())
   @unsent = ""
+  @backlog = max(@backlog, connection.buffered_size())
 }
 
 // Nothing here may wait, or a commit could come between resuming and parking.
@@ -117,7 +127,8 @@ fn Client.park(edit self, current: Session) {
   Committed.park(@ticket.id, current.workspace.positions.in_chains)
 }
 
-fn answer(edit current: Session, command: Command) -> Reply {
+fn Client.answer(self, edit current: Session, command: Command) -> Reply {
+  if needs_turn(command) and is_crowded_by(@backlog) { return replies.refused(:full) }
   if adds_data(command, current.is_in_transaction()) and is_full(new_keys_size(current, command)) {
     return replies.refused(:full)
   }
@@ -136,6 +147,25 @@ fn new_keys_size(current: Session, command: Command) -> Int {
 fn is_full(more: Int) -> Bool {
   not config.has_memory_for_growth(more)
     or serving.lasts_past(stopping_percent, working_pages + more / page_size)
+}
+
+// A connection holds on to the input that it has read ahead until that has all run. The runtime
+// stops one that shares anything without room for a copy of all that it holds.
+fn can_hold(size: Int) -> Bool {
+  not serving.lasts_past(stopping_percent, working_pages + 2 * size / page_size)
+}
+
+// The buffer doubles as it grows.
+fn most_to_read_ahead() -> Size {
+  var size = max_script_size
+  while size > max_line_size and not can_hold(size) { size /= 2 }
+  size
+}
+
+fn is_crowded_by(backlog: Size) -> Bool {
+  if backlog <= options.memory_per_connection { return false }
+  held = (runtime.read(:memory) else 0) - (runtime.read(:memory_long_lived) else 0)
+  not can_hold(max(backlog, held))
 }
 
 fn run(edit current: Session, command: Command) -> Reply {
@@ -191,11 +221,11 @@ fn Client.take_turn(edit self, edit connection: listener.Connection, first: Comm
   semaphore.with_permit(Writers, max_wait_for_turn, () => {
     (resumed, shifts) = @resume()
     var current = resumed
-    var reply = answer(edit current, first).after(shifts)
+    var reply = @answer(edit current, first).after(shifts)
     while current.is_in_transaction() {
       @send(edit connection, reply)
       line = @read_line(edit connection)
-      reply = answer(edit current, protocol.parse(line)) catch Refusal(reason) {
+      reply = @answer(edit current, protocol.parse(line)) catch Refusal(reason) {
         if reason is :unknown_command { return replies.refused(reason) }
         replies.refused(reason)
       }

@@ -9,9 +9,8 @@ fn main() {
   }
 
   with_server("1G", longest_script_is_run_and_answered)
-  for memory_limit in ["64M", "128M"] {
-    with_server(memory_limit, script_that_doesnt_fit_is_still_answered)
-  }
+  with_server("128M", () => script_that_doesnt_fit_is_still_answered(run_script))
+  with_server("64M", () => script_that_doesnt_fit_is_still_answered(run_script_reading_late))
 }
 
 fn long_script_is_run_and_answered(is_transaction: Bool) {
@@ -40,12 +39,11 @@ fn longest_script_is_run_and_answered() {
 }
 
 // Its records would fill the server, and the part of it that's waiting takes memory too.
-fn script_that_doesnt_fit_is_still_answered() {
+fn script_that_doesnt_fit_is_still_answered(run: fn(net.Conn, Str, Size) -> List<Text>) {
   client = connect()
   driver.set_up_sales(client)
   count = 700_000
-  replies =
-    run_script(client, List.filled_by(count, i => "STORE order no={100 + i}").join("\n"), count)
+  replies = run(client, List.filled_by(count, i => "STORE order no={100 + i}").join("\n"), count)
   if not replies.all(reply => reply.starts_with("OK ") or reply.starts_with("ERR full ")) {
     panic("an order was refused for another reason")
   }
@@ -62,4 +60,15 @@ fn check_script(client: net.Conn, script: Str, expected: [Text]) {
 fn run_script(client: net.Conn, script: Str, reply_count: Size) -> List<Text> {
   tasks.limit_waits(30s, () => send(client, script))  // This panics if the server stops reading.
   receive(client, reply_count)
+}
+
+// This is for a script that there's no room to take in at once.
+fn run_script_reading_late(client: net.Conn, script: Str, reply_count: Size) -> List<Text> {
+  tasks.all(
+    () => send(client, script),
+    () => {
+      _ = tasks.sleep(3s)
+      receive(client, reply_count)
+    },
+  ).1
 }
