@@ -17,7 +17,8 @@ const max_line_size = 65_536
 const max_script_size = 32 << 20  // A client may write this much before it reads a reply.
 const send_size = 8_192           // Replies are sent in parts of about this size.
 const max_wait_for_turn = 5s
-const max_pause = 1h              // The client may be stopped in a debugger, at any point.
+const max_pause = 1h  // The client may be stopped in a debugger, at any point.
+const delivery_poll = 50ms
 const large_record_size = 65_536  // A connection can always spare this much for a copy.
 
 // The runtime stops a connection that takes much memory once 75% of the limit is in use. Data has
@@ -30,6 +31,7 @@ pub const options: listener.Options = listener.Options {
   idle_timeout: max_pause,
   read_timeout: max_pause,
   write_timeout: max_pause,
+  close_wait: max_pause,
   shutdown_timeout: 4s,
   limits: tasks.Limits { cpu: :per_slice(5m) },  // One ERASE can take the whole database with it.
   files_per_connection: 0,
@@ -47,6 +49,24 @@ type Client {
 pub fn handle_connection(edit connection: listener.Connection) {
   claim never uses Committed.publish except [Client.take_turn]
 
+  serve_lines(edit connection) catch reason {
+    if reason is :closed { wait_until_delivered(connection.socket) }
+    fail reason
+  }
+}
+
+// The client has finished sending, but may pause before it reads. If the socket were closed now,
+// the system would give up on the last replies within minutes.
+fn wait_until_delivered(socket: net.ConnId) {
+  Net.shutdown(socket)
+  tasks.limit_waits(max_pause, () => {
+    while Net.unacked_bytes(socket) > 0 and Net.peek(socket) is not :broken {
+      if tasks.sleep(delivery_poll) is not :woke { break }
+    }
+  })
+}
+
+fn serve_lines(edit connection: listener.Connection) {
   var client = Client { ticket: Committed.open() }
   loop {
     line = client.read_line(edit connection)
