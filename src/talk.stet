@@ -1,15 +1,13 @@
 // Handles one connection: it reads each command, runs it in the session and sends the reply.
 import cores
 import net
-import runtime
 import semaphore
-import serving
 import tasks
-import server/config
 import server/listener
 import ./protocol { Command }
 import ./refusal { Refusal }
 import ./replies { Reply }
+import ./room
 import ./session { Bookmark, Session }
 import ./state { Committed, Ticket, Writers }
 
@@ -20,12 +18,6 @@ const max_wait_for_turn = 5s
 const max_pause = 1h  // The client may be stopped in a debugger, at any point.
 const delivery_poll = 50ms
 const large_record_size = 65_536  // A connection can always spare this much for a copy.
-
-// The runtime stops a connection that takes much memory once 75% of the limit is in use. Data has
-// to leave room below that to parse and trace a command, and for freed memory that still counts.
-const stopping_percent = 75
-const page_size = 4_096
-const working_pages = 768
 
 pub const options: listener.Options = listener.Options {
   idle_timeout: max_pause,
@@ -127,6 +119,13 @@ fn Client.flush(edit self, edit connection: listener.Connection) {
   @backlog = max(@backlog, connection.buffered_size())
 }
 
+// The buffer doubles as it grows.
+fn most_to_read_ahead() -> Size {
+  var size = max_script_size
+  while size > max_line_size and not room.can_hold(size) { size /= 2 }
+  size
+}
+
 // Nothing here may wait, or a commit could come between resuming and parking.
 fn Client.answer_without_turn(edit self, command: Command) -> Reply {
   (resumed, shifts) = @resume()
@@ -148,44 +147,19 @@ fn Client.park(edit self, current: Session) {
 }
 
 fn Client.answer(self, edit current: Session, command: Command) -> Reply {
-  if needs_turn(command) and is_crowded_by(@backlog) { return replies.refused(:full) }
-  if adds_data(command, current.is_in_transaction()) and is_full(new_keys_size(current, command)) {
-    return replies.refused(:full)
-  }
-
+  if @lacks_room(current, command) { return replies.refused(:full) }
   run(edit current, command) catch Refusal(reason) { replies.refused(reason) }
+}
+
+fn Client.lacks_room(self, current: Session, command: Command) -> Bool {
+  if needs_turn(command) and room.is_crowded_by(@backlog) { return true }
+  adds_data(command, current.is_in_transaction()) and room.is_full(new_keys_size(current, command))
 }
 
 // A change that can't be measured is about to be refused, so it makes no keys.
 fn new_keys_size(current: Session, command: Command) -> Int {
   :change(change) = command else return 0
   current.workspace.new_keys_size(change) catch Refusal(_) { 0 }
-}
-
-// Whether it would be full with this many more bytes. The second test only matters on a server with
-// less than 64 MB.
-fn is_full(more: Int) -> Bool {
-  not config.has_memory_for_growth(more)
-    or serving.lasts_past(stopping_percent, working_pages + more / page_size)
-}
-
-// A connection holds on to the input that it has read ahead until that has all run. The runtime
-// stops one that shares anything without room for a copy of all that it holds.
-fn can_hold(size: Int) -> Bool {
-  not serving.lasts_past(stopping_percent, working_pages + 2 * size / page_size)
-}
-
-// The buffer doubles as it grows.
-fn most_to_read_ahead() -> Size {
-  var size = max_script_size
-  while size > max_line_size and not can_hold(size) { size /= 2 }
-  size
-}
-
-fn is_crowded_by(backlog: Size) -> Bool {
-  if backlog <= options.memory_per_connection { return false }
-  held = (runtime.read(:memory) else 0) - (runtime.read(:memory_long_lived) else 0)
-  not can_hold(max(backlog, held))
 }
 
 fn run(edit current: Session, command: Command) -> Reply {
