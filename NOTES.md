@@ -19,6 +19,7 @@
 13. Rolling back a CLEAR brings back every record, in its old place in each chain.
 14. After a change of mine gets `ERR busy`, nothing that I send before my next plain ROLLBACK changes a record or a definition, or moves a position of mine.
 15. A pause of under an hour never costs me my transaction or a reply, wherever I pause, on a server that has memory to spare.
+16. A refused command never makes the server too full for the next one.
 
 ## Other rules
 - The dialect is CODASYL's, without its status numbers. The data is in memory, and each start is clean.
@@ -46,7 +47,7 @@
 - A change also waits its turn behind another session's ERASE or CLEAR, so one that takes over five seconds gets others `ERR busy`.
 - A blank line gets no reply. A line that's too long gets `ERR limit`, and closes the connection.
 - Once data fills 70% of the memory limit (`STET_MEMORY`), commands that may add to it get `ERR full`. Those are SAVEPOINT, every change in a transaction, and every other change but ERASE, CLEAR and DISCONNECT. Under 64 MB that's at 75% less 3 MB, if that comes sooner, to leave room to run a command. Erased records take memory until their ERASE or CLEAR is committed.
-- An ERASE or a CLEAR needs memory for all that it takes, and a MODIFY for a copy of its record, so a very large one can get `ERR full` before the server is full. Smaller ones still work.
+- An ERASE or a CLEAR needs memory for all that it takes, and a MODIFY for a copy of its record, so a very large one can get `ERR full` before the server is full. Smaller ones still work. That refusal waits a second or so, and three at most, for the memory that it used to be free again. From then on the server is full half a megabyte later, to make up for some that never is.
 - A sorted chain keeps a copy of each member's sort key, and that of a member that has left for as long as any position is at its gap. A STORE, MODIFY, CONNECT or RECONNECT gets `ERR full` if the keys of several fields that it may make would fill the server.
 - A full server still sends every reply whole, however large, so a command that only reads never gets `ERR full`.
 - The memory limit also limits connections, to about two for each MB. The next one gets `ERR limit`.

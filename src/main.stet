@@ -6,6 +6,7 @@ import net
 import semaphore
 import tasks
 import server/listener
+import ./room { Room }
 import ./state { Committed, Writers }
 import ./talk
 
@@ -16,7 +17,7 @@ data Options is cli.Cli {
 // The exit code is 2 for a bad option, and 1 for any other failure.
 fn main() {
   Options { listen: address } = cli.read<Options>("navdb")
-  with Committed = state.new(), Writers = semaphore.Semaphore.new(1) {
+  with Committed = state.new(), Writers = semaphore.Semaphore.new(1), Room = room.new() {
     has_listened = listener.serve(
       address.host,
       address.port,

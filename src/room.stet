@@ -1,7 +1,9 @@
 // Decides whether the server has room for a command.
 import runtime
 import serving
-import server/config
+import tasks
+
+const full_percent = 70
 
 // The runtime stops a connection that takes much memory once 75% of the limit is in use. Data has
 // to leave room below that to parse and trace a command, and for freed memory that still counts.
@@ -9,13 +11,46 @@ const stopping_percent = 75
 const page_size = 4_096
 const working_pages = 768
 
+// Memory that's freed still counts until the runtime empties its caches, about once a second.
+const max_wait_for_freed = 3s
+const poll_time = 20ms
+
+// The first time that the runtime stops a command, it keeps about half of this for good.
+const max_residue = 512 << 10
+
 const small_backlog = 256 << 10  // Every connection is allowed for this much.
+
+// Only the session whose turn it is to write may change this.
+pub shared port Room = Ledger { allowance, allow_for_residue }
+
+// `allowance` is how much of the memory that's in use doesn't count as data.
+pub type Ledger { allowance: Size = 0 }
+
+pub fn new() -> Ledger { Ledger {} }
+
+pub fn Ledger.allowance(self) -> Size { @allowance }
+
+pub fn Ledger.allow_for_residue(edit self) { @allowance = max_residue }
+
+// The bytes of data, which are counted in whole pages.
+pub fn in_use() -> Int { runtime.read(:memory_long_lived) else 0 }
 
 // Whether it would be full with this many more bytes. The second test only matters on a server with
 // less than 64 MB.
 pub fn is_full(more: Int) -> Bool {
-  not config.has_memory_for_growth(more)
-    or serving.lasts_past(stopping_percent, working_pages + more / page_size)
+  pages = (more - Room.allowance()) / page_size
+  serving.lasts_past(full_percent, pages)
+    or serving.lasts_past(stopping_percent, working_pages + pages)
+}
+
+// Gets back the room that there was before a command that has been refused, when `in_use` was
+// `was`.
+pub fn recover_from_refusal(was: Int) {
+  if in_use() <= was { return }
+  if not is_full(was - in_use()) { Room.allow_for_residue() }
+  tasks.limit_waits(max_wait_for_freed, () => {
+    while in_use() > was + max_residue * 3 / 4 and tasks.sleep(poll_time) is :woke {}
+  })
 }
 
 // ## Scripts that are waiting
@@ -28,6 +63,6 @@ pub fn can_hold(size: Int) -> Bool {
 
 pub fn is_crowded_by(backlog: Size) -> Bool {
   if backlog <= small_backlog { return false }
-  held = (runtime.read(:memory) else 0) - (runtime.read(:memory_long_lived) else 0)
+  held = (runtime.read(:memory) else 0) - in_use()
   not can_hold(max(backlog, held))
 }

@@ -148,7 +148,11 @@ fn Client.park(edit self, current: Session) {
 
 fn Client.answer(self, edit current: Session, command: Command) -> Reply {
   if @lacks_room(current, command) { return replies.refused(:full) }
-  run(edit current, command) catch Refusal(reason) { replies.refused(reason) }
+  was_in_use = room.in_use()
+  run(edit current, command) catch Refusal(reason) {
+    room.recover_from_refusal(was_in_use)
+    replies.refused(reason)
+  }
 }
 
 fn Client.lacks_room(self, current: Session, command: Command) -> Bool {

@@ -2,29 +2,25 @@
 import net
 import ./driver { ask, check, connect, pipeline, with_server }
 
-// Each is a FIND, and a change that then needs memory for every order.
-const large_changes: List<(Text, Text)> = [
-  ("FIND FIRST rep", "CLEAR order"),
-  ("FIND FIRST rep", "ERASE rep ALL"),
-  ("FIND LAST customer", "ERASE customer PERMANENT"),
-]
+// Each of these needs memory for every page.
+const large_changes: List<Text> = ["CLEAR page", "ERASE book ALL"]
 
 fn main() {
-  count = min(69_000, capacity("64M") - 3_000)
-  with_server("64M", () => others_go_on_after_a_large_clear(count))
+  order_count = min(69_000, capacity("64M", store_orders) - 3_000)
+  with_server("64M", () => others_go_on_after_a_large_clear(order_count))
 
-  nearly_all = capacity("32M") - 300
-  for (find, change) in large_changes {
+  page_count = capacity("32M", store_pages) - 1_000
+  for change in large_changes {
     for is_in_transaction in [false, true] {
-      with_server("32M", () => last_room_is_kept(nearly_all, find, change, is_in_transaction))
+      with_server("32M", () => last_room_is_kept(page_count, change, is_in_transaction))
     }
   }
 }
 
-// How many orders fit. A development build has room for fewer.
-fn capacity(memory_limit: Str) -> Size {
+// How many records fit. A development build has room for fewer.
+fn capacity(memory_limit: Str, store: fn(net.Conn, Size) -> Size) -> Size {
   var count = 0
-  with_server(memory_limit, () => count = store_orders(connect(), 75_000))
+  with_server(memory_limit, () => count = store(connect(), 120_000))
   count
 }
 
@@ -33,6 +29,14 @@ fn store_orders(client: net.Conn, count: Size) -> Size {
   driver.set_up_sales(client)
   replies = pipeline(client, count, i => "STORE order no={100 + i * 7919 % 1_000_003}")
   replies.count(reply => reply.starts_with("OK"))
+}
+
+fn store_pages(client: net.Conn, count: Size) -> Size {
+  check(client, "DEFINE RECORD book", "OK")
+  check(client, "DEFINE RECORD page", "OK")
+  check(client, "DEFINE CHAIN c OWNER book MEMBER page OPTIONAL AUTOMATIC ORDER LAST", "OK")
+  check(client, "STORE book", "OK")
+  pipeline(client, count, _ => "STORE page").count(reply => reply.starts_with("OK"))
 }
 
 fn others_go_on_after_a_large_clear(count: Size) {
@@ -45,18 +49,18 @@ fn others_go_on_after_a_large_clear(count: Size) {
   check(client, "STORE order no=1", "OK ORDER#{count + 7}")
 }
 
-// There's room for about 300 more orders.
-fn last_room_is_kept(count: Size, find: Str, change: Str, is_in_transaction: Bool) {
+// There's room for about 1,000 more pages, which is 250 KB.
+fn last_room_is_kept(count: Size, change: Str, is_in_transaction: Bool) {
   (client, other) = (connect(), connect())
-  if store_orders(client, count) != count { panic("an order was refused") }
-  check(client, find, "OK")
+  if store_pages(client, count) != count { panic("a page was refused") }
+  check(client, "FIND FIRST book", "OK")
   if is_in_transaction { check(client, "SAVEPOINT t", "OK") }
   for _ in 0..2 { check(client, change, "ERR full ") }
-  if is_in_transaction { check(client, "STORE rep", "OK") }
+  if is_in_transaction { check(client, "STORE page", "OK") }
   check(client, "COMMIT", "OK")
 
   check(other, "SAVEPOINT t", "OK")
   check(other, "ROLLBACK", "OK")
-  check(other, "FIND FIRST customer", "OK")
-  for number in 1..=100 { check(other, "STORE order no={-number}", "OK") }
+  check(other, "FIND FIRST book", "OK")
+  for _ in 0..500 { check(other, "STORE page", "OK") }
 }
