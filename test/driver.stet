@@ -71,6 +71,13 @@ pub fn pipeline(client: net.Conn, count: Size, command: fn(Int) -> Text) -> List
   replies
 }
 
+// Every command has to be accepted.
+pub fn send_all(client: net.Conn, commands: [Text]) {
+  for i, reply in pipeline(client, commands.size, i => copy commands[i]) {
+    if not reply.starts_with("OK") { panic("command {i} of {commands.size} got {reply}") }
+  }
+}
+
 // REP#1 has CUSTOMER#2, with ORDER#4 and ORDER#3, and CUSTOMER#5, with ORDER#6, which is current.
 pub fn set_up_sales(client: net.Conn) {
   for command in [

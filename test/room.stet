@@ -1,6 +1,5 @@
 // Erased records give their room back, even if they were stored in between records that stay.
-import net
-import ./driver { check, connect, pipeline, with_server }
+import ./driver { check, connect, pipeline, send_all, with_server }
 
 fn main() {
   // A development build needs this much for what fits in 64 MB.
@@ -8,12 +7,6 @@ fn main() {
 }
 
 fn text(size: Size) -> Text { "\"{"x".repeat(size)}\"" }
-
-fn send_all(client: net.Conn, commands: [Text]) {
-  for i, reply in pipeline(client, commands.size, i => copy commands[i]) {
-    if not reply.starts_with("OK") { panic("command {i} of {commands.size} got {reply}") }
-  }
-}
 
 fn docs_fit_once_the_orders_are_cleared() {
   client = connect()
