@@ -90,6 +90,8 @@ pub fn Chain.connects_on_store(self, type_index: TypeIndex) -> Bool {
 
 pub fn Chain.refuses_duplicates(self) -> Bool { @definition.order is :sorted(_, :not_allowed) }
 
+pub fn Chain.footprint(self) -> Int { @links.footprint + @sort_index.footprint }
+
 // Where a record is in this chain type, if it's an owner or a member.
 pub fn Chain.position_of(self, id: RecordId) -> ChainPosition? {
   if id.type_index == @owner_type { return ChainPosition { owner: id, place: :at_owner } }

@@ -1,6 +1,7 @@
 // The whole database as one value.
 import ./cascade { Reach }
 import ./chain { Chain, keys_are_in_order }
+import ./footprint
 import ./ids { ChainIndex, Direction, RecordId, TypeIndex }
 import ./links { ChainPosition }
 import ./refusal { Refusal }
@@ -20,6 +21,7 @@ pub type Database {
   by_key: Tree<(TypeIndex, Comparable), RecordId> = Tree.new(),
   record_count: Int = 0,
   last_number: Int = 0,
+  records_footprint: Int = 0,
 }
   // Every member of a chain exists, and so does its owner.
   claim every i in 0..@chains.size {
@@ -349,6 +351,7 @@ pub fn Database.store(
 
   @last_number += 1
   @record_count += 1
+  @records_footprint += record_footprint(@record_types[type_index], values)
   join_automatic_chains(edit @chains, positions, id, values)
   if key is some(new_key) { @by_key.put(new_key, id) }
   @records.put(id, values)
@@ -411,6 +414,9 @@ pub fn Database.modify(edit self, id: RecordId, take values: List<Value>) {
     @by_key.put(to, id)
   }
 
+  record_type = @record_types[id.type_index]
+  @records_footprint += record_footprint(record_type, values)
+    - record_footprint(record_type, was.row)
   resort_in_all(edit @chains, id, was.row, values)
   @records.put(id, values)
 }
@@ -506,7 +512,7 @@ fn Database.erase_all(edit self, doomed: Set<RecordId>) -> Size {
   proved require every owner in doomed { cascade.has_mandatory_members(doomed, @chains, owner) }
 
   forget_in_all(edit @chains, doomed)
-  remove_records(edit @records, edit @by_key, @record_types, doomed)
+  @records_footprint -= remove_records(edit @records, edit @by_key, @record_types, doomed)
   @record_count -= doomed.size
   doomed.size
 }
@@ -526,12 +532,13 @@ fn forget_in_all(edit chains: List<Chain>, erased: Set<RecordId>) {
   for edit chain in chains { chain.forget(erased) }
 }
 
+// Returns their footprint.
 fn remove_records(
   edit records: Tree<RecordId, List<Value>>,
   edit by_key: Tree<(TypeIndex, Comparable), RecordId>,
   record_types: [Frozen<RecordType>],
   erased: Set<RecordId>,
-) {
+) -> Int {
   proved require is_key_index(by_key, records, record_types)
   claim every id: RecordId {
     (records.at(id) is none) == (erased.has(id) or (old records).at(id) is none)
@@ -543,11 +550,15 @@ fn remove_records(
 
   claim is_key_index(by_key, records, record_types)
 
+  var freed = 0
   for id in erased {
     record = records.entry(id) else panic("a chain's members exist")
+    freed += record_footprint(record_types[id.type_index], record.row)
     if key_of(record_types, id.type_index, record.row) is some(key) { by_key.remove(key) }
     records.remove(id)
   }
+
+  freed
 }
 
 // ## Changing membership
@@ -578,6 +589,17 @@ pub fn Database.reconnect(edit self, index: ChainIndex, position: ChainPosition,
   record = @record(id)
   @chains[index].check_duplicate(position.owner, id, record.row)
   @chains[index].rejoin(position, id, record.row)
+}
+
+// ## Memory
+
+// About how many bytes the records and their chains need.
+pub fn Database.footprint(self) -> Int {
+  @records_footprint + @chains.sum(chain => chain.footprint())
+}
+
+fn record_footprint(record_type: RecordType, values: [Value]) -> Int {
+  footprint.record(values) + if record_type.key is some(at) { footprint.key(values[at]) } else { 0 }
 }
 
 // ## Departures

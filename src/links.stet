@@ -1,5 +1,6 @@
 // The pointers of one chain type. Each owner has a doubly linked list of members.
 import ./departures { Gap }
+import ./footprint
 import ./ids { Direction, RecordId }
 import ./tree { Tree }
 
@@ -28,6 +29,7 @@ pub type Links {
   by_member: Tree<RecordId, Link> = Tree.new(),
   by_owner: Tree<RecordId, Ends> = Tree.new(),
   join_count: JoinCount = 0,
+  pub readonly footprint: Int = 0,
   order: ProofOnly<SpecMap<RecordId, List<RecordId>>> = proof_only(SpecMap()),
 }
   // An owner points to its first and last members.
@@ -193,6 +195,7 @@ pub fn Links.insert(edit self, owner: RecordId, prior: RecordId?, member: Record
 
   next = if prior is some(id) { @link(id).next } else { @by_owner.get(owner)?.first }
   @join_count += 1
+  @footprint += link_footprint(prior, next)
   @by_member.put(member, Link { owner, prior, next })
   tie(edit @by_member, edit @by_owner, owner, prior, member)
   tie(edit @by_member, edit @by_owner, owner, member, next)
@@ -238,9 +241,15 @@ pub fn Links.remove(edit self, member: RecordId) {
 
   link = @by_member.get(member) else return
   spec list = @members(link.owner)
+  @footprint -= link_footprint(link.prior, link.next)
   @by_member.remove(member)
   tie(edit @by_member, edit @by_owner, link.owner, link.prior, link.next)
   @order = proof_only(@order.with_entry(link.owner, list.without(list.find(member) else 0)))
+}
+
+// An owner's ends come with its first member, and go with its last.
+fn link_footprint(prior: RecordId?, next: RecordId?) -> Int {
+  footprint.link + if prior is none and next is none { footprint.chain_ends } else { 0 }
 }
 
 // Points two members at each other. None stands for the owner, at either end.

@@ -839,6 +839,24 @@ test "a session that rolls back now and then agrees with the model" (seed: u32) 
   expect_same_chains(session, expected)
 }
 
+test "whatever changes were made, the footprint is back at zero once every record is erased" (
+  seed: u32,
+) {
+  set_time_limit(120s)
+  var rng = random.new(seed)
+  (first, start) = random_start(edit rng)
+  var session = first, expected = start
+  for _ in 0..200 { _ = session.step_with(edit expected, 0, edit rng) }
+  for kind in 0..expected.kinds.size {
+    while session.send("FIND FIRST T{kind}").starts_with("OK") {
+      expect session.workspace.database.footprint() > 0
+      expect session.send("ERASE T{kind} ALL").starts_with("OK")
+    }
+  }
+
+  expect session.workspace.database.footprint() == 0
+}
+
 test "whatever others do between its steps, a walk meets each untouched member once" (seed: u32) {
   var rng = random.new(seed)
   order = pick(edit rng, ["FIRST", "LAST", "NEXT", "PRIOR"])

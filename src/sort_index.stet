@@ -1,4 +1,5 @@
 // Finds a place in a sorted chain, for a new member or for a search, without walking the chain.
+import ./footprint
 import ./ids { RecordId }
 import ./schema { Duplicates }
 import ./sort_key { SortKey }
@@ -12,6 +13,7 @@ pub type SortIndex {
   by_rank: Tree<Rank, RecordId> = Tree.new(),
   ranks: Tree<RecordId, Rank> = Tree.new(),
   added_count: Size = 0,
+  pub readonly footprint: Int = 0,
 }
   // Each tree is the other's inverse.
   claim every member: RecordId {
@@ -125,6 +127,7 @@ pub fn SortIndex.add(
   }
 
   @added_count += 1
+  @footprint += footprint.rank(key.value.size)
   rank = Rank { owner, key, tie: if duplicates is :first { -@added_count } else { @added_count } }
   neighbor = @by_rank.before(rank)
   @by_rank.put(rank, member)
@@ -137,6 +140,7 @@ pub fn SortIndex.remove(edit self, member: RecordId) {
   claim @rank(member) is none and @keeps_others(old self, member)
 
   rank = @ranks.get(member) else return
+  @footprint -= footprint.rank(rank.key.value.size)
   @by_rank.remove(rank)
   @ranks.remove(member)
 }
