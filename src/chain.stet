@@ -282,6 +282,23 @@ pub fn Chain.forget_departures(edit self) {
   @departures = Departures.new()
 }
 
+// Copies what this has of a record to new memory, and returns its footprint.
+pub fn Chain.renew(edit self, id: RecordId) -> Int {
+  claim @has_chains_of(old self)
+
+  if id.type_index != @owner_type and id.type_index != @member_type { return 0 }
+  links_size = @links.renew(id)
+  links_size + @sort_index.renew(id)
+}
+
+// Whether the two have the same members in the same places, under the same keys.
+pub spec fn Chain.has_chains_of(self, other: Chain) -> Bool {
+  @has_definition_of(other)
+    and @links.has_data_of(other.links)
+    and identical(@departures, other.departures)
+    and every id: RecordId { @sort_index.rank(id) == other.sort_index.rank(id) }
+}
+
 // ## Joining and leaving
 
 // Whether a member with these values would be a duplicate that isn't allowed, under this owner.

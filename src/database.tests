@@ -32,3 +32,15 @@ test "a clear makes room under the limit on records, for each record that it tak
     expect database.clear(0) == 2
   }
 }
+
+test "a walk over the older records goes on past the newer ones of each type" {
+  var database = Database.new()
+  for name in ["BIN", "PART"] {
+    database.define_record_type(RecordType { name, fields: [], key: none })
+  }
+
+  ids = [1, 0, 1, 0, 1].map(type_index => database.store(type_index, [], Map()))
+  expect database.next_up_to(3, ids[1]) == ids[0]
+  expect database.next_up_to(3, ids[0]) == ids[2]
+  expect database.next_up_to(3, ids[2]) is none
+}

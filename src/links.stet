@@ -247,6 +247,23 @@ pub fn Links.remove(edit self, member: RecordId) {
   @order = proof_only(@order.with_entry(link.owner, list.without(list.find(member) else 0)))
 }
 
+// Copies a record's pointers to new memory, and returns their footprint.
+pub fn Links.renew(edit self, id: RecordId) -> Int {
+  claim @has_data_of(old self)
+
+  @by_member.renew(id)
+  @by_owner.renew(id)
+  (if @by_member.has(id) { footprint.link } else { 0 })
+    + if @by_owner.has(id) { footprint.chain_ends } else { 0 }
+}
+
+// Whether the two have the same members in the same places.
+pub spec fn Links.has_data_of(self, other: Links) -> Bool {
+  every id: RecordId {
+    @members(id) == other.members(id) and @owner(id) == other.owner(id)
+  }
+}
+
 // An owner's ends come with its first member, and go with its last.
 fn link_footprint(prior: RecordId?, next: RecordId?) -> Int {
   footprint.link + if prior is none and next is none { footprint.chain_ends } else { 0 }

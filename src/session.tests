@@ -857,6 +857,26 @@ test "whatever changes were made, the footprint is back at zero once every recor
   expect session.workspace.database.footprint() == 0
 }
 
+test "renewing every record covers the whole footprint, and changes no reply" (seed: u32) {
+  set_time_limit(120s)
+  var rng = random.new(seed)
+  (first, start) = random_start(edit rng)
+  var session = first, expected = start
+  for _ in 0..10 {
+    for _ in 0..20 { _ = session.step_with(edit expected, 0, edit rng) }
+    var database = session.hand_over(), last = RecordId { type_index: 0, number: 0 }, size = 0
+    while database.next_up_to(database.last_number, last) is some(id) {
+      size += database.renew(id)
+      last = id
+    }
+
+    expect size == database.footprint()
+    session = session.bookmark().resume(database, session.workspace.positions.in_chains).0
+  }
+
+  expect_same_chains(session, expected)
+}
+
 test "whatever others do between its steps, a walk meets each untouched member once" (seed: u32) {
   var rng = random.new(seed)
   order = pick(edit rng, ["FIRST", "LAST", "NEXT", "PRIOR"])

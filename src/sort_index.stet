@@ -145,6 +145,17 @@ pub fn SortIndex.remove(edit self, member: RecordId) {
   @ranks.remove(member)
 }
 
+// Copies a member's rank to new memory, and returns its footprint.
+pub fn SortIndex.renew(edit self, member: RecordId) -> Int {
+  claim every other: RecordId { @rank(other) == (old self).rank(other) }
+
+  was = @ranks.get(member) else return 0
+  rank = Rank { ..was, key: Frozen.of(was.key.value) }
+  @by_rank.put(rank, member)
+  @ranks.put(member, rank)
+  footprint.rank(rank.key.value.size)
+}
+
 // ## Lemmas
 
 pub proof fn order_survives_others(

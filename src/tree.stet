@@ -115,6 +115,14 @@ pub fn Tree.remove(edit self, key: K) {
   self = @without(key)
 }
 
+// Copies a key's entry, and the nodes that lead to it, to new memory. Does nothing if there's none.
+pub fn Tree.renew(edit self, key: K) {
+  claim every other: K { identical(@at(other), (old self).at(other)) }
+
+  found = @entry(key) else return
+  @put(key, found.row)
+}
+
 fn Tree.adding(self, entry: Frozen<Entry<K, V>>) -> Tree<K, V> {
   claim every key: K {
     identical(result.at(key), if key == entry.key { some(entry.row) } else { @at(key) })
