@@ -23,6 +23,7 @@ pub type Database {
   record_count: Int = 0,
   pub readonly last_number: Int = 0,
   records_footprint: Int = 0,
+  pub readonly erased_footprint: Int = 0,  // Of all that has ever been erased.
 }
   // Every member of a chain exists, and so does its owner.
   claim every i in 0..@chains.size {
@@ -512,8 +513,10 @@ pub fn Database.clear(edit self, type_index: TypeIndex) -> Size {
 fn Database.erase_all(edit self, doomed: Set<RecordId>) -> Size {
   proved require every owner in doomed { cascade.has_mandatory_members(doomed, @chains, owner) }
 
+  old_footprint = @footprint()
   forget_in_all(edit @chains, doomed)
   @records_footprint -= remove_records(edit @records, edit @by_key, @record_types, doomed)
+  @erased_footprint += old_footprint - @footprint()
   @record_count -= doomed.size
   doomed.size
 }

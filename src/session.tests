@@ -847,6 +847,7 @@ test "whatever changes were made, the footprint is back at zero once every recor
   (first, start) = random_start(edit rng)
   var session = first, expected = start
   for _ in 0..200 { _ = session.step_with(edit expected, 0, edit rng) }
+  before = copy session.workspace.database
   for kind in 0..expected.kinds.size {
     while session.send("FIND FIRST T{kind}").starts_with("OK") {
       expect session.workspace.database.footprint() > 0
@@ -855,6 +856,7 @@ test "whatever changes were made, the footprint is back at zero once every recor
   }
 
   expect session.workspace.database.footprint() == 0
+  expect session.workspace.database.erased_footprint == before.erased_footprint + before.footprint()
 }
 
 test "renewing every record covers the whole footprint, and changes no reply" (seed: u32) {
