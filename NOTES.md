@@ -46,7 +46,7 @@
 - A text can't have a tab or another ASCII control character.
 - A change also waits its turn behind another session's ERASE or CLEAR, so one that takes over five seconds gets others `ERR busy`.
 - A blank line gets no reply. A line that's too long gets `ERR limit`, and closes the connection.
-- Once data fills 70% of the memory limit (`STET_MEMORY`), commands that may add to it get `ERR full`. Those are SAVEPOINT, every change in a transaction, and every other change but ERASE, CLEAR and DISCONNECT. Under 64 MB that's at 75% less 3 MB, if that comes sooner, to leave room to run a command. Erased records take memory until their ERASE or CLEAR is committed.
+- Once data fills 70% of the memory limit (`STET_MEMORY`), commands that may add to it get `ERR full`. Those are SAVEPOINT, every change in a transaction, and every other change but ERASE, CLEAR and DISCONNECT. Under 64 MB that's at 75% less 3 MB, if that comes sooner, to leave room to run a command. Erased records take memory until their ERASE or CLEAR is committed, and README.md says how much of it then comes back.
 - An ERASE or a CLEAR needs memory for all that it takes, and a MODIFY for a copy of its record, so a very large one can get `ERR full` before the server is full. Smaller ones still work. That refusal waits a second or so, and three at most, for the memory that it used to be free again. From then on the server is full half a megabyte later, to make up for some that never is.
 - A sorted chain keeps a copy of each member's sort key, and that of a member that has left for as long as any position is at its gap. A STORE, MODIFY, CONNECT or RECONNECT gets `ERR full` if the keys of several fields that it may make would fill the server.
 - A full server still sends every reply whole, however large, so a command that only reads never gets `ERR full`.

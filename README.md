@@ -163,6 +163,13 @@ A client may write a script of 32 MB before it reads any reply, and every line i
 
 A client may pause for an hour, whether between lines, in the middle of one, or with replies unread. After that its connection is closed, and any transaction is rolled back. Outside a transaction, a paused client holds nobody up.
 
+### Room after an ERASE or a CLEAR
+`STET_MEMORY`, as in `STET_MEMORY=64MB`, sets the server's memory limit, and data may fill about 70% of it. Once an ERASE or a CLEAR is committed, at least four fifths as many new records fit as if the erased ones had never been stored.
+
+If they were stored in between records that stay, and memory is tight, the server has to move those together first. The next SAVEPOINT or change then waits, usually for two or three seconds, and up to about twenty if the server is still nearly full. ERASE, CLEAR, DISCONNECT and reading go on meanwhile, and the wait doesn't count toward `ERR busy`.
+
+Up to a twentieth of the limit, or 2 MB if that's more, can stay in holes that only fit records of about the erased ones' size. So fewer than four fifths may fit if the erasure should have left less than five times that much free, which is 16 MB on a 64 MB server. The holes that MODIFY and DISCONNECT leave can stay too. To get all the room back, also CLEAR the types whose records were stored in between and load them again, or restart the server. Storing each type's records together avoids the holes.
+
 ## What's proved, and what's tested
 The rules below are proved for every schema and all data, one command or one commit at a time. The code that joins commands together is only tested. That code remembers a session's positions and whether it's stopped, makes writers take turns, answers `ERR busy` and `ERR full`, and decides when to commit. So it's only tested that others see your changes once you commit and never before, and that no commit undoes another.
 

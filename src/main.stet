@@ -8,6 +8,7 @@ import tasks
 import server/listener
 import ./room { Room }
 import ./state { Committed, Writers }
+import ./sweep { Waste }
 import ./talk
 
 data Options is cli.Cli {
@@ -17,7 +18,10 @@ data Options is cli.Cli {
 // The exit code is 2 for a bad option, and 1 for any other failure.
 fn main() {
   Options { listen: address } = cli.read<Options>("navdb")
-  with Committed = state.new(), Writers = semaphore.Semaphore.new(1), Room = room.new() {
+  with Committed = state.new(),
+      Writers = semaphore.Semaphore.new(1),
+      Room = room.new(),
+      Waste = sweep.new() {
     has_listened = listener.serve(
       address.host,
       address.port,

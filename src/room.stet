@@ -35,6 +35,13 @@ pub fn Ledger.allow_for_residue(edit self) { @allowance = max_residue }
 // The bytes of data, which are counted in whole pages.
 pub fn in_use() -> Int { runtime.read(:memory_long_lived) else 0 }
 
+pub fn limit() -> Int { runtime.read(:memory_limit) else Int.max_value() }
+
+// About how many bytes of data fill the server.
+pub fn capacity() -> Int {
+  min(limit() / 100 * full_percent, limit() / 100 * stopping_percent - working_pages * page_size)
+}
+
 // Whether it would be full with this many more bytes. The second test only matters on a server with
 // less than 64 MB.
 pub fn is_full(more: Int) -> Bool {
@@ -62,7 +69,15 @@ pub fn can_hold(size: Int) -> Bool {
 }
 
 pub fn is_crowded_by(backlog: Size) -> Bool {
-  if backlog <= small_backlog { return false }
-  held = (runtime.read(:memory) else 0) - in_use()
-  not can_hold(max(backlog, held))
+  backlog > small_backlog and not can_hold(held(backlog))
+}
+
+// Whether the runtime may begin to stop connections, if one has this backlog.
+pub fn is_at_stopping_point(backlog: Size) -> Bool {
+  serving.lasts_past(stopping_percent, 2 * held(backlog) / page_size)
+}
+
+fn held(backlog: Size) -> Int {
+  if backlog <= small_backlog { return backlog }
+  max(backlog, (runtime.read(:memory) else 0) - in_use())
 }

@@ -10,13 +10,14 @@ import ./replies { Reply }
 import ./room
 import ./session { Bookmark, Session }
 import ./state { Committed, Ticket, Writers }
+import ./sweep
 
 const max_line_size = 65_536
 const max_script_size = 32 << 20  // A client may write this much before it reads a reply.
 const send_size = 8_192           // Replies are sent in parts of about this size.
 const max_wait_for_turn = 5s
 const max_pause = 1h  // The client may be stopped in a debugger, at any point.
-const delivery_poll = 50ms
+const poll_time = 50ms
 const large_record_size = 65_536  // A connection can always spare this much for a copy.
 
 pub const options: listener.Options = listener.Options {
@@ -53,7 +54,7 @@ fn wait_until_delivered(socket: net.ConnId) {
   Net.shutdown(socket)
   tasks.limit_waits(max_pause, () => {
     while Net.unacked_bytes(socket) > 0 and Net.peek(socket) is not :broken {
-      if tasks.sleep(delivery_poll) is not :woke { break }
+      if tasks.sleep(poll_time) is not :woke { break }
     }
   })
 }
@@ -94,10 +95,11 @@ fn Client.read_line(edit self, edit connection: listener.Connection) -> List<u8>
 // If the line begins a transaction, this serves all of that, and returns its last reply.
 fn Client.serve(edit self, edit connection: listener.Connection, line: [u8]) -> Reply {
   command = protocol.parse(line) catch reason { return replies.refused(reason) }
-  if needs_turn(command) and not @bookmark.is_stopped() {
-    @take_turn(edit connection, command)
-  } else {
-    @answer_without_turn(command)
+  if not needs_turn(command) or @bookmark.is_stopped() { return @answer_without_turn(command) }
+  loop {
+    if @take_turn(edit connection, command) is some(reply) { return reply }
+    @flush(edit connection)
+    if tasks.sleep(poll_time) is not :woke { fail listener.EndReason.aborted }
   }
 }
 
@@ -210,7 +212,9 @@ fn adds_data(command: Command, is_in_transaction: Bool) -> Bool {
 // Runs one change, or a whole transaction, as the only writer. Returns the last reply once the
 // result is committed. If the connection ends first, or a line that isn't a command is about to end
 // it, nothing is published, which is all that a rollback takes.
-fn Client.take_turn(edit self, edit connection: listener.Connection, first: Command) -> Reply {
+//
+// Returns none, and runs nothing, if the command has to wait for a sweep to make room.
+fn Client.take_turn(edit self, edit connection: listener.Connection, first: Command) -> Reply? {
   // This is the only way to commit, and to hold others up.
   proved require not @bookmark.is_stopped()
 
@@ -218,6 +222,12 @@ fn Client.take_turn(edit self, edit connection: listener.Connection, first: Comm
 
   semaphore.with_permit(Writers, max_wait_for_turn, () => {
     (resumed, shifts) = @resume()
+    if adds_data(first, is_in_transaction: false) {
+      advice = sweep.advise(resumed.workspace.database, @backlog)
+      if advice is :commit(renewed) { Committed.publish(renewed) }
+      if advice is not :go_on { return none }
+    }
+
     var current = resumed
     var reply = @answer(edit current, first).after(shifts)
     while current.is_in_transaction() {
