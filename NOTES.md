@@ -1,7 +1,7 @@
 # Notes
 
 ## Open questions
-- What should CLEAR do when a record of that type owns a mandatory member? The ticket has it erase every record of the type and none of another, which would leave that member without an owner, against rule 2. So it's refused with `ERR mandatory`, and the members have to be cleared first. If records of two types own each other as mandatory members, neither type can be cleared until ERASE PERMANENT has taken those.
+None.
 
 ## Rules that must always hold
 1. Walking a chain backward gives exactly the reverse of walking it forward.
@@ -36,15 +36,17 @@
 - A search that names no field gets `ERR syntax`, and a wrong or repeated field or value is refused as STORE refuses it. Those refusals come first, then `ERR no_key`, and then `ERR no_position`. FROM in an unsorted chain gets `ERR no_key`.
 - A search on the first one or more sort fields is quick however long the chain is, and however many keys are equal. So is the check for a duplicate.
 - Other sessions wait while a search walks a chain, even if they only read. That time counts toward the five seconds of a change that's waiting its turn.
-- A gap is between the members that were beside the one that left, at the moment it left. If one of those leaves too, the one that was then beyond it takes its place. NEXT and PRIOR pass over a member that another session has since added in the gap, even in a sorted chain. If 30 is erased from 10, 30, 50 and another session then stores 40, NEXT gives 50.
+- A gap is between the members that were beside the one that left, at the moment it left. If one of those leaves too, the one that was then beyond it takes its place. NEXT and PRIOR pass over a member that another session has since added in the gap, even in a sorted chain. If 30 is erased from 10, 30, 50 and another session then stores 40, NEXT gives 50, and a search from there doesn't find 40.
 - POSITIONS and the trace name a gap by the member before it. So a gap hasn't moved when only the member after it changes, though NEXT then leads elsewhere.
 - If nothing follows a gap, NEXT finds a member that has since joined past it, as a queue's reader needs. In a sorted chain that's one that sorts after the member that left, or has the same key unless the order says DUPLICATES FIRST. With ORDER FIRST there's never one. The member before the gap never counts, whatever its sort key has been changed to.
+- NEXT from a gap never goes back in front of the member before the gap, even to a newcomer that sorts after the member that left. If 30 is erased from 10, 30, and another session changes 10 to 40 and stores 35, NEXT gets `ERR end`.
 - SHIFTED lines show the net effect since the session's last command. `ERR busy` and the reply to a line that can't be parsed have none, so they come with the next reply.
 - A newer savepoint hides an older one of the same name. COMMIT with no savepoint does nothing, and ROLLBACK with none is refused unless the session is stopped.
 - A line that's wrong whatever the database holds, such as one that names a field twice, counts as one that can't be parsed. So in a stopped session it gets its own refusal, and not `ERR no_transaction`.
+- CLEAR gets `ERR mandatory` while a record of that type owns a mandatory member, even where two types own each other. Neither can then be cleared until ERASE PERMANENT has taken those records.
 - A CLEAR whose type isn't a valid name gets `ERR bad_name`, as an ERASE does.
 - A text can't have a tab or another ASCII control character.
-- A change also waits its turn behind another session's ERASE or CLEAR, so one that takes over five seconds gets others `ERR busy`.
+- A change also waits its turn behind another session's ERASE or CLEAR, so one that takes over five seconds gets others `ERR busy`, which stops them.
 - A blank line gets no reply. A line that's too long gets `ERR limit`, and closes the connection.
 - Once data fills 70% of the memory limit (`STET_MEMORY`), commands that may add to it get `ERR full`. Those are SAVEPOINT, every change in a transaction, and every other change but ERASE, CLEAR and DISCONNECT. Under 64 MB that's at 75% less 3 MB, if that comes sooner, to leave room to run a command. Erased records take memory until their ERASE or CLEAR is committed, and README.md says how much of it then comes back.
 - An ERASE or a CLEAR needs memory for all that it takes, and a MODIFY for a copy of its record, so a very large one can get `ERR full` before the server is full. Smaller ones still work. That refusal waits a second or so, and three at most, for the memory that it used to be free again. From then on the server is full half a megabyte later, to make up for some that never is.

@@ -142,14 +142,14 @@ Records of other types keep their values, and their places under the owners that
 | `ERR no_transaction`, `ERR busy` | The session is stopped, or has waited five seconds for its turn, as with any change |
 | `ERR full` | The server is full and the session is in a transaction, or there isn't enough memory to erase so many records at once. Like an ERASE, it needs some for each record until it's committed |
 
-It takes about as long as one ERASE of as many records, which is a few seconds for 100,000. Other sessions can read meanwhile.
+It takes about as long as one ERASE of as many records, which is a few seconds for 100,000, for each chain type that they're in. Other sessions can read meanwhile, but their changes can get `ERR busy`.
 
 ### Savepoints and other sessions
     SAVEPOINT name     ROLLBACK TO name     RELEASE name     ROLLBACK     COMMIT
 
 Without a savepoint, each change is committed at once. The first SAVEPOINT begins a transaction. ROLLBACK TO restores records, definitions and positions, and keeps that savepoint. RELEASE forgets a savepoint and the later ones, and commits if none is left. ROLLBACK goes back to the first savepoint and ends the transaction. Losing the connection rolls back too.
 
-If a SAVEPOINT that would begin a transaction is refused for any reason, or a change gets `ERR busy`, the session is *stopped*, so that a script which was sent behind it can't change anything for good. GET, POSITIONS, SCHEMA and TRACE still work. Every other command but a plain ROLLBACK gets `ERR no_transaction` at once, including FIND, SAVEPOINT, ROLLBACK TO, RELEASE and COMMIT. ROLLBACK ends the stop and moves no position, so send it before you try again. A line that can't be parsed gets its usual reply, and doesn't end the stop. A stopped session holds nobody up, and others' commits shift its positions as ever. A change that's refused for another reason stops nothing. Nor does a SAVEPOINT that's refused inside a transaction, and the transaction goes on.
+If a SAVEPOINT that would begin a transaction is refused for any reason, or a change gets `ERR busy`, the session is *stopped*, so that a script which was sent behind it can't change anything for good. GET, POSITIONS, SCHEMA and TRACE still work. Every other command but a plain ROLLBACK gets `ERR no_transaction` at once, including FIND, SAVEPOINT, ROLLBACK TO, RELEASE and COMMIT. ROLLBACK ends the stop and moves no position, so send it before you try again. A line that can't be parsed gets its usual reply, and doesn't end the stop. A stopped session holds nobody up, and others' commits shift its positions as ever. A change that's refused for another reason stops nothing. Nor does a SAVEPOINT that's refused inside a transaction, and the transaction goes on, so a later ROLLBACK TO can't undo what was sent behind it.
 
 Each connection is a session with its own positions, and all share one database. During a transaction, other sessions read what was last committed. Their changes and savepoints wait their turn for up to five seconds, and then get `ERR busy`, which stops them.
 
@@ -161,7 +161,7 @@ A million records, 250 record types, 250 chain types, 250 fields in a record, 4,
 
 A client may write a script of 32 MB before it reads any reply, and every line is run and answered, in order. Past that, or sooner if memory is short, the server stops reading until the client reads some replies. A client that only goes on writing then hangs until it's cut off, after an hour, and what it had committed stays. So read the replies as you go if a script is longer. While a script waits to be run, it needs two to four times its size in memory beside the data. On a small server, its changes can get `ERR full` sooner for that reason.
 
-A client may pause for an hour, whether between lines, in the middle of one, or with replies unread. After that its connection is closed, and any transaction is rolled back. Outside a transaction, a paused client holds nobody up.
+A client may pause for an hour, whether between lines, in the middle of one, or with replies unread. The hour runs from when it last sent anything or, if the server is waiting to send, from when it last read. After that its connection is closed, and any transaction is rolled back. Outside a transaction, a paused client holds nobody up.
 
 ### Room after an ERASE or a CLEAR
 `STET_MEMORY`, as in `STET_MEMORY=64MB`, sets the server's memory limit, and data may fill about 70% of it. Once an ERASE or a CLEAR is committed, at least four fifths as many new records fit as if the erased ones had never been stored.
@@ -192,10 +192,11 @@ The rules below are proved for every schema and all data, one command or one com
 | COMMIT, RELEASE, GET, SCHEMA, POSITIONS and TRACE change no record and move none of the session's positions. FIND changes no record. | |
 | A refused command leaves the session's records and positions as they were. | For `ERR busy` and `ERR full` this is only tested, including when a change runs out of memory halfway. |
 | A stopped session's commands change no record or definition and move no position, and it never takes a turn to write or commits. A plain ROLLBACK is always accepted and ends the stop, and no other command does. | That a refused SAVEPOINT or `ERR busy` stops the session is only tested, and so is which other commands it accepts. |
+| Moving a record to other memory changes no record, definition or chain. | That this makes room, and that it undoes nobody's commit, is only tested. |
 | A commit saves exactly the records and chains that it's given. | |
 
 What the table says of FIND and CLEAR is for a session that isn't stopped. The proofs don't show that a command always finishes. That a position names only members of its own chain is checked on every step, and a few smaller assumptions are checked at run time too. If a check failed, only that connection would end, and nothing of its would be committed. Moving other sessions' positions is proved not to panic, short of running out of stack or memory.
 
 The rest is only tested: parsing and the wording of replies, that a valid change is accepted and has the effect it should, which record the other kinds of FIND choose, where the unsorted orders put a member, the trace, and how much time and memory anything takes.
 
-Random commands on random schemas are compared with a plain model (src/model.tests). They have text and number fields, keys, sort keys of up to three fields, searches, and definitions that come after records. Three clients also send them to the whole server on a simulated network, with transactions, refused SAVEPOINTs, hang-ups and tracing, and every reply and line of trace is compared with src/model_server.tests. Other tests there have racing clients. The scripts in test/ try the built server at large sizes, with hundreds of sessions inside one commit, and with little memory, where it's given the longest sort keys, and its largest replies are compared with those of a server that has room. They also time searches and a CLEAR in a chain of 100,000. slow/million.stet fills it to its limit, and clears it.
+Random commands on random schemas are compared with a plain model (src/model.tests). They have text and number fields, keys, sort keys of up to three fields, searches, and definitions that come after records. Three clients also send them to the whole server on a simulated network, with transactions, refused SAVEPOINTs, `ERR busy`, hang-ups and tracing, and every reply and line of trace is compared with src/model_server.tests. Other tests there have racing clients, and clients that pause at any point. The scripts in test/ try the built server at large sizes, with hundreds of sessions inside one commit, and with little memory, where it's given the longest sort keys, and its largest replies are compared with those of a server that has room. They also time searches and a CLEAR in a chain of 100,000. Others send scripts of up to 32 MB whole, and count the records that fit after an erasure or a refusal. slow/million.stet fills it to its limit, and clears it, and slow/last_replies.stet pauses for eight real minutes.

@@ -151,6 +151,13 @@ test "the next step from a gap doesn't go back to a member that was changed wher
   })
 }
 
+test "the next step from a gap doesn't go back to a newcomer in front of the member before it" {
+  with_server(() => {
+    set_up_bin("ASCENDING N", [10, 30])
+    expect next_after(["30: ERASE PART", "10: MODIFY PART N=40", "BIN: STORE PART N=35"]) is none
+  })
+}
+
 test "the next step from a gap doesn't go back to an equal member that was reconnected in place" {
   with_server(() => {
     definitions = """
