@@ -159,7 +159,7 @@ POSITIONS lists each position that's set, as in `AT CHAIN ORDERS CUSTOMER#1/ORDE
 ### Limits
 A million records, 250 record types, 250 chain types, 250 fields in a record, 4,000 bytes in a text, 65,536 bytes in a line, and 1,000 savepoints at a time.
 
-A client may write a script of 32 MB before it reads any reply, and every line is run and answered, in order. Past that, or sooner if memory is short, the server stops reading until the client reads some replies. A client that only goes on writing then hangs until it's cut off, after an hour, and what it had committed stays. So read the replies as you go if a script is longer. While a script waits to be run, it needs two to four times its size in memory beside the data. On a small server, its changes can get `ERR full` sooner for that reason.
+A client may write a script of 32 MB before it reads any reply, and every line is run and answered, in order. Past that, or sooner if memory is short, the server stops reading until the client reads some replies. A client that only goes on writing then hangs until it's cut off, after an hour, and what it had committed stays. So read the replies as you go if a script is longer. While a script waits to be run, it needs two to four times its size in memory beside the data. On a small server, its changes can get `ERR full` sooner for that reason, and its connection can be closed if other sessions fill the server meanwhile.
 
 A client may pause for an hour, whether between lines, in the middle of one, or with replies unread. The hour runs from when it last sent anything or, if the server is waiting to send, from when it last read. After that its connection is closed, and any transaction is rolled back. Outside a transaction, a paused client holds nobody up.
 
