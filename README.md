@@ -104,7 +104,7 @@ Here each item has one price for a day, and `FIND LAST ... FROM` gives the price
     > FIND FIRST WITHIN prices USING day=19990630
     ERR not_found there is no such record
 
-A search on the first one or more sort fields uses an index, so it's quick however long the chain is. If USING names other fields as well, it walks just the members that match on those first ones. Any other search walks the chain, and other sessions wait meanwhile, which can be several seconds for a million members.
+A search on the first one or more sort fields uses an index, so it's quick however long the chain is. If USING names other fields as well, it walks just the members that match on those first ones. Any other search walks the chain, and other sessions wait meanwhile, even to read, which can be several seconds for a million members.
 
 ### Changing
 | Command | Effect |
@@ -151,7 +151,7 @@ Without a savepoint, each change is committed at once. The first SAVEPOINT begin
 
 If a SAVEPOINT that would begin a transaction is refused for any reason, or a change gets `ERR busy`, the session is *stopped*, so that a script which was sent behind it can't change anything for good. GET, POSITIONS, SCHEMA and TRACE still work. Every other command but a plain ROLLBACK gets `ERR no_transaction` at once, including FIND, SAVEPOINT, ROLLBACK TO, RELEASE and COMMIT. ROLLBACK ends the stop and moves no position, so send it before you try again. A line that can't be parsed gets its usual reply, and doesn't end the stop. A stopped session holds nobody up, and others' commits shift its positions as ever. A change that's refused for another reason stops nothing. Nor does a SAVEPOINT that's refused inside a transaction, and the transaction goes on, so a later ROLLBACK TO can't undo what was sent behind it.
 
-Each connection is a session with its own positions, and all share one database. During a transaction, other sessions read what was last committed. Their changes and savepoints wait their turn for up to five seconds, and then get `ERR busy`, which stops them.
+Each connection is a session with its own positions, and all share one database. During a transaction, other sessions read what was last committed. Their changes and savepoints wait their turn for up to five seconds, and then get `ERR busy`, which stops them. They wait behind a long ERASE or CLEAR in the same way.
 
 ### Tracing
 POSITIONS lists each position that's set, as in `AT CHAIN ORDERS CUSTOMER#1/ORDER#2`. After `TRACE ON`, each reply begins with a `SHIFTED` line for each position that other sessions' changes have affected, and a `MOVED` line for each that the command did. `CUSTOMER#1/ORDER#2/GAP` is the gap after that order, and `CUSTOMER#1/GAP` is at the front.
