@@ -140,9 +140,11 @@ Records of other types keep their values, and their places under the owners that
 | `ERR no_such_type`, `ERR bad_name` | There's no such type, or the word isn't a valid name |
 | `ERR syntax` | The type is missing, or a word follows it |
 | `ERR no_transaction`, `ERR busy` | The session is stopped, or has waited five seconds for its turn, as with any change |
-| `ERR full` | The server is full and the session is in a transaction, or there isn't enough memory to erase so many records at once. Like an ERASE, it needs some for each record until it's committed |
+| `ERR full` | The server is full and the session is in a transaction, or there isn't enough memory to erase so many records at once |
 
-It takes about as long as one ERASE of as many records, which is a few seconds for 100,000, for each chain type that they're in. Other sessions can read meanwhile, but their changes can get `ERR busy`.
+A CLEAR takes about as long as one ERASE of as many records, which is up to a few seconds for 100,000, for each chain type that they're in. Sorted chains are the slowest, and disconnecting a member costs nearly as much as erasing it, so even clearing one owner can be slow. Other sessions can read meanwhile, but their changes can get `ERR busy`.
+
+Like an ERASE, a CLEAR needs memory for each record that it erases or disconnects, so it can get `ERR full` well before the server is full. A 64 MB server holds about 200,000 small records in one chain, but can refuse to clear 120,000. A full one can even refuse to clear their one owner. Erase them a few at a time then, or give the server more memory.
 
 ### Savepoints and other sessions
     SAVEPOINT name     ROLLBACK TO name     RELEASE name     ROLLBACK     COMMIT
