@@ -8,9 +8,9 @@ import ./model_server { Request, Server }
 
 with scenarios
 
-fn with_server(scenario: fn()) {
-  scenarios.run(main, settings: ["--listen", "127.0.0.1:8090"], scenario)
-}
+const arguments: List<Text> = ["--listen", "127.0.0.1:8090"]
+
+fn with_server(scenario: fn()) { scenarios.run(main, settings: arguments, scenario) }
 
 // Sends lines on the named connection, which stays open, and returns what arrives within a second.
 fn send(connection: Str, lines: Str) -> Text {
@@ -21,6 +21,18 @@ test "sessions share the schema" {
   with_server(() => {
     expect send("a", "define record customer name:text\r\n\r") == "OK"
     expect send("b", "SCHEMA") == "DEFINE RECORD CUSTOMER NAME:TEXT\nOK"
+  })
+}
+
+test "what SCHEMA lists defines the same schema on a fresh server" {
+  with_server(() => {
+    set_up_sales()
+    listing = send("a", "SCHEMA")
+    close("a")
+    scenarios.kill()
+    scenarios.start(arguments)
+    expect send("a", listing.trim_suffix("\nOK")) == "OK\nOK\nOK\nOK\nOK"
+    expect send("a", "SCHEMA") == listing
   })
 }
 
@@ -282,6 +294,16 @@ test "a malformed command is refused, and a line that isn't a command closes the
   })
 }
 
+test "a line that's too long closes the connection, and rolls back its transaction" {
+  with_server(() => {
+    set_up_sales()
+    reply = write_bytes("a", "SAVEPOINT t\nCLEAR order\n{"GET".pad_end(65_537)}\nCOMMIT\n", 1s)
+    expect shortened(reply.bytes().utf8_lossy()) == ["OK", "OK 3", "ERR limit"]
+    expect reply.is_closed()
+    expect send("b", "FIND KEY order 10\nSTORE rep") == "OK ORDER#4 NO=10\nOK REP#7"
+  })
+}
+
 test "a shutdown doesn't wait for an idle client" {
   with_server(() => {
     expect send("a", "SCHEMA") == "OK"
@@ -471,6 +493,37 @@ test "only a plain ROLLBACK ends a stop" {
       == ["ERR syntax", "ERR no_transaction"]
     expect shortened(send("a", "ROLLBACK\nROLLBACK\nSTORE order"))
       == ["OK", "ERR no_savepoint", "OK ORDER#4"]
+  })
+}
+
+test "a stop keeps its first cause" {
+  with_server(() => {
+    set_up_sales()
+    expect send("b", "SAVEPOINT t") == "OK"
+    expect write_bytes("a", "STORE rep\n", 6s).bytes().starts_with("ERR busy ")
+    expect shortened(send("a", "SAVEPOINT 1")) == ["ERR bad_name"]
+    expect send("a", "COMMIT")
+      == "ERR no_transaction a change was refused as busy, so send ROLLBACK to go on"
+    expect shortened(send("a", "ROLLBACK\nSAVEPOINT 1")) == ["OK", "ERR bad_name"]
+    expect send("a", "COMMIT")
+      == "ERR no_transaction the SAVEPOINT was refused, so send ROLLBACK to go on"
+  })
+}
+
+test "in a stopped session, a line that's wrong whatever the database holds gets its own refusal" {
+  with_server(() => {
+    set_up_sales()
+    play(
+      "a",
+      """
+        SAVEPOINT              => ERR syntax
+        STORE order no=1 no=2  => ERR name_in_use
+        STORE rep name="a\tb"  => ERR bad_value
+        STORE order size=1     => ERR no_transaction
+        ROLLBACK
+        STORE order size=1     => ERR no_such_field
+        """,
+    )
   })
 }
 

@@ -5,11 +5,18 @@ import settings
 
 const batch_size = 200  // So few that neither side's socket buffer fills.
 
-fn port() -> net.Port { settings.port("PORT") else panic("PORT isn't set") }
+fn port() -> net.Port {
+  (settings.port("PORT") catch e { panic("{e}") }) else panic("PORT isn't set")
+}
+
+pub fn address() -> Text { "127.0.0.1:{port()}" }
+
+pub fn server_command(arguments: [Text]) -> exec.Command {
+  exec.any_program(Env.get("PROGRAM") else panic("PROGRAM isn't set"), arguments)
+}
 
 pub fn with_server(memory_limit: Str, run: fn()) {
-  program = Env.get("PROGRAM") else panic("PROGRAM isn't set")
-  command = exec.any_program(program, ["--listen", "127.0.0.1:{port()}"])
+  command = server_command(["--listen", address()])
   env = [exec.Variable { name: "STET_MEMORY", value: memory_limit }]
   :started(server) = exec.start(command, exec.Start { output: :pipe, error: :inherit, env })
     else panic("the server didn't start")
