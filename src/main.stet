@@ -10,6 +10,7 @@ import ./room { Room }
 import ./state { Committed, Writers }
 import ./sweep { Waste }
 import ./talk
+import ./wire
 
 data Options is cli.Cli {
   listen: net.Address,  // where clients connect
@@ -25,10 +26,10 @@ fn main() {
     has_listened = listener.serve(
       address.host,
       address.port,
-      talk.options,
+      wire.options,
       port => Console.line("listening on {address.line_with_port(port)}"),
       connection => talk.handle_connection(edit connection),
-      talk.send_goodbye,
+      wire.send_goodbye,
     )
     if not has_listened { tasks.quit(1) }
   }

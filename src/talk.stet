@@ -1,6 +1,5 @@
 // Handles one connection: it reads each command, runs it in the session and sends the reply.
 import cores
-import net
 import semaphore
 import tasks
 import server/listener
@@ -11,58 +10,27 @@ import ./room
 import ./session { Bookmark, Session }
 import ./state { Committed, Ticket, Writers }
 import ./sweep
+import ./wire { Wire }
 
-const max_line_size = 65_536
-const max_script_size = 32 << 20  // A client may write this much before it reads a reply.
-const send_size = 8_192           // Replies are sent in parts of about this size.
 const max_wait_for_turn = 5s
-const max_pause = 1h  // The client may be stopped in a debugger, at any point.
 const poll_time = 50ms
 const large_record_size = 65_536  // A connection can always spare this much for a copy.
 
-pub const options: listener.Options = listener.Options {
-  idle_timeout: max_pause,
-  read_timeout: max_pause,
-  write_timeout: max_pause,
-  close_wait: max_pause,
-  shutdown_timeout: 4s,
-  limits: tasks.Limits { cpu: :per_slice(5m) },  // One ERASE can take the whole database with it.
-  files_per_connection: 0,
-  memory_per_connection: 4 * max_line_size,
-}
-
-type Client {
-  ticket: Ticket,
-  bookmark: Bookmark = Bookmark.new(),
-  // This is held back to go with the replies to lines that have already arrived.
-  unsent: Text = "",
-  backlog: Size = 0,  // The most input that has been waiting, since there was last none.
-}
+type Client { ticket: Ticket, bookmark: Bookmark = Bookmark.new(), wire: Wire = Wire.new() }
 
 pub fn handle_connection(edit connection: listener.Connection) {
   claim never uses Committed.publish except [Client.take_turn]
 
   serve_lines(edit connection) catch reason {
-    if reason is :closed { wait_until_delivered(connection.socket) }
+    if reason is :closed { wire.wait_until_delivered(connection.socket) }
     fail reason
   }
-}
-
-// The client has finished sending, but may pause before it reads. If the socket were closed now,
-// the system would give up on the last replies within minutes.
-fn wait_until_delivered(socket: net.ConnId) {
-  Net.shutdown(socket)
-  tasks.limit_waits(max_pause, () => {
-    while Net.unacked_bytes(socket) > 0 and Net.peek(socket) is not :broken {
-      if tasks.sleep(poll_time) is not :woke { break }
-    }
-  })
 }
 
 fn serve_lines(edit connection: listener.Connection) {
   var client = Client { ticket: Committed.open() }
   loop {
-    line = client.read_line(edit connection)
+    line = client.wire.read_line(edit connection)
     reply = client.serve(edit connection, line)
 
     // Every line outside a transaction gets its reply here, so no kind of refusal is missed.
@@ -74,21 +42,10 @@ fn serve_lines(edit connection: listener.Connection) {
       }
     }
 
-    client.send(edit connection, reply)
+    client.wire.send(edit connection, reply)
 
     // The client may be speaking another protocol, so its later lines mustn't run as commands.
-    if reply.body is :refused(:unknown_command) { return client.flush(edit connection) }
-  }
-}
-
-// Skips blank lines.
-fn Client.read_line(edit self, edit connection: listener.Connection) -> List<u8> {
-  loop {
-    if connection.buffered_size() == 0 { @backlog = 0 }
-    if not connection.buffered().first_items(max_line_size).has('\n') { @flush(edit connection) }
-    connection.mark_idle()  // A shutdown doesn't wait for a connection that is between requests.
-    line = connection.read_line(max_line_size)
-    if not line.trim().is_empty() { return line }
+    if reply.body is :refused(:unknown_command) { return client.wire.flush(edit connection) }
   }
 }
 
@@ -98,35 +55,12 @@ fn Client.serve(edit self, edit connection: listener.Connection, line: [u8]) -> 
   if not needs_turn(command) or @bookmark.is_stopped() { return @answer_without_turn(command) }
   loop {
     if @take_turn(edit connection, command) is some(reply) { return reply }
-    @flush(edit connection)
+    @wire.flush(edit connection)
     if tasks.sleep(poll_time) is not :woke { fail listener.EndReason.aborted }
   }
 }
 
 fn needs_turn(command: Command) -> Bool { command is :change(_) | :control(:savepoint(_)) }
-
-fn Client.send(edit self, edit connection: listener.Connection, reply: Reply) {
-  reply.write(piece => {
-    // Otherwise each slow reader would hold a large buffer.
-    if @unsent.size >= send_size { @flush(edit connection) }
-    @unsent.add(piece)
-  })
-}
-
-// The client may not read until it has written its whole script, so this goes on taking that in.
-fn Client.flush(edit self, edit connection: listener.Connection) {
-  if @unsent.is_empty() { return }
-  connection.send_while_reading(@unsent, most_to_read_ahead())
-  @unsent = ""
-  @backlog = max(@backlog, connection.buffered_size())
-}
-
-// The buffer doubles as it grows.
-fn most_to_read_ahead() -> Size {
-  var size = max_script_size
-  while size > max_line_size and not room.can_hold(size) { size /= 2 }
-  size
-}
 
 // Nothing here may wait, or a commit could come between resuming and parking.
 fn Client.answer_without_turn(edit self, command: Command) -> Reply {
@@ -158,7 +92,7 @@ fn Client.answer(self, edit current: Session, command: Command) -> Reply {
 }
 
 fn Client.lacks_room(self, current: Session, command: Command) -> Bool {
-  if needs_turn(command) and room.is_crowded_by(@backlog) { return true }
+  if needs_turn(command) and room.is_crowded_by(@wire.backlog) { return true }
   adds_data(command, current.is_in_transaction()) and room.is_full(new_keys_size(current, command))
 }
 
@@ -218,12 +152,12 @@ fn Client.take_turn(edit self, edit connection: listener.Connection, first: Comm
   // This is the only way to commit, and to hold others up.
   proved require not @bookmark.is_stopped()
 
-  if not Writers.is_idle() { @flush(edit connection) }  // Earlier replies shouldn't wait too.
+  if not Writers.is_idle() { @wire.flush(edit connection) }  // Earlier replies shouldn't wait too.
 
   semaphore.with_permit(Writers, max_wait_for_turn, () => {
     (resumed, shifts) = @resume()
     if adds_data(first, is_in_transaction: false) {
-      advice = sweep.advise(resumed.workspace.database, @backlog)
+      advice = sweep.advise(resumed.workspace.database, @wire.backlog)
       if advice is :commit(renewed) { Committed.publish(renewed) }
       if advice is not :go_on { return none }
     }
@@ -231,8 +165,8 @@ fn Client.take_turn(edit self, edit connection: listener.Connection, first: Comm
     var current = resumed
     var reply = @answer(edit current, first).after(shifts)
     while current.is_in_transaction() {
-      @send(edit connection, reply)
-      line = @read_line(edit connection)
+      @wire.send(edit connection, reply)
+      line = @wire.read_line(edit connection)
       reply = @answer(edit current, protocol.parse(line)) catch Refusal(reason) {
         if reason is :unknown_command { return replies.refused(reason) }
         replies.refused(reason)
@@ -245,12 +179,5 @@ fn Client.take_turn(edit self, edit connection: listener.Connection, first: Comm
   }) catch tasks.CancelReason(reason) {
     if reason is not :timed_out { fail listener.EndReason.aborted }
     replies.refused(:busy)
-  }
-}
-
-pub fn send_goodbye(socket: net.Conn, reason: listener.EndReason) {
-  match reason {
-    :full | :too_long => _ = Net.write(socket, replies.refused(:limit).text())
-    :draining | :idle | :stopped(_) | :closed | :aborted => {}
   }
 }
