@@ -6,7 +6,7 @@ import net
 import semaphore
 import tasks
 import server/listener
-import ./room { Room }
+import ./room { Residue }
 import ./state { Committed, Writers }
 import ./sweep { Waste }
 import ./talk
@@ -21,7 +21,7 @@ fn main() {
   Options { listen: address } = cli.read<Options>("navdb")
   with Committed = state.new(),
       Writers = semaphore.Semaphore.new(1),
-      Room = room.new(),
+      Residue = room.Allowance.new(),
       Waste = sweep.new() {
     has_listened = listener.serve(
       address.host,

@@ -7,14 +7,12 @@
 import tasks
 import ./database { Database }
 import ./ids { RecordId }
+import ./memory
 import ./room
 
-// The runtime reuses freed blocks first, wherever they are, until it empties its caches. So a round
-// that came any sooner would put its copies back in the pages that the last one had left.
-const time_between_rounds = 1200ms
+// A round that came any sooner would put its copies back in the pages that the last one had left.
+const time_between_rounds = memory.cache_time + 200ms
 const max_round_time = 1s
-
-const noise = 256 << 10  // The memory in use goes up and down by a few pages anyway.
 
 pub shared port Waste = Ledger { get, set }
 
@@ -41,9 +39,6 @@ pub fn Ledger.get(self) -> Ledger { self }
 
 pub fn Ledger.set(edit self, take other: Ledger) { self = other }
 
-// A sweep can leave nearly this much itself.
-fn least_waste() -> Int { room.limit() / 24 }
-
 // After `:wait` or `:commit`, the command has to give up its turn and ask again shortly.
 pub type Advice = go_on | wait | commit(Database)
 
@@ -53,8 +48,8 @@ pub type Advice = go_on | wait | commit(Database)
 pub fn advise(database: Database, backlog: Size) -> Advice {
   var ledger = Waste.get()
   if database.erased_footprint > ledger.erased { ledger.note_erasures(database) }
-  ledger.measure(room.in_use() - database.footprint())
-  is_due = ledger.size > ledger.allowed and not room.is_crowded_by(backlog)
+  ledger.measure(memory.in_use() - database.footprint())
+  is_due = ledger.size > ledger.allowed and not memory.is_crowded_by(backlog)
   advice: Advice = if is_due { ledger.advance(database, backlog) } else { :go_on }
   Waste.set(ledger)
   advice
@@ -64,19 +59,21 @@ fn Ledger.note_erasures(edit self, database: Database) {
   (left, freed) = (database.footprint(), database.erased_footprint - @erased)
   @erased = database.erased_footprint
   @size += freed
-  @allowed = max(least_waste(), (room.capacity() - left) / 6)
+  @allowed = max(memory.holes_left_by_sweep(), (room.capacity() - left) / 6)
   @slack = Int(i128(@slack) * i128(left) / i128(left + freed))
 
   // The new holes may be in what it has passed, so with many of them it has to start again.
-  if @sweep is some(sweep) and @erased - sweep.erased > least_waste() { @sweep = none }
+  if @sweep is some(sweep) and @erased - sweep.erased > memory.holes_left_by_sweep() {
+    @sweep = none
+  }
 }
 
 // Holes go when their whole page is free, or when new records fill them. `excess` is how much more
 // memory is in use than the footprint.
 fn Ledger.measure(edit self, excess: Int) {
-  @size = min(@size, max(0, excess - @slack + noise))
-  if @size <= 2 * noise {
-    @slack = @slack.clamp(excess - @size - noise, excess - @size + noise)
+  @size = min(@size, max(0, excess - @slack + memory.noise))
+  if @size <= 2 * memory.noise {
+    @slack = @slack.clamp(excess - @size - memory.noise, excess - @size + memory.noise)
   }
 }
 
@@ -115,10 +112,10 @@ fn run_round(
 ) -> (Database, RecordId?) {
   end = Clock.monotonic() + max_round_time
   var last = from, size = 0
-  while size < room.limit() / 16 and Clock.monotonic() < end and tasks.yield_now() {
+  while size < memory.limit() / 16 and Clock.monotonic() < end and tasks.yield_now() {
     // With so little room, the rest would take too many rounds.
-    if room.is_at_stopping_point(backlog) {
-      return (database, if size < least_waste() / 2 { none } else { some(last) })
+    if memory.is_at_stopping_point(backlog) {
+      return (database, if size < memory.holes_left_by_sweep() / 2 { none } else { some(last) })
     }
 
     last = database.next_up_to(newest, last) else return (database, none)

@@ -3,6 +3,7 @@ import cores
 import semaphore
 import tasks
 import server/listener
+import ./memory
 import ./protocol { Command }
 import ./refusal { Refusal }
 import ./replies { Reply }
@@ -84,7 +85,7 @@ fn Client.park(edit self, current: Session) {
 
 fn Client.answer(self, edit current: Session, command: Command) -> Reply {
   if @lacks_room(current, command) { return replies.refused(:full) }
-  was_in_use = room.in_use()
+  was_in_use = memory.in_use()
   run(edit current, command) catch Refusal(reason) {
     room.recover_from_refusal(was_in_use)
     replies.refused(reason)
@@ -92,7 +93,7 @@ fn Client.answer(self, edit current: Session, command: Command) -> Reply {
 }
 
 fn Client.lacks_room(self, current: Session, command: Command) -> Bool {
-  if needs_turn(command) and room.is_crowded_by(@wire.backlog) { return true }
+  if needs_turn(command) and memory.is_crowded_by(@wire.backlog) { return true }
   adds_data(command, current.is_in_transaction()) and room.is_full(new_keys_size(current, command))
 }
 

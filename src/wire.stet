@@ -2,8 +2,8 @@
 import net
 import tasks
 import server/listener
+import ./memory
 import ./replies { Reply }
-import ./room
 
 const max_line_size = 65_536
 const max_script_size = 32 << 20  // A client may write this much before it reads a reply.
@@ -63,7 +63,7 @@ pub fn Wire.flush(edit self, edit connection: listener.Connection) {
 // The buffer doubles as it grows.
 fn most_to_read_ahead() -> Size {
   var size = max_script_size
-  while size > max_line_size and not room.can_hold(size) { size /= 2 }
+  while size > max_line_size and not memory.can_hold(size) { size /= 2 }
   size
 }
 
