@@ -1,5 +1,4 @@
 // What each command does to the database and to a session's positions.
-import ./chain { Chain }
 import ./database { Database }
 import ./ids { ChainIndex, RecordId, TypeIndex }
 import ./links { ChainPosition, Place }
@@ -7,9 +6,8 @@ import ./positions { Positions }
 import ./protocol { Change, Linking, Query, Step, Target }
 import ./refusal { Refusal }
 import ./replies { Body }
-import ./schema { Name, Value }
+import ./schema { Name }
 import ./search { Search }
-import ./sort_key
 
 // The database as one session sees it, and where that session is in it.
 pub type Workspace { pub readonly database: Database, pub readonly positions: Positions }
@@ -159,7 +157,7 @@ pub spec fn Workspace.keeps_places_of(self, before: Workspace) -> Bool {
 // member first and its new owner afterward.
 fn Workspace.link(edit self, linking: Linking, type_index: TypeIndex, index: ChainIndex) {
   if type_index != @database.chains[index].member_type { fail Refusal.wrong_type }
-  id = @record_at(@positions.in_types.get(type_index))
+  id = @current_of_type(type_index)
   var later = copy @database
   match linking {
     :connect => later.connect(index, @position_in_chain(index), id)
@@ -183,62 +181,18 @@ fn Workspace.record_at(self, position: RecordId?) -> RecordId {
   id
 }
 
-fn Workspace.current(self) -> RecordId { @record_at(@positions.session) }
-
-// The bytes of text in the session's record, if it's on one.
-pub fn Workspace.current_text_size(self) -> Int {
-  id = @current() catch _ { return 0 }
-  @database.record(id).row.sum(value => if value is :text(text) { text.size } else { 0 })
-}
-
-// At most how many bytes of sort keys a change would make, in chains that are sorted on several
-// fields. Those can take hundreds of megabytes, and the others take about one in all.
-pub fn Workspace.new_keys_size(self, change: Change) -> Int {
-  if not @database.chains.any(chain => has_several_fields(chain)) { return 0 }
-  match change {
-    :store(type_name, assignments) => {
-      type_index = @database.type_named(type_name)
-      record_type = @database.record_types[type_index]
-      values = record_type.assign(record_type.blank(), assignments)
-      @database.chains.sum(chain => if chain.connects_on_store(type_index) {
-        key_size(chain, values)
-      } else {
-        0
-      })
-    }
-    :modify(type_name, assignments) => {
-      // The record is measured apart from its new values, since it may be too large to copy here.
-      record = @database.record(@current_as(type_name))
-      record_type = @database.record_types[record.key.type_index]
-      given = record_type.assign(record_type.blank(), assignments)
-      named = record_type.fields_named(assignments)
-      @database.chains.sum(chain => {
-        may_move = chain.links.owner_of(record.key) is not none
-          and chain.sort_fields.value.any(field => named.has(field.at))
-        if may_move { key_size(chain, record.row) + key_size(chain, given) } else { 0 }
-      })
-    }
-    :link(:connect | :reconnect, _, chain_name) => {
-      chain = @database.chains[@database.chain_named(chain_name)]
-      key_size(chain, @database.record(@record_at(@positions.in_types.get(chain.member_type))).row)
-    }
-    :link(:disconnect, _, _) | :erase(_, _) | :clear(_) => 0
-    :define_record_type(_) | :define_chain_type(_) => 0
-  }
-}
-
-fn has_several_fields(chain: Chain) -> Bool { chain.sort_fields.value.size > 1 }
-
-fn key_size(chain: Chain, values: [Value]) -> Int {
-  if has_several_fields(chain) { sort_key.size(chain.sort_fields.value, values) } else { 0 }
-}
+pub fn Workspace.current(self) -> RecordId { @record_at(@positions.session) }
 
 // The session's current record, for a command that names the type that it expects that to have.
-fn Workspace.current_as(self, type_name: Name) -> RecordId {
+pub fn Workspace.current_as(self, type_name: Name) -> RecordId {
   type_index = @database.type_named(type_name)
   id = @current()
   if id.type_index != type_index { fail Refusal.wrong_type }
   id
+}
+
+pub fn Workspace.current_of_type(self, type_index: TypeIndex) -> RecordId {
+  @record_at(@positions.in_types.get(type_index))
 }
 
 fn Workspace.position_in_chain(self, index: ChainIndex) -> ChainPosition {

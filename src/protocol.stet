@@ -11,6 +11,9 @@ import ./syntax { parse_name }
 
 pub type Command = query(Query) | change(Change) | control(Control) | positions | trace(is_on: Bool)
 
+// Whether it may only run while no other session is writing.
+pub fn Command.needs_turn(self) -> Bool { self is :change(_) | :control(:savepoint(_)) }
+
 // These leave the database alone.
 pub type Query = schema | get | find(Target)
 
