@@ -24,8 +24,8 @@ pub table Refusal | message: Str {
   not_member      | "the record isn't a member of that chain type"
   has_members     | "the record still owns members"
   no_savepoint    | "there is no such savepoint"
-  no_transaction  | "the SAVEPOINT was refused, so send ROLLBACK to go on"
-  after_busy      | "a change was refused as busy, so send ROLLBACK to go on"
+  savepoint_stop  | "the SAVEPOINT was refused, so send ROLLBACK to go on"
+  busy_stop       | "a change was refused as busy, so send ROLLBACK to go on"
   limit           | "that would go over one of the server's limits"
   full            | "the server has no memory for more data"
   busy            | "another session is changing the database"
@@ -36,7 +36,7 @@ pub fn Refusal.code(self) -> Str {
   match self {
     :not_sort_key => "no_key"
     :same_sort_key => "duplicate"
-    :after_busy => "no_transaction"
+    :savepoint_stop | :busy_stop => "no_transaction"
     else => @name
   }
 }

@@ -15,10 +15,9 @@ const max_savepoints = 1_000
 // Frozen so that it counts as data when the server checks whether it's full.
 data Savepoint { name: Name, workspace: Frozen<Workspace> }
 
-// Why a session is stopped until its next plain ROLLBACK. What it sends after a SAVEPOINT that
-// failed to begin a transaction was meant to be undone, and what it sends after a change that was
-// refused as busy may count on that change.
-pub type Stop = refused_savepoint | busy_change
+// Why a session is stopped, which is also what its commands are refused with until its next plain
+// ROLLBACK.
+type Stop = Refusal where it is :savepoint_stop | :busy_stop
 
 // `savepoints` has the oldest first.
 pub type Session {
@@ -45,8 +44,16 @@ pub type Bookmark {
 
 pub fn Bookmark.new() -> Bookmark { Bookmark {} }
 
-// A session that's stopped already keeps its first cause.
-pub fn Bookmark.stop_for(edit self, cause: Stop) { @stop = @stop else cause }
+// Stops the session if the lines behind this refused one mustn't run. Those behind a SAVEPOINT were
+// meant to be undone, and those behind a change that was refused as busy may count on that change.
+pub fn Bookmark.note_refusal(edit self, line: [u8], reason: Refusal) {
+  if @is_stopped() { return }  // It keeps its first cause.
+  if protocol.is_savepoint(line) {
+    @stop = :savepoint_stop
+  } else if reason is :busy {
+    @stop = :busy_stop
+  }
+}
 
 pub fn Bookmark.is_stopped(self) -> Bool { @stop is not none }
 
@@ -196,7 +203,7 @@ fn Session.carry_out(edit self, command: Command) -> Body {
         @stop = none
         return replies.ok()
       }
-      else => fail if stop is :busy_change { Refusal.after_busy } else { Refusal.no_transaction }
+      else => fail stop
     }
   }
 

@@ -32,14 +32,7 @@ fn serve_lines(edit connection: listener.Connection) {
     reply = client.serve(edit connection, line)
 
     // Every line outside a transaction gets its reply here, so no kind of refusal is missed.
-    if reply.body is :refused(reason) {
-      if protocol.is_savepoint(line) {
-        client.bookmark.stop_for(:refused_savepoint)
-      } else if reason is :busy {
-        client.bookmark.stop_for(:busy_change)
-      }
-    }
-
+    if reply.body is :refused(reason) { client.bookmark.note_refusal(line, reason) }
     client.wire.send(edit connection, reply)
 
     // The client may be speaking another protocol, so its later lines mustn't run as commands.
