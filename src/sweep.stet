@@ -9,6 +9,7 @@ import ./database { Database }
 import ./ids { RecordId }
 import ./memory
 import ./room
+import ./state { Committed }
 
 // A round that came any sooner would put its copies back in the pages that the last one had left.
 const time_between_rounds = memory.cache_time + 200ms
@@ -39,20 +40,20 @@ pub fn Ledger.get(self) -> Ledger { self }
 
 pub fn Ledger.set(edit self, take other: Ledger) { self = other }
 
-// After `:wait` or `:commit`, the command has to give up its turn and ask again shortly.
-pub type Advice = go_on | wait | commit(Database)
+// While a sweep is under way, the command has to give up its turn and ask again shortly.
+pub type Status = ready | under_way
 
 // Ask before a command that may add to the latest database, or begin a transaction. By the time
 // that the server was full it would be too late: new records would be spread among the holes, and a
 // transaction's savepoints would keep the old copies. `backlog` is the connection's waiting input.
-pub fn advise(database: Database, backlog: Size) -> Advice {
+pub fn make_room(database: Database, backlog: Size) -> Status {
   var ledger = Waste.get()
   if database.erased_footprint > ledger.erased { ledger.note_erasures(database) }
   ledger.measure(memory.in_use() - database.footprint())
   is_due = ledger.size > ledger.allowed and not memory.is_crowded_by(backlog)
-  advice: Advice = if is_due { ledger.advance(database, backlog) } else { :go_on }
+  status: Status = if is_due { ledger.advance(database, backlog) } else { :ready }
   Waste.set(ledger)
-  advice
+  status
 }
 
 fn Ledger.note_erasures(edit self, database: Database) {
@@ -77,17 +78,17 @@ fn Ledger.measure(edit self, excess: Int) {
   }
 }
 
-fn Ledger.advance(edit self, database: Database, backlog: Size) -> Advice {
+fn Ledger.advance(edit self, database: Database, backlog: Size) -> Status {
   // If nobody has been waiting for a round, more may have been freed just now.
   now = Clock.monotonic()
   if now > @next_round_at + time_between_rounds { @next_round_at = now + time_between_rounds }
-  if now < @next_round_at { return :wait }
+  if now < @next_round_at { return :under_way }
 
   start = RecordId { type_index: 0, number: 0 }
   sweep = @sweep else Sweep { last: start, newest: database.last_number, erased: @erased }
   last = sweep.last else {
     self = Ledger { ..self, size: 0, sweep: none }
-    return :go_on
+    return :ready
   }
 
   // If there's no memory even for this, the sweep ends.
@@ -99,7 +100,8 @@ fn Ledger.advance(edit self, database: Database, backlog: Size) -> Advice {
 
   @sweep = Sweep { ..sweep, last: reached }
   @next_round_at = Clock.monotonic() + time_between_rounds
-  :commit(renewed)
+  Committed.publish(renewed)
+  :under_way
 }
 
 // Also returns the last record that it copied, or none if the sweep is over. Others can read

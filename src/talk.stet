@@ -1,4 +1,5 @@
 // Handles one connection: it reads each command, runs it in the session and sends the reply.
+// Sessions that write take turns, and the others are answered at once.
 import semaphore
 import tasks
 import server/listener
@@ -10,9 +11,6 @@ import ./session { Bookmark, Session }
 import ./state { Committed, Ticket, Writers }
 import ./sweep
 import ./wire { Wire }
-
-const max_wait_for_turn = 5s
-const poll_time = 50ms
 
 type Client { ticket: Ticket, bookmark: Bookmark = Bookmark.new(), wire: Wire = Wire.new() }
 
@@ -34,20 +32,23 @@ fn serve_lines(edit connection: listener.Connection) {
     // Every line outside a transaction gets its reply here, so no kind of refusal is missed.
     if reply.body is :refused(reason) { client.bookmark.note_refusal(line, reason) }
     client.wire.send(edit connection, reply)
-
-    // The client may be speaking another protocol, so its later lines mustn't run as commands.
-    if reply.body is :refused(:unknown_command) { return client.wire.flush(edit connection) }
+    if ends_connection(reply) { return client.wire.flush(edit connection) }
   }
 }
+
+// The client may be speaking another protocol, so its later lines mustn't run as commands.
+fn ends_connection(reply: Reply) -> Bool { reply.body is :refused(:unknown_command) }
 
 // If the line begins a transaction, this serves all of that, and returns its last reply.
 fn Client.serve(edit self, edit connection: listener.Connection, line: [u8]) -> Reply {
   command = protocol.parse(line) catch reason { return replies.refused(reason) }
   if not command.needs_turn() or @bookmark.is_stopped() { return @answer_without_turn(command) }
   loop {
-    if @take_turn(edit connection, command) is some(reply) { return reply }
-    @wire.flush(edit connection)
-    if tasks.sleep(poll_time) is not :woke { fail listener.EndReason.aborted }
+    match @take_turn(edit connection, command) {
+      :answered(reply) => return reply
+      :timed_out => return replies.refused(:busy)
+      :put_off_by_sweep => @wait_for_sweep(edit connection)
+    }
   }
 }
 
@@ -71,41 +72,72 @@ fn Client.park(edit self, current: Session) {
   Committed.park(@ticket.id, current.workspace.positions.in_chains)
 }
 
-// Runs one change, or a whole transaction, as the only writer. Returns the last reply once the
-// result is committed. If the connection ends first, or a line that isn't a command is about to end
-// it, nothing is published, which is all that a rollback takes.
-//
-// Returns none, and runs nothing, if the command has to wait for a sweep to make room.
-fn Client.take_turn(edit self, edit connection: listener.Connection, first: Command) -> Reply? {
+// ## A turn to write
+
+const max_wait_for_turn = 5s
+const sweep_poll_time = 50ms
+
+// What came of asking for a turn. Unless the command was answered, it hasn't run.
+type Turn = answered(Reply) | timed_out | put_off_by_sweep
+
+fn Client.take_turn(edit self, edit connection: listener.Connection, first: Command) -> Turn {
   // This is the only way to commit, and to hold others up.
   proved require not @bookmark.is_stopped()
 
   if not Writers.is_idle() { @wire.flush(edit connection) }  // Earlier replies shouldn't wait too.
 
   semaphore.with_permit(Writers, max_wait_for_turn, () => {
-    (resumed, shifts) = @resume()
-    if room.adds_data(first, is_in_transaction: false) {
-      advice = sweep.advise(resumed.workspace.database, @wire.backlog)
-      if advice is :commit(renewed) { Committed.publish(renewed) }
-      if advice is not :go_on { return none }
-    }
-
-    var current = resumed
-    var reply = room.answer(edit current, first, @wire.backlog).after(shifts)
-    while current.is_in_transaction() {
-      @wire.send(edit connection, reply)
-      line = @wire.read_line(edit connection)
-      reply = room.answer(edit current, protocol.parse(line), @wire.backlog) catch Refusal(reason) {
-        if reason is :unknown_command { return replies.refused(reason) }
-        replies.refused(reason)
-      }
-    }
-
-    Committed.publish(current.hand_over())
-    @park(current)
-    reply
+    @use_turn(edit connection, first)
   }) catch tasks.CancelReason(reason) {
     if reason is not :timed_out { fail listener.EndReason.aborted }
-    replies.refused(:busy)
+    :timed_out
   }
+}
+
+// Runs one change, or a whole transaction, as the only writer. If the connection ends first, or is
+// about to, nothing is committed, which is all that a rollback takes.
+fn Client.use_turn(edit self, edit connection: listener.Connection, first: Command) -> Turn {
+  (resumed, shifts) = @resume()
+  if room.adds_data(first, is_in_transaction: false)
+      and sweep.make_room(resumed.workspace.database, @wire.backlog) is :under_way {
+    return :put_off_by_sweep
+  }
+
+  var current = resumed
+  first_reply = room.answer(edit current, first, @wire.backlog).after(shifts)
+  last_reply = @serve_transaction(edit connection, edit current, first_reply)
+  if not current.is_in_transaction() { @commit(current) }
+  :answered(last_reply)
+}
+
+// Serves the rest of the transaction, if one has begun. The last reply is returned and not sent,
+// since it has to wait for the commit.
+fn Client.serve_transaction(
+  edit self,
+  edit connection: listener.Connection,
+  edit current: Session,
+  take reply: Reply,
+) -> Reply {
+  while current.is_in_transaction() and not ends_connection(reply) {
+    @wire.send(edit connection, reply)
+    line = @wire.read_line(edit connection)
+    reply = room.answer(edit current, protocol.parse(line), @wire.backlog) catch Refusal(reason) {
+      replies.refused(reason)
+    }
+  }
+
+  reply
+}
+
+fn Client.commit(edit self, current: Session) {
+  proved require not current.is_in_transaction()
+
+  Committed.publish(current.hand_over())
+  @park(current)
+}
+
+// The turn is over by now, so nobody else gets `ERR busy` for this wait.
+fn Client.wait_for_sweep(edit self, edit connection: listener.Connection) {
+  @wire.flush(edit connection)
+  if tasks.sleep(sweep_poll_time) is not :woke { fail listener.EndReason.aborted }
 }
