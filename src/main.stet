@@ -8,7 +8,7 @@ import tasks
 import server/listener
 import ./room { Residue }
 import ./state { Committed, Writers }
-import ./sweep { Waste }
+import ./sweep { Sweeping }
 import ./talk
 import ./wire
 
@@ -22,7 +22,7 @@ fn main() {
   with Committed = state.new(),
       Writers = semaphore.Semaphore.new(1),
       Residue = room.Allowance.new(),
-      Waste = sweep.new() {
+      Sweeping = sweep.Sweeper.new() {
     has_listened = listener.serve(
       address.host,
       address.port,

@@ -28,7 +28,7 @@ pub const residue = 256 << 10
 pub const noise = 256 << 10
 
 // Copying every record to new memory can itself leave nearly this much in holes.
-pub fn holes_left_by_sweep() -> Int { limit() / 24 }
+pub fn unavoidable_holes() -> Int { limit() / 24 }
 
 // ## What's in use
 

@@ -4,41 +4,41 @@
 //
 // It goes in rounds, and only as far as it has to. Only the session whose turn it is to write
 // may call this module, so nothing changes the database during a round.
+//
+// The numbers here are choices. Those that were measured are in src/memory.stet.
 import tasks
 import ./database { Database }
+import ./holes { Holes }
 import ./ids { RecordId }
 import ./memory
 import ./room
 import ./state { Committed }
 
-// A round that came any sooner would put its copies back in the pages that the last one had left.
-const time_between_rounds = memory.cache_time + 200ms
-const max_round_time = 1s
+pub shared port Sweeping = Sweeper { get, set }
 
-pub shared port Waste = Ledger { get, set }
-
-pub type Ledger {
+// What's remembered from one turn to the next.
+pub type Sweeper {
+  holes: Holes = Holes.new(),
+  allowed_holes: Int = 0,
   // The database's `erased_footprint`, when it was last looked at.
   erased: Int = 0,
-  // About how much of the memory in use is holes that erased records have left.
-  size: Int = 0,
-  // How much of that may stay: a sixth of the room that the last erasure should have left.
-  allowed: Int = 0,
-  // How much more than its footprint the database takes when it has no holes.
-  slack: Int = 0,
   sweep: Sweep? = none,
   next_round_at: MonotonicTime = MonotonicTime.distant_past(),
 }
 
-// `last` is the last record that was copied, or none once they all have been. The others are the
-// database's `last_number` and `erased_footprint` at the start.
-data Sweep { last: RecordId?, newest: Int, erased: Int }
+// `newest` and `erased` are the database's `last_number` and `erased_footprint` at the start.
+data Sweep { progress: Progress, newest: Int, erased: Int }
 
-pub fn new() -> Ledger { Ledger {} }
+// A sweep gives up if there's too little memory for its copies.
+type Progress = copied_up_to(RecordId) | copied_all | gave_up
 
-pub fn Ledger.get(self) -> Ledger { self }
+pub fn Sweeper.new() -> Sweeper { Sweeper {} }
 
-pub fn Ledger.set(edit self, take other: Ledger) { self = other }
+pub fn Sweeper.get(self) -> Sweeper { self }
+
+pub fn Sweeper.set(edit self, take other: Sweeper) { self = other }
+
+// ## When to sweep
 
 // While a sweep is under way, the command has to give up its turn and ask again shortly.
 pub type Status = ready | under_way
@@ -47,82 +47,98 @@ pub type Status = ready | under_way
 // that the server was full it would be too late: new records would be spread among the holes, and a
 // transaction's savepoints would keep the old copies. `backlog` is the connection's waiting input.
 pub fn make_room(database: Database, backlog: Size) -> Status {
-  var ledger = Waste.get()
-  if database.erased_footprint > ledger.erased { ledger.note_erasures(database) }
-  ledger.measure(memory.in_use() - database.footprint())
-  is_due = ledger.size > ledger.allowed and not memory.is_crowded_by(backlog)
-  status: Status = if is_due { ledger.advance(database, backlog) } else { :ready }
-  Waste.set(ledger)
+  var sweeper = Sweeping.get()
+  if database.erased_footprint > sweeper.erased { sweeper.note_erasures(database) }
+  sweeper.holes.measure(memory.in_use() - database.footprint())
+  is_due = sweeper.holes.size > sweeper.allowed_holes and not memory.is_crowded_by(backlog)
+  status: Status = if is_due { sweeper.advance(database, backlog) } else { :ready }
+  Sweeping.set(sweeper)
   status
 }
 
-fn Ledger.note_erasures(edit self, database: Database) {
-  (left, freed) = (database.footprint(), database.erased_footprint - @erased)
+fn Sweeper.note_erasures(edit self, database: Database) {
+  left = database.footprint()
+  @holes.add(database.erased_footprint - @erased, left)
   @erased = database.erased_footprint
-  @size += freed
-  @allowed = max(memory.holes_left_by_sweep(), (room.capacity() - left) / 6)
-  @slack = Int(i128(@slack) * i128(left) / i128(left + freed))
+
+  // README.md lets holes keep a fifth of the room, and a sixth leaves a margin for the estimates.
+  @allowed_holes = max(memory.unavoidable_holes(), (room.capacity() - left) / 6)
 
   // The new holes may be in what it has passed, so with many of them it has to start again.
-  if @sweep is some(sweep) and @erased - sweep.erased > memory.holes_left_by_sweep() {
-    @sweep = none
-  }
+  if @sweep is some(sweep) and @erased - sweep.erased > memory.unavoidable_holes() { @sweep = none }
 }
 
-// Holes go when their whole page is free, or when new records fill them. `excess` is how much more
-// memory is in use than the footprint.
-fn Ledger.measure(edit self, excess: Int) {
-  @size = min(@size, max(0, excess - @slack + memory.noise))
-  if @size <= 2 * memory.noise {
-    @slack = @slack.clamp(excess - @size - memory.noise, excess - @size + memory.noise)
-  }
-}
+// ## Rounds
 
-fn Ledger.advance(edit self, database: Database, backlog: Size) -> Status {
+// A round that came any sooner would put its copies back in the pages that the last one had left.
+const time_between_rounds = memory.cache_time + 200ms
+
+// Other writers wait for a round, and get `ERR busy` after five seconds.
+const max_round_time = 1s
+
+// The originals stay until a round is committed, so its copies need room beside them. A sixteenth
+// of the limit is about what a full server has left before the runtime stops connections.
+fn max_round_size() -> Int { memory.limit() / 16 }
+
+// If a round has room for less than this, the rest would take too many.
+fn min_round_size() -> Int { memory.unavoidable_holes() / 2 }
+
+// Runs the next round and commits it, if it's time to.
+fn Sweeper.advance(edit self, database: Database, backlog: Size) -> Status {
   // If nobody has been waiting for a round, more may have been freed just now.
   now = Clock.monotonic()
   if now > @next_round_at + time_between_rounds { @next_round_at = now + time_between_rounds }
   if now < @next_round_at { return :under_way }
 
-  start = RecordId { type_index: 0, number: 0 }
-  sweep = @sweep else Sweep { last: start, newest: database.last_number, erased: @erased }
-  last = sweep.last else {
-    self = Ledger { ..self, size: 0, sweep: none }
-    return :ready
+  start: Progress = :copied_up_to(RecordId { type_index: 0, number: 0 })
+  sweep = @sweep else Sweep { progress: start, newest: database.last_number, erased: @erased }
+  match sweep.progress {
+    :copied_up_to(last) => {
+      (renewed, progress) = try_round(database, last, sweep.newest, backlog)
+      @sweep = Sweep { ..sweep, progress }
+      @next_round_at = Clock.monotonic() + time_between_rounds
+      Committed.publish(renewed)
+      :under_way
+    }
+    :copied_all | :gave_up => {
+      // The last round's pages are free by now, and another sweep would do no better.
+      @holes.write_off()
+      @sweep = none
+      :ready
+    }
   }
-
-  // If there's no memory even for this, the sweep ends.
-  (renewed, reached) = tasks.isolated(
-    () => run_round(copy database, last, sweep.newest, backlog)
-  ) catch tasks.StopReport(_) {
-    (copy database, none)
-  }
-
-  @sweep = Sweep { ..sweep, last: reached }
-  @next_round_at = Clock.monotonic() + time_between_rounds
-  Committed.publish(renewed)
-  :under_way
 }
 
-// Also returns the last record that it copied, or none if the sweep is over. Others can read
-// meanwhile.
+// If the runtime stops the round for lack of memory, the connection goes on.
+fn try_round(
+  database: Database,
+  from: RecordId,
+  newest: Int,
+  backlog: Size,
+) -> (Database, Progress) {
+  tasks.isolated(() => run_round(copy database, from, newest, backlog)) catch tasks.StopReport(_) {
+    (copy database, :gave_up)
+  }
+}
+
+// Copies some of the records after `from`. Others can read meanwhile.
 fn run_round(
   take database: Database,
   from: RecordId,
   newest: Int,
   backlog: Size,
-) -> (Database, RecordId?) {
+) -> (Database, Progress) {
   end = Clock.monotonic() + max_round_time
   var last = from, size = 0
-  while size < memory.limit() / 16 and Clock.monotonic() < end and tasks.yield_now() {
-    // With so little room, the rest would take too many rounds.
+  while size < max_round_size() and Clock.monotonic() < end and tasks.yield_now() {
     if memory.is_at_stopping_point(backlog) {
-      return (database, if size < memory.holes_left_by_sweep() / 2 { none } else { some(last) })
+      if size < min_round_size() { return (database, :gave_up) }
+      break
     }
 
-    last = database.next_up_to(newest, last) else return (database, none)
+    last = database.next_up_to(newest, last) else return (database, :copied_all)
     size += database.renew(last)
   }
 
-  (database, last)
+  (database, :copied_up_to(last))
 }
