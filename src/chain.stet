@@ -284,17 +284,18 @@ pub fn Chain.forget_departures(edit self) {
 
 // Copies what this has of a record to new memory, and returns its footprint.
 pub fn Chain.renew(edit self, id: RecordId) -> Int {
-  claim @has_chains_of(old self)
+  claim @has_same_members_keys_and_gaps(old self)
 
   if id.type_index != @owner_type and id.type_index != @member_type { return 0 }
   links_size = @links.renew(id)
   links_size + @sort_index.renew(id)
 }
 
-// Whether the two have the same members in the same places, under the same keys.
-pub spec fn Chain.has_chains_of(self, other: Chain) -> Bool {
+// Whether the two have the same members in the same places, under the same sort keys, and the same
+// departures.
+pub spec fn Chain.has_same_members_keys_and_gaps(self, other: Chain) -> Bool {
   @has_definition_of(other)
-    and @links.has_data_of(other.links)
+    and @links.has_same_members(other.links)
     and identical(@departures, other.departures)
     and every id: RecordId { @sort_index.rank(id) == other.sort_index.rank(id) }
 }
@@ -436,7 +437,11 @@ pub spec fn Chain.has_forgotten(self, before: Chain, erased: Set<RecordId>) -> B
 }
 
 // Whether each owner that's left has the same members in the same order, if no member was erased.
-pub spec fn Chain.keeps_chains_of(self, before: Chain, erased: Set<RecordId>) -> Bool {
+pub spec fn Chain.keeps_members_of_spared_owners(
+  self,
+  before: Chain,
+  erased: Set<RecordId>,
+) -> Bool {
   (any id in erased { id.type_index == before.member_type }) or every owner: RecordId {
     erased.has(owner) or @links.members(owner) == before.links.members(owner)
   }
@@ -446,7 +451,7 @@ pub spec fn Chain.keeps_chains_of(self, before: Chain, erased: Set<RecordId>) ->
 pub fn Chain.forget(edit self, erased: Set<RecordId>) {
   claim @has_forgotten(old self, erased) and @keeps_keys_of_members(old self)
   claim every owner: RecordId { erased.has(owner) or @has_gaps_of(old self, owner) }
-  claim @keeps_chains_of(old self, erased)
+  claim @keeps_members_of_spared_owners(old self, erased)
 
   for id in erased {
     invariant every member: RecordId {

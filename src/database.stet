@@ -151,13 +151,14 @@ pub spec fn Database.has_gaps_of(self, before: Database) -> Bool {
 
 // This is for a commit, once every session's positions have been carried past them.
 pub fn Database.forget_departures(edit self) {
-  claim @has_data_of(old self) and not @has_departures()
+  claim @has_identical_records_and_links(old self) and not @has_departures()
 
   forget_departures_in_all(edit @chains)
 }
 
-// Whether the two have the same definitions, records and chains.
-pub spec fn Database.has_data_of(self, other: Database) -> Bool {
+// Whether the two have the very same definitions, records and links, down to the shapes of their
+// trees. Their departures may differ.
+pub spec fn Database.has_identical_records_and_links(self, other: Database) -> Bool {
   identical(self, Database { ..other, chains: @chains })
     and @chains.size == other.chains.size
     and every i in 0..@chains.size {

@@ -107,7 +107,7 @@ fn forget_in_all(edit chains: List<Chain>, erased: Set<RecordId>) {
   claim every i in 0..chains.size {
     chains[i].has_definition_of((old chains)[i])
       and chains[i].has_forgotten((old chains)[i], erased)
-      and chains[i].keeps_chains_of((old chains)[i], erased)
+      and chains[i].keeps_members_of_spared_owners((old chains)[i], erased)
       and chains[i].keeps_keys_of_members((old chains)[i])
       and every owner: RecordId {
         erased.has(owner) or chains[i].has_gaps_of((old chains)[i], owner)

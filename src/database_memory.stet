@@ -22,7 +22,7 @@ pub fn Database.next_up_to(self, newest: Int, from: RecordId) -> RecordId? {
 // copied.
 pub fn Database.renew(edit self, id: RecordId) -> Int {
   // **Making room changes no record, no definition and no chain.**
-  claim @is_renewed_from(old self)
+  claim @has_same_values_and_chains(old self)
 
   record = @records.entry(id) else return 0
   size = record_footprint(@record_types[id.type_index], record.row)
@@ -32,17 +32,19 @@ pub fn Database.renew(edit self, id: RecordId) -> Int {
   size + renew_in_all(edit @chains, id)
 }
 
-pub spec fn Database.is_renewed_from(self, before: Database) -> Bool {
+// Whether the two have the same definitions, values, chains and departures, however their trees are
+// shaped.
+pub spec fn Database.has_same_values_and_chains(self, before: Database) -> Bool {
   (every id: RecordId { identical(@row(id), before.row(id)) })
     and @last_number == before.last_number
     and identical(@record_types, before.record_types)
     and @chains.size == before.chains.size
-    and every i in 0..@chains.size { @chains[i].has_chains_of(before.chains[i]) }
+    and every i in 0..@chains.size { @chains[i].has_same_members_keys_and_gaps(before.chains[i]) }
 }
 
 fn renew_in_all(edit chains: List<Chain>, id: RecordId) -> Int {
   claim chains.size == old chains.size
-  claim every i in 0..chains.size { chains[i].has_chains_of((old chains)[i]) }
+  claim every i in 0..chains.size { chains[i].has_same_members_keys_and_gaps((old chains)[i]) }
 
   var size = 0
   for edit chain in chains { size += chain.renew(id) }

@@ -249,7 +249,7 @@ pub fn Links.remove(edit self, member: RecordId) {
 
 // Copies a record's pointers to new memory, and returns their footprint.
 pub fn Links.renew(edit self, id: RecordId) -> Int {
-  claim @has_data_of(old self)
+  claim @has_same_members(old self)
 
   @by_member.renew(id)
   @by_owner.renew(id)
@@ -257,8 +257,8 @@ pub fn Links.renew(edit self, id: RecordId) -> Int {
     + if @by_owner.has(id) { footprint.chain_ends } else { 0 }
 }
 
-// Whether the two have the same members in the same places.
-pub spec fn Links.has_data_of(self, other: Links) -> Bool {
+// Whether each owner has the same members in both, in the same order.
+pub spec fn Links.has_same_members(self, other: Links) -> Bool {
   every id: RecordId {
     @members(id) == other.members(id) and @owner(id) == other.owner(id)
   }

@@ -44,7 +44,7 @@ pub fn Latest.fetch(self, id: Int) -> (Database, ChainPositions) {
 
 // `database` has to have been made from the latest one, and to have the departures since then.
 pub fn Latest.publish(edit self, take database: Database) {
-  claim @database.has_data_of(old database)
+  claim @database.has_identical_records_and_links(old database)
 
   // **Once an ERASE is committed, every other session is at the gap too.**
   claim every id, was in old @parked {
@@ -58,7 +58,7 @@ pub fn Latest.publish(edit self, take database: Database) {
 fn settle_departures(edit parked: Map<Int, ChainPositions>, edit database: Database) {
   // A panic here would end the whole server. The only recursion is down a balanced tree.
   claim never panics except ["deep recursion"]
-  claim database.has_data_of(old database) and not database.has_departures()
+  claim database.has_identical_records_and_links(old database) and not database.has_departures()
   claim every before: Database {
     every id, was in old parked {
       parked.get(id) is some(now) and positions.are_kept(was, now, before, old database)
