@@ -83,6 +83,7 @@ type Turn = answered(Reply) | timed_out | put_off_by_sweep
 fn Client.take_turn(edit self, edit connection: listener.Connection, first: Command) -> Turn {
   // This is the only way to commit, and to hold others up.
   proved require not @bookmark.is_stopped()
+  claim if succeeds and result is :put_off_by_sweep { not @bookmark.is_stopped() }
 
   if not Writers.is_idle() { @wire.flush(edit connection) }  // Earlier replies shouldn't wait too.
 
