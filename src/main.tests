@@ -2,6 +2,7 @@
 import random
 import tasks
 import server/scenarios { checkpoint, close, send_sigterm, wait, write_bytes, write_bytes_until }
+import ./dialog { shortened }
 import ./draw
 import ./model { Model, Step }
 import ./model_server { Request, Server }
@@ -16,6 +17,12 @@ fn with_server(scenario: fn()) { scenarios.run(main, settings: arguments, scenar
 fn send(connection: Str, lines: Str) -> Text {
   write_bytes(connection, "{lines}\n", 1s).bytes().utf8_lossy().trim_end()
 }
+
+fn receive(connection: Str) -> Text {
+  write_bytes(connection, "", 1s).bytes().utf8_lossy().trim_end()
+}
+
+fn play(connection: Str, lines: Str) { dialog.play(lines, command => send(connection, command)) }
 
 test "sessions share the schema" {
   with_server(() => {
@@ -42,10 +49,6 @@ test "when several sessions define one name at once, just one succeeds" {
     expect answers.count(answer => answer == "OK") == 1
     expect answers.count(answer => answer.starts_with("ERR name_in_use ")) == 2
   })
-}
-
-fn receive(connection: Str) -> Text {
-  write_bytes(connection, "", 1s).bytes().utf8_lossy().trim_end()
 }
 
 // CUSTOMER#1 owns ORDER#2 to ORDER#5.
@@ -334,22 +337,13 @@ fn set_up_department() {
   expect send("a", commands).ends_with("OK EMP#6")
 }
 
-// Each line of the script is a command, and after => the first two words of its reply.
-fn play(connection: Str, script: Str) {
-  for line in script.lines() {
-    (command, reply) = line.cut_text("=>")
-    start = send(connection, command).words().list().first_items(2).join(" ")
-    expect (command, start[..]) == (command, reply?.trim() else "OK")
-  }
-}
-
 test "a newcomer with the key of the member that left is past its gap, but for DUPLICATES FIRST" {
   with_server(() => {
     set_up_department()
     play(
       "b",
       """
-        FIND ID EMP#6                         => OK EMP#6
+        FIND ID EMP#6                         => OK EMP#6 ...
         ERASE emp                             => OK 1
         STORE emp name="Roy" grade=3 desk=50  => OK EMP#7
         """,
@@ -358,7 +352,7 @@ test "a newcomer with the key of the member that left is past its gap, but for D
       "a",
       """
         FIND NEXT WITHIN staff  => ERR end
-        FIND NEXT WITHIN desks  => OK EMP#7
+        FIND NEXT WITHIN desks  => OK EMP#7 ...
         """,
     )
   })
@@ -370,7 +364,7 @@ test "a search and the check for a duplicate see only what the session may see" 
     play(
       "a",
       """
-        FIND ID EMP#3                 => OK EMP#3
+        FIND ID EMP#3                 => OK EMP#3 ...
         SAVEPOINT s
         ERASE emp                     => OK 1
         STORE emp name="Kim" desk=20  => OK EMP#7
@@ -379,8 +373,8 @@ test "a search and the check for a duplicate see only what the session may see" 
     play(
       "b",
       """
-        FIND KEY dept 1                        => OK DEPT#1
-        FIND FIRST WITHIN desks USING desk=20  => OK EMP#3
+        FIND KEY dept 1                        => OK DEPT#1 ...
+        FIND FIRST WITHIN desks USING desk=20  => OK EMP#3 ...
         """,
     )
     play(
@@ -397,11 +391,11 @@ test "a search and the check for a duplicate see only what the session may see" 
 test "a search from a gap begins where a plain step would" {
   with_server(() => {
     set_up_department()
-    play("a", "FIND ID EMP#5 => OK EMP#5")
+    play("a", "FIND ID EMP#5 => OK EMP#5 ...")
     play(
       "b",
       """
-        FIND ID EMP#5                         => OK EMP#5
+        FIND ID EMP#5                         => OK EMP#5 ...
         ERASE emp                             => OK 1
         STORE emp name="Lee" grade=3 desk=60  => OK EMP#7
         """,
@@ -409,8 +403,8 @@ test "a search from a gap begins where a plain step would" {
     play(
       "a",
       """
-        FIND NEXT WITHIN staff USING name="Lee"   => OK EMP#2
-        FIND PRIOR WITHIN staff USING name="Lee"  => OK EMP#7
+        FIND NEXT WITHIN staff USING name="Lee"   => OK EMP#2 ...
+        FIND PRIOR WITHIN staff USING name="Lee"  => OK EMP#7 ...
         """,
     )
   })
@@ -420,7 +414,7 @@ test "when several sessions take one sort key at once, just one succeeds" {
   with_server(() => {
     simulate(only: [], () => {
       set_up_department()
-      for i in 0..3 { play("{i}", "FIND ID EMP#{i + 2} => OK EMP#{i + 2}") }
+      for i in 0..3 { play("{i}", "FIND ID EMP#{i + 2} => OK EMP#{i + 2} ...") }
       commands = ["STORE emp desk=60", "MODIFY emp desk=60", "MODIFY emp name=\"Kim\" desk=60"]
       answers = tasks.map_index(3, i => send("{i}", commands[i]))
       expect answers.count(answer => answer.starts_with("OK")) == 1
@@ -440,13 +434,6 @@ test "the message for a duplicate says which kind it is" {
 }
 
 // ## A SAVEPOINT that's refused
-
-// Gives a refusal's code without its message.
-fn shortened(reply: Str) -> List<Text> {
-  reply.lines().map(each => {
-    if each.starts_with("ERR ") { each.words().list()[..2].join(" ") } else { copy each }
-  })
-}
 
 // As in README.md, Ann has ORDER#2 and ORDER#3. The session "a" is on ORDER#3.
 fn set_up_ann() {
@@ -660,13 +647,13 @@ test "a CLEAR in a transaction is hidden from others, and a rollback puts every 
     play(
       "a",
       """
-        FIND ID REP#1              => OK REP#1
-        FIND NEXT WITHIN accounts  => OK CUSTOMER#2
-        FIND NEXT WITHIN accounts  => OK CUSTOMER#5
+        FIND ID REP#1              => OK REP#1 ...
+        FIND NEXT WITHIN accounts  => OK CUSTOMER#2 ...
+        FIND NEXT WITHIN accounts  => OK CUSTOMER#5 ...
         FIND NEXT WITHIN accounts  => ERR end
-        FIND ID CUSTOMER#2         => OK CUSTOMER#2
-        FIND NEXT WITHIN orders    => OK ORDER#4
-        FIND NEXT WITHIN orders    => OK ORDER#3
+        FIND ID CUSTOMER#2         => OK CUSTOMER#2 ...
+        FIND NEXT WITHIN orders    => OK ORDER#4 ...
+        FIND NEXT WITHIN orders    => OK ORDER#3 ...
         FIND NEXT WITHIN orders    => ERR end
         """,
     )
@@ -676,14 +663,14 @@ test "a CLEAR in a transaction is hidden from others, and a rollback puts every 
 test "CLEAR needs no position, and leaves another session at a gap" {
   with_server(() => {
     set_up_sales()
-    play("a", "FIND ID ORDER#4 => OK ORDER#4")
+    play("a", "FIND ID ORDER#4 => OK ORDER#4 ...")
     expect send("b", "CLEAR order\nPOSITIONS") == "OK 3\nOK"
     play(
       "a",
       """
         GET                       => ERR erased
         FIND NEXT WITHIN orders   => ERR end
-        FIND OWNER WITHIN orders  => OK CUSTOMER#2
+        FIND OWNER WITHIN orders  => OK CUSTOMER#2 ...
         """,
     )
   })

@@ -1,5 +1,6 @@
 import random
 import ./positions
+import ./dialog
 import ./draw { pick }
 import ./model { Model }
 
@@ -21,13 +22,7 @@ fn Session.commit_for(edit self, edit other: Session) {
   other = other.bookmark().resume(database, parked[0]).0
 }
 
-// Each line of the script is a command and its reply, with => between them.
-fn Session.play(edit self, script: Str) {
-  for line in script.lines() {
-    (command, reply) = line.cut_text("=>")
-    expect (command, @send(command)[..]) == (command, reply?.trim() else "OK")
-  }
-}
+fn Session.play(edit self, lines: Str) { dialog.play(lines, command => @send(command)) }
 
 test "a bad record type is refused" {
   var session = Session.new()
@@ -555,19 +550,10 @@ fn department() -> Session {
   session
 }
 
-// Like `play`, but a record is given by its id alone.
-fn Session.play_ids(edit self, script: Str) {
-  for line in script.lines() {
-    (command, reply) = line.cut_text("=>")
-    start = @send(command).words().list().first_items(2).join(" ")
-    expect (command, start[..]) == (command, reply?.trim() else "OK")
-  }
-}
-
 test "MODIFY places a member afresh only if the value of its key changes" {
   var session = department()
   expect session.members("STAFF", "DEPT#1") == [3, 4, 5, 2, 6]
-  session.play_ids("FIND ID EMP#2 => OK EMP#2\nMODIFY emp grade=3 desk=11")
+  session.play("FIND ID EMP#2 => OK EMP#2 ...\nMODIFY emp grade=3 desk=11")
   expect session.members("STAFF", "DEPT#1") == [3, 4, 5, 2, 6]
   session.play("MODIFY emp grade=7")
   expect session.members("STAFF", "DEPT#1") == [3, 2, 4, 5, 6]
@@ -594,7 +580,7 @@ test "no kind of change gives one owner two members with a key that has to be un
 
 test "a duplicate sort key is the last thing that a change is refused for" {
   var session = department()
-  session.play_ids("""
+  session.play("""
     DEFINE RECORD site
     DEFINE CHAIN there OWNER site MEMBER emp OPTIONAL AUTOMATIC ORDER LAST
     STORE emp desk=20           => ERR no_position
@@ -604,21 +590,21 @@ test "a duplicate sort key is the last thing that a change is refused for" {
     RECONNECT emp WITHIN desks  => ERR not_member
     STORE dept no=2             => OK DEPT#7
     CONNECT emp TO desks
-    FIND KEY dept 1             => OK DEPT#1
+    FIND KEY dept 1             => OK DEPT#1 ...
     CONNECT emp TO desks        => ERR is_member
     """)
 }
 
 test "USING finds the members that have all of the values, on any fields" {
   var session = department()
-  session.play_ids("""
-    FIND FIRST WITHIN staff USING name="Lee"         => OK EMP#4
-    FIND NEXT WITHIN staff USING name="Lee"          => OK EMP#5
-    FIND NEXT WITHIN staff USING name="Lee"          => OK EMP#2
+  session.play("""
+    FIND FIRST WITHIN staff USING name="Lee"         => OK EMP#4 ...
+    FIND NEXT WITHIN staff USING name="Lee"          => OK EMP#5 ...
+    FIND NEXT WITHIN staff USING name="Lee"          => OK EMP#2 ...
     FIND NEXT WITHIN staff USING name="Lee"          => ERR not_found
-    GET                                              => OK EMP#2
-    FIND LAST WITHIN desks USING grade=3 name="Lee"  => OK EMP#5
-    FIND PRIOR WITHIN staff USING desk=20            => OK EMP#3
+    GET                                              => OK EMP#2 ...
+    FIND LAST WITHIN desks USING grade=3 name="Lee"  => OK EMP#5 ...
+    FIND PRIOR WITHIN staff USING desk=20            => OK EMP#3 ...
     STORE dept no=2                                  => OK DEPT#7
     FIND FIRST WITHIN staff USING name="Lee"         => ERR not_found
     """)
@@ -626,12 +612,12 @@ test "USING finds the members that have all of the values, on any fields" {
 
 test "FROM finds the first member that's at or beyond the values, the way that it's going" {
   var session = department()
-  session.play_ids("""
-    FIND FIRST WITHIN staff FROM name="D"                   => OK EMP#4
-    FIND FIRST WITHIN staff FROM name="Lee" grade=5         => OK EMP#5
-    FIND LAST WITHIN staff FROM name="Lee"                  => OK EMP#2
-    FIND LAST WITHIN desks FROM desk=35                     => OK EMP#4
-    FIND NEXT WITHIN desks FROM desk=0                      => OK EMP#5
+  session.play("""
+    FIND FIRST WITHIN staff FROM name="D"                   => OK EMP#4 ...
+    FIND FIRST WITHIN staff FROM name="Lee" grade=5         => OK EMP#5 ...
+    FIND LAST WITHIN staff FROM name="Lee"                  => OK EMP#2 ...
+    FIND LAST WITHIN desks FROM desk=35                     => OK EMP#4 ...
+    FIND NEXT WITHIN desks FROM desk=0                      => OK EMP#5 ...
     FIND LAST WITHIN desks FROM desk=9                      => ERR not_found
     FIND FIRST WITHIN staff FROM grade=3                    => ERR no_key
     FIND FIRST WITHIN staff FROM grade=3 name="Lee"         => ERR no_key
