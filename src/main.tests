@@ -6,6 +6,7 @@ import ./dialog { shortened }
 import ./draw
 import ./model { Model, Step }
 import ./model_server { Request, Server }
+import ./samples
 
 with scenarios
 
@@ -24,6 +25,13 @@ fn receive(connection: Str) -> Text {
 
 fn play(connection: Str, lines: Str) { dialog.play(lines, command => send(connection, command)) }
 
+// The session "a" sends all of a dialog's commands at once, so it ends on the last record stored.
+fn load(lines: Str) {
+  exchanges = dialog.parse(lines)
+  expect send("a", exchanges.map(each => each.command).join("\n"))
+    == exchanges.map(each => each.reply).join("\n")
+}
+
 test "sessions share the schema" {
   with_server(() => {
     expect send("a", "define record customer name:text\r\n\r") == "OK"
@@ -33,7 +41,7 @@ test "sessions share the schema" {
 
 test "what SCHEMA lists defines the same schema on a fresh server" {
   with_server(() => {
-    set_up_sales()
+    load(samples.sales)
     listing = send("a", "SCHEMA")
     close("a")
     scenarios.kill()
@@ -299,7 +307,7 @@ test "a malformed command is refused, and a line that isn't a command closes the
 
 test "a line that's too long closes the connection, and rolls back its transaction" {
   with_server(() => {
-    set_up_sales()
+    load(samples.sales)
     reply = write_bytes("a", "SAVEPOINT t\nCLEAR order\n{"GET".pad_end(65_537)}\nCOMMIT\n", 1s)
     expect shortened(reply.bytes().utf8_lossy()) == ["OK", "OK 3", "ERR limit"]
     expect reply.is_closed()
@@ -320,26 +328,9 @@ test "a shutdown doesn't wait for an idle client" {
 
 // ## Sort keys and searches
 
-// DEPT#1 owns EMP#2 to EMP#6, and the session "a" is on the last.
-fn set_up_department() {
-  commands = """
-    DEFINE RECORD dept no:NUMBER KEY no
-    DEFINE RECORD emp name:TEXT grade:NUMBER desk:NUMBER
-    DEFINE CHAIN staff OWNER dept MEMBER emp MANDATORY AUTOMATIC ORDER ASCENDING name DESCENDING grade DUPLICATES FIRST
-    DEFINE CHAIN desks OWNER dept MEMBER emp OPTIONAL AUTOMATIC ORDER ASCENDING desk DUPLICATES NOT ALLOWED
-    STORE dept no=1
-    STORE emp name="Lee" grade=3 desk=10
-    STORE emp name="Cho" grade=1 desk=20
-    STORE emp name="Lee" grade=7 desk=30
-    STORE emp name="Lee" grade=3 desk=40
-    STORE emp name="Roy" grade=3 desk=50
-    """
-  expect send("a", commands).ends_with("OK EMP#6")
-}
-
 test "a newcomer with the key of the member that left is past its gap, but for DUPLICATES FIRST" {
   with_server(() => {
-    set_up_department()
+    load(samples.department)
     play(
       "b",
       """
@@ -360,7 +351,7 @@ test "a newcomer with the key of the member that left is past its gap, but for D
 
 test "a search and the check for a duplicate see only what the session may see" {
   with_server(() => {
-    set_up_department()
+    load(samples.department)
     play(
       "a",
       """
@@ -390,7 +381,7 @@ test "a search and the check for a duplicate see only what the session may see" 
 
 test "a search from a gap begins where a plain step would" {
   with_server(() => {
-    set_up_department()
+    load(samples.department)
     play("a", "FIND ID EMP#5 => OK EMP#5 ...")
     play(
       "b",
@@ -413,7 +404,7 @@ test "a search from a gap begins where a plain step would" {
 test "when several sessions take one sort key at once, just one succeeds" {
   with_server(() => {
     simulate(only: [], () => {
-      set_up_department()
+      load(samples.department)
       for i in 0..3 { play("{i}", "FIND ID EMP#{i + 2} => OK EMP#{i + 2} ...") }
       commands = ["STORE emp desk=60", "MODIFY emp desk=60", "MODIFY emp name=\"Kim\" desk=60"]
       answers = tasks.map_index(3, i => send("{i}", commands[i]))
@@ -425,7 +416,7 @@ test "when several sessions take one sort key at once, just one succeeds" {
 
 test "the message for a duplicate says which kind it is" {
   with_server(() => {
-    set_up_department()
+    load(samples.department)
     expect send("a", "STORE emp desk=20\nSTORE dept no=1").lines() == [
       "ERR duplicate another member of that owner has that sort key",
       "ERR duplicate another record of that type has that key",
@@ -435,22 +426,19 @@ test "the message for a duplicate says which kind it is" {
 
 // ## A SAVEPOINT that's refused
 
-// As in README.md, Ann has ORDER#2 and ORDER#3. The session "a" is on ORDER#3.
-fn set_up_ann() {
-  commands = """
-    DEFINE RECORD customer name:TEXT KEY name
-    DEFINE RECORD order total:NUMBER
-    DEFINE CHAIN orders OWNER customer MEMBER order MANDATORY AUTOMATIC ORDER LAST
-    STORE customer name="Ann"
-    STORE order total=120
-    STORE order total=75
-    """
-  expect send("a", commands) == "OK\nOK\nOK\nOK CUSTOMER#1\nOK ORDER#2\nOK ORDER#3"
-}
+// As in README.md, Ann has ORDER#2 and ORDER#3.
+const anns_orders: Text = """
+  DEFINE RECORD customer name:TEXT KEY name
+  DEFINE RECORD order total:NUMBER
+  DEFINE CHAIN orders OWNER customer MEMBER order MANDATORY AUTOMATIC ORDER LAST
+  STORE customer name="Ann"  => OK CUSTOMER#1
+  STORE order total=120      => OK ORDER#2
+  STORE order total=75       => OK ORDER#3
+  """
 
 test "a script whose SAVEPOINT has a bad name changes nothing" {
   with_server(() => {
-    set_up_ann()
+    load(anns_orders)
     script = "SAVEPOINT 1\nFIND KEY customer \"Ann\"\nERASE customer ALL\nROLLBACK\nGET"
     expect shortened(send("a", script))
       == ["ERR bad_name", "ERR no_transaction", "ERR no_transaction", "OK", "OK ORDER#3 TOTAL=75"]
@@ -459,7 +447,7 @@ test "a script whose SAVEPOINT has a bad name changes nothing" {
 
 test "a script whose SAVEPOINT is refused as busy changes nothing, and waits only once" {
   with_server(() => {
-    set_up_ann()
+    load(anns_orders)
     expect send("b", "SAVEPOINT hold") == "OK"
     expect write_bytes("a", "SAVEPOINT t\nERASE order\nROLLBACK\nGET\n", 4500ms).bytes().is_empty()
     expect shortened(receive("a"))
@@ -469,7 +457,7 @@ test "a script whose SAVEPOINT is refused as busy changes nothing, and waits onl
 
 test "only a plain ROLLBACK ends a stop" {
   with_server(() => {
-    set_up_ann()
+    load(anns_orders)
     expect shortened(send("a", "SAVEPOINT")) == ["ERR syntax"]
     for command in ["SAVEPOINT b", "ERASE order", "RELEASE b", "ROLLBACK TO b", "COMMIT"] {
       expect send("a", command)
@@ -485,7 +473,7 @@ test "only a plain ROLLBACK ends a stop" {
 
 test "a stop keeps its first cause" {
   with_server(() => {
-    set_up_sales()
+    load(samples.sales)
     expect send("b", "SAVEPOINT t") == "OK"
     expect write_bytes("a", "STORE rep\n", 6s).bytes().starts_with("ERR busy ")
     expect shortened(send("a", "SAVEPOINT 1")) == ["ERR bad_name"]
@@ -499,7 +487,7 @@ test "a stop keeps its first cause" {
 
 test "in a stopped session, a line that's wrong whatever the database holds gets its own refusal" {
   with_server(() => {
-    set_up_sales()
+    load(samples.sales)
     play(
       "a",
       """
@@ -516,7 +504,7 @@ test "in a stopped session, a line that's wrong whatever the database holds gets
 
 test "a stopped session holds nobody up, and is told how its positions have shifted" {
   with_server(() => {
-    set_up_ann()
+    load(anns_orders)
     expect shortened(send("a", "FIND FIRST WITHIN orders\nTRACE ON\nSAVEPOINT 1"))
       == ["OK ORDER#2 TOTAL=120", "OK", "ERR bad_name"]
     expect send("b", "FIND ID ORDER#2\nERASE order") == "OK ORDER#2 TOTAL=120\nOK 1"
@@ -538,7 +526,7 @@ test "a stopped session holds nobody up, and is told how its positions have shif
 
 test "a transaction goes on after a SAVEPOINT inside it is refused" {
   with_server(() => {
-    set_up_ann()
+    load(anns_orders)
     expect shortened(send("a", "SAVEPOINT a\nSAVEPOINT 1\nSTORE order total=5\nCOMMIT"))
       == ["OK", "ERR bad_name", "OK ORDER#4", "OK"]
     expect send("b", "FIND LAST order") == "OK ORDER#4 TOTAL=5"
@@ -617,28 +605,9 @@ test "a SAVEPOINT that isn't UTF-8 stops the session too" {
 
 // ## CLEAR
 
-// REP#1 has CUSTOMER#2, with ORDER#4 and ORDER#3, and CUSTOMER#5, with ORDER#6. The session "a" is
-// on ORDER#6.
-fn set_up_sales() {
-  commands = """
-    DEFINE RECORD rep name:TEXT
-    DEFINE RECORD customer no:NUMBER KEY no
-    DEFINE RECORD order no:NUMBER KEY no
-    DEFINE CHAIN accounts OWNER rep MEMBER customer OPTIONAL AUTOMATIC ORDER LAST
-    DEFINE CHAIN orders OWNER customer MEMBER order MANDATORY AUTOMATIC ORDER ASCENDING no DUPLICATES NOT ALLOWED
-    STORE rep name="Kim"
-    STORE customer no=1
-    STORE order no=20
-    STORE order no=10
-    STORE customer no=2
-    STORE order no=30
-    """
-  expect send("a", commands).ends_with("OK ORDER#6")
-}
-
 test "a CLEAR in a transaction is hidden from others, and a rollback puts every record back" {
   with_server(() => {
-    set_up_sales()
+    load(samples.sales)
     positions = send("a", "POSITIONS")
     expect send("a", "SAVEPOINT s\nCLEAR order\nCLEAR customer") == "OK\nOK 3\nOK 2"
     expect send("b", "FIND KEY order 10") == "OK ORDER#4 NO=10"
@@ -662,7 +631,7 @@ test "a CLEAR in a transaction is hidden from others, and a rollback puts every 
 
 test "CLEAR needs no position, and leaves another session at a gap" {
   with_server(() => {
-    set_up_sales()
+    load(samples.sales)
     play("a", "FIND ID ORDER#4 => OK ORDER#4 ...")
     expect send("b", "CLEAR order\nPOSITIONS") == "OK 3\nOK"
     play(
@@ -678,7 +647,7 @@ test "CLEAR needs no position, and leaves another session at a gap" {
 
 test "a bad CLEAR is refused, and so is one in a stopped session" {
   with_server(() => {
-    set_up_sales()
+    load(samples.sales)
     play(
       "a",
       """
@@ -697,7 +666,7 @@ test "a bad CLEAR is refused, and so is one in a stopped session" {
 
 test "CLEAR waits its turn, and takes what was committed meanwhile" {
   with_server(() => {
-    set_up_sales()
+    load(samples.sales)
     expect send("a", "SAVEPOINT s\nSTORE order no=40") == "OK\nOK ORDER#7"
     expect write_bytes("b", "CLEAR order\n", 6s).bytes().starts_with("ERR busy ")
     expect send("b", "ROLLBACK\nCLEAR order") == "OK"
@@ -709,7 +678,7 @@ test "CLEAR waits its turn, and takes what was committed meanwhile" {
 test "when one session clears the owners as another stores a member, just one succeeds" {
   with_server(() => {
     simulate(only: [], () => {
-      set_up_sales()
+      load(samples.sales)
       expect send("a", "CLEAR order") == "OK 3"
       (clear, store) = tasks.all(() => send("b", "CLEAR customer"), () => send("a", "STORE order"))
       expect (clear == "OK 2" and store.starts_with("ERR no_position "))
@@ -722,7 +691,7 @@ test "when one session clears the owners as another stores a member, just one su
 
 test "a script whose first change is refused as busy files nothing under the wrong owner" {
   with_server(() => {
-    set_up_sales()
+    load(samples.sales)
     script = "STORE customer no=3\nSTORE order no=40"
     expect send("b", "SAVEPOINT t") == "OK"
     expect shortened(write_bytes("a", "{script}\n", 6s).bytes().utf8_lossy())
@@ -736,7 +705,7 @@ test "a script whose first change is refused as busy files nothing under the wro
 
 test "a change stops the session if it's refused as busy, but not for another reason" {
   with_server(() => {
-    set_up_sales()
+    load(samples.sales)
     expect shortened(send("a", "STORE customer no=1\nSTORE order no=40"))
       == ["ERR duplicate", "OK ORDER#7"]
     expect send("b", "SAVEPOINT t") == "OK"
@@ -751,7 +720,7 @@ test "a change stops the session if it's refused as busy, but not for another re
 
 test "a pause in the middle of a line doesn't lose the transaction" {
   with_server(() => {
-    set_up_sales()
+    load(samples.sales)
     expect send("a", "SAVEPOINT t\nSTORE order no=1") == "OK\nOK ORDER#7"
     expect write_bytes("a", "STORE order n", 1s).bytes().is_empty()
     wait(each(70s, 59m), jumps: 4)
@@ -762,7 +731,7 @@ test "a pause in the middle of a line doesn't lose the transaction" {
 
 test "a pause with replies unread loses none, and outside a transaction holds nobody up" {
   with_server(() => {
-    set_up_sales()
+    load(samples.sales)
     is_in_transaction = each(true, false)
     body = "\"{"x".repeat(1_000)}\""
     expect send("a", "DEFINE RECORD doc body:TEXT") == "OK"

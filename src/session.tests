@@ -3,6 +3,7 @@ import ./positions
 import ./dialog
 import ./draw { pick }
 import ./model { Model }
+import ./samples
 
 fn Session.new() -> Session { Bookmark.new().resume(Database.new(), Map()).0 }
 
@@ -23,6 +24,13 @@ fn Session.commit_for(edit self, edit other: Session) {
 }
 
 fn Session.play(edit self, lines: Str) { dialog.play(lines, command => @send(command)) }
+
+// A new session that has played this dialog.
+fn Session.after(lines: Str) -> Session {
+  var session = Session.new()
+  session.play(lines)
+  session
+}
 
 test "a bad record type is refused" {
   var session = Session.new()
@@ -89,13 +97,11 @@ test "each record type is walked in the order it was stored, from a position of 
 
 // A session in which customers own orders in the chain type ORDERS.
 fn shop(rules: Str) -> Session {
-  var session = Session.new()
-  session.play("""
+  Session.after("""
     DEFINE RECORD CUSTOMER
     DEFINE RECORD ORDER
     DEFINE CHAIN ORDERS OWNER CUSTOMER MEMBER ORDER {rules}
     """)
-  session
 }
 
 // The numbers of an owner's members. It checks the backward walk too, and moves no position.
@@ -526,42 +532,18 @@ test "the trace shows how each command moved each position" {
 
 // ## Sort keys and searches
 
-const staff_chains: List<Text> = [
-  "DEFINE CHAIN STAFF OWNER DEPT MEMBER EMP MANDATORY AUTOMATIC"
-    + " ORDER ASCENDING NAME DESCENDING GRADE DUPLICATES FIRST",
-  "DEFINE CHAIN DESKS OWNER DEPT MEMBER EMP OPTIONAL AUTOMATIC"
-    + " ORDER ASCENDING DESK DUPLICATES NOT ALLOWED",
-]
-
-// STAFF has EMP#3, #4, #5, #2 and #6, and DESKS has them in the order they were stored.
-fn department() -> Session {
-  var session = Session.new()
-  session.play("""
-    DEFINE RECORD dept no:NUMBER KEY no
-    DEFINE RECORD emp name:TEXT grade:NUMBER desk:NUMBER
-    {staff_chains.join("\n").lower_ascii()}
-    STORE dept no=1                       => OK DEPT#1
-    STORE emp name="Lee" grade=3 desk=10  => OK EMP#2
-    STORE emp name="Cho" grade=1 desk=20  => OK EMP#3
-    STORE emp name="Lee" grade=7 desk=30  => OK EMP#4
-    STORE emp name="Lee" grade=3 desk=40  => OK EMP#5
-    STORE emp name="Roy" grade=3 desk=50  => OK EMP#6
-    """)
-  session
-}
-
 test "MODIFY places a member afresh only if the value of its key changes" {
-  var session = department()
+  var session = Session.after(samples.department)
   expect session.members("STAFF", "DEPT#1") == [3, 4, 5, 2, 6]
   session.play("FIND ID EMP#2 => OK EMP#2 ...\nMODIFY emp grade=3 desk=11")
   expect session.members("STAFF", "DEPT#1") == [3, 4, 5, 2, 6]
   session.play("MODIFY emp grade=7")
   expect session.members("STAFF", "DEPT#1") == [3, 2, 4, 5, 6]
-  expect session.send("SCHEMA").lines()[2..4].join("\n") == staff_chains.join("\n")
+  expect session.send("SCHEMA").lines()[2..4].join("\n") == samples.staff_chains.join("\n")
 }
 
 test "no kind of change gives one owner two members with a key that has to be unique" {
-  var session = department()
+  var session = Session.after(samples.department)
   session.play("""
     STORE emp desk=20              => ERR duplicate
     MODIFY emp name="Abe" desk=20  => ERR duplicate
@@ -579,7 +561,7 @@ test "no kind of change gives one owner two members with a key that has to be un
 }
 
 test "a duplicate sort key is the last thing that a change is refused for" {
-  var session = department()
+  var session = Session.after(samples.department)
   session.play("""
     DEFINE RECORD site
     DEFINE CHAIN there OWNER site MEMBER emp OPTIONAL AUTOMATIC ORDER LAST
@@ -596,7 +578,7 @@ test "a duplicate sort key is the last thing that a change is refused for" {
 }
 
 test "USING finds the members that have all of the values, on any fields" {
-  var session = department()
+  var session = Session.after(samples.department)
   session.play("""
     FIND FIRST WITHIN staff USING name="Lee"         => OK EMP#4 ...
     FIND NEXT WITHIN staff USING name="Lee"          => OK EMP#5 ...
@@ -611,7 +593,7 @@ test "USING finds the members that have all of the values, on any fields" {
 }
 
 test "FROM finds the first member that's at or beyond the values, the way that it's going" {
-  var session = department()
+  var session = Session.after(samples.department)
   session.play("""
     FIND FIRST WITHIN staff FROM name="D"                   => OK EMP#4 ...
     FIND FIRST WITHIN staff FROM name="Lee" grade=5         => OK EMP#5 ...
@@ -626,7 +608,7 @@ test "FROM finds the first member that's at or beyond the values, the way that i
 }
 
 test "a search has the reply, positions and trace of FIND ID" {
-  var session = department()
+  var session = Session.after(samples.department)
   session.play("TRACE ON")
   var other = copy session
   expect session.send("FIND LAST WITHIN staff USING grade=7") == other.send("FIND ID EMP#4")
@@ -634,7 +616,7 @@ test "a search has the reply, positions and trace of FIND ID" {
 }
 
 test "a bad search is refused before a missing position is" {
-  var session = department()
+  var session = Session.after(samples.department)
   clause = each("USING", "FROM")
   session.play("""
     DEFINE CHAIN new OWNER dept MEMBER emp OPTIONAL MANUAL ORDER LAST
@@ -658,27 +640,8 @@ test "a bad search is refused before a missing position is" {
 
 // ## CLEAR
 
-// REP#1 has CUSTOMER#2, with ORDER#4 and ORDER#3, and CUSTOMER#5, with ORDER#6.
-fn sales() -> Session {
-  var session = Session.new()
-  session.play("""
-    DEFINE RECORD rep name:TEXT
-    DEFINE RECORD customer no:NUMBER KEY no
-    DEFINE RECORD order no:NUMBER KEY no
-    DEFINE CHAIN accounts OWNER rep MEMBER customer OPTIONAL AUTOMATIC ORDER LAST
-    DEFINE CHAIN orders OWNER customer MEMBER order MANDATORY AUTOMATIC ORDER ASCENDING no DUPLICATES NOT ALLOWED
-    STORE rep name="Kim"  => OK REP#1
-    STORE customer no=1   => OK CUSTOMER#2
-    STORE order no=20     => OK ORDER#3
-    STORE order no=10     => OK ORDER#4
-    STORE customer no=2   => OK CUSTOMER#5
-    STORE order no=30     => OK ORDER#6
-    """)
-  session
-}
-
 test "CLEAR erases every record of a type, and frees their keys but not their numbers" {
-  var session = sales()
+  var session = Session.after(samples.sales)
   session.play("""
     CLEAR order               => OK 3
     CLEAR order               => OK 0
@@ -691,7 +654,7 @@ test "CLEAR erases every record of a type, and frees their keys but not their nu
 }
 
 test "the trace shows the positions that CLEAR moved" {
-  var session = sales()
+  var session = Session.after(samples.sales)
   session.play("TRACE ON")
   expect session.send("CLEAR order").lines() == [
     "MOVED SESSION ORDER#6 -> ORDER#6/ERASED",
@@ -702,7 +665,7 @@ test "the trace shows the positions that CLEAR moved" {
 }
 
 test "CLEAR disconnects optional members, which keep their own members" {
-  var session = sales()
+  var session = Session.after(samples.sales)
   session.play("""
     CLEAR rep                     => OK 1
     GET                           => OK ORDER#6 NO=30
@@ -715,7 +678,7 @@ test "CLEAR disconnects optional members, which keep their own members" {
 }
 
 test "CLEAR is refused while any record of the type owns a mandatory member" {
-  var session = sales()
+  var session = Session.after(samples.sales)
   session.play("""
     ERASE order          => OK 1
     TRACE ON
