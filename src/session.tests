@@ -1,3 +1,4 @@
+// These tests are about what each command does. They run a session with no server around it.
 import random
 import ./positions
 import ./dialog
@@ -13,6 +14,49 @@ fn Session.send(edit self, line: Str) -> Text {
   reply.text().trim_end()
 }
 
+fn Session.play(edit self, lines: Str) { dialog.play(lines, command => @send(command)) }
+
+// A new session that has played this dialog.
+fn Session.after(lines: Str) -> Session {
+  var session = Session.new()
+  session.play(lines)
+  session
+}
+
+// A session in which customers own orders in the chain type ORDERS.
+fn shop(rules: Str) -> Session {
+  Session.after("""
+    DEFINE RECORD CUSTOMER
+    DEFINE RECORD ORDER
+    DEFINE CHAIN ORDERS OWNER CUSTOMER MEMBER ORDER {rules}
+    """)
+}
+
+// CUSTOMER#1 owns ORDER#2, ORDER#3 and ORDER#4.
+fn shop_with_orders(rules: Str) -> Session {
+  var session = shop(rules)
+  expect session.send("STORE CUSTOMER") == "OK CUSTOMER#1"
+  for number in 2..=4 { expect session.send("STORE ORDER") == "OK ORDER#{number}" }
+  session
+}
+
+// The numbers of an owner's members. It checks the backward walk too, and moves no position.
+fn Session.members(self, chain: Str, owner: Str) -> List<Int> {
+  forward = @walk(owner, "FIND NEXT WITHIN {chain}")
+  expect @walk(owner, "FIND PRIOR WITHIN {chain}") == forward.reversed()
+  forward
+}
+
+fn Session.walk(take self, owner: Str, step: Str) -> List<Int> {
+  expect @send("FIND ID {owner}").starts_with("OK")
+  var numbers = List<Int>()
+  loop {
+    reply = @send(step)
+    if reply == "ERR end" { return numbers }
+    numbers.push(reply.cut('#').1?.cut(' ').0.to_int() else panic("no record in {reply}"))
+  }
+}
+
 // Commits this session's changes, and brings another session up to date with them.
 fn Session.commit_for(edit self, edit other: Session) {
   var database = @hand_over()
@@ -23,14 +67,7 @@ fn Session.commit_for(edit self, edit other: Session) {
   other = other.bookmark().resume(database, parked[0]).0
 }
 
-fn Session.play(edit self, lines: Str) { dialog.play(lines, command => @send(command)) }
-
-// A new session that has played this dialog.
-fn Session.after(lines: Str) -> Session {
-  var session = Session.new()
-  session.play(lines)
-  session
-}
+// ## Definitions
 
 test "a bad record type is refused" {
   var session = Session.new()
@@ -53,6 +90,59 @@ test "there are limits on record types and fields" {
   for i in 1..250 { expect session.send("DEFINE RECORD R{i}") == "OK" }
   expect session.send("DEFINE RECORD MORE") == "ERR limit"
 }
+
+test "a bad chain type is refused, and so is one that would make orphans of earlier records" {
+  var session = shop("MANDATORY MANUAL ORDER LAST")
+  session.play("""
+    STORE ORDER                                                                => OK ORDER#1
+    DEFINE CHAIN X OWNER CUSTOMER MEMBER ORDER MANDATORY AUTOMATIC ORDER LAST  => ERR mandatory
+    DEFINE CHAIN ORDERS OWNER CUSTOMER MEMBER ORDER OPTIONAL MANUAL ORDER LAST => ERR name_in_use
+    DEFINE CHAIN X OWNER ORDER MEMBER ORDER OPTIONAL MANUAL ORDER LAST         => ERR same_type
+    DEFINE CHAIN X OWNER SHOP MEMBER ORDER OPTIONAL MANUAL ORDER LAST          => ERR no_such_type
+    DEFINE CHAIN X OWNER CUSTOMER MEMBER ORDER ORDER LAST                      => ERR syntax
+    """)
+  expect session.send("SCHEMA").lines()[2]
+    == "DEFINE CHAIN ORDERS OWNER CUSTOMER MEMBER ORDER MANDATORY MANUAL ORDER LAST"
+
+  rest = "OWNER CUSTOMER MEMBER ORDER OPTIONAL AUTOMATIC ORDER LAST"
+  for i in 1..250 { expect session.send("DEFINE CHAIN C{i} {rest}") == "OK" }
+  expect session.send("DEFINE CHAIN MORE {rest}") == "ERR limit"
+}
+
+test "a bad sorted order is refused" {
+  var session = Session.new()
+  define = "DEFINE CHAIN C OWNER BIN MEMBER PART OPTIONAL MANUAL ORDER"
+  session.play("""
+    DEFINE RECORD BIN
+    DEFINE RECORD PART N:NUMBER ASCENDING:TEXT
+    {define}                                    => ERR syntax
+    {define} ASCENDING N ASCENDING              => ERR syntax
+    {define} LAST DUPLICATES LAST               => ERR syntax
+    {define} DUPLICATES FIRST                   => ERR syntax
+    {define} ASCENDING DUPLICATES FIRST         => ERR syntax
+    {define} ASCENDING N DUPLICATES             => ERR syntax
+    {define} NEXT DUPLICATES NOT ALLOWED        => ERR syntax
+    {define} ASCENDING N DUPLICATES NOT         => ERR syntax
+    {define} ASCENDING 9 N                      => ERR syntax
+    {define} ASCENDING N DESCENDING 9           => ERR bad_name
+    {define} ASCENDING N DESCENDING N           => ERR name_in_use
+    {define} ASCENDING N DESCENDING Z           => ERR no_such_field
+    {define} ASCENDING N DESCENDING ASCENDING   => OK
+    """)
+}
+
+test "SCHEMA leaves out DUPLICATES LAST, and a sort field may be called DUPLICATES" {
+  var session = Session.new()
+  definition = "DEFINE CHAIN C OWNER BIN MEMBER PART OPTIONAL MANUAL ORDER ASCENDING DUPLICATES"
+  session.play("""
+    DEFINE RECORD BIN
+    DEFINE RECORD PART DUPLICATES:NUMBER
+    {definition} {each("", "DUPLICATES LAST")}
+    """)
+  expect session.send("SCHEMA").lines()[2] == definition
+}
+
+// ## Records and their keys
 
 test "a record is stored with blanks for the fields that it isn't given" {
   var session = Session.new()
@@ -95,31 +185,33 @@ test "each record type is walked in the order it was stored, from a position of 
     """)
 }
 
-// A session in which customers own orders in the chain type ORDERS.
-fn shop(rules: Str) -> Session {
-  Session.after("""
-    DEFINE RECORD CUSTOMER
-    DEFINE RECORD ORDER
-    DEFINE CHAIN ORDERS OWNER CUSTOMER MEMBER ORDER {rules}
+test "a key finds its record, and belongs to one record at a time" {
+  var session = Session.new()
+  session.play("""
+    DEFINE RECORD PART CODE:TEXT KEY SIZE  => ERR no_such_field
+    DEFINE RECORD PART CODE:TEXT N:NUMBER KEY CODE
+    DEFINE RECORD TOOL CODE:TEXT KEY CODE
+    DEFINE RECORD NOTE
+    STORE PART CODE="a"   => OK PART#1
+    STORE PART CODE="a"   => ERR duplicate
+    STORE TOOL CODE="a"   => OK TOOL#2
+    STORE PART CODE="A"   => OK PART#3
+    MODIFY TOOL           => ERR wrong_type
+    MODIFY PART CODE="a"  => ERR duplicate
+    MODIFY PART N=5
+    MODIFY PART CODE="b"
+    FIND KEY PART "A"     => ERR not_found
+    FIND KEY PART "b"     => OK PART#3 CODE="b" N=5
+    FIND KEY PART 0       => ERR wrong_kind
+    FIND KEY NOTE 0       => ERR no_key
+    ERASE PART            => OK 1
+    FIND KEY PART "b"     => ERR not_found
+    STORE PART CODE="b"   => OK PART#4
     """)
+  expect session.send("SCHEMA").lines()[0] == "DEFINE RECORD PART CODE:TEXT N:NUMBER KEY CODE"
 }
 
-// The numbers of an owner's members. It checks the backward walk too, and moves no position.
-fn Session.members(self, chain: Str, owner: Str) -> List<Int> {
-  forward = @walk(owner, "FIND NEXT WITHIN {chain}")
-  expect @walk(owner, "FIND PRIOR WITHIN {chain}") == forward.reversed()
-  forward
-}
-
-fn Session.walk(take self, owner: Str, step: Str) -> List<Int> {
-  expect @send("FIND ID {owner}").starts_with("OK")
-  var numbers = List<Int>()
-  loop {
-    reply = @send(step)
-    if reply == "ERR end" { return numbers }
-    numbers.push(reply.cut('#').1?.cut(' ').0.to_int() else panic("no record in {reply}"))
-  }
-}
+// ## Chains
 
 test "a chain is walked from the session's position, and stays there at its end" {
   var session = shop("MANDATORY AUTOMATIC ORDER LAST")
@@ -165,79 +257,6 @@ test "a new member goes where the chain's order says" {
   expect session.members("ORDERS", "CUSTOMER#1") == expected
 }
 
-test "a bad chain type is refused, and so is one that would make orphans of earlier records" {
-  var session = shop("MANDATORY MANUAL ORDER LAST")
-  session.play("""
-    STORE ORDER                                                                => OK ORDER#1
-    DEFINE CHAIN X OWNER CUSTOMER MEMBER ORDER MANDATORY AUTOMATIC ORDER LAST  => ERR mandatory
-    DEFINE CHAIN ORDERS OWNER CUSTOMER MEMBER ORDER OPTIONAL MANUAL ORDER LAST => ERR name_in_use
-    DEFINE CHAIN X OWNER ORDER MEMBER ORDER OPTIONAL MANUAL ORDER LAST         => ERR same_type
-    DEFINE CHAIN X OWNER SHOP MEMBER ORDER OPTIONAL MANUAL ORDER LAST          => ERR no_such_type
-    DEFINE CHAIN X OWNER CUSTOMER MEMBER ORDER ORDER LAST                      => ERR syntax
-    """)
-  expect session.send("SCHEMA").lines()[2]
-    == "DEFINE CHAIN ORDERS OWNER CUSTOMER MEMBER ORDER MANDATORY MANUAL ORDER LAST"
-
-  rest = "OWNER CUSTOMER MEMBER ORDER OPTIONAL AUTOMATIC ORDER LAST"
-  for i in 1..250 { expect session.send("DEFINE CHAIN C{i} {rest}") == "OK" }
-  expect session.send("DEFINE CHAIN MORE {rest}") == "ERR limit"
-}
-
-// CUSTOMER#1 owns ORDER#2, ORDER#3 and ORDER#4.
-fn shop_with_orders(rules: Str) -> Session {
-  var session = shop(rules)
-  expect session.send("STORE CUSTOMER") == "OK CUSTOMER#1"
-  for number in 2..=4 { expect session.send("STORE ORDER") == "OK ORDER#{number}" }
-  session
-}
-
-test "after an erase, the next and prior records are the erased one's neighbors" {
-  (erased, prior, next) = each(
-    (2, "ERR end", "OK ORDER#3"),
-    (3, "OK ORDER#2", "OK ORDER#4"),
-    (4, "OK ORDER#3", "ERR end"),
-  )
-  scope = each("WITHIN ORDERS", "ORDER")
-  (step, expected) = each(("PRIOR", prior), ("NEXT", next))
-  var session = shop_with_orders("MANDATORY AUTOMATIC ORDER LAST")
-  session.play("""
-    FIND ID ORDER#{erased}  => OK ORDER#{erased}
-    ERASE CUSTOMER          => ERR wrong_type
-    ERASE ORDER             => OK 1
-    ERASE ORDER             => ERR erased
-    GET                     => ERR erased
-    FIND CURRENT {scope}    => ERR erased
-    FIND {step} {scope}     => {expected}
-    """)
-}
-
-test "a new member fills the gap that an erased one left" {
-  var session = shop_with_orders("MANDATORY AUTOMATIC ORDER {each("NEXT", "PRIOR")}")
-  before = session.members("ORDERS", "CUSTOMER#1")
-  erased = each(2..=4)
-  session.play("""
-    FIND ID ORDER#{erased}  => OK ORDER#{erased}
-    ERASE ORDER             => OK 1
-    STORE ORDER             => OK ORDER#5
-    """)
-  expect session.members("ORDERS", "CUSTOMER#1") == before.map(n => if n == erased { 5 } else { n })
-}
-
-test "an owner can be erased once a loop has erased its members" {
-  var session = shop_with_orders("OPTIONAL AUTOMATIC ORDER LAST")
-  session.play("""
-    FIND OWNER WITHIN ORDERS  => OK CUSTOMER#1
-    ERASE CUSTOMER            => ERR has_members
-    """)
-  while session.send("FIND NEXT WITHIN ORDERS") != "ERR end" { session.play("ERASE ORDER => OK 1") }
-  session.play("""
-    FIND OWNER WITHIN ORDERS  => OK CUSTOMER#1
-    ERASE CUSTOMER            => OK 1
-    FIND NEXT WITHIN ORDERS   => ERR no_position
-    STORE ORDER               => ERR no_position
-    """)
-}
-
 test "a manual member is connected on request, and an optional one can leave again" {
   var session = shop_with_orders("OPTIONAL MANUAL ORDER LAST")
   session.play("""
@@ -280,75 +299,35 @@ test "a member can be reconnected from a position on itself" {
   expect session.members("ORDERS", "CUSTOMER#1") == expected
 }
 
-test "each kind of erase reaches as far as it says" {
-  (reach, count, note_4, note_6) = each(
-    ("PERMANENT", 3, "OK NOTE#4", "OK NOTE#6"),
-    ("SELECTIVE", 4, "ERR not_found", "OK NOTE#6"),
-    ("ALL", 5, "ERR not_found", "ERR not_found"),
-  )
+test "whatever others do between its steps, a walk meets each untouched member once" (seed: u32) {
+  var rng = random.new(seed)
+  order = pick(edit rng, ["FIRST", "LAST", "NEXT", "PRIOR"])
+  word = pick(edit rng, ["NEXT", "PRIOR"])
+  var other = shop("OPTIONAL AUTOMATIC ORDER {order}")
+  other.play("STORE CUSTOMER => OK CUSTOMER#1")
+  for number in 2..22 { other.play("STORE ORDER => OK ORDER#{number}") }
+  var untouched = other.members("ORDERS", "CUSTOMER#1"), walker = copy other, met = List<Int>()
+  walker.play("FIND FIRST CUSTOMER => OK CUSTOMER#1")
+  loop {
+    for _ in 0..rng.below(4) {
+      number = 2 + rng.below(20)
+      if other.send("FIND ID ORDER#{number}") == "ERR not_found" { continue }
+      command = pick(edit rng, ["STORE ORDER", "ERASE ORDER", "RECONNECT ORDER WITHIN ORDERS"])
+      expect other.send(command).starts_with("OK")
+      if command != "STORE ORDER" { untouched.retain(each => each != number) }
+    }
 
-  // Both notes belong to ORDER#2. The first is about CUSTOMER#1, and the second about CUSTOMER#5.
-  var session = shop("MANDATORY AUTOMATIC ORDER LAST")
-  session.play("""
-    DEFINE RECORD LINE
-    DEFINE RECORD NOTE
-    DEFINE CHAIN LINES OWNER ORDER MEMBER LINE MANDATORY AUTOMATIC ORDER LAST
-    DEFINE CHAIN NOTES OWNER ORDER MEMBER NOTE OPTIONAL AUTOMATIC ORDER LAST
-    DEFINE CHAIN ABOUT OWNER CUSTOMER MEMBER NOTE OPTIONAL AUTOMATIC ORDER LAST
-    STORE CUSTOMER          => OK CUSTOMER#1
-    STORE ORDER             => OK ORDER#2
-    STORE LINE              => OK LINE#3
-    STORE NOTE              => OK NOTE#4
-    STORE CUSTOMER          => OK CUSTOMER#5
-    STORE NOTE              => OK NOTE#6
-    FIND FIRST CUSTOMER     => OK CUSTOMER#1
-    ERASE CUSTOMER {reach}  => OK {count}
-    FIND FIRST ORDER        => ERR end
-    FIND FIRST LINE         => ERR end
-    FIND ID NOTE#4          => {note_4}
-    FIND ID NOTE#6          => {note_6}
-    FIND OWNER WITHIN NOTES => ERR no_position
-    """)
-  expect session.members("ABOUT", "CUSTOMER#5") == if reach == "ALL" { List<Int>() } else { [6] }
+    other.commit_for(edit walker)
+    reply = walker.send("FIND {word} WITHIN ORDERS")
+    if reply == "ERR end" { break }
+    met.push(reply.cut('#').1?.to_int() else panic("no record in {reply}"))
+  }
+
+  if word == "PRIOR" { met.reverse() }
+  expect met.filter(number => untouched.has(number)) == untouched
 }
 
-test "records that own each other are erased together" {
-  var session = shop_with_orders("MANDATORY AUTOMATIC ORDER LAST")
-  session.play("""
-    DEFINE CHAIN WON-BY OWNER ORDER MEMBER CUSTOMER MANDATORY MANUAL ORDER LAST
-    FIND LAST ORDER             => OK ORDER#4
-    CONNECT CUSTOMER TO WON-BY
-    FIND OWNER WITHIN WON-BY    => OK ORDER#4
-    ERASE ORDER                 => ERR has_members
-    ERASE ORDER PERMANENT       => OK 4
-    """)
-}
-
-test "a key finds its record, and belongs to one record at a time" {
-  var session = Session.new()
-  session.play("""
-    DEFINE RECORD PART CODE:TEXT KEY SIZE  => ERR no_such_field
-    DEFINE RECORD PART CODE:TEXT N:NUMBER KEY CODE
-    DEFINE RECORD TOOL CODE:TEXT KEY CODE
-    DEFINE RECORD NOTE
-    STORE PART CODE="a"   => OK PART#1
-    STORE PART CODE="a"   => ERR duplicate
-    STORE TOOL CODE="a"   => OK TOOL#2
-    STORE PART CODE="A"   => OK PART#3
-    MODIFY TOOL           => ERR wrong_type
-    MODIFY PART CODE="a"  => ERR duplicate
-    MODIFY PART N=5
-    MODIFY PART CODE="b"
-    FIND KEY PART "A"     => ERR not_found
-    FIND KEY PART "b"     => OK PART#3 CODE="b" N=5
-    FIND KEY PART 0       => ERR wrong_kind
-    FIND KEY NOTE 0       => ERR no_key
-    ERASE PART            => OK 1
-    FIND KEY PART "b"     => ERR not_found
-    STORE PART CODE="b"   => OK PART#4
-    """)
-  expect session.send("SCHEMA").lines()[0] == "DEFINE RECORD PART CODE:TEXT N:NUMBER KEY CODE"
-}
+// ## Sorted chains
 
 test "a sorted chain keeps ties in the order they joined, and moves a member whose field changes" {
   var session = Session.new()
@@ -401,137 +380,6 @@ test "the first sort field that differs decides, in its own direction" {
   expect session.send("SCHEMA").ends_with(" ORDER {order}\nOK")
 }
 
-test "SCHEMA leaves out DUPLICATES LAST, and a sort field may be called DUPLICATES" {
-  var session = Session.new()
-  definition = "DEFINE CHAIN C OWNER BIN MEMBER PART OPTIONAL MANUAL ORDER ASCENDING DUPLICATES"
-  session.play("""
-    DEFINE RECORD BIN
-    DEFINE RECORD PART DUPLICATES:NUMBER
-    {definition} {each("", "DUPLICATES LAST")}
-    """)
-  expect session.send("SCHEMA").lines()[2] == definition
-}
-
-test "a bad sorted order is refused" {
-  var session = Session.new()
-  define = "DEFINE CHAIN C OWNER BIN MEMBER PART OPTIONAL MANUAL ORDER"
-  session.play("""
-    DEFINE RECORD BIN
-    DEFINE RECORD PART N:NUMBER ASCENDING:TEXT
-    {define}                                    => ERR syntax
-    {define} ASCENDING N ASCENDING              => ERR syntax
-    {define} LAST DUPLICATES LAST               => ERR syntax
-    {define} DUPLICATES FIRST                   => ERR syntax
-    {define} ASCENDING DUPLICATES FIRST         => ERR syntax
-    {define} ASCENDING N DUPLICATES             => ERR syntax
-    {define} NEXT DUPLICATES NOT ALLOWED        => ERR syntax
-    {define} ASCENDING N DUPLICATES NOT         => ERR syntax
-    {define} ASCENDING 9 N                      => ERR syntax
-    {define} ASCENDING N DESCENDING 9           => ERR bad_name
-    {define} ASCENDING N DESCENDING N           => ERR name_in_use
-    {define} ASCENDING N DESCENDING Z           => ERR no_such_field
-    {define} ASCENDING N DESCENDING ASCENDING   => OK
-    """)
-}
-
-test "a savepoint restores records, definitions and every position, as often as it's asked to" {
-  var session = shop_with_orders("MANDATORY AUTOMATIC ORDER LAST")
-  session.play("""
-    FIND PRIOR WITHIN ORDERS  => OK ORDER#3
-    ERASE ORDER               => OK 1
-    SAVEPOINT A
-    """)
-  for _ in 0..2 {
-    session.play("""
-      DEFINE RECORD NOTE
-      STORE NOTE                => OK NOTE#5
-      FIND OWNER WITHIN ORDERS  => OK CUSTOMER#1
-      ERASE CUSTOMER ALL        => OK 3
-      ROLLBACK TO A
-      GET                       => ERR erased
-      FIND NEXT WITHIN ORDERS   => OK ORDER#4
-      ROLLBACK TO A
-      FIND PRIOR ORDER          => OK ORDER#2
-      """)
-  }
-}
-
-test "savepoints nest" {
-  var session = shop("OPTIONAL MANUAL ORDER LAST")
-  session.play("""
-    ROLLBACK       => ERR no_savepoint
-    COMMIT
-    SAVEPOINT A
-    STORE ORDER    => OK ORDER#1
-    SAVEPOINT B
-    STORE ORDER    => OK ORDER#2
-    SAVEPOINT A
-    STORE ORDER    => OK ORDER#3
-    ROLLBACK TO A
-    GET            => OK ORDER#2
-    RELEASE B
-    GET            => OK ORDER#2
-    ROLLBACK TO B  => ERR no_savepoint
-    SAVEPOINT C
-    ROLLBACK TO A
-    GET            => ERR no_position
-    RELEASE C      => ERR no_savepoint
-    STORE ORDER    => OK ORDER#1
-    SAVEPOINT D
-    ROLLBACK
-    FIND LAST ORDER => ERR end
-    """)
-  expect not session.is_in_transaction()
-
-  for _ in 0..1_000 { session.play("SAVEPOINT A") }
-  session.play("SAVEPOINT A => ERR limit")
-}
-
-test "the trace shows how each command moved each position" {
-  var session = shop_with_orders("MANDATORY AUTOMATIC ORDER LAST")
-  session.play("""
-    SAVEPOINT A
-    TRACE ON
-    FIND CURRENT             => OK ORDER#4
-    FIND NEXT WITHIN ORDERS  => ERR end
-    """)
-  expect session.send("FIND OWNER WITHIN ORDERS").lines() == [
-    "MOVED SESSION ORDER#4 -> CUSTOMER#1",
-    "MOVED CHAIN ORDERS CUSTOMER#1/ORDER#4 -> CUSTOMER#1",
-    "OK CUSTOMER#1",
-  ]
-  expect session.send("ERASE CUSTOMER ALL").lines() == [
-    "MOVED SESSION CUSTOMER#1 -> CUSTOMER#1/ERASED",
-    "MOVED RECORD CUSTOMER CUSTOMER#1 -> CUSTOMER#1/ERASED",
-    "MOVED RECORD ORDER ORDER#4 -> ORDER#4/ERASED",
-    "MOVED CHAIN ORDERS CUSTOMER#1 -> NONE",
-    "OK 4",
-  ]
-  session.play("""
-    DEFINE RECORD NOTE
-    TRACE OFF
-    STORE NOTE  => OK NOTE#5
-    TRACE ON
-    """)
-  expect session.send("ROLLBACK").lines() == [
-    "MOVED SESSION NOTE#5 -> ORDER#4",
-    "MOVED RECORD CUSTOMER CUSTOMER#1/ERASED -> CUSTOMER#1",
-    "MOVED RECORD ORDER ORDER#4/ERASED -> ORDER#4",
-    "MOVED CHAIN ORDERS NONE -> CUSTOMER#1/ORDER#4",
-    "MOVED RECORD NOTE NOTE#5 -> NONE",
-    "OK",
-  ]
-  expect session.send("POSITIONS").lines() == [
-    "AT SESSION ORDER#4",
-    "AT RECORD CUSTOMER CUSTOMER#1",
-    "AT RECORD ORDER ORDER#4",
-    "AT CHAIN ORDERS CUSTOMER#1/ORDER#4",
-    "OK",
-  ]
-}
-
-// ## Sort keys and searches
-
 test "MODIFY places a member afresh only if the value of its key changes" {
   var session = Session.after(samples.department)
   expect session.members("STAFF", "DEPT#1") == [3, 4, 5, 2, 6]
@@ -576,6 +424,8 @@ test "a duplicate sort key is the last thing that a change is refused for" {
     CONNECT emp TO desks        => ERR is_member
     """)
 }
+
+// ## Searches
 
 test "USING finds the members that have all of the values, on any fields" {
   var session = Session.after(samples.department)
@@ -638,6 +488,99 @@ test "a bad search is refused before a missing position is" {
   }
 }
 
+// ## ERASE
+
+test "after an erase, the next and prior records are the erased one's neighbors" {
+  (erased, prior, next) = each(
+    (2, "ERR end", "OK ORDER#3"),
+    (3, "OK ORDER#2", "OK ORDER#4"),
+    (4, "OK ORDER#3", "ERR end"),
+  )
+  scope = each("WITHIN ORDERS", "ORDER")
+  (step, expected) = each(("PRIOR", prior), ("NEXT", next))
+  var session = shop_with_orders("MANDATORY AUTOMATIC ORDER LAST")
+  session.play("""
+    FIND ID ORDER#{erased}  => OK ORDER#{erased}
+    ERASE CUSTOMER          => ERR wrong_type
+    ERASE ORDER             => OK 1
+    ERASE ORDER             => ERR erased
+    GET                     => ERR erased
+    FIND CURRENT {scope}    => ERR erased
+    FIND {step} {scope}     => {expected}
+    """)
+}
+
+test "a new member fills the gap that an erased one left" {
+  var session = shop_with_orders("MANDATORY AUTOMATIC ORDER {each("NEXT", "PRIOR")}")
+  before = session.members("ORDERS", "CUSTOMER#1")
+  erased = each(2..=4)
+  session.play("""
+    FIND ID ORDER#{erased}  => OK ORDER#{erased}
+    ERASE ORDER             => OK 1
+    STORE ORDER             => OK ORDER#5
+    """)
+  expect session.members("ORDERS", "CUSTOMER#1") == before.map(n => if n == erased { 5 } else { n })
+}
+
+test "an owner can be erased once a loop has erased its members" {
+  var session = shop_with_orders("OPTIONAL AUTOMATIC ORDER LAST")
+  session.play("""
+    FIND OWNER WITHIN ORDERS  => OK CUSTOMER#1
+    ERASE CUSTOMER            => ERR has_members
+    """)
+  while session.send("FIND NEXT WITHIN ORDERS") != "ERR end" { session.play("ERASE ORDER => OK 1") }
+  session.play("""
+    FIND OWNER WITHIN ORDERS  => OK CUSTOMER#1
+    ERASE CUSTOMER            => OK 1
+    FIND NEXT WITHIN ORDERS   => ERR no_position
+    STORE ORDER               => ERR no_position
+    """)
+}
+
+test "each kind of erase reaches as far as it says" {
+  (reach, count, note_4, note_6) = each(
+    ("PERMANENT", 3, "OK NOTE#4", "OK NOTE#6"),
+    ("SELECTIVE", 4, "ERR not_found", "OK NOTE#6"),
+    ("ALL", 5, "ERR not_found", "ERR not_found"),
+  )
+
+  // Both notes belong to ORDER#2. The first is about CUSTOMER#1, and the second about CUSTOMER#5.
+  var session = shop("MANDATORY AUTOMATIC ORDER LAST")
+  session.play("""
+    DEFINE RECORD LINE
+    DEFINE RECORD NOTE
+    DEFINE CHAIN LINES OWNER ORDER MEMBER LINE MANDATORY AUTOMATIC ORDER LAST
+    DEFINE CHAIN NOTES OWNER ORDER MEMBER NOTE OPTIONAL AUTOMATIC ORDER LAST
+    DEFINE CHAIN ABOUT OWNER CUSTOMER MEMBER NOTE OPTIONAL AUTOMATIC ORDER LAST
+    STORE CUSTOMER          => OK CUSTOMER#1
+    STORE ORDER             => OK ORDER#2
+    STORE LINE              => OK LINE#3
+    STORE NOTE              => OK NOTE#4
+    STORE CUSTOMER          => OK CUSTOMER#5
+    STORE NOTE              => OK NOTE#6
+    FIND FIRST CUSTOMER     => OK CUSTOMER#1
+    ERASE CUSTOMER {reach}  => OK {count}
+    FIND FIRST ORDER        => ERR end
+    FIND FIRST LINE         => ERR end
+    FIND ID NOTE#4          => {note_4}
+    FIND ID NOTE#6          => {note_6}
+    FIND OWNER WITHIN NOTES => ERR no_position
+    """)
+  expect session.members("ABOUT", "CUSTOMER#5") == if reach == "ALL" { List<Int>() } else { [6] }
+}
+
+test "records that own each other are erased together" {
+  var session = shop_with_orders("MANDATORY AUTOMATIC ORDER LAST")
+  session.play("""
+    DEFINE CHAIN WON-BY OWNER ORDER MEMBER CUSTOMER MANDATORY MANUAL ORDER LAST
+    FIND LAST ORDER             => OK ORDER#4
+    CONNECT CUSTOMER TO WON-BY
+    FIND OWNER WITHIN WON-BY    => OK ORDER#4
+    ERASE ORDER                 => ERR has_members
+    ERASE ORDER PERMANENT       => OK 4
+    """)
+}
+
 // ## CLEAR
 
 test "CLEAR erases every record of a type, and frees their keys but not their numbers" {
@@ -651,17 +594,6 @@ test "CLEAR erases every record of a type, and frees their keys but not their nu
     FIND FIRST WITHIN orders  => ERR end
     STORE order no=10         => OK ORDER#7
     """)
-}
-
-test "the trace shows the positions that CLEAR moved" {
-  var session = Session.after(samples.sales)
-  session.play("TRACE ON")
-  expect session.send("CLEAR order").lines() == [
-    "MOVED SESSION ORDER#6 -> ORDER#6/ERASED",
-    "MOVED RECORD ORDER ORDER#6 -> ORDER#6/ERASED",
-    "MOVED CHAIN ORDERS CUSTOMER#5/ORDER#6 -> CUSTOMER#5/GAP",
-    "OK 3",
-  ]
 }
 
 test "CLEAR disconnects optional members, which keep their own members" {
@@ -716,6 +648,117 @@ test "records that are each other's mandatory members have to be erased, and not
     CLEAR ORDER                 => ERR mandatory
     ERASE CUSTOMER PERMANENT    => OK 2
     """)
+}
+
+// ## Savepoints
+
+test "a savepoint restores records, definitions and every position, as often as it's asked to" {
+  var session = shop_with_orders("MANDATORY AUTOMATIC ORDER LAST")
+  session.play("""
+    FIND PRIOR WITHIN ORDERS  => OK ORDER#3
+    ERASE ORDER               => OK 1
+    SAVEPOINT A
+    """)
+  for _ in 0..2 {
+    session.play("""
+      DEFINE RECORD NOTE
+      STORE NOTE                => OK NOTE#5
+      FIND OWNER WITHIN ORDERS  => OK CUSTOMER#1
+      ERASE CUSTOMER ALL        => OK 3
+      ROLLBACK TO A
+      GET                       => ERR erased
+      FIND NEXT WITHIN ORDERS   => OK ORDER#4
+      ROLLBACK TO A
+      FIND PRIOR ORDER          => OK ORDER#2
+      """)
+  }
+}
+
+test "savepoints nest" {
+  var session = shop("OPTIONAL MANUAL ORDER LAST")
+  session.play("""
+    ROLLBACK       => ERR no_savepoint
+    COMMIT
+    SAVEPOINT A
+    STORE ORDER    => OK ORDER#1
+    SAVEPOINT B
+    STORE ORDER    => OK ORDER#2
+    SAVEPOINT A
+    STORE ORDER    => OK ORDER#3
+    ROLLBACK TO A
+    GET            => OK ORDER#2
+    RELEASE B
+    GET            => OK ORDER#2
+    ROLLBACK TO B  => ERR no_savepoint
+    SAVEPOINT C
+    ROLLBACK TO A
+    GET            => ERR no_position
+    RELEASE C      => ERR no_savepoint
+    STORE ORDER    => OK ORDER#1
+    SAVEPOINT D
+    ROLLBACK
+    FIND LAST ORDER => ERR end
+    """)
+  expect not session.is_in_transaction()
+
+  for _ in 0..1_000 { session.play("SAVEPOINT A") }
+  session.play("SAVEPOINT A => ERR limit")
+}
+
+// ## The trace
+
+test "the trace shows how each command moved each position" {
+  var session = shop_with_orders("MANDATORY AUTOMATIC ORDER LAST")
+  session.play("""
+    SAVEPOINT A
+    TRACE ON
+    FIND CURRENT             => OK ORDER#4
+    FIND NEXT WITHIN ORDERS  => ERR end
+    """)
+  expect session.send("FIND OWNER WITHIN ORDERS").lines() == [
+    "MOVED SESSION ORDER#4 -> CUSTOMER#1",
+    "MOVED CHAIN ORDERS CUSTOMER#1/ORDER#4 -> CUSTOMER#1",
+    "OK CUSTOMER#1",
+  ]
+  expect session.send("ERASE CUSTOMER ALL").lines() == [
+    "MOVED SESSION CUSTOMER#1 -> CUSTOMER#1/ERASED",
+    "MOVED RECORD CUSTOMER CUSTOMER#1 -> CUSTOMER#1/ERASED",
+    "MOVED RECORD ORDER ORDER#4 -> ORDER#4/ERASED",
+    "MOVED CHAIN ORDERS CUSTOMER#1 -> NONE",
+    "OK 4",
+  ]
+  session.play("""
+    DEFINE RECORD NOTE
+    TRACE OFF
+    STORE NOTE  => OK NOTE#5
+    TRACE ON
+    """)
+  expect session.send("ROLLBACK").lines() == [
+    "MOVED SESSION NOTE#5 -> ORDER#4",
+    "MOVED RECORD CUSTOMER CUSTOMER#1/ERASED -> CUSTOMER#1",
+    "MOVED RECORD ORDER ORDER#4/ERASED -> ORDER#4",
+    "MOVED CHAIN ORDERS NONE -> CUSTOMER#1/ORDER#4",
+    "MOVED RECORD NOTE NOTE#5 -> NONE",
+    "OK",
+  ]
+  expect session.send("POSITIONS").lines() == [
+    "AT SESSION ORDER#4",
+    "AT RECORD CUSTOMER CUSTOMER#1",
+    "AT RECORD ORDER ORDER#4",
+    "AT CHAIN ORDERS CUSTOMER#1/ORDER#4",
+    "OK",
+  ]
+}
+
+test "the trace shows the positions that CLEAR moved" {
+  var session = Session.after(samples.sales)
+  session.play("TRACE ON")
+  expect session.send("CLEAR order").lines() == [
+    "MOVED SESSION ORDER#6 -> ORDER#6/ERASED",
+    "MOVED RECORD ORDER ORDER#6 -> ORDER#6/ERASED",
+    "MOVED CHAIN ORDERS CUSTOMER#5/ORDER#6 -> CUSTOMER#5/GAP",
+    "OK 3",
+  ]
 }
 
 // ## Against the model
@@ -788,6 +831,8 @@ test "a session that rolls back now and then agrees with the model" (seed: u32) 
   expect_same_chains(session, expected)
 }
 
+// ## Counting and renewing memory
+
 test "whatever changes were made, the footprint is back at zero once every record is erased" (
   seed: u32,
 ) {
@@ -826,32 +871,4 @@ test "renewing every record covers the whole footprint, and changes no reply" (s
   }
 
   expect_same_chains(session, expected)
-}
-
-test "whatever others do between its steps, a walk meets each untouched member once" (seed: u32) {
-  var rng = random.new(seed)
-  order = pick(edit rng, ["FIRST", "LAST", "NEXT", "PRIOR"])
-  word = pick(edit rng, ["NEXT", "PRIOR"])
-  var other = shop("OPTIONAL AUTOMATIC ORDER {order}")
-  other.play("STORE CUSTOMER => OK CUSTOMER#1")
-  for number in 2..22 { other.play("STORE ORDER => OK ORDER#{number}") }
-  var untouched = other.members("ORDERS", "CUSTOMER#1"), walker = copy other, met = List<Int>()
-  walker.play("FIND FIRST CUSTOMER => OK CUSTOMER#1")
-  loop {
-    for _ in 0..rng.below(4) {
-      number = 2 + rng.below(20)
-      if other.send("FIND ID ORDER#{number}") == "ERR not_found" { continue }
-      command = pick(edit rng, ["STORE ORDER", "ERASE ORDER", "RECONNECT ORDER WITHIN ORDERS"])
-      expect other.send(command).starts_with("OK")
-      if command != "STORE ORDER" { untouched.retain(each => each != number) }
-    }
-
-    other.commit_for(edit walker)
-    reply = walker.send("FIND {word} WITHIN ORDERS")
-    if reply == "ERR end" { break }
-    met.push(reply.cut('#').1?.to_int() else panic("no record in {reply}"))
-  }
-
-  if word == "PRIOR" { met.reverse() }
-  expect met.filter(number => untouched.has(number)) == untouched
 }
