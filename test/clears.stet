@@ -1,7 +1,7 @@
 // A large CLEAR takes about as long as an ERASE of as many records, and others can read meanwhile.
 import net
 import tasks
-import ./driver { check, connect, pipeline, receive, send, time_of, with_server }
+import ./driver { check, connect, receive, send, send_all, time_of, with_server }
 
 const order_count = 100_003
 
@@ -31,8 +31,7 @@ fn main() {
 // All but two are CUSTOMER#5's, which is left current.
 fn store_orders(client: net.Conn) {
   driver.set_up_sales(client)
-  replies = pipeline(client, order_count - 3, i => "STORE order no={100 + i}")
-  if not replies.all(reply => reply.starts_with("OK")) { panic("an order was refused") }
+  send_all(client, List.filled_by(order_count - 3, i => "STORE order no={100 + i}"))
   check(client, "FIND KEY customer 2", "OK CUSTOMER#5 ")
 }
 

@@ -1,6 +1,6 @@
 // A commit moves every session's positions while the whole server waits, so it has to be quick.
 import net
-import ./driver { check, connect, pipeline, time_of, with_server }
+import ./driver { check, connect, send_all, time_of, with_server }
 
 // These parts leave the bin's chain, from between PART#3 and the last part, which stay.
 const first_to_leave = 5
@@ -43,7 +43,7 @@ fn fill_bin(writer: net.Conn) {
   check(writer, "DEFINE CHAIN PARTS OWNER BIN {rules}", "OK")
   check(writer, "DEFINE CHAIN MADE OWNER BATCH {rules}", "OK")
   for name in ["BIN", "BATCH", "PART", "BATCH"] { check(writer, "STORE {name}", "OK") }
-  _ = pipeline(writer, leaver_count, _ => "STORE PART")
+  send_all(writer, List.filled(leaver_count, "STORE PART"))
   check(writer, "STORE BATCH", "OK")
   check(writer, "STORE PART", "OK PART#{last_part}")
 }
@@ -59,10 +59,8 @@ fn take_parts_out(writer: net.Conn, way: Way) {
     :reconnect => "RECONNECT PART WITHIN PARTS"
   }
 
-  replies = pipeline(writer, 2 * leaver_count, i => {
+  send_all(writer, List.filled_by(2 * leaver_count, i => {
     nth = if way is :erase_backward { leaver_count - 1 - i / 2 } else { i / 2 }
     if i % 2 == 0 { "FIND ID PART#{first_to_leave + nth}" } else { copy command }
-  })
-
-  if not replies.all(reply => reply.starts_with("OK")) { panic("{command} was refused") }
+  }))
 }

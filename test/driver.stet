@@ -81,13 +81,33 @@ pub fn pipeline(client: net.Conn, count: Size, command: fn(Int) -> Text) -> List
 // Every command has to be accepted.
 pub fn send_all(client: net.Conn, commands: [Text]) {
   for i, reply in pipeline(client, commands.size, i => copy commands[i]) {
-    if not reply.starts_with("OK") { panic("command {i} of {commands.size} got {reply}") }
+    if not reply.starts_with("OK") { panic("command {i}, {commands[i].first_bytes(80)}: {reply}") }
   }
+}
+
+// Returns how many of the commands are accepted. The rest have to get `ERR full`.
+pub fn send_what_fits(client: net.Conn, commands: [Text]) -> Size {
+  count_what_fitted(pipeline(client, commands.size, i => copy commands[i]))
+}
+
+pub fn count_what_fitted(replies: [Text]) -> Size {
+  for i, reply in replies {
+    if not reply.starts_with("OK") and not reply.starts_with("ERR full ") {
+      panic("command {i} of {replies.size} got {reply}")
+    }
+  }
+
+  replies.count(reply => reply.starts_with("OK"))
+}
+
+// All of the commands, `count` times over.
+pub fn repeated(count: Size, commands: [Text]) -> List<Text> {
+  List.filled_by(count * commands.size, i => copy commands[i % commands.size])
 }
 
 // REP#1 has CUSTOMER#2, with ORDER#4 and ORDER#3, and CUSTOMER#5, with ORDER#6, which is current.
 pub fn set_up_sales(client: net.Conn) {
-  for command in [
+  send_all(client, [
     "DEFINE RECORD rep name:TEXT",
     "DEFINE RECORD customer no:NUMBER KEY no",
     "DEFINE RECORD order no:NUMBER KEY no",
@@ -100,9 +120,7 @@ pub fn set_up_sales(client: net.Conn) {
     "STORE order no=10",
     "STORE customer no=2",
     "STORE order no=30",
-  ] {
-    check(client, command, "OK")
-  }
+  ])
 }
 
 // Fills one sorted chain in a scattered order, walks it both ways, and erases it.
@@ -111,8 +129,7 @@ pub fn check_long_chain(client: net.Conn, length: Size) {
   check(client, "DEFINE RECORD PART N:NUMBER KEY N", "OK")
   check(client, "DEFINE CHAIN C OWNER BIN MEMBER PART MANDATORY AUTOMATIC ORDER ASCENDING N", "OK")
   check(client, "STORE BIN", "OK")
-  stored = pipeline(client, length, i => "STORE PART N={i * 7919 % length}")
-  if not stored.all(reply => reply.starts_with("OK")) { panic("a part was refused") }
+  send_all(client, List.filled_by(length, i => "STORE PART N={i * 7919 % length}"))
 
   check(client, "FIND FIRST BIN", "OK")
   forward = pipeline(client, length, _ => "FIND NEXT WITHIN C")

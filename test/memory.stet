@@ -1,6 +1,6 @@
 // The built server, with little memory.
 import net
-import ./driver { check, connect, with_server }
+import ./driver { check, connect, repeated, send_all, send_what_fits, with_server }
 
 const long_text = "\"{"x".repeat(4_000)}\""
 const long_page_count = 4_000
@@ -26,7 +26,7 @@ fn full_server_refuses_data_until_some_is_erased() {
   client = connect()
   store = "STORE PAGE T={long_text}"
   check(client, "DEFINE RECORD PAGE T:TEXT", "OK")
-  _ = driver.pipeline(client, 20_000, _ => store)
+  _ = send_what_fits(client, List.filled(20_000, store))
   check(client, store, "ERR full ")
   for _ in 0..2_000 {
     check(client, "FIND FIRST PAGE", "OK")
@@ -42,14 +42,12 @@ fn silent_session_holds_on_to_nothing() {
   check(busy, "DEFINE RECORD BOOK", "OK")
   check(busy, "DEFINE RECORD PAGE T:TEXT", "OK")
   check(busy, "DEFINE CHAIN C OWNER BOOK MEMBER PAGE OPTIONAL AUTOMATIC ORDER ASCENDING T", "OK")
-  for command in ["STORE BOOK", "STORE PAGE", "STORE PAGE"] { check(busy, command, "OK") }
+  send_all(busy, ["STORE BOOK", "STORE PAGE", "STORE PAGE"])
   check(silent, "FIND FIRST PAGE", "OK PAGE#2")
   check(busy, "FIND FIRST PAGE", "OK PAGE#2")
   check(busy, "ERASE PAGE", "OK 1")
 
-  store = "STORE PAGE T={long_text}"
-  replies = driver.pipeline(busy, 20_000, i => if i % 2 == 0 { store } else { "ERASE PAGE" })
-  if not replies.all(reply => reply.starts_with("OK")) { panic("the server filled up") }
+  send_all(busy, repeated(10_000, ["STORE PAGE T={long_text}", "ERASE PAGE"]))
   check(silent, "FIND NEXT WITHIN C", "OK PAGE#3")
 }
 
@@ -77,7 +75,7 @@ fn erased_records_make_room_while_others_are_silent() {
     for line in last_words[i].lines() { _ = driver.ask(session, line) }
   }
 
-  _ = repeat(busy, long_page_count, "FIND FIRST PAGE", "ERASE PAGE")
+  send_all(busy, repeated(long_page_count, ["FIND FIRST PAGE", "ERASE PAGE"]))
   check(busy, "FIND FIRST PAGE", "ERR end ")
   store_long_pages(busy)
   first_page = driver.ask(busy, "FIND FIRST PAGE")
@@ -94,8 +92,7 @@ fn erased_records_make_room_while_others_are_silent() {
 }
 
 fn store_long_pages(client: net.Conn) {
-  replies = driver.pipeline(client, long_page_count, _ => "STORE PAGE T={long_text}")
-  if not replies.all(reply => reply.starts_with("OK")) { panic("the server filled up") }
+  send_all(client, List.filled(long_page_count, "STORE PAGE T={long_text}"))
 }
 
 // PAGE#2 has a long text, and is in as many chains as there can be, which are all sorted by it.
@@ -133,7 +130,7 @@ fn many_sessions_get_the_gaps_of_a_long_text(way: Leaving) {
 fn savepoints_are_refused_when_they_dont_fit() {
   client = connect()
   store_page_in_every_chain(client)
-  _ = driver.pipeline(client, 1_000, _ => "SAVEPOINT S")
+  _ = send_what_fits(client, List.filled(1_000, "SAVEPOINT S"))
   check(client, "SAVEPOINT S", "ERR full ")
   check(client, "ROLLBACK", "OK")
 }
@@ -185,7 +182,7 @@ fn full_server_accepts_a_clear_that_fits() {
   client = connect()
   store = "STORE PAGE T={long_text}"
   check(client, "DEFINE RECORD PAGE T:TEXT", "OK")
-  stored = driver.pipeline(client, 10_000, _ => store).count(reply => reply.starts_with("OK"))
+  stored = send_what_fits(client, List.filled(10_000, store))
   check(client, store, "ERR full ")
   check(client, "CLEAR PAGE", "OK {stored}")
   store_long_pages(client)
@@ -216,19 +213,12 @@ const floods: List<(Text, Text)> = [
 fn transaction_survives_any_flood_of_changes() {
   client = connect()
   page_count = fill_book(client) - 8_000
-  _ = repeat(client, 8_000, "FIND LAST PAGE", "ERASE PAGE")
+  send_all(client, repeated(8_000, ["FIND LAST PAGE", "ERASE PAGE"]))
   for (find, change) in floods {
     check(client, "FIND FIRST PAGE", "OK PAGE#2")
     check(client, "SAVEPOINT S", "OK")
-    replies = repeat(client, if find.ends_with("BOOK") { 1 } else { page_count - 1 }, find, change)
-    if not replies.all(reply => reply.starts_with("OK") or reply.starts_with("ERR full ")) {
-      panic("{change} was refused for another reason")
-    }
-
+    count = if find.ends_with("BOOK") { 1 } else { page_count - 1 }
+    _ = send_what_fits(client, repeated(count, [find, change]))
     check(client, "ROLLBACK", "OK")
   }
-}
-
-fn repeat(client: net.Conn, count: Int, find: Str, change: Str) -> List<Text> {
-  driver.pipeline(client, 2 * count, i => if i % 2 == 0 { copy find } else { copy change })
 }

@@ -2,7 +2,7 @@
 // stored.
 import net
 import random
-import ./driver { ask, check, connect, pipeline, send_all, with_server }
+import ./driver { ask, check, connect, repeated, send_all, with_server }
 
 // Each text's size is drawn from `smallest` to `largest`.
 data Load {
@@ -77,11 +77,7 @@ fn store(load: Load, has_orders: Bool) -> net.Conn {
 fn erase_orders(take client: net.Conn, load: Load, way: Way) -> net.Conn {
   count = load.customer_count * load.orders_each
   if way is :erase_each {
-    send_all(client, List.filled_by(2 * count, i => if i % 2 == 0 {
-      "FIND FIRST order"
-    } else {
-      "ERASE order"
-    }))
+    send_all(client, repeated(count, ["FIND FIRST order", "ERASE order"]))
   } else {
     check(client, "CLEAR order", "OK {count}")
   }

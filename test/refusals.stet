@@ -1,6 +1,6 @@
 // A command that's refused for lack of memory leaves the server as much room as it had.
 import net
-import ./driver { ask, check, connect, pipeline, with_server }
+import ./driver { ask, check, connect, pipeline, send_what_fits, with_server }
 
 // Each of these needs memory for every page.
 const large_changes: List<Text> = ["CLEAR page", "ERASE book ALL"]
@@ -27,8 +27,7 @@ fn capacity(memory_limit: Str, store: fn(net.Conn, Size) -> Size) -> Size {
 // Returns how many were stored.
 fn store_orders(client: net.Conn, count: Size) -> Size {
   driver.set_up_sales(client)
-  replies = pipeline(client, count, i => "STORE order no={100 + i * 7919 % 1_000_003}")
-  replies.count(reply => reply.starts_with("OK"))
+  send_what_fits(client, List.filled_by(count, i => "STORE order no={100 + i * 7919 % 1_000_003}"))
 }
 
 fn store_pages(client: net.Conn, count: Size) -> Size {

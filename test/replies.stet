@@ -49,7 +49,7 @@ fn large_changes_are_made_or_refused() {
   check(client, "STORE BIN", "OK")
   rules = "OWNER BIN MEMBER WIDE OPTIONAL MANUAL ORDER ASCENDING F1"
   for name in ["IN", "OUT"] { check(client, "DEFINE CHAIN {name} {rules}", "OK") }
-  for command in ["FIND FIRST BIN", "CONNECT WIDE TO IN"] { check(client, command, "OK") }
+  driver.send_all(client, ["FIND FIRST BIN", "CONNECT WIDE TO IN"])
   changes: List<Text> = [
     "STORE WIDE {List.filled_by(7, i => "F{i + 1}={quotes}").join(" ")}",
     "MODIFY WIDE F0=\"a\"",

@@ -44,11 +44,7 @@ fn script_that_doesnt_fit_is_still_answered(run: fn(net.Conn, Str, Size) -> List
   driver.set_up_sales(client)
   count = 700_000
   replies = run(client, List.filled_by(count, i => "STORE order no={100 + i}").join("\n"), count)
-  if not replies.all(reply => reply.starts_with("OK ") or reply.starts_with("ERR full ")) {
-    panic("an order was refused for another reason")
-  }
-
-  stored_count = replies.count(reply => reply.starts_with("OK "))
+  stored_count = driver.count_what_fitted(replies)
   if stored_count < 10_000 { panic("only {stored_count} orders were stored") }
   check(client, "FIND LAST order", "OK ORDER#{6 + stored_count} ")
 }

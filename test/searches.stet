@@ -1,6 +1,6 @@
 // A search on the first sort fields has to be quick in a long chain, with many equal keys.
 import net
-import ./driver { check, connect, pipeline, time_of, with_server }
+import ./driver { check, connect, pipeline, send_all, time_of, with_server }
 
 const staff_count = 100_000
 
@@ -33,7 +33,7 @@ fn main() {
 
 // The first half are called Lee, and the rest Roy.
 fn store_staff(client: net.Conn) {
-  for command in [
+  send_all(client, [
     "DEFINE RECORD dept no:NUMBER KEY no",
     "DEFINE RECORD emp name:TEXT grade:NUMBER desk:NUMBER",
     "DEFINE CHAIN staff OWNER dept MEMBER emp MANDATORY AUTOMATIC"
@@ -41,16 +41,12 @@ fn store_staff(client: net.Conn) {
     "DEFINE CHAIN desks OWNER dept MEMBER emp OPTIONAL AUTOMATIC"
       + " ORDER ASCENDING desk DUPLICATES NOT ALLOWED",
     "STORE dept no=1",
-  ] {
-    check(client, command, "OK")
-  }
+  ])
 
-  replies = pipeline(client, staff_count, i => {
+  send_all(client, List.filled_by(staff_count, i => {
     name = if i < staff_count / 2 { "Lee" } else { "Roy" }
     "STORE emp name=\"{name}\" grade=0 desk={i + 1}"
-  })
-
-  if not replies.all(reply => reply.starts_with("OK")) { panic("an employee was refused") }
+  }))
 }
 
 // Sends the commands 2,500 times over, and compares how each reply begins.
