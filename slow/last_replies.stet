@@ -3,6 +3,7 @@
 import net
 import tasks
 import ../test/driver { check, connect, receive, send }
+import ../test/samples { text_of }
 
 // The replies are more than the client's socket holds, but they fit in the server's.
 const reply_count = 300
@@ -10,7 +11,7 @@ const reply_count = 300
 fn main() {
   driver.with_server("1G", () => {
     (finished, mistyped) = (connect(), connect())
-    body = "\"{"x".repeat(1_000)}\""
+    body = text_of(1_000)
     check(finished, "DEFINE RECORD doc body:TEXT", "OK")
     check(finished, "STORE doc body={body}", "OK DOC#1")
     script = "FIND FIRST doc\n".repeat(reply_count)

@@ -2,6 +2,7 @@
 import net
 import tasks
 import ./driver { check, connect, receive, send, send_all, time_of, with_server }
+import ./samples { set_up_sales }
 
 const order_count = 100_003
 
@@ -30,7 +31,7 @@ fn main() {
 
 // All but two are CUSTOMER#5's, which is left current.
 fn store_orders(client: net.Conn) {
-  driver.set_up_sales(client)
+  set_up_sales(client)
   send_all(client, List.filled_by(order_count - 3, i => "STORE order no={100 + i}"))
   check(client, "FIND KEY customer 2", "OK CUSTOMER#5 ")
 }

@@ -4,6 +4,7 @@ import exec
 import net
 import tasks
 import ./driver { check, connect, send, with_server }
+import ./samples { set_up_sales }
 
 fn main() {
   with_server("1G", exit_code_says_why_it_didnt_start)
@@ -44,7 +45,7 @@ fn memory_limits_the_connections() {
 
 fn last_line_isnt_run_if_its_cut_off() {
   client = connect()
-  driver.set_up_sales(client)
+  set_up_sales(client)
   client.add("STORE order no=40\nSTORE order no=5".bytes) catch e { panic("{e}") }
   Net.shutdown(client)
   check_rest(client, "OK ORDER#7\n")
@@ -53,7 +54,7 @@ fn last_line_isnt_run_if_its_cut_off() {
 
 fn client_that_has_finished_sending_holds_nobody_up() {
   (client, other) = (connect(), connect())
-  driver.set_up_sales(client)
+  set_up_sales(client)
   send(client, "SAVEPOINT t\nSTORE order no=40")
   Net.shutdown(client)
   _ = tasks.sleep(1s)

@@ -105,24 +105,6 @@ pub fn repeated(count: Size, commands: [Text]) -> List<Text> {
   List.filled_by(count * commands.size, i => copy commands[i % commands.size])
 }
 
-// REP#1 has CUSTOMER#2, with ORDER#4 and ORDER#3, and CUSTOMER#5, with ORDER#6, which is current.
-pub fn set_up_sales(client: net.Conn) {
-  send_all(client, [
-    "DEFINE RECORD rep name:TEXT",
-    "DEFINE RECORD customer no:NUMBER KEY no",
-    "DEFINE RECORD order no:NUMBER KEY no",
-    "DEFINE CHAIN accounts OWNER rep MEMBER customer OPTIONAL AUTOMATIC ORDER LAST",
-    "DEFINE CHAIN orders OWNER customer MEMBER order MANDATORY AUTOMATIC"
-      + " ORDER ASCENDING no DUPLICATES NOT ALLOWED",
-    "STORE rep name=\"Kim\"",
-    "STORE customer no=1",
-    "STORE order no=20",
-    "STORE order no=10",
-    "STORE customer no=2",
-    "STORE order no=30",
-  ])
-}
-
 // Fills one sorted chain in a scattered order, walks it both ways, and erases it.
 pub fn check_long_chain(client: net.Conn, length: Size) {
   check(client, "DEFINE RECORD BIN", "OK")

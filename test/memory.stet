@@ -1,8 +1,8 @@
 // The built server, with little memory.
 import net
 import ./driver { check, connect, repeated, send_all, send_what_fits, with_server }
+import ./samples { longest_text, store_book }
 
-const long_text = "\"{"x".repeat(4_000)}\""
 const long_page_count = 4_000
 
 type Leaving = erase | cascade | modify | disconnect | reconnect
@@ -24,7 +24,7 @@ fn main() {
 
 fn full_server_refuses_data_until_some_is_erased() {
   client = connect()
-  store = "STORE PAGE T={long_text}"
+  store = "STORE PAGE T={longest_text}"
   check(client, "DEFINE RECORD PAGE T:TEXT", "OK")
   _ = send_what_fits(client, List.filled(20_000, store))
   check(client, store, "ERR full ")
@@ -47,7 +47,7 @@ fn silent_session_holds_on_to_nothing() {
   check(busy, "FIND FIRST PAGE", "OK PAGE#2")
   check(busy, "ERASE PAGE", "OK 1")
 
-  send_all(busy, repeated(10_000, ["STORE PAGE T={long_text}", "ERASE PAGE"]))
+  send_all(busy, repeated(10_000, ["STORE PAGE T={longest_text}", "ERASE PAGE"]))
   check(silent, "FIND NEXT WITHIN C", "OK PAGE#3")
 }
 
@@ -92,7 +92,7 @@ fn erased_records_make_room_while_others_are_silent() {
 }
 
 fn store_long_pages(client: net.Conn) {
-  send_all(client, List.filled(long_page_count, "STORE PAGE T={long_text}"))
+  send_all(client, List.filled(long_page_count, "STORE PAGE T={longest_text}"))
 }
 
 // PAGE#2 has a long text, and is in as many chains as there can be, which are all sorted by it.
@@ -102,7 +102,7 @@ fn store_page_in_every_chain(client: net.Conn) {
   rules = "OWNER BOOK MEMBER PAGE OPTIONAL AUTOMATIC ORDER ASCENDING T"
   for i in 0..250 { check(client, "DEFINE CHAIN C{i} {rules}", "OK") }
   check(client, "STORE BOOK", "OK")
-  check(client, "STORE PAGE T={long_text}", "OK PAGE#2")
+  check(client, "STORE PAGE T={longest_text}", "OK PAGE#2")
 }
 
 // A copy of the text for each gap of each session would take 100 MB.
@@ -136,20 +136,16 @@ fn savepoints_are_refused_when_they_dont_fit() {
 }
 
 // BOOK#1 owns as many pages as there's room for in 32 MB. Returns their number.
-fn fill_book(client: net.Conn) -> Size {
-  check(client, "DEFINE RECORD BOOK", "OK")
-  check(client, "DEFINE RECORD PAGE", "OK")
-  check(client, "DEFINE CHAIN C OWNER BOOK MEMBER PAGE OPTIONAL AUTOMATIC ORDER LAST", "OK")
-  check(client, "STORE BOOK", "OK")
-  replies = driver.pipeline(client, 120_000, _ => "STORE PAGE")
+fn fill_server(client: net.Conn) -> Size {
+  page_count = store_book(client, 120_000)
   check(client, "STORE PAGE", "ERR full ")
-  replies.count(reply => reply.starts_with("OK"))
+  page_count
 }
 
 // Outside a transaction, a full server would accept the ERASE and the DISCONNECT.
 fn savepoint_on_a_full_server_stops_the_session() {
   client = connect()
-  _ = fill_book(client)
+  _ = fill_server(client)
   check(client, "FIND FIRST PAGE", "OK PAGE#2")
   check(client, "SAVEPOINT S", "ERR full ")
   for command in [
@@ -172,7 +168,7 @@ fn savepoint_on_a_full_server_stops_the_session() {
 
 fn cascade_is_refused_when_it_doesnt_fit() {
   client = connect()
-  _ = fill_book(client)
+  _ = fill_server(client)
   check(client, "FIND FIRST BOOK", "OK")
   check(client, "ERASE BOOK ALL", "ERR full ")
   check(client, "FIND NEXT WITHIN C", "OK PAGE#2")
@@ -180,7 +176,7 @@ fn cascade_is_refused_when_it_doesnt_fit() {
 
 fn full_server_accepts_a_clear_that_fits() {
   client = connect()
-  store = "STORE PAGE T={long_text}"
+  store = "STORE PAGE T={longest_text}"
   check(client, "DEFINE RECORD PAGE T:TEXT", "OK")
   stored = send_what_fits(client, List.filled(10_000, store))
   check(client, store, "ERR full ")
@@ -190,7 +186,7 @@ fn full_server_accepts_a_clear_that_fits() {
 
 fn clear_is_refused_when_it_doesnt_fit() {
   client = connect()
-  _ = fill_book(client)
+  _ = fill_server(client)
   check(client, "FIND FIRST BOOK", "OK")
   check(client, "CLEAR PAGE", "ERR full ")
   check(client, "FIND NEXT WITHIN C", "OK PAGE#2")
@@ -212,7 +208,7 @@ const floods: List<(Text, Text)> = [
 
 fn transaction_survives_any_flood_of_changes() {
   client = connect()
-  page_count = fill_book(client) - 8_000
+  page_count = fill_server(client) - 8_000
   send_all(client, repeated(8_000, ["FIND LAST PAGE", "ERASE PAGE"]))
   for (find, change) in floods {
     check(client, "FIND FIRST PAGE", "OK PAGE#2")

@@ -3,6 +3,7 @@
 import net
 import random
 import ./driver { ask, check, connect, repeated, send_all, with_server }
+import ./samples { text_of }
 
 // Each text's size is drawn from `smallest` to `largest`.
 data Load {
@@ -60,8 +61,8 @@ fn store(load: Load, has_orders: Bool) -> net.Conn {
   ]
 
   for i in 0..load.customer_count * (1 + load.orders_each) {
-    note = "x".repeat(load.smallest + rng.below(load.largest - load.smallest + 1))
-    fields = "no={i * 7919 % 1_000_003} note=\"{note}\""
+    note = text_of(load.smallest + rng.below(load.largest - load.smallest + 1))
+    fields = "no={i * 7919 % 1_000_003} note={note}"
     if i % (1 + load.orders_each) == 0 {
       commands.push("STORE customer {fields}")
     } else if has_orders {
@@ -88,7 +89,7 @@ fn erase_orders(take client: net.Conn, load: Load, way: Way) -> net.Conn {
 
 // Returns how many fit before the first refusal.
 fn fill_with_docs(client: net.Conn) -> Size {
-  command = "STORE doc body=\"{"x".repeat(3_000)}\""
+  command = "STORE doc body={text_of(3_000)}"
   var count = 0
   while ask(client, command).starts_with("OK") { count += 1 }
   count

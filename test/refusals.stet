@@ -1,6 +1,7 @@
 // A command that's refused for lack of memory leaves the server as much room as it had.
 import net
-import ./driver { ask, check, connect, pipeline, send_what_fits, with_server }
+import ./driver { ask, check, connect, send_what_fits, with_server }
+import ./samples { set_up_sales, store_book }
 
 // Each of these needs memory for every page.
 const large_changes: List<Text> = ["CLEAR page", "ERASE book ALL"]
@@ -9,7 +10,7 @@ fn main() {
   order_count = min(69_000, capacity("64M", store_orders) - 3_000)
   with_server("64M", () => others_go_on_after_a_large_clear(order_count))
 
-  page_count = capacity("32M", store_pages) - 1_000
+  page_count = capacity("32M", store_book) - 1_000
   for change in large_changes {
     for is_in_transaction in [false, true] {
       with_server("32M", () => last_room_is_kept(page_count, change, is_in_transaction))
@@ -26,16 +27,8 @@ fn capacity(memory_limit: Str, store: fn(net.Conn, Size) -> Size) -> Size {
 
 // Returns how many were stored.
 fn store_orders(client: net.Conn, count: Size) -> Size {
-  driver.set_up_sales(client)
+  set_up_sales(client)
   send_what_fits(client, List.filled_by(count, i => "STORE order no={100 + i * 7919 % 1_000_003}"))
-}
-
-fn store_pages(client: net.Conn, count: Size) -> Size {
-  check(client, "DEFINE RECORD book", "OK")
-  check(client, "DEFINE RECORD page", "OK")
-  check(client, "DEFINE CHAIN c OWNER book MEMBER page OPTIONAL AUTOMATIC ORDER LAST", "OK")
-  check(client, "STORE book", "OK")
-  pipeline(client, count, _ => "STORE page").count(reply => reply.starts_with("OK"))
 }
 
 fn others_go_on_after_a_large_clear(count: Size) {
@@ -51,7 +44,7 @@ fn others_go_on_after_a_large_clear(count: Size) {
 // There's room for about 1,000 more pages, which is 250 KB.
 fn last_room_is_kept(count: Size, change: Str, is_in_transaction: Bool) {
   (client, other) = (connect(), connect())
-  if store_pages(client, count) != count { panic("a page was refused") }
+  if store_book(client, count) != count { panic("a page was refused") }
   check(client, "FIND FIRST book", "OK")
   if is_in_transaction { check(client, "SAVEPOINT t", "OK") }
   for _ in 0..2 { check(client, change, "ERR full ") }

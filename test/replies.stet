@@ -1,9 +1,10 @@
 // The largest replies and records, on a built server that's small and full.
 import net
 import ./driver { check, connect, with_server }
+import ./samples { all_quotes, longest_text, widest_fields }
 
-const quotes = "\"{"\"\"".repeat(4_000)}\""
-const pad_fields = "S=\"{"x".repeat(4_000)}\""
+const wide_definition = "DEFINE RECORD WIDE {widest_fields} KEY F0"
+const pad_fields = "S={longest_text}"
 
 fn main() {
   with_server("64M", full_server_lists_a_large_schema)
@@ -38,7 +39,7 @@ fn large_record_is_modified_once_there_is_room() {
   _ = store_wide_record(client)
   _ = fill_with_pads(filler)
   while driver.ask(client, "MODIFY WIDE F1=\"a\"").starts_with("ERR full ") { erase_pad(filler) }
-  check(client, "GET", "OK WIDE#1 F0={quotes} F1=\"a\" ")
+  check(client, "GET", "OK WIDE#1 F0={all_quotes} F1=\"a\" ")
 }
 
 // Each kind of change is tried on the largest record, as the server goes from full to having room.
@@ -51,7 +52,7 @@ fn large_changes_are_made_or_refused() {
   for name in ["IN", "OUT"] { check(client, "DEFINE CHAIN {name} {rules}", "OK") }
   driver.send_all(client, ["FIND FIRST BIN", "CONNECT WIDE TO IN"])
   changes: List<Text> = [
-    "STORE WIDE {List.filled_by(7, i => "F{i + 1}={quotes}").join(" ")}",
+    "STORE WIDE {List.filled_by(7, i => "F{i + 1}={all_quotes}").join(" ")}",
     "MODIFY WIDE F0=\"a\"",
     "MODIFY WIDE F1=\"a\"",
     "CONNECT WIDE TO OUT",
@@ -96,9 +97,7 @@ fn slow_readers_all_get_whole_replies() {
   record = "OK WIDE#1 {store_wide_record(writer)}"
   definitions = define_wide_types(writer, 248)
   _ = fill_with_pads(writer)
-  expected = [record, "DEFINE RECORD WIDE {wide_fields()}"]
-    + definitions
-    + ["DEFINE RECORD PAD S:TEXT", "OK", record]
+  expected = [record, wide_definition] + definitions + ["DEFINE RECORD PAD S:TEXT", "OK", record]
 
   readers = List.filled_by(55, _ => connect())
   for reader in readers { driver.send(reader, "FIND FIRST WIDE\nSCHEMA\nGET") }
@@ -113,7 +112,7 @@ fn large_commands() -> List<Text> {
   chain = long_name("C0")
   finds: List<Text> = [
     "ID WIDE#1",
-    "KEY WIDE {quotes}",
+    "KEY WIDE {all_quotes}",
     "FIRST WIDE",
     "LAST WIDE",
     "CURRENT WIDE",
@@ -189,13 +188,11 @@ fn define_wide_types(client: net.Conn, count: Size) -> List<Text> {
   definitions
 }
 
-fn wide_fields() -> Text { "{List.filled_by(250, i => "F{i}:TEXT").join(" ")} KEY F0" }
-
 // Returns its fields as a reply has them, which take two megabytes.
 fn store_wide_record(client: net.Conn) -> Text {
-  check(client, "DEFINE RECORD WIDE {wide_fields()}", "OK")
+  check(client, wide_definition, "OK")
   check(client, "STORE WIDE", "OK")
-  fields = List.filled_by(250, i => "F{i}={quotes}")
+  fields = List.filled_by(250, i => "F{i}={all_quotes}")
   for field in fields { check(client, "MODIFY WIDE {field}", "OK") }
   fields.join(" ")
 }

@@ -2,6 +2,7 @@
 import net
 import tasks
 import ./driver { check, connect, pipeline, receive, send, send_all, with_server }
+import ./samples { text_of }
 
 fn main() {
   // A development build needs this much for what fits in 64 MB.
@@ -9,8 +10,6 @@ fn main() {
   with_server("64M", nobody_loses_by_a_long_sweep)
   with_server("64M", nothing_is_swept_if_there_are_no_holes)
 }
-
-fn text(size: Size) -> Text { "\"{"x".repeat(size)}\"" }
 
 fn define_types(client: net.Conn) {
   check(client, "DEFINE RECORD customer name:TEXT", "OK")
@@ -27,11 +26,11 @@ fn docs_fit_once_the_orders_are_cleared() {
   client = connect()
   define_types(client)
   names = List.filled_by(9_000, i => "\"{"{i}".pad_end(1_000, 'x')}\"")
-  orders = List.filled(3, "STORE order note={text(1_000)}")
+  orders = List.filled(3, "STORE order note={text_of(1_000)}")
   send_all(client, names.flat_map(name => ["STORE customer name={name}"] + orders))
 
   check(client, "CLEAR order", "OK 27000")
-  send_all(client, List.filled(9_000, "STORE doc body={text(3_000)}"))
+  send_all(client, List.filled(9_000, "STORE doc body={text_of(3_000)}"))
   customers =
     pipeline(client, names.size, i => "FIND {if i == 0 { "FIRST" } else { "NEXT" }} customer")
   if customers != List.filled_by(names.size, i => "OK CUSTOMER#{4 * i + 1} NAME={names[i]}") {
@@ -44,7 +43,7 @@ fn nobody_loses_by_a_long_sweep() {
   (client, eraser) = (connect(), connect())
   define_types(client)
   send_all(client, List.filled_by(16_000, i => {
-    "STORE {if i % 4 == 3 { "order note" } else { "customer name" }}={text(i * 7919 % 4_000)}"
+    "STORE {if i % 4 == 3 { "order note" } else { "customer name" }}={text_of(i * 7919 % 4_000)}"
   }))
 
   check(client, "CLEAR order", "OK 4000")
@@ -72,7 +71,7 @@ fn nobody_loses_by_a_long_sweep() {
 fn nothing_is_swept_if_there_are_no_holes() {
   client = connect()
   define_types(client)
-  store = "STORE doc body={text(2_100)}"
+  store = "STORE doc body={text_of(2_100)}"
   send_all(client, List.filled(15_000, store))
   time = driver.time_of(() => {
     for _ in 0..3 {

@@ -1,5 +1,6 @@
 // What only the built server can show: real sockets and large sizes.
 import ./driver { ask, check, connect, receive, send, with_server }
+import ./samples { all_quotes, widest_fields }
 
 fn main() {
   with_server("1G", () => {
@@ -19,11 +20,10 @@ fn many_clients_store_at_once() {
 
 fn largest_record_comes_back_whole() {
   client = connect()
-  value = "\"{"\"\"".repeat(4_000)}\""
-  check(client, "DEFINE RECORD WIDE {List.filled_by(250, i => "F{i}:TEXT").join(" ")}", "OK")
+  check(client, "DEFINE RECORD WIDE {widest_fields}", "OK")
   stored = ask(client, "STORE WIDE")
-  for i in 0..250 { check(client, "MODIFY WIDE F{i}={value}", "OK") }
-  check(client, "GET", "{stored} {List.filled_by(250, i => "F{i}={value}").join(" ")}")
+  for i in 0..250 { check(client, "MODIFY WIDE F{i}={all_quotes}", "OK") }
+  check(client, "GET", "{stored} {List.filled_by(250, i => "F{i}={all_quotes}").join(" ")}")
 
   check(client, "GET".pad_end(65_536), stored)
   check(client, "GET".pad_end(65_537), "ERR limit ")

@@ -2,6 +2,7 @@
 import net
 import tasks
 import ./driver { check, connect, receive, send, with_server }
+import ./samples { set_up_sales, text_of }
 
 fn main() {
   for is_transaction in [false, true] {
@@ -15,7 +16,7 @@ fn main() {
 
 fn long_script_is_run_and_answered(is_transaction: Bool) {
   client = connect()
-  driver.set_up_sales(client)
+  set_up_sales(client)
   stores = List.filled_by(300_000, i => "STORE order no={100 + i}").join("\n")
   replies = List.filled_by(300_000, i => "OK ORDER#{7 + i}")
   if is_transaction {
@@ -31,7 +32,7 @@ fn long_script_is_run_and_answered(is_transaction: Bool) {
 // wait.
 fn longest_script_is_run_and_answered() {
   client = connect()
-  body = "\"{"x".repeat(2_000)}\""
+  body = text_of(2_000)
   check(client, "DEFINE RECORD doc body:TEXT", "OK")
   check(client, "STORE doc body={body}", "OK DOC#1")
   script = List.filled(32 << 10, "GET".pad_end(1_023)).join("\n")
@@ -41,7 +42,7 @@ fn longest_script_is_run_and_answered() {
 // Its records would fill the server, and the part of it that's waiting takes memory too.
 fn script_that_doesnt_fit_is_still_answered(run: fn(net.Conn, Str, Size) -> List<Text>) {
   client = connect()
-  driver.set_up_sales(client)
+  set_up_sales(client)
   count = 700_000
   replies = run(client, List.filled_by(count, i => "STORE order no={100 + i}").join("\n"), count)
   stored_count = driver.count_what_fitted(replies)
