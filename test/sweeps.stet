@@ -1,4 +1,4 @@
-// Erased records give their room back, even if they were stored in between records that stay.
+// A sweep (src/sweep.stet) makes room, loses nobody's change, and only runs if there are holes.
 import net
 import tasks
 import ./driver { check, connect, pipeline, receive, send, send_all, with_server }
