@@ -5,8 +5,8 @@ import serving
 // ## Numbers that come from the runtime
 //
 // The first two are the runtime's own settings. The rest were measured in the built server, as were
-// those in src/footprint.stet. Check them all again if the runtime changes, which the scripts in
-// test/ that run with little memory should show.
+// those in src/footprint.stet. Check them all again if the runtime changes. In test/, the scripts
+// sweeps, room_after_erasing and room_after_refusal should show if it has.
 
 // Memory is counted in whole pages, each of which holds blocks of one size.
 const page_size = 4_096

@@ -3,11 +3,12 @@
 import exec
 import net
 import tasks
-import ./driver { check, connect, send, with_server }
+import ./driver { check, connect, receive, send, with_server }
 import ./samples { set_up_sales }
 
 fn main() {
   with_server("1G", exit_code_says_why_it_didnt_start)
+  with_server("1G", many_clients_store_at_once)
   with_server("16MB", memory_limits_the_connections)
   with_server("1G", last_line_isnt_run_if_its_cut_off)
   with_server("1G", client_that_has_finished_sending_holds_nobody_up)
@@ -23,6 +24,14 @@ fn exit_code_says_why_it_didnt_start() {
 fn check_exit_code(arguments: [Text], expected: Int) {
   ended = exec.run(driver.server_command(arguments), timeout: 60s) catch e { panic("{e}") }
   if ended.code() != expected { panic("with {arguments}, the exit code is {ended.code()}") }
+}
+
+fn many_clients_store_at_once() {
+  clients = List.filled_by(100, _ => connect())
+  check(clients[0], "DEFINE RECORD VISIT", "OK")
+  for client in clients { send(client, "SAVEPOINT S\nSTORE VISIT\nCOMMIT") }
+  stored = Set.of(clients.map(client => receive(client, 3)[1]))
+  if stored != Set.of(List.filled_by(100, i => "OK VISIT#{i + 1}")) { panic("a store was lost") }
 }
 
 fn memory_limits_the_connections() {

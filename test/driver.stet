@@ -105,31 +105,6 @@ pub fn repeated(count: Size, commands: [Text]) -> List<Text> {
   List.filled_by(count * commands.size, i => copy commands[i % commands.size])
 }
 
-// Fills one sorted chain in a scattered order, walks it both ways, and erases it.
-pub fn check_long_chain(client: net.Conn, length: Size) {
-  check(client, "DEFINE RECORD BIN", "OK")
-  check(client, "DEFINE RECORD PART N:NUMBER KEY N", "OK")
-  check(client, "DEFINE CHAIN C OWNER BIN MEMBER PART MANDATORY AUTOMATIC ORDER ASCENDING N", "OK")
-  check(client, "STORE BIN", "OK")
-  send_all(client, List.filled_by(length, i => "STORE PART N={i * 7919 % length}"))
-
-  check(client, "FIND FIRST BIN", "OK")
-  forward = pipeline(client, length, _ => "FIND NEXT WITHIN C")
-  for i, reply in forward {
-    if not reply.ends_with(" N={i}") { panic("member {i} is {reply}") }
-  }
-
-  check(client, "FIND FIRST BIN", "OK")
-  backward = pipeline(client, length, _ => "FIND PRIOR WITHIN C")
-  if backward != forward.reversed() { panic("the backward walk differs") }
-
-  check(client, "SAVEPOINT S", "OK")
-  check(client, "FIND FIRST BIN", "OK")
-  check(client, "ERASE BIN ALL", "OK {length + 1}")
-  check(client, "ROLLBACK", "OK")
-  check(client, "FIND NEXT WITHIN C", forward[1])
-}
-
 pub fn time_of(run: fn()) -> Duration {
   start = Clock.monotonic()
   run()

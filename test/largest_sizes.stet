@@ -1,21 +1,13 @@
-// What only the built server can show: real sockets and large sizes.
-import ./driver { ask, check, connect, receive, send, with_server }
+// The largest record, the longest line and a long chain all work.
+import net
+import ./driver { ask, check, connect, pipeline, send_all, with_server }
 import ./samples { all_quotes, widest_fields }
 
 fn main() {
   with_server("1G", () => {
-    many_clients_store_at_once()
     largest_record_comes_back_whole()
-    driver.check_long_chain(connect(), 50_000)
+    check_long_chain(connect(), 50_000)
   })
-}
-
-fn many_clients_store_at_once() {
-  clients = List.filled_by(100, _ => connect())
-  check(clients[0], "DEFINE RECORD VISIT", "OK")
-  for client in clients { send(client, "SAVEPOINT S\nSTORE VISIT\nCOMMIT") }
-  stored = Set.of(clients.map(client => receive(client, 3)[1]))
-  if stored != Set.of(List.filled_by(100, i => "OK VISIT#{i + 1}")) { panic("a store was lost") }
 }
 
 fn largest_record_comes_back_whole() {
@@ -27,4 +19,29 @@ fn largest_record_comes_back_whole() {
 
   check(client, "GET".pad_end(65_536), stored)
   check(client, "GET".pad_end(65_537), "ERR limit ")
+}
+
+// Fills one sorted chain in a scattered order, walks it both ways, and erases it.
+pub fn check_long_chain(client: net.Conn, length: Size) {
+  check(client, "DEFINE RECORD BIN", "OK")
+  check(client, "DEFINE RECORD PART N:NUMBER KEY N", "OK")
+  check(client, "DEFINE CHAIN C OWNER BIN MEMBER PART MANDATORY AUTOMATIC ORDER ASCENDING N", "OK")
+  check(client, "STORE BIN", "OK")
+  send_all(client, List.filled_by(length, i => "STORE PART N={i * 7919 % length}"))
+
+  check(client, "FIND FIRST BIN", "OK")
+  forward = pipeline(client, length, _ => "FIND NEXT WITHIN C")
+  for i, reply in forward {
+    if not reply.ends_with(" N={i}") { panic("member {i} is {reply}") }
+  }
+
+  check(client, "FIND FIRST BIN", "OK")
+  backward = pipeline(client, length, _ => "FIND PRIOR WITHIN C")
+  if backward != forward.reversed() { panic("the backward walk differs") }
+
+  check(client, "SAVEPOINT S", "OK")
+  check(client, "FIND FIRST BIN", "OK")
+  check(client, "ERASE BIN ALL", "OK {length + 1}")
+  check(client, "ROLLBACK", "OK")
+  check(client, "FIND NEXT WITHIN C", forward[1])
 }

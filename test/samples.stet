@@ -1,6 +1,6 @@
 // The values and the data that several scripts use.
 import net
-import ./driver { send_all, send_what_fits }
+import ./driver { check, send_all, send_what_fits }
 
 // A text of this many bytes, in its quotes.
 pub fn text_of(size: Size) -> Text { "\"{"x".repeat(size)}\"" }
@@ -40,4 +40,21 @@ pub fn store_book(client: net.Conn, page_count: Size) -> Size {
     "STORE BOOK",
   ])
   send_what_fits(client, List.filled(page_count, "STORE PAGE"))
+}
+
+// So many pages with the longest text take over half of 32 MB.
+pub const long_page_count = 4_000
+
+pub fn store_long_pages(client: net.Conn) {
+  send_all(client, List.filled(long_page_count, "STORE PAGE T={longest_text}"))
+}
+
+// PAGE#2 has a long text, and is in as many chains as there can be, which are all sorted by it.
+pub fn store_page_in_every_chain(client: net.Conn) {
+  check(client, "DEFINE RECORD BOOK", "OK")
+  check(client, "DEFINE RECORD PAGE T:TEXT", "OK")
+  rules = "OWNER BOOK MEMBER PAGE OPTIONAL AUTOMATIC ORDER ASCENDING T"
+  for i in 0..250 { check(client, "DEFINE CHAIN C{i} {rules}", "OK") }
+  check(client, "STORE BOOK", "OK")
+  check(client, "STORE PAGE T={longest_text}", "OK PAGE#2")
 }
