@@ -1,14 +1,25 @@
 # navdb
 
-A stand-in for an old network-model database, in the style of CODASYL and IDMS, to test an old application against. Records belong to ordered chains, each with an owner. The server remembers a position for the session, for each record type and for each chain type. It can trace how they move, and a savepoint restores them along with the records.
+navdb is a server that stands in for an old network-model database, in the style of CODASYL and IDMS. It's for people who are moving an old application, and need a test database that behaves as its code expects.
+
+Records belong to ordered *chains*. Each chain has an *owner* and its *members*, such as a customer and its orders. The server remembers a *position* for your session, for each record type and for each chain type, and commands such as FIND NEXT start from there. It can trace how the positions move, and a savepoint restores them along with the records.
+
+## Running your tests against it
+Build the server and start it:
 
     stet build
     tmp/main --listen 127.0.0.1:7400
 
 The data is in memory, so each start is clean. There's no sign-in, so anyone who can reach the address can read and change everything.
 
-## A first session
-Connect with a tool such as `nc 127.0.0.1 7400`, and type the lines that are marked `>`.
+Connect with a tool such as `nc 127.0.0.1 7400`, and type the lines that are marked `>`, without the mark. Each example on this page begins on a fresh server.
+
+The usual job has three steps:
+1. Load the test data, with DEFINE and STORE.
+2. Set a SAVEPOINT, and run a test.
+3. Send ROLLBACK TO, so that the next test starts with the same records and the same positions.
+
+Here the first test erases one of Ann's orders, and the second finds that it's back.
 
     > DEFINE RECORD customer name:TEXT KEY name
     OK
@@ -22,25 +33,32 @@ Connect with a tool such as `nc 127.0.0.1 7400`, and type the lines that are mar
     OK ORDER#2
     > STORE order total=75
     OK ORDER#3
+    > SAVEPOINT loaded
+    OK
     > FIND FIRST WITHIN orders
     OK ORDER#2 TOTAL=120
-    > SAVEPOINT before-erase
-    OK
-    > TRACE ON
-    OK
     > ERASE order
-    MOVED SESSION ORDER#2 -> ORDER#2/ERASED
-    MOVED RECORD ORDER ORDER#2 -> ORDER#2/ERASED
-    MOVED CHAIN ORDERS CUSTOMER#1/ORDER#2 -> CUSTOMER#1/GAP
     OK 1
-    > TRACE OFF
-    OK
     > FIND NEXT WITHIN orders
     OK ORDER#3 TOTAL=75
+    > ROLLBACK TO loaded
+    OK
+    > FIND FIRST WITHIN orders
+    OK ORDER#2 TOTAL=120
     > ROLLBACK
     OK
-    > GET
-    OK ORDER#2 TOTAL=120
+
+ROLLBACK TO keeps the savepoint for the next test, and the plain ROLLBACK at the end lets it go. Run each test on the connection that set the savepoint, since no other can change anything meanwhile. A test mustn't send COMMIT or a plain ROLLBACK itself. Either one forgets the savepoint, and COMMIT also keeps the test's changes.
+
+## What you can rely on
+These rules are proved for every schema and all data, one command at a time:
+- Walking a chain backward gives exactly the reverse of walking it forward.
+- A mandatory member is never left without an owner.
+- After you erase a chain's current member, your next step is to the nearest member that's left.
+- Rolling back to a savepoint restores exactly the records and positions that you had there.
+- Keys stay unique, sorted chains stay in order, and a search finds what plain steps would.
+
+It's only tested that a line is parsed and answered as this page says, and that a valid change has the effect it should. So are the way that sessions take turns and see each other's commits, the trace, and everything about time and memory. [The last section](#whats-proved-and-whats-tested) has the whole list, and says where each proof stops.
 
 ## The protocol
 A command is one line over TCP, and case only matters inside quotes. A value is a 64-bit integer, or UTF-8 text in double quotes, with `""` for a quote. The last line of a reply begins with `OK`, or is `ERR code message` ([src/refusal.stet](src/refusal.stet) lists the codes). A refused command changes nothing. A line that doesn't begin with a command's word closes the connection.
@@ -127,10 +145,20 @@ When a chain's current member is erased or disconnected, the position becomes th
 
 Records of other types keep their values, and their places under the owners that are left. Optional members of the erased records are disconnected. A mandatory member can't be, so clear the members' type before the owners':
 
+    > DEFINE RECORD customer
+    OK
+    > DEFINE RECORD order
+    OK
+    > DEFINE CHAIN orders OWNER customer MEMBER order MANDATORY AUTOMATIC ORDER LAST
+    OK
+    > STORE customer
+    OK CUSTOMER#1
+    > STORE order
+    OK ORDER#2
     > CLEAR customer
     ERR mandatory that would leave a mandatory member without an owner
     > CLEAR order
-    OK 2
+    OK 1
     > CLEAR customer
     OK 1
 
@@ -151,15 +179,51 @@ Like an ERASE, a CLEAR needs memory for each record that it erases or disconnect
 
 Without a savepoint, each change is committed at once. The first SAVEPOINT begins a transaction. ROLLBACK TO restores records, definitions and positions, and keeps that savepoint. RELEASE forgets a savepoint and the later ones, and commits if none is left. ROLLBACK goes back to the first savepoint and ends the transaction. Losing the connection rolls back too.
 
-If a SAVEPOINT that would begin a transaction is refused for any reason, or a change gets `ERR busy`, the session is *stopped*, so that a script which was sent behind it can't change anything for good. GET, POSITIONS, SCHEMA and TRACE still work. Every other command but a plain ROLLBACK gets `ERR no_transaction` at once, including FIND, SAVEPOINT, ROLLBACK TO, RELEASE and COMMIT. ROLLBACK ends the stop and moves no position, so send it before you try again. A line that can't be parsed gets its usual reply, and doesn't end the stop. A stopped session holds nobody up, and others' commits shift its positions as ever. A change that's refused for another reason stops nothing. Nor does a SAVEPOINT that's refused inside a transaction, and the transaction goes on, so a later ROLLBACK TO can't undo what was sent behind it.
-
 Each connection is a session with its own positions, and all share one database. During a transaction, other sessions read what was last committed. Their changes and savepoints wait their turn for up to five seconds, and then get `ERR busy`, which stops them. They wait behind a long ERASE or CLEAR in the same way.
+
+### Stopped sessions
+A script often sends its lines without waiting for the replies. If its SAVEPOINT failed, the lines behind it would change the data for good. So the server *stops* a session when:
+- a SAVEPOINT that would begin a transaction is refused, for any reason; or
+- a change gets `ERR busy`.
+
+Send a plain ROLLBACK to end the stop, and then try again. It moves no position.
+
+    > SAVEPOINT
+    ERR syntax the command is malformed
+    > DEFINE RECORD note
+    ERR no_transaction the SAVEPOINT was refused, so send ROLLBACK to go on
+    > ROLLBACK
+    OK
+    > DEFINE RECORD note
+    OK
+
+Until then, only GET, POSITIONS, SCHEMA and TRACE work. Every other command gets `ERR no_transaction` at once, even FIND, SAVEPOINT, ROLLBACK TO, RELEASE and COMMIT, and its message gives the stop's first cause. A line that can't be parsed gets its usual reply. A stopped session holds nobody up, and others' commits shift its positions as ever.
+
+No other refusal stops a session. So take care with a SAVEPOINT inside a transaction. If it's refused, the transaction goes on, and a later ROLLBACK TO can't go back to that point.
 
 ### Tracing
 POSITIONS lists each position that's set, as in `AT CHAIN ORDERS CUSTOMER#1/ORDER#2`. After `TRACE ON`, each reply begins with a `SHIFTED` line for each position that other sessions' changes have affected, and a `MOVED` line for each that the command did. `CUSTOMER#1/ORDER#2/GAP` is the gap after that order, and `CUSTOMER#1/GAP` is at the front.
 
+    > DEFINE RECORD customer
+    OK
+    > DEFINE RECORD order
+    OK
+    > DEFINE CHAIN orders OWNER customer MEMBER order MANDATORY AUTOMATIC ORDER LAST
+    OK
+    > STORE customer
+    OK CUSTOMER#1
+    > STORE order
+    OK ORDER#2
+    > TRACE ON
+    OK
+    > ERASE order
+    MOVED SESSION ORDER#2 -> ORDER#2/ERASED
+    MOVED RECORD ORDER ORDER#2 -> ORDER#2/ERASED
+    MOVED CHAIN ORDERS CUSTOMER#1/ORDER#2 -> CUSTOMER#1/GAP
+    OK 1
+
 ### Limits
-A million records, 250 record types, 250 chain types, 250 fields in a record, 4,000 bytes in a text, 65,536 bytes in a line, and 1,000 savepoints at a time.
+The server holds up to a million records, 250 record types and 250 chain types. A record may have 250 fields, a text 4,000 bytes, a line 65,536 bytes, and a session 1,000 savepoints at a time.
 
 A client may write a script of 32 MB before it reads any reply, and every line is run and answered, in order. Past that, or sooner if memory is short, the server stops reading until the client reads some replies. A client that only goes on writing then hangs until it's cut off, after an hour, and what it had committed stays. So read the replies as you go if a script is longer. While a script waits to be run, it needs two to four times its size in memory beside the data. On a small server, its changes can get `ERR full` sooner for that reason, and its connection can be closed if other sessions fill the server meanwhile.
 
@@ -173,6 +237,8 @@ If they were stored in between records that stay, and memory is tight, the serve
 Up to a twentieth of the limit, or 2 MB if that's more, can stay in holes that only fit records of about the erased ones' size. So fewer than four fifths may fit if the erasure should have left less than five times that much free, which is 16 MB on a 64 MB server. The holes that MODIFY and DISCONNECT leave can stay too. To get all the room back, also CLEAR the types whose records were stored in between and load them again, or restart the server. Storing each type's records together avoids the holes.
 
 ## What's proved, and what's tested
+
+### The proofs
 The rules below are proved for every schema and all data, one command or one commit at a time. The code that joins commands together is only tested. That code remembers a session's positions and whether it's stopped, makes writers take turns, answers `ERR busy` and `ERR full`, and decides when to commit. So it's only tested that others see your changes once you commit and never before, and that no commit undoes another.
 
 | Proved | Where the proof stops |
@@ -199,6 +265,12 @@ The rules below are proved for every schema and all data, one command or one com
 
 What the table says of FIND and CLEAR is for a session that isn't stopped. The proofs don't show that a command always finishes. That a position names only members of its own chain is checked on every step, and a few smaller assumptions are checked at run time too. If a check failed, only that connection would end, and nothing of its would be committed. Moving other sessions' positions is proved not to panic, short of running out of stack or memory.
 
+### The tests
 The rest is only tested: parsing and the wording of replies, that a valid change is accepted and has the effect it should, which record the other kinds of FIND choose, where the unsorted orders put a member, the trace, and how much time and memory anything takes.
 
-Random commands on random schemas are compared with a plain model (src/model.tests). They have text and number fields, keys, sort keys of up to three fields, searches, and definitions that come after records. Three clients also send them to the whole server on a simulated network, with transactions, refused SAVEPOINTs, `ERR busy`, hang-ups and tracing, and every reply and line of trace is compared with src/model_server.tests. Other tests there have racing clients, and clients that pause at any point. The scripts in test/ try the built server at large sizes, with hundreds of sessions inside one commit, and with little memory, where it's given the longest sort keys, and its largest replies are compared with those of a server that has room. They also time searches and a CLEAR in a chain of 100,000. Others send scripts of up to 32 MB whole, and count the records that fit after an erasure or a refusal. slow/million.stet fills it to its limit, and clears it, and slow/last_replies.stet pauses for eight real minutes.
+There are three kinds of test:
+- **Worked examples** try each command in src/session.tests. Those in src/main.tests run the whole server on a simulated network, with clients that race, pause and hang up, and they include the examples on this page.
+- **Random commands** on random schemas are compared with a slow, plain model in src/model.tests. Three clients also send them to the whole server, and every reply and line of trace is compared with src/model_server.tests.
+- **Scripts** in test/ try the built server for speed, at the largest sizes and with little memory. Each is named for what it checks.
+
+`stet prove --thorough` checks the proofs, and `stet test --thorough --scripts` runs all of these tests. Two more scripts take too long for that. slow/million.stet fills the server to its limit and clears it, and slow/last_replies.stet pauses for eight real minutes.

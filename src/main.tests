@@ -45,6 +45,23 @@ fn set_up_shop() {
   for number in 2..=5 { expect send("setup", "STORE ORDER") == "OK ORDER#{number}" }
 }
 
+// ## README.md
+
+const readme: [u8] = embed "../README.md"
+
+test "each example in README.md runs as shown on a fresh server" {
+  paragraphs = readme.utf8_lossy().split_text("\n\n").map(paragraph => copy paragraph)
+  examples = paragraphs.filter(paragraph => paragraph.contains("    > "))
+  expect not examples.is_empty()
+  example = "\n{examples[each(0..examples.size)]}".replace("\n    ", "\n")
+  with_server(() => {
+    for exchange in example.trim_prefix("\n> ").split_text("\n> ") {
+      (command, reply) = exchange.cut('\n')
+      expect (command, send("a", command)[..]) == (command, reply else "")
+    }
+  })
+}
+
 // ## Lines and connections
 
 test "a malformed command is refused, and a line that isn't a command closes the connection" {
