@@ -1,4 +1,5 @@
-// Why a command was refused. The client gets ERR, the case's code and its message.
+// Why a command was refused. The client gets ERR, a code and the message. The code is the case's
+// name, unless `Refusal.code` gives another.
 pub table Refusal | message: Str {
   unknown_command | "there is no such command"
   syntax          | "the command is malformed"

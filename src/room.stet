@@ -27,6 +27,8 @@ pub fn answer(edit current: Session, command: Command, backlog: Size) -> Reply {
 
 // ## Before a command
 
+// Whether the script that's waiting leaves no room to write, or the command may add data to a
+// server that's full, counting the sort keys that it would make.
 fn lacks_room(current: Session, command: Command, backlog: Size) -> Bool {
   if command.needs_turn() and memory.is_crowded_by(backlog) { return true }
   if not adds_data(command, current.is_in_transaction()) { return false }
