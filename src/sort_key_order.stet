@@ -87,6 +87,7 @@ proof fn first_difference_decides(fields: [KeyField], a: [Value], b: [Value], s:
   if sorts_before(earlier, a, b) {
     first_difference_decides(earlier, a, b, a_rest, b_rest)
   } else {
+    // The earlier fields are equal, so both keys begin with the same bytes.
     equal_values_have_one_key(earlier, a, b)
     field_decides(a[last.at], b[last.at], last.sorting, s, t)
     same_start_is_ignored(key_bytes(earlier, a), a_rest, b_rest)
